@@ -1,0 +1,22 @@
+# Notes
+
+## Open questions
+- **What are "unordered groups"?** Taken to be the precincts: the envelopes of one precinct may end
+  in any order among themselves. The precincts always have one requested order.
+- **Does a stack that's in order, apart from unreadable envelopes, need a pass?** Taken as no. The
+  plan lists the unreadable ones to take out by hand.
+- **Is the review pile one of the bins?** Taken as no. The sorter has a review bin beside its
+  numbered bins. It holds as much as they do, and is emptied when it's full.
+- **Which plans count toward "fewest"?** Those in which a pass feeds the whole stack, and each bin's
+  envelopes are restacked together, in the order they arrived. Nobody turns a pile over, or slips
+  one bin's trays between another's.
+
+## Rules that must always hold
+1. If I follow the plan, the precincts end up in the order that I asked for.
+2. No envelope is lost or counted twice: after every pass, the stack and the review pile add up to
+   what was scanned.
+3. No bin ever holds more than its capacity, and the plan uses no bin that I don't have.
+4. Every unreadable envelope ends up in the review pile, and no other does.
+5. No plan would take fewer passes, and a stack that's already in order takes none.
+
+## Other rules
