@@ -1,0 +1,53 @@
+// A list of counts that gives each item only as many bytes as the largest one needs. A million
+// precinct numbers take one or two megabytes here, where a List<Int> would take eight.
+
+// Each item is read and written as part of one 64-bit word, so the last needs bytes to spare.
+const spare_bytes = 8
+
+type Width = Int where 1 <= it <= 8
+
+pub type Packed { bytes: List<u8>, width: Width, pub readonly size: Size }
+  claim @bytes.size == @size * @width + spare_bytes
+
+// Returns `size` zeros, with room to set each of them to anything up to `largest`.
+pub fn Packed.zeros(size: Size, largest: Size) -> Packed {
+  width = width_needed(largest)
+  Packed { bytes: List.filled(size * width + spare_bytes, u8(0)), width, size }
+}
+
+pub inline fn Packed.get(self, index: Int) -> Size {
+  require 0 <= index < @size
+
+  Int(@bytes.load_le64(index * @width) & mask(@width))
+}
+
+pub inline fn Packed.set(edit self, index: Int, item: Size) {
+  require 0 <= index < @size, @has_room_for(item)
+
+  at = index * @width
+  match @width {
+    // These skip the load below, which would have to wait for a neighbor's store.
+    1 => @bytes[at] = u8(item)
+    2 => @bytes.store_le16(at, u16(item))
+    else => @bytes.store_le64(at, (@bytes.load_le64(at) & ~mask(@width)) | u64(item))
+  }
+}
+
+// Adds an item of any size, and widens the others if it has to.
+pub fn Packed.push(edit self, item: Size) {
+  if not @has_room_for(item) {
+    var wider = Packed.zeros(@size, item)
+    for index in 0..@size { wider.set(index, @get(index)) }
+    self = wider
+  }
+
+  @bytes.grow_by(@width, 0)
+  @size += 1
+  @set(@size - 1, item)
+}
+
+pub inline fn Packed.has_room_for(self, item: Size) -> Bool { u64(item) <= mask(@width) }
+
+fn width_needed(largest: Size) -> Width { max(largest.bit_width().ceil_div(8), 1) }
+
+inline fn mask(width: Width) -> u64 { u64.max_value() >> (64 - 8 * width) }
