@@ -1,0 +1,21 @@
+// Writes a small stack as text, with a letter from a to z for each precinct and ? for an unreadable
+// envelope.
+import ./stack { Stack }
+
+pub fn stack_of(letters: Str) -> Stack {
+  var stack = Stack.new()
+  for letter in letters.bytes {
+    stack.push(if letter == '?' { none } else { Int(letter - 'a') })
+  }
+
+  stack
+}
+
+pub fn letters_of(stack: Stack) -> Text {
+  var letters = ""
+  for position in 0..stack.size() {
+    letters.push(if stack.get(position) is some(precinct) { 'a' + u8(precinct) } else { '?' })
+  }
+
+  letters
+}
