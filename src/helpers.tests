@@ -19,3 +19,12 @@ pub fn letters_of(stack: Stack) -> Text {
 
   letters
 }
+
+// There are few precincts, so that a generated stack has several envelopes from each.
+pub type Envelope = a | b | c | d | e | f | unreadable
+
+pub const precinct_count = 6
+
+pub fn spell(envelopes: [Envelope]) -> Text {
+  envelopes.map(envelope => if envelope is :unreadable { "?" } else { envelope.name }).join("")
+}

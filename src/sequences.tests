@@ -1,0 +1,47 @@
+import ./helpers { Envelope, precinct_count, spell, stack_of }
+
+// Returns the letters of each sequence that `find` describes, from front to back.
+fn found_in(letters: Str) -> List<Text> {
+  stack = stack_of(letters)
+  sequences = find(stack, stack.tally(precinct_count))
+  var found = List<Text>.filled(sequences.count, ""), seen = List.filled(precinct_count, 0)
+  for position, letter in letters.bytes {
+    precinct = stack.get(position) else continue
+    placement = sequences.placements[precinct]
+    found[placement.sequence + Int(seen[precinct] < placement.passed)].push(letter)
+    seen[precinct] += 1
+  }
+
+  found
+}
+
+test found_in {
+  ""        => []
+  "??"      => []
+  "aab?ccf" => ["aabccf"]
+  "cba"     => ["a", "b", "c"]
+  "adbecf"  => ["abc", "def"]
+  "bab"     => ["ab", "b"]
+  "bcabc"   => ["ab", "bcc"]
+  "fa"      => ["a", "f"]
+}
+
+// Walks through the stack again and again, and takes each envelope that can come next.
+fn found_by_walking(letters: Str) -> List<Text> {
+  var left = letters.bytes.filter(letter => letter != '?'), walks = List<Text>()
+  while not left.is_empty() {
+    var walk = "", position = 0
+    while position < left.size {
+      if left.min() == left[position] { walk.push(left.remove(position)) } else { position += 1 }
+    }
+
+    walks.push(walk)
+  }
+
+  walks
+}
+
+test "finds what repeated walks through the stack find" (envelopes: List<Envelope>) {
+  letters = spell(envelopes)
+  expect found_in(letters) == found_by_walking(letters)
+}
