@@ -1,5 +1,6 @@
 // Writes a small stack as text, with a letter from a to z for each precinct and ? for an unreadable
 // envelope.
+import ./passes { BinNumber, Rule }
 import ./stack { Stack }
 
 pub fn stack_of(letters: Str) -> Stack {
@@ -28,3 +29,5 @@ pub const precinct_count = 6
 pub fn spell(envelopes: [Envelope]) -> Text {
   envelopes.map(envelope => if envelope is :unreadable { "?" } else { envelope.name }).join("")
 }
+
+pub fn all_to(bin: BinNumber) -> Rule { Rule { first_count: 0, first_bin: bin, other_bin: bin } }

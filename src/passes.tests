@@ -1,6 +1,4 @@
-import ./helpers { stack_of }
-
-pub fn all_to(bin: BinNumber) -> Rule { Rule { first_count: 0, first_bin: bin, other_bin: bin } }
+import ./helpers { all_to, stack_of }
 
 test "a whole precinct goes to the bin for its sequence's digit" {
   placement = Placement { sequence: 5, passed: 0 }  // This is 12 in base 3.
