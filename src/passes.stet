@@ -74,3 +74,21 @@ pub fn handling_for(stack: Stack, rules: [Rule], capacity: Capacity) -> Handling
   emptyings.sort_by_int(emptying => emptying.after)
   Handling { emptyings, loads }
 }
+
+// The envelopes at positions from `start` up to, but not including, `end`.
+pub data Span { start: Size, end: Size }
+
+// Returns what to take out by hand from a stack that needs no pass.
+pub fn unreadable_spans(stack: Stack) -> List<Span> {
+  var spans = List<Span>()
+  for position in 0..stack.size() {
+    if stack.get(position) is not none { continue }
+    if edit spans.last() is some(span) and span.end == position {
+      span.end += 1
+    } else {
+      spans.push(Span { start: position, end: position + 1 })
+    }
+  }
+
+  spans
+}

@@ -2,7 +2,7 @@
 // nothing of sequences or digits, so it doesn't share the planner's mistakes.
 //
 // It holds two packed stacks at a time: the one being fed, and the one being built.
-import ./passes { BinNumber, Handling, Machine, Rule, review_bin }
+import ./passes { BinNumber, Handling, Machine, Rule, Span, review_bin }
 import ./stack { Precinct, Stack, Tally }
 
 pub type Fault =
@@ -10,6 +10,7 @@ pub type Fault =
   | overfilled(BinNumber)
   | wrong_load(BinNumber)  // A bin's envelopes or trays aren't as many as the plan says.
   | missed_emptying
+  | no_such_envelope
   | readable_in_review
   | unreadable_in_stack
   | envelopes_changed
@@ -87,6 +88,24 @@ pub fn Simulation.run_pass(edit self, rules: [Rule], handling: Handling) fails F
 fn route(rule: Rule, edit seen: Size) -> BinNumber {
   seen += 1
   if seen <= rule.first_count { rule.first_bin } else { rule.other_bin }
+}
+
+// Moves envelopes to the review pile without a pass. The spans have to run from front to back.
+pub fn Simulation.take_by_hand(edit self, spans: [Span]) fails Fault {
+  var kept = Stack.new(), finished = 0
+  for position in 0..@stack.size() {
+    envelope = @stack.get(position)
+    if spans.get(finished) is some(span) and span.start <= position < span.end {
+      if envelope is not none { fail :readable_in_review }
+      @reviewed += 1
+      if position + 1 == span.end { finished += 1 }
+    } else {
+      kept.push(envelope)
+    }
+  }
+
+  if finished < spans.size { fail :no_such_envelope }
+  @stack = kept
 }
 
 // Checks the outcome: the stack has just the readable envelopes that were scanned, in order, and

@@ -91,3 +91,15 @@ test "an envelope that was lost or changed is noticed" {
   simulation.stack = stack_of(each("ab", "abb"))
   expect simulation.check_outcome() fails :envelopes_changed
 }
+
+test "just the unreadable envelopes may be taken by hand" {
+  var simulation = start("a??b?")
+  simulation.take_by_hand([Span { start: 1, end: 3 }, Span { start: 4, end: 5 }])
+  expect letters_of(simulation.stack) == "ab" and simulation.reviewed == 3
+
+  simulation = start("a?")
+  expect simulation.take_by_hand([Span { start: 0, end: 2 }]) fails :readable_in_review
+
+  simulation = start("a?")
+  expect simulation.take_by_hand([Span { start: 1, end: 3 }]) fails :no_such_envelope
+}
