@@ -20,3 +20,12 @@
 5. No plan would take fewer passes, and a stack that's already in order takes none.
 
 ## Other rules
+- Space around a name is ignored. Names that differ in any other way, such as `07` and `7` or `elm`
+  and `Elm`, are different precincts.
+- A blank line is refused, since it might be an envelope whose scan was lost. So is a name that
+  isn't UTF-8 or has a control character.
+- A scanned precinct that the requested order leaves out is refused, and not sent to review. A
+  precinct in the order that has no envelopes is left out of the plan.
+- An order can't list a precinct twice, or list `?`.
+- A bin is emptied as soon as it's full, unless it gets nothing more in that pass.
+- Nothing is printed until the whole plan has passed its simulated run.
