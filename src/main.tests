@@ -1,5 +1,8 @@
 // These tests run the real main on a simulated machine.
-import server/scenarios { CommandResult, run_command, start_command }
+import random
+import server/scenarios { CommandResult, run_command, start_command, write_file }
+import ./helpers { Envelope, spell }
+import ./operator
 
 fn with_tool(scene: fn()) {
   files = [("scan", "10\r\n9\r\n?\r\n2"), ("order", "10\n9\n5\n2\n"), ("twice", "9\n10\n9\n")]
@@ -74,4 +77,38 @@ test "a reader that goes away ends the tool with 141" with scenarios {
     process.close_output()
     expect process.wait_for_exit(1m) == 141
   })
+}
+
+// Has an operator follow the printed plan, and compares the outcome with the order asked for.
+fn expect_plan_works(scanned: List<Text>, order: [Text], bins: Int, capacity: Int) {
+  write_file("order", order.join("\n"))
+  result = run_command("-b {bins} -c {capacity} -o order", input: scanned.join("\n"))
+  expect result.exit_code == 0
+
+  floor = operator.follow(result.stdout, scanned, bins, capacity)
+  wanted = order.flat_map(name => scanned.filter(envelope => envelope == name))
+  expect floor.stack == wanted
+  expect floor.review_pile == scanned.filter(envelope => envelope == "?")
+  expect (floor.passes == 0) == (scanned.filter(envelope => envelope != "?") == wanted)
+}
+
+type FewBins = Int where 2 <= it <= 4
+type SmallCapacity = Int where 1 <= it <= 5
+
+test "following the printed plan sorts any stack" (
+  envelopes: List<Envelope>,
+  bins: FewBins,
+  capacity: SmallCapacity,
+) with scenarios {
+  scanned = spell(envelopes).char_list().map(letter => "{letter}")
+  with_tool(() => expect_plan_works(scanned, ["c", "a", "f", "b", "e", "d"], bins, capacity))
+}
+
+// This has enough precincts to need two bytes each, and enough sequences for long carries.
+test "following the printed plan sorts a large, shuffled stack" with scenarios {
+  var rng = random.new(1), order = List.filled_by(300, precinct => "Ward {precinct}")
+  scanned =
+    List<Text>.filled_by(1500, _ => if rng.chance(0.02) { "?" } else { order[rng.below(300)] })
+  rng.shuffle(edit order)
+  with_tool(() => expect_plan_works(scanned, order, each(2, 12), 20))
 }
