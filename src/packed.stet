@@ -23,6 +23,8 @@ pub inline fn Packed.get(self, index: Int) -> Size {
 
 pub inline fn Packed.set(edit self, index: Int, item: Size) {
   require 0 <= index < @size, @has_room_for(item)
+  claim @size == old @size and @get(index) == item
+  claim every other in 0..@size { other == index or @get(other) == (old self).get(other) }
 
   at = index * @width
   match @width {

@@ -28,6 +28,11 @@ pub data Handling { emptyings: List<Emptying>, loads: List<Load> }
 
 // Returns a rule for each precinct. The first pass is 0.
 pub fn rules_for(sequences: Sequences, machine: Machine, pass: Size) -> List<Rule> {
+  // No readable envelope is sent to review, or to a bin that the machine doesn't have.
+  claim every rule in result {
+    review_bin < rule.first_bin <= machine.bins and review_bin < rule.other_bin <= machine.bins
+  }
+
   sequences.placements.map(placement => rule_for(placement, machine.bins, pass))
 }
 

@@ -5,8 +5,16 @@
 pub type Base = Int where it >= 2, "has to be 2 or more"
 
 pub fn passes_needed(sequences: Size, base: Base) -> Size {
+  // There are enough digits to number every sequence, and with one fewer there wouldn't be.
+  claim sequences <= base.power(result)
+  claim result == 0 or base.power(result - 1) < sequences
+  claim (result == 0) == (sequences <= 1)
+
   var passes = 0, piles = sequences
   while piles > 1 {
+    invariant (piles - 1) * base.power(passes) < sequences <= piles * base.power(passes)
+    invariant passes == 0 or base.power(passes - 1) < sequences
+
     piles = piles.ceil_div(base)
     passes += 1
   }
@@ -15,4 +23,8 @@ pub fn passes_needed(sequences: Size, base: Base) -> Size {
 }
 
 // Returns the digit of a sequence's number that a pass sorts by. The first pass is 0.
-pub fn digit(sequence: Size, base: Base, pass: Size) -> Size { sequence / base.pow(pass) % base }
+pub fn digit(sequence: Size, base: Base, pass: Size) -> Size {
+  claim result < base
+
+  sequence / base.pow(pass) % base
+}

@@ -34,6 +34,8 @@ type Bin { number: BinNumber, next: Size, end: Size, held: Size = 0, trays: Size
 
 // Returns the envelope's position after restacking.
 fn Bin.receive(edit self, capacity: Int) -> Size fails Fault {
+  claim if succeeds { @held == old @held + 1 and @held <= capacity }
+
   if @held >= capacity { fail :overfilled(@number) }
   if @next >= @end { fail :wrong_load(@number) }
   @held += 1
@@ -48,10 +50,18 @@ fn Bin.empty_into_tray(edit self) {
 
 // Feeds the whole stack through the sorter, and restacks the bins in order.
 pub fn Simulation.run_pass(edit self, rules: [Rule], handling: Handling) fails Fault {
+  claim if succeeds {
+    @stack.size() + @reviewed == (old @stack).size() + old @reviewed
+  }
+
   if handling.loads.size - 1 > @machine.bins { fail :no_such_bin(handling.loads.size - 1) }
 
   var bins = List<Bin>(), restacked_size = 0
   for number, load in handling.loads {
+    invariant bins.size == number
+    invariant number == 0 or room_left(bins) == restacked_size + room_left(bins[..1])
+    invariant number > 0 or restacked_size == 0
+
     start = if number == review_bin { 0 } else { restacked_size }
     bins.push(Bin { number, next: start, end: start + load.envelopes })
     if number != review_bin { restacked_size += load.envelopes }
@@ -60,6 +70,13 @@ pub fn Simulation.run_pass(edit self, rules: [Rule], handling: Handling) fails F
   var restacked = Stack.blank(restacked_size, rules.size)
   var seen = List<Size>.filled(rules.size, 0), emptied = 0
   for position in 0..@stack.size() {
+    invariant restacked.size() == restacked_size
+    invariant bins.is_empty()
+      or room_left(bins) - room_left(bins[..1]) + position
+        == restacked_size + @reviewed - old @reviewed
+    invariant not bins.is_empty()
+      or (position == 0 and restacked_size == 0 and @reviewed == old @reviewed)
+
     if @stack.get(position) is some(precinct) {
       number = route(rules[precinct], edit seen[precinct])
       if number == review_bin { fail :readable_in_review }
@@ -85,6 +102,8 @@ pub fn Simulation.run_pass(edit self, rules: [Rule], handling: Handling) fails F
   @stack = restacked
 }
 
+spec fn room_left(bins: [Bin]) -> Int { bins.sum(bin => bin.end - bin.next) }
+
 fn route(rule: Rule, edit seen: Size) -> BinNumber {
   seen += 1
   if seen <= rule.first_count { rule.first_bin } else { rule.other_bin }
@@ -92,8 +111,14 @@ fn route(rule: Rule, edit seen: Size) -> BinNumber {
 
 // Moves envelopes to the review pile without a pass. The spans have to run from front to back.
 pub fn Simulation.take_by_hand(edit self, spans: [Span]) fails Fault {
+  claim if succeeds {
+    @stack.size() + @reviewed == (old @stack).size() + old @reviewed
+  }
+
   var kept = Stack.new(), finished = 0
   for position in 0..@stack.size() {
+    invariant kept.size() + @reviewed == position + old @reviewed
+
     envelope = @stack.get(position)
     if spans.get(finished) is some(span) and span.start <= position < span.end {
       if envelope is not none { fail :readable_in_review }
@@ -111,6 +136,8 @@ pub fn Simulation.take_by_hand(edit self, spans: [Span]) fails Fault {
 // Checks the outcome: the stack has just the readable envelopes that were scanned, in order, and
 // the others are in the review pile.
 pub fn Simulation.check_outcome(self) fails Fault {
+  claim if succeeds { is_in_order(@stack) }
+
   var previous: Precinct = 0
   for position in 0..@stack.size() {
     precinct = @stack.get(position) else fail :unreadable_in_stack
@@ -121,5 +148,12 @@ pub fn Simulation.check_outcome(self) fails Fault {
   if @stack.tally(@scanned.by_precinct.size).by_precinct != @scanned.by_precinct
       or @reviewed != @scanned.unreadable {
     fail :envelopes_changed
+  }
+}
+
+spec fn is_in_order(stack: Stack) -> Bool {
+  every position in 0..stack.size() {
+    stack.get(position) is some(precinct)
+      and (position == 0 or (stack.get(position - 1) is some(before) and before <= precinct))
   }
 }
