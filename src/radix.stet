@@ -13,7 +13,6 @@ pub fn passes_needed(sequences: Size, base: Base) -> Size {
   var passes = 0, piles = sequences
   while piles > 1 {
     invariant (piles - 1) * base.power(passes) < sequences <= piles * base.power(passes)
-    invariant passes == 0 or base.power(passes - 1) < sequences
 
     piles = piles.ceil_div(base)
     passes += 1

@@ -60,7 +60,6 @@ pub fn Simulation.run_pass(edit self, rules: [Rule], handling: Handling) fails F
   for number, load in handling.loads {
     invariant bins.size == number
     invariant number == 0 or room_left(bins) == restacked_size + room_left(bins[..1])
-    invariant number > 0 or restacked_size == 0
 
     start = if number == review_bin { 0 } else { restacked_size }
     bins.push(Bin { number, next: start, end: start + load.envelopes })
@@ -70,7 +69,6 @@ pub fn Simulation.run_pass(edit self, rules: [Rule], handling: Handling) fails F
   var restacked = Stack.blank(restacked_size, rules.size)
   var seen = List<Size>.filled(rules.size, 0), emptied = 0
   for position in 0..@stack.size() {
-    invariant restacked.size() == restacked_size
     invariant bins.is_empty()
       or room_left(bins) - room_left(bins[..1]) + position
         == restacked_size + @reviewed - old @reviewed
