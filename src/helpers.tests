@@ -1,5 +1,6 @@
 // Writes a small stack as text, with a letter from a to z for each precinct and ? for an unreadable
 // envelope.
+import random
 import ./passes { BinNumber, Rule }
 import ./stack { Stack }
 
@@ -31,3 +32,25 @@ pub fn spell(envelopes: [Envelope]) -> Text {
 }
 
 pub fn all_to(bin: BinNumber) -> Rule { Rule { first_count: 0, first_bin: bin, other_bin: bin } }
+
+// Makes up a stack from stretches that are shuffled, sorted, reversed or from one precinct.
+pub fn made_up(edit rng: random.Rng, size: Size, precincts: Size) -> List<Size?> {
+  unreadable_share = [0.0, 0.005, 0.3][rng.below(3)]
+  var envelopes = List<Size?>()
+  while envelopes.size < size {
+    left = size - envelopes.size
+    var stretch = List.filled_by(min(1 + rng.below(2 * size), left), _ => rng.below(precincts))
+    match rng.below(6) {
+      0 | 1 => stretch.sort()
+      2 => stretch.sort_by_int(precinct => -precinct)
+      3 => stretch.fill(rng.below(precincts))
+      else => {}
+    }
+
+    for precinct in stretch {
+      envelopes.push(if rng.chance(unreadable_share) { none } else { precinct })
+    }
+  }
+
+  envelopes
+}

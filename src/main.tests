@@ -1,8 +1,10 @@
 // These tests run the real main on a simulated machine.
 import random
 import server/scenarios { CommandResult, run_command, start_command, write_file }
-import ./helpers { Envelope, spell }
+import ./helpers { Envelope, made_up, spell }
 import ./operator
+import ./passes { Machine }
+import ./plain
 
 fn with_tool(scene: fn()) {
   files = [("scan", "10\r\n9\r\n?\r\n2"), ("order", "10\n9\n5\n2\n"), ("twice", "9\n10\n9\n")]
@@ -111,4 +113,32 @@ test "following the printed plan sorts a large, shuffled stack" with scenarios {
     List<Text>.filled_by(1500, _ => if rng.chance(0.02) { "?" } else { order[rng.below(300)] })
   rng.shuffle(edit order)
   with_tool(() => expect_plan_works(scanned, order, each(2, 12), 20))
+}
+
+fn expect_plain_plan(envelopes: [Size?], precincts: Size, machine: Machine) {
+  names = List.filled_by(precincts, precinct => "P{precinct}")
+  lines = envelopes.map(envelope => if envelope is some(precinct) { names[precinct] } else { "?" })
+  write_file("order", names.join("\n"))
+  write_file("scan", lines.join("\n"))
+
+  wanted = CommandResult { stdout: plain.report(envelopes, names, machine) }
+  for order in ["", " -o order"] {
+    expect run_command("scan -b {machine.bins} -c {machine.capacity}{order}") == wanted
+  }
+}
+
+test "the plan is the plain version's, word for word" (seed: u32) with scenarios {
+  var rng = random.new(seed)
+  precincts = 1 + rng.below([3, 30, 300][rng.below(3)])
+  envelopes = made_up(edit rng, rng.below(400), precincts)
+  machine = Machine { bins: [2, 3, 12, 1000][rng.below(4)], capacity: 1 + rng.below(20) }
+  with_tool(() => expect_plain_plan(envelopes, precincts, machine))
+}
+
+test "so is the plan for a long stack" with scenarios {
+  set_time_limit(120s)
+  (seed, precincts, capacity) = each((1, 1, 400), (2, 40, 2), (3, 200, 400), (4, 3000, 7))
+  var rng = random.new(seed)
+  envelopes = made_up(edit rng, 30_000, precincts)
+  with_tool(() => expect_plain_plan(envelopes, precincts, Machine { bins: 12, capacity }))
 }

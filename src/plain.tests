@@ -1,0 +1,189 @@
+// The plain way to make a plan and print it, which the real one is compared with. It keeps a list
+// of envelopes, and really restacks it after each pass. Nothing here should be made faster.
+import ./passes { Machine, Rule }
+
+// Each envelope is its precinct's place in the order, or none if it's unreadable.
+pub type Envelopes = List<Size?>
+
+pub data Place { sequence: Size, passed: Size }
+
+pub fn places(stack: [Size?], precinct_count: Size) -> List<Place> {
+  var positions = List.filled(precinct_count, List<Int>())
+  for position, envelope in stack {
+    if envelope is some(precinct) { positions[precinct].push(position) }
+  }
+
+  var found = List<Place>(), sequence = 0, walked = 0
+  for own in positions {
+    passed = own.count(position => position < walked)
+    if passed == 0 {
+      found.push(Place { sequence, passed })
+      if own.last() is some(last) { walked = last + 1 }
+    } else {
+      is_whole = passed == own.size
+      found.push(Place {
+        sequence: sequence + Int(is_whole),
+        passed: if is_whole { 0 } else { passed },
+      })
+
+      sequence += 1
+      walked = own[passed - 1] + 1
+    }
+  }
+
+  found
+}
+
+// What came of a pass. Bin 0 is the review bin, and an emptying is (envelopes fed, bin, tray).
+pub data Pass { stack: Envelopes, loads: List<Size>, emptyings: List<(Int, Int, Int)> }
+
+pub fn run_pass(stack: [Size?], rules: [Rule], capacity: Int) -> Pass {
+  last_bin = rules.map(rule => max(rule.first_bin, rule.other_bin)).max() else 0
+  var bins = List.filled(last_bin + 1, List<Int>()), seen = List.filled(rules.size, 0)
+  for position, envelope in stack {
+    var bin = 0
+    if envelope is some(precinct) {
+      rule = rules[precinct]
+      bin = if seen[precinct] < rule.first_count { rule.first_bin } else { rule.other_bin }
+      seen[precinct] += 1
+    }
+
+    bins[bin].push(position)
+  }
+
+  var emptyings = List<(Int, Int, Int)>()
+  for bin, positions in bins {
+    for held in 1..positions.size {
+      if held % capacity == 0 {
+        emptyings.push((positions[held - 1] + 1, bin, held / capacity))
+      }
+    }
+  }
+
+  Pass {
+    stack: bins[1..].flatten().map(position => stack[position]),
+    loads: bins.map(positions => positions.size),
+    emptyings: emptyings.sorted(),
+  }
+}
+
+pub fn report(scanned: [Size?], names: [Text], machine: Machine) -> Text {
+  bins = machine.bins
+  found = places(scanned, names.size)
+  var sizes = List.filled(names.size, 0), sequences = 0, pass_count = 0
+  for precinct in scanned.filter_map(envelope => envelope) {
+    sizes[precinct] += 1
+    sequences = max(sequences, found[precinct].sequence + 1 + Int(found[precinct].passed > 0))
+  }
+
+  while bins.pow(pass_count) < sequences { pass_count += 1 }
+
+  unreadable = scanned.size - sizes.sum()
+  count = "  Count {sizes.sum().with_commas()} in the stack + {unreadable.with_commas()} in review"
+    + " = {scanned.size.with_commas()}\n"
+  var text = "Stack: {envelopes(scanned.size)}, "
+  text.add("{sizes.count(size => size > 0).with_noun("precinct")}, ")
+  text.add("{unreadable.with_commas()} unreadable\n")
+  text.add("Sorter: {bins.with_noun("bin")} and a review bin, ")
+  text.add("each holding {envelopes(machine.capacity)}\n")
+  text.add("Plan: {pass_count.with_noun("pass", "passes")}, ")
+  text.add("for {sequences.with_noun("ordered sequence")}\n")
+  if pass_count > 0 {
+    text.add("\nEach precinct's sequence, numbered in base {bins}\n")
+    for precinct, place in found {
+      if sizes[precinct] == 0 { continue }
+      text.add("  {names[precinct]}: {envelopes(sizes[precinct])}, ")
+      text.add("{describe_place(place, bins, pass_count)}\n")
+    }
+  } else if unreadable > 0 {
+    text.add(hand_work(scanned) + count)
+  }
+
+  var stack = copy scanned
+  for pass in 0..pass_count {
+    text.add("\nPass {pass + 1} of {pass_count}: feed {envelopes(stack.size)}, front first\n")
+    text.add("  Assign the bins\n")
+    rules = found.map(place => rule_for(place, bins, pass))
+    for precinct, rule in rules {
+      if sizes[precinct] > 0 { text.add("    {names[precinct]}: {describe_rule(rule)}\n") }
+    }
+
+    done = run_pass(stack, rules, machine.capacity)
+    text.add(describe_pass(done) + count)
+    stack = done.stack
+  }
+
+  text + "\nA simulated run of this plan ended with the precincts in order.\n"
+}
+
+fn digit(sequence: Int, base: Int, pass: Int) -> Int { sequence / base.pow(pass) % base }
+
+fn rule_for(place: Place, base: Int, pass: Int) -> Rule {
+  other_bin = digit(place.sequence, base, pass) + 1
+  first_bin = if place.passed > 0 { digit(place.sequence + 1, base, pass) + 1 } else { other_bin }
+  Rule { first_count: if first_bin == other_bin { 0 } else { place.passed }, first_bin, other_bin }
+}
+
+fn numeral(sequence: Int, base: Int, pass_count: Int) -> Text {
+  digits = List.filled_by(pass_count, pass => "{digit(sequence, base, pass)}")
+  digits.reversed().join(if base > 10 { ":" } else { "" })
+}
+
+fn describe_place(place: Place, base: Int, pass_count: Int) -> Text {
+  number = numeral(place.sequence, base, pass_count)
+  if place.passed == 0 { return "all in {number}" }
+  next = numeral(place.sequence + 1, base, pass_count)
+  "first {place.passed.with_commas()} in {next}, the rest in {number}"
+}
+
+fn describe_rule(rule: Rule) -> Text {
+  if rule.first_count == 0 { return "bin {rule.other_bin}" }
+  first = rule.first_count.with_commas()
+  "first {first} to bin {rule.first_bin}, the rest to bin {rule.other_bin}"
+}
+
+fn describe_pass(pass: Pass) -> Text {
+  var text = "", trays = List.filled(pass.loads.size, 0)
+  if pass.loads[0] > 0 { text.add("    ?: review bin\n") }
+  if not pass.emptyings.is_empty() { text.add("  Empty full bins\n") }
+  for (after, bin, tray) in pass.emptyings {
+    trays[bin] = tray
+    text.add("    after envelope {after.with_commas()}: ")
+    text.add(
+      if bin == 0 {
+        "review bin onto the review pile\n"
+      } else {
+        "bin {bin} into tray {bin}-{tray}\n"
+      }
+    )
+  }
+
+  text.add("  Restack from front to back, keeping the order of arrival\n")
+  for bin, load in pass.loads {
+    if bin == 0 or load == 0 { continue }
+    text.add("    ")
+    if trays[bin] == 1 { text.add("tray {bin}-1, then ") }
+    if trays[bin] > 1 { text.add("trays {bin}-1 to {bin}-{trays[bin]}, then ") }
+    text.add("bin {bin}: {envelopes(load)}\n")
+  }
+
+  if pass.loads[0] > 0 { text.add("  Empty the review bin onto the review pile\n") }
+  text
+}
+
+fn hand_work(scanned: [Size?]) -> Text {
+  var text = "\nMove the unreadable envelopes to the review pile by hand\n", start = 0
+  text.add("  Find them by their places in the scan\n")
+  for group in scanned.chunks_by(envelope => envelope is none) {
+    (first, last) = ((start + 1).with_commas(), (start + group.size).with_commas())
+    start += group.size
+    if group[0] is not none { continue }
+    text.add(
+      if first == last { "    envelope {first}\n" } else { "    envelopes {first} to {last}\n" }
+    )
+  }
+
+  text
+}
+
+fn envelopes(count: Int) -> Text { count.with_noun("envelope") }
