@@ -5,11 +5,16 @@ import ./passes { BinNumber, Rule }
 import ./stack { Stack }
 
 pub fn stack_of(letters: Str) -> Stack {
-  var stack = Stack.new()
-  for letter in letters.bytes {
-    stack.push(if letter == '?' { none } else { Int(letter - 'a') })
-  }
+  stack_from(letters.bytes.map(letter => if letter == '?' {
+    none
+  } else {
+    some(Size(letter - 'a'))
+  }))
+}
 
+pub fn stack_from(envelopes: [Size?]) -> Stack {
+  var stack = Stack.new()
+  for envelope in envelopes { stack.push(envelope) }
   stack
 }
 

@@ -1,4 +1,5 @@
 // Works out the instructions for one pass through the sorter.
+import ./packed { Packed }
 import ./radix
 import ./sequences { Placement, Sequences }
 import ./stack { Stack }
@@ -16,15 +17,18 @@ pub const review_bin = 0
 // `other_bin`. So the sorter only has to read the precinct and count.
 pub data Rule { first_count: Size, first_bin: BinNumber, other_bin: BinNumber }
 
-// A bin is to be emptied once `after` envelopes have been fed.
-pub data Emptying { after: Size, bin: BinNumber }
-
-// All that a bin receives in a pass, and how many trays are filled from it on the way.
-pub data Load { envelopes: Size = 0, trays: Size = 0 }
+// All that a bin receives in a pass, and how many trays are filled from it on the way. `start` is
+// where its envelopes go in the next stack, and `first_tray` counts the trays of the bins before
+// it.
+pub data Load { envelopes: Size, trays: Size, start: Size, first_tray: Size }
 
 // What the operator does during and after a pass. `loads` is indexed by bin number, and stops at
-// the last bin that a rule names.
-pub data Handling { emptyings: List<Emptying>, loads: List<Load> }
+// the last bin that's used. `filled_after` has how many envelopes have been fed when each tray is
+// filled, for one bin after another.
+pub data Handling { loads: List<Load>, filled_after: Packed }
+
+// A bin is to be emptied into its tray number `tray`, from 1, once `after` envelopes have been fed.
+pub data Emptying { after: Size, bin: BinNumber, tray: Size }
 
 // Returns a rule for each precinct. The first pass is 0.
 pub fn rules_for(sequences: Sequences, machine: Machine, pass: Size) -> List<Rule> {
@@ -50,34 +54,48 @@ fn rule_for(placement: Placement, base: radix.Base, pass: Size) -> Rule {
   }
 }
 
-// A bin is emptied as soon as it's full, unless it has already had its last envelope of the pass.
-pub fn handling_for(stack: Stack, rules: [Rule], capacity: Capacity) -> Handling {
-  last_bin = rules.map(rule => max(rule.first_bin, rule.other_bin)).max() else review_bin
-  var loads = List.filled(last_bin + 1, Load {}), room = List.filled(last_bin + 1, Int(capacity))
-  var filled_after = List<Size>.filled(last_bin + 1, 0), seen = List<Size>.filled(rules.size, 0)
-  var emptyings = List<Emptying>()
-  for position in 0..stack.size() {
-    var bin = review_bin
-    if stack.get(position) is some(precinct) {
-      rule = rules[precinct]
-      bin = if seen[precinct] < rule.first_count { rule.first_bin } else { rule.other_bin }
-      seen[precinct] += 1
-    }
-
-    if room[bin] == 0 {
-      emptyings.push(Emptying { after: filled_after[bin], bin })
-      loads[bin].trays += 1
-      room[bin] = capacity
-    }
-
-    room[bin] -= 1
-    filled_after[bin] = position + 1
-    loads[bin].envelopes += 1
+// Returns the handling for bins that get this many envelopes each, with no tray filled yet. A bin
+// is emptied as soon as it's full, unless it has already had its last envelope of the pass.
+pub fn Handling.new(envelopes_by_bin: [Size], capacity: Capacity) -> Handling {
+  var loads = List<Load>(), start = 0, first_tray = 0
+  for bin, envelopes in envelopes_by_bin {
+    trays = max(envelopes - 1, 0) / capacity
+    loads.push(Load { envelopes, trays, start, first_tray })
+    if bin != review_bin { start += envelopes }
+    first_tray += trays
   }
 
-  // Each was only noticed when its bin's next envelope came.
+  Handling { loads, filled_after: Packed.zeros(first_tray, envelopes_by_bin.sum()) }
+}
+
+// Returns the emptyings that the envelopes in `fed` bring about, in the order that they happen.
+pub fn Handling.emptyings(self, fed: Span) -> List<Emptying> {
+  var emptyings = List<Emptying>()
+  for bin, load in @loads {
+    for tray in @trays_filled(load, fed.start)..load.trays {
+      after = @filled_after.get(load.first_tray + tray)
+      if after > fed.end { break }
+      emptyings.push(Emptying { after, bin, tray: tray + 1 })
+    }
+  }
+
   emptyings.sort_by_int(emptying => emptying.after)
-  Handling { emptyings, loads }
+  emptyings
+}
+
+// Returns how many of a bin's trays are full once `fed` envelopes have been fed.
+fn Handling.trays_filled(self, load: Load, fed: Size) -> Size {
+  var low = 0, high = load.trays
+  while low < high {
+    middle = (low + high) / 2
+    if @filled_after.get(load.first_tray + middle) <= fed {
+      low = middle + 1
+    } else {
+      high = middle
+    }
+  }
+
+  low
 }
 
 // The envelopes at positions from `start` up to, but not including, `end`.

@@ -1,4 +1,4 @@
-import ./helpers { all_to, stack_of }
+import ./helpers { all_to }
 
 test "a whole precinct goes to the bin for its sequence's digit" {
   placement = Placement { sequence: 5, passed: 0 }  // This is 12 in base 3.
@@ -13,26 +13,26 @@ test "a split precinct has two bins only where its sequences' digits differ" {
   expect rule_for(placement, 3, 2) == all_to(1)
 }
 
-test "full bins are emptied in the order that they fill" {
-  expect handling_for(stack_of("aabb??b?aaa"), [all_to(1), all_to(2)], 2) == Handling {
-    emptyings: [
-      Emptying { after: 2, bin: 1 },
-      Emptying { after: 4, bin: 2 },
-      Emptying { after: 6, bin: review_bin },
-      Emptying { after: 10, bin: 1 },
-    ],
-    loads: [
-      Load { envelopes: 3, trays: 1 },
-      Load { envelopes: 5, trays: 2 },
-      Load { envelopes: 3, trays: 1 },
-    ],
-  }
+test "a full bin that gets nothing more needs no tray" {
+  expect Handling.new([3, 5, 0, 2], 2).loads == [
+    Load { envelopes: 3, trays: 1, start: 0, first_tray: 0 },
+    Load { envelopes: 5, trays: 2, start: 0, first_tray: 1 },
+    Load { envelopes: 0, trays: 0, start: 5, first_tray: 3 },
+    Load { envelopes: 2, trays: 0, start: 5, first_tray: 3 },
+  ]
 }
 
-test "a full bin that gets nothing more isn't emptied" {
-  rule = Rule { first_count: 2, first_bin: 3, other_bin: 1 }
-  expect handling_for(stack_of("aaa"), [rule], 2) == Handling {
-    emptyings: [],
-    loads: [Load {}, Load { envelopes: 1 }, Load {}, Load { envelopes: 2 }],
-  }
+test "emptyings come in order, wherever the pass is cut in two" {
+  var handling = Handling.new([3, 5, 3], 2)
+  for tray, after in [6, 2, 10, 4] { handling.filled_after.set(tray, after) }
+
+  cut = each(0..=11)
+  expect handling.emptyings(Span { start: 0, end: cut })
+      + handling.emptyings(Span { start: cut, end: 11 })
+    == [
+      Emptying { after: 2, bin: 1, tray: 1 },
+      Emptying { after: 4, bin: 2, tray: 1 },
+      Emptying { after: 6, bin: review_bin, tray: 1 },
+      Emptying { after: 10, bin: 1, tray: 2 },
+    ]
 }

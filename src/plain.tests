@@ -35,7 +35,7 @@ pub fn places(stack: [Size?], precinct_count: Size) -> List<Place> {
 }
 
 // What came of a pass. Bin 0 is the review bin, and an emptying is (envelopes fed, bin, tray).
-pub data Pass { stack: Envelopes, loads: List<Size>, emptyings: List<(Int, Int, Int)> }
+pub data Pass { stack: Envelopes, loads: List<Size>, emptyings: List<(Size, Size, Size)> }
 
 pub fn run_pass(stack: [Size?], rules: [Rule], capacity: Int) -> Pass {
   last_bin = rules.map(rule => max(rule.first_bin, rule.other_bin)).max() else 0
@@ -51,7 +51,7 @@ pub fn run_pass(stack: [Size?], rules: [Rule], capacity: Int) -> Pass {
     bins[bin].push(position)
   }
 
-  var emptyings = List<(Int, Int, Int)>()
+  var emptyings = List<(Size, Size, Size)>()
   for bin, positions in bins {
     for held in 1..positions.size {
       if held % capacity == 0 {

@@ -2,7 +2,7 @@
 import ./passes { Handling, Machine, Rule, Span }
 import ./radix
 import ./sequences { Sequences }
-import ./simulation { Simulation }
+import ./simulation
 import ./stack { Stack, Tally }
 
 // `handlings` has an item for each pass. The first pass sends the unreadable envelopes to review,
@@ -15,34 +15,25 @@ pub type Plan {
   pub readonly taken_by_hand: List<Span> = [],
 }
 
-pub fn make(take stack: Stack, precinct_count: Size, machine: Machine) -> Plan {
+pub fn make(stack: Stack, precinct_count: Size, machine: Machine) -> Plan {
   tally = stack.tally(precinct_count)
   found = sequences.find(stack, tally)
   var plan = Plan { machine, tally, sequences: found }
-  plan.fill_in(Simulation.new(stack, precinct_count, machine)) catch fault {
-    panic("the plan failed its simulated run: {fault}")
-  }
+  plan.fill_in(stack) catch fault { panic("the plan failed its simulated run: {fault}") }
 
   plan
 }
 
-// When a bin fills depends on the order that the last pass left, so each pass is planned from the
-// simulation's stack and then run on it.
-fn Plan.fill_in(edit self, take simulation: Simulation) {
-  var run = simulation
-  for pass in 0..radix.passes_needed(@sequences.count, @machine.bins) {
-    rules = @rules(pass)
-    handling = passes.handling_for(run.stack, rules, @machine.capacity)
-    run.run_pass(rules, handling)
-    @handlings.push(handling)
+// When a bin fills depends on the order that the last pass left, so the simulation reports that.
+fn Plan.fill_in(edit self, stack: Stack) {
+  pass_count = radix.passes_needed(@sequences.count, @machine.bins)
+  if pass_count == 0 {
+    @taken_by_hand = passes.unreadable_spans(stack)
+    simulation.take_by_hand(stack, @taken_by_hand)
+  } else {
+    handlings = simulation.run(stack, @tally, @machine, pass_count, pass => @rules(pass))
+    @handlings = handlings
   }
-
-  if @handlings.is_empty() {
-    @taken_by_hand = passes.unreadable_spans(run.stack)
-    run.take_by_hand(@taken_by_hand)
-  }
-
-  run.check_outcome()
 }
 
 // These aren't stored, since with many precincts they'd take more memory than the envelopes do.

@@ -1,5 +1,5 @@
 // Writes a plan as instructions for the sorter's operator, who counts everything from 1.
-import ./passes { Handling, Rule, review_bin }
+import ./passes { Handling, Rule, Span, review_bin }
 import ./plan { Plan }
 import ./radix
 
@@ -17,7 +17,7 @@ pub fn write<E>(plan: Plan, names: [Text], line: fn(Str) fails E) {
     line("")
     line("Pass {pass + 1} of {plan.handlings.size}: feed {envelopes(fed)}, front first")
     write_assignments(plan, pass, names, line)
-    write_emptyings(handling, line)
+    write_emptyings(handling, Span { start: 0, end: fed }, line)
     write_restacking(handling, line)
     write_count(handling.loads[review_bin + 1..].sum(load => load.envelopes), plan, line)
   }
@@ -100,18 +100,16 @@ fn destination(rule: Rule) -> Text {
 }
 
 // Tray 2-3 is the third that's filled from bin 2.
-fn write_emptyings<E>(handling: Handling, line: fn(Str) fails E) {
-  if handling.emptyings.is_empty() { return }
+fn write_emptyings<E>(handling: Handling, fed: Span, line: fn(Str) fails E) {
+  if handling.filled_after.size == 0 { return }
   line("  Empty full bins")
-  var trays = List.filled(handling.loads.size, 0)
-  for emptying in handling.emptyings {
+  for emptying in handling.emptyings(fed) {
     bin = emptying.bin
     after = emptying.after.with_commas()
-    trays[bin] += 1
     if bin == review_bin {
       line("    after envelope {after}: review bin onto the review pile")
     } else {
-      line("    after envelope {after}: bin {bin} into tray {bin}-{trays[bin]}")
+      line("    after envelope {after}: bin {bin} into tray {bin}-{emptying.tray}")
     }
   }
 }

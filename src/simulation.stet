@@ -1,157 +1,152 @@
-// Follows a plan as an operator and a sorter would, and fails if anything goes wrong. It knows
-// nothing of sequences or digits, so it doesn't share the planner's mistakes.
+// Follows a plan's rules as a sorter would, notes when each bin is full, and fails if anything goes
+// wrong.
 //
-// It holds two packed stacks at a time: the one being fed, and the one being built.
-import ./passes { BinNumber, Handling, Machine, Rule, Span, review_bin }
+// It follows one envelope at a time through all of the passes, and gives it the next place in each
+// pile that it reaches. So it only counts, and never has to copy the stack.
+import ./layout { Fault, Layout, scanned_pile }
+import ./packed { Packed }
+import ./passes { Capacity, Handling, Machine, Rule, Span, review_bin }
 import ./stack { Precinct, Stack, Tally }
 
-pub type Fault =
-  | no_such_bin(BinNumber)
-  | overfilled(BinNumber)
-  | wrong_load(BinNumber)  // A bin's envelopes or trays aren't as many as the plan says.
-  | missed_emptying
-  | no_such_envelope
-  | readable_in_review
-  | unreadable_in_stack
-  | envelopes_changed
-  | out_of_order
-
-pub type Simulation {
+// Returns the handling for each pass. `rules_for` gives a pass's rules, and the first pass is 0.
+pub fn run(
+  stack: Stack,
+  tally: Tally,
   machine: Machine,
-  scanned: Tally,
-  pub readonly stack: Stack,
-  pub readonly reviewed: Size,
-}
-
-pub fn Simulation.new(take stack: Stack, precinct_count: Size, machine: Machine) -> Simulation {
-  scanned = stack.tally(precinct_count)
-  Simulation { machine, scanned, stack, reviewed: 0 }
-}
-
-// A bin and its trays. Restacking keeps their envelopes in the order they arrived, so each one is
-// written straight to its place in the next stack, which is from `next` up to `end`.
-type Bin { number: BinNumber, next: Size, end: Size, held: Size = 0, trays: Size = 0 }
-
-// Returns the envelope's position after restacking.
-fn Bin.receive(edit self, capacity: Int) -> Size fails Fault {
-  claim if succeeds { @held == old @held + 1 and @held <= capacity }
-
-  if @held >= capacity { fail :overfilled(@number) }
-  if @next >= @end { fail :wrong_load(@number) }
-  @held += 1
-  @next += 1
-  @next - 1
-}
-
-fn Bin.empty_into_tray(edit self) {
-  @held = 0
-  @trays += 1
-}
-
-// Feeds the whole stack through the sorter, and restacks the bins in order.
-pub fn Simulation.run_pass(edit self, rules: [Rule], handling: Handling) fails Fault {
-  claim if succeeds {
-    @stack.size() + @reviewed == (old @stack).size() + old @reviewed
-  }
-
-  if handling.loads.size - 1 > @machine.bins { fail :no_such_bin(handling.loads.size - 1) }
-
-  var bins = List<Bin>(), restacked_size = 0
-  for number, load in handling.loads {
-    invariant bins.size == number
-    invariant number == 0 or room_left(bins) == restacked_size + room_left(bins[..1])
-
-    start = if number == review_bin { 0 } else { restacked_size }
-    bins.push(Bin { number, next: start, end: start + load.envelopes })
-    if number != review_bin { restacked_size += load.envelopes }
-  }
-
-  var restacked = Stack.blank(restacked_size, rules.size)
-  var seen = List<Size>.filled(rules.size, 0), emptied = 0
-  for position in 0..@stack.size() {
-    invariant bins.is_empty()
-      or room_left(bins) - room_left(bins[..1]) + position
-        == restacked_size + @reviewed - old @reviewed
-    invariant not bins.is_empty()
-      or (position == 0 and restacked_size == 0 and @reviewed == old @reviewed)
-
-    if @stack.get(position) is some(precinct) {
-      number = route(rules[precinct], edit seen[precinct])
-      if number == review_bin { fail :readable_in_review }
-      edit bin = bins.get(number) else fail :no_such_bin(number)
-      restacked.set(bin.receive(@machine.capacity), precinct)
+  pass_count: Size,
+  rules_for: fn(Size) -> List<Rule>,
+) -> List<Handling> fails Fault {
+  var layout = Layout.new(tally, machine, pass_count, rules_for)
+  var sorter = Sorter.new(layout, machine.capacity, tally.by_precinct.size), reviewed = 0
+  for position in 0..stack.size() {
+    if stack.get(position) is some(precinct) {
+      sorter.feed(layout, precinct, Span { start: position, end: position + 1 })
     } else {
-      _ = bins[review_bin].receive(@machine.capacity)
-      @reviewed += 1
-    }
-
-    if handling.emptyings.get(emptied) is some(emptying) and emptying.after == position + 1 {
-      edit bin = bins.get(emptying.bin) else fail :no_such_bin(emptying.bin)
-      bin.empty_into_tray()
-      emptied += 1
+      reviewed += 1
+      if reviewed % machine.capacity == 0 and reviewed < tally.unreadable {
+        sorter.note_tray(0, reviewed / machine.capacity - 1, position + 1)
+      }
     }
   }
 
-  if emptied < handling.emptyings.size { fail :missed_emptying }
-  for number, bin in bins {
-    if bin.next != bin.end or bin.trays != handling.loads[number].trays { fail :wrong_load(number) }
+  if reviewed != tally.unreadable or sorter.next != layout.piles.map(pile => pile.end) {
+    fail :envelopes_changed
   }
 
-  @stack = restacked
-}
-
-spec fn room_left(bins: [Bin]) -> Int { bins.sum(bin => bin.end - bin.next) }
-
-fn route(rule: Rule, edit seen: Size) -> BinNumber {
-  seen += 1
-  if seen <= rule.first_count { rule.first_bin } else { rule.other_bin }
-}
-
-// Moves envelopes to the review pile without a pass. The spans have to run from front to back.
-pub fn Simulation.take_by_hand(edit self, spans: [Span]) fails Fault {
-  claim if succeeds {
-    @stack.size() + @reviewed == (old @stack).size() + old @reviewed
+  var handlings = take layout.handlings
+  for pass, edit handling in handlings {
+    fill_trays(edit handling, sorter.filled[pass])
+    check_trays(handling, machine.capacity)
   }
 
-  var kept = Stack.new(), finished = 0
-  for position in 0..@stack.size() {
-    invariant kept.size() + @reviewed == position + old @reviewed
+  handlings
+}
 
-    envelope = @stack.get(position)
+// `next` has the place that each pile's next envelope will get, and `groups` has the group that
+// each precinct has reached. For each pass, `filled` has a tray's number and then when it was
+// filled.
+type Sorter { capacity: Capacity, next: List<Size>, groups: List<u32>, filled: List<Packed> }
+
+fn Sorter.new(layout: Layout, capacity: Capacity, precinct_count: Size) -> Sorter {
+  var groups = List.filled(precinct_count, u32(layout.groups.size))
+  for number, group in reverse layout.groups { groups[group.precinct] = u32(number) }
+
+  filled = layout.handlings.map(_ => Packed.zeros(0, 0))
+  Sorter { capacity, next: layout.piles.map(pile => pile.start), groups, filled }
+}
+
+// Follows envelopes of one precinct, which are next to each other in the scan.
+fn Sorter.feed(edit self, layout: Layout, precinct: Precinct, scanned: Span) fails Fault {
+  var position = scanned.start
+  while position < scanned.end {
+    var pile = @open_pile(layout, precinct)
+    count = min(scanned.end - position, layout.piles[pile].end - @next[pile])
+    for pass in reverse 0..layout.handlings.size {
+      source = layout.piles[pile].source
+      @receive(
+        layout,
+        pass,
+        pile,
+        count,
+        if source == scanned_pile { position } else { @next[source] },
+      )
+      pile = source
+    }
+
+    position += count
+  }
+}
+
+// Returns the pile in which a precinct's next envelope will end up.
+fn Sorter.open_pile(edit self, layout: Layout, precinct: Precinct) -> Size fails Fault {
+  first = layout.first_group_pile()
+  loop {
+    number = @groups[precinct]
+    group = layout.groups.get(number) else fail :envelopes_changed
+    if group.precinct != precinct { fail :envelopes_changed }
+    if @is_complete(layout, first + number) {
+      @groups[precinct] += 1
+    } else if group.ahead is some(ahead) and not @is_complete(layout, first + ahead) {
+      fail :out_of_order
+    } else {
+      return first + number
+    }
+  }
+}
+
+fn Sorter.is_complete(self, layout: Layout, pile: Size) -> Bool {
+  @next[pile] == layout.piles[pile].end
+}
+
+// Adds `count` envelopes to a pile, when `fed` have been fed before them in the pass.
+fn Sorter.receive(edit self, layout: Layout, pass: Size, pile: Size, count: Size, fed: Size) {
+  load = layout.handlings[pass].loads[layout.piles[pile].bin]
+  received = @next[pile] - load.start
+  for tray in received / @capacity..min((received + count) / @capacity, load.trays) {
+    @note_tray(pass, load.first_tray + tray, fed + (tray + 1) * @capacity - received)
+  }
+
+  @next[pile] += count
+}
+
+fn Sorter.note_tray(edit self, pass: Size, tray: Size, after: Size) {
+  @filled[pass].push(tray)
+  @filled[pass].push(after)
+}
+
+fn fill_trays(edit handling: Handling, filled: Packed) {
+  for at in 0..filled.size by 2 {
+    handling.filled_after.set(filled.get(at), filled.get(at + 1))
+  }
+}
+
+// Checks that every tray was filled, with at least a binful of envelopes fed since the one before.
+fn check_trays(handling: Handling, capacity: Capacity) fails Fault {
+  for bin, load in handling.loads {
+    var previous = 0
+    for tray in load.first_tray..load.first_tray + load.trays {
+      after = handling.filled_after.get(tray)
+      if after - previous < capacity { fail :overfilled(bin) }
+      previous = after
+    }
+  }
+}
+
+// Checks a plan with no pass: `spans` has just the unreadable envelopes, from front to back, and
+// the others are in order.
+pub fn take_by_hand(stack: Stack, spans: [Span]) fails Fault {
+  var finished = 0, previous: Precinct = 0
+  for position in 0..stack.size() {
+    envelope = stack.get(position)
     if spans.get(finished) is some(span) and span.start <= position < span.end {
       if envelope is not none { fail :readable_in_review }
-      @reviewed += 1
       if position + 1 == span.end { finished += 1 }
     } else {
-      kept.push(envelope)
+      precinct = envelope else fail :unreadable_in_stack
+      if precinct < previous { fail :out_of_order }
+      previous = precinct
     }
   }
 
   if finished < spans.size { fail :no_such_envelope }
-  @stack = kept
-}
-
-// Checks the outcome: the stack has just the readable envelopes that were scanned, in order, and
-// the others are in the review pile.
-pub fn Simulation.check_outcome(self) fails Fault {
-  claim if succeeds { is_in_order(@stack) }
-
-  var previous: Precinct = 0
-  for position in 0..@stack.size() {
-    precinct = @stack.get(position) else fail :unreadable_in_stack
-    if precinct < previous { fail :out_of_order }
-    previous = precinct
-  }
-
-  if @stack.tally(@scanned.by_precinct.size).by_precinct != @scanned.by_precinct
-      or @reviewed != @scanned.unreadable {
-    fail :envelopes_changed
-  }
-}
-
-spec fn is_in_order(stack: Stack) -> Bool {
-  every position in 0..stack.size() {
-    stack.get(position) is some(precinct)
-      and (position == 0 or (stack.get(position - 1) is some(before) and before <= precinct))
-  }
 }

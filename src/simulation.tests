@@ -1,105 +1,127 @@
-import ./helpers { all_to, letters_of, stack_of }
-import ./passes { Emptying, Load }
+import random
+import ./helpers { all_to, made_up, stack_from, stack_of }
+import ./passes { Emptying }
+import ./plain
+import ./plan
 
-// This stack takes one pass, by the rules and handling below.
-fn start(letters: Str = "bb?aab?a?") -> Simulation {
-  Simulation.new(stack_of(letters), 2, Machine { bins: 2, capacity: 2 })
+const small_machine = Machine { bins: 2, capacity: 2 }
+
+// Runs one pass, and returns its emptyings.
+fn follow(letters: Str, rules: [Rule]) -> List<Emptying> {
+  stack = stack_of(letters)
+  handlings = run(stack, stack.tally(rules.size), small_machine, 1, _ => copy rules)
+  handlings[0].emptyings(Span { start: 0, end: letters.size })
 }
 
-const good_rules = [all_to(1), all_to(2)]
-
-const good_handling = Handling {
-  emptyings: [
-    Emptying { after: 2, bin: 2 },
-    Emptying { after: 5, bin: 1 },
-    Emptying { after: 7, bin: review_bin },
-  ],
-  loads: List.filled(3, Load { envelopes: 3, trays: 1 }),
+test "full bins are emptied in the order that they fill, even the review bin" {
+  expect follow("aabb??b?aaa", [all_to(1), all_to(2)]) == [
+    Emptying { after: 2, bin: 1, tray: 1 },
+    Emptying { after: 4, bin: 2, tray: 1 },
+    Emptying { after: 6, bin: review_bin, tray: 1 },
+    Emptying { after: 10, bin: 1, tray: 2 },
+  ]
 }
-
-// Returns the stack at the end.
-fn follow(rules: [Rule], handling: Handling) -> Text {
-  var simulation = start()
-  simulation.run_pass(rules, handling)
-  simulation.check_outcome()
-  letters_of(simulation.stack)
-}
-
-test "a good pass is accepted" { expect follow(good_rules, good_handling) == "aaabbb" }
 
 test "a split precinct's first envelopes go to their own bin" {
-  var simulation = start("bab")
-  simulation.run_pass([all_to(1), Rule { first_count: 1, first_bin: 2, other_bin: 1 }], Handling {
-    emptyings: [],
-    loads: [Load {}, Load { envelopes: 2 }, Load { envelopes: 1 }],
-  })
-
-  expect letters_of(simulation.stack) == "abb"
-}
-
-test "a bin that isn't emptied overflows, even the review bin" {
-  var handling = good_handling
-  skipped = handling.emptyings.remove(each(0..3))
-  expect follow(good_rules, handling) fails :overfilled(bin) and bin == skipped.bin
-}
-
-test "a bin that's emptied too late overflows" {
-  var handling = good_handling
-  handling.emptyings[1].after = 8
-  expect follow(good_rules, handling) fails :overfilled(1)
-}
-
-test "an emptying that never comes is noticed" {
-  var handling = good_handling
-  handling.emptyings.push(Emptying { after: 10, bin: 1 })
-  expect follow(good_rules, handling) fails :missed_emptying
-}
-
-test "a wrong count of envelopes or trays is noticed" {
-  var handling = good_handling
-  handling.loads[2] = each(
-    Load { envelopes: 2, trays: 1 },
-    Load { envelopes: 4, trays: 1 },
-    Load { envelopes: 3, trays: 2 },
-  )
-
-  expect follow(good_rules, handling) fails :wrong_load(2)
+  expect follow("bab", [all_to(1), Rule { first_count: 1, first_bin: 2, other_bin: 1 }]) == []
+  expect follow("bab", [
+    all_to(1),
+    Rule { first_count: 1, first_bin: 1, other_bin: 2 },
+  ]) fails :out_of_order
 }
 
 test "a bin that the machine doesn't have is noticed" {
-  expect follow([all_to(1), all_to(3)], good_handling) fails :no_such_bin(3)
-
-  var handling = good_handling
-  handling.loads.push(Load {})
-  expect follow(good_rules, handling) fails :no_such_bin(3)
+  expect follow("ab", [all_to(1), all_to(3)]) fails :no_such_bin(3)
 }
 
 test "a readable envelope can't go to review, and an unreadable one can't stay" {
-  expect follow([all_to(1), all_to(review_bin)], good_handling) fails :readable_in_review
-  expect start("a?b").check_outcome() fails :unreadable_in_stack
+  expect follow("ab", [all_to(1), all_to(review_bin)]) fails :readable_in_review
+  expect take_by_hand(stack_of("a?b"), []) fails :unreadable_in_stack
 }
 
 test "a stack that ends out of order is noticed" {
-  var handling = good_handling
-  handling.emptyings[0].bin = 1
-  handling.emptyings[1].bin = 2
-  expect follow([all_to(2), all_to(1)], handling) fails :out_of_order
+  expect follow("ab", [all_to(2), all_to(1)]) fails :out_of_order
+  expect follow("aba", [all_to(1), all_to(1)]) fails :out_of_order
+  expect take_by_hand(stack_of("aba"), []) fails :out_of_order
 }
 
 test "an envelope that was lost or changed is noticed" {
-  var simulation = start("aab")
-  simulation.stack = stack_of(each("ab", "abb"))
-  expect simulation.check_outcome() fails :envelopes_changed
+  tally = stack_of("aab").tally(2)
+  stack = stack_of(each("ab", "abb", "aabb", "aab?"))
+  expect run(stack, tally, small_machine, 1, _ => [all_to(1), all_to(2)]) fails :envelopes_changed
+}
+
+test "a bin that isn't emptied is noticed, even the review bin" {
+  var handling = Handling.new([3, 3, 3], 2)
+  skipped = each(0..3)
+  for tray, after in [7, 5, 2] {
+    if tray != skipped { handling.filled_after.set(tray, after) }
+  }
+
+  expect check_trays(handling, 2) fails :overfilled(bin) and bin == skipped
 }
 
 test "just the unreadable envelopes may be taken by hand" {
-  var simulation = start("a??b?")
-  simulation.take_by_hand([Span { start: 1, end: 3 }, Span { start: 4, end: 5 }])
-  expect letters_of(simulation.stack) == "ab" and simulation.reviewed == 3
+  take_by_hand(stack_of("a??b?"), [Span { start: 1, end: 3 }, Span { start: 4, end: 5 }])
+  expect take_by_hand(stack_of("a?"), [Span { start: 0, end: 2 }]) fails :readable_in_review
+  expect take_by_hand(stack_of("a?"), [Span { start: 1, end: 3 }]) fails :no_such_envelope
+}
 
-  simulation = start("a?")
-  expect simulation.take_by_hand([Span { start: 0, end: 2 }]) fails :readable_in_review
+// Runs any rules, right or wrong, and compares the outcome with that of really restacking.
+fn expect_plain_outcome(envelopes: [Size?], rules: [List<Rule>], machine: Machine) {
+  var restacked = copy envelopes, wanted = List<List<(Size, Size, Size)>>()
+  for pass_rules in rules {
+    done = plain.run_pass(restacked, pass_rules, machine.capacity)
+    wanted.push(done.emptyings)
+    restacked = done.stack
+  }
 
-  simulation = start("a?")
-  expect simulation.take_by_hand([Span { start: 1, end: 3 }]) fails :no_such_envelope
+  stack = stack_from(envelopes)
+  handlings = run(
+    stack,
+    stack.tally(rules[0].size),
+    machine,
+    rules.size,
+    pass => rules[pass],
+  ) catch fault {
+    expect fault == :out_of_order and not restacked.filter_map(envelope => envelope).is_sorted()
+    return
+  }
+
+  expect restacked.filter_map(envelope => envelope).is_sorted()
+  for pass, handling in handlings {
+    emptyings = handling.emptyings(Span { start: 0, end: envelopes.size })
+    expect emptyings.map(emptying => (emptying.after, emptying.bin, emptying.tray)) == wanted[pass]
+  }
+}
+
+fn any_rule(edit rng: random.Rng, bins: Int) -> Rule {
+  Rule { first_count: rng.below(5), first_bin: 1 + rng.below(bins), other_bin: 1 + rng.below(bins) }
+}
+
+test "made-up rules are accepted just if they sort the stack" (seed: u32) {
+  var rng = random.new(seed)
+  for _ in 0..20 {
+    (precincts, bins) = (1 + rng.below(3), 2 + rng.below(2))
+    envelopes = made_up(edit rng, rng.below(12), precincts)
+    rules = List.filled_by(
+      1 + rng.below(4),
+      _ => List.filled_by(precincts, _ => any_rule(edit rng, bins)),
+    )
+    expect_plain_outcome(envelopes, rules, Machine { bins, capacity: 1 + rng.below(3) })
+  }
+}
+
+test "so is a real plan with one rule changed" (seed: u32) {
+  var rng = random.new(seed)
+  precincts = 2 + rng.below(40)
+  machine = Machine { bins: 2 + rng.below(3), capacity: 1 + rng.below(30) }
+  envelopes = made_up(edit rng, rng.below(500), precincts)
+  real = plan.make(stack_from(envelopes), precincts, machine)
+  var rules = List.filled_by(real.handlings.size, pass => real.rules(pass))
+  if rules.is_empty() { return }
+
+  edit rule = rules[rng.below(rules.size)][rng.below(precincts)]
+  if rng.chance(0.5) { rule.first_count += 1 } else { rule = any_rule(edit rng, machine.bins) }
+  expect_plain_outcome(envelopes, rules, machine)
 }

@@ -1,0 +1,157 @@
+// Works out from the rules alone where each precinct's envelopes lie after each pass. It knows
+// nothing of sequences or digits, so it doesn't share the planner's mistakes.
+//
+// Envelopes that have gone to the same bins in every pass so far lie together in a *pile*, still in
+// the order they were scanned. So each stack is a row of piles, and an envelope's place in it
+// depends only on how many reached its pile first. Envelopes of one precinct that stay together
+// through every pass are a *group*.
+import ./passes { BinNumber, Handling, Machine, Rule, review_bin }
+import ./stack { Tally }
+
+pub type Fault =
+  | no_such_bin(BinNumber)
+  | overfilled(BinNumber)
+  | no_such_envelope
+  | readable_in_review
+  | unreadable_in_stack
+  | envelopes_changed
+  | out_of_order
+
+// The envelopes from `start` up to `end` in a pass's restacked stack. They all came through `bin`,
+// from the pile numbered `source` in the stack before.
+pub data Pile { start: Size, end: Size, source: u32, bin: u32 }
+
+// The number of the pile that stands for the whole scan.
+pub const scanned_pile = 0
+
+// In the last pass, each group has a pile to itself. If it really shares one with the group
+// `ahead`, that only comes to the same thing if all of that group arrives before any of this one.
+pub data Group { precinct: u32, ahead: u32? }
+
+// `piles` has each pass's in turn, and ends with one for each of `groups`. Those are in order of
+// precinct, and a precinct's are in the order they were scanned. No tray in `handlings` is filled.
+pub data Layout { piles: List<Pile>, groups: List<Group>, handlings: List<Handling> }
+
+pub fn Layout.first_group_pile(self) -> Size { @piles.size - @groups.size }
+
+// Part of a precinct: the `size` envelopes that follow its first `skipped` in the scan.
+data Share { precinct: u32, skipped: Size, size: Size, pile: u32, bin: u32 = 0 }
+
+// Fails if the rules name a wrong bin, or would leave the piles out of order.
+pub fn Layout.new(
+  tally: Tally,
+  machine: Machine,
+  pass_count: Size,
+  rules_for: fn(Size) -> List<Rule>,
+) -> Layout fails Fault {
+  require pass_count > 0
+
+  var shares = List<Share>()
+  for precinct, size in tally.by_precinct {
+    if size > 0 {
+      shares.push(Share { precinct: u32(precinct), skipped: 0, size, pile: scanned_pile })
+    }
+  }
+
+  var piles: List<Pile> = [Pile { start: 0, end: 0, source: scanned_pile, bin: review_bin }]
+  var handlings = List<Handling>()
+  for pass in 0..pass_count {
+    if pass > 0 { gather_into_piles(edit shares, edit piles) }
+    shares = sent_to_bins(shares, rules_for(pass), machine)
+    unreadable = if pass == 0 { tally.unreadable } else { 0 }
+    handlings.push(Handling.new(envelopes_by_bin(shares, unreadable), machine.capacity))
+  }
+
+  groups = finish_as_groups(shares, edit piles)
+  Layout { piles, groups, handlings }
+}
+
+// Feeds the shares through one pass, and returns them as they're restacked. One is cut in two if
+// its precinct's rule changes bins partway through it.
+fn sent_to_bins(fed: [Share], rules: [Rule], machine: Machine) -> List<Share> fails Fault {
+  tested claim if succeeds {
+    result.sum(share => share.size) == fed.sum(share => share.size)
+  }
+
+  var restacked = List<Share>(), seen = List<Size>.filled(rules.size, 0)
+  restacked.reserve(fed.size)
+  for share in fed {
+    rule = rules[share.precinct]
+    early = (rule.first_count - seen[share.precinct]).clamp(0, share.size)
+    seen[share.precinct] += share.size
+    if early > 0 {
+      restacked.push(Share { ..share, size: early, bin: sorting_bin(rule.first_bin, machine) })
+    }
+
+    if early < share.size {
+      bin = sorting_bin(rule.other_bin, machine)
+      restacked.push(Share {
+        ..share,
+        skipped: share.skipped + early,
+        size: share.size - early,
+        bin,
+      })
+    }
+  }
+
+  restacked.sort_by_int(share => share.bin)
+  restacked
+}
+
+fn sorting_bin(number: BinNumber, machine: Machine) -> u32 fails Fault {
+  if number == review_bin { fail :readable_in_review }
+  if number > machine.bins { fail :no_such_bin(number) }
+  u32(number)
+}
+
+fn envelopes_by_bin(restacked: [Share], unreadable: Size) -> List<Size> {
+  var envelopes = List<Size>.filled(Int(restacked.last()?.bin else review_bin) + 1, 0)
+  envelopes[review_bin] = unreadable
+  for share in restacked { envelopes[share.bin] += share.size }
+  envelopes
+}
+
+// Adds the piles that a pass has made, and moves each share into its new one.
+fn gather_into_piles(edit restacked: [Share], edit piles: List<Pile>) {
+  var end = 0
+  for edit share in restacked {
+    last = piles[piles.size - 1]
+    if end == 0 or last.source != share.pile or last.bin != share.bin {
+      piles.push(Pile { start: end, end, source: share.pile, bin: share.bin })
+    }
+
+    end += share.size
+    share.pile = u32(piles.size - 1)
+    piles[share.pile].end = end
+  }
+}
+
+// Adds a pile for each share of the final stack, and returns their groups.
+fn finish_as_groups(final: [Share], edit piles: List<Pile>) -> List<Group> fails Fault {
+  tested claim if succeeds { final.is_sorted_by(share => share.precinct) }
+
+  if not final.is_sorted_by(share => share.precinct) { fail :out_of_order }
+  as_scanned = final.sorted_indexes((a, b) => (a.precinct, a.skipped) < (b.precinct, b.skipped))
+  var numbers = List.filled(final.size, u32(0))
+  for number, place in as_scanned { numbers[place] = u32(number) }
+
+  first_pile = piles.size
+  piles.grow_by(final.size, piles[scanned_pile])
+  var groups = List.filled(final.size, Group { precinct: 0, ahead: none }), start = 0
+  for place, share in final {
+    is_behind =
+      place > 0 and final[place - 1].pile == share.pile and final[place - 1].bin == share.bin
+    ahead = if is_behind { some(numbers[place - 1]) } else { none }
+    groups[numbers[place]] = Group { precinct: share.precinct, ahead }
+    piles[first_pile + numbers[place]] = Pile {
+      start,
+      end: start + share.size,
+      source: share.pile,
+      bin: share.bin,
+    }
+
+    start += share.size
+  }
+
+  groups
+}
