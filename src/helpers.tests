@@ -1,31 +1,50 @@
 // Writes a small stack as text, with a letter from a to z for each precinct and ? for an unreadable
 // envelope.
 import random
+import ./part
 import ./passes { BinNumber, Rule }
-import ./stack { Stack }
+import ./stack { Stack, Tally }
 
-pub fn stack_of(letters: Str) -> Stack {
-  stack_from(letters.bytes.map(letter => if letter == '?' {
-    none
-  } else {
-    some(Size(letter - 'a'))
-  }))
+pub fn stack_of(letters: Str, precincts: Size = 26) -> Stack {
+  envelopes =
+    letters.bytes.map(letter => if letter == '?' { none } else { some(Size(letter - 'a')) })
+  stack_from(envelopes, precincts)
 }
 
-pub fn stack_from(envelopes: [Size?]) -> Stack {
-  var stack = Stack.new()
-  for envelope in envelopes { stack.push(envelope) }
+pub fn stack_from(envelopes: [Size?], precincts: Size, part_size: Size = 1 << 20) -> Stack {
+  var stack = Stack.new(precincts)
+  for chunk in envelopes.chunks(part_size) {
+    var builder = part.Builder.new(), codes = Map<u32, u32>()
+    for envelope in chunk {
+      match envelope {
+        some(precinct) => builder.add(codes.get_or_insert(u32(precinct), u32(codes.size)), 1)
+        none => builder.add_unreadable()
+      }
+    }
+
+    stack.push(builder.finish(), codes.keys())
+  }
+
   stack
+}
+
+pub fn envelopes_of(stack: Stack) -> List<Size?> {
+  var envelopes = List<Size?>()
+  stack.each_run((precinct, span) => envelopes.grow_by(span.size(), precinct))
+  stack.each_unreadable(position => envelopes.insert(position, none))
+  envelopes
 }
 
 pub fn letters_of(stack: Stack) -> Text {
   var letters = ""
-  for position in 0..stack.size() {
-    letters.push(if stack.get(position) is some(precinct) { 'a' + u8(precinct) } else { '?' })
+  for envelope in envelopes_of(stack) {
+    letters.push(if envelope is some(precinct) { 'a' + u8(precinct) } else { '?' })
   }
 
   letters
 }
+
+pub fn tally_of(stack: Stack) -> Tally { stack.tally(List.filled(stack.precinct_count, 0)).0 }
 
 // There are few precincts, so that a generated stack has several envelopes from each.
 pub type Envelope = a | b | c | d | e | f | unreadable

@@ -59,7 +59,7 @@ fn main() -> u8 {
   }
 
   machine = passes.Machine { bins: options.bins, capacity: options.capacity }
-  checked = plan.make(stack, names.size, machine)
+  checked = plan.make(stack, machine)
   io.with_stdout(add => report.write(checked, names, line => {
     add(line)
     add("\n")

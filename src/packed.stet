@@ -48,6 +48,18 @@ pub fn Packed.push(edit self, item: Size) {
   @set(@size - 1, item)
 }
 
+// Returns the index of the first item above `limit`, or else `end`, among those from `start` up to
+// `end`. They have to be in order.
+pub fn Packed.find_above(self, limit: Size, start: Size, end: Size) -> Size {
+  var low = start, high = end
+  while low < high {
+    middle = (low + high) / 2
+    if @get(middle) <= limit { low = middle + 1 } else { high = middle }
+  }
+
+  low
+}
+
 pub inline fn Packed.has_room_for(self, item: Size) -> Bool { u64(item) <= mask(@width) }
 
 fn width_needed(largest: Size) -> Width { max(largest.bit_width().ceil_div(8), 1) }

@@ -1,5 +1,6 @@
 // Works out the instructions for one pass through the sorter.
 import ./packed { Packed }
+import ./part { Span }
 import ./radix
 import ./sequences { Placement, Sequences }
 import ./stack { Stack }
@@ -72,10 +73,11 @@ pub fn Handling.new(envelopes_by_bin: [Size], capacity: Capacity) -> Handling {
 pub fn Handling.emptyings(self, fed: Span) -> List<Emptying> {
   var emptyings = List<Emptying>()
   for bin, load in @loads {
-    for tray in @trays_filled(load, fed.start)..load.trays {
-      after = @filled_after.get(load.first_tray + tray)
+    end = load.first_tray + load.trays
+    for tray in @filled_after.find_above(fed.start, load.first_tray, end)..end {
+      after = @filled_after.get(tray)
       if after > fed.end { break }
-      emptyings.push(Emptying { after, bin, tray: tray + 1 })
+      emptyings.push(Emptying { after, bin, tray: tray - load.first_tray + 1 })
     }
   }
 
@@ -83,35 +85,16 @@ pub fn Handling.emptyings(self, fed: Span) -> List<Emptying> {
   emptyings
 }
 
-// Returns how many of a bin's trays are full once `fed` envelopes have been fed.
-fn Handling.trays_filled(self, load: Load, fed: Size) -> Size {
-  var low = 0, high = load.trays
-  while low < high {
-    middle = (low + high) / 2
-    if @filled_after.get(load.first_tray + middle) <= fed {
-      low = middle + 1
-    } else {
-      high = middle
-    }
-  }
-
-  low
-}
-
-// The envelopes at positions from `start` up to, but not including, `end`.
-pub data Span { start: Size, end: Size }
-
-// Returns what to take out by hand from a stack that needs no pass.
+// Returns what to take out by hand from a stack that needs no pass, by positions in the scan.
 pub fn unreadable_spans(stack: Stack) -> List<Span> {
   var spans = List<Span>()
-  for position in 0..stack.size() {
-    if stack.get(position) is not none { continue }
+  stack.each_unreadable(position => {
     if edit spans.last() is some(span) and span.end == position {
       span.end += 1
     } else {
       spans.push(Span { start: position, end: position + 1 })
     }
-  }
+  })
 
   spans
 }

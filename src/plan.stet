@@ -1,5 +1,6 @@
 // Puts a whole plan together, and runs it in the simulation before anyone can see it.
-import ./passes { Handling, Machine, Rule, Span }
+import ./part { Span }
+import ./passes { Handling, Machine, Rule }
 import ./radix
 import ./sequences { Sequences }
 import ./simulation
@@ -15,9 +16,8 @@ pub type Plan {
   pub readonly taken_by_hand: List<Span> = [],
 }
 
-pub fn make(stack: Stack, precinct_count: Size, machine: Machine) -> Plan {
-  tally = stack.tally(precinct_count)
-  found = sequences.find(stack, tally)
+pub fn make(stack: Stack, machine: Machine) -> Plan {
+  (found, tally) = sequences.find(stack)
   var plan = Plan { machine, tally, sequences: found }
   plan.fill_in(stack) catch fault { panic("the plan failed its simulated run: {fault}") }
 

@@ -2,7 +2,7 @@
 import ./helpers { Envelope, precinct_count, spell, stack_of }
 
 fn plan_for(letters: Str, bins: Int, capacity: Int = 2) -> Plan {
-  make(stack_of(letters), precinct_count, Machine { bins, capacity })
+  make(stack_of(letters, precinct_count), Machine { bins, capacity })
 }
 
 fn pass_count(letters: Str, bins: Int) -> Size { plan_for(letters, bins).handlings.size }
@@ -42,7 +42,7 @@ test "with no pass, unreadable envelopes are taken by hand" {
 }
 
 test "any stack can be planned on any machine" (envelopes: List<Envelope>, machine: Machine) {
-  plan = make(stack_of(spell(envelopes)), precinct_count, machine)
+  plan = make(stack_of(spell(envelopes), precinct_count), machine)
   expect plan.tally.unreadable == envelopes.count(envelope => envelope is :unreadable)
 }
 

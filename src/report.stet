@@ -1,5 +1,6 @@
 // Writes a plan as instructions for the sorter's operator, who counts everything from 1.
-import ./passes { Handling, Rule, Span, review_bin }
+import ./part { Span }
+import ./passes { Handling, Rule, review_bin }
 import ./plan { Plan }
 import ./radix
 

@@ -4,7 +4,7 @@ import ./passes { Machine }
 fn report_for(letters: Str, bins: Int, capacity: Int) -> Text {
   names = List.filled_by(26, precinct => "{Char('a' + u8(precinct))}")
   var text = ""
-  write(plan.make(stack_of(letters), names.size, Machine { bins, capacity }), names, line => {
+  write(plan.make(stack_of(letters), Machine { bins, capacity }), names, line => {
     text.add("{line}\n")
   })
 

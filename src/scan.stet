@@ -1,4 +1,5 @@
 // Reads a scan, which has a line for each envelope, and puts its precincts in the requested order.
+import ./part { Code }
 import ./stack { Precinct, Stack }
 
 const unreadable_mark = "?"
@@ -50,46 +51,42 @@ fn checked_name(name: [u8]) -> Text {
 }
 
 // A scan that's being read. If no order was requested, `order` has the precincts seen so far.
-pub type Reader { order: Order, was_requested: Bool, stack: Stack }
+pub type Reader { order: Order, was_requested: Bool, builder: part.Builder }
 
 pub fn Reader.new(take requested: Order?) -> Reader {
   was_requested = requested is not none
-  Reader { order: requested else Order.new(), was_requested, stack: Stack.new() }
+  Reader { order: requested else Order.new(), was_requested, builder: part.Builder.new() }
 }
 
 // Reads the line for the next envelope.
 pub fn Reader.add_line(edit self, line: [u8]) {
   name = line.trim()
   if name == unreadable_mark.bytes {
-    @stack.push(none)
+    @builder.add_unreadable()
   } else if @order.numbers.get(name) is some(precinct) {
-    @stack.push(precinct)
+    @builder.add(Code(precinct), 1)
   } else if @was_requested {
     fail Problem.not_in_order(checked_name(name))
   } else {
-    @stack.push(@order.add(name))
+    @builder.add(Code(@order.add(name)), 1)
   }
 }
 
 pub fn Reader.finish(take self) -> Scan {
-  var scan = Scan { names: take @order.names, stack: take @stack }
-  if not @was_requested { scan.sort_precincts() }
-  scan
+  names = take @order.names
+  sorted = if @was_requested { List.filled_by(names.size, code => code) } else { by_name(names) }
+  var precincts = List.filled(names.size, u32(0)), stack = Stack.new(names.size)
+  for precinct, code in sorted { precincts[code] = u32(precinct) }
+  stack.push((take @builder).finish(), precincts)
+  Scan { names: sorted.map(code => names[code]), stack }
 }
 
-// Renumbers the precincts in the natural order of their names.
-fn Scan.sort_precincts(edit self) {
-  keys = @names.map(name => natural_key(name))
-  var sorted = List.filled_by(keys.size, precinct => precinct)
-  sorted.sort_by(precinct => keys[precinct][..])
-
-  var renumbered = List<Precinct>.filled(sorted.size, 0)
-  for place, precinct in sorted { renumbered[precinct] = place }
-  for position in 0..@stack.size() {
-    if @stack.get(position) is some(precinct) { @stack.set(position, renumbered[precinct]) }
-  }
-
-  @names = sorted.map(precinct => @names[precinct])
+// Returns the names' indexes, in the natural order of the names.
+fn by_name(names: [Text]) -> List<Int> {
+  keys = names.map(name => natural_key(name))
+  var sorted = List.filled_by(keys.size, index => index)
+  sorted.sort_by(index => keys[index][..])
+  sorted
 }
 
 // Returns bytes that sort as a person would sort the names, with 9 before 10 and 2-9 before 2-10.

@@ -1,4 +1,4 @@
-import ./helpers { letters_of }
+import ./helpers { envelopes_of, letters_of }
 
 fn order_of(lines: [Str]) -> Order {
   var order = Order.new()
@@ -38,7 +38,7 @@ test "numbers come out in numeric order, and each envelope keeps its own" (numbe
   scan = scan_of(lines.map(line => line[..]))
   expect scan.names == Set.of(numbers).keys().sorted().map(number => "{number}")
   for position, line in lines {
-    expect scan.stack.get(position).map(precinct => scan.names[precinct]) == line
+    expect envelopes_of(scan.stack)[position].map(precinct => scan.names[precinct]) == line
   }
 }
 

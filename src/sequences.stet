@@ -9,7 +9,7 @@
 // Taking all that's ahead is never worse than leaving some, so no split has fewer sequences. It
 // relies on a precinct's envelopes being interchangeable: in b a b, the last b follows a for free.
 import ./packed { Packed }
-import ./stack { Stack, Tally }
+import ./stack { Precinct, Stack, Tally }
 
 // Where a precinct's envelopes belong. The first `passed` of them in the stack are in the sequence
 // after `sequence`, and the rest are in `sequence` itself.
@@ -18,53 +18,52 @@ pub data Placement { sequence: Size, passed: Size }
 // `placements` has an item for each precinct, including any that has no envelopes.
 pub data Sequences { count: Size, placements: List<Placement> }
 
-pub fn find(stack: Stack, tally: Tally) -> Sequences {
-  positions = positions_by_precinct(stack, tally)
-  var placements = List<Placement>()
-  var sequence = 0, walked = 0  // This walk has gone by the first `walked` envelopes.
-  var start = 0
-  for envelopes in tally.by_precinct {
-    var passed = 0
-    while passed < envelopes and positions.get(start + passed) < walked { passed += 1 }
+// Returns the stack's tally too, since the same sweep counts both.
+pub fn find(stack: Stack) -> (Sequences, Tally) {
+  (tally, passed_by_precinct) = stack.tally(walk_by_index(stack))
+  var placements = List<Placement>(), sequence = 0
+  for precinct, passed in passed_by_precinct {
+    // If all of them were passed, the precinct isn't split, and just begins the next sequence.
+    placements.push(
+      if passed > 0 and passed == tally.by_precinct[precinct] {
+        Placement { sequence: sequence + 1, passed: 0 }
+      } else {
+        Placement { sequence, passed }
+      }
+    )
 
-    if passed == 0 {
-      placements.push(Placement { sequence, passed })
-      if envelopes > 0 { walked = positions.get(start + envelopes - 1) + 1 }
-    } else {
-      // If all of them were passed, the precinct isn't split, and just begins the next sequence.
-      placements.push(
-        if passed == envelopes {
-          Placement { sequence: sequence + 1, passed: 0 }
-        } else {
-          Placement { sequence, passed }
-        }
-      )
-
-      sequence += 1
-      walked = positions.get(start + passed - 1) + 1
-    }
-
-    start += envelopes
+    if passed > 0 { sequence += 1 }
   }
 
-  Sequences { count: if positions.size == 0 { 0 } else { sequence + 1 }, placements }
+  (Sequences { count: if stack.readable == 0 { 0 } else { sequence + 1 }, placements }, tally)
 }
 
-// Returns the positions of the first precinct's envelopes from front to back, then those of the
-// second, and so on. Searching the stack for each precinct would take quadratic time.
-fn positions_by_precinct(stack: Stack, tally: Tally) -> Packed {
-  var next_slots = List<Size>(), readable = 0
-  for envelopes in tally.by_precinct {
-    next_slots.push(readable)
-    readable += envelopes
+// Returns, for each precinct, how many envelopes the walk has gone by when its turn comes.
+// `last_end` gives the position just past a precinct's last envelope that's ahead of a position.
+inline fn walk<E>(stack: Stack, last_end: fn(Precinct, Size) -> Size? fails E) -> List<Size> {
+  var marks = List<Size>(), walked = 0
+  for precinct in 0..stack.precinct_count {
+    marks.push(walked)
+    walked = last_end(precinct, walked) else last_end(precinct, stack.readable) else walked
   }
 
-  var positions = Packed.zeros(readable, stack.size())
-  for position in 0..stack.size() {
-    precinct = stack.get(position) else continue
-    positions.set(next_slots[precinct], position)
-    next_slots[precinct] += 1
-  }
+  marks
+}
 
-  positions
+// Lists where each precinct's runs end. A walk only stops at the end of a run, so never inside one.
+fn walk_by_index(stack: Stack) -> List<Size> {
+  var starts = List<Size>.filled(stack.precinct_count + 1, 0)
+  stack.each_run((precinct, _) => { starts[precinct + 1] += 1 })
+  for precinct in 0..stack.precinct_count { starts[precinct + 1] += starts[precinct] }
+
+  var ends = Packed.zeros(starts[stack.precinct_count], stack.readable), next = copy starts
+  stack.each_run((precinct, span) => {
+    ends.set(next[precinct], span.end)
+    next[precinct] += 1
+  })
+
+  walk(stack, (precinct, position) => {
+    beyond = ends.find_above(position, starts[precinct], starts[precinct + 1])
+    if beyond == starts[precinct] { none } else { some(ends.get(beyond - 1)) }
+  })
 }

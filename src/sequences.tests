@@ -2,11 +2,11 @@ import ./helpers { Envelope, precinct_count, spell, stack_of }
 
 // Returns the letters of each sequence that `find` describes, from front to back.
 fn found_in(letters: Str) -> List<Text> {
-  stack = stack_of(letters)
-  sequences = find(stack, stack.tally(precinct_count))
+  (sequences, _) = find(stack_of(letters, precinct_count))
   var found = List<Text>.filled(sequences.count, ""), seen = List.filled(precinct_count, 0)
-  for position, letter in letters.bytes {
-    precinct = stack.get(position) else continue
+  for letter in letters.bytes {
+    if letter == '?' { continue }
+    precinct = letter - 'a'
     placement = sequences.placements[precinct]
     found[placement.sequence + Int(seen[precinct] < placement.passed)].push(letter)
     seen[precinct] += 1

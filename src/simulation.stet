@@ -5,8 +5,9 @@
 // pile that it reaches. So it only counts, and never has to copy the stack.
 import ./layout { Fault, Layout, scanned_pile }
 import ./packed { Packed }
-import ./passes { Capacity, Handling, Machine, Rule, Span, review_bin }
-import ./stack { Precinct, Stack, Tally }
+import ./part { Span }
+import ./passes { Capacity, Handling, Machine, Rule, review_bin }
+import ./stack { Precinct, Section, Stack, Tally }
 
 // Returns the handling for each pass. `rules_for` gives a pass's rules, and the first pass is 0.
 pub fn run(
@@ -17,19 +18,9 @@ pub fn run(
   rules_for: fn(Size) -> List<Rule>,
 ) -> List<Handling> fails Fault {
   var layout = Layout.new(tally, machine, pass_count, rules_for)
-  var sorter = Sorter.new(layout, machine.capacity, tally.by_precinct.size), reviewed = 0
-  for position in 0..stack.size() {
-    if stack.get(position) is some(precinct) {
-      sorter.feed(layout, precinct, Span { start: position, end: position + 1 })
-    } else {
-      reviewed += 1
-      if reviewed % machine.capacity == 0 and reviewed < tally.unreadable {
-        sorter.note_tray(0, reviewed / machine.capacity - 1, position + 1)
-      }
-    }
-  }
-
-  if reviewed != tally.unreadable or sorter.next != layout.piles.map(pile => pile.end) {
+  var sorter = Sorter.new(layout, machine.capacity, stack.precinct_count)
+  for section in stack.sections { sorter.feed_section(layout, section) }
+  if stack.unreadable != tally.unreadable or sorter.next != layout.piles.map(pile => pile.end) {
     fail :envelopes_changed
   }
 
@@ -55,21 +46,30 @@ fn Sorter.new(layout: Layout, capacity: Capacity, precinct_count: Size) -> Sorte
   Sorter { capacity, next: layout.piles.map(pile => pile.start), groups, filled }
 }
 
-// Follows envelopes of one precinct, which are next to each other in the scan.
-fn Sorter.feed(edit self, layout: Layout, precinct: Precinct, scanned: Span) fails Fault {
+fn Sorter.feed_section(edit self, layout: Layout, section: Section) fails Fault {
+  section.part.each_run((code, span) => @feed(layout, section, section.precincts[code], span))
+
+  // The review bin's trays come first.
+  end = (section.unreadable_ahead + section.part.gaps.size) / @capacity
+  for tray in section.unreadable_ahead / @capacity
+      ..min(end, layout.handlings[0].loads[review_bin].trays) {
+    position =
+      section.part.unreadable_position((tray + 1) * @capacity - 1 - section.unreadable_ahead)
+    @note_tray(0, tray, section.start + section.unreadable_ahead + position + 1)
+  }
+}
+
+// Follows envelopes of one precinct, which are next to each other in a section.
+fn Sorter.feed(edit self, layout: Layout, section: Section, precinct: Precinct, scanned: Span)
+    fails Fault {
   var position = scanned.start
   while position < scanned.end {
     var pile = @open_pile(layout, precinct)
     count = min(scanned.end - position, layout.piles[pile].end - @next[pile])
     for pass in reverse 0..layout.handlings.size {
       source = layout.piles[pile].source
-      @receive(
-        layout,
-        pass,
-        pile,
-        count,
-        if source == scanned_pile { position } else { @next[source] },
-      )
+      fed = if source == scanned_pile { position } else { @next[source] }
+      @receive(layout, section, pass, pile, count, fed)
       pile = source
     }
 
@@ -99,11 +99,26 @@ fn Sorter.is_complete(self, layout: Layout, pile: Size) -> Bool {
 }
 
 // Adds `count` envelopes to a pile, when `fed` have been fed before them in the pass.
-fn Sorter.receive(edit self, layout: Layout, pass: Size, pile: Size, count: Size, fed: Size) {
+// In the first pass, that counts just the section's readable envelopes.
+fn Sorter.receive(
+  edit self,
+  layout: Layout,
+  section: Section,
+  pass: Size,
+  pile: Size,
+  count: Size,
+  fed: Size,
+) {
   load = layout.handlings[pass].loads[layout.piles[pile].bin]
   received = @next[pile] - load.start
   for tray in received / @capacity..min((received + count) / @capacity, load.trays) {
-    @note_tray(pass, load.first_tray + tray, fed + (tray + 1) * @capacity - received)
+    var after = fed + (tray + 1) * @capacity - received
+    if pass == 0 {
+      gaps = section.part.gaps
+      after += section.start + section.unreadable_ahead + gaps.find_above(after - 1, 0, gaps.size)
+    }
+
+    @note_tray(pass, load.first_tray + tray, after)
   }
 
   @next[pile] += count
@@ -135,18 +150,30 @@ fn check_trays(handling: Handling, capacity: Capacity) fails Fault {
 // Checks a plan with no pass: `spans` has just the unreadable envelopes, from front to back, and
 // the others are in order.
 pub fn take_by_hand(stack: Stack, spans: [Span]) fails Fault {
-  var finished = 0, previous: Precinct = 0
-  for position in 0..stack.size() {
-    envelope = stack.get(position)
-    if spans.get(finished) is some(span) and span.start <= position < span.end {
-      if envelope is not none { fail :readable_in_review }
-      if position + 1 == span.end { finished += 1 }
+  // All of the first `finished` spans are gone, and `taken` of the next.
+  var finished = 0, taken = 0
+  stack.each_unreadable(position => {
+    span = spans.get(finished) else fail Fault.unreadable_in_stack
+    if position < span.start + taken { fail Fault.unreadable_in_stack }
+    if position > span.start + taken { fail Fault.readable_in_review }
+    (finished, taken) = if position + 1 == span.end {
+      (finished + 1, 0)
     } else {
-      precinct = envelope else fail :unreadable_in_stack
-      if precinct < previous { fail :out_of_order }
-      previous = precinct
+      (finished, taken + 1)
+    }
+  })
+
+  if spans.get(finished) is some(span) {
+    fail if span.start + taken < stack.readable + stack.unreadable {
+      Fault.readable_in_review
+    } else {
+      Fault.no_such_envelope
     }
   }
 
-  if finished < spans.size { fail :no_such_envelope }
+  var previous: Precinct = 0
+  stack.each_run((precinct, _) => {
+    if precinct < previous { fail Fault.out_of_order }
+    previous = precinct
+  })
 }

@@ -1,5 +1,5 @@
 import random
-import ./helpers { all_to, made_up, stack_from, stack_of }
+import ./helpers { all_to, made_up, stack_from, stack_of, tally_of }
 import ./passes { Emptying }
 import ./plain
 import ./plan
@@ -8,8 +8,8 @@ const small_machine = Machine { bins: 2, capacity: 2 }
 
 // Runs one pass, and returns its emptyings.
 fn follow(letters: Str, rules: [Rule]) -> List<Emptying> {
-  stack = stack_of(letters)
-  handlings = run(stack, stack.tally(rules.size), small_machine, 1, _ => copy rules)
+  stack = stack_of(letters, rules.size)
+  handlings = run(stack, tally_of(stack), small_machine, 1, _ => copy rules)
   handlings[0].emptyings(Span { start: 0, end: letters.size })
 }
 
@@ -46,8 +46,8 @@ test "a stack that ends out of order is noticed" {
 }
 
 test "an envelope that was lost or changed is noticed" {
-  tally = stack_of("aab").tally(2)
-  stack = stack_of(each("ab", "abb", "aabb", "aab?"))
+  tally = tally_of(stack_of("aab", 2))
+  stack = stack_of(each("ab", "abb", "aabb", "aab?"), 2)
   expect run(stack, tally, small_machine, 1, _ => [all_to(1), all_to(2)]) fails :envelopes_changed
 }
 
@@ -76,14 +76,8 @@ fn expect_plain_outcome(envelopes: [Size?], rules: [List<Rule>], machine: Machin
     restacked = done.stack
   }
 
-  stack = stack_from(envelopes)
-  handlings = run(
-    stack,
-    stack.tally(rules[0].size),
-    machine,
-    rules.size,
-    pass => rules[pass],
-  ) catch fault {
+  stack = stack_from(envelopes, rules[0].size, 1 + envelopes.size / 3)
+  handlings = run(stack, tally_of(stack), machine, rules.size, pass => rules[pass]) catch fault {
     expect fault == :out_of_order and not restacked.filter_map(envelope => envelope).is_sorted()
     return
   }
@@ -117,7 +111,7 @@ test "so is a real plan with one rule changed" (seed: u32) {
   precincts = 2 + rng.below(40)
   machine = Machine { bins: 2 + rng.below(3), capacity: 1 + rng.below(30) }
   envelopes = made_up(edit rng, rng.below(500), precincts)
-  real = plan.make(stack_from(envelopes), precincts, machine)
+  real = plan.make(stack_from(envelopes, precincts), machine)
   var rules = List.filled_by(real.handlings.size, pass => real.rules(pass))
   if rules.is_empty() { return }
 

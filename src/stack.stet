@@ -1,47 +1,112 @@
-import ./packed { Packed }
+// The envelopes as they were scanned. Nothing is kept but each one's precinct, since a sorter
+// treats the envelopes of one precinct alike.
+//
+// Positions count only the readable envelopes, unless they're said to be in the scan. Position 0 is
+// the front, which is fed first.
+import parallel
+import ./part { Code, Part, Span, block_size }
 
 // A precinct's place in a list of precincts, counting from 0.
 pub type Precinct = Size
 
-// The precinct of each envelope, or none if it's unreadable. Position 0 is the front, which is fed
-// first. Nothing else is kept, since a sorter treats the envelopes of one precinct alike.
-//
-// The code for an unreadable envelope is 0, and any other's is its precinct plus one.
-pub type Stack { codes: Packed }
+// A part of the stack, with the precinct that each of its codes stands for, and how many readable
+// and unreadable envelopes are ahead of it.
+pub data Section { part: Part, precincts: List<u32>, start: Size, unreadable_ahead: Size }
 
-pub fn Stack.new() -> Stack { Stack.blank(0, 0) }
-
-// Returns a stack of unreadable envelopes, each of which can be set to any of the precincts.
-pub fn Stack.blank(size: Size, precinct_count: Size) -> Stack {
-  Stack { codes: Packed.zeros(size, precinct_count) }
+pub type Stack {
+  pub readonly precinct_count: Size,
+  pub readonly sections: List<Section> = [],
+  pub readonly readable: Size = 0,
+  pub readonly unreadable: Size = 0,
 }
 
-pub inline fn Stack.size(self) -> Size { @codes.size }
+pub fn Stack.new(precinct_count: Size) -> Stack { Stack { precinct_count } }
 
-pub inline fn Stack.get(self, position: Int) -> Precinct? {
-  code = @codes.get(position)
-  if code == 0 { none } else { code - 1 }
+// Adds a part at the back. No two of its codes may stand for one precinct.
+pub fn Stack.push(edit self, take part: Part, take precincts: List<u32>) {
+  (start, unreadable_ahead) = (@readable, @unreadable)
+  @readable += part.readable()
+  @unreadable += part.gaps.size
+  @sections.push(Section { part, precincts, start, unreadable_ahead })
 }
 
-pub inline fn Stack.set(edit self, position: Int, precinct: Precinct) {
-  @codes.set(position, precinct + 1)
+// Calls `visit` with the readable envelopes, from front to back. A run may come in several pieces.
+pub inline fn Stack.each_run<E>(self, visit: fn(Precinct, Span) fails E) {
+  for section in @sections {
+    section.part.each_run((code, span) => {
+      start = section.start + span.start
+      visit(section.precincts[code], Span { start, end: start + span.size() })
+    })
+  }
 }
 
-pub fn Stack.push(edit self, envelope: Precinct?) {
-  @codes.push(if envelope is some(precinct) { precinct + 1 } else { 0 })
+// Calls `visit` with each unreadable envelope's position in the scan.
+pub inline fn Stack.each_unreadable<E>(self, visit: fn(Size) fails E) {
+  for section in @sections {
+    for number in 0..section.part.gaps.size {
+      visit(section.start + section.unreadable_ahead + section.part.unreadable_position(number))
+    }
+  }
 }
 
-// How many envelopes of each kind a stack has.
-pub data Tally { by_precinct: List<Size>, unreadable: Size }
+// How many envelopes of each kind a stack has. `by_code` has a list for each section.
+pub data Tally { by_precinct: List<Size>, unreadable: Size, by_code: List<List<Size>> }
 
-pub fn Stack.tally(self, precinct_count: Size) -> Tally {
-  var tally = Tally { by_precinct: List.filled(precinct_count, 0), unreadable: 0 }
-  for position in 0..@size() {
-    match @get(position) {
-      some(precinct) => tally.by_precinct[precinct] += 1
-      none => tally.unreadable += 1
+// Counts the envelopes. `marks` has a position for each precinct, and the list that's returned has
+// how many of the precinct's envelopes are ahead of that.
+pub fn Stack.tally(self, marks: [Size]) -> (Tally, List<Size>) {
+  var by_precinct = List<Size>.filled(@precinct_count, 0)
+  var ahead = List<Size>.filled(@precinct_count, 0), by_code = List<List<Size>>()
+  for number, counts in take parallel.map(@sections, section => section.count(marks)) {
+    for code, precinct in @sections[number].precincts {
+      by_precinct[precinct] += counts.all[code]
+      ahead[precinct] += counts.ahead_of_mark[code]
+    }
+
+    by_code.push(take counts.all)
+  }
+
+  (Tally { by_precinct, unreadable: @unreadable, by_code }, ahead)
+}
+
+// Each list has an item for each code.
+data Counts { all: List<Size>, ahead_of_mark: List<Size> }
+
+// A mark, with its position counted from the start of a section.
+data Mark { position: Size, code: Code }
+
+fn Section.count(self, marks: [Size]) -> Counts {
+  var due = List<Mark>()  // The next one is at the end.
+  for code, precinct in @precincts {
+    position = min(marks[precinct] - @start, @part.readable())
+    if position > 0 { due.push(Mark { position, code: Code(code) }) }
+  }
+
+  due.sort_by_int(mark => -mark.position)
+
+  var all = List<Size>.filled(@precincts.size, 0), ahead_of_mark = copy all
+  var codes = List.filled(block_size, Code(0)), position = 0
+  for stretch in @part.stretches {
+    start = position
+    if stretch.content is :block(number) { _ = @part.unpack(number, edit codes) }
+    while position < stretch.end {
+      end = min(due.last()?.position else stretch.end, stretch.end)
+      match stretch.content {
+        :run(code) => all[code] += end - position
+        :block(_) => count_codes(codes[position - start..end - start], edit all)
+      }
+
+      position = end
+      while due.last() is some(mark) and mark.position == position {
+        ahead_of_mark[mark.code] = all[mark.code]
+        due.pop()
+      }
     }
   }
 
-  tally
+  Counts { all, ahead_of_mark }
+}
+
+fn count_codes(codes: [Code], edit counts: [Size]) {
+  for code in codes { counts[code] += 1 }
 }

@@ -1,23 +1,25 @@
-import ./helpers { letters_of, stack_of }
+import random
+import ./helpers { envelopes_of, made_up, stack_from, stack_of, tally_of }
 
-test "a stack gives back what was pushed" (envelopes: List<u32?>) {
-  var stack = Stack.new()
-  for envelope in envelopes { stack.push(envelope.map(precinct => Int(precinct))) }
-  expect stack.size() == envelopes.size
-  for position, envelope in envelopes {
-    expect stack.get(position) == envelope.map(precinct => Int(precinct))
-  }
-}
-
-test "a blank stack has room for its last precinct" {
-  precinct_count = each(1, 255, 256, 65_535, 65_536)
-  var stack = Stack.blank(2, precinct_count)
-  stack.set(0, precinct_count - 1)
-  expect stack.get(0) == precinct_count - 1 and stack.get(1) is none
+test "a stack gives back what was pushed" (seed: u32, part_size: u8) {
+  var rng = random.new(seed)
+  envelopes = made_up(edit rng, 500, 5)
+  expect envelopes_of(stack_from(envelopes, 5, Int(part_size) + 1)) == envelopes
 }
 
 test "a tally counts each precinct, and the unreadable" {
-  stack = stack_of("ca?c")
-  expect letters_of(stack) == "ca?c"
-  expect stack.tally(4) == Tally { by_precinct: [1, 0, 2, 0], unreadable: 1 }
+  tally = tally_of(stack_of("ca?c", 4))
+  expect tally.by_precinct == [1, 0, 2, 0] and tally.unreadable == 1
+}
+
+test "a tally counts what's ahead of each precinct's mark" (seed: u32, part_size: u8) {
+  var rng = random.new(seed)
+  envelopes = made_up(edit rng, 500, 5)
+  readable = envelopes.filter_map(envelope => envelope)
+  marks = List<Size>.filled_by(5, _ => rng.below(readable.size + 1))
+  (tally, ahead) = stack_from(envelopes, 5, Int(part_size) + 1).tally(marks)
+  for precinct, mark in marks {
+    expect tally.by_precinct[precinct] == readable.count(each => each == precinct)
+    expect ahead[precinct] == readable[..mark].count(each => each == precinct)
+  }
 }
