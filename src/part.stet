@@ -35,6 +35,9 @@ pub type Part {
 
 pub fn Part.readable(self) -> Size { @stretches.last()?.end else 0 }
 
+// Returns about how many steps `each_run` takes.
+pub fn Part.run_count(self) -> Size { @stretches.size + @blocks.sum(block => Int(block.size)) }
+
 // Returns the position in the scan of an unreadable envelope. The first of them is 0.
 pub fn Part.unreadable_position(self, number: Size) -> Size { @gaps.get(number) + number }
 
@@ -51,6 +54,47 @@ pub inline fn Part.each_run<E>(self, visit: fn(Code, Span) fails E) {
 
     start = stretch.end
   }
+}
+
+// Returns the last position ahead of `end` that has this code.
+pub fn Part.find_last(self, code: Code, end: Size) -> Size? {
+  last = @stretches.partition_point(stretch => stretch.end < end)
+  for number in reverse 0..min(last + 1, @stretches.size) {
+    start = if number == 0 { 0 } else { @stretches[number - 1].end }
+    size = min(end, @stretches[number].end) - start
+    match @stretches[number].content {
+      :run(found) => if found == code and size > 0 { return start + size - 1 }
+      :block(block) => if @find_last_in(@blocks[block], code, size) is some(at) {
+        return start + at
+      }
+    }
+  }
+
+  none
+}
+
+// Searches the codes' lowest bytes, and only looks at the rest of one that matches.
+fn Part.find_last_in(self, block: Block, code: Code, end: Size) -> Size? {
+  bytes = @bytes[block.offset..]
+  var at = end
+  loop {
+    at = try bytes[..at].find_last(u8.wrap(code))
+    if block.code_at(bytes, at) == code { return at }
+  }
+}
+
+fn Block.code_at(self, bytes: [u8], at: Size) -> Code {
+  size = Int(@size)
+  if @bits == 12 {
+    half = size.ceil_div(2)
+    is_second = Int(at >= half)
+    high = (bytes[size + at - half * is_second] >> (4 * is_second)) & 15
+    return Code(bytes[at]) | (Code(high) << 8)
+  }
+
+  var code: Code = 0
+  for byte in 0..Int(@bits) / 8 { code |= Code(bytes[byte * size + at]) << (8 * byte) }
+  code
 }
 
 // Writes a block's codes at the start of `codes`, and returns how many there are.

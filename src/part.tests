@@ -41,3 +41,18 @@ test "a long run is kept whole, even across unreadable envelopes" {
   expect part.stretches == [Stretch { end: 1003, content: :run(7) }]
   expect part.unreadable_position(0) == 0 and part.unreadable_position(1) == 4
 }
+
+test "a search finds the last of a code, and not one that only ends in the same byte" (seed: u32) {
+  var rng = random.new(seed), codes = List<Code>()
+  choices = [Code(5), 0x105, 0xf05, 0x1005, 0x1_0005, 0x100_0005][..1 + rng.below(6)].list()
+  for _ in 0..rng.below(60) {
+    codes.grow_by(if rng.chance(0.1) { 40 } else { 1 }, choices[rng.below(choices.size)])
+  }
+
+  part = part_of(codes)
+  for code in choices {
+    for end in 0..=codes.size {
+      expect part.find_last(code, end) == codes[..end].find_last(code)
+    }
+  }
+}

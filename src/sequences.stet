@@ -11,6 +11,9 @@
 import ./packed { Packed }
 import ./stack { Precinct, Stack, Tally }
 
+// A search goes by at least this many envelopes in the time that it takes to index one.
+const search_speedup = 16
+
 // Where a precinct's envelopes belong. The first `passed` of them in the stack are in the sequence
 // after `sequence`, and the rest are in `sequence` itself.
 pub data Placement { sequence: Size, passed: Size }
@@ -20,7 +23,9 @@ pub data Sequences { count: Size, placements: List<Placement> }
 
 // Returns the stack's tally too, since the same sweep counts both.
 pub fn find(stack: Stack) -> (Sequences, Tally) {
-  (tally, passed_by_precinct) = stack.tally(walk_by_index(stack))
+  search_limit = search_speedup * stack.sections.sum(section => section.part.run_count())
+  marks = walk_by_search(stack, search_limit) catch SearchTooLong {} { walk_by_index(stack) }
+  (tally, passed_by_precinct) = stack.tally(marks)
   var placements = List<Placement>(), sequence = 0
   for precinct, passed in passed_by_precinct {
     // If all of them were passed, the precinct isn't split, and just begins the next sequence.
@@ -48,6 +53,28 @@ inline fn walk<E>(stack: Stack, last_end: fn(Precinct, Size) -> Size? fails E) -
   }
 
   marks
+}
+
+type SearchTooLong {}
+
+// Searches backward for each precinct, which needs no index. In a shuffled stack the next one is
+// never far away. In others this could take quadratic time, so it goes by only `limit` envelopes.
+fn walk_by_search(stack: Stack, limit: Size) -> List<Size> fails SearchTooLong {
+  codes = stack.sections.map(section => section.codes(stack.precinct_count))
+  var searched = 0
+  walk(stack, (precinct, position) => {
+    for number, section in reverse stack.sections {
+      code = codes[number][precinct] else continue
+      end = min(position - section.start, section.part.readable())
+      if end <= 0 { continue }
+      found = section.part.find_last(code, end)
+      searched += end - (found else 0)
+      if searched > limit { fail SearchTooLong {} }
+      if found is some(at) { return some(section.start + at + 1) }
+    }
+
+    none
+  })
 }
 
 // Lists where each precinct's runs end. A walk only stops at the end of a run, so never inside one.

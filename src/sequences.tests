@@ -1,4 +1,5 @@
-import ./helpers { Envelope, precinct_count, spell, stack_of }
+import random
+import ./helpers { Envelope, made_up, precinct_count, spell, stack_from, stack_of }
 
 // Returns the letters of each sequence that `find` describes, from front to back.
 fn found_in(letters: Str) -> List<Text> {
@@ -44,4 +45,15 @@ fn found_by_walking(letters: Str) -> List<Text> {
 test "finds what repeated walks through the stack find" (envelopes: List<Envelope>) {
   letters = spell(envelopes)
   expect found_in(letters) == found_by_walking(letters)
+}
+
+test "searching and indexing walk the same way" (seed: u32, part_size: u8) {
+  var rng = random.new(seed)
+  precincts = 1 + rng.below(30)
+  stack = stack_from(made_up(edit rng, 600, precincts), precincts, Int(part_size) + 1)
+  expect walk_by_search(stack, 1 << 40) == walk_by_index(stack)
+}
+
+test "a search gives up at its limit" {
+  expect walk_by_search(stack_of("abcdef"), 10) fails SearchTooLong {}
 }

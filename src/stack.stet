@@ -13,6 +13,13 @@ pub type Precinct = Size
 // and unreadable envelopes are ahead of it.
 pub data Section { part: Part, precincts: List<u32>, start: Size, unreadable_ahead: Size }
 
+// Returns each precinct's code, if the section has one for it.
+pub fn Section.codes(self, precinct_count: Size) -> List<Code?> {
+  var codes = List<Code?>.filled(precinct_count, none)
+  for code, precinct in @precincts { codes[precinct] = Code(code) }
+  codes
+}
+
 pub type Stack {
   pub readonly precinct_count: Size,
   pub readonly sections: List<Section> = [],
