@@ -34,6 +34,25 @@ pub data Layout { piles: List<Pile>, groups: List<Group>, handlings: List<Handli
 
 pub fn Layout.first_group_pile(self) -> Size { @piles.size - @groups.size }
 
+// Returns the place for each pile's next envelope, once each precinct has had `arrived` envelopes.
+pub fn Layout.places_after(self, take arrived: List<Size>) -> List<Size> {
+  var left = arrived, places = List<Size>.filled(@piles.size, 0)
+  for number, group in @groups {
+    pile = @first_group_pile() + number
+    places[pile] = min(left[group.precinct], @piles[pile].end - @piles[pile].start)
+    left[group.precinct] -= places[pile]
+  }
+
+  // Until a pile's turn here, its item is how many envelopes it has had.
+  for number, pile in reverse @piles {
+    places[pile.source] += places[number]
+    places[number] += pile.start
+  }
+
+  places[scanned_pile] = 0
+  places
+}
+
 // Part of a precinct: the `size` envelopes that follow its first `skipped` in the scan.
 data Share { precinct: u32, skipped: Size, size: Size, pile: u32, bin: u32 = 0 }
 

@@ -2,10 +2,13 @@
 // wrong.
 //
 // It follows one envelope at a time through all of the passes, and gives it the next place in each
-// pile that it reaches. So it only counts, and never has to copy the stack.
+// pile that it reaches. So it only counts, and never has to copy the stack. The tally
+// says where each section's counts should start, so that the sections can run side by side.
+import parallel
+import ./counters { Counters }
 import ./layout { Fault, Layout, scanned_pile }
 import ./packed { Packed }
-import ./part { Span }
+import ./part { Code, Span, block_size }
 import ./passes { Capacity, Handling, Machine, Rule, review_bin }
 import ./stack { Precinct, Section, Stack, Tally }
 
@@ -18,58 +21,123 @@ pub fn run(
   rules_for: fn(Size) -> List<Rule>,
 ) -> List<Handling> fails Fault {
   var layout = Layout.new(tally, machine, pass_count, rules_for)
-  var sorter = Sorter.new(layout, machine.capacity, stack.precinct_count)
-  for section in stack.sections { sorter.feed_section(layout, section) }
-  if stack.unreadable != tally.unreadable or sorter.next != layout.piles.map(pile => pile.end) {
+  if stack.readable != tally.by_precinct.sum() or stack.unreadable != tally.unreadable {
     fail :envelopes_changed
   }
 
-  var handlings = take layout.handlings
-  for pass, edit handling in handlings {
-    fill_trays(edit handling, sorter.filled[pass])
-    check_trays(handling, machine.capacity)
+  // Each run has counters for every pile, which can take more memory than the stack itself.
+  count = stack.sections.size
+  filled_by_section = if layout.piles.size * count <= stack.readable {
+    parallel.filled_by(count, number => run_section(stack, tally, layout, machine.capacity, number))
+  } else {
+    List.filled_by(count, number => run_section(stack, tally, layout, machine.capacity, number))
   }
+
+  var handlings = take layout.handlings
+  handlings.parallel_each((pass, edit handling) => {
+    for filled in filled_by_section { fill_trays(edit handling, filled[pass]) }
+    check_trays(handling, machine.capacity)
+  })
 
   handlings
 }
 
-// `next` has the place that each pile's next envelope will get, and `groups` has the group that
-// each precinct has reached. For each pass, `filled` has a tray's number and then when it was
-// filled.
-type Sorter { capacity: Capacity, next: List<Size>, groups: List<u32>, filled: List<Packed> }
+// Returns the trays that one section fills. Its counts have to end where the next section's start,
+// and the last section's with every pile complete.
+fn run_section(
+  stack: Stack,
+  tally: Tally,
+  layout: Layout,
+  capacity: Capacity,
+  number: Size,
+) -> List<Packed> fails Fault {
+  places = layout.places_after(stack.count_ahead(tally, number))
+  var sorter = Sorter.new(layout, stack.sections[number], capacity, places, stack.precinct_count)
+  sorter.feed_readable()
+  sorter.feed_unreadable()
 
-fn Sorter.new(layout: Layout, capacity: Capacity, precinct_count: Size) -> Sorter {
-  var groups = List.filled(precinct_count, u32(layout.groups.size))
-  for number, group in reverse layout.groups { groups[group.precinct] = u32(number) }
+  wanted: List<Size> = if number + 1 < stack.sections.size {
+    layout.places_after(stack.count_ahead(tally, number + 1))
+  } else {
+    layout.piles.map(pile => pile.end)
+  }
 
-  filled = layout.handlings.map(_ => Packed.zeros(0, 0))
-  Sorter { capacity, next: layout.piles.map(pile => pile.start), groups, filled }
+  for pile, place in wanted {
+    if sorter.counters.next_place(pile) != place { fail :envelopes_changed }
+  }
+
+  take sorter.filled
 }
 
-fn Sorter.feed_section(edit self, layout: Layout, section: Section) fails Fault {
-  section.part.each_run((code, span) => @feed(layout, section, section.precincts[code], span))
+// A sorter that's fed one section. `groups` has the group that each code has reached, and
+// `gaps_passed` counts the unreadable envelopes ahead of the first pass's latest emptying. For each
+// pass, `filled` has a tray's number and then when it was filled, for one tray after another.
+type Sorter {
+  layout: read Layout,
+  section: read Section,
+  capacity: Capacity,
+  counters: Counters,
+  groups: List<u32>,
+  gaps_passed: Size = 0,
+  filled: List<Packed>,
+}
 
-  // The review bin's trays come first.
-  end = (section.unreadable_ahead + section.part.gaps.size) / @capacity
-  for tray in section.unreadable_ahead / @capacity
-      ..min(end, layout.handlings[0].loads[review_bin].trays) {
-    position =
-      section.part.unreadable_position((tray + 1) * @capacity - 1 - section.unreadable_ahead)
-    @note_tray(0, tray, section.start + section.unreadable_ahead + position + 1)
+fn Sorter.new(
+  layout: Layout,
+  section: Section,
+  capacity: Capacity,
+  take places: List<Size>,
+  precinct_count: Size,
+) -> Sorter {
+  var first_groups = List.filled(precinct_count, u32(layout.groups.size))
+  for number, group in reverse layout.groups { first_groups[group.precinct] = u32(number) }
+
+  Sorter {
+    layout,
+    section,
+    capacity,
+    counters: Counters.new(places, layout.handlings.size, section.precincts.size),
+    groups: section.precincts.map(precinct => first_groups[precinct]),
+    filled: layout.handlings.map(_ => Packed.zeros(0, 0)),
   }
 }
 
-// Follows envelopes of one precinct, which are next to each other in a section.
-fn Sorter.feed(edit self, layout: Layout, section: Section, precinct: Precinct, scanned: Span)
-    fails Fault {
-  var position = scanned.start
-  while position < scanned.end {
-    var pile = @open_pile(layout, precinct)
-    count = min(scanned.end - position, layout.piles[pile].end - @next[pile])
-    for pass in reverse 0..layout.handlings.size {
-      source = layout.piles[pile].source
-      fed = if source == scanned_pile { position } else { @next[source] }
-      @receive(layout, section, pass, pile, count, fed)
+fn Sorter.feed_readable(edit self) fails Fault {
+  stretches = @section.part.stretches
+  var codes = List.filled(block_size, Code(0)), start = 0
+  for stretch in stretches {
+    match stretch.content {
+      :run(code) => @feed_run(code, Span { start, end: stretch.end })
+      :block(number) => @feed_block(codes[..@section.part.unpack(number, edit codes)], start)
+    }
+
+    start = stretch.end
+  }
+}
+
+fn Sorter.feed_block(edit self, codes: [Code], start: Size) fails Fault {
+  var at = @counters.add_while_allowed(codes)
+  while at < codes.size {
+    @feed_run(codes[at], Span { start: start + at, end: start + at + 1 })
+    at += 1 + @counters.add_while_allowed(codes[at + 1..])
+  }
+}
+
+// Follows envelopes of one precinct, which are next to each other in the section. It goes from the
+// last pass back to the first, since the place that they get in one pass is when the next feeds
+// them.
+fn Sorter.feed_run(edit self, code: Code, span: Span) fails Fault {
+  var position = span.start
+  while position < span.end {
+    var pile = @open_pile(code)
+    count = min(span.end - position, @layout.piles[pile].end - @counters.next_place(pile))
+    for pass in reverse 0..@layout.handlings.size {
+      source = @layout.piles[pile].source
+      @counters.set_route(code, pass, pile)
+      if not @counters.add_if_allowed(pile, count) {
+        @receive(pass, pile, count, if pass == 0 { position } else { @counters.next_place(source) })
+      }
+
       pile = source
     }
 
@@ -77,16 +145,17 @@ fn Sorter.feed(edit self, layout: Layout, section: Section, precinct: Precinct, 
   }
 }
 
-// Returns the pile in which a precinct's next envelope will end up.
-fn Sorter.open_pile(edit self, layout: Layout, precinct: Precinct) -> Size fails Fault {
-  first = layout.first_group_pile()
+// Returns the pile in which the next envelope with this code will end up. A group's first envelope
+// always comes through here, since its pile has no allowance until then.
+fn Sorter.open_pile(edit self, code: Code) -> Size fails Fault {
+  first = @layout.first_group_pile()
   loop {
-    number = @groups[precinct]
-    group = layout.groups.get(number) else fail :envelopes_changed
-    if group.precinct != precinct { fail :envelopes_changed }
-    if @is_complete(layout, first + number) {
-      @groups[precinct] += 1
-    } else if group.ahead is some(ahead) and not @is_complete(layout, first + ahead) {
+    number = @groups[code]
+    group = @layout.groups.get(number) else fail :envelopes_changed
+    if group.precinct != @section.precincts[code] { fail :envelopes_changed }
+    if @is_complete(first + number) {
+      @groups[code] += 1
+    } else if group.ahead is some(ahead) and not @is_complete(first + ahead) {
       fail :out_of_order
     } else {
       return first + number
@@ -94,34 +163,47 @@ fn Sorter.open_pile(edit self, layout: Layout, precinct: Precinct) -> Size fails
   }
 }
 
-fn Sorter.is_complete(self, layout: Layout, pile: Size) -> Bool {
-  @next[pile] == layout.piles[pile].end
+fn Sorter.is_complete(self, pile: Size) -> Bool {
+  @counters.next_place(pile) == @layout.piles[pile].end
 }
 
-// Adds `count` envelopes to a pile, when `fed` have been fed before them in the pass.
-// In the first pass, that counts just the section's readable envelopes.
-fn Sorter.receive(
-  edit self,
-  layout: Layout,
-  section: Section,
-  pass: Size,
-  pile: Size,
-  count: Size,
-  fed: Size,
-) {
-  load = layout.handlings[pass].loads[layout.piles[pile].bin]
-  received = @next[pile] - load.start
-  for tray in received / @capacity..min((received + count) / @capacity, load.trays) {
-    var after = fed + (tray + 1) * @capacity - received
-    if pass == 0 {
-      gaps = section.part.gaps
-      after += section.start + section.unreadable_ahead + gaps.find_above(after - 1, 0, gaps.size)
+// Adds `count` envelopes to a pile, when `fed` have been fed before them in the pass. In the first
+// pass, that counts just the section's readable envelopes.
+fn Sorter.receive(edit self, pass: Size, pile: Size, count: Size, fed: Size) fails Fault {
+  place = @counters.next_place(pile)
+  left_in_pile = @layout.piles[pile].end - place - count
+  if left_in_pile < 0 { fail :envelopes_changed }
+
+  load = @layout.handlings[pass].loads[@layout.piles[pile].bin]
+  var tray = (place - load.start) / @capacity, room = @capacity - (place - load.start) % @capacity
+  while room <= count {
+    if tray < load.trays {
+      after = if pass == 0 { @count_scanned(fed + room) } else { fed + room }
+      @note_tray(pass, load.first_tray + tray, after)
     }
 
-    @note_tray(pass, load.first_tray + tray, after)
+    tray += 1
+    room += @capacity
   }
 
-  @next[pile] += count
+  // The envelope that fills the bin has to be noticed, and so does one too many for the pile.
+  @counters.set(pile, place + count, min(room - count - 1, left_in_pile))
+}
+
+// Returns how many envelopes are in the scan, up to the last of the section's first `readable`.
+fn Sorter.count_scanned(edit self, readable: Size) -> Size {
+  gaps = @section.part.gaps
+  while @gaps_passed < gaps.size and gaps.get(@gaps_passed) < readable { @gaps_passed += 1 }
+  @section.start + @section.unreadable_ahead + readable + @gaps_passed
+}
+
+// These all go to the review bin in the first pass.
+fn Sorter.feed_unreadable(edit self) {
+  (ahead, load) = (@section.unreadable_ahead, @layout.handlings[0].loads[review_bin])
+  for tray in ahead / @capacity..min((ahead + @section.part.gaps.size) / @capacity, load.trays) {
+    position = @section.part.unreadable_position((tray + 1) * @capacity - 1 - ahead)
+    @note_tray(0, load.first_tray + tray, @section.start + ahead + position + 1)
+  }
 }
 
 fn Sorter.note_tray(edit self, pass: Size, tray: Size, after: Size) {

@@ -51,6 +51,13 @@ test "an envelope that was lost or changed is noticed" {
   expect run(stack, tally, small_machine, 1, _ => [all_to(1), all_to(2)]) fails :envelopes_changed
 }
 
+test "a section that starts from the wrong counts is noticed" {
+  stack = stack_from([0, 1, 1, 0, 1, 1], 2, 3)
+  var tally = tally_of(stack)
+  tally.by_code[0] = [2, 1]
+  expect run(stack, tally, small_machine, 1, _ => [all_to(1), all_to(2)]) fails :envelopes_changed
+}
+
 test "a bin that isn't emptied is noticed, even the review bin" {
   var handling = Handling.new([3, 3, 3], 2)
   skipped = each(0..3)

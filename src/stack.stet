@@ -76,6 +76,18 @@ pub fn Stack.tally(self, marks: [Size]) -> (Tally, List<Size>) {
   (Tally { by_precinct, unreadable: @unreadable, by_code }, ahead)
 }
 
+// Returns how many envelopes each precinct has in the sections ahead of this one.
+pub fn Stack.count_ahead(self, tally: Tally, section: Size) -> List<Size> {
+  var counts = List<Size>.filled(@precinct_count, 0)
+  for number in 0..section {
+    for code, precinct in @sections[number].precincts {
+      counts[precinct] += tally.by_code[number][code]
+    }
+  }
+
+  counts
+}
+
 // Each list has an item for each code.
 data Counts { all: List<Size>, ahead_of_mark: List<Size> }
 
