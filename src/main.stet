@@ -21,28 +21,35 @@ Options is cli.Cli {
   scan as "SCAN", bins as "-b --bins N", capacity as "-c --capacity N", order as "-o --order FILE"
 }
 
-type BadLine { file: Text, number: Int, problem: scan.Problem }
-
-fn read_lines(take input: io.Reader, add_line: fn([u8]) fails scan.Problem) {
-  file = copy input.name
-  var number = 0
-  input.each_line(line => {
-    number += 1
-    add_line(line) catch problem { fail BadLine { file, number, problem } }
-  })
-}
+type BadFile { name: Text, line: scan.BadLine }
 
 fn read_order(path: Path) -> scan.Order {
-  var order = scan.Order.new()
-  read_lines(io.reader(path), line => order.add_line(line))
+  input = io.reader(path)
+  name = copy input.name
+  var order = scan.Order.new(), number = 0
+  input.each_line(line => {
+    number += 1
+    order.add_line(line) catch problem {
+      fail BadFile { name, line: scan.BadLine { number, problem } }
+    }
+  })
+
   order
 }
 
 fn read_scan(options: Options) -> Scan {
   requested = if options.order is some(file) { some(read_order(file.path())) } else { none }
-  var reader = scan.Reader.new(requested)
-  read_lines(io.reader_or_stdin(options.scan?.path()), line => reader.add_line(line))
-  reader.finish()
+  var input = io.reader_or_stdin(options.scan?.path()), reader = scan.Reader.new(requested)
+  {
+    while input.fill(1) > 0 {
+      reader.add(input.buffered())
+      input.skip(input.buffered().size)
+    }
+
+    reader.finish()
+  } catch scan.BadLine(line) {
+    fail BadFile { name: input.name, line }
+  }
 }
 
 fn report_error(exit_code: u8, message: Str) -> u8 {
@@ -53,7 +60,7 @@ fn main() -> u8 {
   options = cli.read<Options>("trips") catch e { return cli.report(e) }
   Scan { names, stack } = read_scan(options) catch e {
     return match e {
-      BadLine(bad) => report_error(1, "{bad.file}, line {bad.number}: {bad.problem}")
+      BadFile(bad) => report_error(1, "{bad.name}, line {bad.line.number}: {bad.line.problem}")
       io.Error(reason) => report_error(2, "{reason}")
     }
   }

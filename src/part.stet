@@ -158,6 +158,7 @@ pub type Builder {
   waiting: Size = 0,
   run_code: Code = 0,
   run_size: Size = 0,
+  short_runs: Size = 0,  // This many have come in a row.
 }
 
 pub fn Builder.new() -> Builder { Builder {} }
@@ -173,6 +174,25 @@ pub fn Builder.add(edit self, code: Code, count: Size) {
 
 pub fn Builder.add_unreadable(edit self) { @part.gaps.push(@readable()) }
 
+// Says whether runs have lately been too short to be worth looking for.
+pub fn Builder.is_mixed(self) -> Bool { @short_runs >= 4 }
+
+// Lets `fill` write codes straight into the block. It returns how many it wrote, and so does this.
+pub inline fn Builder.add_codes(edit self, fill: fn(edit [Code]) -> Size) -> Size {
+  if @run_size > 0 { @end_run() }
+  count = fill(edit @codes[@waiting..])
+  @waiting += count
+  if @waiting == block_size {
+    if @codes[block_size - 1] == @codes[block_size - 2] { @short_runs = 0 }
+    @end_block()
+  }
+
+  count
+}
+
+// Returns how many envelopes have been added, readable or not.
+pub fn Builder.size(self) -> Size { @readable() + @part.gaps.size }
+
 fn Builder.readable(self) -> Size { @part.readable() + @waiting + @run_size }
 
 pub fn Builder.finish(take self) -> Part {
@@ -186,7 +206,9 @@ fn Builder.end_run(edit self) {
   if @run_size >= shortest_run {
     @end_block()
     @part.stretches.push(Stretch { end: @readable(), content: :run(@run_code) })
+    @short_runs = 0
   } else {
+    @short_runs += 1
     for _ in 0..@run_size {
       @codes[@waiting] = @run_code
       @waiting += 1

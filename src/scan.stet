@@ -1,8 +1,10 @@
 // Reads a scan, which has a line for each envelope, and puts its precincts in the requested order.
+import ./line_cache { LineCache }
 import ./part { Code }
 import ./stack { Precinct, Stack }
 
 const unreadable_mark = "?"
+const byte_order_mark = "\u{feff}"
 
 // A precinct's number in the stack is its place in `names`, which is the requested order.
 pub data Scan { names: List<Text>, stack: Stack }
@@ -50,34 +52,107 @@ fn checked_name(name: [u8]) -> Text {
   text
 }
 
+pub data BadLine { number: Int, problem: Problem }
+
 // A scan that's being read. If no order was requested, `order` has the precincts seen so far.
-pub type Reader { order: Order, was_requested: Bool, builder: part.Builder }
+pub type Reader {
+  order: Order,
+  was_requested: Bool,
+  builder: part.Builder = part.Builder.new(),
+  cache: LineCache = LineCache.new(),
+  line_size: Size = 0,  // The next line is probably as long as the last readable one.
+  unfinished: List<u8> = [],
+}
 
 pub fn Reader.new(take requested: Order?) -> Reader {
   was_requested = requested is not none
-  Reader { order: requested else Order.new(), was_requested, builder: part.Builder.new() }
+  Reader { order: requested else Order.new(), was_requested }
 }
 
-// Reads the line for the next envelope.
-pub fn Reader.add_line(edit self, line: [u8]) {
-  name = line.trim()
-  if name == unreadable_mark.bytes {
-    @builder.add_unreadable()
-  } else if @order.numbers.get(name) is some(precinct) {
-    @builder.add(Code(precinct), 1)
-  } else if @was_requested {
-    fail Problem.not_in_order(checked_name(name))
-  } else {
-    @builder.add(Code(@order.add(name)), 1)
+// Reads the scan's next bytes, which may be cut anywhere.
+pub fn Reader.add(edit self, bytes: [u8]) fails BadLine {
+  (first, rest) = bytes.cut('\n')
+  @unfinished.extend(first)
+  others = rest else return
+  @add_unfinished_line()
+
+  end = (others.find_last('\n') else -1) + 1
+  @add_lines(others[..end])
+  @unfinished.extend(others[end..])
+}
+
+fn Reader.add_unfinished_line(edit self) fails BadLine {
+  line = @unfinished.take()
+  is_first = @builder.size() == 0
+  _ = @add_line(if is_first { line.strip_prefix(byte_order_mark) else line } else { line })
+}
+
+// Each line of `text` ends in an LF. Those that repeat the line before, or that the cache can read
+// in bulk, have already been checked.
+fn Reader.add_lines(edit self, text: [u8]) fails BadLine {
+  var at = 0
+  while at < text.size {
+    start = at
+    at += text[at..].find_or_end('\n') + 1
+    code = @add_line(text[start..at - 1])
+    if @builder.is_mixed() {
+      at += @add_cached_lines(text[at..])
+    } else if code is some(repeated) {
+      count = text[at..].common_prefix(text[start..]).size / (at - start)
+      @builder.add(repeated, count)
+      at += count * (at - start)
+    }
   }
 }
 
-pub fn Reader.finish(take self) -> Scan {
-  names = take @order.names
-  sorted = if @was_requested { List.filled_by(names.size, code => code) } else { by_name(names) }
+// Returns how many bytes were read.
+fn Reader.add_cached_lines(edit self, text: [u8]) -> Size {
+  edit cache = @cache
+  size = @line_size
+  (size + 1) * @builder.add_codes((edit codes) => cache.read_lines(text, size, edit codes))
+}
+
+// Reads the line for the next envelope, and returns its code if it's readable.
+fn Reader.add_line(edit self, line: [u8]) -> Code? fails BadLine {
+  code = (@cache.get(line) else @look_up(line)) catch problem {
+    fail BadLine { number: @builder.size() + 1, problem }
+  }
+
+  if code is some(readable) {
+    @builder.add(readable, 1)
+    @line_size = line.size
+  } else {
+    @builder.add_unreadable()
+  }
+
+  code
+}
+
+fn Reader.look_up(edit self, line: [u8]) -> Code? fails Problem {
+  name = line.trim()
+  if name == unreadable_mark.bytes { return none }
+  code = Code(@order.numbers.get(name) else {
+    if @was_requested { fail :not_in_order(checked_name(name)) }
+    @order.add(name)
+  })
+
+  @cache.add(line, code)
+  code
+}
+
+pub fn Reader.finish(take self) -> Scan fails BadLine {
+  var reader = self
+  if not reader.unfinished.is_empty() { reader.add_unfinished_line() }
+  names = take reader.order.names
+  sorted = if reader.was_requested {
+    List.filled_by(names.size, code => code)
+  } else {
+    by_name(names)
+  }
+
   var precincts = List.filled(names.size, u32(0)), stack = Stack.new(names.size)
   for precinct, code in sorted { precincts[code] = u32(precinct) }
-  stack.push((take @builder).finish(), precincts)
+  stack.push((take reader.builder).finish(), precincts)
   Scan { names: sorted.map(code => names[code]), stack }
 }
 

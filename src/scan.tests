@@ -1,4 +1,5 @@
-import ./helpers { envelopes_of, letters_of }
+import random
+import ./helpers { envelopes_of, letters_of, made_up }
 
 fn order_of(lines: [Str]) -> Order {
   var order = Order.new()
@@ -8,7 +9,7 @@ fn order_of(lines: [Str]) -> Order {
 
 fn scan_of(lines: [Str], take requested: Order? = none) -> Scan {
   var reader = Reader.new(requested)
-  for line in lines { reader.add_line(line) }
+  for line in lines { reader.add("{line}\n") }
   reader.finish()
 }
 
@@ -43,17 +44,86 @@ test "numbers come out in numeric order, and each envelope keeps its own" (numbe
 }
 
 test "a bad line in a scan is refused" {
-  expect scan_of(["a", " "]) fails :blank
-  expect scan_of(["a\tb"]) fails :not_text
-  expect scan_of(["b"], order_of(["a"])) fails :not_in_order("b")
-  expect scan_of(["b"], order_of([])) fails :not_in_order("b")
+  expect scan_of(["a", " "]) fails BadLine { number: 2, problem: :blank }
+  expect scan_of(["a\tb"]) fails BadLine { number: 1, problem: :not_text }
+  expect scan_of(["b"], order_of(["a"])) fails BadLine { number: 1, problem: :not_in_order("b") }
+  expect scan_of(["b"], order_of([])) fails BadLine { number: 1, problem: :not_in_order("b") }
 
   var reader = Reader.new(none)
-  expect reader.add_line([0xff]) fails :not_text
+  expect reader.add([0xff, '\n']) fails BadLine { number: 1, problem: :not_text }
 }
 
 test "a bad line in an order is refused" {
   expect order_of(["a", "b", "a "]) fails :repeated("a")
   expect order_of(["?"]) fails :mark_in_order
   expect order_of([""]) fails :blank
+}
+
+// Each envelope's name, or the first bad line.
+type Reading = names(List<Text>) | bad(BadLine)
+
+// Takes one line at a time, and checks every one.
+fn read_plainly(text: [u8]) -> Reading {
+  var names = List<Text>(), lines = text.split('\n').list()
+  if lines[lines.size - 1].is_empty() { lines.pop() }
+  for index, line in lines {
+    name = (if index == 0 { line.strip_prefix([0xef, 0xbb, 0xbf]) else line } else { line }).trim()
+    names.push(checked_name(name) catch problem {
+      return :bad(BadLine { number: index + 1, problem })
+    })
+  }
+
+  :names(names)
+}
+
+fn read_in_pieces(text: [u8], piece_size: Size) -> Reading {
+  var reader = Reader.new(none)
+  scan = {
+    for piece in text.chunks(piece_size) { reader.add(piece) }
+    reader.finish()
+  } catch line {
+    return :bad(line)
+  }
+
+  :names(
+    envelopes_of(scan.stack)
+      .map(envelope => envelope.map(precinct => scan.names[precinct]) else "?")
+  )
+}
+
+fn made_up_text(edit rng: random.Rng, size: Size) -> List<u8> {
+  (precincts, digits) = (1 + rng.below(300), rng.below(20))
+  (ending, spaced_share) = (["\n", "\r\n"][rng.below(2)], [0.0, 0.05][rng.below(2)])
+  var text = List<u8>()
+  if rng.chance(0.2) { text.extend(byte_order_mark) }
+  for envelope in made_up(edit rng, size, precincts) {
+    if rng.chance(spaced_share) { text.push(' ') }
+    text.extend(envelope.map(precinct => precinct.zero_pad(digits)) else "?")
+    if rng.chance(spaced_share) { text.push('\t') }
+    text.extend(ending)
+  }
+
+  if rng.chance(0.3) { text.pop() }
+  if rng.chance(0.5) and not text.is_empty() {
+    text[rng.below(text.size)] = [u8(0), '\n', ' ', '?', '7', 0xff][rng.below(6)]
+  }
+
+  text
+}
+
+test "a scan reads as it does line by line, wherever it's cut" (seed: u32) {
+  var rng = random.new(seed)
+  text = made_up_text(edit rng, rng.below(800))
+  expect read_in_pieces(text, 1 + rng.below([10, 20_000][rng.below(2)])) == read_plainly(text)
+}
+
+test "so does one that fills several blocks" {
+  var rng = random.new(each(1..=6))
+  text = made_up_text(edit rng, 3 * part.block_size)
+  expect read_in_pieces(text, 1 << 16) == read_plainly(text)
+}
+
+test "a byte-order mark is only dropped at the start" {
+  text = each("\u{feff}", "\u{feff}a", "a\n\u{feff}a\n", "\u{feff}a\n\u{feff}a\n")
+  expect read_in_pieces(text, each(1, 100)) == read_plainly(text)
 }
