@@ -1,7 +1,8 @@
-// Reads a scan, and prints the plan that sorts it. Only this module reads or writes anything.
+// Reads a scan, and prints the plan that sorts it. Only this and input.stet read or write anything.
 import cli
 import io
 import system
+import ./input
 import ./passes
 import ./plan
 import ./radix
@@ -21,35 +22,9 @@ Options is cli.Cli {
   scan as "SCAN", bins as "-b --bins N", capacity as "-c --capacity N", order as "-o --order FILE"
 }
 
-type BadFile { name: Text, line: scan.BadLine }
-
-fn read_order(path: Path) -> scan.Order {
-  input = io.reader(path)
-  name = copy input.name
-  var order = scan.Order.new(), number = 0
-  input.each_line(line => {
-    number += 1
-    order.add_line(line) catch problem {
-      fail BadFile { name, line: scan.BadLine { number, problem } }
-    }
-  })
-
-  order
-}
-
 fn read_scan(options: Options) -> Scan {
-  requested = if options.order is some(file) { some(read_order(file.path())) } else { none }
-  var input = io.reader_or_stdin(options.scan?.path()), reader = scan.Reader.new(requested)
-  {
-    while input.fill(1) > 0 {
-      reader.add(input.buffered())
-      input.skip(input.buffered().size)
-    }
-
-    reader.finish()
-  } catch scan.BadLine(line) {
-    fail BadFile { name: input.name, line }
-  }
+  requested = if options.order is some(file) { some(input.read_order(file.path())) } else { none }
+  input.read_scan(options.scan?.path(), requested)
 }
 
 fn report_error(exit_code: u8, message: Str) -> u8 {
@@ -60,7 +35,8 @@ fn main() -> u8 {
   options = cli.read<Options>("trips") catch e { return cli.report(e) }
   Scan { names, stack } = read_scan(options) catch e {
     return match e {
-      BadFile(bad) => report_error(1, "{bad.name}, line {bad.line.number}: {bad.line.problem}")
+      input.BadFile(bad) =>
+        report_error(1, "{bad.name}, line {bad.line.number}: {bad.line.problem}")
       io.Error(reason) => report_error(2, "{reason}")
     }
   }

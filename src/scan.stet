@@ -1,7 +1,7 @@
 // Reads a scan, which has a line for each envelope, and puts its precincts in the requested order.
 import ./line_cache { LineCache }
-import ./part { Code }
-import ./stack { Precinct, Stack }
+import ./part { Code, Part }
+import ./stack { Stack }
 
 const unreadable_mark = "?"
 const byte_order_mark = "\u{feff}"
@@ -24,24 +24,28 @@ Problem is Shown {
   }
 }
 
-// Precincts' names, each with its number.
-pub type Order { numbers: Map<List<u8>, Precinct> = Map(), names: List<Text> = [] }
+// Precincts' names, numbered from 0.
+pub type Order { numbers: Map<Text, u32> = Map() }
 
 pub fn Order.new() -> Order { Order {} }
 
 // Reads a line of an order, which names the next precinct.
 pub fn Order.add_line(edit self, line: [u8]) {
-  name = line.trim()
-  if name == unreadable_mark.bytes { fail Problem.mark_in_order }
-  if @numbers.has(name) { fail Problem.repeated(checked_name(name)) }
-  _ = @add(name)
+  if line.trim() == unreadable_mark.bytes { fail Problem.mark_in_order }
+  name = checked_name(line.trim())
+  if @numbers.has(name) { fail Problem.repeated(name) }
+  _ = @number(name)
 }
 
-fn Order.add(edit self, name: [u8]) -> Precinct {
-  precinct = @names.size
-  @names.push(checked_name(name))
-  @numbers[name] = precinct
-  precinct
+// Adds the name if it's new.
+fn Order.number(edit self, take name: Text) -> u32 {
+  @numbers.get_or_insert(name, u32(@numbers.size))
+}
+
+fn Order.into_names(take self) -> List<Text> {
+  var names = List<Text>()
+  for name, _ in take @numbers { names.push(name) }
+  names
 }
 
 // Names are printed in the plan, so they have to be safe to show on a terminal.
@@ -54,22 +58,23 @@ fn checked_name(name: [u8]) -> Text {
 
 pub data BadLine { number: Int, problem: Problem }
 
-// A scan that's being read. If no order was requested, `order` has the precincts seen so far.
+// Some of a scan's lines, with the name that each of their codes stands for.
+pub data Piece { part: Part, names: List<Text> }
+
+// A piece that's being read. `seen` has its precincts so far, numbered by their codes.
 pub type Reader {
-  order: Order,
-  was_requested: Bool,
+  requested: read Order?,
+  is_first: Bool,
+  seen: Order = Order.new(),
   builder: part.Builder = part.Builder.new(),
   cache: LineCache = LineCache.new(),
   line_size: Size = 0,  // The next line is probably as long as the last readable one.
   unfinished: List<u8> = [],
 }
 
-pub fn Reader.new(take requested: Order?) -> Reader {
-  was_requested = requested is not none
-  Reader { order: requested else Order.new(), was_requested }
-}
+pub fn Reader.new(requested: Order?, is_first: Bool) -> Reader { Reader { requested, is_first } }
 
-// Reads the scan's next bytes, which may be cut anywhere.
+// Reads the next bytes, which may be cut anywhere.
 pub fn Reader.add(edit self, bytes: [u8]) fails BadLine {
   (first, rest) = bytes.cut('\n')
   @unfinished.extend(first)
@@ -83,7 +88,7 @@ pub fn Reader.add(edit self, bytes: [u8]) fails BadLine {
 
 fn Reader.add_unfinished_line(edit self) fails BadLine {
   line = @unfinished.take()
-  is_first = @builder.size() == 0
+  is_first = @is_first and @builder.size() == 0
   _ = @add_line(if is_first { line.strip_prefix(byte_order_mark) else line } else { line })
 }
 
@@ -131,29 +136,41 @@ fn Reader.add_line(edit self, line: [u8]) -> Code? fails BadLine {
 fn Reader.look_up(edit self, line: [u8]) -> Code? fails Problem {
   name = line.trim()
   if name == unreadable_mark.bytes { return none }
-  code = Code(@order.numbers.get(name) else {
-    if @was_requested { fail :not_in_order(checked_name(name)) }
-    @order.add(name)
-  })
-
+  code = @seen.numbers.get(name.utf8() else fail :not_text) else @add_name(checked_name(name))
   @cache.add(line, code)
   code
 }
 
-pub fn Reader.finish(take self) -> Scan fails BadLine {
+fn Reader.add_name(edit self, take name: Text) -> Code fails Problem {
+  if @requested is some(order) and not order.numbers.has(name) { fail :not_in_order(name) }
+  @seen.number(name)
+}
+
+pub fn Reader.finish(take self) -> Piece fails BadLine {
   var reader = self
   if not reader.unfinished.is_empty() { reader.add_unfinished_line() }
-  names = take reader.order.names
-  sorted = if reader.was_requested {
-    List.filled_by(names.size, code => code)
-  } else {
-    by_name(names)
+  Piece { part: (take reader.builder).finish(), names: (take reader.seen).into_names() }
+}
+
+// Lays the pieces end to end. They have to have been read with the same `requested`.
+pub fn join(take pieces: List<Piece>, take requested: Order?) -> Scan {
+  was_requested = requested is not none
+  var order = requested else Order.new(), numbered = List<(Part, List<u32>)>()
+  for piece in take pieces {
+    var numbers = List<u32>()
+    for name in take piece.names { numbers.push(order.number(name)) }
+    numbered.push((take piece.part, numbers))
   }
 
-  var precincts = List.filled(names.size, u32(0)), stack = Stack.new(names.size)
-  for precinct, code in sorted { precincts[code] = u32(precinct) }
-  stack.push((take reader.builder).finish(), precincts)
-  Scan { names: sorted.map(code => names[code]), stack }
+  var names = order.into_names(), stack = Stack.new(names.size)
+  sorted = if was_requested { List.filled_by(names.size, number => number) } else { by_name(names) }
+  var precincts = List.filled(names.size, u32(0))
+  for precinct, number in sorted { precincts[number] = u32(precinct) }
+  for (part, numbers) in take numbered {
+    stack.push(part, numbers.map(number => precincts[number]))
+  }
+
+  Scan { names: sorted.map(number => replace(edit names[number], "")), stack }
 }
 
 // Returns the names' indexes, in the natural order of the names.

@@ -8,9 +8,9 @@ fn order_of(lines: [Str]) -> Order {
 }
 
 fn scan_of(lines: [Str], take requested: Order? = none) -> Scan {
-  var reader = Reader.new(requested)
+  var reader = Reader.new(requested, is_first: true)
   for line in lines { reader.add("{line}\n") }
-  reader.finish()
+  join([reader.finish()], requested)
 }
 
 test "precincts are numbered in the requested order" {
@@ -49,7 +49,7 @@ test "a bad line in a scan is refused" {
   expect scan_of(["b"], order_of(["a"])) fails BadLine { number: 1, problem: :not_in_order("b") }
   expect scan_of(["b"], order_of([])) fails BadLine { number: 1, problem: :not_in_order("b") }
 
-  var reader = Reader.new(none)
+  var reader = Reader.new(none, is_first: true)
   expect reader.add([0xff, '\n']) fails BadLine { number: 1, problem: :not_text }
 }
 
@@ -77,10 +77,10 @@ fn read_plainly(text: [u8]) -> Reading {
 }
 
 fn read_in_pieces(text: [u8], piece_size: Size) -> Reading {
-  var reader = Reader.new(none)
+  var reader = Reader.new(none, is_first: true)
   scan = {
     for piece in text.chunks(piece_size) { reader.add(piece) }
-    reader.finish()
+    join([reader.finish()], none)
   } catch line {
     return :bad(line)
   }
