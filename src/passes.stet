@@ -2,7 +2,7 @@
 import ./packed { Packed }
 import ./part { Span }
 import ./radix
-import ./sequences { Placement, Sequences }
+import ./sequences { Placement }
 import ./stack { Stack }
 
 pub type Capacity = Int where it >= 1, "has to be 1 or more"
@@ -31,14 +31,14 @@ pub data Handling { loads: List<Load>, filled_after: Packed }
 // A bin is to be emptied into its tray number `tray`, from 1, once `after` envelopes have been fed.
 pub data Emptying { after: Size, bin: BinNumber, tray: Size }
 
-// Returns a rule for each precinct. The first pass is 0.
-pub fn rules_for(sequences: Sequences, machine: Machine, pass: Size) -> List<Rule> {
+// Returns a rule for each precinct's placement. The first pass is 0.
+pub fn rules_for(placements: [Placement], machine: Machine, pass: Size) -> List<Rule> {
   // No readable envelope is sent to review, or to a bin that the machine doesn't have.
   claim every rule in result {
     review_bin < rule.first_bin <= machine.bins and review_bin < rule.other_bin <= machine.bins
   }
 
-  sequences.placements.map(placement => rule_for(placement, machine.bins, pass))
+  placements.map(placement => rule_for(placement, machine.bins, pass))
 }
 
 // A split precinct's passed envelopes start out ahead of its others. The two parts are in

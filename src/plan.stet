@@ -37,4 +37,6 @@ fn Plan.fill_in(edit self, stack: Stack) {
 }
 
 // These aren't stored, since with many precincts they'd take more memory than the envelopes do.
-pub fn Plan.rules(self, pass: Size) -> List<Rule> { passes.rules_for(@sequences, @machine, pass) }
+pub fn Plan.rules(self, pass: Size) -> List<Rule> {
+  passes.rules_for(@sequences.placements, @machine, pass)
+}

@@ -1,122 +1,182 @@
-// Writes a plan as instructions for the sorter's operator, who counts everything from 1.
+// Writes a plan as instructions for the sorter's operator, who counts everything from 1. The text
+// comes in passages, which can be worded side by side and printed as they're ready.
 import ./part { Span }
-import ./passes { Handling, Rule, review_bin }
+import ./passes { Emptying, Handling, Rule, review_bin }
 import ./plan { Plan }
 import ./radix
 
-// Calls `line` with each line. `names` has the precincts' names, in the requested order.
-pub fn write<E>(plan: Plan, names: [Text], line: fn(Str) fails E) {
-  write_summary(plan, line)
-  if plan.handlings.is_empty() {
-    write_hand_work(plan, line)
-  } else {
-    write_sequences(plan, names, line)
+// A passage has about this many lines, at most.
+const passage_lines = 1024
+
+pub type Passage =
+  | words(Text)
+  | by_hand(Span)            // These are indexes into the plan's `taken_by_hand`.
+  | sequences(Span)          // These are precincts.
+  | assignments(Size, Span)  // This has a pass and its precincts.
+  | emptyings(Size, Span)    // This has a pass and the envelopes that are fed in it.
+
+pub fn passages(plan: Plan) -> List<Passage> {
+  var passages: List<Passage> = [:words(summary(plan))]
+  precincts = cut(plan.tally.by_precinct.size, passage_lines)
+  if not plan.handlings.is_empty() {
+    passages.push(:words("\nEach precinct's sequence, numbered in base {plan.machine.bins}\n"))
+    for span in precincts { passages.push(:sequences(span)) }
+  } else if not plan.taken_by_hand.is_empty() {
+    passages.push(:words("\nMove the unreadable envelopes to the review pile by hand\n"))
+    passages.push(:words("  Find them by their places in the scan\n"))
+    for span in cut(plan.taken_by_hand.size, passage_lines) { passages.push(:by_hand(span)) }
+    passages.push(:words(count_line(readable(plan), plan)))
   }
 
   for pass, handling in plan.handlings {
     fed = if pass == 0 { scanned(plan) } else { readable(plan) }
-    line("")
-    line("Pass {pass + 1} of {plan.handlings.size}: feed {envelopes(fed)}, front first")
-    write_assignments(plan, pass, names, line)
-    write_emptyings(handling, Span { start: 0, end: fed }, line)
-    write_restacking(handling, line)
-    write_count(handling.loads[review_bin + 1..].sum(load => load.envelopes), plan, line)
+    heading = "Pass {pass + 1} of {plan.handlings.size}: feed {envelopes(fed)}, front first"
+    passages.push(:words("\n{heading}\n  Assign the bins\n"))
+    for span in precincts { passages.push(:assignments(pass, span)) }
+    if handling.loads[review_bin].envelopes > 0 { passages.push(:words("    ?: review bin\n")) }
+    if handling.filled_after.size > 0 {
+      // Each passage has to search every bin's trays, so with many bins they're longer.
+      count = handling.filled_after.size.ceil_div(max(passage_lines, handling.loads.size))
+      passages.push(:words("  Empty full bins\n"))
+      for span in cut(fed, fed.ceil_div(count)) { passages.push(:emptyings(pass, span)) }
+    }
+
+    stacked = handling.loads[review_bin + 1..].sum(load => load.envelopes)
+    passages.push(:words(restacking(handling) + count_line(stacked, plan)))
   }
 
-  line("")
-  line("A simulated run of this plan ended with the precincts in order.")
+  passages.push(:words("\nA simulated run of this plan ended with the precincts in order.\n"))
+  passages
 }
 
-fn write_summary<E>(plan: Plan, line: fn(Str) fails E) {
+fn cut(size: Size, step: Size) -> List<Span> {
+  List.filled_by(size.ceil_div(step), k => Span { start: k * step, end: min((k + 1) * step, size) })
+}
+
+// `names` has the precincts' names, in the requested order.
+pub fn Passage.text(self, plan: Plan, names: [Text]) -> List<u8> {
+  match self {
+    :words(text) => copy text.bytes
+    :by_hand(span) => hand_work(plan.taken_by_hand[span.start..span.end]).into_bytes()
+    :sequences(precincts) => sequences(plan, precincts, names).into_bytes()
+    :assignments(pass, precincts) => assignments(plan, pass, precincts, names).into_bytes()
+    :emptyings(pass, fed) => emptyings(plan.handlings[pass].emptyings(fed))
+  }
+}
+
+fn summary(plan: Plan) -> Text {
   precincts = plan.tally.by_precinct.count(size => size > 0).with_noun("precinct")
   unreadable = plan.tally.unreadable.with_commas()
-  line("Stack: {envelopes(scanned(plan))}, {precincts}, {unreadable} unreadable")
+  var text = "Stack: {envelopes(scanned(plan))}, {precincts}, {unreadable} unreadable\n"
 
   capacity = envelopes(plan.machine.capacity)
-  line("Sorter: {plan.machine.bins.with_noun("bin")} and a review bin, each holding {capacity}")
+  text.add(
+    "Sorter: {plan.machine.bins.with_noun("bin")} and a review bin, each holding {capacity}\n"
+  )
 
   pass_count = plan.handlings.size.with_noun("pass", "passes")
-  line("Plan: {pass_count}, for {plan.sequences.count.with_noun("ordered sequence")}")
+  text + "Plan: {pass_count}, for {plan.sequences.count.with_noun("ordered sequence")}\n"
 }
 
-fn write_hand_work<E>(plan: Plan, line: fn(Str) fails E) {
-  if plan.taken_by_hand.is_empty() { return }
-  line("")
-  line("Move the unreadable envelopes to the review pile by hand")
-  line("  Find them by their places in the scan")
-  for span in plan.taken_by_hand {
-    first = (span.start + 1).with_commas()
-    if span.end == span.start + 1 {
-      line("    envelope {first}")
-    } else {
-      line("    envelopes {first} to {span.end.with_commas()}")
-    }
-  }
-
-  write_count(readable(plan), plan, line)
-}
-
-fn write_sequences<E>(plan: Plan, names: [Text], line: fn(Str) fails E) {
-  line("")
-  line("Each precinct's sequence, numbered in base {plan.machine.bins}")
-  for precinct, placement in plan.sequences.placements {
-    size = plan.tally.by_precinct[precinct]
-    if size == 0 { continue }
-    number = numeral(placement.sequence, plan)
-    place = if placement.passed == 0 {
-      "all in {number}"
-    } else {
-      next = numeral(placement.sequence + 1, plan)
-      "first {placement.passed.with_commas()} in {next}, the rest in {number}"
-    }
-
-    line("  {names[precinct]}: {envelopes(size)}, {place}")
-  }
-}
-
-// Returns a sequence's number, with a digit for each pass. Above base 10, colons separate them.
-fn numeral(sequence: Size, plan: Plan) -> Text {
+fn hand_work(spans: [Span]) -> Text {
   var text = ""
-  for pass in reverse 0..plan.handlings.size {
-    text.add_int(radix.digit(sequence, plan.machine.bins, pass))
-    if pass > 0 and plan.machine.bins > 10 { text.push(':') }
+  for span in spans {
+    first = (span.start + 1).with_commas()
+    if span.size() == 1 {
+      text.add("    envelope {first}\n")
+    } else {
+      text.add("    envelopes {first} to {span.end.with_commas()}\n")
+    }
   }
 
   text
 }
 
-fn write_assignments<E>(plan: Plan, pass: Size, names: [Text], line: fn(Str) fails E) {
-  line("  Assign the bins")
-  for precinct, rule in plan.rules(pass) {
-    if plan.tally.by_precinct[precinct] > 0 { line("    {names[precinct]}: {destination(rule)}") }
+fn sequences(plan: Plan, precincts: Span, names: [Text]) -> Text {
+  var text = ""
+  for precinct in precincts.start..precincts.end {
+    (size, placement) = (plan.tally.by_precinct[precinct], plan.sequences.placements[precinct])
+    if size == 0 { continue }
+    text.add("  {names[precinct]}: {envelopes(size)}, ")
+    if placement.passed == 0 {
+      text.add("all in ")
+    } else {
+      text.add("first {placement.passed.with_commas()} in ")
+      add_numeral(edit text, placement.sequence + 1, plan)
+      text.add(", the rest in ")
+    }
+
+    add_numeral(edit text, placement.sequence, plan)
+    text.push('\n')
   }
 
-  if plan.handlings[pass].loads[review_bin].envelopes > 0 { line("    ?: review bin") }
+  text
 }
 
-fn destination(rule: Rule) -> Text {
-  if rule.first_count == 0 { return "bin {rule.other_bin}" }
-  first = rule.first_count.with_commas()
-  "first {first} to bin {rule.first_bin}, the rest to bin {rule.other_bin}"
+// Adds a sequence's number, with a digit for each pass. Above base 10, colons separate them.
+fn add_numeral(edit text: Text, sequence: Size, plan: Plan) {
+  for pass in reverse 0..plan.handlings.size {
+    text.add_int(radix.digit(sequence, plan.machine.bins, pass))
+    if pass > 0 and plan.machine.bins > 10 { text.push(':') }
+  }
 }
 
-// Tray 2-3 is the third that's filled from bin 2.
-fn write_emptyings<E>(handling: Handling, fed: Span, line: fn(Str) fails E) {
-  if handling.filled_after.size == 0 { return }
-  line("  Empty full bins")
-  for emptying in handling.emptyings(fed) {
-    bin = emptying.bin
-    after = emptying.after.with_commas()
-    if bin == review_bin {
-      line("    after envelope {after}: review bin onto the review pile")
+fn assignments(plan: Plan, pass: Size, precincts: Span, names: [Text]) -> Text {
+  placements = plan.sequences.placements[precincts.start..precincts.end]
+  var text = ""
+  for index, rule in passes.rules_for(placements, plan.machine, pass) {
+    precinct = precincts.start + index
+    if plan.tally.by_precinct[precinct] > 0 { add_assignment(edit text, names[precinct], rule) }
+  }
+
+  text
+}
+
+fn add_assignment(edit text: Text, name: Str, rule: Rule) {
+  if rule.first_count == 0 {
+    text.add("    {name}: bin {rule.other_bin}\n")
+  } else {
+    first = rule.first_count.with_commas()
+    text.add(
+      "    {name}: first {first} to bin {rule.first_bin}, the rest to bin {rule.other_bin}\n"
+    )
+  }
+}
+
+// Tray 2-3 is the third that's filled from bin 2. Most of a large plan is these lines.
+fn emptyings(due: [Emptying]) -> List<u8> {
+  var text = List<u8>()
+  text.reserve(64 * due.size)
+  for emptying in due {
+    text.extend("    after envelope ")
+    add_with_commas(edit text, emptying.after)
+    if emptying.bin == review_bin {
+      text.extend(": review bin onto the review pile\n")
     } else {
-      line("    after envelope {after}: bin {bin} into tray {bin}-{emptying.tray}")
+      text.extend(": bin ")
+      text.extend_number(emptying.bin, 10)
+      text.extend(" into tray ")
+      text.extend_number(emptying.bin, 10)
+      text.push('-')
+      text.extend_number(emptying.tray, 10)
+      text.push('\n')
     }
   }
+
+  text
 }
 
-fn write_restacking<E>(handling: Handling, line: fn(Str) fails E) {
-  line("  Restack from front to back, keeping the order of arrival")
+// Each item is a comma and three digits, from ,000 to ,999.
+const thousands = List.filled_by(1000, group => ",{group.zero_pad(3)}".bytes.load_le32(0))
+
+fn add_with_commas(edit text: List<u8>, number: Size) {
+  if number < 1000 { return text.extend_number(number, 10) }
+  add_with_commas(edit text, number / 1000)
+  text.put_le32(thousands[number % 1000])
+}
+
+fn restacking(handling: Handling) -> Text {
+  var text = "  Restack from front to back, keeping the order of arrival\n"
   for bin, load in handling.loads {
     if bin == review_bin or load.envelopes == 0 { continue }
     trays = match load.trays {
@@ -125,20 +185,20 @@ fn write_restacking<E>(handling: Handling, line: fn(Str) fails E) {
       else => "trays {bin}-1 to {bin}-{load.trays}, then "
     }
 
-    line("    {trays}bin {bin}: {envelopes(load.envelopes)}")
+    text.add("    {trays}bin {bin}: {envelopes(load.envelopes)}\n")
   }
 
   if handling.loads[review_bin].envelopes > 0 {
-    line("  Empty the review bin onto the review pile")
+    text.add("  Empty the review bin onto the review pile\n")
   }
+
+  text
 }
 
-fn write_count<E>(stacked: Int, plan: Plan, line: fn(Str) fails E) {
+fn count_line(stacked: Int, plan: Plan) -> Text {
   reviewed = plan.tally.unreadable
   total = (stacked + reviewed).with_commas()
-  line(
-    "  Count {stacked.with_commas()} in the stack + {reviewed.with_commas()} in review = {total}"
-  )
+  "  Count {stacked.with_commas()} in the stack + {reviewed.with_commas()} in review = {total}\n"
 }
 
 fn readable(plan: Plan) -> Int { plan.tally.by_precinct.sum() }

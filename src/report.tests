@@ -3,12 +3,8 @@ import ./passes { Machine }
 
 fn report_for(letters: Str, bins: Int, capacity: Int) -> Text {
   names = List.filled_by(26, precinct => "{Char('a' + u8(precinct))}")
-  var text = ""
-  write(plan.make(stack_of(letters), Machine { bins, capacity }), names, line => {
-    text.add("{line}\n")
-  })
-
-  text
+  made = plan.make(stack_of(letters), Machine { bins, capacity })
+  passages(made).flat_map(passage => passage.text(made, names)).into_text() else panic("not text")
 }
 
 test "a plan with a split precinct, full bins and review, worked by hand" {
@@ -80,4 +76,10 @@ test "an ordered stack has only its unreadable envelopes to take out" {
 test "digits above base 10 are kept apart" {
   expect report_for("mlkjihgfedcba", 11, 9).contains("  k: 1 envelope, all in 0:10\n")
   expect report_for("mlkjihgfedcba", 10, 9).contains("  k: 1 envelope, all in 10\n")
+}
+
+test "numbers get their commas" (number: Size) {
+  var text = List<u8>()
+  add_with_commas(edit text, number)
+  expect text == number.with_commas().bytes
 }

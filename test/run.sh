@@ -35,5 +35,15 @@ if [ -e /dev/full ]; then
   expect_text err 'the plan is incomplete'
 fi
 
+# A long plan is printed from several cores, and has to end in the same ways.
+awk 'BEGIN { for (i = 0; i < 100000; i++) print i * 7 % 10 }' > long
+{ code=0; "$PROGRAM" long --bins 2 --capacity 1 2> err || code=$?; echo "$code" > code; } | head -n 1 > out
+expect_text code 141
+[ ! -s err ]
+if [ -e /dev/full ]; then
+  expect_exit 3 sh -c '"$PROGRAM" long --bins 2 --capacity 1 > /dev/full'
+  expect_text err 'the plan is incomplete'
+fi
+
 expect_exit 0 "$PROGRAM" --help
 expect_text out usage
