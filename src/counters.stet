@@ -1,6 +1,7 @@
 // Counts the envelopes that reach each pile. Most envelopes need nothing more done, so a pile is
 // given an *allowance* of them, which a tight loop counts down.
 import hint
+import ./block { ShortCode }
 import ./part { Code }
 
 // The tight loop numbers piles in 16 bits. With any more, each envelope is counted singly.
@@ -42,7 +43,7 @@ pub inline fn Counters.set_route(edit self, code: Code, pass: Size, pile: Size) 
 
 // Counts envelopes into all of their piles, and stops at the first that one has no allowance for.
 // Returns how many were counted.
-pub fn Counters.add_while_allowed(edit self, codes: [Code]) -> Size {
+pub fn Counters.add_while_allowed(edit self, codes: [ShortCode]) -> Size {
   if @routes.is_empty() { return 0 }
   edit allowances = @allowances[..most_piles]
   match @pass_count {
@@ -54,7 +55,7 @@ pub fn Counters.add_while_allowed(edit self, codes: [Code]) -> Size {
   }
 }
 
-fn count_down<passes>(codes: [Code], routes: [u16], edit allowances: [u16]) -> Size {
+fn count_down<passes>(codes: [ShortCode], routes: [u16], edit allowances: [u16]) -> Size {
   require allowances.size == most_piles
 
   hint.no_inline()
@@ -88,7 +89,7 @@ inline fn count_one<passes>(route: [u16], edit allowances: [u16]) -> Bool {
 }
 
 fn count_down_long_routes(
-  codes: [Code],
+  codes: [ShortCode],
   routes: [u16],
   passes: Size,
   edit allowances: [u16],

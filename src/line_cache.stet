@@ -1,6 +1,7 @@
 // Remembers the codes of short lines, byte for byte, so that one that has been read before needs no
 // trimming, checking or general hashing. It may forget a line, but never gives it a wrong code.
 import hint
+import ./block { ShortCode }
 import ./part { Code }
 
 // A line is compared as one or two 64-bit words, so each size of line has a table of its own.
@@ -33,7 +34,12 @@ pub fn LineCache.add(edit self, line: [u8], code: Code) {
 
 // Looks up the lines at the start of `text`, for as long as each is known and has `line_size` bytes
 // before its LF. It may stop early. Returns how many of `codes` it filled in.
-pub fn LineCache.read_lines(edit self, text: [u8], line_size: Size, edit codes: [Code]) -> Size {
+pub fn LineCache.read_lines(
+  edit self,
+  text: [u8],
+  line_size: Size,
+  edit codes: [ShortCode],
+) -> Size {
   size = LineSize.of(line_size) else return 0
   edit table = @tables[size] else return 0
   count = if size <= 8 {
@@ -146,7 +152,7 @@ fn Table.tune(edit self) {
   @rebuild(codes, @shift, best.1)
 }
 
-simd fn Table.read_lines<words>(self, text: [u8], size: LineSize, edit codes: [Code]) -> Size {
+simd fn Table.read_lines<words>(self, text: [u8], size: LineSize, edit codes: [ShortCode]) -> Size {
   mask = u64.max_value() >> (64 - 8 * min(size, 8))
   var count: Size = 0, at: Size = 0
   while count < codes.size and at + longest_line < text.size {
@@ -162,7 +168,7 @@ simd fn Table.read_lines<words>(self, text: [u8], size: LineSize, edit codes: [C
       codes[count] = code
     } else {
       hint.cold_path()
-      codes[count] = @get(key) else break
+      codes[count] = u16(@get(key) else break)
     }
 
     count += 1

@@ -14,17 +14,17 @@ test "a line of zeros doesn't match a code that's missing from its table" {
   cache.add(List.filled(size, u8('a')), 5)
   expect cache.get(List.filled(size, u8(0))) is none
 
-  var codes = List.filled(9, Code(0))
+  var codes = List.filled(9, ShortCode(0))
   expect cache.read_lines((List.filled(size, u8(0)) + ['\n']).repeat(20), size, edit codes) == 0
 }
 
 test "lines of each size are read in bulk, up to one that's different" {
   size = each(3..=longest_line)
   names = List.filled_by(200, code => code.zero_pad(size))
-  var cache = LineCache.new(), rng = random.new(1), codes = List.filled(400, Code(0))
+  var cache = LineCache.new(), rng = random.new(1), codes = List.filled(400, ShortCode(0))
   for code, name in names { cache.add(name, Code(code)) }
 
-  wanted = List.filled_by(300, _ => Code(rng.below(names.size)))
+  wanted = List.filled_by(300, _ => ShortCode(rng.below(names.size)))
   text = wanted.map(code => "{names[code]}\n").join("")
   for ending in ["?", "{names[0]}0", "x{names[0][1..]}", "{names[0][1..]}x"] {
     expect cache.read_lines("{text}{ending}\n{text}", size, edit codes) == wanted.size

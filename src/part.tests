@@ -17,13 +17,12 @@ fn Part.codes(self) -> List<Code> {
 }
 
 test "codes come back at every width, however full the last block is" {
-  (largest, bits) =
-    each((255, 8), (256, 12), (4095, 12), (4096, 16), (65_535, 16), (65_536, 24), (0xffff_ffff, 32))
+  largest = each(255, 256, 4095, 4096, 65_535, 65_536, 0xffff_ffff)
   var rng = random.new(1)
-  var codes = List.filled_by(each(1, 2, 3, 100, block_size + 1), _ => Code(rng.below(largest)))
+  var codes =
+    List.filled_by(each(1, 2, 3, 100, block.most_codes + 1), _ => Code(rng.below(largest)))
   codes[0] = Code(largest)
-  part = part_of(codes)
-  expect part.codes() == codes and part.blocks[0].bits == bits
+  expect part_of(codes).codes() == codes
 }
 
 test "runs of any length come back" (runs: List<(Code, u8)>) {
@@ -50,9 +49,10 @@ test "a search finds the last of a code, and not one that only ends in the same 
   }
 
   part = part_of(codes)
+  var buffer = block.buffer()
   for code in choices {
     for end in 0..=codes.size {
-      expect part.find_last(code, end) == codes[..end].find_last(code)
+      expect part.find_last(code, end, edit buffer) == codes[..end].find_last(code)
     }
   }
 }

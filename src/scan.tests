@@ -1,4 +1,5 @@
 import random
+import ./block
 import ./helpers { envelopes_of, letters_of, made_up }
 
 fn order_of(lines: [Str]) -> Order {
@@ -119,7 +120,7 @@ test "a scan reads as it does line by line, wherever it's cut" (seed: u32) {
 
 test "so does one that fills several blocks" {
   var rng = random.new(each(1..=6))
-  text = made_up_text(edit rng, 3 * part.block_size)
+  text = made_up_text(edit rng, 3 * block.most_codes)
   expect read_in_pieces(text, 1 << 16) == read_plainly(text)
 }
 

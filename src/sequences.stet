@@ -8,6 +8,7 @@
 //
 // Taking all that's ahead is never worse than leaving some, so no split has fewer sequences. It
 // relies on a precinct's envelopes being interchangeable: in b a b, the last b follows a for free.
+import ./block
 import ./packed { Packed }
 import ./stack { Precinct, Stack, Tally }
 
@@ -61,13 +62,13 @@ type SearchTooLong {}
 // never far away. In others this could take quadratic time, so it goes by only `limit` envelopes.
 fn walk_by_search(stack: Stack, limit: Size) -> List<Size> fails SearchTooLong {
   codes = stack.sections.map(section => section.codes(stack.precinct_count))
-  var searched = 0
+  var searched = 0, buffer = block.buffer()
   walk(stack, (precinct, position) => {
     for number, section in reverse stack.sections {
       code = codes[number][precinct] else continue
       end = min(position - section.start, section.part.readable())
       if end <= 0 { continue }
-      found = section.part.find_last(code, end)
+      found = section.part.find_last(code, end, edit buffer)
       searched += end - (found else 0)
       if searched > limit { fail SearchTooLong {} }
       if found is some(at) { return some(section.start + at + 1) }

@@ -5,10 +5,11 @@
 // pile that it reaches. So it only counts, and never has to copy the stack. The tally
 // says where each section's counts should start, so that the sections can run side by side.
 import parallel
+import ./block { ShortCode }
 import ./counters { Counters }
 import ./layout { Fault, Layout, scanned_pile }
 import ./packed { Packed }
-import ./part { Code, Span, block_size }
+import ./part { Code, Span }
 import ./passes { Capacity, Handling, Machine, Rule, review_bin }
 import ./stack { Precinct, Section, Stack, Tally }
 
@@ -103,19 +104,22 @@ fn Sorter.new(
 }
 
 fn Sorter.feed_readable(edit self) fails Fault {
-  stretches = @section.part.stretches
-  var codes = List.filled(block_size, Code(0)), start = 0
-  for stretch in stretches {
+  stored = @section.part
+  var buffer = block.buffer(), start = 0
+  for stretch in stored.stretches {
     match stretch.content {
       :run(code) => @feed_run(code, Span { start, end: stretch.end })
-      :block(number) => @feed_block(codes[..@section.part.unpack(number, edit codes)], start)
+      :block(number) => @feed_block(buffer[..stored.unpack(number, edit buffer)], start)
+      :list(number) => for at, code in stored.lists[number] {
+        @feed_run(code, Span { start: start + at, end: start + at + 1 })
+      }
     }
 
     start = stretch.end
   }
 }
 
-fn Sorter.feed_block(edit self, codes: [Code], start: Size) fails Fault {
+fn Sorter.feed_block(edit self, codes: [ShortCode], start: Size) fails Fault {
   var at = @counters.add_while_allowed(codes)
   while at < codes.size {
     @feed_run(codes[at], Span { start: start + at, end: start + at + 1 })

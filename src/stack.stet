@@ -3,8 +3,10 @@
 //
 // Positions count only the readable envelopes, unless they're said to be in the scan. Position 0 is
 // the front, which is fed first.
+import hint
 import parallel
-import ./part { Code, Part, Span, block_size }
+import ./block { ShortCode }
+import ./part { Code, Part, Span }
 
 // A precinct's place in a list of precincts, counting from 0.
 pub type Precinct = Size
@@ -57,13 +59,13 @@ pub inline fn Stack.each_unreadable<E>(self, visit: fn(Size) fails E) {
 }
 
 // How many envelopes of each kind a stack has. `by_code` has a list for each section.
-pub data Tally { by_precinct: List<Size>, unreadable: Size, by_code: List<List<Size>> }
+pub data Tally { by_precinct: List<Size>, unreadable: Size, by_code: List<List<Int>> }
 
 // Counts the envelopes. `marks` has a position for each precinct, and the list that's returned has
 // how many of the precinct's envelopes are ahead of that.
 pub fn Stack.tally(self, marks: [Size]) -> (Tally, List<Size>) {
   var by_precinct = List<Size>.filled(@precinct_count, 0)
-  var ahead = List<Size>.filled(@precinct_count, 0), by_code = List<List<Size>>()
+  var ahead = List<Size>.filled(@precinct_count, 0), by_code = List<List<Int>>()
   for number, counts in take parallel.map(@sections, section => section.count(marks)) {
     for code, precinct in @sections[number].precincts {
       by_precinct[precinct] += counts.all[code]
@@ -89,7 +91,7 @@ pub fn Stack.count_ahead(self, tally: Tally, section: Size) -> List<Size> {
 }
 
 // Each list has an item for each code.
-data Counts { all: List<Size>, ahead_of_mark: List<Size> }
+data Counts { all: List<Int>, ahead_of_mark: List<Int> }
 
 // A mark, with its position counted from the start of a section.
 data Mark { position: Size, code: Code }
@@ -103,16 +105,19 @@ fn Section.count(self, marks: [Size]) -> Counts {
 
   due.sort_by_int(mark => -mark.position)
 
-  var all = List<Size>.filled(@precincts.size, 0), ahead_of_mark = copy all
-  var codes = List.filled(block_size, Code(0)), position = 0
+  var all = List.filled(@precincts.size, 0), ahead_of_mark = copy all
+  var buffer = block.buffer(), position = 0
   for stretch in @part.stretches {
     start = position
-    if stretch.content is :block(number) { _ = @part.unpack(number, edit codes) }
+    if stretch.content is :block(number) { _ = @part.unpack(number, edit buffer) }
     while position < stretch.end {
       end = min(due.last()?.position else stretch.end, stretch.end)
       match stretch.content {
         :run(code) => all[code] += end - position
-        :block(_) => count_codes(codes[position - start..end - start], edit all)
+        :block(_) => count_codes(buffer[position - start..end - start], edit all)
+        :list(number) => for code in @part.lists[number][position - start..end - start] {
+          all[code] += 1
+        }
       }
 
       position = end
@@ -126,6 +131,13 @@ fn Section.count(self, marks: [Size]) -> Counts {
   Counts { all, ahead_of_mark }
 }
 
-fn count_codes(codes: [Code], edit counts: [Size]) {
-  for code in codes { counts[code] += 1 }
+fn count_codes(codes: [ShortCode], edit counts: [Int]) {
+  hint.no_inline()
+  var at: Size = 0
+  while at + 8 <= codes.size {
+    for step in 0..8 { counts[codes[at + step]] += 1 }
+    at += 8
+  }
+
+  for code in codes[at..] { counts[code] += 1 }
 }
