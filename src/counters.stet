@@ -7,14 +7,23 @@ import ./part { Code }
 // The tight loop numbers piles in 16 bits. With any more, each envelope is counted singly.
 const most_piles = 1 << 16
 
+// The piles of up to four passes.
+type Route = [u16; 4]
+
 // A pile's next envelope gets the place `limit - allowance`. Each code has a *route* in `routes`,
 // which is its pile in each pass. It starts out as pile 0, which must never get an allowance.
-pub type Counters { limits: List<Size>, allowances: List<u16>, pass_count: Size, routes: List<u16> }
+pub type Counters {
+  limits: List<Size>,
+  allowances: List<u16>,
+  pass_count: Size,
+  routes: List<Route>,
+}
 
 // `places` has the place for each pile's next envelope.
 pub fn Counters.new(take places: List<Size>, pass_count: Size, code_count: Size) -> Counters {
   allowances = List.filled(max(places.size, most_piles), u16(0))
-  routes = List.filled(if places.size <= most_piles { code_count * pass_count } else { 0 }, u16(0))
+  route_count = if places.size <= most_piles { code_count * pass_count.ceil_div(4) } else { 0 }
+  routes = List<Route>.filled(route_count, [0; 4])
   Counters { limits: places, allowances, pass_count, routes }
 }
 
@@ -38,7 +47,9 @@ pub inline fn Counters.set(edit self, pile: Size, next_place: Size, unnoticed: S
 }
 
 pub inline fn Counters.set_route(edit self, code: Code, pass: Size, pile: Size) {
-  if not @routes.is_empty() { @routes[Int(code) * @pass_count + pass] = u16(pile) }
+  if not @routes.is_empty() {
+    @routes[Int(code) * @pass_count.ceil_div(4) + pass / 4][pass % 4] = u16(pile)
+  }
 }
 
 // Counts envelopes into all of their piles, and stops at the first that one has no allowance for.
@@ -55,16 +66,14 @@ pub fn Counters.add_while_allowed(edit self, codes: [ShortCode]) -> Size {
   }
 }
 
-fn count_down<passes>(codes: [ShortCode], routes: [u16], edit allowances: [u16]) -> Size {
+fn count_down<passes>(codes: [ShortCode], routes: [Route], edit allowances: [u16]) -> Size {
   require allowances.size == most_piles
 
   hint.no_inline()
   var at: Size = 0
   while at + 4 <= codes.size {
     for step in 0..4 {
-      if not count_one<passes>(routes.chunk(codes[at + step], passes), edit allowances) {
-        return at + step
-      }
+      if not count_one<passes>(routes[codes[at + step]], edit allowances) { return at + step }
     }
 
     at += 4
@@ -73,8 +82,8 @@ fn count_down<passes>(codes: [ShortCode], routes: [u16], edit allowances: [u16])
   at + count_down_long_routes(codes[at..], routes, passes, edit allowances)
 }
 
-inline fn count_one<passes>(route: [u16], edit allowances: [u16]) -> Bool {
-  require route.size == passes, allowances.size == most_piles
+inline fn count_one<passes>(route: Route, edit allowances: [u16]) -> Bool {
+  require allowances.size == most_piles
 
   var piles = [u16(0); passes], left = [u16(0); passes]
   for pass in 0..passes {
@@ -90,16 +99,19 @@ inline fn count_one<passes>(route: [u16], edit allowances: [u16]) -> Bool {
 
 fn count_down_long_routes(
   codes: [ShortCode],
-  routes: [u16],
+  routes: [Route],
   passes: Size,
   edit allowances: [u16],
 ) -> Size {
   require allowances.size == most_piles
 
   for at, code in codes {
-    route = routes.chunk(code, passes)
-    if route.any(pile => allowances[pile] == 0) { return at }
-    for pile in route { allowances[pile] -= 1 }
+    route = routes.chunk(code, passes.ceil_div(4))
+    for pass in 0..passes {
+      if allowances[route[pass / 4][pass % 4]] == 0 { return at }
+    }
+
+    for pass in 0..passes { allowances[route[pass / 4][pass % 4]] -= 1 }
   }
 
   codes.size

@@ -42,10 +42,25 @@ pub fn LineCache.read_lines(
 ) -> Size {
   size = LineSize.of(line_size) else return 0
   edit table = @tables[size] else return 0
-  count = if size <= 8 {
-    table.read_lines<1>(text, size, edit codes)
-  } else {
-    table.read_lines<2>(text, size, edit codes)
+
+  // A loop that knows the size is twice as fast.
+  count = match size {
+    1 => table.read_lines<1>(text, edit codes)
+    2 => table.read_lines<2>(text, edit codes)
+    3 => table.read_lines<3>(text, edit codes)
+    4 => table.read_lines<4>(text, edit codes)
+    5 => table.read_lines<5>(text, edit codes)
+    6 => table.read_lines<6>(text, edit codes)
+    7 => table.read_lines<7>(text, edit codes)
+    8 => table.read_lines<8>(text, edit codes)
+    9 => table.read_lines<9>(text, edit codes)
+    10 => table.read_lines<10>(text, edit codes)
+    11 => table.read_lines<11>(text, edit codes)
+    12 => table.read_lines<12>(text, edit codes)
+    13 => table.read_lines<13>(text, edit codes)
+    14 => table.read_lines<14>(text, edit codes)
+    15 => table.read_lines<15>(text, edit codes)
+    16 => table.read_lines<16>(text, edit codes)
   }
 
   table.lookups += count
@@ -152,27 +167,34 @@ fn Table.tune(edit self) {
   @rebuild(codes, @shift, best.1)
 }
 
-simd fn Table.read_lines<words>(self, text: [u8], size: LineSize, edit codes: [ShortCode]) -> Size {
-  mask = u64.max_value() >> (64 - 8 * min(size, 8))
-  var count: Size = 0, at: Size = 0
-  while count < codes.size and at + longest_line < text.size {
-    if text[at + size] != '\n' { break }
-    key = if words == 1 {
-      Key { head: text.load_le64(at) & mask, tail: 0 }
-    } else {
-      Key { head: text.load_le64(at), tail: text.load_le64(at + size - 8) }
-    }
-
-    code = @slots[@home(key)]
-    if @heads[code] == key.head and (words == 1 or @tails[code] == key.tail) {
-      codes[count] = code
-    } else {
-      hint.cold_path()
-      codes[count] = u16(@get(key) else break)
-    }
-
+fn Table.read_lines<size>(self, text: [u8], edit codes: [ShortCode]) -> Size {
+  var count: Size = 0
+  loop {
+    count += @read_undisplaced<size>(text[count * (size + 1)..], edit codes[count..])
+    line = text.slice(count * (size + 1), (count + 1) * (size + 1)) else return count
+    if count == codes.size or line[size] != '\n' { return count }
+    codes[count] = u16(@get(Key.of(line[..size])) else return count)
     count += 1
-    at += size + 1
+  }
+}
+
+// The tight loop, which only looks in a key's first slot, and leaves the last few lines.
+fn Table.read_undisplaced<size>(self, text: [u8], edit codes: [ShortCode]) -> Size {
+  hint.no_inline()
+  var count: Size = 0, at: Size = 0
+  while count + 8 <= codes.size and at + 8 * (size + 1) + 8 <= text.size {
+    for step in 0..8 {
+      start = at + step * (size + 1)
+      if text[start + size] != '\n' { return count + step }
+      head = text.load_le64(start) & (u64.max_value() >> (64 - 8 * min(size, 8)))
+      tail = if size > 8 { text.load_le64(start + size - 8) } else { 0 }
+      code = @slots[@home(Key { head, tail })]
+      if @heads[code] != head or (size > 8 and @tails[code] != tail) { return count + step }
+      codes[count + step] = code
+    }
+
+    count += 8
+    at += 8 * (size + 1)
   }
 
   count

@@ -31,6 +31,7 @@ pub inline fn Packed.set(edit self, index: Int, item: Size) {
     // These skip the load below, which would have to wait for a neighbor's store.
     1 => @bytes[at] = u8(item)
     2 => @bytes.store_le16(at, u16(item))
+    4 => @bytes.store_le32(at, u32(item))
     else => @bytes.store_le64(at, (@bytes.load_le64(at) & ~mask(@width)) | u64(item))
   }
 }
@@ -43,9 +44,11 @@ pub fn Packed.push(edit self, item: Size) {
     self = wider
   }
 
-  @bytes.grow_by(@width, 0)
+  // The item is written over the spare bytes, and new ones are added.
+  @bytes.store_le64(@size * @width, u64(item))
+  @bytes.put_le64(0)
   @size += 1
-  @set(@size - 1, item)
+  @bytes.truncate(@size * @width + spare_bytes)
 }
 
 // Returns the index of the first item above `limit`, or else `end`, among those from `start` up to

@@ -1,4 +1,5 @@
 // Reads a scan, which has a line for each envelope, and puts its precincts in the requested order.
+import masks
 import ./line_cache { LineCache }
 import ./part { Code, Part }
 import ./stack { Stack }
@@ -97,17 +98,39 @@ fn Reader.add_unfinished_line(edit self) fails BadLine {
 fn Reader.add_lines(edit self, text: [u8]) fails BadLine {
   var at = 0
   while at < text.size {
-    start = at
-    at += text[at..].find_or_end('\n') + 1
-    code = @add_line(text[start..at - 1])
-    if @builder.is_mixed() {
-      at += @add_cached_lines(text[at..])
-    } else if code is some(repeated) {
-      count = text[at..].common_prefix(text[start..]).size / (at - start)
-      @builder.add(repeated, count)
-      at += count * (at - start)
+    if text[at..].starts_with("?\n") {
+      @builder.add_unreadable()
+      at += 2
+    } else {
+      start = at
+      at += text[at..].find_or_end('\n') + 1
+      if @add_line(text[start..at - 1]) is some(code) and not @builder.is_mixed() {
+        count = common_size(text[at..], text[start..]) / (at - start)
+        @builder.add(code, count)
+        at += count * (at - start)
+      }
     }
+
+    if @builder.is_mixed() { at += @add_cached_lines(text[at..]) }
   }
+}
+
+// Returns how many bytes at the start of `text` are the same in `other`.
+simd fn common_size(text: [u8], other: [u8]) -> Size {
+  require text.size <= other.size
+
+  var at: Size = 0
+  while at + 128 <= text.size {
+    low = masks.bitmask_x64(lane => text[at + lane] != other[at + lane])
+    high = masks.bitmask_x64(lane => text[at + 64 + lane] != other[at + 64 + lane])
+    if (low | high) != 0 {
+      return at + if low != 0 { low.trailing_zeros() } else { 64 + high.trailing_zeros() }
+    }
+
+    at += 128
+  }
+
+  at + text[at..].common_prefix(other[at..]).size
 }
 
 // Returns how many bytes were read.
