@@ -66,7 +66,7 @@ pub simd fn Block.unpack(self, bytes: [u8], edit buffer: [ShortCode]) {
   }
 }
 
-// Starts loading the block, for a reader that goes where the processor wouldn't guess.
+// Starts loading the block into the cache.
 pub fn Block.prefetch(self, bytes: [u8]) {
   for at in 0..@size + @size / 2 by 64 { bytes.prefetch(@offset + at) }
 }

@@ -47,9 +47,20 @@ pub inline fn Counters.set(edit self, pile: Size, next_place: Size, unnoticed: S
 }
 
 pub inline fn Counters.set_route(edit self, code: Code, pass: Size, pile: Size) {
-  if not @routes.is_empty() {
-    @routes[Int(code) * @pass_count.ceil_div(4) + pass / 4][pass % 4] = u16(pile)
-  }
+  if not @routes.is_empty() { @routes[@route_index(code, pass)][pass % 4] = u16(pile) }
+}
+
+// Returns the pile that a code's route has for a pass.
+pub inline fn Counters.pile(self, code: Code, pass: Size) -> Size {
+  if @routes.is_empty() { 0 } else { @routes[@route_index(code, pass)][pass % 4] }
+}
+
+pub inline fn Counters.has_allowance(self, code: Code, pass: Size) -> Bool {
+  @allowances[@pile(code, pass)] > 0
+}
+
+inline fn Counters.route_index(self, code: Code, pass: Size) -> Int {
+  Int(code) * ((@pass_count + 3) / 4) + pass / 4
 }
 
 // Counts envelopes into all of their piles, and stops at the first that one has no allowance for.

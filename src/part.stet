@@ -42,11 +42,11 @@ pub fn Part.unreadable_position(self, number: Size) -> Size { @gaps.get(number) 
 
 // Calls `visit` with the envelopes' codes, from front to back. A run may come in several pieces.
 pub inline fn Part.each_run<E>(self, visit: fn(Code, Span) fails E) {
-  var buffer = block.buffer(), start = 0
+  var unpacker = Unpacker.new(self), start = 0
   for stretch in @stretches {
     match stretch.content {
       :run(code) => visit(code, Span { start, end: stretch.end })
-      :block(number) => for at, code in buffer[..@unpack(number, edit buffer)] {
+      :block(number) => for at, code in unpacker.codes(number) {
         visit(code, Span { start: start + at, end: start + at + 1 })
       }
       :list(number) => for at, code in @lists[number] {
@@ -58,32 +58,42 @@ pub inline fn Part.each_run<E>(self, visit: fn(Code, Span) fails E) {
   }
 }
 
-// Returns the last position ahead of `end` that has this code. `buffer` is scratch space.
-pub fn Part.find_last(self, code: Code, end: Size, edit buffer: [ShortCode]) -> Size? {
-  last = @stretches.partition_point(stretch => stretch.end < end)
-  for index in reverse 0..min(last + 1, @stretches.size) {
-    start = if index == 0 { 0 } else { @stretches[index - 1].end }
-    size = min(end, @stretches[index].end) - start
-    found: Int? = match @stretches[index].content {
+// Unpacks a part's blocks, and keeps the latest.
+pub type Unpacker { part: read Part, buffer: List<ShortCode>, latest: u32? = none }
+
+pub fn Unpacker.new(part: Part) -> Unpacker { Unpacker { part, buffer: block.buffer() } }
+
+// `step` says which way the caller is going, so that the next block can be on its way.
+pub fn Unpacker.codes(edit self, number: u32, step: Int = 1) -> edit [ShortCode] {
+  if @latest != number {
+    @part.blocks[number].unpack(@part.bytes, edit @buffer)
+    @latest = number
+    if @part.blocks.get(Int(number) + step) is some(next) { next.prefetch(@part.bytes) }
+  }
+
+  @buffer[..@part.blocks[number].size]
+}
+
+// Returns the last position ahead of `end` that has this code.
+pub fn Unpacker.find_last(edit self, code: Code, end: Size) -> Size? {
+  last = @part.stretches.partition_point(stretch => stretch.end < end)
+  for index in reverse 0..min(last + 1, @part.stretches.size) {
+    start = if index == 0 { 0 } else { @part.stretches[index - 1].end }
+    stretch = @part.stretches[index]
+    size = min(end, stretch.end) - start
+    found: Int? = match stretch.content {
       :run(repeated) => if repeated == code and size > 0 { size - 1 } else { none }
       :block(number) => {
-        if number > 0 { @blocks[number - 1].prefetch(@bytes) }
-        _ = @unpack(number, edit buffer)
-        ShortCode.of(code).map(short => block.find_last(buffer[..size], short)) else none
+        short = ShortCode.of(code) else continue
+        block.find_last(@codes(number, step: -1)[..size], short)
       }
-      :list(number) => @lists[number][..size].find_last(code)
+      :list(number) => @part.lists[number][..size].find_last(code)
     }
 
     if found is some(at) { return start + at }
   }
 
   none
-}
-
-// Writes a block's codes at the start of `buffer`, and returns how many there are.
-pub fn Part.unpack(self, number: u32, edit buffer: [ShortCode]) -> Size {
-  @blocks[number].unpack(@bytes, edit buffer)
-  @blocks[number].size
 }
 
 // A part that's being read. After those in `part` come the first `waiting` of `codes`, and then

@@ -49,10 +49,10 @@ test "a search finds the last of a code, and not one that only ends in the same 
   }
 
   part = part_of(codes)
-  var buffer = block.buffer()
+  var unpacker = Unpacker.new(part)
   for code in choices {
     for end in 0..=codes.size {
-      expect part.find_last(code, end, edit buffer) == codes[..end].find_last(code)
+      expect unpacker.find_last(code, end) == codes[..end].find_last(code)
     }
   }
 }

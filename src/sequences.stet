@@ -8,8 +8,8 @@
 //
 // Taking all that's ahead is never worse than leaving some, so no split has fewer sequences. It
 // relies on a precinct's envelopes being interchangeable: in b a b, the last b follows a for free.
-import ./block
 import ./packed { Packed }
+import ./part { Unpacker }
 import ./stack { Precinct, Stack, Tally }
 
 // A search goes by at least this many envelopes in the time that it takes to index one.
@@ -62,13 +62,13 @@ type SearchTooLong {}
 // never far away. In others this could take quadratic time, so it goes by only `limit` envelopes.
 fn walk_by_search(stack: Stack, limit: Size) -> List<Size> fails SearchTooLong {
   codes = stack.sections.map(section => section.codes(stack.precinct_count))
-  var searched = 0, buffer = block.buffer()
+  var searched = 0, unpackers = stack.sections.map(section => Unpacker.new(section.part))
   walk(stack, (precinct, position) => {
     for number, section in reverse stack.sections {
       code = codes[number][precinct] else continue
       end = min(position - section.start, section.part.readable())
       if end <= 0 { continue }
-      found = section.part.find_last(code, end, edit buffer)
+      found = unpackers[number].find_last(code, end)
       searched += end - (found else 0)
       if searched > limit { fail SearchTooLong {} }
       if found is some(at) { return some(section.start + at + 1) }

@@ -9,7 +9,7 @@ import ./block { ShortCode }
 import ./counters { Counters }
 import ./layout { Fault, Layout, scanned_pile }
 import ./packed { Packed }
-import ./part { Code, Span }
+import ./part { Code, Span, Unpacker }
 import ./passes { Capacity, Handling, Machine, Rule, review_bin }
 import ./stack { Precinct, Section, Stack, Tally }
 
@@ -105,11 +105,11 @@ fn Sorter.new(
 
 fn Sorter.feed_readable(edit self) fails Fault {
   stored = @section.part
-  var buffer = block.buffer(), start = 0
+  var unpacker = Unpacker.new(stored), start = 0
   for stretch in stored.stretches {
     match stretch.content {
       :run(code) => @feed_run(code, Span { start, end: stretch.end })
-      :block(number) => @feed_block(buffer[..stored.unpack(number, edit buffer)], start)
+      :block(number) => @feed_block(unpacker.codes(number), start)
       :list(number) => for at, code in stored.lists[number] {
         @feed_run(code, Span { start: start + at, end: start + at + 1 })
       }
@@ -122,8 +122,26 @@ fn Sorter.feed_readable(edit self) fails Fault {
 fn Sorter.feed_block(edit self, codes: [ShortCode], start: Size) fails Fault {
   var at = @counters.add_while_allowed(codes)
   while at < codes.size {
-    @feed_run(codes[at], Span { start: start + at, end: start + at + 1 })
+    @feed_one(codes[at], start + at)
     at += 1 + @counters.add_while_allowed(codes[at + 1..])
+  }
+}
+
+// While a group's pile has an allowance, the group is open and its route is known.
+inline fn Sorter.feed_one(edit self, code: Code, position: Size) fails Fault {
+  pass_count = @layout.handlings.size
+  if not @counters.has_allowance(code, pass_count - 1) {
+    return @feed_run(code, Span { start: position, end: position + 1 })
+  }
+
+  var source = scanned_pile
+  for pass in 0..pass_count {
+    pile = @counters.pile(code, pass)
+    if not @counters.add_if_allowed(pile, 1) {
+      @receive(pass, pile, 1, if pass == 0 { position } else { @counters.next_place(source) - 1 })
+    }
+
+    source = pile
   }
 }
 

@@ -6,7 +6,7 @@
 import hint
 import parallel
 import ./block { ShortCode }
-import ./part { Code, Part, Span }
+import ./part { Code, Part, Span, Unpacker }
 
 // A precinct's place in a list of precincts, counting from 0.
 pub type Precinct = Size
@@ -106,15 +106,15 @@ fn Section.count(self, marks: [Size]) -> Counts {
   due.sort_by_int(mark => -mark.position)
 
   var all = List.filled(@precincts.size, 0), ahead_of_mark = copy all
-  var buffer = block.buffer(), position = 0
+  var unpacker = Unpacker.new(@part), position = 0
   for stretch in @part.stretches {
     start = position
-    if stretch.content is :block(number) { _ = @part.unpack(number, edit buffer) }
     while position < stretch.end {
       end = min(due.last()?.position else stretch.end, stretch.end)
       match stretch.content {
         :run(code) => all[code] += end - position
-        :block(_) => count_codes(buffer[position - start..end - start], edit all)
+        :block(number) =>
+          count_codes(unpacker.codes(number)[position - start..end - start], edit all)
         :list(number) => for code in @part.lists[number][position - start..end - start] {
           all[code] += 1
         }
