@@ -71,7 +71,7 @@ fn read_pieces(file: io.File, size: Size, count: Size, take requested: Order?) -
   for outcome in take outcomes {
     match take outcome {
       :done(piece) => {
-        lines += piece.part.readable() + piece.part.gaps.size
+        lines += piece.part.readable + piece.part.gaps.size
         pieces.push(piece)
       }
       :bad(line) => {

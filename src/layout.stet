@@ -5,6 +5,7 @@
 // the order they were scanned. So each stack is a row of piles, and an envelope's place in it
 // depends only on how many reached its pile first. Envelopes of one precinct that stay together
 // through every pass are a *group*.
+import ./part { Span }
 import ./passes { BinNumber, Handling, Machine, Rule, review_bin }
 import ./stack { Tally }
 
@@ -30,7 +31,12 @@ pub data Group { precinct: u32, ahead: u32? }
 
 // `piles` has each pass's in turn, and ends with one for each of `groups`. Those are in order of
 // precinct, and a precinct's are in the order they were scanned. No tray in `handlings` is filled.
-pub data Layout { piles: List<Pile>, groups: List<Group>, handlings: List<Handling> }
+pub data Layout {
+  piles: List<Pile>,
+  piles_by_pass: List<Span>,
+  groups: List<Group>,
+  handlings: List<Handling>,
+}
 
 pub fn Layout.first_group_pile(self) -> Size { @piles.size - @groups.size }
 
@@ -73,16 +79,23 @@ pub fn Layout.new(
   }
 
   var piles: List<Pile> = [Pile { start: 0, end: 0, source: scanned_pile, bin: review_bin }]
-  var handlings = List<Handling>()
+  var piles_by_pass = List<Span>(), groups = List<Group>(), handlings = List<Handling>()
   for pass in 0..pass_count {
-    if pass > 0 { gather_into_piles(edit shares, edit piles) }
     shares = sent_to_bins(shares, rules_for(pass), machine)
     unreadable = if pass == 0 { tally.unreadable } else { 0 }
     handlings.push(Handling.new(envelopes_by_bin(shares, unreadable), machine.capacity))
+
+    start = piles.size
+    if pass + 1 < pass_count {
+      gather_into_piles(edit shares, edit piles)
+    } else {
+      groups = finish_as_groups(shares, edit piles)
+    }
+
+    piles_by_pass.push(Span { start, end: piles.size })
   }
 
-  groups = finish_as_groups(shares, edit piles)
-  Layout { piles, groups, handlings }
+  Layout { piles, piles_by_pass, groups, handlings }
 }
 
 // Feeds the shares through one pass, and returns them as they're restacked. One is cut in two if

@@ -15,26 +15,51 @@ pub data Span { start: Size, end: Size }
 
 pub fn Span.size(self) -> Size { @end - @start }
 
-// The envelopes from the end of the stretch before, up to `end`.
-pub data Stretch { end: Size, content: Content }
+pub data Stretch { span: Span, content: Content }
 
 // A block holds short codes. Once a part needs longer ones, they're just listed.
 pub type Content = run(Code) | block(u32) | list(u32)
 
-// `gaps` has, for each unreadable envelope, how many readable ones are ahead of it.
+// A stretch has an item in each of `ends` and `contents`. `gaps` has, for each unreadable envelope,
+// how many readable ones are ahead of it.
 pub type Part {
-  pub readonly stretches: List<Stretch> = [],
+  pub readonly readable: Size = 0,
+  ends: Packed = Packed.zeros(0, 0),
+  contents: Packed = Packed.zeros(0, 0),
   blocks: List<Block> = [],
   bytes: List<u8> = [],
   pub readonly lists: List<List<Code>> = [],
   pub readonly gaps: Packed = Packed.zeros(0, 0),
 }
 
-pub fn Part.readable(self) -> Size { @stretches.last()?.end else 0 }
+pub fn Part.stretch_count(self) -> Size { @ends.size }
+
+pub inline fn Part.stretch(self, index: Size) -> Stretch {
+  span = Span { start: if index == 0 { 0 } else { @ends.get(index - 1) }, end: @ends.get(index) }
+  (number, kind) = (u32(@contents.get(index) / 4), @contents.get(index) % 4)
+  Stretch {
+    span,
+    content: match kind {
+      0 => :run(number)
+      1 => :block(number)
+      else => :list(number)
+    },
+  }
+}
+
+fn Part.add_stretch(edit self, size: Size, content: Content) {
+  @readable += size
+  @ends.push(@readable)
+  @contents.push(match content {
+    :run(code) => 4 * Int(code)
+    :block(number) => 4 * Int(number) + 1
+    :list(number) => 4 * Int(number) + 2
+  })
+}
 
 // Returns about how many steps `each_run` takes.
 pub fn Part.run_count(self) -> Size {
-  @stretches.size + @blocks.sum(each => each.size) + @lists.sum(codes => codes.size)
+  @ends.size + @blocks.sum(each => each.size) + @lists.sum(codes => codes.size)
 }
 
 // Returns the position in the scan of an unreadable envelope. The first of them is 0.
@@ -42,10 +67,12 @@ pub fn Part.unreadable_position(self, number: Size) -> Size { @gaps.get(number) 
 
 // Calls `visit` with the envelopes' codes, from front to back. A run may come in several pieces.
 pub inline fn Part.each_run<E>(self, visit: fn(Code, Span) fails E) {
-  var unpacker = Unpacker.new(self), start = 0
-  for stretch in @stretches {
+  var unpacker = Unpacker.new(self)
+  for index in 0..@stretch_count() {
+    stretch = @stretch(index)
+    start = stretch.span.start
     match stretch.content {
-      :run(code) => visit(code, Span { start, end: stretch.end })
+      :run(code) => visit(code, stretch.span)
       :block(number) => for at, code in unpacker.codes(number) {
         visit(code, Span { start: start + at, end: start + at + 1 })
       }
@@ -53,8 +80,6 @@ pub inline fn Part.each_run<E>(self, visit: fn(Code, Span) fails E) {
         visit(code, Span { start: start + at, end: start + at + 1 })
       }
     }
-
-    start = stretch.end
   }
 }
 
@@ -76,11 +101,10 @@ pub fn Unpacker.codes(edit self, number: u32, step: Int = 1) -> edit [ShortCode]
 
 // Returns the last position ahead of `end` that has this code.
 pub fn Unpacker.find_last(edit self, code: Code, end: Size) -> Size? {
-  last = @part.stretches.partition_point(stretch => stretch.end < end)
-  for index in reverse 0..min(last + 1, @part.stretches.size) {
-    start = if index == 0 { 0 } else { @part.stretches[index - 1].end }
-    stretch = @part.stretches[index]
-    size = min(end, stretch.end) - start
+  count = @part.stretch_count()
+  for index in reverse 0..min(@part.ends.find_above(end, 0, count) + 1, count) {
+    stretch = @part.stretch(index)
+    size = min(end, stretch.span.end) - stretch.span.start
     found: Int? = match stretch.content {
       :run(repeated) => if repeated == code and size > 0 { size - 1 } else { none }
       :block(number) => {
@@ -90,18 +114,20 @@ pub fn Unpacker.find_last(edit self, code: Code, end: Size) -> Size? {
       :list(number) => @part.lists[number][..size].find_last(code)
     }
 
-    if found is some(at) { return start + at }
+    if found is some(at) { return stretch.span.start + at }
   }
 
   none
 }
 
-// A part that's being read. After those in `part` come the first `waiting` of `codes`, and then
-// `run_size` envelopes with `run_code`.
+// A part that's being read. After those in `part` come the first `waiting` of `codes`, or else
+// those in `listed`, and then `run_size` envelopes with `run_code`.
 pub type Builder {
   part: Part = Part {},
   codes: List<ShortCode> = block.buffer(),
   waiting: Size = 0,
+  listed: List<Code> = [],
+  has_long_codes: Bool = false,
   run_code: Code = 0,
   run_size: Size = 0,
   short_runs: Size = 0,  // This many have come in a row.
@@ -121,7 +147,7 @@ pub fn Builder.add(edit self, code: Code, count: Size) {
 pub fn Builder.add_unreadable(edit self) { @part.gaps.push(@readable()) }
 
 // Says whether runs have lately been too short to be worth looking for.
-pub fn Builder.is_mixed(self) -> Bool { @short_runs >= 4 and @part.lists.is_empty() }
+pub fn Builder.is_mixed(self) -> Bool { @short_runs >= 4 and not @has_long_codes }
 
 // Lets `fill` write codes straight into the block. It returns how many it wrote, and so does this.
 pub inline fn Builder.add_codes(edit self, fill: fn(edit [ShortCode]) -> Size) -> Size {
@@ -139,30 +165,33 @@ pub inline fn Builder.add_codes(edit self, fill: fn(edit [ShortCode]) -> Size) -
 // Returns how many envelopes have been added, readable or not.
 pub fn Builder.size(self) -> Size { @readable() + @part.gaps.size }
 
-fn Builder.readable(self) -> Size { @part.readable() + @waiting + @run_size }
+fn Builder.readable(self) -> Size { @part.readable + @waiting + @listed.size + @run_size }
 
 pub fn Builder.finish(take self) -> Part {
   var builder = self
   builder.end_run()
   builder.end_block()
+  builder.end_list()
   take builder.part
 }
 
 fn Builder.end_run(edit self) {
   if @run_size >= shortest_run {
     @end_block()
-    @part.stretches.push(Stretch { end: @readable(), content: :run(@run_code) })
+    @end_list()
+    @part.add_stretch(@run_size, :run(@run_code))
     @short_runs = 0
-  } else if ShortCode.of(@run_code) is some(code) and @part.lists.is_empty() {
+  } else if ShortCode.of(@run_code) is some(code) and not @has_long_codes {
     @short_runs += 1
     for _ in 0..@run_size {
       @codes[@waiting] = code
       @waiting += 1
       if @waiting == block.most_codes { @end_block() }
     }
-  } else if @run_size > 0 {
+  } else {
     @end_block()
-    @part.add_to_list(@run_code, @run_size)
+    @has_long_codes = true
+    @listed.grow_by(@run_size, @run_code)
   }
 
   @run_size = 0
@@ -170,18 +199,13 @@ fn Builder.end_run(edit self) {
 
 fn Builder.end_block(edit self) {
   if @waiting == 0 { return }
-  end = @part.readable() + @waiting
-  @part.stretches.push(Stretch { end, content: :block(u32(@part.blocks.size)) })
+  @part.add_stretch(@waiting, :block(u32(@part.blocks.size)))
   @part.blocks.push(Block.pack(@codes[..@waiting], edit @part.bytes))
   @waiting = 0
 }
 
-fn Part.add_to_list(edit self, code: Code, count: Size) {
-  if @stretches.last()?.content is not some(:list(_)) {
-    @stretches.push(Stretch { end: @readable(), content: :list(u32(@lists.size)) })
-    @lists.push([])
-  }
-
-  @lists[@lists.size - 1].grow_by(count, code)
-  @stretches[@stretches.size - 1].end += count
+fn Builder.end_list(edit self) {
+  if @listed.is_empty() { return }
+  @part.add_stretch(@listed.size, :list(u32(@part.lists.size)))
+  @part.lists.push(@listed.take())
 }

@@ -37,7 +37,7 @@ test "a long run is kept whole, even across unreadable envelopes" {
   builder.add_unreadable()
   builder.add(7, 1000)
   part = builder.finish()
-  expect part.stretches == [Stretch { end: 1003, content: :run(7) }]
+  expect part.stretch(0) == Stretch { span: Span { start: 0, end: 1003 }, content: :run(7) }
   expect part.unreadable_position(0) == 0 and part.unreadable_position(1) == 4
 }
 

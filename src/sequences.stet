@@ -66,7 +66,7 @@ fn walk_by_search(stack: Stack, limit: Size) -> List<Size> fails SearchTooLong {
   walk(stack, (precinct, position) => {
     for number, section in reverse stack.sections {
       code = codes[number][precinct] else continue
-      end = min(position - section.start, section.part.readable())
+      end = min(position - section.start, section.part.readable)
       if end <= 0 { continue }
       found = unpackers[number].find_last(code, end)
       searched += end - (found else 0)

@@ -8,10 +8,10 @@ import parallel
 import ./block { ShortCode }
 import ./counters { Counters }
 import ./layout { Fault, Layout, scanned_pile }
-import ./packed { Packed }
 import ./part { Code, Span, Unpacker }
 import ./passes { Capacity, Handling, Machine, Rule, review_bin }
 import ./stack { Precinct, Section, Stack, Tally }
+import ./tray_log { TrayLog }
 
 // Returns the handling for each pass. `rules_for` gives a pass's rules, and the first pass is 0.
 pub fn run(
@@ -28,7 +28,7 @@ pub fn run(
 
   // Each run has counters for every pile, which can take more memory than the stack itself.
   count = stack.sections.size
-  filled_by_section = if layout.piles.size * count <= stack.readable {
+  logs = if layout.piles.size * count <= stack.readable {
     parallel.filled_by(count, number => run_section(stack, tally, layout, machine.capacity, number))
   } else {
     List.filled_by(count, number => run_section(stack, tally, layout, machine.capacity, number))
@@ -36,7 +36,14 @@ pub fn run(
 
   var handlings = take layout.handlings
   handlings.parallel_each((pass, edit handling) => {
-    for filled in filled_by_section { fill_trays(edit handling, filled[pass]) }
+    tray_log.fill_trays(
+      edit handling,
+      pass,
+      layout.piles,
+      layout.piles_by_pass[pass],
+      logs,
+      machine.capacity,
+    )
     check_trays(handling, machine.capacity)
   })
 
@@ -51,71 +58,77 @@ fn run_section(
   layout: Layout,
   capacity: Capacity,
   number: Size,
-) -> List<Packed> fails Fault {
-  places = layout.places_after(stack.count_ahead(tally, number))
-  var sorter = Sorter.new(layout, stack.sections[number], capacity, places, stack.precinct_count)
-  sorter.feed_readable()
-  sorter.feed_unreadable()
-
-  wanted: List<Size> = if number + 1 < stack.sections.size {
+) -> TrayLog fails Fault {
+  from = layout.places_after(stack.count_ahead(tally, number))
+  to: List<Size> = if number + 1 < stack.sections.size {
     layout.places_after(stack.count_ahead(tally, number + 1))
   } else {
     layout.piles.map(pile => pile.end)
   }
 
-  for pile, place in wanted {
+  section = stack.sections[number]
+  var sorter = Sorter {
+    layout,
+    section,
+    capacity,
+    log: TrayLog.new(layout, capacity, from, to, review_trays(layout, section, capacity).size()),
+    counters: Counters.new(from, layout.handlings.size, section.precincts.size),
+    last_places: to,
+    groups: first_groups(layout, section, stack.precinct_count),
+  }
+
+  sorter.feed_readable()
+  sorter.feed_unreadable()
+  for pile, place in sorter.last_places {
     if sorter.counters.next_place(pile) != place { fail :envelopes_changed }
   }
 
-  take sorter.filled
+  take sorter.log
 }
 
-// A sorter that's fed one section. `groups` has the group that each code has reached, and
-// `gaps_passed` counts the unreadable envelopes ahead of the first pass's latest emptying. For each
-// pass, `filled` has a tray's number and then when it was filled, for one tray after another.
+// Returns the first group of each of a section's codes.
+fn first_groups(layout: Layout, section: Section, precinct_count: Size) -> List<u32> {
+  var by_precinct = List.filled(precinct_count, u32(layout.groups.size))
+  for number, group in reverse layout.groups { by_precinct[group.precinct] = u32(number) }
+  section.precincts.map(precinct => by_precinct[precinct])
+}
+
+// Returns the review bin's trays that a section fills.
+fn review_trays(layout: Layout, section: Section, capacity: Capacity) -> Span {
+  load = layout.handlings[0].loads[review_bin]
+  Span {
+    start: tray_log.trays_filled(load, section.unreadable_ahead, capacity),
+    end: tray_log.trays_filled(load, section.unreadable_ahead + section.part.gaps.size, capacity),
+  }
+}
+
+// A sorter that's fed one section. `last_places` has where each pile's count should end, `groups`
+// has the group that each code has reached, and `gaps_passed` counts the unreadable envelopes ahead
+// of the first pass's latest emptying.
 type Sorter {
   layout: read Layout,
   section: read Section,
   capacity: Capacity,
+  log: TrayLog,
   counters: Counters,
+  last_places: List<Size>,
   groups: List<u32>,
   gaps_passed: Size = 0,
-  filled: List<Packed>,
-}
-
-fn Sorter.new(
-  layout: Layout,
-  section: Section,
-  capacity: Capacity,
-  take places: List<Size>,
-  precinct_count: Size,
-) -> Sorter {
-  var first_groups = List.filled(precinct_count, u32(layout.groups.size))
-  for number, group in reverse layout.groups { first_groups[group.precinct] = u32(number) }
-
-  Sorter {
-    layout,
-    section,
-    capacity,
-    counters: Counters.new(places, layout.handlings.size, section.precincts.size),
-    groups: section.precincts.map(precinct => first_groups[precinct]),
-    filled: layout.handlings.map(_ => Packed.zeros(0, 0)),
-  }
 }
 
 fn Sorter.feed_readable(edit self) fails Fault {
   stored = @section.part
-  var unpacker = Unpacker.new(stored), start = 0
-  for stretch in stored.stretches {
+  var unpacker = Unpacker.new(stored)
+  for index in 0..stored.stretch_count() {
+    stretch = stored.stretch(index)
+    start = stretch.span.start
     match stretch.content {
-      :run(code) => @feed_run(code, Span { start, end: stretch.end })
+      :run(code) => @feed_run(code, stretch.span)
       :block(number) => @feed_block(unpacker.codes(number), start)
       :list(number) => for at, code in stored.lists[number] {
         @feed_run(code, Span { start: start + at, end: start + at + 1 })
       }
     }
-
-    start = stretch.end
   }
 }
 
@@ -193,18 +206,17 @@ fn Sorter.is_complete(self, pile: Size) -> Bool {
 // pass, that counts just the section's readable envelopes.
 fn Sorter.receive(edit self, pass: Size, pile: Size, count: Size, fed: Size) fails Fault {
   place = @counters.next_place(pile)
-  left_in_pile = @layout.piles[pile].end - place - count
+  left_in_pile = @last_places[pile] - place - count
   if left_in_pile < 0 { fail :envelopes_changed }
 
   load = @layout.handlings[pass].loads[@layout.piles[pile].bin]
-  var tray = (place - load.start) / @capacity, room = @capacity - (place - load.start) % @capacity
+  received = place - load.start
+  var room = @capacity - received % @capacity
   while room <= count {
-    if tray < load.trays {
-      after = if pass == 0 { @count_scanned(fed + room) } else { fed + room }
-      @note_tray(pass, load.first_tray + tray, after)
+    if received + room < load.envelopes {
+      @log.add(pile, if pass == 0 { @count_scanned(fed + room) } else { fed + room })
     }
 
-    tray += 1
     room += @capacity
   }
 
@@ -221,21 +233,10 @@ fn Sorter.count_scanned(edit self, readable: Size) -> Size {
 
 // These all go to the review bin in the first pass.
 fn Sorter.feed_unreadable(edit self) {
-  (ahead, load) = (@section.unreadable_ahead, @layout.handlings[0].loads[review_bin])
-  for tray in ahead / @capacity..min((ahead + @section.part.gaps.size) / @capacity, load.trays) {
+  (ahead, trays) = (@section.unreadable_ahead, review_trays(@layout, @section, @capacity))
+  for tray in trays.start..trays.end {
     position = @section.part.unreadable_position((tray + 1) * @capacity - 1 - ahead)
-    @note_tray(0, load.first_tray + tray, @section.start + ahead + position + 1)
-  }
-}
-
-fn Sorter.note_tray(edit self, pass: Size, tray: Size, after: Size) {
-  @filled[pass].push(tray)
-  @filled[pass].push(after)
-}
-
-fn fill_trays(edit handling: Handling, filled: Packed) {
-  for at in 0..filled.size by 2 {
-    handling.filled_after.set(filled.get(at), filled.get(at + 1))
+    @log.add(scanned_pile, @section.start + ahead + position + 1)
   }
 }
 

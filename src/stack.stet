@@ -34,7 +34,7 @@ pub fn Stack.new(precinct_count: Size) -> Stack { Stack { precinct_count } }
 // Adds a part at the back. No two of its codes may stand for one precinct.
 pub fn Stack.push(edit self, take part: Part, take precincts: List<u32>) {
   (start, unreadable_ahead) = (@readable, @unreadable)
-  @readable += part.readable()
+  @readable += part.readable
   @unreadable += part.gaps.size
   @sections.push(Section { part, precincts, start, unreadable_ahead })
 }
@@ -99,7 +99,7 @@ data Mark { position: Size, code: Code }
 fn Section.count(self, marks: [Size]) -> Counts {
   var due = List<Mark>()  // The next one is at the end.
   for code, precinct in @precincts {
-    position = min(marks[precinct] - @start, @part.readable())
+    position = min(marks[precinct] - @start, @part.readable)
     if position > 0 { due.push(Mark { position, code: Code(code) }) }
   }
 
@@ -107,10 +107,11 @@ fn Section.count(self, marks: [Size]) -> Counts {
 
   var all = List.filled(@precincts.size, 0), ahead_of_mark = copy all
   var unpacker = Unpacker.new(@part), position = 0
-  for stretch in @part.stretches {
+  for index in 0..@part.stretch_count() {
+    stretch = @part.stretch(index)
     start = position
-    while position < stretch.end {
-      end = min(due.last()?.position else stretch.end, stretch.end)
+    while position < stretch.span.end {
+      end = min(due.last()?.position else stretch.span.end, stretch.span.end)
       match stretch.content {
         :run(code) => all[code] += end - position
         :block(number) =>
