@@ -1,5 +1,6 @@
 // Writes a plan as instructions for the sorter's operator, who counts everything from 1. The text
 // comes in passages, which can be worded side by side and printed as they're ready.
+import ./digits
 import ./part { Span }
 import ./passes { Emptying, Handling, Rule, review_bin }
 import ./plan { Plan }
@@ -145,34 +146,38 @@ fn add_assignment(edit text: Text, name: Str, rule: Rule) {
 
 // Tray 2-3 is the third that's filled from bin 2. Most of a large plan is these lines.
 fn emptyings(due: [Emptying]) -> List<u8> {
-  var text = List<u8>()
-  text.reserve(64 * due.size)
+  var text = List.filled(56 * due.size, u8(0)), end: Size = 0
   for emptying in due {
-    text.extend("    after envelope ")
-    add_with_commas(edit text, emptying.after)
-    if emptying.bin == review_bin {
-      text.extend(": review bin onto the review pile\n")
-    } else {
-      text.extend(": bin ")
-      text.extend_number(emptying.bin, 10)
-      text.extend(" into tray ")
-      text.extend_number(emptying.bin, 10)
-      text.push('-')
-      text.extend_number(emptying.tray, 10)
-      text.push('\n')
-    }
+    if text.size < end + longest_emptying { text.grow_to(end + 8 * longest_emptying, 0) }
+    end += write_emptying(edit text[end..][..longest_emptying], emptying)
   }
 
+  text.truncate(end)
   text
 }
 
-// Each item is a comma and three digits, from ,000 to ,999.
-const thousands = List.filled_by(1000, group => ",{group.zero_pad(3)}".bytes.load_le32(0))
+const longest_emptying = 40 + 4 * digits.most_bytes
 
-fn add_with_commas(edit text: List<u8>, number: Size) {
-  if number < 1000 { return text.extend_number(number, 10) }
-  add_with_commas(edit text, number / 1000)
-  text.put_le32(thousands[number % 1000])
+// Returns the line's size.
+inline fn write_emptying(edit line: [u8], emptying: Emptying) -> Size {
+  var at = write_words(edit line, 0, "    after envelope ")
+  at = digits.write_with_commas(edit line, at, emptying.after)
+  if emptying.bin == review_bin {
+    return write_words(edit line, at, ": review bin onto the review pile\n")
+  }
+
+  at = write_words(edit line, at, ": bin ")
+  at = digits.write(edit line, at, emptying.bin)
+  at = write_words(edit line, at, " into tray ")
+  at = digits.write(edit line, at, emptying.bin)
+  at = write_words(edit line, at, "-")
+  at = digits.write(edit line, at, emptying.tray)
+  write_words(edit line, at, "\n")
+}
+
+inline fn write_words(edit line: [u8], at: Size, words: [u8]) -> Size {
+  line[at..at + words.size].copy_from(words)
+  at + words.size
 }
 
 fn restacking(handling: Handling) -> Text {

@@ -78,8 +78,9 @@ test "digits above base 10 are kept apart" {
   expect report_for("mlkjihgfedcba", 10, 9).contains("  k: 1 envelope, all in 10\n")
 }
 
-test "numbers get their commas" (number: Size) {
-  var text = List<u8>()
-  add_with_commas(edit text, number)
-  expect text == number.with_commas().bytes
+test "there's room for the longest lines" {
+  most = 1 << 56
+  line = "    after envelope {most.with_commas()}: bin {most} into tray {most}-{most}\n"
+  expect emptyings(List.filled(50, Emptying { after: most, bin: most, tray: most }))
+    == line.repeat(50).bytes
 }
