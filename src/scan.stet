@@ -1,10 +1,11 @@
 // Reads a scan, which has a line for each envelope, and puts its precincts in the requested order.
 import masks
 import ./line_cache { LineCache }
-import ./part { Code, Part }
+import ./part { Code, Part, Span }
 import ./stack { Stack }
 
 const unreadable_mark = "?"
+const unreadable_line = "{unreadable_mark}\n"
 const byte_order_mark = "\u{feff}"
 
 // A precinct's number in the stack is its place in `names`, which is the requested order.
@@ -98,20 +99,36 @@ fn Reader.add_unfinished_line(edit self) fails BadLine {
 fn Reader.add_lines(edit self, text: [u8]) fails BadLine {
   var at = 0
   while at < text.size {
-    if text[at..].starts_with("?\n") {
+    if text[at..].starts_with(unreadable_line) {
       @builder.add_unreadable()
-      at += 2
+      at += unreadable_line.size
     } else {
       start = at
       at += text[at..].find_or_end('\n') + 1
       if @add_line(text[start..at - 1]) is some(code) and not @builder.is_mixed() {
-        count = common_size(text[at..], text[start..]) / (at - start)
-        @builder.add(code, count)
-        at += count * (at - start)
+        at = @add_repeats(text, Span { start, end: at }, code)
       }
     }
 
     if @builder.is_mixed() { at += @add_cached_lines(text[at..]) }
+  }
+}
+
+// Reads the lines that repeat the one at `line`, with any single unreadable ones between them, and
+// returns where they end. Where a line repeats, the text is the same as it was a line earlier.
+fn Reader.add_repeats(edit self, text: [u8], line: Span, code: Code) -> Size {
+  (repeated, size) = (text[line.start..line.end], line.size())
+  var at = line.end
+  loop {
+    count = common_size(text[at..], text[at - size..]) / size
+    @builder.add(code, count)
+    at += count * size
+
+    rest = text[at..].strip_prefix(unreadable_line) else return at
+    if not rest.starts_with(repeated) { return at }
+    @builder.add_unreadable()
+    @builder.add(code, 1)
+    at += unreadable_line.size + size
   }
 }
 
