@@ -1,20 +1,16 @@
-// Reads a scan, and prints the plan that sorts it. Only this and input.stet read or write anything.
+// Reads a scan, and prints the plan that sorts it. Only this, input.stet and output.stet use ports.
 import cli
-import cores
 import io
 import system
 import ./input
+import ./output
 import ./passes
 import ./plan
 import ./radix
-import ./report
 import ./scan { Scan }
 
 // This is how a shell reports a program whose reader went away, as after `| head`.
 const closed_pipe_code = 141
-
-// A shorter plan wouldn't repay starting the cores.
-const many_passages = 64
 
 // Plans the fewest passes that group envelopes by precinct. SCAN has a line for each envelope, from
 // the front of the stack, with its precinct or a ? if it's unreadable.
@@ -34,21 +30,6 @@ fn read_scan(options: Options) -> Scan {
   input.read_scan(options.scan?.path(), requested)
 }
 
-fn print_plan(checked: plan.Plan, names: [Text]) {
-  passages = report.passages(checked)
-  if passages.size < many_passages {
-    io.write_stdout(passages.flat_map(passage => passage.text(checked, names)))
-  } else {
-    _ = cores.fold(
-      passages,
-      :in_order,
-      0,
-      passage => passage.text(checked, names),
-      (edit _, take text) => io.write_stdout(text),
-    )
-  }
-}
-
 fn report_error(exit_code: u8, message: Str) -> u8 {
   io.report(exit_code, "trips: {system.unquoted_line(message)}")
 }
@@ -65,7 +46,7 @@ fn main() -> u8 {
 
   machine = passes.Machine { bins: options.bins, capacity: options.capacity }
   checked = plan.make(stack, machine)
-  print_plan(checked, names) catch e {
+  output.print_plan(checked, names) catch e {
     if e.reason is :closed { return closed_pipe_code }
     return report_error(3, "the plan is incomplete: {e}")
   }
