@@ -4,8 +4,9 @@ import io
 import ./part { Span }
 import ./scan { BadLine, Order, Scan }
 
-// A smaller piece wouldn't repay starting a core.
+// A smaller piece wouldn't repay starting a core, and nor would planning for fewer envelopes.
 const smallest_piece = 1 << 20
+const many_envelopes = 10_000
 
 // This much stays in a core's cache, between being read and being parsed.
 const chunk_size = 1 << 17
@@ -49,6 +50,7 @@ fn read_stream(take stream: io.Reader, take requested: Order?) -> Scan {
     fail BadFile { name: input.name, line }
   }
 
+  if piece.part.readable + piece.part.gaps.size < many_envelopes { cores.at_most(1) }
   scan.join([piece], requested)
 }
 

@@ -47,8 +47,13 @@ pub fn rules_for(placements: [Placement], machine: Machine, pass: Size) -> List<
 // ones are still ahead, and counting is enough to tell the parts apart.
 fn rule_for(placement: Placement, base: radix.Base, pass: Size) -> Rule {
   other_bin = radix.digit(placement.sequence, base, pass) + 1
-  first_bin = radix.digit(placement.sequence + 1, base, pass) + 1
-  if placement.passed == 0 or first_bin == other_bin {
+  first_bin = if placement.passed == 0 {
+    other_bin
+  } else {
+    radix.digit(placement.sequence + 1, base, pass) + 1
+  }
+
+  if first_bin == other_bin {
     Rule { first_count: 0, first_bin: other_bin, other_bin }
   } else {
     Rule { first_count: placement.passed, first_bin, other_bin }

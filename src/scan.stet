@@ -1,5 +1,6 @@
 // Reads a scan, which has a line for each envelope, and puts its precincts in the requested order.
 import masks
+import parallel
 import ./line_cache { LineCache }
 import ./part { Code, Part, Span }
 import ./stack { Stack }
@@ -215,7 +216,7 @@ pub fn join(take pieces: List<Piece>, take requested: Order?) -> Scan {
 
 // Returns the names' indexes, in the natural order of the names.
 fn by_name(names: [Text]) -> List<Int> {
-  keys = names.map(name => natural_key(name))
+  keys = parallel.map(names, name => natural_key(name))
   var sorted = List.filled_by(keys.size, index => index)
   sorted.sort_by(index => keys[index][..])
   sorted
