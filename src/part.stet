@@ -147,11 +147,13 @@ pub fn Builder.add(edit self, code: Code, count: Size) {
 pub fn Builder.add_unreadable(edit self) { @part.gaps.push(@readable()) }
 
 // Says whether runs have lately been too short to be worth looking for.
-pub fn Builder.is_mixed(self) -> Bool { @short_runs >= 4 and not @has_long_codes }
+pub fn Builder.is_mixed(self) -> Bool { @short_runs >= 4 }
 
 // Lets `fill` write codes straight into the block. It returns how many it wrote, and so does this.
 pub inline fn Builder.add_codes(edit self, fill: fn(edit [ShortCode]) -> Size) -> Size {
   if @run_size > 0 { @end_run() }
+  if @has_long_codes { return 0 }  // A block would be stored ahead of `listed`.
+
   count = fill(edit @codes[@waiting..])
   @waiting += count
   if @waiting == block.most_codes {
@@ -190,7 +192,7 @@ fn Builder.end_run(edit self) {
     }
   } else {
     @end_block()
-    @has_long_codes = true
+    (@has_long_codes, @short_runs) = (true, 0)
     @listed.grow_by(@run_size, @run_code)
   }
 

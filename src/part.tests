@@ -25,6 +25,39 @@ test "codes come back at every width, however full the last block is" {
   expect part_of(codes).codes() == codes
 }
 
+// A code that's added singly may need more than 16 bits.
+type Step = add(u16, Bool, u8) | in_bulk(List<u16>) | unreadable
+
+test "envelopes stay in order, however they're added" (steps: List<Step>) {
+  var builder = Builder.new(), wanted = List<Code>(), gaps = List<Int>()
+  for step in steps {
+    match step {
+      :add(low, is_long, count) => {
+        code = Code(low) | (Code(Int(is_long)) << 16)
+        builder.add(code, count)
+        wanted.grow_by(count, code)
+      }
+      :in_bulk(codes) => {
+        count = builder.add_codes((edit room) => {
+          size = min(codes.size, room.size)
+          room[..size].copy_from(codes[..size])
+          size
+        })
+
+        for code in codes[..count] { wanted.push(code) }
+      }
+      :unreadable => {
+        builder.add_unreadable()
+        gaps.push(wanted.size)
+      }
+    }
+  }
+
+  part = builder.finish()
+  expect part.codes() == wanted and part.gaps.size == gaps.size
+  for number, gap in gaps { expect part.unreadable_position(number) == gap + number }
+}
+
 test "runs of any length come back" (runs: List<(Code, u8)>) {
   codes = runs.flat_map(run => List.filled(run.1, run.0))
   expect part_of(codes).codes() == codes
@@ -55,4 +88,18 @@ test "a search finds the last of a code, and not one that only ends in the same 
       expect unpacker.find_last(code, end) == codes[..end].find_last(code)
     }
   }
+}
+
+test "codes that are added in bulk never get ahead of the first long one" {
+  var builder = Builder.new(), wanted: List<Code> = [1, 2, 3, 4, 5, 65_536]
+  for code in wanted { builder.add(code, 1) }
+  expect builder.is_mixed()
+
+  count = builder.add_codes((edit codes) => {
+    codes[0] = 7
+    1
+  })
+
+  wanted.grow_by(count, 7)
+  expect builder.finish().codes() == wanted
 }
