@@ -1,6 +1,5 @@
 // Counts the envelopes that reach each pile. Most envelopes need nothing more done, so a pile is
 // given an *allowance* of them, which a tight loop counts down.
-import hint
 import ./block { ShortCode }
 import ./part { Code }
 
@@ -80,7 +79,6 @@ pub fn Counters.add_while_allowed(edit self, codes: [ShortCode]) -> Size {
 fn count_down<passes>(codes: [ShortCode], routes: [Route], edit allowances: [u16]) -> Size {
   require allowances.size == most_piles
 
-  hint.no_inline()
   var at: Size = 0
   while at + 4 <= codes.size {
     for step in 0..4 {

@@ -1,6 +1,5 @@
 // Remembers the codes of short lines, byte for byte, so that one that has been read before needs no
 // trimming, checking or general hashing. It may forget a line, but never gives it a wrong code.
-import hint
 import ./block { ShortCode }
 import ./part { Code }
 
@@ -180,7 +179,6 @@ fn Table.read_lines<size>(self, text: [u8], edit codes: [ShortCode]) -> Size {
 
 // The tight loop, which only looks in a key's first slot, and leaves the last few lines.
 fn Table.read_undisplaced<size>(self, text: [u8], edit codes: [ShortCode]) -> Size {
-  hint.no_inline()
   var count: Size = 0, at: Size = 0
   while count + 8 <= codes.size and at + 8 * (size + 1) + 8 <= text.size {
     for step in 0..8 {

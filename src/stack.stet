@@ -3,7 +3,6 @@
 //
 // Positions count only the readable envelopes, unless they're said to be in the scan. Position 0 is
 // the front, which is fed first.
-import hint
 import parallel
 import ./block { ShortCode }
 import ./part { Code, Part, Span, Unpacker }
@@ -133,7 +132,6 @@ fn Section.count(self, marks: [Size]) -> Counts {
 }
 
 fn count_codes(codes: [ShortCode], edit counts: [Int]) {
-  hint.no_inline()
   var at: Size = 0
   while at + 8 <= codes.size {
     for step in 0..8 { counts[codes[at + step]] += 1 }
