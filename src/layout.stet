@@ -101,7 +101,7 @@ pub fn Layout.new(
 // Feeds the shares through one pass, and returns them as they're restacked. One is cut in two if
 // its precinct's rule changes bins partway through it.
 fn sent_to_bins(fed: [Share], rules: [Rule], machine: Machine) -> List<Share> fails Fault {
-  tested claim if succeeds {
+  claim if succeeds {
     result.sum(share => share.size) == fed.sum(share => share.size)
   }
 
@@ -160,7 +160,7 @@ fn gather_into_piles(edit restacked: [Share], edit piles: List<Pile>) {
 
 // Adds a pile for each share of the final stack, and returns their groups.
 fn finish_as_groups(final: [Share], edit piles: List<Pile>) -> List<Group> fails Fault {
-  tested claim if succeeds { final.is_sorted_by(share => share.precinct) }
+  claim if succeeds { final.is_sorted_by(share => share.precinct) }
 
   if not final.is_sorted_by(share => share.precinct) { fail :out_of_order }
   as_scanned = final.sorted_indexes((a, b) => (a.precinct, a.skipped) < (b.precinct, b.skipped))

@@ -2,8 +2,8 @@
 // wrong.
 //
 // It follows one envelope at a time through all of the passes, and gives it the next place in each
-// pile that it reaches. So it only counts, and never has to copy the stack. The tally
-// says where each section's counts should start, so that the sections can run side by side.
+// pile that it reaches. So it only counts, and never has to copy the stack. The tally says where
+// each section's counts should start, so that the sections can run side by side.
 import parallel
 import ./block { ShortCode }
 import ./counters { Counters }
@@ -21,6 +21,15 @@ pub fn run(
   pass_count: Size,
   rules_for: fn(Size) -> List<Rule>,
 ) -> List<Handling> fails Fault {
+  // After every pass, the stack and the review pile add up to what was scanned.
+  tested claim if succeeds {
+    result.size == pass_count
+      and result[0].loads[review_bin].envelopes == stack.unreadable
+      and every handling in result {
+        handling.loads[review_bin + 1..].sum(load => load.envelopes) == stack.readable
+      }
+  }
+
   var layout = Layout.new(tally, machine, pass_count, rules_for)
   if stack.readable != tally.by_precinct.sum() or stack.unreadable != tally.unreadable {
     fail :envelopes_changed
@@ -255,6 +264,8 @@ fn check_trays(handling: Handling, capacity: Capacity) fails Fault {
 // Checks a plan with no pass: `spans` has just the unreadable envelopes, from front to back, and
 // the others are in order.
 pub fn take_by_hand(stack: Stack, spans: [Span]) fails Fault {
+  tested claim if succeeds { spans.sum(span => span.end - span.start) == stack.unreadable }
+
   // All of the first `finished` spans are gone, and `taken` of the next.
   var finished = 0, taken = 0
   stack.each_unreadable(position => {

@@ -27,6 +27,8 @@ pub type Stack {
   pub readonly readable: Size = 0,
   pub readonly unreadable: Size = 0,
 }
+  claim @readable == @sections.sum(section => section.part.readable)
+  claim @unreadable == @sections.sum(section => section.part.gaps.size)
 
 pub fn Stack.new(precinct_count: Size) -> Stack { Stack { precinct_count } }
 
