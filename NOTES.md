@@ -10,6 +10,8 @@
 - **Which plans count toward "fewest"?** Those in which a pass feeds the whole stack, and each bin's
   envelopes are restacked together, in the order they arrived. Nobody turns a pile over, or slips
   one bin's trays between another's.
+- **Does the simulated run have to check emptyings that were planned apart from it?** Taken as no.
+  It checks the bin assignments, and the plan's emptyings are the moments when its own bins filled.
 
 ## Rules that must always hold
 1. If I follow the plan, the precincts end up in the order that I asked for.

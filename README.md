@@ -71,12 +71,32 @@ With no file, the scan is read from standard input. This plans for a million mad
     awk 'BEGIN { for (i = 0; i < 1000000; i++) print int(rand() * 1000) }' |
       tmp/main --bins 8 --capacity 400 > tmp/plan.txt
 
-That took about 0.1 s, and 7 to 9 MB for the whole program. The simulation holds two copies of the
-stack, at 1 byte an envelope for up to 255 precincts, and 2 for up to 65,535. Each precinct adds about
-200 bytes, and each emptying of a bin 16.
+That takes about 10 ms and 6 MB. On four cores, with 12 bins of 400 and the plan written to a file:
+
+| Scan | Time | Memory | Before tuning |
+|-|-|-|-|
+| 30 million envelopes from 3,000 precincts, shuffled | 50 ms | 59 MB | 2.0 s, 177 MB |
+| The same, as 20 sorted batches, with an order file | 20 ms | 10 MB | 1.6 s, 177 MB |
+| A million precincts of one envelope each, in reverse | 0.6 s | 220 MB | 0.7 s, 177 MB |
+
+The stack is stored once, at 1 byte an envelope for up to 256 precincts, 1.5 for up to 4,096, 2 for
+up to 65,536 and 4 beyond that. A long run from one precinct takes a few bytes in all. Each precinct
+adds 200 bytes or more, and each emptying of a bin about 8. A stack that's neither well shuffled nor
+in long runs, or has very many precincts, needs an index of up to 4 more bytes an envelope.
+
+A file of 2 MB or more is read and simulated on all cores, and a pipe on one. `STET_CORES` sets how
+many there are. Reading is quickest when the lines are all of one length, up to 16 bytes.
 
 It exits with 1 for a bad line in the scan or the order, 2 for a bad option or a file that can't be
 read, and 3 if the plan couldn't be written. NOTES.md has the rules and the open questions.
+
+## The simulated run
+
+The simulation is given each pass's bin assignments, and knows nothing of sequences. Envelopes that
+have gone to the same bins so far lie together in a pile, in the order they were scanned. So it
+takes each envelope through all of the passes in turn, and counts off its place in each pile,
+without copying the stack. It empties a bin whenever that fills, and those are the emptyings that
+the plan lists.
 
 ## How sure it is
 
@@ -84,17 +104,25 @@ read, and 3 if the plan couldn't be written. NOTES.md has the rules and the open
 - The number of passes is the fewest digits that can number the sequences that were found, and is 0
   exactly when there's at most one. Finding the fewest sequences is only tested.
 - Every precinct is assigned to numbered bins that the machine has, and never to the review bin.
-- The simulation accepts a pass only if the stack and the review pile add up to what they did
-  before, and accepts the final stack only if it's in order and has no unreadable envelope.
+- As the simulation shares out the precincts among a pass's bins, their total stays the same, and it
+  accepts the last pass only if the shares are then in order of precinct. That it follows single
+  envelopes correctly, and notices when two precincts end up mixed, is only tested.
 
 **Checked on every run,** by simulating the whole plan before printing it: the precincts end in the
-requested order with all their envelopes, the count holds after each pass, no bin is overfilled, and
-just the unreadable envelopes go to review. A plan that failed would stop the program, unprinted.
+requested order with all their envelopes, the count holds after each pass, no readable envelope goes
+to review, and each bin is emptied as often as its load needs. A plan that failed would stop the
+program, unprinted. The emptyings come from the simulation itself, so nothing else checks their
+exact moments as the program runs.
 
 **Only tested:**
-- That the planner always passes its simulation, on generated stacks and on a million envelopes.
+- That the simulation accepts just the assignments that sort the stack, and empties each bin as it
+  fills, against a plain version that really restacks. Its claims that the counts add up, after a
+  pass or after taking envelopes out by hand, are tested and not yet proved.
+- That the whole plan is the plain version's, word for word, on generated stacks. For scans of up to
+  30 million envelopes, its checksum is compared with that from before the program was tuned.
 - That no plan has fewer passes, against a search of all plans for every stack of up to five
   envelopes, on two and three bins. On longer stacks, the sequences are compared with those that a
   plain version finds.
 - That an ordered stack takes no pass.
-- Reading and ordering the names, and the plan's wording, which a test follows line by line.
+- Reading and storing the scan, ordering the names, and the plan's wording, which a test follows
+  line by line.
