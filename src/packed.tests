@@ -1,4 +1,4 @@
-fn Packed.items(self) -> List<Size> { List.filled_by(@size, index => @get(index)) }
+fn Packed.list(self) -> List<Size> { List.filled_by(@size, index => @get(index)) }
 
 test width_needed {
   0         => 1
@@ -16,7 +16,7 @@ test "pushed items survive each widening" {
     for item in [(1 << (8 * bytes)) - 1, 1 << (8 * bytes), 0] {
       packed.push(item)
       model.push(item)
-      expect packed.items() == model
+      expect packed.list() == model
     }
   }
 }
@@ -24,10 +24,10 @@ test "pushed items survive each widening" {
 test "setting an item leaves its neighbors alone, at every width" {
   largest = min((i128(1) << (8 * each(1..=8))) - 1, 1 << 56)
   var packed = Packed.zeros(3, Int(largest))
-  expect packed.items() == [0, 0, 0]
+  expect packed.list() == [0, 0, 0]
   for index in reverse 0..3 { packed.set(index, Int(largest)) }
   packed.set(1, 5)
-  expect packed.items() == [Int(largest), 5, Int(largest)]
+  expect packed.list() == [Int(largest), 5, Int(largest)]
 }
 
 type Step = push(Size) | set(u8, Size)
@@ -46,6 +46,6 @@ test "agrees with a plain list" (steps: List<Step>) {
       }
     }
 
-    expect packed.items() == model
+    expect packed.list() == model
   }
 }
