@@ -6,7 +6,7 @@ fn part_of(codes: [Code]) -> Part {
   builder.finish()
 }
 
-fn Part.codes(self) -> List<Code> {
+fn Part.visited(self) -> List<Code> {
   var codes = List<Code>()
   @each_run((code, span) => {
     expect span.start == codes.size
@@ -22,7 +22,7 @@ test "codes come back at every width, however full the last block is" {
   var codes =
     List.filled_by(each(1, 2, 3, 100, block.most_codes + 1), _ => Code(rng.below(largest)))
   codes[0] = Code(largest)
-  expect part_of(codes).codes() == codes
+  expect part_of(codes).visited() == codes
 }
 
 // A code that's added singly may need more than 16 bits.
@@ -54,13 +54,13 @@ test "envelopes stay in order, however they're added" (steps: List<Step>) {
   }
 
   part = builder.finish()
-  expect part.codes() == wanted and part.gaps.size == gaps.size
+  expect part.visited() == wanted and part.gaps.size == gaps.size
   for number, gap in gaps { expect part.unreadable_position(number) == gap + number }
 }
 
 test "runs of any length come back" (runs: List<(Code, u8)>) {
   codes = runs.flat_map(run => List.filled(run.1, run.0))
-  expect part_of(codes).codes() == codes
+  expect part_of(codes).visited() == codes
 }
 
 test "a long run is kept whole, even across unreadable envelopes" {
@@ -101,5 +101,5 @@ test "codes that are added in bulk never get ahead of the first long one" {
   })
 
   wanted.grow_by(count, 7)
-  expect builder.finish().codes() == wanted
+  expect builder.finish().visited() == wanted
 }
