@@ -33,12 +33,12 @@ test "lines of each size are read in bulk, up to one that's different" {
 }
 
 test "tuning finds a multiplier that suits numbered names, and keeps their codes" {
-  var table = Table.new(0)
-  keys = List.filled_by(3000, code => Key.of("PCT-{code.zero_pad(4)}"))
-  for code, key in keys { table.add(key, u16(code)) }
+  lines = List.filled_by(3000, code => "PCT-{code.zero_pad(4)}")
+  var table = Table.new(lines[0], 0)
+  for code, line in lines { table.add(line, u16(code)) }
   table.rebuild(table.codes(), table.shift, 0x0123_4567_89ab_cdef)
   table.lookups = 1 << 20
   table.tune()
   expect table.displaced == 0
-  for code, key in keys { expect table.get(key) == Code(code) }
+  for code, line in lines { expect table.get(line) == Code(code) }
 }
