@@ -1,9 +1,12 @@
 // Reads a scan, which has a line for each envelope, and puts its precincts in the requested order.
 import masks
 import parallel
-import ./line_cache { LineCache }
+import ./line_cache { LineCache, line_at }
 import ./part { Code, Part, Span }
+import ./reading { is_named, is_readable, is_whole_lines, name_on, names_in, spells }
 import ./stack { Stack }
+
+part lemmas/scan
 
 const unreadable_mark = "?"
 const unreadable_line = "{unreadable_mark}\n"
@@ -11,6 +14,11 @@ const byte_order_mark = "\u{feff}"
 
 // A precinct's number in the stack is its place in `names`, which is the requested order.
 pub data Scan { names: List<Text>, stack: Stack }
+
+// Says whether the stack has just the envelopes with these names, in this order.
+pub spec fn Scan.has_just(self, scanned: [List<u8>]) -> Bool {
+  spells(scanned, @names, @stack.envelopes, @stack.gaps)
+}
 
 // What can be wrong with a line of a scan or of an order.
 pub type Problem = blank | not_text | mark_in_order | repeated(Text) | not_in_order(Text)
@@ -28,12 +36,26 @@ Problem is Shown {
 }
 
 // Precincts' names, numbered from 0.
-pub type Order { numbers: Map<Text, u32> = Map() }
+pub type Order {
+  numbers: Map<Text, u32> = Map(),
+  pub readonly names: ProofOnly<List<Text>> = proof_only([]),
+}
+  claim @names.size == @numbers.size
+  claim every number in 0..@names.size {
+    entry = @numbers.entry_list()[number]
+    entry.key == @names[number] and entry.value == number
+  }
 
 pub fn Order.new() -> Order { Order {} }
 
 // Reads a line of an order, which names the next precinct.
 pub fn Order.add_line(edit self, line: [u8]) {
+  claim if succeeds {
+    (old @names).is_prefix_of(@names)
+      and @names.size == old @names.size + 1
+      and is_named(@names, old @names.size, name_on(line))
+  }
+
   if line.trim() == unreadable_mark.bytes { fail Problem.mark_in_order }
   name = checked_name(line.trim())
   if @numbers.has(name) { fail Problem.repeated(name) }
@@ -42,13 +64,27 @@ pub fn Order.add_line(edit self, line: [u8]) {
 
 // Adds the name if it's new.
 fn Order.number(edit self, take name: Text) -> u32 {
+  claim result < @names.size and @names[result] == name
+  claim @names == if (old @numbers).has(name) { old @names } else { old @names + [name] }
+
+  @names = proof_only(if @numbers.has(name) { @names } else { @names + [name] })
   @numbers.get_or_insert(name, u32(@numbers.size))
 }
 
 fn Order.into_names(take self) -> List<Text> {
+  claim result == @names and has_no_repeats(result)
+
   var names = List<Text>()
   for name, _ in take @numbers { names.push(name) }
   names
+}
+
+pub spec fn has_no_repeats(names: [Text]) -> Bool {
+  opaque
+
+  every later in 0..names.size {
+    every earlier in 0..later { names[earlier] != names[later] }
+  }
 }
 
 // Names are printed in the plan, so they have to be safe to show on a terminal.
@@ -62,35 +98,95 @@ fn checked_name(name: [u8]) -> Text {
 pub data BadLine { number: Int, problem: Problem }
 
 // Some of a scan's lines, with the name that each of their codes stands for.
-pub data Piece { part: Part, names: List<Text> }
+pub type Piece {
+  pub readonly part: Part,
+  names: List<Text>,
+  pub readonly scanned: ProofOnly<List<List<u8>>>,
+}
+  claim spells(@scanned, @names, @part.codes, @part.gaps.items) and has_no_repeats(@names)
 
-// A piece that's being read. `seen` has its precincts so far, numbered by their codes.
+// A piece that's being read. `seen` has its precincts so far, numbered by their codes. For
+// proofs, `lines` is the text ahead of `unfinished`, and `scanned` has the names that were on it.
 pub type Reader {
   requested: read Order?,
-  is_first: Bool,
+  pub readonly is_first: Bool,
   seen: Order = Order.new(),
   builder: part.Builder = part.Builder.new(),
   cache: LineCache = LineCache.new(),
   line_size: Size = 0,  // The next line is probably as long as the last readable one.
   unfinished: List<u8> = [],
+  lines: ProofOnly<List<u8>> = proof_only([]),
+  scanned: ProofOnly<List<List<u8>>> = proof_only([]),
+}
+  claim is_whole_lines(@lines) and not @unfinished.has('\n')
+  claim spells(@scanned, @seen.names, @builder.added, @builder.gaps.items)
+  claim every entry in @cache.added { stands_for(@seen.names, entry.code, entry.line) }
+
+spec fn stands_for(names: [Text], code: Int, line: [u8]) -> Bool {
+  not line.has('\n') and is_readable(name_on(line)) and is_named(names, code, name_on(line))
 }
 
-pub fn Reader.new(requested: Order?, is_first: Bool) -> Reader { Reader { requested, is_first } }
+// All the bytes that it has been given.
+pub spec fn Reader.text(self) -> [u8] { @lines + @unfinished }
+
+// This holds until a line is refused.
+pub spec fn Reader.is_sound(self) -> Bool {
+  @scanned == names_in(unmarked(@lines, @is_first)) and @scanned.is_empty() == @lines.is_empty()
+}
+
+// The name on each of a piece's lines. The last needs no LF, and a file's first may have a
+// byte-order mark.
+pub spec fn scanned_in(text: [u8], is_first: Bool) -> [List<u8>] {
+  opaque
+
+  names_in(unmarked(if is_whole_lines(text) { text } else { text + ['\n'] }, is_first))
+}
+
+spec fn unmarked(text: [u8], is_first: Bool) -> [u8] {
+  if is_first and byte_order_mark.bytes.is_prefix_of(text) {
+    text[byte_order_mark.size..]
+  } else {
+    text
+  }
+}
+
+pub fn Reader.new(requested: Order?, is_first: Bool) -> Reader {
+  claim result.is_sound() and result.text().is_empty()
+
+  Reader { requested, is_first }
+}
 
 // Reads the next bytes, which may be cut anywhere.
 pub fn Reader.add(edit self, bytes: [u8]) fails BadLine {
+  claim if (old self).is_sound() and succeeds {
+    @is_sound() and @text() == (old self).text() + bytes
+  }
+
   (first, rest) = bytes.cut('\n')
   @unfinished.extend(first)
   others = rest else return
+  spec line = @unfinished
+  proof next_line(@lines, line, @is_first)
   @add_unfinished_line()
+  @lines = proof_only(@lines + line + ['\n'])
 
   end = (others.find_last('\n') else -1) + 1
   @add_lines(others[..end])
+  proof more_lines(@lines, others[..end], @is_first)
+  @lines = proof_only(@lines + others[..end])
   @unfinished.extend(others[end..])
 }
 
 fn Reader.add_unfinished_line(edit self) fails BadLine {
+  claim @unfinished.is_empty()
+  claim if succeeds {
+    @scanned
+      == old @scanned
+        + [name_on(unmarked(old @unfinished, @is_first and (old @scanned).is_empty()))]
+  }
+
   line = @unfinished.take()
+  proof reading.every_name_is_stored(@scanned)
   is_first = @is_first and @builder.size() == 0
   _ = @add_line(if is_first { line.strip_prefix(byte_order_mark) else line } else { line })
 }
@@ -98,37 +194,62 @@ fn Reader.add_unfinished_line(edit self) fails BadLine {
 // Each line of `text` ends in an LF. Those that repeat the line before, or that the cache can read
 // in bulk, have already been checked.
 fn Reader.add_lines(edit self, text: [u8]) fails BadLine {
+  proved require is_whole_lines(text)
+  claim if succeeds { @scanned == old @scanned + names_in(text) }
+
   var at = 0
   while at < text.size {
+    invariant 0 <= at <= text.size and is_whole_lines(text[..at])
+    invariant @scanned == old @scanned + names_in(text[..at])
+
+    start = at
     if text[at..].starts_with(unreadable_line) {
-      @builder.add_unreadable()
+      @add_unreadable()
       at += unreadable_line.size
+      proof an_unreadable_line(text, start)
     } else {
-      start = at
       at += text[at..].find_or_end('\n') + 1
+      proof reading.one_more_line(text, start, at)
       if @add_line(text[start..at - 1]) is some(code) and not @builder.is_mixed() {
-        at = @add_repeats(text, Span { start, end: at }, code)
+        at = @add_repeats(text, Span { start, end: at }, code, proof_only(old @scanned))
       }
     }
 
-    if @builder.is_mixed() { at += @add_cached_lines(text[at..]) }
+    if @builder.is_mixed() { at = @add_cached_lines(text, at, proof_only(old @scanned)) }
   }
 }
 
 // Reads the lines that repeat the one at `line`, with any single unreadable ones between them, and
 // returns where they end. Where a line repeats, the text is the same as it was a line earlier.
-fn Reader.add_repeats(edit self, text: [u8], line: Span, code: Code) -> Size {
+fn Reader.add_repeats(
+  edit self,
+  text: [u8],
+  line: Span,
+  code: Code,
+  earlier: ProofOnly<List<List<u8>>>,
+) -> Size {
+  proved require has_reached(@scanned, earlier, text, line.end) and line.start < line.end
+  proved require stands_for(@seen.names, code, text[line.start..line.end - 1])
+  claim has_reached(@scanned, earlier, text, result)
+
+  spec bare = text[line.start..line.end - 1]
   (repeated, size) = (text[line.start..line.end], line.size())
   var at = line.end
   loop {
+    invariant has_reached(@scanned, earlier, text, at) and ends_at(text, bare, at)
+
     count = common_size(text[at..], text[at - size..]) / size
-    @builder.add(code, count)
+    proof repeated_lines(text, bare, at, count, at + count * size)
+    @add_readable(code, count)
     at += count * size
 
     rest = text[at..].strip_prefix(unreadable_line) else return at
     if not rest.starts_with(repeated) { return at }
-    @builder.add_unreadable()
-    @builder.add(code, 1)
+    proof an_unreadable_line(text, at)
+    prove ends_at(text, bare, at + 2 + size)
+    proof reading.one_more_line(text, at + 2, at + 2 + size)
+    @add_unreadable()
+    @add_readable(code, 1)
     at += unreadable_line.size + size
   }
 }
@@ -136,6 +257,7 @@ fn Reader.add_repeats(edit self, text: [u8], line: Span, code: Code) -> Size {
 // Returns how many bytes at the start of `text` are the same in `other`.
 simd fn common_size(text: [u8], other: [u8]) -> Size {
   require text.size <= other.size
+  claim result <= text.size and every at in 0..result { text[at] == other[at] }
 
   var at: Size = 0
   while at + 128 <= text.size {
@@ -151,30 +273,103 @@ simd fn common_size(text: [u8], other: [u8]) -> Size {
   at + text[at..].common_prefix(other[at..]).size
 }
 
-// Returns how many bytes were read.
-fn Reader.add_cached_lines(edit self, text: [u8]) -> Size {
-  edit cache = @cache
-  size = @line_size
-  (size + 1) * @builder.add_codes((edit codes) => cache.read_lines(text, size, edit codes))
+// Reads lines from `at`, and returns where they end.
+fn Reader.add_cached_lines(
+  edit self,
+  text: [u8],
+  at: Size,
+  earlier: ProofOnly<List<List<u8>>>,
+) -> Size {
+  proved require has_reached(@scanned, earlier, text, at)
+  claim has_reached(@scanned, earlier, text, result)
+
+  spec before = @builder.added
+  count = add_from_cache(edit @builder, edit @cache, text[at..], @line_size)
+  spec lines = first_lines(text[at..], @line_size, count)
+  prove every number in 0..count {
+    stands_for(
+      @seen.names,
+      @builder.added[before.size + number],
+      line_at(text[at..], @line_size, number),
+    )
+  }
+
+  proof equal_lines(text, at, @line_size, count)
+  proof reading.more_readable(
+    @scanned, @seen.names, before, @builder.gaps.items, lines, @builder.added,
+  )
+  @scanned = proof_only(@scanned + lines)
+  at + count * (@line_size + 1)
+}
+
+// Returns how many lines were added.
+inline fn add_from_cache(
+  edit builder: part.Builder,
+  edit cache: LineCache,
+  text: [u8],
+  size: Size,
+) -> Size {
+  claim cache.added == old cache.added and builder.gaps.items == old builder.gaps.items
+  claim (old builder.added).is_prefix_of(builder.added)
+    and builder.added.size == old builder.added.size + result
+  claim every number in 0..result {
+    line = line_at(text, size, number)
+    not line.is_empty()
+      and line_cache.has_entry(cache.added, line, builder.added[old builder.added.size + number])
+  }
+
+  builder.add_codes((edit codes) => cache.read_lines(text, size, edit codes))
+}
+
+inline fn Reader.add_readable(edit self, code: Code, count: Size) {
+  proved require code < @seen.names.size and is_readable(@seen.names[code])
+  claim @scanned == old @scanned + repeats(@seen.names[code], count)
+
+  spec (before, more) = (@builder.added, repeats(@seen.names[code], count))
+  @builder.add(code, count)
+  proof reading.more_readable(
+    @scanned, @seen.names, before, @builder.gaps.items, more, @builder.added,
+  )
+  @scanned = proof_only(@scanned + more)
+}
+
+inline fn Reader.add_unreadable(edit self) {
+  claim @scanned == old @scanned + [unreadable_mark.bytes]
+
+  @builder.add_unreadable()
+  @scanned = proof_only(@scanned + [unreadable_mark.bytes])
 }
 
 // Reads the line for the next envelope, and returns its code if it's readable.
 fn Reader.add_line(edit self, line: [u8]) -> Code? fails BadLine {
+  proved require not line.has('\n')
+  claim if succeeds { @scanned == old @scanned + [name_on(line)] }
+  claim if succeeds and result is some(code) { stands_for(@seen.names, code, line) }
+
   code = (@cache.get(line) else @look_up(line)) catch problem {
     fail BadLine { number: @builder.size() + 1, problem }
   }
 
   if code is some(readable) {
-    @builder.add(readable, 1)
+    @add_readable(readable, 1)
     @line_size = line.size
   } else {
-    @builder.add_unreadable()
+    @add_unreadable()
   }
 
   code
 }
 
 fn Reader.look_up(edit self, line: [u8]) -> Code? fails Problem {
+  proved require not line.has('\n')
+  claim if succeeds {
+    if result is some(code) {
+      stands_for(@seen.names, code, line)
+    } else {
+      not is_readable(name_on(line))
+    }
+  }
+
   name = line.trim()
   if name == unreadable_mark.bytes { return none }
   code = @seen.numbers.get(name.utf8() else fail :not_text) else @add_name(checked_name(name))
@@ -183,39 +378,124 @@ fn Reader.look_up(edit self, line: [u8]) -> Code? fails Problem {
 }
 
 fn Reader.add_name(edit self, take name: Text) -> Code fails Problem {
+  claim if succeeds { is_named(@seen.names, result, name) }
+
   if @requested is some(order) and not order.numbers.has(name) { fail :not_in_order(name) }
   @seen.number(name)
 }
 
 pub fn Reader.finish(take self) -> Piece fails BadLine {
+  claim if @is_sound() and succeeds { result.scanned == scanned_in(@text(), @is_first) }
+
+  proof next_line(@lines, @unfinished, @is_first)
   var reader = self
   if not reader.unfinished.is_empty() { reader.add_unfinished_line() }
-  Piece { part: (take reader.builder).finish(), names: (take reader.seen).into_names() }
+  Piece {
+    part: (take reader.builder).finish(),
+    names: (take reader.seen).into_names(),
+    scanned: reader.scanned,
+  }
 }
 
 // Lays the pieces end to end. They have to have been read with the same `requested`.
 pub fn join(take pieces: List<Piece>, take requested: Order?) -> Scan {
+  claim result.has_just(all_scanned(pieces)) and has_no_repeats(result.names)
+  claim if requested is some(wanted) { wanted.names.is_prefix_of(result.names) }
+
+  spec given = pieces
   was_requested = requested is not none
   var order = requested else Order.new(), numbered = List<(Part, List<u32>)>()
-  for piece in take pieces {
-    var numbers = List<u32>()
-    for name in take piece.names { numbers.push(order.number(name)) }
-    numbered.push((take piece.part, numbers))
+  spec listed = order.names
+  for done, piece in take pieces {
+    invariant numbered.size == done and listed.is_prefix_of(order.names)
+    invariant every at in 0..done {
+      identical(numbered[at].0, given[at].part)
+        and renumbers(given[at].names, numbered[at].1, order.names)
+    }
+
+    Piece { part, names, .. } = take piece
+    numbered.push((part, order.number_all(names)))
   }
 
-  var names = order.into_names(), stack = Stack.new(names.size)
-  sorted = if was_requested { List.filled_by(names.size, number => number) } else { by_name(names) }
-  var precincts = List.filled(names.size, u32(0))
-  for precinct, number in sorted { precincts[number] = u32(precinct) }
-  for (part, numbers) in take numbered {
-    stack.push(part, numbers.map(number => precincts[number]))
+  spec unsorted = order.names
+  (names, precincts) = arranged(order.into_names(), was_requested)
+  var stack = Stack.new(names.size)
+  for done, (part, numbers) in take numbered {
+    invariant stack.precinct_count == names.size
+    invariant spells(all_scanned(given[..done]), names, stack.envelopes, stack.gaps)
+
+    spec before = stack
+    own = numbers.map(number => precincts[number])
+    prove renumbers(given[done].names, numbers, unsorted)
+    prove renumbers(given[done].names, own, names)
+    proof can_be_pushed(given[done], own, names)
+    spec envelopes = given[done].part.codes.map(code => Size(own[code]))
+    stack.push(part, own)
+    proof reading.spellings_join(
+      all_scanned(given[..done]),
+      given[done].scanned,
+      names,
+      before.envelopes,
+      before.gaps,
+      envelopes,
+      given[done].part.gaps.items,
+      stack.envelopes,
+      stack.gaps,
+    )
+    prove all_scanned(given[..done + 1]) == all_scanned(given[..done]) + given[done].scanned
   }
 
-  Scan { names: sorted.map(number => replace(edit names[number], "")), stack }
+  Scan { names, stack }
+}
+
+pub spec fn all_scanned(pieces: [Piece]) -> [List<u8>] {
+  last = pieces.last() else return []
+  all_scanned(pieces[..pieces.size - 1]) + last.scanned
+}
+
+fn Order.number_all(edit self, take names: List<Text>) -> List<u32> {
+  claim (old @names).is_prefix_of(@names) and renumbers(names, result, @names)
+
+  var numbers = List<u32>()
+  for done, name in take names {
+    invariant (old @names).is_prefix_of(@names) and renumbers((old names)[..done], numbers, @names)
+
+    numbers.push(@number(name))
+  }
+
+  numbers
+}
+
+// Returns the names in their final order, and the place that each has got there.
+fn arranged(take unsorted: List<Text>, was_requested: Bool) -> (List<Text>, List<u32>) {
+  claim renumbers(unsorted, result.1, result.0) and (not was_requested or result.0 == unsorted)
+  claim if has_no_repeats(unsorted) { has_no_repeats(result.0) }
+
+  var left = unsorted, names = List<Text>(), precincts = List.filled(left.size, u32(0))
+  sorted = if was_requested { List.filled_by(left.size, number => number) } else { by_name(left) }
+  names.reserve(left.size)
+  for precinct, number in sorted {
+    invariant names.size == precinct and left.size == sorted.size and precincts.size == sorted.size
+    invariant every at in 0..precinct {
+      precincts[sorted[at]] == at and names[at] == (old unsorted)[sorted[at]]
+    }
+
+    invariant every at in precinct..sorted.size { left[sorted[at]] == (old unsorted)[sorted[at]] }
+
+    precincts[number] = u32(precinct)
+    names.push(replace(edit left[number], ""))
+  }
+
+  (names, precincts)
 }
 
 // Returns the names' indexes, in the natural order of the names.
 fn by_name(names: [Text]) -> List<Int> {
+  claim result.size == names.size and every index in 0..names.size { result.has(index) }
+  claim every at in 0..result.size {
+    0 <= result[at] < names.size and every other in 0..at { result[other] != result[at] }
+  }
+
   keys = parallel.map(names, name => natural_key(name))
   var sorted = List.filled_by(keys.size, index => index)
   sorted.sort_by(index => keys[index][..])

@@ -16,27 +16,105 @@ pub data Section { part: Part, precincts: List<u32>, start: Size, unreadable_ahe
 
 // Returns each precinct's code, if the section has one for it.
 pub fn Section.codes(self, precinct_count: Size) -> List<Code?> {
+  claim result.size == precinct_count and every precinct in 0..precinct_count {
+    if result[precinct] is some(code) {
+      code < @precincts.size and @precincts[code] == precinct
+    } else {
+      every other in @precincts { other != precinct }
+    }
+  }
+
   var codes = List<Code?>.filled(precinct_count, none)
   for code, precinct in @precincts { codes[precinct] = Code(code) }
   codes
 }
 
+// For proofs, `envelopes` has each readable envelope's precinct, and `gaps` has how many of them
+// are ahead of each unreadable one.
 pub type Stack {
   pub readonly precinct_count: Size,
   pub readonly sections: List<Section> = [],
   pub readonly readable: Size = 0,
   pub readonly unreadable: Size = 0,
+  pub readonly envelopes: ProofOnly<List<Precinct>> = proof_only([]),
+  pub readonly gaps: ProofOnly<List<Size>> = proof_only([]),
 }
   claim @readable == @sections.sum(section => section.part.readable)
   claim @unreadable == @sections.sum(section => section.part.gaps.size)
+  claim @envelopes.size == @readable and @gaps.size == @unreadable
+  claim readable_in(@sections, @sections.size) == @readable
+  claim unreadable_in(@sections, @sections.size) == @unreadable
+  claim every precinct in @envelopes { precinct < @precinct_count }
+  claim part.are_gaps(@gaps, @readable)
+  claim every number in 0..@sections.size {
+    @sections[number].start == readable_in(@sections, number)
+      and @sections[number].unreadable_ahead == unreadable_in(@sections, number)
+      and @sections[number].has_envelopes(@envelopes)
+      and @sections[number].has_gaps(@gaps)
+      and are_distinct(@sections[number].precincts)
+  }
+
+// How many readable envelopes the first `count` sections have.
+pub spec fn readable_in(sections: [Section], count: Int) -> Int {
+  last = sections.get(count - 1) else return 0
+  last.start + last.part.readable
+}
+
+pub spec fn unreadable_in(sections: [Section], count: Int) -> Int {
+  last = sections.get(count - 1) else return 0
+  last.unreadable_ahead + last.part.gaps.size
+}
+
+// Says whether the section's codes stand for its share of the stack's `envelopes`.
+pub spec fn Section.has_envelopes(self, envelopes: [Precinct]) -> Bool {
+  opaque
+
+  @start + @part.readable <= envelopes.size and every at in @start..@start + @part.readable {
+    code = @part.codes[at - @start]
+    code < @precincts.size and envelopes[at] == @precincts[code]
+  }
+}
+
+// Says whether the section has its share of the stack's `gaps`, and no others fall inside it.
+pub spec fn Section.has_gaps(self, gaps: [Size]) -> Bool {
+  opaque
+
+  @unreadable_ahead + @part.gaps.size <= gaps.size and every number in 0..gaps.size {
+    if number < @unreadable_ahead {
+      gaps[number] <= @start
+    } else if number < @unreadable_ahead + @part.gaps.size {
+      gaps[number] == @start + @part.gaps.items[number - @unreadable_ahead]
+    } else {
+      gaps[number] >= @start + @part.readable
+    }
+  }
+}
+
+pub spec fn are_distinct(precincts: [u32]) -> Bool {
+  opaque
+
+  every code in 0..precincts.size {
+    every other in 0..code { precincts[other] != precincts[code] }
+  }
+}
 
 pub fn Stack.new(precinct_count: Size) -> Stack { Stack { precinct_count } }
 
 // Adds a part at the back. No two of its codes may stand for one precinct.
 pub fn Stack.push(edit self, take part: Part, take precincts: List<u32>) {
+  proved require are_distinct(precincts) and every code in part.codes { code < precincts.size }
+  proved require every precinct in precincts { precinct < @precinct_count }
+  claim @envelopes == old @envelopes + part.codes.map(code => Precinct(precincts[code]))
+  claim @gaps.size == old @gaps.size + part.gaps.size and (old @gaps).is_prefix_of(@gaps)
+  claim every number in old @gaps.size..@gaps.size {
+    @gaps[number] == old @readable + part.gaps.items[number - old @gaps.size]
+  }
+
   (start, unreadable_ahead) = (@readable, @unreadable)
   @readable += part.readable
   @unreadable += part.gaps.size
+  @envelopes = proof_only(@envelopes + part.codes.map(code => Precinct(precincts[code])))
+  @gaps = proof_only(@gaps + part.gaps.items.map(gap => Size(start + gap)))
   @sections.push(Section { part, precincts, start, unreadable_ahead })
 }
 
