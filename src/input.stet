@@ -1,8 +1,10 @@
 // Reads the order and the scan. A large file is read in pieces, one on each core.
 import cores
 import io
+import system
 import ./part { Span }
-import ./scan { BadLine, Order, Scan }
+import ./reading { is_whole_lines }
+import ./scan { BadLine, Order, Scan, all_scanned, scanned_in }
 
 // A smaller piece wouldn't repay starting a core, and nor would planning for fewer envelopes.
 const smallest_piece = 1 << 20
@@ -27,6 +29,8 @@ pub fn read_order(path: Path) -> Order {
 
 // Reads standard input if there's no path.
 pub fn read_scan(path: Path?, take requested: Order?) -> Scan {
+  claim before read_stream(stream, _) { stream.position() == 0 and stream.end == system.no_limit }
+
   opened = if path is some(named) { some(io.open(named)) } else { io.open_stdin() }
   file = take opened else return read_stream(io.stdin(), requested)
   stat = file.stat()
@@ -38,9 +42,27 @@ pub fn read_scan(path: Path?, take requested: Order?) -> Scan {
 }
 
 fn read_stream(take stream: io.Reader, take requested: Order?) -> Scan {
+  claim never uses files except [files.read]
+  claim every text: List<u8> {
+    if succeeds
+        and stream.position() == 0
+        and stream.end >= text.size
+        and io.holds(stream.name, text) {
+      result.has_just(scanned_in(text, true))
+    }
+  }
+
+  spec (name, start, end) = (stream.name, stream.position(), stream.end)
   var input = stream, reader = scan.Reader.new(requested, is_first: true)
   piece = {
     while input.fill(1) > 0 {
+      invariant input.name == name and input.end == end and reader.is_sound() and reader.is_first
+      invariant every text: List<u8> {
+        if start == 0 and end >= text.size and io.holds(name, text) {
+          input.position() <= text.size and reader.text() == text[..input.position()]
+        }
+      }
+
       reader.add(input.buffered())
       input.skip(input.buffered().size)
     }
@@ -58,19 +80,48 @@ fn read_stream(take stream: io.Reader, take requested: Order?) -> Scan {
 type Outcome = done(scan.Piece) | bad(BadLine)
 
 fn read_pieces(file: io.File, size: Size, count: Size, take requested: Order?) -> Scan {
-  var spans = List<Span>(), start = 0
-  for number in 1..=count {
-    end = line_end(file, max(size / count * number, start), size)
-    spans.push(Span { start, end: if number == count { size } else { end } })
-    start = end
+  claim never uses files except [files.read]
+  claim every text: List<u8> {
+    if succeeds and text.size == size and io.holds(file.name, text) {
+      result.has_just(scanned_in(text, true))
+    }
   }
 
+  spans = cut_at_lines(file, size, count)
   outcomes = cores.map(spans, span => {
     Outcome.done(read_piece(file, span, requested)) catch BadLine(line) { Outcome.bad(line) }
   })
 
+  prove every text: List<u8> {
+    if text.size == size and io.holds(file.name, text) {
+      every at in 0..count {
+        if outcomes[at] is :done(piece) {
+          piece.scanned == scanned_in(text[spans[at].start..spans[at].end], spans[at].start == 0)
+        }
+      }
+    }
+  }
+
   var pieces = List<scan.Piece>(), lines = 0
-  for outcome in take outcomes {
+  for done, outcome in take outcomes {
+    invariant every text: List<u8> {
+      if text.size == size and io.holds(file.name, text) {
+        all_scanned(pieces)
+          == scanned_in(text[..if done == 0 { 0 } else { spans[done - 1].end }], true)
+      }
+    }
+
+    prove every text: List<u8> {
+      if text.size == size and io.holds(file.name, text) {
+        span = spans[done]
+        scanned_in(text[..span.end], true)
+          == scanned_in(text[..span.start], true)
+            + scanned_in(text[span.start..span.end], span.start == 0)
+      }
+    } by {
+      scan.pieces_join(text, spans[done].start, spans[done].end)
+    }
+
     match take outcome {
       :done(piece) => {
         lines += piece.part.readable + piece.part.gaps.size
@@ -85,8 +136,57 @@ fn read_pieces(file: io.File, size: Size, count: Size, take requested: Order?) -
   scan.join(pieces, requested)
 }
 
+fn cut_at_lines(file: io.File, size: Size, count: Size) -> List<Span> {
+  require count > 0
+  claim if succeeds {
+    result.size == count and result[count - 1].end == size and every at in 0..count {
+      result[at].start <= result[at].end <= size
+        and result[at].start == if at == 0 { 0 } else { result[at - 1].end }
+    }
+  }
+
+  claim every text: List<u8> {
+    if succeeds and text.size == size and io.holds(file.name, text) {
+      every span in result { can_cut(text, span.start) }
+    }
+  }
+
+  var spans = List<Span>(), start = 0
+  for number in 0..count {
+    invariant spans.size == number
+      and 0 <= start <= size
+      and start == if number == 0 { 0 } else { spans[number - 1].end }
+    invariant number < count or start == size
+    invariant every text: List<u8> {
+      if text.size == size and io.holds(file.name, text) {
+        can_cut(text, start) and every span in spans { can_cut(text, span.start) }
+      }
+    }
+
+    end = if number + 1 == count {
+      size
+    } else {
+      line_end(file, max(size / count * (number + 1), start), size)
+    }
+
+    spans.push(Span { start, end })
+    start = end
+  }
+
+  spans
+}
+
+spec fn can_cut(text: [u8], at: Int) -> Bool {
+  at == text.size or (0 <= at < text.size and is_whole_lines(text[..at]))
+}
+
 // Returns the offset just past the next LF, or `size` if there's none.
 fn line_end(file: io.File, from: Size, size: Size) -> Size {
+  claim if succeeds { min(from, size) <= result <= size }
+  claim every text: List<u8> {
+    if succeeds and text.size == size and io.holds(file.name, text) { can_cut(text, result) }
+  }
+
   var at = from
   while at < size {
     bytes = file.read_exact(at, min(size - at, 4096)) else fail file.error(:busy)
@@ -99,9 +199,22 @@ fn line_end(file: io.File, from: Size, size: Size) -> Size {
 
 // Fails with `busy` if the file has become shorter, as an `io.Reader` does.
 fn read_piece(file: io.File, span: Span, requested: Order?) -> scan.Piece {
+  claim every text: List<u8> {
+    if succeeds and span.start <= span.end <= text.size and io.holds(file.name, text) {
+      result.scanned == scanned_in(text[span.start..span.end], span.start == 0)
+    }
+  }
+
   var reader = scan.Reader.new(requested, is_first: span.start == 0)
   var buffer = List.filled(chunk_size, u8(0)), at = span.start
   while at < span.end {
+    invariant reader.is_sound() and reader.is_first == (span.start == 0)
+    invariant every text: List<u8> {
+      if span.start <= span.end <= text.size and io.holds(file.name, text) {
+        span.start <= at <= span.end and reader.text() == text[span.start..at]
+      }
+    }
+
     // Whole pages are the quickest to copy, so each read but the first starts on one.
     size = min(chunk_size - at % chunk_size, span.end - at)
     if file.read_at(at, edit buffer[..size]) < size { fail file.error(:busy) }

@@ -151,7 +151,7 @@ spec fn unmarked(text: [u8], is_first: Bool) -> [u8] {
 }
 
 pub fn Reader.new(requested: Order?, is_first: Bool) -> Reader {
-  claim result.is_sound() and result.text().is_empty()
+  claim result.is_sound() and result.text().is_empty() and result.is_first == is_first
 
   Reader { requested, is_first }
 }

@@ -115,3 +115,19 @@ proof fn can_be_pushed(piece: Piece, precincts: [u32], names: [Text]) {
       piece.part.gaps.items,
     )
 }
+
+// A file reads the same if it's cut after any line.
+pub proof fn pieces_join(text: [u8], start: Int, end: Int) {
+  require 0 <= start <= end <= text.size, start == text.size or is_whole_lines(text[..start])
+  claim scanned_in(text[..end], true)
+    == scanned_in(text[..start], true) + scanned_in(text[start..end], start == 0)
+
+  (front, back) = (text[..start], text[start..end])
+  prove text[..end] == front + back
+  prove names_in([]).is_empty()
+  if 0 < start < end {
+    more_lines(front, back, true)
+    more_lines(front, back + ['\n'], true)
+    prove text[..end] + ['\n'] == front + (back + ['\n'])
+  }
+}
