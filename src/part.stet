@@ -198,7 +198,11 @@ pub inline fn Part.each_run<E>(self, visit: fn(Code, Span) fails E) {
 }
 
 // Unpacks a part's blocks, and keeps the latest.
-pub type Unpacker { pub readonly part: read Part, buffer: List<ShortCode>, latest: u32? = none }
+pub type Unpacker {
+  pub readonly part: read Part,
+  pub readonly buffer: List<ShortCode>,
+  latest: u32? = none,
+}
   claim if @latest is some(number) {
     number < @part.unpacked.size and @part.unpacked[number].is_prefix_of(@buffer)
   }

@@ -5,7 +5,9 @@
 // the front, which is fed first.
 import parallel
 import ./block { ShortCode }
-import ./part { Code, Part, Span, Unpacker }
+import ./part { Code, Part, Span, Stretch, Unpacker }
+
+part lemmas/stack
 
 // A precinct's place in a list of precincts, counting from 0.
 pub type Precinct = Size
@@ -143,18 +145,89 @@ pub data Tally { by_precinct: List<Size>, unreadable: Size, by_code: List<List<I
 // Counts the envelopes. `marks` has a position for each precinct, and the list that's returned has
 // how many of the precinct's envelopes are ahead of that.
 pub fn Stack.tally(self, marks: [Size]) -> (Tally, List<Size>) {
+  claim result.0.by_precinct.size == @precinct_count and result.1.size == @precinct_count
+  claim every precinct in 0..@precinct_count {
+    result.0.by_precinct[precinct] == count_before(@envelopes, precinct, @readable)
+      and result.1[precinct] == count_before(@envelopes, precinct, marks.get(precinct) else 0)
+  }
+
   var by_precinct = List<Size>.filled(@precinct_count, 0)
   var ahead = List<Size>.filled(@precinct_count, 0), by_code = List<List<Int>>()
-  for number, counts in take parallel.map(@sections, section => section.count(marks)) {
-    for code, precinct in @sections[number].precincts {
-      by_precinct[precinct] += counts.all[code]
-      ahead[precinct] += counts.ahead_of_mark[code]
+  counted = parallel.map(@sections, section => section.count(marks))
+  spec by_section = counted
+  prove every number in 0..@sections.size { counted[number].are_for(@sections[number], marks) }
+  for number, counts in take counted {
+    invariant by_precinct.size == @precinct_count and ahead.size == @precinct_count
+    invariant every precinct in 0..@precinct_count {
+      done = readable_in(@sections, number)
+      by_precinct[precinct] == count_before(@envelopes, precinct, done)
+        and ahead[precinct]
+          == count_before(@envelopes, precinct, min(marks.get(precinct) else 0, done))
+    }
+
+    section = @sections[number]
+    prove counts.are_for(section, marks) and identical(counts, by_section[number])
+    add_counts(edit by_precinct, section.precincts, counts.all)
+    add_counts(edit ahead, section.precincts, counts.ahead_of_mark)
+    prove every precinct in 0..@precinct_count {
+      done = section.start + section.part.readable
+      by_precinct[precinct] == count_before(@envelopes, precinct, done)
+        and ahead[precinct]
+          == count_before(@envelopes, precinct, min(marks.get(precinct) else 0, done))
+    } by {
+      section_counts(section, @envelopes, precinct, section.part.readable)
+      section_counts(section, @envelopes, precinct, section.mark(marks, precinct))
     }
 
     by_code.push(take counts.all)
   }
 
+  prove every precinct in 0..@precinct_count {
+    ahead[precinct] == count_before(@envelopes, precinct, marks.get(precinct) else 0)
+  } by {
+    counts_grow(@envelopes, precinct, @readable, max(marks.get(precinct) else 0, @readable))
+  }
+
   (Tally { by_precinct, unreadable: @unreadable, by_code }, ahead)
+}
+
+fn add_counts(edit totals: [Size], precincts: [u32], by_code: [Int]) {
+  proved require are_distinct(precincts) and by_code.size == precincts.size
+  claim every code in 0..precincts.size {
+    precincts[code] < totals.size
+      and totals[precincts[code]] == (old totals)[precincts[code]] + by_code[code]
+  }
+
+  claim every precinct in 0..totals.size {
+    totals[precinct] == (old totals)[precinct] or any other in precincts { other == precinct }
+  }
+
+  for code, precinct in precincts {
+    invariant every done in 0..code {
+      precincts[done] < totals.size
+        and totals[precincts[done]] == (old totals)[precincts[done]] + by_code[done]
+    }
+
+    invariant every each in 0..totals.size {
+      totals[each] == (old totals)[each] or any done in 0..code { precincts[done] == each }
+    }
+
+    totals[precinct] += by_code[code]
+  }
+}
+
+// How many of the first `end` items are `wanted`.
+pub spec fn count_before(items: [Int], wanted: Int, end: Int) -> Int {
+  opaque
+
+  decreases max(end, 0)
+  claim 0 <= result <= max(end, 0)
+
+  if end <= 0 {
+    0
+  } else {
+    count_before(items, wanted, end - 1) + Int(items.get(end - 1) == wanted)
+  }
 }
 
 // Returns how many envelopes each precinct has in the sections ahead of this one.
@@ -172,36 +245,70 @@ pub fn Stack.count_ahead(self, tally: Tally, section: Size) -> List<Size> {
 // Each list has an item for each code.
 data Counts { all: List<Int>, ahead_of_mark: List<Int> }
 
+spec fn Counts.are_for(self, section: Section, marks: [Size]) -> Bool {
+  (codes, size) = (section.part.codes, section.precincts.size)
+  @all.size == size and @ahead_of_mark.size == size and every code in 0..size {
+    @all[code] == count_before(codes, code, codes.size)
+      and @ahead_of_mark[code]
+        == count_before(codes, code, section.mark(marks, section.precincts[code]))
+  }
+}
+
+// How many of the section's envelopes are ahead of a precinct's mark.
+spec fn Section.mark(self, marks: [Size], precinct: Int) -> Int {
+  max(min((marks.get(precinct) else 0) - @start, @part.readable), 0)
+}
+
 // A mark, with its position counted from the start of a section.
 data Mark { position: Size, code: Code }
 
-fn Section.count(self, marks: [Size]) -> Counts {
-  var due = List<Mark>()  // The next one is at the end.
+// Returns the marks that have any of the section ahead of them, with the first at the end.
+fn Section.due_marks(self, marks: [Size]) -> List<Mark> {
+  claim @are_due(marks, result, 1)
+
+  var due = List<Mark>()
   for code, precinct in @precincts {
+    invariant every mark in due { @is_mark(marks, mark) and mark.position > 0 }
+    invariant every done in 0..code {
+      @mark(marks, @precincts[done]) == 0 or any mark in due { mark.code == done }
+    }
+
     position = min(marks[precinct] - @start, @part.readable)
     if position > 0 { due.push(Mark { position, code: Code(code) }) }
   }
 
   due.sort_by_int(mark => -mark.position)
+  due
+}
 
+fn Section.count(self, marks: [Size]) -> Counts {
+  claim result.are_for(self, marks)
+
+  var due = @due_marks(marks)
+  spec all_due = due
   var all = List.filled(@precincts.size, 0), ahead_of_mark = copy all
   var unpacker = Unpacker.new(@part), position = 0
   for index in 0..@part.stretch_count() {
-    stretch = @part.stretch(index)
-    start = position
-    while position < stretch.span.end {
-      end = min(due.last()?.position else stretch.span.end, stretch.span.end)
-      match stretch.content {
-        :run(code) => all[code] += end - position
-        :block(number) =>
-          count_codes(unpacker.codes(number)[position - start..end - start], edit all)
-        :list(number) => for code in @part.lists[number][position - start..end - start] {
-          all[code] += 1
-        }
-      }
+    invariant position == part.end_of(@part.stretches, index) and identical(unpacker.part, @part)
+    invariant are_counts(all, @part.codes, position) and due.is_prefix_of(all_due)
+    invariant are_noted(ahead_of_mark, @part.codes, all_due, due.size)
+    invariant every mark in due { mark.position > position }
 
+    stretch = @part.stretch(index)
+    while position < stretch.span.end {
+      invariant stretch.span.start <= position <= stretch.span.end
+        and identical(unpacker.part, @part)
+      invariant are_counts(all, @part.codes, position) and due.is_prefix_of(all_due)
+      invariant are_noted(ahead_of_mark, @part.codes, all_due, due.size)
+      invariant every mark in due { mark.position > position }
+
+      end = min(due.last()?.position else stretch.span.end, stretch.span.end)
+      count_span(edit unpacker, stretch, Span { start: position, end }, edit all)
       position = end
       while due.last() is some(mark) and mark.position == position {
+        invariant due.is_prefix_of(all_due) and every other in due { other.position >= position }
+        invariant are_noted(ahead_of_mark, @part.codes, all_due, due.size)
+
         ahead_of_mark[mark.code] = all[mark.code]
         due.pop()
       }
@@ -211,12 +318,60 @@ fn Section.count(self, marks: [Size]) -> Counts {
   Counts { all, ahead_of_mark }
 }
 
+// Counts the codes in some of a stretch.
+inline fn count_span(edit unpacker: Unpacker, stretch: Stretch, span: Span, edit counts: [Int]) {
+  spec stored = old unpacker.part
+  proved require stretch.matches(stored.codes, stored.unpacked, stored.lists)
+  proved require stretch.span.start <= span.start <= span.end <= stretch.span.end
+  proved require are_counts(counts, stored.codes, span.start)
+  claim are_counts(counts, stored.codes, span.end) and identical(unpacker.part, stored)
+
+  (from, to) = (span.start - stretch.span.start, span.end - stretch.span.start)
+  match stretch.content {
+    :run(code) => {
+      counts[code] += to - from
+      prove every each in 0..counts.size {
+        counts[each] == count_before(stored.codes, each, span.end)
+      } by {
+        counts_grow(stored.codes, each, span.start, span.end)
+      }
+    }
+    :block(number) => {
+      count_codes(unpacker.codes(number)[from..to], edit counts)
+      prove unpacker.buffer[from..to] == stored.unpacked[number][from..to]
+      prove every each in 0..counts.size {
+        counts[each] == count_before(stored.codes, each, span.end)
+      } by {
+        slice_counts(stored.codes, unpacker.buffer[from..to], each, span.start, to - from)
+      }
+    }
+    :list(number) => for at, code in unpacker.part.lists[number][from..to] {
+      invariant are_counts(counts, stored.codes, span.start + at)
+
+      counts[code] += 1
+    }
+  }
+}
+
 fn count_codes(codes: [ShortCode], edit counts: [Int]) {
+  claim adds_counts(old counts, counts, codes, codes.size)
+
   var at: Size = 0
   while at + 8 <= codes.size {
-    for step in 0..8 { counts[codes[at + step]] += 1 }
+    invariant adds_counts(old counts, counts, codes, at)
+
+    for step in 0..8 {
+      invariant adds_counts(old counts, counts, codes, at + step)
+
+      counts[codes[at + step]] += 1
+    }
+
     at += 8
   }
 
-  for code in codes[at..] { counts[code] += 1 }
+  for step, code in codes[at..] {
+    invariant adds_counts(old counts, counts, codes, at + step)
+
+    counts[code] += 1
+  }
 }
