@@ -95,6 +95,10 @@ pub fn Packed.push(edit self, item: Size) {
 // Returns the index of the first item above `limit`, or else `end`, among those from `start` up to
 // `end`. They have to be in order.
 pub fn Packed.find_above(self, limit: Size, start: Size, end: Size) -> Size {
+  claim start <= result <= max(start, end)
+  claim result == start or (result <= @size and @items[result - 1] <= limit)
+  claim result >= end or (result < @size and @items[result] > limit)
+
   var low = start, high = end
   while low < high {
     middle = (low + high) / 2

@@ -87,7 +87,7 @@ pub spec fn Stretch.matches(
   lists: [List<Code>],
 ) -> Bool {
   (start, end) = (@span.start, @span.end)
-  start <= end <= codes.size and match @content {
+  start < end <= codes.size and match @content {
     :run(code) => every at in start..end { codes[at] == code }
     :block(number) => number < unpacked.size
       and unpacked[number].size == end - start
@@ -127,7 +127,7 @@ pub inline fn Part.stretch(self, index: Size) -> Stretch {
 }
 
 fn Part.add_stretch(edit self, size: Size, content: Content, codes: ProofOnly<List<Code>>) {
-  proved require codes.size == size and match content {
+  proved require 0 < size == codes.size and match content {
     :run(code) => every at in 0..size { codes[at] == code }
     :block(number) => number < @unpacked.size
       and @unpacked[number].size == size
@@ -146,6 +146,7 @@ fn Part.add_stretch(edit self, size: Size, content: Content, codes: ProofOnly<Li
 }
 
 fn Part.add_block(edit self, codes: [ShortCode]) {
+  require not codes.is_empty()
   claim @codes == old @codes + widened(codes)
 
   spec before = @bytes
@@ -160,6 +161,7 @@ fn Part.add_block(edit self, codes: [ShortCode]) {
 }
 
 fn Part.add_list(edit self, take codes: List<Code>) {
+  require not codes.is_empty()
   claim @codes == old @codes + codes
 
   number = @lists.size
@@ -183,6 +185,8 @@ pub fn Part.unreadable_position(self, number: Size) -> Size { @gaps.get(number) 
 pub inline fn Part.each_run<E>(self, visit: fn(Code, Span) fails E) {
   var unpacker = Unpacker.new(self)
   for index in 0..@stretch_count() {
+    invariant identical(unpacker.part, self)
+
     stretch = @stretch(index)
     start = stretch.span.start
     match stretch.content {
@@ -227,8 +231,17 @@ fn Unpacker.load(edit self, number: u32, step: Int) {
 
 // Returns the last position ahead of `end` that has this code.
 pub fn Unpacker.find_last(edit self, code: Code, end: Size) -> Size? {
+  claim identical(@part, old @part)
+  claim if result is some(at) { at < min(end, @part.readable) and @part.codes[at] == code }
+  claim every at in (result else -1) + 1..min(end, @part.readable) { @part.codes[at] != code }
+
   count = @part.stretch_count()
   for index in reverse 0..min(@part.ends.find_above(end, 0, count) + 1, count) {
+    invariant identical(@part, old @part)
+    invariant every at in end_of(@part.stretches, index)..min(end, @part.readable) {
+      @part.codes[at] != code
+    }
+
     stretch = @part.stretch(index)
     size = min(end, stretch.span.end) - stretch.span.start
     found: Int? = match stretch.content {

@@ -8,9 +8,9 @@
 //
 // Taking all that's ahead is never worse than leaving some, so no split has fewer sequences. It
 // relies on a precinct's envelopes being interchangeable: in b a b, the last b follows a for free.
-import ./packed { Packed }
-import ./part { Unpacker }
-import ./stack { Precinct, Stack, Tally }
+import ./part { Code, Unpacker }
+import ./run_index { Index }
+import ./stack { Precinct, Stack, Tally, count_before, end_of_last, readable_in }
 
 // A search goes by at least this many envelopes in the time that it takes to index one.
 const search_speedup = 16
@@ -44,16 +44,25 @@ pub fn find(stack: Stack) -> (Sequences, Tally) {
   (Sequences { count: if stack.readable == 0 { 0 } else { sequence + 1 }, placements }, tally)
 }
 
-// Returns, for each precinct, how many envelopes the walk has gone by when its turn comes.
-// `last_end` gives the position just past a precinct's last envelope that's ahead of a position.
-inline fn walk<E>(stack: Stack, last_end: fn(Precinct, Size) -> Size? fails E) -> List<Size> {
-  var marks = List<Size>(), walked = 0
-  for precinct in 0..stack.precinct_count {
-    marks.push(walked)
-    walked = last_end(precinct, walked) else last_end(precinct, stack.readable) else walked
-  }
+// How many envelopes the walk has gone by when a precinct's turn comes.
+spec fn mark_for(envelopes: [Precinct], precinct: Int) -> Int {
+  opaque
 
-  marks
+  decreases max(precinct, 0)
+  claim result == 0 or (0 < result <= envelopes.size and envelopes[result - 1] < precinct)
+
+  if precinct <= 0 { return 0 }
+  walked = mark_for(envelopes, precinct - 1)
+  passed = end_of_last(envelopes, precinct - 1, walked)
+  if passed > 0 {
+    passed
+  } else {
+    max(walked, end_of_last(envelopes, precinct - 1, envelopes.size))
+  }
+}
+
+spec fn are_marks(envelopes: [Precinct], marks: [Size]) -> Bool {
+  every precinct in 0..marks.size { marks[precinct] == mark_for(envelopes, precinct) }
 }
 
 type SearchTooLong {}
@@ -61,37 +70,84 @@ type SearchTooLong {}
 // Searches backward for each precinct, which needs no index. In a shuffled stack the next one is
 // never far away. In others this could take quadratic time, so it goes by only `limit` envelopes.
 fn walk_by_search(stack: Stack, limit: Size) -> List<Size> fails SearchTooLong {
-  codes = stack.sections.map(section => section.codes(stack.precinct_count))
-  var searched = 0, unpackers = stack.sections.map(section => Unpacker.new(section.part))
-  walk(stack, (precinct, position) => {
-    for number, section in reverse stack.sections {
-      code = codes[number][precinct] else continue
-      end = min(position - section.start, section.part.readable)
-      if end <= 0 { continue }
-      found = unpackers[number].find_last(code, end)
-      searched += end - (found else 0)
-      if searched > limit { fail SearchTooLong {} }
-      if found is some(at) { return some(section.start + at + 1) }
-    }
+  claim if succeeds {
+    result.size == stack.precinct_count and are_marks(stack.envelopes, result)
+  }
 
-    none
-  })
+  codes = stack.sections.map(section => section.codes(stack.precinct_count))
+  var left: Int = limit, unpackers = stack.sections.map(section => Unpacker.new(section.part))
+  var marks = List<Size>(), walked = 0
+  for precinct in 0..stack.precinct_count {
+    invariant marks.size == precinct and are_marks(stack.envelopes, marks)
+    invariant walked == mark_for(stack.envelopes, precinct) and can_search(stack, codes, unpackers)
+
+    marks.push(walked)
+    walked = search(stack, codes, edit unpackers, precinct, walked, edit left)
+      else search(stack, codes, edit unpackers, precinct, stack.readable, edit left)
+      else walked
+  }
+
+  marks
 }
 
-// Lists where each precinct's runs end. A walk only stops at the end of a run, so never inside one.
+spec fn can_search(stack: Stack, codes: [List<Code?>], unpackers: [Unpacker]) -> Bool {
+  codes.size == stack.sections.size
+    and unpackers.size == codes.size
+    and every number in 0..codes.size {
+      identical(unpackers[number].part, stack.sections[number].part)
+        and stack.sections[number].has_codes(codes[number])
+    }
+}
+
+// Returns the position just past a precinct's last envelope that's ahead of `position`.
+fn search(
+  stack: Stack,
+  codes: [List<Code?>],
+  edit unpackers: [Unpacker],
+  precinct: Precinct,
+  position: Size,
+  edit left: Int,
+) -> Size? fails SearchTooLong {
+  proved require can_search(stack, codes, unpackers)
+  claim can_search(stack, codes, unpackers)
+  claim if succeeds {
+    result != 0 and (result else 0) == end_of_last(stack.envelopes, precinct, position)
+  }
+
+  for number, section in reverse stack.sections {
+    invariant can_search(stack, codes, unpackers)
+    invariant every at in readable_in(stack.sections, number)..min(position, stack.readable) {
+      stack.envelopes[at] != precinct
+    }
+
+    prove section.has_envelopes(stack.envelopes) and section.has_codes(codes[number])
+    code = codes[number][precinct] else continue
+    end = min(position - section.start, section.part.readable)
+    if end <= 0 { continue }
+    found = unpackers[number].find_last(code, end)
+    left -= end - (found else 0)
+    if left < 0 { fail SearchTooLong {} }
+    if found is some(at) { return some(section.start + at + 1) }
+  }
+
+  none
+}
+
+// A walk only stops at the end of a run, so never inside one.
 fn walk_by_index(stack: Stack) -> List<Size> {
-  var starts = List<Size>.filled(stack.precinct_count + 1, 0)
-  stack.each_run((precinct, _) => { starts[precinct + 1] += 1 })
-  for precinct in 0..stack.precinct_count { starts[precinct + 1] += starts[precinct] }
+  claim result.size == stack.precinct_count and are_marks(stack.envelopes, result)
 
-  var ends = Packed.zeros(starts[stack.precinct_count], stack.readable), next = copy starts
-  stack.each_run((precinct, span) => {
-    ends.set(next[precinct], span.end)
-    next[precinct] += 1
-  })
+  index = Index.new(stack)
+  var marks = List<Size>(), walked = 0
+  for precinct in 0..stack.precinct_count {
+    invariant marks.size == precinct and are_marks(stack.envelopes, marks)
+    invariant walked == mark_for(stack.envelopes, precinct)
 
-  walk(stack, (precinct, position) => {
-    beyond = ends.find_above(position, starts[precinct], starts[precinct + 1])
-    if beyond == starts[precinct] { none } else { some(ends.get(beyond - 1)) }
-  })
+    marks.push(walked)
+    walked = index.last_end(precinct, walked, stack.envelopes)
+      else index.last_end(precinct, stack.readable, stack.envelopes)
+      else walked
+  }
+
+  marks
 }

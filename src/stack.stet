@@ -18,17 +18,23 @@ pub data Section { part: Part, precincts: List<u32>, start: Size, unreadable_ahe
 
 // Returns each precinct's code, if the section has one for it.
 pub fn Section.codes(self, precinct_count: Size) -> List<Code?> {
-  claim result.size == precinct_count and every precinct in 0..precinct_count {
-    if result[precinct] is some(code) {
+  claim result.size == precinct_count and @has_codes(result)
+
+  var codes = List<Code?>.filled(precinct_count, none)
+  for code, precinct in @precincts { codes[precinct] = Code(code) }
+  codes
+}
+
+pub spec fn Section.has_codes(self, codes: [Code?]) -> Bool {
+  opaque
+
+  every precinct in 0..codes.size {
+    if codes[precinct] is some(code) {
       code < @precincts.size and @precincts[code] == precinct
     } else {
       every other in @precincts { other != precinct }
     }
   }
-
-  var codes = List<Code?>.filled(precinct_count, none)
-  for code, precinct in @precincts { codes[precinct] = Code(code) }
-  codes
 }
 
 // For proofs, `envelopes` has each readable envelope's precinct, and `gaps` has how many of them
@@ -123,6 +129,7 @@ pub fn Stack.push(edit self, take part: Part, take precincts: List<u32>) {
 // Calls `visit` with the readable envelopes, from front to back. A run may come in several pieces.
 pub inline fn Stack.each_run<E>(self, visit: fn(Precinct, Span) fails E) {
   for section in @sections {
+    prove section.has_envelopes(@envelopes)
     section.part.each_run((code, span) => {
       start = section.start + span.start
       visit(section.precincts[code], Span { start, end: start + span.size() })
@@ -214,6 +221,26 @@ fn add_counts(edit totals: [Size], precincts: [u32], by_code: [Int]) {
 
     totals[precinct] += by_code[code]
   }
+}
+
+// The position just past a precinct's last envelope that's ahead of `position`, or else 0.
+pub spec fn end_of_last(envelopes: [Precinct], precinct: Int, position: Int) -> Int {
+  opaque
+
+  decreases max(position, 0)
+  claim is_end_of_last(envelopes, precinct, position, result)
+
+  if position <= 0 { return 0 }
+  if envelopes.get(position - 1) == precinct {
+    position
+  } else {
+    end_of_last(envelopes, precinct, position - 1)
+  }
+}
+
+spec fn is_end_of_last(envelopes: [Precinct], precinct: Int, position: Int, end: Int) -> Bool {
+  (end == 0 or (0 < end <= min(position, envelopes.size) and envelopes[end - 1] == precinct))
+    and every at in end..min(position, envelopes.size) { envelopes[at] != precinct }
 }
 
 // How many of the first `end` items are `wanted`.
