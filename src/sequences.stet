@@ -12,6 +12,8 @@ import ./part { Code, Unpacker }
 import ./run_index { Index }
 import ./stack { Precinct, Stack, Tally, count_before, end_of_last, readable_in }
 
+part lemmas/sequences
+
 // A search goes by at least this many envelopes in the time that it takes to index one.
 const search_speedup = 16
 
@@ -22,16 +24,83 @@ pub data Placement { sequence: Size, passed: Size }
 // `placements` has an item for each precinct, including any that has no envelopes.
 pub data Sequences { count: Size, placements: List<Placement> }
 
+// Any way of giving each readable envelope one of `count` sequences.
+pub spec data Split { numbers: List<Int>, count: Int }
+
+// Says whether the sequences, laid end to end, have the precincts in order.
+pub spec fn Split.sorts(self, envelopes: [Precinct]) -> Bool {
+  opaque
+
+  @count >= 0 and @numbers.size == envelopes.size and every a in 0..envelopes.size {
+    0 <= @numbers[a] < @count and every b in 0..envelopes.size {
+      envelopes[a] >= envelopes[b]
+        or @numbers[a] < @numbers[b]
+        or (@numbers[a] == @numbers[b] and a < b)
+    }
+  }
+}
+
+pub spec fn Sequences.split(self, envelopes: [Precinct]) -> Split {
+  Split {
+    numbers: range_list(0, envelopes.size).map(at => @number_of(envelopes, at)),
+    count: @count,
+  }
+}
+
+pub spec fn Sequences.number_of(self, envelopes: [Precinct], at: Int) -> Int {
+  opaque
+
+  precinct = envelopes.get(at) else return 0
+  placement = @placements.get(precinct) else return 0
+  placement.sequence + Int(count_before(envelopes, precinct, at) < placement.passed)
+}
+
 // Returns the stack's tally too, since the same sweep counts both.
 pub fn find(stack: Stack) -> (Sequences, Tally) {
+  // The sequences sort the stack, and no way of splitting it has fewer.
+  claim result.0.split(stack.envelopes).sorts(stack.envelopes)
+  claim every other: Split {
+    if other.sorts(stack.envelopes) { result.0.count <= other.count }
+  }
+
+  // An ordered stack is at most one sequence.
+  claim if stack.is_ordered() { result.0.count <= 1 }
+  claim result.0.placements.size == stack.precinct_count
+
   search_limit = search_speedup * stack.sections.sum(section => section.part.run_count())
   marks = walk_by_search(stack, search_limit) catch SearchTooLong {} { walk_by_index(stack) }
   (tally, passed_by_precinct) = stack.tally(marks)
+  found = place(stack, tally.by_precinct, passed_by_precinct)
+  proof walking_sorts(stack.envelopes, found)
+  prove every other: Split {
+    if other.sorts(stack.envelopes) { found.count <= other.count }
+  } by {
+    no_split_beats_walking(stack.envelopes, other, stack.precinct_count)
+  }
+
+  proof if stack.is_ordered() { one_walk_if_ordered(stack.envelopes, stack.precinct_count) }
+
+  (found, tally)
+}
+
+fn place(stack: Stack, sizes: [Size], passed_by_precinct: [Size]) -> Sequences {
+  proved require sizes.size == passed_by_precinct.size and every precinct in 0..sizes.size {
+    sizes[precinct] == count_before(stack.envelopes, precinct, stack.readable)
+      and passed_by_precinct[precinct] == passed_of(stack.envelopes, precinct)
+  }
+
+  claim result.placements.size == sizes.size and are_walked(stack.envelopes, result.placements)
+  claim result.count
+    == if stack.readable == 0 { 0 } else { walk_for(stack.envelopes, sizes.size) + 1 }
+
   var placements = List<Placement>(), sequence = 0
   for precinct, passed in passed_by_precinct {
+    invariant sequence == walk_for(stack.envelopes, precinct)
+    invariant placements.size == precinct and are_walked(stack.envelopes, placements)
+
     // If all of them were passed, the precinct isn't split, and just begins the next sequence.
     placements.push(
-      if passed > 0 and passed == tally.by_precinct[precinct] {
+      if passed > 0 and passed == sizes[precinct] {
         Placement { sequence: sequence + 1, passed: 0 }
       } else {
         Placement { sequence, passed }
@@ -41,7 +110,32 @@ pub fn find(stack: Stack) -> (Sequences, Tally) {
     if passed > 0 { sequence += 1 }
   }
 
-  (Sequences { count: if stack.readable == 0 { 0 } else { sequence + 1 }, placements }, tally)
+  Sequences { count: if stack.readable == 0 { 0 } else { sequence + 1 }, placements }
+}
+
+// How many of a precinct's envelopes the walk has gone by when its turn comes.
+spec fn passed_of(envelopes: [Precinct], precinct: Int) -> Int {
+  count_before(envelopes, precinct, mark_for(envelopes, precinct))
+}
+
+// The number of the walk that's under way when a precinct's turn comes.
+spec fn walk_for(envelopes: [Precinct], precinct: Int) -> Int {
+  opaque
+
+  decreases max(precinct, 0)
+  claim result >= 0
+
+  if precinct <= 0 { return 0 }
+  walk_for(envelopes, precinct - 1) + Int(passed_of(envelopes, precinct - 1) > 0)
+}
+
+spec fn are_walked(envelopes: [Precinct], placements: [Placement]) -> Bool {
+  every precinct in 0..placements.size {
+    (placement, passed) = (placements[precinct], passed_of(envelopes, precinct))
+    is_whole = 0 < passed == count_before(envelopes, precinct, envelopes.size)
+    placement.sequence == walk_for(envelopes, precinct) + Int(is_whole)
+      and placement.passed == if is_whole { 0 } else { passed }
+  }
 }
 
 // How many envelopes the walk has gone by when a precinct's turn comes.

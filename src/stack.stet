@@ -106,6 +106,15 @@ pub spec fn are_distinct(precincts: [u32]) -> Bool {
   }
 }
 
+pub spec fn Stack.is_ordered(self) -> Bool { are_ordered(@envelopes, @readable) }
+
+// Says whether the first `count` envelopes are in order of precinct.
+pub spec fn are_ordered(envelopes: [Precinct], count: Int) -> Bool {
+  count <= envelopes.size and every later in 0..count {
+    every earlier in 0..later { envelopes[earlier] <= envelopes[later] }
+  }
+}
+
 pub fn Stack.new(precinct_count: Size) -> Stack { Stack { precinct_count } }
 
 // Adds a part at the back. No two of its codes may stand for one precinct.
