@@ -38,13 +38,31 @@ pub fn rules_for(placements: [Placement], machine: Machine, pass: Size) -> List<
     review_bin < rule.first_bin <= machine.bins and review_bin < rule.other_bin <= machine.bins
   }
 
+  claim are_planned(result, placements, machine.bins, pass)
+
   placements.map(placement => rule_for(placement, machine.bins, pass))
+}
+
+pub spec fn are_planned(
+  rules: [Rule],
+  placements: [Placement],
+  base: radix.Base,
+  pass: Int,
+) -> Bool {
+  rules.size == placements.size
+    and every precinct in 0..rules.size { rules[precinct].is_for(placements[precinct], base, pass) }
+}
+
+spec fn Rule.is_for(self, placement: Placement, base: radix.Base, pass: Int) -> Bool {
+  @other_bin == radix.digit_of(placement.sequence, base, pass) + 1
+    and @first_bin == radix.digit_of(placement.sequence + Int(placement.passed > 0), base, pass) + 1
+    and @first_count == if @first_bin == @other_bin { 0 } else { placement.passed }
 }
 
 // A split precinct's passed envelopes start out ahead of its others. The two parts are in
 // consecutive sequences, whose numbers differ in a digit only if adding 1 carries that far. Then in
 // every earlier pass the passed ones had the digit 0 and the others had the highest, so the passed
-// ones are still ahead, and counting is enough to tell the parts apart.
+// ones are still ahead, and counting is enough to tell the parts apart. method.stet proves that.
 fn rule_for(placement: Placement, base: radix.Base, pass: Size) -> Rule {
   other_bin = radix.digit(placement.sequence, base, pass) + 1
   first_bin = if placement.passed == 0 {

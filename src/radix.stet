@@ -23,7 +23,20 @@ pub fn passes_needed(sequences: Size, base: Base) -> Size {
 
 // Returns the digit of a sequence's number that a pass sorts by. The first pass is 0.
 pub fn digit(sequence: Size, base: Base, pass: Size) -> Size {
-  claim result < base
+  claim result < base and result == digit_of(sequence, base, pass)
 
   sequence / base.pow(pass) % base
+}
+
+pub spec fn digit_of(number: Int, base: Base, pass: Int) -> Int {
+  opaque
+
+  number / weight(base, pass) % base
+}
+
+// What a 1 is worth in a pass's digit.
+pub spec fn weight(base: Base, pass: Int) -> Int {
+  claim result >= 1
+
+  base.power(pass)
 }

@@ -1,0 +1,99 @@
+// What happens on a real sorter, for proofs. The claims about a plan are made in these words, so
+// they're as plain as possible, and know nothing of how a plan is made or simulated.
+//
+// An envelope is known by its position among the readable ones in the scan.
+import ./passes { Rule }
+import ./stack { Precinct }
+
+// `bins` has, for each pass, the bin that each readable envelope goes to.
+pub spec data Course { bins: List<List<Int>> }
+
+pub spec fn Course.bin(self, pass: Int, envelope: Int) -> Int {
+  opaque
+
+  if 0 <= pass < @bins.size { @bins[pass].get(envelope) else 0 } else { 0 }
+}
+
+// Says whether `a` is fed before `b` in a pass. The bins of the pass before were restacked in order
+// of number, each in the order that its envelopes arrived.
+pub spec fn Course.is_ahead(self, pass: Int, a: Int, b: Int) -> Bool {
+  opaque
+
+  decreases max(pass, 0)
+
+  if pass <= 0 { return a < b }
+  (bin_a, bin_b) = (@bin(pass - 1, a), @bin(pass - 1, b))
+  if bin_a == bin_b { @is_ahead(pass - 1, a, b) } else { bin_a < bin_b }
+}
+
+// Says whether the last pass leaves the precincts in order.
+pub spec fn Course.sorts(self, envelopes: [Precinct]) -> Bool {
+  opaque
+
+  every a in 0..envelopes.size {
+    every b in 0..envelopes.size { envelopes[a] >= envelopes[b] or @is_ahead(@bins.size, a, b) }
+  }
+}
+
+// Says whether each of `count` envelopes always goes to one of the bins from 1 to `last_bin`.
+pub spec fn Course.keeps_to(self, last_bin: Int, count: Int) -> Bool {
+  opaque
+
+  every pass in 0..@bins.size {
+    every envelope in 0..count { 1 <= @bin(pass, envelope) <= last_bin }
+  }
+}
+
+// How many of its own precinct's envelopes are fed before this one in a pass.
+pub spec fn Course.seen_before(self, envelopes: [Precinct], pass: Int, envelope: Int) -> Int {
+  opaque
+
+  range_list(0, envelopes.size).count(
+    other => envelopes.get(other) == envelopes.get(envelope) and @is_ahead(pass, other, envelope)
+  )
+}
+
+// Says whether every envelope goes where its precinct's rule says. `rules` has a list for each
+// pass.
+pub spec fn Course.obeys(self, envelopes: [Precinct], rules: [List<Rule>]) -> Bool {
+  opaque
+
+  @bins.size == rules.size and every pass in 0..rules.size {
+    every envelope in 0..envelopes.size {
+      rules[pass].get(envelopes[envelope]) is some(rule)
+        and @bin(pass, envelope)
+          == if @seen_before(envelopes, pass, envelope) < rule.first_count {
+            rule.first_bin
+          } else {
+            rule.other_bin
+          }
+    }
+  }
+}
+
+// The rules leave the sorter no choice, so a course that obeys them is the one that really happens.
+pub proof fn only_one_obeys(
+  course: Course,
+  other: Course,
+  envelopes: [Precinct],
+  rules: [List<Rule>],
+  pass: Int,
+) {
+  require course.obeys(envelopes, rules), other.obeys(envelopes, rules), 0 <= pass <= rules.size
+  decreases pass
+  claim every a in 0..envelopes.size {
+    every b in 0..envelopes.size { course.is_ahead(pass, a, b) == other.is_ahead(pass, a, b) }
+  }
+
+  claim pass == 0
+    or every a in 0..envelopes.size { course.bin(pass - 1, a) == other.bin(pass - 1, a) }
+
+  if pass > 0 {
+    only_one_obeys(course, other, envelopes, rules, pass - 1)
+    prove every a in 0..envelopes.size {
+      course.seen_before(envelopes, pass - 1, a) == other.seen_before(envelopes, pass - 1, a)
+    }
+
+    prove every a in 0..envelopes.size { course.bin(pass - 1, a) == other.bin(pass - 1, a) }
+  }
+}

@@ -1,0 +1,229 @@
+// Proves that sorting by the digits of the sequences' numbers works, and that nothing is quicker.
+// None of this relies on the simulation.
+import ./course { Course }
+import ./passes { Rule, are_planned }
+import ./radix { Base, digit_of, weight }
+import ./sequences { Sequences, Split }
+import ./stack { Precinct, count_before }
+
+// The course in which each envelope goes to the bin for its sequence's digit.
+pub spec fn by_digits(split: Split, base: Base, pass_count: Int) -> Course {
+  opaque
+
+  claim result.bins.size == max(pass_count, 0) and follows_digits(result, split, base)
+
+  Course {
+    bins: range_list(0, pass_count)
+      .map(pass => split.numbers.map(number => digit_of(number, base, pass) + 1)),
+  }
+}
+
+spec fn follows_digits(course: Course, split: Split, base: Base) -> Bool {
+  every pass in 0..course.bins.size {
+    every at in 0..split.numbers.size {
+      course.bin(pass, at) == digit_of(split.numbers[at], base, pass) + 1
+    }
+  }
+}
+
+// A sorter that's given the planner's rules follows the digits, and ends with the stack in order.
+pub proof fn planned_rules_sort(
+  envelopes: [Precinct],
+  found: Sequences,
+  base: Base,
+  rules: [List<Rule>],
+) {
+  require found.split(envelopes).sorts(envelopes), found.count <= weight(base, rules.size)
+  require every precinct in envelopes { precinct < found.placements.size }
+  require every pass in 0..rules.size { are_planned(rules[pass], found.placements, base, pass) }
+
+  spec course = by_digits(found.split(envelopes), base, rules.size)
+  claim course.obeys(envelopes, rules) and course.sorts(envelopes)
+
+  digits_sort(course, found.split(envelopes), base, envelopes)
+  prove every pass in 0..rules.size {
+    every at in 0..envelopes.size {
+      rule = rules[pass][envelopes[at]]
+      course.bin(pass, at)
+        == if course.seen_before(envelopes, pass, at) < rule.first_count {
+          rule.first_bin
+        } else {
+          rule.other_bin
+        }
+    }
+  } by {
+    counting_tells_the_parts_apart(course, envelopes, found, base, pass, at)
+    prove course.bin(pass, at) == digit_of(found.number_of(envelopes, at), base, pass) + 1
+    unfold found.number_of(envelopes, at)
+  }
+}
+
+// This is why "first N" works. In a pass that sends a precinct to two bins, its envelopes come in
+// the order that they were scanned.
+proof fn counting_tells_the_parts_apart(
+  course: Course,
+  envelopes: [Precinct],
+  found: Sequences,
+  base: Base,
+  pass: Int,
+  at: Int,
+) {
+  require follows_digits(course, found.split(envelopes), base), 0 <= pass < course.bins.size
+  require 0 <= at < envelopes.size, envelopes[at] < found.placements.size
+
+  spec sequence = found.placements[envelopes[at]].sequence
+  claim digit_of(sequence, base, pass) == digit_of(sequence + 1, base, pass)
+    or course.seen_before(envelopes, pass, at) == count_before(envelopes, envelopes[at], at)
+
+  if digit_of(sequence, base, pass) == digit_of(sequence + 1, base, pass) { return }
+  a_carry_leaves_zeros(sequence, base, pass)
+  prove every other in 0..envelopes.size {
+    if envelopes[other] == envelopes[at] { course.is_ahead(pass, other, at) == (other < at) }
+  } by {
+    ordered_by_low_digits(course, found.split(envelopes), base, pass, other, at)
+    stack.counts_grow(envelopes, envelopes[at], min(other, at), max(other, at))
+    unfold found.number_of(envelopes, at)
+    unfold found.number_of(envelopes, other)
+  }
+
+  counted_by_position(envelopes, at, envelopes.size)
+  unfold course.seen_before(envelopes, pass, at)
+}
+
+proof fn counted_by_position(envelopes: [Precinct], at: Int, end: Int) {
+  require 0 <= at < envelopes.size, end >= 0
+  decreases end
+  claim range_list(0, end).count(other => envelopes.get(other) == envelopes.get(at) and other < at)
+    == count_before(envelopes, envelopes[at], min(at, end))
+
+  if end > 0 { counted_by_position(envelopes, at, end - 1) }
+}
+
+// What the digits of the passes before this one come to.
+spec fn low_digits(number: Int, base: Base, pass: Int) -> Int {
+  opaque
+
+  claim number < 0 or 0 <= result < weight(base, pass)
+
+  number % weight(base, pass)
+}
+
+proof fn a_carry_leaves_zeros(number: Int, base: Base, pass: Int) {
+  require number >= 0, digit_of(number, base, pass) != digit_of(number + 1, base, pass)
+  claim low_digits(number + 1, base, pass) == 0
+
+  prove number / weight(base, pass) != (number + 1) / weight(base, pass)
+}
+
+proof fn one_more_digit(number: Int, base: Base, pass: Int) {
+  require number >= 0, pass >= 0
+  claim low_digits(number, base, pass + 1)
+    == digit_of(number, base, pass) * weight(base, pass) + low_digits(number, base, pass)
+
+  unit = weight(base, pass)
+  prove weight(base, pass + 1) == unit * base
+  division_is_unique(
+    number,
+    unit * base,
+    number / unit / base,
+    number / unit % base * unit + number % unit,
+  )
+}
+
+proof fn ordered_by_low_digits(
+  course: Course,
+  split: Split,
+  base: Base,
+  pass: Int,
+  a: Int,
+  b: Int,
+) {
+  require follows_digits(course, split, base), 0 <= pass <= course.bins.size
+  require 0 <= a < split.numbers.size,
+    0 <= b < split.numbers.size,
+    split.numbers[a] >= 0,
+    split.numbers[b] >= 0
+  decreases pass
+  claim course.is_ahead(pass, a, b)
+    == (low_digits(split.numbers[a], base, pass) + Int(a >= b)
+      <= low_digits(split.numbers[b], base, pass))
+
+  if pass > 0 {
+    ordered_by_low_digits(course, split, base, pass - 1, a, b)
+    one_more_digit(split.numbers[a], base, pass - 1)
+    one_more_digit(split.numbers[b], base, pass - 1)
+    unfold course.is_ahead(pass, a, b)
+  }
+}
+
+proof fn digits_sort(course: Course, split: Split, base: Base, envelopes: [Precinct]) {
+  require follows_digits(course, split, base),
+    split.sorts(envelopes),
+    split.count <= weight(base, course.bins.size)
+  claim course.sorts(envelopes)
+
+  prove every number in split.numbers { 0 <= number == low_digits(number, base, course.bins.size) }
+  prove every a in 0..envelopes.size {
+    every b in 0..envelopes.size {
+      envelopes[a] >= envelopes[b] or course.is_ahead(course.bins.size, a, b)
+    }
+  } by {
+    ordered_by_low_digits(course, split, base, course.bins.size, a, b)
+  }
+}
+
+// Reads the bins that an envelope has gone to as the digits of a number.
+spec fn spelled_number(course: Course, base: Base, pass: Int, envelope: Int) -> Int {
+  decreases max(pass, 0)
+
+  if pass <= 0 { return 0 }
+  spelled_number(course, base, pass - 1, envelope)
+    + (course.bin(pass - 1, envelope) - 1) * weight(base, pass - 1)
+}
+
+// Envelopes that go to the same bins in every pass are a sequence.
+pub spec fn split_by(course: Course, base: Base, count: Int) -> Split {
+  Split {
+    numbers: range_list(0, count).map(at => spelled_number(course, base, course.bins.size, at)),
+    count: weight(base, course.bins.size),
+  }
+}
+
+// Any way of sorting a stack splits it into as many sequences as its passes' digits can number.
+pub proof fn every_sort_is_a_split(course: Course, base: Base, envelopes: [Precinct]) {
+  require course.keeps_to(base, envelopes.size), course.sorts(envelopes)
+  claim split_by(course, base, envelopes.size).sorts(envelopes)
+
+  split = split_by(course, base, envelopes.size)
+  prove every a in 0..envelopes.size { 0 <= split.numbers[a] < split.count } by {
+    ordered_by_spelling(course, base, envelopes.size, course.bins.size, a, a)
+  }
+
+  prove every a in 0..envelopes.size {
+    every b in 0..envelopes.size {
+      envelopes[a] >= envelopes[b] or split.numbers[a] + Int(a >= b) <= split.numbers[b]
+    }
+  } by {
+    ordered_by_spelling(course, base, envelopes.size, course.bins.size, a, b)
+  }
+}
+
+proof fn ordered_by_spelling(course: Course, base: Base, count: Int, pass: Int, a: Int, b: Int) {
+  require course.keeps_to(base, count),
+    0 <= pass <= course.bins.size,
+    0 <= a < count,
+    0 <= b < count
+  decreases pass
+  claim 0 <= spelled_number(course, base, pass, a) < weight(base, pass)
+  claim 0 <= spelled_number(course, base, pass, b) < weight(base, pass)
+  claim course.is_ahead(pass, a, b)
+    == (spelled_number(course, base, pass, a) + Int(a >= b)
+      <= spelled_number(course, base, pass, b))
+
+  if pass > 0 {
+    ordered_by_spelling(course, base, count, pass - 1, a, b)
+    prove weight(base, pass) == base * weight(base, pass - 1)
+    prove 1 <= course.bin(pass - 1, a) <= base and 1 <= course.bin(pass - 1, b) <= base
+    unfold course.is_ahead(pass, a, b)
+  }
+}
