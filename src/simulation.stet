@@ -10,7 +10,7 @@ import ./counters { Counters }
 import ./layout { Fault, Layout, scanned_pile }
 import ./part { Code, Span, Unpacker }
 import ./passes { Capacity, Handling, Machine, Rule, review_bin }
-import ./stack { Precinct, Section, Stack, Tally }
+import ./stack { Precinct, Section, Stack, Tally, are_ordered, unreadable_in }
 import ./tray_log { TrayLog }
 
 // Returns the handling for each pass. `rules_for` gives a pass's rules, and the first pass is 0.
@@ -244,8 +244,7 @@ fn Sorter.count_scanned(edit self, readable: Size) -> Size {
 fn Sorter.feed_unreadable(edit self) {
   (ahead, trays) = (@section.unreadable_ahead, review_trays(@layout, @section, @capacity))
   for tray in trays.start..trays.end {
-    position = @section.part.unreadable_position((tray + 1) * @capacity - 1 - ahead)
-    @log.add(scanned_pile, @section.start + ahead + position + 1)
+    @log.add(scanned_pile, @section.unreadable_position((tray + 1) * @capacity - 1 - ahead) + 1)
   }
 }
 
@@ -264,20 +263,61 @@ fn check_trays(handling: Handling, capacity: Capacity) fails Fault {
 // Checks a plan with no pass: `spans` has just the unreadable envelopes, from front to back, and
 // the others are in order.
 pub fn take_by_hand(stack: Stack, spans: [Span]) fails Fault {
-  tested claim if succeeds { spans.sum(span => span.end - span.start) == stack.unreadable }
+  claim if succeeds { spans.sum(span => span.end - span.start) == stack.unreadable }
+  claim if succeeds { covered_by(spans) == stack.unreadable_positions() }
+
+  // Only an ordered stack is accepted.
+  claim if succeeds { stack.is_ordered() }
+
+  check_spans(stack, spans)
+  check_order(stack)
+}
+
+// All the positions that the spans have, from first to last.
+pub spec fn covered_by(spans: [Span]) -> [Int] {
+  last = spans.last() else return []
+  covered_by(spans[..spans.size - 1]) + range_list(last.start, last.end)
+}
+
+// Says whether the first `finished` spans, and `taken` of the next, are the first `count`
+// positions.
+spec fn has_taken(spans: [Span], finished: Int, taken: Int, positions: [Int], count: Int) -> Bool {
+  0 <= finished <= spans.size
+    and 0 <= taken <= count <= positions.size
+    and spans[..finished].sum(span => span.end - span.start) == count - taken
+    and covered_by(spans[..finished]) == positions[..count - taken]
+    and (taken == 0
+      or (finished < spans.size and every at in count - taken..count {
+        positions[at] == spans[finished].start + at - (count - taken)
+      }))
+}
+
+fn check_spans(stack: Stack, spans: [Span]) fails Fault {
+  claim if succeeds {
+    has_taken(spans, spans.size, 0, stack.unreadable_positions(), stack.unreadable)
+  }
 
   // All of the first `finished` spans are gone, and `taken` of the next.
   var finished = 0, taken = 0
-  stack.each_unreadable(position => {
-    span = spans.get(finished) else fail Fault.unreadable_in_stack
-    if position < span.start + taken { fail Fault.unreadable_in_stack }
-    if position > span.start + taken { fail Fault.readable_in_review }
-    (finished, taken) = if position + 1 == span.end {
-      (finished + 1, 0)
-    } else {
-      (finished, taken + 1)
+  spec positions = stack.unreadable_positions()
+  for done, section in stack.sections {
+    invariant has_taken(spans, finished, taken, positions, unreadable_in(stack.sections, done))
+
+    for number in 0..section.part.gaps.size {
+      invariant has_taken(spans, finished, taken, positions, section.unreadable_ahead + number)
+
+      position = section.unreadable_position(number)
+      prove position == positions[section.unreadable_ahead + number]
+      span = spans.get(finished) else fail :unreadable_in_stack
+      if position < span.start + taken { fail :unreadable_in_stack }
+      if position > span.start + taken { fail :readable_in_review }
+      (finished, taken) = if position + 1 == span.end {
+        (finished + 1, 0)
+      } else {
+        (finished, taken + 1)
+      }
     }
-  })
+  }
 
   if spans.get(finished) is some(span) {
     fail if span.start + taken < stack.readable + stack.unreadable {
@@ -286,10 +326,20 @@ pub fn take_by_hand(stack: Stack, spans: [Span]) fails Fault {
       Fault.no_such_envelope
     }
   }
+}
 
-  var previous: Precinct = 0
-  stack.each_run((precinct, _) => {
+fn check_order(stack: Stack) fails Fault {
+  claim if succeeds { stack.is_ordered() }
+
+  var previous: Precinct = 0, done: Size = 0
+  stack.each_run((precinct, span) => {
+    invariant are_ordered(stack.envelopes, done)
+      and every at in 0..done { stack.envelopes[at] <= previous }
+
+    if span.start != done { fail Fault.envelopes_changed }
     if precinct < previous { fail Fault.out_of_order }
-    previous = precinct
+    (previous, done) = (precinct, span.end)
   })
+
+  if done != stack.readable { fail :envelopes_changed }
 }

@@ -16,6 +16,11 @@ pub type Precinct = Size
 // and unreadable envelopes are ahead of it.
 pub data Section { part: Part, precincts: List<u32>, start: Size, unreadable_ahead: Size }
 
+// Returns the position in the scan of one of the section's unreadable envelopes. Its first is 0.
+pub fn Section.unreadable_position(self, number: Size) -> Size {
+  @start + @unreadable_ahead + @part.unreadable_position(number)
+}
+
 // Returns each precinct's code, if the section has one for it.
 pub fn Section.codes(self, precinct_count: Size) -> List<Code?> {
   claim result.size == precinct_count and @has_codes(result)
@@ -106,6 +111,11 @@ pub spec fn are_distinct(precincts: [u32]) -> Bool {
   }
 }
 
+// Where each unreadable envelope is in the scan.
+pub spec fn Stack.unreadable_positions(self) -> [Int] {
+  range_list(0, @gaps.size).map(number => @gaps[number] + number)
+}
+
 pub spec fn Stack.is_ordered(self) -> Bool { are_ordered(@envelopes, @readable) }
 
 // Says whether the first `count` envelopes are in order of precinct.
@@ -149,9 +159,7 @@ pub inline fn Stack.each_run<E>(self, visit: fn(Precinct, Span) fails E) {
 // Calls `visit` with each unreadable envelope's position in the scan.
 pub inline fn Stack.each_unreadable<E>(self, visit: fn(Size) fails E) {
   for section in @sections {
-    for number in 0..section.part.gaps.size {
-      visit(section.start + section.unreadable_ahead + section.part.unreadable_position(number))
-    }
+    for number in 0..section.part.gaps.size { visit(section.unreadable_position(number)) }
   }
 }
 
