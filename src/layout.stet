@@ -6,7 +6,7 @@
 // depends only on how many reached its pile first. Envelopes of one precinct that stay together
 // through every pass are a *group*.
 import ./part { Span }
-import ./passes { BinNumber, Handling, Machine, Rule, review_bin }
+import ./passes { BinNumber, Load, Machine, Rule, review_bin }
 import ./stack { Tally }
 
 pub type Fault =
@@ -25,28 +25,36 @@ pub data Pile { start: Size, end: Size, source: u32, bin: u32 }
 // The number of the pile that stands for the whole scan.
 pub const scanned_pile = 0
 
-// In the last pass, each group has a pile to itself. If it really shares one with the group
-// `ahead`, that only comes to the same thing if all of that group arrives before any of this one.
-pub data Group { precinct: u32, ahead: u32? }
+// A group follows its precinct's first `skipped` envelopes in the scan. In the last pass, each has
+// a pile to itself. If it really shares one with the group ahead, that only comes to the same thing
+// if all of that group arrives before any of this one.
+pub data Group { precinct: u32, skipped: Size }
 
-// `piles` has each pass's in turn, and ends with one for each of `groups`. Those are in order of
-// precinct, and a precinct's are in the order they were scanned. No tray in `handlings` is filled.
+// `piles` has each pass's in turn, and ends with one for each of `groups`. `loads` has a list for
+// each pass, by bin number.
 pub data Layout {
   piles: List<Pile>,
   piles_by_pass: List<Span>,
   groups: List<Group>,
-  handlings: List<Handling>,
+  loads: List<List<Load>>,
 }
 
 pub fn Layout.first_group_pile(self) -> Size { @piles.size - @groups.size }
 
+// Says whether a pile of the last pass is really the back of the one before it.
+pub fn Layout.is_shared(self, pile: Size) -> Bool {
+  pile > @first_group_pile()
+    and @piles[pile - 1].source == @piles[pile].source
+    and @piles[pile - 1].bin == @piles[pile].bin
+}
+
 // Returns the place for each pile's next envelope, once each precinct has had `arrived` envelopes.
-pub fn Layout.places_after(self, take arrived: List<Size>) -> List<Size> {
-  var left = arrived, places = List<Size>.filled(@piles.size, 0)
+pub fn Layout.places_after(self, arrived: [Size]) -> List<Size> {
+  var places = List<Size>.filled(@piles.size, 0)
   for number, group in @groups {
     pile = @first_group_pile() + number
-    places[pile] = min(left[group.precinct], @piles[pile].end - @piles[pile].start)
-    left[group.precinct] -= places[pile]
+    places[pile] =
+      (arrived[group.precinct] - group.skipped).clamp(0, @piles[pile].end - @piles[pile].start)
   }
 
   // Until a pile's turn here, its item is how many envelopes it has had.
@@ -70,20 +78,28 @@ pub fn Layout.new(
   rules_for: fn(Size) -> List<Rule>,
 ) -> Layout fails Fault {
   require pass_count > 0
+  claim if succeeds {
+    result.loads.size == pass_count and are_counted(result.loads, tally, machine.capacity)
+  }
 
   var shares = List<Share>()
   for precinct, size in tally.by_precinct {
+    invariant shares.sum(share => share.size) == tally.by_precinct[..precinct].sum()
+
     if size > 0 {
       shares.push(Share { precinct: u32(precinct), skipped: 0, size, pile: scanned_pile })
     }
   }
 
   var piles: List<Pile> = [Pile { start: 0, end: 0, source: scanned_pile, bin: review_bin }]
-  var piles_by_pass = List<Span>(), groups = List<Group>(), handlings = List<Handling>()
+  var piles_by_pass = List<Span>(), groups = List<Group>(), loads = List<List<Load>>()
   for pass in 0..pass_count {
+    invariant shares.sum(share => share.size) == tally.by_precinct.sum()
+    invariant loads.size == pass and are_counted(loads, tally, machine.capacity)
+
     shares = sent_to_bins(shares, rules_for(pass), machine)
     unreadable = if pass == 0 { tally.unreadable } else { 0 }
-    handlings.push(Handling.new(envelopes_by_bin(shares, unreadable), machine.capacity))
+    loads.push(passes.loads_for(envelopes_by_bin(shares, unreadable), machine.capacity))
 
     start = piles.size
     if pass + 1 < pass_count {
@@ -95,7 +111,18 @@ pub fn Layout.new(
     piles_by_pass.push(Span { start, end: piles.size })
   }
 
-  Layout { piles, piles_by_pass, groups, handlings }
+  Layout { piles, piles_by_pass, groups, loads }
+}
+
+// Says whether each pass's sorting bins get all of the readable envelopes, and only the first
+// pass's review bin gets the others.
+pub spec fn are_counted(loads: [List<Load>], tally: Tally, capacity: Int) -> Bool {
+  every pass in 0..loads.size {
+    loads[pass].size > review_bin
+      and passes.are_loads(loads[pass], capacity)
+      and loads[pass][review_bin].envelopes == (if pass == 0 { tally.unreadable } else { 0 })
+      and loads[pass][review_bin + 1..].sum(load => load.envelopes) == tally.by_precinct.sum()
+  }
 }
 
 // Feeds the shares through one pass, and returns them as they're restacked. One is cut in two if
@@ -103,6 +130,10 @@ pub fn Layout.new(
 fn sent_to_bins(fed: [Share], rules: [Rule], machine: Machine) -> List<Share> fails Fault {
   claim if succeeds {
     result.sum(share => share.size) == fed.sum(share => share.size)
+  }
+
+  claim if succeeds {
+    every share in result { share.bin != review_bin }
   }
 
   var restacked = List<Share>(), seen = List<Size>.filled(rules.size, 0)
@@ -137,6 +168,10 @@ fn sorting_bin(number: BinNumber, machine: Machine) -> u32 fails Fault {
 }
 
 fn envelopes_by_bin(restacked: [Share], unreadable: Size) -> List<Size> {
+  proved require every share in restacked { share.bin != review_bin }
+  claim result.size > review_bin and result[review_bin] == unreadable
+  claim result.sum() == unreadable + restacked.sum(share => share.size)
+
   var envelopes = List<Size>.filled(Int(restacked.last()?.bin else review_bin) + 1, 0)
   envelopes[review_bin] = unreadable
   for share in restacked { envelopes[share.bin] += share.size }
@@ -163,27 +198,12 @@ fn finish_as_groups(final: [Share], edit piles: List<Pile>) -> List<Group> fails
   claim if succeeds { final.is_sorted_by(share => share.precinct) }
 
   if not final.is_sorted_by(share => share.precinct) { fail :out_of_order }
-  as_scanned = final.sorted_indexes((a, b) => (a.precinct, a.skipped) < (b.precinct, b.skipped))
-  var numbers = List.filled(final.size, u32(0))
-  for number, place in as_scanned { numbers[place] = u32(number) }
 
-  first_pile = piles.size
-  piles.grow_by(final.size, piles[scanned_pile])
-  var groups = List.filled(final.size, Group { precinct: 0, ahead: none }), start = 0
-  for place, share in final {
-    is_behind =
-      place > 0 and final[place - 1].pile == share.pile and final[place - 1].bin == share.bin
-    ahead = if is_behind { some(numbers[place - 1]) } else { none }
-    groups[numbers[place]] = Group { precinct: share.precinct, ahead }
-    piles[first_pile + numbers[place]] = Pile {
-      start,
-      end: start + share.size,
-      source: share.pile,
-      bin: share.bin,
-    }
-
+  var start = 0
+  for share in final {
+    piles.push(Pile { start, end: start + share.size, source: share.pile, bin: share.bin })
     start += share.size
   }
 
-  groups
+  final.map(share => Group { precinct: share.precinct, skipped: share.skipped })
 }

@@ -78,18 +78,47 @@ fn rule_for(placement: Placement, base: radix.Base, pass: Size) -> Rule {
   }
 }
 
-// Returns the handling for bins that get this many envelopes each, with no tray filled yet. A bin
-// is emptied as soon as it's full, unless it has already had its last envelope of the pass.
-pub fn Handling.new(envelopes_by_bin: [Size], capacity: Capacity) -> Handling {
+// Returns the loads for bins that get this many envelopes each. A bin is emptied as soon as it's
+// full, unless it has already had its last envelope of the pass.
+pub fn loads_for(envelopes_by_bin: [Size], capacity: Capacity) -> List<Load> {
+  claim result.map(load => load.envelopes) == envelopes_by_bin and are_loads(result, capacity)
+
   var loads = List<Load>(), start = 0, first_tray = 0
   for bin, envelopes in envelopes_by_bin {
+    invariant loads.map(load => load.envelopes) == envelopes_by_bin[..bin]
+      and are_loads(loads, capacity)
+    invariant every earlier in 0..loads.size {
+      load = loads[earlier]
+      load.first_tray + load.trays <= first_tray
+        and (earlier == review_bin or load.start + load.envelopes <= start)
+    }
+
     trays = max(envelopes - 1, 0) / capacity
     loads.push(Load { envelopes, trays, start, first_tray })
     if bin != review_bin { start += envelopes }
     first_tray += trays
   }
 
-  Handling { loads, filled_after: Packed.zeros(first_tray, envelopes_by_bin.sum()) }
+  loads
+}
+
+// Says whether each load fits in its trays and its bin, and comes after the loads before it.
+pub spec fn are_loads(loads: [Load], capacity: Int) -> Bool {
+  opaque
+
+  every bin in 0..loads.size {
+    loads[bin].envelopes <= (loads[bin].trays + 1) * capacity and every earlier in 0..bin {
+      load = loads[earlier]
+      load.first_tray + load.trays <= loads[bin].first_tray
+        and (earlier == review_bin or load.start + load.envelopes <= loads[bin].start)
+    }
+  }
+}
+
+// Returns a handling with no tray filled yet.
+pub fn Handling.new(take loads: List<Load>) -> Handling {
+  filled_after = Packed.zeros(loads.sum(load => load.trays), loads.sum(load => load.envelopes))
+  Handling { loads, filled_after }
 }
 
 // Returns the emptyings that the envelopes in `fed` bring about, in the order that they happen.

@@ -14,7 +14,7 @@ test "a split precinct has two bins only where its sequences' digits differ" {
 }
 
 test "a full bin that gets nothing more needs no tray" {
-  expect Handling.new([3, 5, 0, 2], 2).loads == [
+  expect loads_for([3, 5, 0, 2], 2) == [
     Load { envelopes: 3, trays: 1, start: 0, first_tray: 0 },
     Load { envelopes: 5, trays: 2, start: 0, first_tray: 1 },
     Load { envelopes: 0, trays: 0, start: 5, first_tray: 3 },
@@ -23,7 +23,7 @@ test "a full bin that gets nothing more needs no tray" {
 }
 
 test "emptyings come in order, wherever the pass is cut in two" {
-  var handling = Handling.new([3, 5, 3], 2)
+  var handling = Handling.new(loads_for([3, 5, 3], 2))
   for tray, after in [6, 2, 10, 4] { handling.filled_after.set(tray, after) }
 
   cut = each(0..=11)

@@ -22,7 +22,7 @@ pub fn run(
   rules_for: fn(Size) -> List<Rule>,
 ) -> List<Handling> fails Fault {
   // After every pass, the stack and the review pile add up to what was scanned.
-  tested claim if succeeds {
+  claim if succeeds {
     result.size == pass_count
       and result[0].loads[review_bin].envelopes == stack.unreadable
       and every handling in result {
@@ -30,7 +30,7 @@ pub fn run(
       }
   }
 
-  var layout = Layout.new(tally, machine, pass_count, rules_for)
+  layout = Layout.new(tally, machine, pass_count, rules_for)
   if stack.readable != tally.by_precinct.sum() or stack.unreadable != tally.unreadable {
     fail :envelopes_changed
   }
@@ -43,19 +43,11 @@ pub fn run(
     List.filled_by(count, number => run_section(stack, tally, layout, machine.capacity, number))
   }
 
-  var handlings = take layout.handlings
-  handlings.parallel_each((pass, edit handling) => {
-    tray_log.fill_trays(
-      edit handling,
-      pass,
-      layout.piles,
-      layout.piles_by_pass[pass],
-      logs,
-      machine.capacity,
-    )
-    check_trays(handling, machine.capacity)
-  })
-
+  handlings = parallel.filled_by(
+    pass_count,
+    pass => tray_log.fill_trays(layout, pass, logs, machine.capacity),
+  )
+  for handling in handlings { check_trays(handling, machine.capacity) }
   handlings
 }
 
@@ -81,7 +73,7 @@ fn run_section(
     section,
     capacity,
     log: TrayLog.new(layout, capacity, from, to, review_trays(layout, section, capacity).size()),
-    counters: Counters.new(from, layout.handlings.size, section.precincts.size),
+    counters: Counters.new(from, layout.loads.size, section.precincts.size),
     last_places: to,
     groups: first_groups(layout, section, stack.precinct_count),
   }
@@ -104,7 +96,7 @@ fn first_groups(layout: Layout, section: Section, precinct_count: Size) -> List<
 
 // Returns the review bin's trays that a section fills.
 fn review_trays(layout: Layout, section: Section, capacity: Capacity) -> Span {
-  load = layout.handlings[0].loads[review_bin]
+  load = layout.loads[0][review_bin]
   Span {
     start: tray_log.trays_filled(load, section.unreadable_ahead, capacity),
     end: tray_log.trays_filled(load, section.unreadable_ahead + section.part.gaps.size, capacity),
@@ -112,7 +104,7 @@ fn review_trays(layout: Layout, section: Section, capacity: Capacity) -> Span {
 }
 
 // A sorter that's fed one section. `last_places` has where each pile's count should end, `groups`
-// has the group that each code has reached, and `gaps_passed` counts the unreadable envelopes ahead
+// has the first group for each code, and `gaps_passed` counts the unreadable envelopes ahead
 // of the first pass's latest emptying.
 type Sorter {
   layout: read Layout,
@@ -151,7 +143,7 @@ fn Sorter.feed_block(edit self, codes: [ShortCode], start: Size) fails Fault {
 
 // While a group's pile has an allowance, the group is open and its route is known.
 inline fn Sorter.feed_one(edit self, code: Code, position: Size) fails Fault {
-  pass_count = @layout.handlings.size
+  pass_count = @layout.loads.size
   if not @counters.has_allowance(code, pass_count - 1) {
     return @feed_run(code, Span { start: position, end: position + 1 })
   }
@@ -175,7 +167,7 @@ fn Sorter.feed_run(edit self, code: Code, span: Span) fails Fault {
   while position < span.end {
     var pile = @open_pile(code)
     count = min(span.end - position, @layout.piles[pile].end - @counters.next_place(pile))
-    for pass in reverse 0..@layout.handlings.size {
+    for pass in reverse 0..@layout.loads.size {
       source = @layout.piles[pile].source
       @counters.set_route(code, pass, pile)
       if not @counters.add_if_allowed(pile, count) {
@@ -193,18 +185,18 @@ fn Sorter.feed_run(edit self, code: Code, span: Span) fails Fault {
 // always comes through here, since its pile has no allowance until then.
 fn Sorter.open_pile(edit self, code: Code) -> Size fails Fault {
   first = @layout.first_group_pile()
-  loop {
-    number = @groups[code]
-    group = @layout.groups.get(number) else fail :envelopes_changed
-    if group.precinct != @section.precincts[code] { fail :envelopes_changed }
-    if @is_complete(first + number) {
-      @groups[code] += 1
-    } else if group.ahead is some(ahead) and not @is_complete(first + ahead) {
-      fail :out_of_order
-    } else {
-      return first + number
-    }
+  var next: Size? = none
+  for number in @groups[code]..@layout.groups.size {
+    group = @layout.groups[number]
+    if group.precinct != @section.precincts[code] { break }
+    if @is_complete(first + number) { continue }
+    if next is some(other) and @layout.groups[other].skipped <= group.skipped { continue }
+    next = number
   }
+
+  pile = first + (next else fail :envelopes_changed)
+  if @layout.is_shared(pile) and not @is_complete(pile - 1) { fail :out_of_order }
+  pile
 }
 
 fn Sorter.is_complete(self, pile: Size) -> Bool {
@@ -218,7 +210,7 @@ fn Sorter.receive(edit self, pass: Size, pile: Size, count: Size, fed: Size) fai
   left_in_pile = @last_places[pile] - place - count
   if left_in_pile < 0 { fail :envelopes_changed }
 
-  load = @layout.handlings[pass].loads[@layout.piles[pile].bin]
+  load = @layout.loads[pass][@layout.piles[pile].bin]
   received = place - load.start
   var room = @capacity - received % @capacity
   while room <= count {

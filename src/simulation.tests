@@ -59,7 +59,7 @@ test "a section that starts from the wrong counts is noticed" {
 }
 
 test "a bin that isn't emptied is noticed, even the review bin" {
-  var handling = Handling.new([3, 3, 3], 2)
+  var handling = Handling.new(passes.loads_for([3, 3, 3], 2))
   skipped = each(0..3)
   for tray, after in [7, 5, 2] {
     if tray != skipped { handling.filled_after.set(tray, after) }

@@ -20,13 +20,13 @@ pub fn TrayLog.new(
   var next: List<Size> = [0], size = review_trays
   for pass, piles in layout.piles_by_pass {
     for pile in piles.start..piles.end {
-      load = layout.handlings[pass].loads[layout.piles[pile].bin]
+      load = layout.loads[pass][layout.piles[pile].bin]
       next.push(size)
       size += trays_filled(load, to[pile], capacity) - trays_filled(load, from[pile], capacity)
     }
   }
 
-  scanned = layout.handlings[0].loads.sum(load => load.envelopes)
+  scanned = layout.loads[0].sum(load => load.envelopes)
   TrayLog { filled_after: Packed.zeros(size, scanned), next }
 }
 
@@ -41,15 +41,12 @@ pub inline fn TrayLog.add(edit self, pile: Size, after: Size) {
   @next[pile] += 1
 }
 
-// Fills in one pass's trays. `logs` has a complete log for each section.
-pub fn fill_trays(
-  edit handling: Handling,
-  pass: Size,
-  piles: [Pile],
-  numbers: Span,
-  logs: [TrayLog],
-  capacity: Capacity,
-) {
+// Returns one pass's handling. `logs` has a complete log for each section.
+pub fn fill_trays(layout: Layout, pass: Size, logs: [TrayLog], capacity: Capacity) -> Handling {
+  claim layout.loads.get(pass) == result.loads
+
+  (piles, numbers) = (layout.piles[..], layout.piles_by_pass[pass])
+  var handling = Handling.new(layout.loads[pass])
   if pass == 0 {
     copy_trays(edit handling.filled_after, 0, scanned_pile, logs)
   }
@@ -59,6 +56,8 @@ pub fn fill_trays(
     tray = load.first_tray + trays_filled(load, piles[pile].start, capacity)
     copy_trays(edit handling.filled_after, tray, pile, logs)
   }
+
+  handling
 }
 
 fn copy_trays(edit filled_after: Packed, first_tray: Size, pile: Size, logs: [TrayLog]) {
