@@ -17,6 +17,7 @@ pub type Fault =
   | unreadable_in_stack
   | envelopes_changed
   | out_of_order
+  | wrong_layout
 
 // The envelopes from `start` up to `end` in a pass's restacked stack. They all came through `bin`,
 // from the pile numbered `source` in the stack before.
@@ -33,6 +34,7 @@ pub data Group { precinct: u32, skipped: Size }
 // `piles` has each pass's in turn, and ends with one for each of `groups`. `loads` has a list for
 // each pass, by bin number.
 pub data Layout {
+  readable: Size,
   piles: List<Pile>,
   piles_by_pass: List<Span>,
   groups: List<Group>,
@@ -40,6 +42,46 @@ pub data Layout {
 }
 
 pub fn Layout.first_group_pile(self) -> Size { @piles.size - @groups.size }
+
+// These give proofs a value for any number, even one that's out of range.
+pub spec fn Layout.pile(self, number: Int) -> Pile {
+  @piles.get(number) else Pile { start: 0, end: 0, source: 0, bin: 0 }
+}
+
+// A group is known by the number of its pile in the last pass.
+pub spec fn Layout.group(self, pile: Int) -> Group {
+  @groups.get(pile - @piles.size + @groups.size) else Group { precinct: 0, skipped: 0 }
+}
+
+pub spec fn Layout.load(self, pass: Int, bin: Int) -> Load {
+  none_at_all = Load { envelopes: 0, trays: 0, start: 0, first_tray: 0 }
+  if 0 <= pass < @loads.size { @loads[pass].get(bin) else none_at_all } else { none_at_all }
+}
+
+pub spec fn Layout.is_group(self, pile: Int) -> Bool {
+  @piles.size - @groups.size <= pile < @piles.size
+}
+
+pub spec fn Layout.is_made_in(self, pass: Int, pile: Int) -> Bool {
+  0 <= pass < @piles_by_pass.size and @piles_by_pass[pass].start <= pile < @piles_by_pass[pass].end
+}
+
+// The pile that a group is in after a pass. Before the first, it's `scanned_pile`.
+pub spec fn Layout.pile_after(self, pass: Int, group: Int) -> Int {
+  opaque
+
+  decreases max(@loads.size - pass, 0)
+
+  if pass >= @loads.size - 1 { group } else { @pile(@pile_after(pass + 1, group)).source }
+}
+
+// Says whether two groups are from one precinct, and `a` gets its envelopes first.
+pub spec fn Layout.is_scanned_before(self, a: Int, b: Int) -> Bool {
+  @is_group(a)
+    and @is_group(b)
+    and @group(a).precinct == @group(b).precinct
+    and @group(a).skipped + Int(a >= b) <= @group(b).skipped
+}
 
 // Says whether a pile of the last pass is really the back of the one before it.
 pub fn Layout.is_shared(self, pile: Size) -> Bool {
@@ -111,7 +153,7 @@ pub fn Layout.new(
     piles_by_pass.push(Span { start, end: piles.size })
   }
 
-  Layout { piles, piles_by_pass, groups, loads }
+  Layout { readable: tally.by_precinct.sum(), piles, piles_by_pass, groups, loads }
 }
 
 // Says whether each pass's sorting bins get all of the readable envelopes, and only the first

@@ -5,6 +5,7 @@
 // pile that it reaches. So it only counts, and never has to copy the stack. The tally says where
 // each section's counts should start, so that the sections can run side by side.
 import parallel
+import ./audit
 import ./block { ShortCode }
 import ./counters { Counters }
 import ./layout { Fault, Layout, scanned_pile }
@@ -34,6 +35,8 @@ pub fn run(
   if stack.readable != tally.by_precinct.sum() or stack.unreadable != tally.unreadable {
     fail :envelopes_changed
   }
+
+  _ = audit.check(layout, machine, rules_for)
 
   // Each run has counters for every pile, which can take more memory than the stack itself.
   count = stack.sections.size
