@@ -102,12 +102,17 @@ pub fn loads_for(envelopes_by_bin: [Size], capacity: Capacity) -> List<Load> {
   loads
 }
 
-// Says whether each load fits in its trays and its bin, and comes after the loads before it.
+// Says whether the loads are apart, and each fits in its trays and its bin.
 pub spec fn are_loads(loads: [Load], capacity: Int) -> Bool {
+  are_apart(loads) and every load in loads { load.envelopes <= (load.trays + 1) * capacity }
+}
+
+// Says whether each load's trays and envelopes come after those of the loads before it.
+pub spec fn are_apart(loads: [Load]) -> Bool {
   opaque
 
   every bin in 0..loads.size {
-    loads[bin].envelopes <= (loads[bin].trays + 1) * capacity and every earlier in 0..bin {
+    every earlier in 0..bin {
       load = loads[earlier]
       load.first_tray + load.trays <= loads[bin].first_tray
         and (earlier == review_bin or load.start + load.envelopes <= loads[bin].start)
@@ -119,6 +124,29 @@ pub spec fn are_loads(loads: [Load], capacity: Int) -> Bool {
 pub fn Handling.new(take loads: List<Load>) -> Handling {
   filled_after = Packed.zeros(loads.sum(load => load.trays), loads.sum(load => load.envelopes))
   Handling { loads, filled_after }
+}
+
+pub spec fn Handling.trays(self, bin: Int) -> Int { @loads.get(bin)?.trays else 0 }
+
+// How many envelopes have been fed when a bin is emptied into a tray. Its first tray is 0 here.
+pub spec fn Handling.moment(self, bin: Int, tray: Int) -> Int {
+  opaque
+
+  load = @loads.get(bin) else return 0
+  @filled_after.items.get(load.first_tray + tray) else 0
+}
+
+pub inline fn Handling.set_moment(edit self, bin: BinNumber, tray: Size, after: Size) {
+  require bin < @loads.size and tray < @loads[bin].trays
+  proved require are_apart(@loads)
+  claim every each in 0..@loads.size {
+    every number in 0..@loads[each].trays {
+      @moment(each, number)
+        == if each == bin and number == tray { after } else { (old self).moment(each, number) }
+    }
+  }
+
+  @filled_after.set(@loads[bin].first_tray + tray, after)
 }
 
 // Returns the emptyings that the envelopes in `fed` bring about, in the order that they happen.

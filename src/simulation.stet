@@ -12,7 +12,7 @@ import ./layout { Fault, Layout, scanned_pile }
 import ./part { Code, Span, Unpacker }
 import ./passes { Capacity, Handling, Machine, Rule, review_bin }
 import ./stack { Precinct, Section, Stack, Tally, are_ordered, unreadable_in }
-import ./tray_log { TrayLog }
+import ./tray_log { Note, TrayLog }
 
 // Returns the handling for each pass. `rules_for` gives a pass's rules, and the first pass is 0.
 pub fn run(
@@ -46,10 +46,7 @@ pub fn run(
     List.filled_by(count, number => run_section(stack, tally, layout, machine.capacity, number))
   }
 
-  handlings = parallel.filled_by(
-    pass_count,
-    pass => tray_log.fill_trays(layout, pass, logs, machine.capacity),
-  )
+  handlings = parallel.filled_by(pass_count, pass => tray_log.fill_trays(layout, pass, logs))
   for handling in handlings { check_trays(handling, machine.capacity) }
   handlings
 }
@@ -75,7 +72,7 @@ fn run_section(
     layout,
     section,
     capacity,
-    log: TrayLog.new(layout, capacity, from, to, review_trays(layout, section, capacity).size()),
+    log: TrayLog.new(layout, capacity, from, to, review_trays(layout, section, capacity)),
     counters: Counters.new(from, layout.loads.size, section.precincts.size),
     last_places: to,
     groups: first_groups(layout, section, stack.precinct_count),
@@ -215,12 +212,14 @@ fn Sorter.receive(edit self, pass: Size, pile: Size, count: Size, fed: Size) fai
 
   load = @layout.loads[pass][@layout.piles[pile].bin]
   received = place - load.start
-  var room = @capacity - received % @capacity
+  var tray = received / @capacity, room = @capacity - received % @capacity
   while room <= count {
     if received + room < load.envelopes {
-      @log.add(pile, if pass == 0 { @count_scanned(fed + room) } else { fed + room })
+      after = if pass == 0 { @count_scanned(fed + room) } else { fed + room }
+      @log.add(Note { pile, tray, after })
     }
 
+    tray += 1
     room += @capacity
   }
 
@@ -239,7 +238,8 @@ fn Sorter.count_scanned(edit self, readable: Size) -> Size {
 fn Sorter.feed_unreadable(edit self) {
   (ahead, trays) = (@section.unreadable_ahead, review_trays(@layout, @section, @capacity))
   for tray in trays.start..trays.end {
-    @log.add(scanned_pile, @section.unreadable_position((tray + 1) * @capacity - 1 - ahead) + 1)
+    after = @section.unreadable_position((tray + 1) * @capacity - 1 - ahead) + 1
+    @log.add(Note { pile: scanned_pile, tray, after })
   }
 }
 
