@@ -97,3 +97,10 @@ pub proof fn only_one_obeys(
     prove every a in 0..envelopes.size { course.bin(pass - 1, a) == other.bin(pass - 1, a) }
   }
 }
+
+// Where a readable envelope is in the scan. `gaps` is as in a Stack.
+pub spec fn position_in_scan(gaps: [Size], envelope: Int) -> Int {
+  opaque
+
+  envelope + gaps.count(gap => gap <= envelope)
+}

@@ -12,6 +12,7 @@ import ./layout { Fault, Layout, scanned_pile }
 import ./part { Code, Span, Unpacker }
 import ./passes { Capacity, Handling, Machine, Rule, review_bin }
 import ./stack { Precinct, Section, Stack, Tally, are_ordered, unreadable_in }
+import ./sweep
 import ./tray_log { Note, TrayLog }
 
 // Returns the handling for each pass. `rules_for` gives a pass's rules, and the first pass is 0.
