@@ -92,6 +92,8 @@ pub fn Layout.is_shared(self, pile: Size) -> Bool {
 
 // Returns the place for each pile's next envelope, once each precinct has had `arrived` envelopes.
 pub fn Layout.places_after(self, arrived: [Size]) -> List<Size> {
+  claim result.size == @piles.size
+
   var places = List<Size>.filled(@piles.size, 0)
   for number, group in @groups {
     pile = @first_group_pile() + number

@@ -10,9 +10,11 @@ import ./layout { Fault, Layout }
 import ./part { Span }
 import ./passes { Capacity, Handling, Machine, Rule, review_bin }
 import ./sorter
-import ./stack { Precinct, Stack, Tally, are_ordered, unreadable_in }
-import ./sweep
-import ./tray_log { TrayLog }
+import ./stack { Precinct, Stack, Tally, are_ordered, readable_in, unreadable_in }
+import ./sweep { Sweep }
+import ./tray_log { Note, TrayLog }
+
+part lemmas/simulation
 
 // Returns the handling for each pass. `rules_for` gives a pass's rules, and the first pass is 0.
 pub fn run(
@@ -38,23 +40,107 @@ pub fn run(
 
   _ = audit.check(layout, machine, rules_for)
 
-  // Each run has counters for every pile, which can take more memory than the stack itself.
-  count = stack.sections.size
-  logs = if layout.piles.size * count <= stack.readable {
-    parallel.filled_by(
-      count,
-      number => sorter.run_section(stack, tally, layout, machine.capacity, number),
-    )
-  } else {
-    List.filled_by(
-      count,
-      number => sorter.run_section(stack, tally, layout, machine.capacity, number),
-    )
-  }
-
+  logs = run_sections(stack, tally, layout, machine.capacity)
   handlings = parallel.filled_by(pass_count, pass => tray_log.fill_trays(layout, pass, logs))
   for handling in handlings { check_trays(handling, machine.capacity) }
   handlings
+}
+
+// A sweep through the whole stack, from empty piles.
+spec fn whole_sweep(stack: Stack, layout: Layout, capacity: Int) -> Sweep {
+  sweep_from(stack, layout, capacity, 0, layout.piles.map(pile => pile.start))
+}
+
+spec fn sweep_from(stack: Stack, layout: Layout, capacity: Int, origin: Int, from: [Int]) -> Sweep {
+  Sweep { layout, envelopes: stack.envelopes, gaps: stack.gaps, capacity, origin, from }
+}
+
+// The proofs know nothing of a parallel loop's results if it can fail, so each fault is returned.
+type SectionRun = done(TrayLog) | faulty(Fault)
+
+// Returns the trays that each section fills. A section's counts have to end where the next one's
+// start, and the last one's with every pile complete.
+fn run_sections(stack: Stack, tally: Tally, layout: Layout, capacity: Capacity) -> List<TrayLog>
+    fails Fault {
+  proved require audit.is_wired(layout) and audit.has_precincts_in_order(layout)
+  spec whole = whole_sweep(stack, layout, capacity)
+  claim if succeeds {
+    whole.accepts(0, stack.readable)
+      and whole.places(stack.readable) == layout.piles.map(pile => pile.end)
+  }
+
+  claim if succeeds {
+    every log in result { sorter.are_true(log.notes, whole) }
+  }
+
+  // Each run has counters for every pile, which can take more memory than the stack itself.
+  count = stack.sections.size
+  runs = if layout.piles.size * count <= stack.readable {
+    parallel.filled_by(count, number => run_section(stack, tally, layout, capacity, number))
+  } else {
+    List.filled_by(count, number => run_section(stack, tally, layout, capacity, number))
+  }
+
+  if count == 0 and layout.piles.any(pile => pile.start != pile.end) { fail :envelopes_changed }
+  prove every number in 0..count {
+    went_right(runs[number], stack, tally, layout, capacity, number)
+  }
+
+  var logs = List<TrayLog>()
+  for number, section_run in take runs {
+    invariant whole.accepts(0, readable_in(stack.sections, number))
+    invariant whole.places(readable_in(stack.sections, number))
+      == places_for(stack, tally, layout, number)
+    invariant every log in logs { sorter.are_true(log.notes, whole) }
+
+    prove went_right(section_run, stack, tally, layout, capacity, number)
+    match take section_run {
+      :done(log) => {
+        spec section = stack.sections[number]
+        spec own = sweep_from(stack, layout, capacity, section.start, whole.places(section.start))
+        proof sweeps_join(whole, own, section.start + section.part.readable, log.notes)
+        logs.push(log)
+      }
+      :faulty(fault) => fail fault
+    }
+  }
+
+  logs
+}
+
+fn run_section(
+  stack: Stack,
+  tally: Tally,
+  layout: Layout,
+  capacity: Capacity,
+  number: Size,
+) -> SectionRun {
+  proved require audit.is_wired(layout) and audit.has_precincts_in_order(layout)
+  claim went_right(result, stack, tally, layout, capacity, number)
+
+  section = stack.sections[number]
+  (from, to) =
+    (places_ahead(stack, tally, layout, number), places_ahead(stack, tally, layout, number + 1))
+  model: ProofOnly<Sweep> = proof_only(sweep_from(stack, layout, capacity, section.start, from))
+  SectionRun.done(sorter.feed(layout, section, capacity, from, to, model)) catch fault {
+    SectionRun.faulty(fault)
+  }
+}
+
+// Returns where each pile's count should be after the sections ahead of this one.
+fn places_ahead(stack: Stack, tally: Tally, layout: Layout, section: Size) -> List<Size> {
+  claim result.size == layout.piles.size and result == places_for(stack, tally, layout, section)
+
+  if section == 0 { return layout.piles.map(pile => pile.start) }
+  if section == stack.sections.size { return layout.piles.map(pile => pile.end) }
+  tallied_places(stack, tally, layout, section) else never
+}
+
+// The result is only optional so that a claim can name it, without proving that the call returns.
+fn tallied_places(stack: Stack, tally: Tally, layout: Layout, section: Size) -> List<Size>? {
+  claim result is some(places) and places.size == layout.piles.size
+
+  layout.places_after(stack.count_ahead(tally, section))
 }
 
 // Checks that every tray was filled, with at least a binful of envelopes fed since the one before.
@@ -86,19 +172,6 @@ pub fn take_by_hand(stack: Stack, spans: [Span]) fails Fault {
 pub spec fn covered_by(spans: [Span]) -> [Int] {
   last = spans.last() else return []
   covered_by(spans[..spans.size - 1]) + range_list(last.start, last.end)
-}
-
-// Says whether the first `finished` spans, and `taken` of the next, are the first `count`
-// positions.
-spec fn has_taken(spans: [Span], finished: Int, taken: Int, positions: [Int], count: Int) -> Bool {
-  0 <= finished <= spans.size
-    and 0 <= taken <= count <= positions.size
-    and spans[..finished].sum(span => span.end - span.start) == count - taken
-    and covered_by(spans[..finished]) == positions[..count - taken]
-    and (taken == 0
-      or (finished < spans.size and every at in count - taken..count {
-        positions[at] == spans[finished].start + at - (count - taken)
-      }))
 }
 
 fn check_spans(stack: Stack, spans: [Span]) fails Fault {

@@ -1,29 +1,37 @@
 // Feeds one section of the stack through all of the passes, and notes when each bin is full.
+import ./audit { has_precincts_in_order, is_wired }
 import ./block { ShortCode }
-import ./counters { Counters }
+import ./counters { Counters, Routing }
+import ./course { position_in_scan }
 import ./layout { Fault, Layout, scanned_pile }
 import ./part { Code, Span, Unpacker }
 import ./passes { Capacity, review_bin }
-import ./stack { Section, Stack, Tally }
+import ./stack { Section }
+import ./sweep { Sweep, is_open }
 import ./tray_log { Note, TrayLog }
 
-// Returns the trays that one section fills. Its counts have to end where the next section's start,
-// and the last section's with every pile complete.
-pub fn run_section(
-  stack: Stack,
-  tally: Tally,
+part lemmas/sorter
+
+// Returns the trays that a section fills. Each pile's next place has to go from its item in `from`
+// to its item in `to`.
+pub fn feed(
   layout: Layout,
+  section: Section,
   capacity: Capacity,
-  number: Size,
+  take from: List<Size>,
+  take to: List<Size>,
+  take model: ProofOnly<Sweep>,
 ) -> TrayLog fails Fault {
-  from = layout.places_after(stack.count_ahead(tally, number))
-  to: List<Size> = if number + 1 < stack.sections.size {
-    layout.places_after(stack.count_ahead(tally, number + 1))
-  } else {
-    layout.piles.map(pile => pile.end)
+  proved require is_model(model, layout, section, capacity)
+    and model.from == from
+    and to.size == from.size
+  spec end = section.start + section.part.readable
+  claim if succeeds {
+    model.accepts(section.start, end) and model.places(end) == to
   }
 
-  section = stack.sections[number]
+  claim if succeeds { are_true(result.notes, model) }
+
   var sorter = Sorter {
     layout,
     section,
@@ -31,7 +39,8 @@ pub fn run_section(
     log: TrayLog.new(layout, capacity, from, to, review_trays(layout, section, capacity)),
     counters: Counters.new(from, layout.loads.size, section.precincts.size),
     last_places: to,
-    groups: first_groups(layout, section, stack.precinct_count),
+    groups: first_groups(layout, section),
+    model,
   }
 
   sorter.feed_readable()
@@ -43,10 +52,35 @@ pub fn run_section(
   take sorter.log
 }
 
+pub spec fn is_model(model: Sweep, layout: Layout, section: Section, capacity: Int) -> Bool {
+  identical(model.layout, layout)
+    and is_wired(layout)
+    and has_precincts_in_order(layout)
+    and model.capacity == capacity
+    and model.origin == section.start
+    and model.from.size == layout.piles.size
+    and section.has_envelopes(model.envelopes)
+    and section.has_gaps(model.gaps)
+}
+
+pub spec fn are_true(notes: [Note], model: Sweep) -> Bool {
+  every note in notes { model.is_filled(note.pile, note.tray, note.after) }
+}
+
 // Returns the first group of each of a section's codes.
-fn first_groups(layout: Layout, section: Section, precinct_count: Size) -> List<u32> {
-  var by_precinct = List.filled(precinct_count, u32(layout.groups.size))
-  for number, group in reverse layout.groups { by_precinct[group.precinct] = u32(number) }
+fn first_groups(layout: Layout, section: Section) -> List<u32> {
+  claim skip_none(result, layout, section)
+
+  count = max(section.precincts.max() else 0, layout.groups.last()?.precinct else 0)
+  var by_precinct = List.filled(Int(count) + 1, u32(layout.groups.size))
+  for number, group in reverse layout.groups {
+    invariant every later in number..layout.groups.size {
+      (by_precinct.get(layout.groups[later].precinct) else 0) <= later
+    }
+
+    by_precinct[group.precinct] = u32(number)
+  }
+
   section.precincts.map(precinct => by_precinct[precinct])
 }
 
@@ -71,18 +105,37 @@ type Sorter {
   last_places: List<Size>,
   groups: List<u32>,
   gaps_passed: Size = 0,
+  model: ProofOnly<Sweep>,
+}
+  claim is_model(@model, @layout, @section, @capacity) and skip_none(@groups, @layout, @section)
+  claim @counters.pile_count() == @layout.piles.size and @counters.pass_count == @layout.loads.size
+  claim has_safe_allowances(@counters, @layout) and are_true(@log.notes, @model)
+
+// Says whether it has been fed just the section's first `position` readable envelopes.
+spec fn Sorter.is_at(self, position: Int) -> Bool {
+  at = @model.origin + position
+  has_places(@counters, @model, at)
+    and has_open_routes(@counters.routing(), @model, @section.precincts, at)
+    and @model.accepts(@model.origin, at)
 }
 
 fn Sorter.feed_readable(edit self) fails Fault {
+  proved require @is_at(0)
+  claim if succeeds { @is_at(@section.part.readable) }
+
   stored = @section.part
   var unpacker = Unpacker.new(stored)
   for index in 0..stored.stretch_count() {
+    invariant @is_at(part.end_of(stored.stretches, index)) and identical(unpacker.part, stored)
+
     stretch = stored.stretch(index)
     start = stretch.span.start
     match stretch.content {
       :run(code) => @feed_run(code, stretch.span)
       :block(number) => @feed_block(unpacker.codes(number), start)
       :list(number) => for at, code in stored.lists[number] {
+        invariant @is_at(start + at)
+
         @feed_run(code, Span { start: start + at, end: start + at + 1 })
       }
     }
@@ -90,64 +143,158 @@ fn Sorter.feed_readable(edit self) fails Fault {
 }
 
 fn Sorter.feed_block(edit self, codes: [ShortCode], start: Size) fails Fault {
-  var at = @counters.add_while_allowed(codes)
+  proved require @is_at(start) and @has_codes(codes, start)
+  claim if succeeds { @is_at(start + codes.size) }
+
+  var at = @feed_while_allowed(codes, start)
   while at < codes.size {
+    invariant at <= codes.size and @is_at(start + at)
+
     @feed_one(codes[at], start + at)
-    at += 1 + @counters.add_while_allowed(codes[at + 1..])
+    at += 1 + @feed_while_allowed(codes[at + 1..], start + at + 1)
   }
+}
+
+inline fn Sorter.feed_while_allowed(edit self, codes: [ShortCode], position: Size) -> Size {
+  proved require @is_at(position) and @has_codes(codes, position)
+  claim result <= codes.size and @is_at(position + result)
+
+  spec (before, start) = (@counters, @model.origin + position)
+  proof open_routes_have_no_loops(@counters.routing(), @model, @section.precincts, start)
+  count = @counters.add_while_allowed(codes)
+  proof routes_hold_while_allowed(before, @model, @section.precincts, start, codes, count)
+  proof routes_stay_open(@counters.routing(), @model, @section.precincts, start, start + count)
+  count
 }
 
 // While a group's pile has an allowance, the group is open and its route is known.
 inline fn Sorter.feed_one(edit self, code: Code, position: Size) fails Fault {
+  proved require @is_at(position) and @has_code(code, position, position + 1)
+  claim if succeeds { @is_at(position + 1) }
+
   pass_count = @layout.loads.size
   if not @counters.has_allowance(code, pass_count - 1) {
     return @feed_run(code, Span { start: position, end: position + 1 })
   }
 
+  spec (at, group) = (@model.origin + position, @counters.routing().pile(code, pass_count - 1))
+  prove @layout.piles.size > 0
+  prove has_open_route(@counters.routing(), @model, @section.precincts, at, code)
+  proof sweep.routes_have_no_loops(@layout, group)
+  proof sweep.an_open_group_takes_a_run(@model, group, at, at + 1)
+
   var source = scanned_pile
   for pass in 0..pass_count {
+    invariant is_partway(@counters, @model, group, at, 1, 0, pass)
+    invariant pass == 0 or source == @layout.pile_after(pass - 1, group)
+
     pile = @counters.pile(code, pass)
     if not @counters.add_if_allowed(pile, 1) {
-      @receive(pass, pile, 1, if pass == 0 { position } else { @counters.next_place(source) - 1 })
+      fed = if pass == 0 { position } else { @counters.next_place(source) - 1 }
+      @receive(pass, pile, 1, fed, proof_only(position))
     }
 
     source = pile
   }
+
+  proof sweep.places_in_a_run(@model, group, at, at + 1)
+  proof routes_stay_open(@counters.routing(), @model, @section.precincts, at, at + 1)
 }
 
-// Follows envelopes of one precinct, which are next to each other in the section. It goes from the
-// last pass back to the first, since the place that they get in one pass is when the next feeds
-// them.
+// Follows envelopes of one precinct, which are next to each other in the section.
 fn Sorter.feed_run(edit self, code: Code, span: Span) fails Fault {
+  proved require @is_at(span.start) and @has_code(code, span.start, span.end)
+  claim if succeeds { @is_at(span.end) }
+
   var position = span.start
   while position < span.end {
-    var pile = @open_pile(code)
-    count = min(span.end - position, @layout.piles[pile].end - @counters.next_place(pile))
-    for pass in reverse 0..@layout.loads.size {
-      source = @layout.piles[pile].source
-      @counters.set_route(code, pass, pile)
-      if not @counters.add_if_allowed(pile, count) {
-        @receive(pass, pile, count, if pass == 0 { position } else { @counters.next_place(source) })
-      }
+    invariant span.start <= position <= span.end and @is_at(position)
 
-      pile = source
-    }
-
+    group = @open_pile(code, proof_only(position))
+    count = min(span.end - position, @layout.piles[group].end - @counters.next_place(group))
+    spec at = @model.origin + position
+    proof sweep.an_open_group_takes_a_run(@model, group, at, at + count)
+    @set_route(code, group, proof_only(position))
+    @feed_group(group, position, count)
     position += count
   }
 }
 
+inline fn Sorter.set_route(edit self, code: Code, group: Size, position: ProofOnly<Size>) {
+  proved require @is_at(position) and @section.precincts.get(code) == @layout.group(group).precinct
+  proved require is_open(@layout, @model.places(@model.origin + position), group)
+  claim @is_at(position)
+
+  if not @counters.has_routes() { return }
+  spec before = @counters.routing()
+  var pile = group
+  for pass in reverse 0..@layout.loads.size {
+    invariant pile == @layout.pile_after(pass - 1, group)
+    invariant every each: Code {
+      every step in 0..@layout.loads.size {
+        @counters.routing().pile(each, step)
+          == if each == code and step >= pass {
+            @layout.pile_after(step, group)
+          } else {
+            before.pile(each, step)
+          }
+      }
+    }
+
+    @counters.set_route(code, pass, pile)
+    pile = @layout.piles[pile].source
+  }
+
+  proof sweep.routes_have_no_loops(@layout, group)
+}
+
+// This goes from the last pass back to the first, since the place that envelopes get in one pass is
+// when the next feeds them.
+inline fn Sorter.feed_group(edit self, group: Size, position: Size, count: Size) fails Fault {
+  spec at = old @model.origin + position
+  proved require @is_at(position) and position < position + count <= @section.part.readable
+  proved require @model.is_run(group, at, at + count)
+  claim if succeeds { @is_at(position + count) }
+
+  proof sweep.routes_have_no_loops(@layout, group)
+  var pile = group
+  for pass in reverse 0..@layout.loads.size {
+    invariant pile == @layout.pile_after(pass - 1, group)
+    invariant is_partway(@counters, @model, group, at, count, pass, @layout.loads.size)
+
+    source = @layout.piles[pile].source
+    prove source == @layout.pile_after(pass - 1, group)
+    if not @counters.add_if_allowed(pile, count) {
+      fed = if pass == 0 { position } else { @counters.next_place(source) }
+      @receive(pass, pile, count, fed, proof_only(position))
+    }
+
+    pile = source
+  }
+
+  proof sweep.places_in_a_run(@model, group, at, at + count)
+  proof routes_stay_open(@counters.routing(), @model, @section.precincts, at, at + count)
+}
+
 // Returns the pile in which the next envelope with this code will end up. A group's first envelope
 // always comes through here, since its pile has no allowance until then.
-fn Sorter.open_pile(edit self, code: Code) -> Size fails Fault {
-  first = @layout.first_group_pile()
-  var next: Size? = none
-  for number in @groups[code]..@layout.groups.size {
-    group = @layout.groups[number]
-    if group.precinct != @section.precincts[code] { break }
-    if @is_complete(first + number) { continue }
-    if next is some(other) and @layout.groups[other].skipped <= group.skipped { continue }
-    next = number
+fn Sorter.open_pile(self, code: Code, position: ProofOnly<Size>) -> Size fails Fault {
+  spec places = @model.places(@model.origin + position)
+  proved require has_places(@counters, @model, @model.origin + position)
+  claim if succeeds {
+    code < @section.precincts.size
+      and sweep.can_take(@layout, places, @section.precincts[code], result)
+  }
+
+  (first, precinct) = (@layout.first_group_pile(), @section.precincts[code])
+  var next: Size? = none, number: Size = @groups[code]
+  while number < @layout.groups.size and @layout.groups[number].precinct == precinct {
+    invariant is_earliest(@layout, places, precinct, next, number)
+
+    is_earlier = next is none
+      or (next is some(other) and @layout.groups[number].skipped < @layout.groups[other].skipped)
+    if is_earlier and not @is_complete(first + number) { next = number }
+    number += 1
   }
 
   pile = first + (next else fail :envelopes_changed)
@@ -156,22 +303,44 @@ fn Sorter.open_pile(edit self, code: Code) -> Size fails Fault {
 }
 
 fn Sorter.is_complete(self, pile: Size) -> Bool {
-  @counters.next_place(pile) == @layout.piles[pile].end
+  @counters.next_place(pile) >= @layout.piles[pile].end
 }
 
 // Adds `count` envelopes to a pile, when `fed` have been fed before them in the pass. In the first
 // pass, that counts just the section's readable envelopes.
-fn Sorter.receive(edit self, pass: Size, pile: Size, count: Size, fed: Size) fails Fault {
+fn Sorter.receive(
+  edit self,
+  pass: Size,
+  pile: Size,
+  count: Size,
+  fed: Size,
+  position: ProofOnly<Size>,
+) fails Fault {
+  spec at = old @model.origin + position
+  proved require pass < @layout.loads.size and @model.is_run(@model.group(at), at, at + count)
+  proved require position + count <= @section.part.readable
+  proved require pile == @model.pile_after(pass, at)
+    and @counters.place(pile) == @model.place(at, pile)
+  proved require fed == if pass == 0 { position } else { @model.place_after(pass - 1, at) }
+  claim if succeeds {
+    @counters.place(pile) == (old @counters).place(pile) + count
+      and @counters.differs_only_in(old @counters, pile)
+  }
+
+  proof sweep.piles_are_in_their_pass(@layout, @model.group(at), pass)
   place = @counters.next_place(pile)
-  left_in_pile = @last_places[pile] - place - count
+  left_in_pile = min(@last_places[pile], @layout.piles[pile].end) - place - count
   if left_in_pile < 0 { fail :envelopes_changed }
 
   load = @layout.loads[pass][@layout.piles[pile].bin]
-  received = place - load.start
+  received: Size = place - load.start
   var tray = received / @capacity, room = @capacity - received % @capacity
   while room <= count {
+    invariant room > 0 and received + room == (tray + 1) * @capacity
+
     if received + room < load.envelopes {
       after = if pass == 0 { @count_scanned(fed + room) } else { fed + room }
+      proof a_run_fills_a_tray(@model, pass, at, room, tray, after)
       @log.add(Note { pile, tray, after })
     }
 
@@ -185,8 +354,23 @@ fn Sorter.receive(edit self, pass: Size, pile: Size, count: Size, fed: Size) fai
 
 // Returns how many envelopes are in the scan, up to the last of the section's first `readable`.
 fn Sorter.count_scanned(edit self, readable: Size) -> Size {
+  proved require 0 < readable <= @section.part.readable
+  claim result == position_in_scan(@model.gaps, @model.origin + readable - 1) + 1
+
   gaps = @section.part.gaps
-  while @gaps_passed < gaps.size and gaps.get(@gaps_passed) < readable { @gaps_passed += 1 }
+  if @gaps_passed > 0 and gaps.get(@gaps_passed - 1) >= readable { panic("the scan went backward") }
+  while @gaps_passed < gaps.size and gaps.get(@gaps_passed) < readable {
+    invariant @gaps_passed <= gaps.size
+      and (@gaps_passed == 0 or gaps.items[@gaps_passed - 1] < readable)
+
+    @gaps_passed += 1
+  }
+
+  proof gaps_ahead(
+    @model.gaps,
+    @model.origin + readable - 1,
+    @section.unreadable_ahead + @gaps_passed,
+  )
   @section.start + @section.unreadable_ahead + readable + @gaps_passed
 }
 
@@ -195,6 +379,7 @@ fn Sorter.feed_unreadable(edit self) {
   (ahead, trays) = (@section.unreadable_ahead, review_trays(@layout, @section, @capacity))
   for tray in trays.start..trays.end {
     after = @section.unreadable_position((tray + 1) * @capacity - 1 - ahead) + 1
+    prove @model.is_filled(scanned_pile, tray, after)
     @log.add(Note { pile: scanned_pile, tray, after })
   }
 }

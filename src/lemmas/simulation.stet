@@ -1,0 +1,61 @@
+// What the simulation's proofs say about sections and spans.
+part of simulation
+
+spec fn places_for(stack: Stack, tally: Tally, layout: Layout, section: Size) -> [Int] {
+  opaque
+
+  if section == 0 { return layout.piles.map(pile => pile.start) }
+  if section == stack.sections.size { return layout.piles.map(pile => pile.end) }
+  tallied_places(stack, tally, layout, section) else []
+}
+
+spec fn went_right(
+  section_run: SectionRun,
+  stack: Stack,
+  tally: Tally,
+  layout: Layout,
+  capacity: Int,
+  number: Size,
+) -> Bool {
+  opaque
+
+  :done(log) = section_run else return true
+  section = stack.sections.get(number) else return false
+  own = sweep_from(stack, layout, capacity, section.start, places_for(stack, tally, layout, number))
+  end = section.start + section.part.readable
+  own.accepts(section.start, end)
+    and sorter.are_true(log.notes, own)
+    and own.places(end) == places_for(stack, tally, layout, number + 1)
+}
+
+// A sweep that starts where another has got to goes on just as that one does.
+proof fn sweeps_join(whole: Sweep, own: Sweep, end: Int, notes: [Note]) {
+  require whole.origin <= own.origin <= end <= whole.envelopes.size
+  require identical(own, Sweep { ..whole, origin: own.origin, from: whole.places(own.origin) })
+  claim own.places(end) == whole.places(end)
+  claim if own.accepts(own.origin, end) { whole.accepts(own.origin, end) }
+  claim if sorter.are_true(notes, own) { sorter.are_true(notes, whole) }
+
+  prove every at in own.origin..=whole.envelopes.size { own.places(at) == whole.places(at) }
+  prove every note in notes {
+    every pass in 0..own.layout.loads.size {
+      every at in own.origin..whole.envelopes.size {
+        own.fills(pass, at, note.pile, note.tray, note.after)
+          == whole.fills(pass, at, note.pile, note.tray, note.after)
+      }
+    }
+  }
+}
+
+// Says whether the first `finished` spans, and `taken` of the next, are the first `count`
+// positions.
+spec fn has_taken(spans: [Span], finished: Int, taken: Int, positions: [Int], count: Int) -> Bool {
+  0 <= finished <= spans.size
+    and 0 <= taken <= count <= positions.size
+    and spans[..finished].sum(span => span.end - span.start) == count - taken
+    and covered_by(spans[..finished]) == positions[..count - taken]
+    and (taken == 0
+      or (finished < spans.size and every at in count - taken..count {
+        positions[at] == spans[finished].start + at - (count - taken)
+      }))
+}
