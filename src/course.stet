@@ -59,16 +59,21 @@ pub spec fn Course.obeys(self, envelopes: [Precinct], rules: [List<Rule>]) -> Bo
   opaque
 
   @bins.size == rules.size and every pass in 0..rules.size {
-    every envelope in 0..envelopes.size {
-      rules[pass].get(envelopes[envelope]) is some(rule)
-        and @bin(pass, envelope)
-          == if @seen_before(envelopes, pass, envelope) < rule.first_count {
-            rule.first_bin
-          } else {
-            rule.other_bin
-          }
-    }
+    every envelope in 0..envelopes.size { @is_sent_by(envelopes, rules[pass], pass, envelope) }
   }
+}
+
+pub spec fn Course.is_sent_by(
+  self,
+  envelopes: [Precinct],
+  rules: [Rule],
+  pass: Int,
+  envelope: Int,
+) -> Bool {
+  precinct = envelopes.get(envelope) else return false
+  rule = rules.get(precinct) else return false
+  is_early = @seen_before(envelopes, pass, envelope) < rule.first_count
+  @bin(pass, envelope) == if is_early { rule.first_bin } else { rule.other_bin }
 }
 
 // The rules leave the sorter no choice, so a course that obeys them is the one that really happens.

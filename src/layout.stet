@@ -122,6 +122,7 @@ pub fn Layout.new(
   rules_for: fn(Size) -> List<Rule>,
 ) -> Layout fails Fault {
   require pass_count > 0
+  claim if succeeds { result.readable == tally.by_precinct.sum() }
   claim if succeeds {
     result.loads.size == pass_count and are_counted(result.loads, tally, machine.capacity)
   }

@@ -77,8 +77,8 @@ fn Plan.fill_in(edit self, stack: Stack, pass_count: Size) {
     @taken_by_hand = passes.unreadable_spans(stack)
     simulation.take_by_hand(stack, @taken_by_hand)
   } else {
-    handlings = simulation.run(stack, @tally, @machine, pass_count, pass => @rules(pass))
-    @handlings = handlings
+    outcome = simulation.run(stack, @tally, @machine, pass_count, pass => @rules(pass))
+    @handlings = take outcome.handlings
   }
 }
 

@@ -6,9 +6,11 @@
 // each section's counts should start, so that the sections can run side by side.
 import parallel
 import ./audit
+import ./course { Course }
 import ./layout { Fault, Layout }
 import ./part { Span }
 import ./passes { Capacity, Handling, Machine, Rule, review_bin }
+import ./restacking
 import ./sorter
 import ./stack { Precinct, Stack, Tally, are_ordered, readable_in, unreadable_in }
 import ./sweep { Sweep }
@@ -16,19 +18,39 @@ import ./tray_log { Note, TrayLog }
 
 part lemmas/simulation
 
-// Returns the handling for each pass. `rules_for` gives a pass's rules, and the first pass is 0.
+// `handlings` has an item for each pass. For proofs, `rules` has the rules that were followed, and
+// `course` has where they sent each envelope.
+pub data Outcome {
+  handlings: List<Handling>,
+  rules: ProofOnly<List<List<Rule>>>,
+  course: ProofOnly<Course>,
+}
+
+// `rules_for` gives a pass's rules, and the first pass is 0.
 pub fn run(
   stack: Stack,
   tally: Tally,
   machine: Machine,
   pass_count: Size,
   rules_for: fn(Size) -> List<Rule>,
-) -> List<Handling> fails Fault {
+) -> Outcome fails Fault {
+  // Rules are only accepted if a real sorter that follows them ends with the stack in order.
+  claim if succeeds {
+    result.rules.size == pass_count
+      and every pass in 0..pass_count { result.rules[pass] == rules_for(pass) }
+  }
+
+  claim if succeeds {
+    result.course.obeys(stack.envelopes, result.rules) and result.course.sorts(stack.envelopes)
+  }
+
+  claim if succeeds { result.course.keeps_to(machine.bins, stack.readable) }
+
   // After every pass, the stack and the review pile add up to what was scanned.
   claim if succeeds {
-    result.size == pass_count
-      and result[0].loads[review_bin].envelopes == stack.unreadable
-      and every handling in result {
+    result.handlings.size == pass_count
+      and result.handlings[0].loads[review_bin].envelopes == stack.unreadable
+      and every handling in result.handlings {
         handling.loads[review_bin + 1..].sum(load => load.envelopes) == stack.readable
       }
   }
@@ -38,12 +60,17 @@ pub fn run(
     fail :envelopes_changed
   }
 
-  _ = audit.check(layout, machine, rules_for)
+  rules = audit.check(layout, machine, rules_for)
 
   logs = run_sections(stack, tally, layout, machine.capacity)
   handlings = parallel.filled_by(pass_count, pass => tray_log.fill_trays(layout, pass, logs))
   for handling in handlings { check_trays(handling, machine.capacity) }
-  handlings
+
+  spec whole = whole_sweep(stack, layout, machine.capacity)
+  prove restacking.fills_its_layout(whole, machine.bins)
+  proof restacking.obeys_the_rules(whole, machine.bins, rules)
+  proof restacking.ends_in_order(whole, machine.bins)
+  Outcome { handlings, rules, course: proof_only(restacking.course_of(whole)) }
 }
 
 // A sweep through the whole stack, from empty piles.

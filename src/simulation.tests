@@ -9,8 +9,8 @@ const small_machine = Machine { bins: 2, capacity: 2 }
 // Runs one pass, and returns its emptyings.
 fn follow(letters: Str, rules: [Rule]) -> List<Emptying> {
   stack = stack_of(letters, rules.size)
-  handlings = run(stack, tally_of(stack), small_machine, 1, _ => copy rules)
-  handlings[0].emptyings(Span { start: 0, end: letters.size })
+  outcome = run(stack, tally_of(stack), small_machine, 1, _ => copy rules)
+  outcome.handlings[0].emptyings(Span { start: 0, end: letters.size })
 }
 
 test "full bins are emptied in the order that they fill, even the review bin" {
@@ -84,13 +84,13 @@ fn expect_plain_outcome(envelopes: [Size?], rules: [List<Rule>], machine: Machin
   }
 
   stack = stack_from(envelopes, rules[0].size, 1 + envelopes.size / 3)
-  handlings = run(stack, tally_of(stack), machine, rules.size, pass => rules[pass]) catch fault {
+  outcome = run(stack, tally_of(stack), machine, rules.size, pass => rules[pass]) catch fault {
     expect fault == :out_of_order and not restacked.filter_map(envelope => envelope).is_sorted()
     return
   }
 
   expect restacked.filter_map(envelope => envelope).is_sorted()
-  for pass, handling in handlings {
+  for pass, handling in outcome.handlings {
     emptyings = handling.emptyings(Span { start: 0, end: envelopes.size })
     expect emptyings.map(emptying => (emptying.after, emptying.bin, emptying.tray)) == wanted[pass]
   }
