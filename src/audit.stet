@@ -114,9 +114,16 @@ pub spec fn is_stacked(layout: Layout, pass: Int, bins: Int) -> Bool {
   opaque
 
   span = layout.piles_by_pass.get(pass) else return false
-  every number in span.start..span.end {
+  loads_fit(layout, pass) and every number in span.start..span.end {
     is_in_load(layout, pass, number, bins)
       and every earlier in span.start..number { lies_before(layout, earlier, number) }
+  }
+}
+
+pub spec fn loads_fit(layout: Layout, pass: Int) -> Bool {
+  loads = layout.loads.get(pass) else return false
+  every bin in review_bin + 1..loads.size {
+    loads[bin].start + loads[bin].envelopes <= layout.readable
   }
 }
 
@@ -139,6 +146,10 @@ pub spec fn lies_before(layout: Layout, earlier: Int, later: Int) -> Bool {
 
 fn check_stacking(layout: Layout, pass: Size, machine: Machine) fails Fault {
   claim if succeeds { is_stacked(layout, pass, machine.bins) }
+
+  for bin, load in layout.loads[pass] {
+    demand(bin == review_bin or load.start + load.envelopes <= layout.readable)
+  }
 
   span = layout.piles_by_pass[pass]
   for number in span.start..span.end {

@@ -2,8 +2,8 @@
 // they're as plain as possible, and know nothing of how a plan is made or simulated.
 //
 // An envelope is known by its position among the readable ones in the scan.
-import ./passes { Rule }
-import ./stack { Precinct }
+import ./passes { Handling, Rule, review_bin }
+import ./stack { Precinct, Stack }
 
 // `bins` has, for each pass, the bin that each readable envelope goes to.
 pub spec data Course { bins: List<List<Int>> }
@@ -108,4 +108,76 @@ pub spec fn position_in_scan(gaps: [Size], envelope: Int) -> Int {
   opaque
 
   envelope + gaps.count(gap => gap <= envelope)
+}
+
+// How many envelopes are fed before this one in a pass. Only the first has the unreadable ones.
+pub spec fn Course.turn(self, stack: Stack, pass: Int, envelope: Int) -> Int {
+  opaque
+
+  if pass == 0 { return position_in_scan(stack.gaps, envelope) }
+  range_list(0, stack.readable).count(other => @is_ahead(pass, other, envelope))
+}
+
+// How many of the first `fed` envelopes of a pass go to a bin.
+pub spec fn Course.received(self, stack: Stack, pass: Int, bin: Int, fed: Int) -> Int {
+  opaque
+
+  if bin == review_bin {
+    return if pass == 0 {
+      stack.unreadable_positions().count(position => position < fed)
+    } else {
+      0
+    }
+  }
+
+  range_list(0, stack.readable).count(at => @bin(pass, at) == bin and @turn(stack, pass, at) < fed)
+}
+
+// How many envelopes go to a bin in the whole of a pass.
+pub spec fn Course.load(self, stack: Stack, pass: Int, bin: Int) -> Int {
+  opaque
+
+  if bin == review_bin {
+    return if pass == 0 { stack.unreadable } else { 0 }
+  }
+
+  range_list(0, stack.readable).count(at => @bin(pass, at) == bin)
+}
+
+// Says whether no bin ever gets more than `capacity` envelopes without being emptied on the way.
+pub spec fn Course.never_overfills(
+  self,
+  stack: Stack,
+  pass: Int,
+  handling: Handling,
+  capacity: Int,
+) -> Bool {
+  opaque
+
+  every bin: Size {
+    every from: Size {
+      every to: Size {
+        @received(stack, pass, bin, to) - @received(stack, pass, bin, from) <= capacity
+          or any tray in 0..handling.trays(bin) { from < handling.moment(bin, tray) < to }
+      }
+    }
+  }
+}
+
+// Says whether each bin gets the load that the handling gives for it, and every tray is full.
+pub spec fn Course.is_as_counted(
+  self,
+  stack: Stack,
+  pass: Int,
+  handling: Handling,
+  capacity: Int,
+) -> Bool {
+  opaque
+
+  every bin: Size {
+    @load(stack, pass, bin) == (handling.loads.get(bin)?.envelopes else 0)
+      and every tray in 0..handling.trays(bin) {
+        @received(stack, pass, bin, handling.moment(bin, tray)) == (tray + 1) * capacity
+      }
+  }
 }

@@ -136,6 +136,20 @@ pub spec fn Handling.moment(self, bin: Int, tray: Int) -> Int {
   @filled_after.items.get(load.first_tray + tray) else 0
 }
 
+// Says whether every tray has a moment, and each bin's are in order.
+pub spec fn Handling.has_every_moment(self) -> Bool {
+  opaque
+
+  every bin in 0..@loads.size { @has_moments(bin, @trays(bin)) }
+}
+
+pub spec fn Handling.has_moments(self, bin: Int, count: Int) -> Bool {
+  every tray in 0..count {
+    @moment(bin, tray) > 0
+      and every earlier in 0..tray { @moment(bin, earlier) < @moment(bin, tray) }
+  }
+}
+
 pub inline fn Handling.set_moment(edit self, bin: BinNumber, tray: Size, after: Size) {
   require bin < @loads.size and tray < @loads[bin].trays
   proved require are_apart(@loads)

@@ -7,6 +7,7 @@
 import parallel
 import ./audit
 import ./course { Course }
+import ./filling
 import ./layout { Fault, Layout }
 import ./part { Span }
 import ./passes { Capacity, Handling, Machine, Rule, review_bin }
@@ -46,6 +47,15 @@ pub fn run(
 
   claim if succeeds { result.course.keeps_to(machine.bins, stack.readable) }
 
+  // The emptyings keep every bin within its capacity, the review bin too, and the loads are real.
+  claim if succeeds {
+    every pass in 0..result.handlings.size {
+      result.course.never_overfills(stack, pass, result.handlings[pass], machine.capacity)
+        and result.course.is_as_counted(stack, pass, result.handlings[pass], machine.capacity)
+        and result.handlings[pass].has_every_moment()
+    }
+  }
+
   // After every pass, the stack and the review pile add up to what was scanned.
   claim if succeeds {
     result.handlings.size == pass_count
@@ -70,6 +80,14 @@ pub fn run(
   prove restacking.fills_its_layout(whole, machine.bins)
   proof restacking.obeys_the_rules(whole, machine.bins, rules)
   proof restacking.ends_in_order(whole, machine.bins)
+  prove every pass in 0..pass_count {
+    course = restacking.course_of(whole)
+    course.never_overfills(stack, pass, handlings[pass], machine.capacity)
+      and course.is_as_counted(stack, pass, handlings[pass], machine.capacity)
+  } by {
+    filling.logged_moments_are_safe(whole, stack, machine.bins, pass, handlings[pass], logs)
+  }
+
   Outcome { handlings, rules, course: proof_only(restacking.course_of(whole)) }
 }
 
@@ -172,10 +190,17 @@ fn tallied_places(stack: Stack, tally: Tally, layout: Layout, section: Size) -> 
 
 // Checks that every tray was filled, with at least a binful of envelopes fed since the one before.
 fn check_trays(handling: Handling, capacity: Capacity) fails Fault {
+  claim if succeeds { handling.has_every_moment() }
+
   for bin, load in handling.loads {
+    invariant every done in 0..bin { handling.has_moments(done, handling.trays(done)) }
+
     var previous = 0
-    for tray in load.first_tray..load.first_tray + load.trays {
-      after = handling.filled_after.get(tray)
+    for tray in 0..load.trays {
+      invariant handling.has_moments(bin, tray)
+        and previous == if tray == 0 { 0 } else { handling.moment(bin, tray - 1) }
+
+      after = handling.filled_after.get(load.first_tray + tray)
       if after - previous < capacity { fail :overfilled(bin) }
       previous = after
     }
