@@ -35,6 +35,20 @@ fn report_error(exit_code: u8, message: Str) -> u8 {
 }
 
 fn main() -> u8 {
+  // What's printed is the plan for the scan that was read, on the sorter that was asked for.
+  claim before output.print_plan(printed, listed) {
+    any read_scan(asked) returned read {
+      listed == read.names
+        and printed.machine.bins == asked.bins
+        and printed.machine.capacity == asked.capacity
+        and printed.is_followed(read.stack)
+        and printed.course.sorts(read.stack.envelopes)
+        and printed.is_within_capacity(read.stack)
+        and printed.adds_up(read.stack)
+        and plan.is_fewest(printed.handlings.size, read.stack, asked.bins)
+    }
+  }
+
   options = cli.read<Options>("trips") catch e { return cli.report(e) }
   Scan { names, stack } = read_scan(options) catch e {
     return match e {

@@ -165,18 +165,59 @@ pub inline fn Handling.set_moment(edit self, bin: BinNumber, tray: Size, after: 
 
 // Returns the emptyings that the envelopes in `fed` bring about, in the order that they happen.
 pub fn Handling.emptyings(self, fed: Span) -> List<Emptying> {
+  // None is left out or made up.
+  claim if @has_every_moment() {
+    every bin in 0..@loads.size { @are_listed(result, fed, bin, @trays(bin)) }
+  }
+
+  claim if @has_every_moment() {
+    every emptying in result { @is_due(emptying, fed) }
+  }
+
+  claim result.is_sorted_by(emptying => emptying.after)
+
   var emptyings = List<Emptying>()
   for bin, load in @loads {
+    invariant if @has_every_moment() {
+      (every emptying in emptyings { @is_due(emptying, fed) })
+        and every done in 0..bin { @are_listed(emptyings, fed, done, @trays(done)) }
+    }
+
     end = load.first_tray + load.trays
-    for tray in @filled_after.find_above(fed.start, load.first_tray, end)..end {
-      after = @filled_after.get(tray)
+    skipped = @filled_after.find_above(fed.start, load.first_tray, end) - load.first_tray
+    prove skipped == 0 or @moment(bin, skipped - 1) <= fed.start
+    prove skipped >= load.trays or @moment(bin, skipped) > fed.start
+    for tray in skipped..load.trays {
+      invariant if @has_every_moment() {
+        (every emptying in emptyings { @is_due(emptying, fed) })
+          and @are_listed(emptyings, fed, bin, tray)
+          and every done in 0..bin { @are_listed(emptyings, fed, done, @trays(done)) }
+      }
+
+      after = @filled_after.get(load.first_tray + tray)
+      prove after == @moment(bin, tray)
       if after > fed.end { break }
-      emptyings.push(Emptying { after, bin, tray: tray - load.first_tray + 1 })
+      emptyings.push(Emptying { after, bin, tray: tray + 1 })
     }
   }
 
   emptyings.sort_by_int(emptying => emptying.after)
   emptyings
+}
+
+pub spec fn Handling.is_due(self, emptying: Emptying, fed: Span) -> Bool {
+  0 < emptying.tray <= @trays(emptying.bin)
+    and fed.start < emptying.after <= fed.end
+    and emptying.after == @moment(emptying.bin, emptying.tray - 1)
+}
+
+// Says whether the list has each of a bin's first `count` trays that's filled in `fed`.
+pub spec fn Handling.are_listed(self, listed: [Emptying], fed: Span, bin: Int, count: Int) -> Bool {
+  every tray in 0..count {
+    if fed.start < @moment(bin, tray) <= fed.end {
+      any emptying in listed { emptying.bin == bin and emptying.tray == tray + 1 }
+    }
+  }
 }
 
 // Returns what to take out by hand from a stack that needs no pass, by positions in the scan.

@@ -1,31 +1,75 @@
 // Puts a whole plan together, and runs it in the simulation before anyone can see it.
 import ./course { Course }
+import ./layout { Fault }
 import ./method
 import ./part { Span }
-import ./passes { Handling, Machine, Rule }
+import ./passes { Handling, Machine, Rule, review_bin }
 import ./radix
 import ./sequences { Sequences }
 import ./simulation
 import ./stack { Stack, Tally }
 
 // `handlings` has an item for each pass. The first pass sends the unreadable envelopes to review,
-// and if there's no pass, they're listed in `taken_by_hand`.
+// and if there's no pass, they're listed in `taken_by_hand`. For proofs, `all_rules` has each
+// pass's rules, and `course` has where they send each envelope.
 pub type Plan {
   pub readonly machine: Machine,
   pub readonly tally: Tally,
   pub readonly sequences: Sequences,
   pub readonly handlings: List<Handling> = [],
   pub readonly taken_by_hand: List<Span> = [],
+  pub readonly all_rules: ProofOnly<List<List<Rule>>> = proof_only([]),
+  pub readonly course: ProofOnly<Course> = proof_only(Course { bins: [] }),
 }
-
-pub fn make(stack: Stack, machine: Machine) -> Plan {
-  (found, tally, pass_count) = choose_passes(stack, machine.bins)
-  var plan = Plan { machine, tally, sequences: found }
-  plan.fill_in(stack, pass_count) catch fault {
-    panic("the plan failed its simulated run: {fault}")
+  claim @all_rules.size == @handlings.size
+  claim every pass in 0..@all_rules.size {
+    passes.are_planned(@all_rules[pass], @sequences.placements, @machine.bins, pass)
   }
 
-  plan
+pub fn make(stack: Stack, machine: Machine) -> Plan {
+  // The course is that of a real sorter that's given the plan's rules.
+  claim result.is_followed(stack) and result.machine == machine
+
+  // The precincts end in order.
+  claim result.course.sorts(stack.envelopes)
+
+  // No bin is overfilled, and only the machine's own are used.
+  claim result.is_within_capacity(stack) and result.course.keeps_to(machine.bins, stack.readable)
+
+  // The counts are real and add up, and just the unreadable envelopes go to review.
+  claim result.adds_up(stack)
+
+  // No plan takes fewer passes, and an ordered stack takes none.
+  claim is_fewest(result.handlings.size, stack, machine.bins)
+  claim if stack.is_ordered() { result.handlings.is_empty() }
+
+  (found, tally, pass_count) = choose_passes(stack, machine.bins)
+  simulated(stack, machine, found, tally, pass_count) catch fault {
+    panic("the plan failed its simulated run: {fault}")
+  }
+}
+
+pub spec fn Plan.is_followed(self, stack: Stack) -> Bool {
+  @course.obeys(stack.envelopes, @all_rules)
+}
+
+pub spec fn Plan.is_within_capacity(self, stack: Stack) -> Bool {
+  every pass in 0..@handlings.size {
+    @handlings[pass].has_every_moment()
+      and @course.never_overfills(stack, pass, @handlings[pass], @machine.capacity)
+  }
+}
+
+pub spec fn Plan.adds_up(self, stack: Stack) -> Bool {
+  by_hand: [Int] = if @handlings.is_empty() { stack.unreadable_positions() } else { [] }
+  @tally.by_precinct.sum() == stack.readable
+    and @tally.unreadable == stack.unreadable
+    and simulation.covered_by(@taken_by_hand) == by_hand
+    and every pass in 0..@handlings.size {
+      @course.is_as_counted(stack, pass, @handlings[pass], @machine.capacity)
+        and @handlings[pass].loads.size > review_bin
+        and @handlings[pass].loads[review_bin + 1..].sum(load => load.envelopes) == stack.readable
+    }
 }
 
 // Returns the sequences, the tally, and how many passes they need.
@@ -72,17 +116,46 @@ pub spec fn is_fewest(pass_count: Int, stack: Stack, bins: Int) -> Bool {
 }
 
 // When a bin fills depends on the order that the last pass left, so the simulation reports that.
-fn Plan.fill_in(edit self, stack: Stack, pass_count: Size) {
-  if pass_count == 0 {
-    @taken_by_hand = passes.unreadable_spans(stack)
-    simulation.take_by_hand(stack, @taken_by_hand)
-  } else {
-    outcome = simulation.run(stack, @tally, @machine, pass_count, pass => @rules(pass))
-    @handlings = take outcome.handlings
+fn simulated(
+  stack: Stack,
+  machine: Machine,
+  take found: Sequences,
+  take tally: Tally,
+  pass_count: Size,
+) -> Plan fails Fault {
+  claim if succeeds {
+    result.machine == machine and result.handlings.size == pass_count
   }
+
+  claim if succeeds {
+    result.is_followed(stack) and result.is_within_capacity(stack) and result.adds_up(stack)
+  }
+
+  claim if succeeds {
+    result.course.sorts(stack.envelopes) and result.course.keeps_to(machine.bins, stack.readable)
+  }
+
+  if pass_count == 0 {
+    simulation.check_tally(stack, tally)
+    taken_by_hand = passes.unreadable_spans(stack)
+    simulation.take_by_hand(stack, taken_by_hand)
+    return Plan { machine, tally, sequences: found, taken_by_hand }
+  }
+
+  simulation.Outcome { handlings, rules, course } = simulation.run(
+    stack,
+    tally,
+    machine,
+    pass_count,
+    pass => passes.rules_for(found.placements, machine, pass),
+  )
+  Plan { machine, tally, sequences: found, handlings, all_rules: rules, course }
 }
 
 // These aren't stored, since with many precincts they'd take more memory than the envelopes do.
-pub fn Plan.rules(self, pass: Size) -> List<Rule> {
-  passes.rules_for(@sequences.placements, @machine, pass)
+pub fn Plan.rules(self, pass: Size, precincts: Span) -> List<Rule> {
+  // These are the very rules that were simulated.
+  claim pass >= @all_rules.size or result == @all_rules[pass][precincts.start..precincts.end]
+
+  passes.rules_for(@sequences.placements[precincts.start..precincts.end], @machine, pass)
 }

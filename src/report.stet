@@ -123,9 +123,8 @@ fn add_numeral(edit text: Text, sequence: Size, plan: Plan) {
 }
 
 fn assignments(plan: Plan, pass: Size, precincts: Span, names: [Text]) -> Text {
-  placements = plan.sequences.placements[precincts.start..precincts.end]
   var text = ""
-  for index, rule in passes.rules_for(placements, plan.machine, pass) {
+  for index, rule in plan.rules(pass, precincts) {
     precinct = precincts.start + index
     if plan.tally.by_precinct[precinct] > 0 { add_assignment(edit text, names[precinct], rule) }
   }

@@ -66,10 +66,7 @@ pub fn run(
   }
 
   layout = Layout.new(tally, machine, pass_count, rules_for)
-  if stack.readable != tally.by_precinct.sum() or stack.unreadable != tally.unreadable {
-    fail :envelopes_changed
-  }
-
+  check_tally(stack, tally)
   rules = audit.check(layout, machine, rules_for)
 
   logs = run_sections(stack, tally, layout, machine.capacity)
@@ -89,6 +86,12 @@ pub fn run(
   }
 
   Outcome { handlings, rules, course: proof_only(restacking.course_of(whole)) }
+}
+
+pub fn check_tally(stack: Stack, tally: Tally) fails Fault {
+  if stack.readable != tally.by_precinct.sum() or stack.unreadable != tally.unreadable {
+    fail :envelopes_changed
+  }
 }
 
 // A sweep through the whole stack, from empty piles.

@@ -119,7 +119,8 @@ test "so is a real plan with one rule changed" (seed: u32) {
   machine = Machine { bins: 2 + rng.below(3), capacity: 1 + rng.below(30) }
   envelopes = made_up(edit rng, rng.below(500), precincts)
   real = plan.make(stack_from(envelopes, precincts), machine)
-  var rules = List.filled_by(real.handlings.size, pass => real.rules(pass))
+  var rules =
+    List.filled_by(real.handlings.size, pass => real.rules(pass, Span { start: 0, end: precincts }))
   if rules.is_empty() { return }
 
   edit rule = rules[rng.below(rules.size)][rng.below(precincts)]
