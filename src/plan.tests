@@ -1,5 +1,6 @@
 // `make` panics if its plan fails the simulation, so each of these tests checks that too.
-import ./helpers { Envelope, precinct_count, spell, stack_of }
+import random
+import ./helpers { Envelope, made_up, precinct_count, spell, stack_from, stack_of }
 
 fn plan_for(letters: Str, bins: Int, capacity: Int = 2) -> Plan {
   make(stack_of(letters, precinct_count), Machine { bins, capacity })
@@ -44,6 +45,41 @@ test "with no pass, unreadable envelopes are taken by hand" {
 test "any stack can be planned on any machine" (envelopes: List<Envelope>, machine: Machine) {
   plan = make(stack_of(spell(envelopes), precinct_count), machine)
   expect plan.tally.unreadable == envelopes.count(envelope => envelope is :unreadable)
+}
+
+// The planner's rules are proved to sort the stack, so a panic would be the simulation's mistake.
+fn expect_accepted(envelopes: [Size?], precincts: Size, part_size: Size, machine: Machine) {
+  fed = Span { start: 0, end: envelopes.size }
+  whole = make(stack_from(envelopes, precincts), machine)
+  cut = make(stack_from(envelopes, precincts, part_size), machine)
+  expect cut.handlings.map(handling => handling.emptyings(fed))
+    == whole.handlings.map(handling => handling.emptyings(fed))
+}
+
+test "the simulation accepts the plan for every short stack, in one section or several" {
+  set_time_limit(120s)
+  (size, part_size) = (each(1..=5), each(1, 2))
+  for choices in 0..5.pow(size) {
+    envelopes = List.filled_by(size, at => Size.of(choices / 5.pow(at) % 5 - 1))
+    expect_accepted(envelopes, 4, part_size, Machine { bins: 2, capacity: part_size })
+  }
+}
+
+test "it accepts one in which a split precinct lies across every carry" {
+  bins = each(2, 3, 5)
+  reversed = List<Size?>.filled_by(260, at => 259 - at)
+  envelopes = reversed + reversed[..259]
+  found = make(stack_from(envelopes, 260), Machine { bins, capacity: 3 }).sequences
+  expect found.placements.count(placement => placement.passed > 0) == 259
+  expect_accepted(envelopes, 260, each(7, 260), Machine { bins, capacity: 3 })
+}
+
+test "it accepts the plan for a made-up stack, wherever that's cut" (seed: u32) {
+  var rng = random.new(seed)
+  precincts = 1 + rng.below([4, 40, 400][rng.below(3)])
+  machine = Machine { bins: 2 + rng.below(4), capacity: 1 + rng.below(50) }
+  envelopes = made_up(edit rng, rng.below(1000), precincts)
+  expect_accepted(envelopes, precincts, 20 + rng.below(300), machine)
 }
 
 // Tries every way of sending each envelope to a bin, in each pass.
