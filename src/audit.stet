@@ -78,9 +78,6 @@ fn check_wiring(layout: Layout) fails Fault {
   for pass, span in layout.piles_by_pass {
     invariant sources
       == if pass == 0 { Span { start: 0, end: 1 } } else { layout.piles_by_pass[pass - 1] }
-    invariant sources.end > 0 and every earlier in 0..pass {
-      is_wired_in(layout, earlier) and layout.piles_by_pass[earlier].end <= sources.end
-    }
 
     demand(sources.end <= span.start <= span.end <= layout.piles.size)
     for pile in span.start..span.end {
@@ -153,11 +150,6 @@ fn check_stacking(layout: Layout, pass: Size, machine: Machine) fails Fault {
 
   span = layout.piles_by_pass[pass]
   for number in span.start..span.end {
-    invariant every done in span.start..number {
-      is_in_load(layout, pass, done, machine.bins)
-        and every earlier in span.start..done { lies_before(layout, earlier, done) }
-    }
-
     pile = layout.piles[number]
     load = layout.loads[pass].get(pile.bin) else fail :wrong_layout
     demand(review_bin < pile.bin <= machine.bins and pile.end <= layout.readable)
@@ -167,7 +159,6 @@ fn check_stacking(layout: Layout, pass: Size, machine: Machine) fails Fault {
     ahead = layout.piles[number - 1]
     demand(ahead.end <= pile.start)
     demand((ahead.bin, ahead.source) < (pile.bin, pile.source) or layout.is_shared(number))
-    prove lies_before(layout, number - 1, number)
   }
 }
 
@@ -241,12 +232,6 @@ fn check_rules(layout: Layout, pass: Size, reached: [u32], rules: [Rule]) fails 
   first = layout.first_group_pile()
   var own_start: Size = 0  // This is where the precinct's groups start.
   for number, group in layout.groups {
-    invariant every done in first..first + number { group_follows(layout, pass, rules, done) }
-    invariant own_start <= number
-      and (own_start == 0
-        or (own_start < number
-          and layout.groups[own_start - 1].precinct < layout.groups[own_start].precinct))
-
     if layout.groups[own_start].precinct != group.precinct { own_start = number }
     rule = rules.get(group.precinct) else fail :wrong_layout
     seen = count_fed_before(layout, proof_only(pass), reached, number, own_start)
@@ -255,7 +240,6 @@ fn check_rules(layout: Layout, pass: Size, reached: [u32], rules: [Rule]) fails 
       (bin == rule.first_bin and seen + pile.end - pile.start <= rule.first_count)
         or (bin == rule.other_bin and seen >= rule.first_count)
     )
-    prove group_follows(layout, pass, rules, first + number)
   }
 }
 
@@ -294,7 +278,6 @@ inline fn count_fed_before(
     other += 1
   }
 
-  proof other_precincts_add_nothing(layout, pass, first + number, first + other, layout.piles.size)
   seen
 }
 

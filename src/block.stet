@@ -56,11 +56,6 @@ pub proof fn holds_one_list(block: Block, bytes: [u8], packed: [ShortCode], unpa
   claim unpacked == packed
 }
 
-pub proof fn more_bytes_change_nothing(block: Block, bytes: [u8], more: [u8], codes: [ShortCode]) {
-  require block.holds(bytes, codes), bytes.is_prefix_of(more)
-  claim block.holds(more, codes)
-}
-
 // Returns room for any block's codes.
 pub fn buffer() -> List<ShortCode> { List.filled(most_codes, 0) }
 

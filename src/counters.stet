@@ -196,8 +196,6 @@ fn count_down<passes>(codes: [ShortCode], routes: [Route], edit allowances: [u16
 
   var at: Size = 0
   while at + 4 <= codes.size {
-    invariant are_counted(routing, codes, at, old allowances, allowances)
-
     for step in 0..4 {
       invariant are_counted(routing, codes, at + step, old allowances, allowances)
 
@@ -225,7 +223,6 @@ inline fn count_one<passes>(code: ShortCode, routes: [Route], edit allowances: [
   }
 
   route = routes[code]
-  prove every pass in 0..passes { routing.pile(code, pass) == route[pass] }
   var piles = [u16(0); passes], left = [u16(0); passes]
   for pass in 0..passes {
     piles[pass] = route[pass]
@@ -254,8 +251,6 @@ fn count_down_long_routes(
 
     route = routes.chunk(code, passes.ceil_div(4))
     for pass in 0..passes {
-      invariant every done in 0..pass { allowances.get(routing.pile(code, done)) != 0 }
-
       if allowances[route[pass / 4][pass % 4]] == 0 { return at }
     }
 

@@ -98,8 +98,6 @@ pub proof fn only_one_obeys(
     prove every a in 0..envelopes.size {
       course.seen_before(envelopes, pass - 1, a) == other.seen_before(envelopes, pass - 1, a)
     }
-
-    prove every a in 0..envelopes.size { course.bin(pass - 1, a) == other.bin(pass - 1, a) }
   }
 }
 

@@ -75,7 +75,6 @@ proof fn full_trays_are_enough(
       }
     }
   } by {
-    a_bin_only_gains(course, stack, pass, bin, from, from)
     until_the_next_emptying(course, stack, pass, handling, capacity, bin, from, to, 0)
   }
 }
@@ -102,7 +101,6 @@ proof fn until_the_next_emptying(
 
   moment = handling.moment(bin, next)
   a_bin_only_gains(course, stack, pass, bin, to, moment)
-  a_bin_only_gains(course, stack, pass, bin, moment, from)
   if next < handling.trays(bin) and moment <= from {
     until_the_next_emptying(course, stack, pass, handling, capacity, bin, from, to, next + 1)
   }
@@ -140,7 +138,6 @@ proof fn a_logged_tray_is_full(
     if model.layout.is_made_in(pass, pile) {
       a_filled_tray_is_full(model, stack, bins, pass, pile, tray, after)
     } else {
-      prove pile == scanned_pile
       unreadable_up_to(stack, (tray + 1) * model.capacity, after)
     }
   }
@@ -174,14 +171,12 @@ proof fn a_filled_tray_is_full(
     == (tray + 1) * model.capacity
   claim is_full
 
-  prove pile != scanned_pile
   prove every step in 0..model.layout.loads.size {
     every at in 0..model.envelopes.size {
       if model.fills(step, at, pile, tray, after) { is_full }
     }
   } by {
     sweep.one_pile_a_pass(model.layout, model.group(at), pass, pile)
-    prove step == pass
     received_up_to(model, stack, bins, pass, at)
   }
 }
@@ -205,11 +200,9 @@ proof fn received_up_to(model: Sweep, stack: Stack, bins: Int, pass: Int, at: In
     turns_are_real(model, stack, bins, pass, other)
     turns_are_in_order(model, stack, bins, pass, at, other)
     places_are_in_order(model, bins, pass, at, other)
-    unfold course.is_ahead(pass + 1, at, other)
   }
 
   every_place_is_taken(model, stack, bins, pass, start, place + 1)
-  unfold course.received(stack, pass, bin, fed)
 }
 
 proof fn a_bin_gets_its_load(model: Sweep, stack: Stack, bins: Int, pass: Int, bin: Size) {
@@ -226,10 +219,7 @@ proof fn a_bin_gets_its_load(model: Sweep, stack: Stack, bins: Int, pass: Int, b
     a_bin_has_its_places(model, stack, bins, pass, bin, at)
   }
 
-  prove audit.is_stacked(model.layout, pass, bins)
-  prove audit.loads_fit(model.layout, pass)
   every_place_is_taken(model, stack, bins, pass, load.start, load.start + load.envelopes)
-  unfold course_of(model).load(stack, pass, bin)
 }
 
 proof fn a_bin_has_its_places(model: Sweep, stack: Stack, bins: Int, pass: Int, bin: Int, at: Int) {
@@ -246,7 +236,6 @@ proof fn turns_are_real(model: Sweep, stack: Stack, bins: Int, pass: Int, at: In
   require is_swept(model, stack, bins, pass), 0 <= at < stack.readable
   claim course_of(model).turn(stack, pass, at) == model.turn(pass, at)
 
-  unfold course_of(model).turn(stack, pass, at)
   if pass == 0 { return }
   place = model.place_after(pass - 1, at)
   prove every other in 0..stack.readable {
@@ -264,16 +253,7 @@ proof fn turns_are_in_order(model: Sweep, stack: Stack, bins: Int, pass: Int, a:
   require is_swept(model, stack, bins, pass), 0 <= a < stack.readable, 0 <= b < stack.readable
   claim course_of(model).is_ahead(pass, a, b) == (model.turn(pass, a) < model.turn(pass, b))
 
-  if pass > 0 {
-    places_are_in_order(model, bins, pass - 1, a, b)
-  } else if a != b {
-    the_scan_keeps_their_order(model.gaps, min(a, b), max(a, b))
-  }
-}
-
-proof fn the_scan_keeps_their_order(gaps: [Size], a: Int, b: Int) {
-  require a < b
-  claim position_in_scan(gaps, a) < position_in_scan(gaps, b)
+  if pass > 0 { places_are_in_order(model, bins, pass - 1, a, b) }
 }
 
 proof fn places_are_in_order(model: Sweep, bins: Int, pass: Int, a: Int, b: Int) {
@@ -341,7 +321,6 @@ proof fn no_place_is_shared(model: Sweep, bins: Int, pass: Int, start: Int, end:
 
   if start == end { return }
   no_place_is_shared(model, bins, pass, start, end - 1)
-  places_split(model, pass, start, end - 1, end, model.envelopes.size)
   one_envelope_a_place(model, bins, pass, end - 1, model.envelopes.size)
 }
 

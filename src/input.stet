@@ -154,16 +154,6 @@ fn cut_at_lines(file: io.File, size: Size, count: Size) -> List<Span> {
 
   var spans = List<Span>(), start = 0
   for number in 0..count {
-    invariant spans.size == number
-      and 0 <= start <= size
-      and start == if number == 0 { 0 } else { spans[number - 1].end }
-    invariant number < count or start == size
-    invariant every text: List<u8> {
-      if text.size == size and io.holds(file.name, text) {
-        can_cut(text, start) and every span in spans { can_cut(text, span.start) }
-      }
-    }
-
     end = if number + 1 == count {
       size
     } else {
@@ -209,7 +199,6 @@ fn read_piece(file: io.File, span: Span, requested: Order?) -> scan.Piece {
   var reader = scan.Reader.new(requested, is_first: span.start == 0)
   var buffer = List.filled(chunk_size, u8(0)), at = span.start
   while at < span.end {
-    invariant reader.is_sound() and reader.is_first == (span.start == 0)
     invariant every text: List<u8> {
       if span.start <= span.end <= text.size and io.holds(file.name, text) {
         span.start <= at <= span.end and reader.text() == text[span.start..at]

@@ -105,7 +105,6 @@ pub fn LineCache.read_lines(
     16 => table.read_lines<16>(text, edit codes)
   }
 
-  prove table.spells(text, codes, count)
   table.lookups += count
   if table.lookups >= table.next_tuning { table.tune() }
   count
@@ -139,9 +138,6 @@ spec fn byte_of(word: u64, at: Int) -> u8 {
 proof fn a_key_is_for_one_line(key: Key, line: [u8], other: [u8]) {
   require key.is_for(line), key.is_for(other), line.size == other.size <= longest_line
   claim line == other
-
-  prove every at in 0..min(line.size, 8) { line[at] == byte_of(key.head, at) == other[at] }
-  prove every at in 8..line.size { line[at] == other[at] }
 }
 
 // A hash table with linear probing. `heads` and `tails` have the key of each code that's in
@@ -295,23 +291,11 @@ fn Table.read_lines<size>(self, text: [u8], edit codes: [ShortCode]) -> Size {
   loop {
     invariant @spells(text, codes, count)
 
-    proof lines_after(text, size, count)
     count += @read_undisplaced<size>(text[count * (size + 1)..], edit codes[count..])
     line = text.slice(count * (size + 1), (count + 1) * (size + 1)) else return count
     if count == codes.size or line[size] != '\n' { return count }
     codes[count] = u16(@get(line[..size]) else return count)
-    prove line_at(text, size, count) == line[..size]
     count += 1
-  }
-}
-
-proof fn lines_after(text: [u8], size: Size, count: Size) {
-  claim if count * (size + 1) <= text.size {
-    every number: Size {
-      if number >= count {
-        line_at(text, size, number) == line_at(text[count * (size + 1)..], size, number - count)
-      }
-    }
   }
 }
 
@@ -346,7 +330,7 @@ fn Table.read_undisplaced<size>(self, text: [u8], edit codes: [ShortCode]) -> Si
 
 // This reads eight bytes, however short the line is.
 inline fn Key.at(text: [u8], start: Size, size: LineSize) -> Key {
-  claim start + size <= text.size and result.is_for(text[start..start + size]) by { cases size }
+  claim start + size <= text.size and result.is_for(text[start..start + size])
 
   Key {
     head: text.load_le64(start) & (u64.max_value() >> (64 - 8 * min(size, 8))),

@@ -53,8 +53,6 @@ pub proof fn planned_rules_sort(
     }
   } by {
     counting_tells_the_parts_apart(course, envelopes, found, base, pass, at)
-    prove course.bin(pass, at) == digit_of(found.number_of(envelopes, at), base, pass) + 1
-    unfold found.number_of(envelopes, at)
   }
 }
 
@@ -76,18 +74,16 @@ proof fn counting_tells_the_parts_apart(
     or course.seen_before(envelopes, pass, at) == count_before(envelopes, envelopes[at], at)
 
   if digit_of(sequence, base, pass) == digit_of(sequence + 1, base, pass) { return }
-  a_carry_leaves_zeros(sequence, base, pass)
+
+  // Adding 1 carried this far, so the passed envelopes have had the digit 0 in every earlier pass.
+  prove low_digits(sequence + 1, base, pass) == 0
   prove every other in 0..envelopes.size {
     if envelopes[other] == envelopes[at] { course.is_ahead(pass, other, at) == (other < at) }
   } by {
     ordered_by_low_digits(course, found.split(envelopes), base, pass, other, at)
-    stack.counts_grow(envelopes, envelopes[at], min(other, at), max(other, at))
-    unfold found.number_of(envelopes, at)
-    unfold found.number_of(envelopes, other)
   }
 
   counted_by_position(envelopes, at, envelopes.size)
-  unfold course.seen_before(envelopes, pass, at)
 }
 
 proof fn counted_by_position(envelopes: [Precinct], at: Int, end: Int) {
@@ -108,20 +104,12 @@ spec fn low_digits(number: Int, base: Base, pass: Int) -> Int {
   number % weight(base, pass)
 }
 
-proof fn a_carry_leaves_zeros(number: Int, base: Base, pass: Int) {
-  require number >= 0, digit_of(number, base, pass) != digit_of(number + 1, base, pass)
-  claim low_digits(number + 1, base, pass) == 0
-
-  prove number / weight(base, pass) != (number + 1) / weight(base, pass)
-}
-
 proof fn one_more_digit(number: Int, base: Base, pass: Int) {
   require number >= 0, pass >= 0
   claim low_digits(number, base, pass + 1)
     == digit_of(number, base, pass) * weight(base, pass) + low_digits(number, base, pass)
 
   unit = weight(base, pass)
-  prove weight(base, pass + 1) == unit * base
   division_is_unique(
     number,
     unit * base,
@@ -151,8 +139,6 @@ proof fn ordered_by_low_digits(
   if pass > 0 {
     ordered_by_low_digits(course, split, base, pass - 1, a, b)
     one_more_digit(split.numbers[a], base, pass - 1)
-    one_more_digit(split.numbers[b], base, pass - 1)
-    unfold course.is_ahead(pass, a, b)
   }
 }
 
@@ -162,7 +148,6 @@ proof fn digits_sort(course: Course, split: Split, base: Base, envelopes: [Preci
     split.count <= weight(base, course.bins.size)
   claim course.sorts(envelopes)
 
-  prove every number in split.numbers { 0 <= number == low_digits(number, base, course.bins.size) }
   prove every a in 0..envelopes.size {
     every b in 0..envelopes.size {
       envelopes[a] >= envelopes[b] or course.is_ahead(course.bins.size, a, b)
@@ -220,10 +205,5 @@ proof fn ordered_by_spelling(course: Course, base: Base, count: Int, pass: Int, 
     == (spelled_number(course, base, pass, a) + Int(a >= b)
       <= spelled_number(course, base, pass, b))
 
-  if pass > 0 {
-    ordered_by_spelling(course, base, count, pass - 1, a, b)
-    prove weight(base, pass) == base * weight(base, pass - 1)
-    prove 1 <= course.bin(pass - 1, a) <= base and 1 <= course.bin(pass - 1, b) <= base
-    unfold course.is_ahead(pass, a, b)
-  }
+  if pass > 0 { ordered_by_spelling(course, base, count, pass - 1, a, b) }
 }

@@ -118,6 +118,4 @@ proof fn only_its_bytes_matter(bytes: [u8], others: [u8], width: Width, at: Int)
   require 0 <= at <= min(bytes.size, others.size) - 8
   require every byte in at..at + width { bytes[byte] == others[byte] }
   claim item_at(bytes, width, at) == item_at(others, width, at)
-
-  cases width
 }

@@ -149,11 +149,7 @@ fn Part.add_block(edit self, codes: [ShortCode]) {
   require not codes.is_empty()
   claim @codes == old @codes + widened(codes)
 
-  spec before = @bytes
   packed = Block.pack(codes, edit @bytes)
-  prove every number in 0..@blocks.size { @blocks[number].holds(@bytes, @unpacked[number]) } by {
-    block.more_bytes_change_nothing(@blocks[number], before, @bytes, @unpacked[number])
-  }
 
   @blocks.push(packed)
   @unpacked = proof_only(@unpacked + [codes])
@@ -185,8 +181,6 @@ pub fn Part.unreadable_position(self, number: Size) -> Size { @gaps.get(number) 
 pub inline fn Part.each_run<E>(self, visit: fn(Code, Span) fails E) {
   var unpacker = Unpacker.new(self)
   for index in 0..@stretch_count() {
-    invariant identical(unpacker.part, self)
-
     stretch = @stretch(index)
     start = stretch.span.start
     match stretch.content {
@@ -224,6 +218,8 @@ fn Unpacker.load(edit self, number: u32, step: Int) {
 
   packed = @part.blocks[number]
   packed.unpack(@part.bytes, edit @buffer)
+
+  // The buffer now has the very codes that were packed.
   proof block.holds_one_list(packed, @part.bytes, @part.unpacked[number], @buffer[..packed.size])
   @latest = number
   if @part.blocks.get(Int(number) + step) is some(next) { next.prefetch(@part.bytes) }
@@ -237,7 +233,6 @@ pub fn Unpacker.find_last(edit self, code: Code, end: Size) -> Size? {
 
   count = @part.stretch_count()
   for index in reverse 0..min(@part.ends.find_above(end, 0, count) + 1, count) {
-    invariant identical(@part, old @part)
     invariant every at in end_of(@part.stretches, index)..min(end, @part.readable) {
       @part.codes[at] != code
     }
@@ -356,9 +351,6 @@ fn Builder.end_run(edit self) {
   } else if ShortCode.of(@run_code) is some(code) and not @has_long_codes {
     @short_runs += 1
     while @run_size > 0 {
-      invariant @waiting <= @codes.size
-      invariant @added == @part.codes + widened(@codes[..@waiting]) + copies(@run_code, @run_size)
-
       @codes[@waiting] = code
       @waiting += 1
       @run_size -= 1

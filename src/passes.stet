@@ -85,14 +85,6 @@ pub fn loads_for(envelopes_by_bin: [Size], capacity: Capacity) -> List<Load> {
 
   var loads = List<Load>(), start = 0, first_tray = 0
   for bin, envelopes in envelopes_by_bin {
-    invariant loads.map(load => load.envelopes) == envelopes_by_bin[..bin]
-      and are_loads(loads, capacity)
-    invariant every earlier in 0..loads.size {
-      load = loads[earlier]
-      load.first_tray + load.trays <= first_tray
-        and (earlier == review_bin or load.start + load.envelopes <= start)
-    }
-
     trays = max(envelopes - 1, 0) / capacity
     loads.push(Load { envelopes, trays, start, first_tray })
     if bin != review_bin { start += envelopes }

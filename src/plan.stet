@@ -97,7 +97,6 @@ fn choose_passes(stack: Stack, bins: radix.Base) -> (Sequences, Tally, Size) {
     }
   } by {
     method.every_sort_is_a_split(other, bins, stack.envelopes)
-    prove found.count <= bins.power(other.bins.size)
     if other.bins.size < pass_count {
       power_grows_with_exponent(bins, other.bins.size, pass_count - 1)
     }

@@ -49,12 +49,7 @@ pub proof fn names_join(lines: [u8], rest: [u8]) {
   require is_whole_lines(lines)
   claim names_in(lines + rest) == names_in(lines) + names_in(rest)
 
-  if lines.find('\n') is some(end) {
-    prove (lines + rest).find('\n') == end
-    prove (lines + rest)[..end] == lines[..end]
-    prove (lines + rest)[end + 1..] == lines[end + 1..] + rest
-    names_join(lines[end + 1..], rest)
-  }
+  if lines.find('\n') is some(end) { names_join(lines[end + 1..], rest) }
 }
 
 // A line runs from `start` up to `end`, with its LF.
@@ -64,9 +59,6 @@ pub proof fn one_more_line(text: [u8], start: Int, end: Int) {
   claim names_in(text[..end]) == names_in(text[..start]) + [name_on(text[start..end - 1])]
 
   line = text[start..end]
-  prove line.find('\n') == line.size - 1 and line[..line.size - 1] == text[start..end - 1]
-  prove names_in(line) == [name_on(text[start..end - 1])] by { unfold names_in(line) 2 }
-  prove text[..end] == text[..start] + line
   names_join(text[..start], line)
 }
 
@@ -74,10 +66,7 @@ pub proof fn gaps_join(front: [List<u8>], back: [List<u8>]) {
   claim gaps_of(front + back)
     == gaps_of(front) + gaps_of(back).map(gap => readable_of(front).size + gap)
 
-  if not back.is_empty() {
-    prove (front + back)[..front.size + back.size - 1] == front + back[..back.size - 1]
-    gaps_join(front, back[..back.size - 1])
-  }
+  if not back.is_empty() { gaps_join(front, back[..back.size - 1]) }
 }
 
 pub proof fn more_readable(
@@ -97,8 +86,6 @@ pub proof fn more_readable(
   claim spells(scanned + more, names, all, gaps)
 
   prove every count in 0..=more.size { gaps_of(more[..count]).is_empty() }
-  prove readable_of(more) == more
-  prove readable_of(scanned + more) == readable_of(scanned) + more
 
   gaps_join(scanned, more)
 }
@@ -125,5 +112,4 @@ pub proof fn spellings_join(
   claim spells(front + back, names, numbers, gaps)
 
   gaps_join(front, back)
-  prove readable_of(front + back) == readable_of(front) + readable_of(back)
 }

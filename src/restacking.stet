@@ -49,19 +49,14 @@ pub proof fn lies_in_its_pile(model: Sweep, bins: Int, pass: Int, at: Int) {
   claim pile.start <= model.place(at, number) < model.place(at + 1, number) <= pile.end
 
   sweep.piles_are_in_their_pass(model.layout, model.group(at), pass)
-  prove sweep.visits(model.layout, model.group(at), number)
-  sweep.one_step(model, at)
   sweep.places_rise(model, 0, at)
   sweep.places_rise(model, at + 1, model.envelopes.size)
-  prove model.place(0, number) == pile.start
-    and model.place(model.envelopes.size, number) == pile.end
 }
 
 proof fn a_complete_group_gets_no_more(model: Sweep, bins: Int, at: Int, turn: Int) {
   require fills_its_layout(model, bins), 0 <= turn <= at < model.envelopes.size
   claim not is_complete(model.layout, model.places(turn), model.group(at))
 
-  sweep.routes_have_no_loops(model.layout, model.group(at))
   sweep.places_rise(model, turn, at)
 }
 
@@ -73,13 +68,9 @@ proof fn a_begun_group_is_open(model: Sweep, bins: Int, group: Int, turn: Int) {
   claim model.place(turn, group) == model.layout.pile(group).start
     or is_open(model.layout, model.places(turn), group)
 
-  prove model.layout.is_made_in(model.layout.loads.size - 1, group) and group > 0
-
   if turn == 0 { return }
   a_begun_group_is_open(model, bins, group, turn - 1)
-  sweep.one_step(model, turn - 1)
   sweep.one_pile_a_pass(model.layout, model.group(turn - 1), model.layout.loads.size - 1, group)
-  sweep.groups_stay_open(model, turn - 1, turn, group)
 }
 
 // Groups that share a pile don't mix, since each is complete before any behind it is open.
@@ -98,10 +89,6 @@ proof fn shared_piles_fill_in_order(model: Sweep, bins: Int, ahead: Int, group: 
   prove layout.is_made_in(last, ahead)
     and layout.is_made_in(last, group)
     and audit.is_stacked(layout, last, bins)
-  prove audit.lies_before(layout, group - 1, group)
-    and audit.is_in_load(layout, last, group - 1, bins)
-  prove ahead == group - 1 or audit.lies_before(layout, ahead, group - 1)
-  prove is_complete(layout, model.places(turn), group - 1)
   if ahead < group - 1 {
     a_begun_group_is_open(model, bins, group - 1, turn)
     shared_piles_fill_in_order(model, bins, ahead, group - 1, turn)
@@ -116,11 +103,8 @@ pub proof fn fed_pile_by_pile(model: Sweep, bins: Int, pass: Int, a: Int, b: Int
   claim course_of(model).is_ahead(pass, a, b)
     == (model.pile_after(pass - 1, a) + Int(a >= b) <= model.pile_after(pass - 1, b))
 
-  prove model.layout.loads.size > 0
-
   lies_in_its_pile(model, bins, max(pass - 1, 0), a)
   lies_in_its_pile(model, bins, max(pass - 1, 0), b)
-  unfold course_of(model).is_ahead(pass, a, b)
   if pass == 0 { return }
   fed_pile_by_pile(model, bins, pass - 1, a, b)
   piles_lie_as_restacked(model, bins, pass - 1, a, b)
@@ -163,9 +147,6 @@ pub proof fn ends_in_order(model: Sweep, bins: Int) {
       model.envelopes[a] >= model.envelopes[b] or course_of(model).is_ahead(pass_count, a, b)
     }
   } by {
-    prove model.layout.group(model.group(a)).precinct == model.envelopes[a]
-    prove model.layout.group(model.group(b)).precinct == model.envelopes[b]
-    prove model.group(a) < model.group(b)
     fed_pile_by_pile(model, bins, pass_count, a, b)
   }
 
@@ -184,11 +165,8 @@ proof fn a_group_counts_its_own(model: Sweep, bins: Int, group: Int, turn: Int) 
   decreases turn
   claim joined(model, group, turn) == model.place(turn, group) - model.layout.pile(group).start
 
-  prove model.layout.is_made_in(model.layout.loads.size - 1, group) and group > 0
-
   if turn == 0 { return }
   a_group_counts_its_own(model, bins, group, turn - 1)
-  sweep.one_step(model, turn - 1)
   sweep.one_pile_a_pass(model.layout, model.group(turn - 1), model.layout.loads.size - 1, group)
 }
 
@@ -301,7 +279,5 @@ proof fn obeys_one_rule(model: Sweep, bins: Int, rules: [Rule], pass: Int, at: I
   groups_add_up(model, bins, pass, group, layout.piles.size)
   a_group_counts_its_own(model, bins, group, at)
   lies_in_its_pile(model, bins, layout.loads.size - 1, at)
-  prove course_of(model).seen_before(model.envelopes, pass, at)
-    == audit.fed_before(layout, pass, group, layout.piles.size) + joined(model, group, at)
   prove audit.group_follows(layout, pass, rules, group)
 }

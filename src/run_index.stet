@@ -105,13 +105,10 @@ inline fn Index.add(
   spec (before, next) = (@ends.items, @next)
   @ends.set(slot, span.end)
   @next[precinct] = slot + 1
-  prove @ends.items[slot] == span.end
   prove every other in 0..@starts.size - 1 {
     lists_runs(@ends.items, @starts[other], @next[other], envelopes, other, span.end)
   } by {
     prove lists_runs(before, @starts[other], next[other], envelopes, other, span.start)
-    prove other == precinct or slot < @starts[other] or slot >= next[other]
-    cases other == precinct
   }
 }
 
@@ -128,16 +125,5 @@ pub inline fn Index.last_end(
   require precinct + 1 < @starts.size
 
   beyond = @ends.find_above(position, @starts[precinct], @next[precinct])
-  prove lists_runs(
-    @ends.items,
-    @starts[precinct],
-    @next[precinct],
-    envelopes,
-    precinct,
-    envelopes.size,
-  )
-  spec wanted = end_of_last(envelopes, precinct, position)
-  prove wanted == 0
-    or any slot in @starts[precinct]..@next[precinct] { @ends.items[slot] == wanted }
   if beyond == @starts[precinct] { none } else { some(@ends.get(beyond - 1)) }
 }

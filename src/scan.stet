@@ -199,8 +199,8 @@ fn Reader.add_lines(edit self, text: [u8]) fails BadLine {
 
   var at = 0
   while at < text.size {
-    invariant 0 <= at <= text.size and is_whole_lines(text[..at])
-    invariant @scanned == old @scanned + names_in(text[..at])
+    // Each way of reading stops at the end of a line, with just the names on the lines so far.
+    invariant has_reached(@scanned, old @scanned, text, at)
 
     start = at
     if text[at..].starts_with(unreadable_line) {
@@ -246,7 +246,6 @@ fn Reader.add_repeats(
     rest = text[at..].strip_prefix(unreadable_line) else return at
     if not rest.starts_with(repeated) { return at }
     proof an_unreadable_line(text, at)
-    prove ends_at(text, bare, at + 2 + size)
     proof reading.one_more_line(text, at + 2, at + 2 + size)
     @add_unreadable()
     @add_readable(code, 1)
@@ -286,13 +285,6 @@ fn Reader.add_cached_lines(
   spec before = @builder.added
   count = add_from_cache(edit @builder, edit @cache, text[at..], @line_size)
   spec lines = first_lines(text[at..], @line_size, count)
-  prove every number in 0..count {
-    stands_for(
-      @seen.names,
-      @builder.added[before.size + number],
-      line_at(text[at..], @line_size, number),
-    )
-  }
 
   proof equal_lines(text, at, @line_size, count)
   proof reading.more_readable(
@@ -421,13 +413,11 @@ pub fn join(take pieces: List<Piece>, take requested: Order?) -> Scan {
   (names, precincts) = arranged(order.into_names(), was_requested)
   var stack = Stack.new(names.size)
   for done, (part, numbers) in take numbered {
-    invariant stack.precinct_count == names.size
     invariant spells(all_scanned(given[..done]), names, stack.envelopes, stack.gaps)
 
     spec before = stack
     own = numbers.map(number => precincts[number])
     prove renumbers(given[done].names, numbers, unsorted)
-    prove renumbers(given[done].names, own, names)
     proof can_be_pushed(given[done], own, names)
     spec envelopes = given[done].part.codes.map(code => Size(own[code]))
     stack.push(part, own)
@@ -442,7 +432,6 @@ pub fn join(take pieces: List<Piece>, take requested: Order?) -> Scan {
       stack.envelopes,
       stack.gaps,
     )
-    prove all_scanned(given[..done + 1]) == all_scanned(given[..done]) + given[done].scanned
   }
 
   Scan { names, stack }
@@ -457,11 +446,7 @@ fn Order.number_all(edit self, take names: List<Text>) -> List<u32> {
   claim (old @names).is_prefix_of(@names) and renumbers(names, result, @names)
 
   var numbers = List<u32>()
-  for done, name in take names {
-    invariant (old @names).is_prefix_of(@names) and renumbers((old names)[..done], numbers, @names)
-
-    numbers.push(@number(name))
-  }
+  for name in take names { numbers.push(@number(name)) }
 
   numbers
 }

@@ -196,8 +196,6 @@ fn check_trays(handling: Handling, capacity: Capacity) fails Fault {
   claim if succeeds { handling.has_every_moment() }
 
   for bin, load in handling.loads {
-    invariant every done in 0..bin { handling.has_moments(done, handling.trays(done)) }
-
     var previous = 0
     for tray in 0..load.trays {
       invariant handling.has_moments(bin, tray)

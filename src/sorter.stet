@@ -148,8 +148,6 @@ fn Sorter.feed_block(edit self, codes: [ShortCode], start: Size) fails Fault {
 
   var at = @feed_while_allowed(codes, start)
   while at < codes.size {
-    invariant at <= codes.size and @is_at(start + at)
-
     @feed_one(codes[at], start + at)
     at += 1 + @feed_while_allowed(codes[at + 1..], start + at + 1)
   }
@@ -163,7 +161,6 @@ inline fn Sorter.feed_while_allowed(edit self, codes: [ShortCode], position: Siz
   proof open_routes_have_no_loops(@counters.routing(), @model, @section.precincts, start)
   count = @counters.add_while_allowed(codes)
   proof routes_hold_while_allowed(before, @model, @section.precincts, start, codes, count)
-  proof routes_stay_open(@counters.routing(), @model, @section.precincts, start, start + count)
   count
 }
 
@@ -178,7 +175,6 @@ inline fn Sorter.feed_one(edit self, code: Code, position: Size) fails Fault {
   }
 
   spec (at, group) = (@model.origin + position, @counters.routing().pile(code, pass_count - 1))
-  prove @layout.piles.size > 0
   prove has_open_route(@counters.routing(), @model, @section.precincts, at, code)
   proof sweep.routes_have_no_loops(@layout, group)
   proof sweep.an_open_group_takes_a_run(@model, group, at, at + 1)
@@ -359,12 +355,7 @@ fn Sorter.count_scanned(edit self, readable: Size) -> Size {
 
   gaps = @section.part.gaps
   if @gaps_passed > 0 and gaps.get(@gaps_passed - 1) >= readable { panic("the scan went backward") }
-  while @gaps_passed < gaps.size and gaps.get(@gaps_passed) < readable {
-    invariant @gaps_passed <= gaps.size
-      and (@gaps_passed == 0 or gaps.items[@gaps_passed - 1] < readable)
-
-    @gaps_passed += 1
-  }
+  while @gaps_passed < gaps.size and gaps.get(@gaps_passed) < readable { @gaps_passed += 1 }
 
   proof gaps_ahead(
     @model.gaps,

@@ -179,9 +179,7 @@ pub fn Stack.tally(self, marks: [Size]) -> (Tally, List<Size>) {
   var ahead = List<Size>.filled(@precinct_count, 0), by_code = List<List<Int>>()
   counted = parallel.map(@sections, section => section.count(marks))
   spec by_section = counted
-  prove every number in 0..@sections.size { counted[number].are_for(@sections[number], marks) }
   for number, counts in take counted {
-    invariant by_precinct.size == @precinct_count and ahead.size == @precinct_count
     invariant every precinct in 0..@precinct_count {
       done = readable_in(@sections, number)
       by_precinct[precinct] == count_before(@envelopes, precinct, done)
@@ -206,12 +204,6 @@ pub fn Stack.tally(self, marks: [Size]) -> (Tally, List<Size>) {
     by_code.push(take counts.all)
   }
 
-  prove every precinct in 0..@precinct_count {
-    ahead[precinct] == count_before(@envelopes, precinct, marks.get(precinct) else 0)
-  } by {
-    counts_grow(@envelopes, precinct, @readable, max(marks.get(precinct) else 0, @readable))
-  }
-
   (Tally { by_precinct, unreadable: @unreadable, by_code }, ahead)
 }
 
@@ -226,18 +218,7 @@ fn add_counts(edit totals: [Size], precincts: [u32], by_code: [Int]) {
     totals[precinct] == (old totals)[precinct] or any other in precincts { other == precinct }
   }
 
-  for code, precinct in precincts {
-    invariant every done in 0..code {
-      precincts[done] < totals.size
-        and totals[precincts[done]] == (old totals)[precincts[done]] + by_code[done]
-    }
-
-    invariant every each in 0..totals.size {
-      totals[each] == (old totals)[each] or any done in 0..code { precincts[done] == each }
-    }
-
-    totals[precinct] += by_code[code]
-  }
+  for code, precinct in precincts { totals[precinct] += by_code[code] }
 }
 
 // The position just past a precinct's last envelope that's ahead of `position`, or else 0.
@@ -335,14 +316,9 @@ fn Section.count(self, marks: [Size]) -> Counts {
   for index in 0..@part.stretch_count() {
     invariant position == part.end_of(@part.stretches, index) and identical(unpacker.part, @part)
     invariant are_counts(all, @part.codes, position) and due.is_prefix_of(all_due)
-    invariant are_noted(ahead_of_mark, @part.codes, all_due, due.size)
-    invariant every mark in due { mark.position > position }
 
     stretch = @part.stretch(index)
     while position < stretch.span.end {
-      invariant stretch.span.start <= position <= stretch.span.end
-        and identical(unpacker.part, @part)
-      invariant are_counts(all, @part.codes, position) and due.is_prefix_of(all_due)
       invariant are_noted(ahead_of_mark, @part.codes, all_due, due.size)
       invariant every mark in due { mark.position > position }
 
@@ -351,7 +327,6 @@ fn Section.count(self, marks: [Size]) -> Counts {
       position = end
       while due.last() is some(mark) and mark.position == position {
         invariant due.is_prefix_of(all_due) and every other in due { other.position >= position }
-        invariant are_noted(ahead_of_mark, @part.codes, all_due, due.size)
 
         ahead_of_mark[mark.code] = all[mark.code]
         due.pop()
@@ -382,18 +357,13 @@ inline fn count_span(edit unpacker: Unpacker, stretch: Stretch, span: Span, edit
     }
     :block(number) => {
       count_codes(unpacker.codes(number)[from..to], edit counts)
-      prove unpacker.buffer[from..to] == stored.unpacked[number][from..to]
       prove every each in 0..counts.size {
         counts[each] == count_before(stored.codes, each, span.end)
       } by {
         slice_counts(stored.codes, unpacker.buffer[from..to], each, span.start, to - from)
       }
     }
-    :list(number) => for at, code in unpacker.part.lists[number][from..to] {
-      invariant are_counts(counts, stored.codes, span.start + at)
-
-      counts[code] += 1
-    }
+    :list(number) => for code in unpacker.part.lists[number][from..to] { counts[code] += 1 }
   }
 }
 
@@ -413,9 +383,5 @@ fn count_codes(codes: [ShortCode], edit counts: [Int]) {
     at += 8
   }
 
-  for step, code in codes[at..] {
-    invariant adds_counts(old counts, counts, codes, at + step)
-
-    counts[code] += 1
-  }
+  for code in codes[at..] { counts[code] += 1 }
 }

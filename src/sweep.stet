@@ -169,8 +169,6 @@ pub proof fn one_step(sweep: Sweep, at: Int) {
     sweep.place(at + 1, pile)
       == sweep.place(at, pile) + Int(visits(sweep.layout, sweep.group(at), pile))
   }
-
-  unfold sweep.places(at + 1)
 }
 
 pub proof fn places_rise(sweep: Sweep, start: Int, end: Int) {
@@ -178,10 +176,7 @@ pub proof fn places_rise(sweep: Sweep, start: Int, end: Int) {
   decreases end - start
   claim every pile in 0..sweep.from.size { sweep.place(start, pile) <= sweep.place(end, pile) }
 
-  if start < end {
-    places_rise(sweep, start, end - 1)
-    one_step(sweep, end - 1)
-  }
+  if start < end { places_rise(sweep, start, end - 1) }
 }
 
 pub proof fn groups_stay_open(sweep: Sweep, start: Int, end: Int, group: Int) {
@@ -189,17 +184,11 @@ pub proof fn groups_stay_open(sweep: Sweep, start: Int, end: Int, group: Int) {
   claim if is_open(sweep.layout, sweep.places(start), group) {
     is_open(sweep.layout, sweep.places(end), group)
   }
-
-  places_rise(sweep, start, end)
 }
 
 pub proof fn only_one_can_take(layout: Layout, places: [Int], precinct: Int, group: Int) {
   require can_take(layout, places, precinct, group), group >= 0
   claim next_group(layout, places, precinct) == group
-
-  unfold next_group(layout, places, precinct)
-  prove range_list(0, layout.piles.size)[group] == group
-  prove can_take(layout, places, precinct, next_group(layout, places, precinct))
 }
 
 // Says whether the envelopes from `start` up to `end` all join this group.
@@ -217,10 +206,7 @@ pub proof fn places_in_a_run(sweep: Sweep, group: Int, start: Int, end: Int) {
       == sweep.place(start, pile) + if visits(sweep.layout, group, pile) { end - start } else { 0 }
   }
 
-  if start < end {
-    places_in_a_run(sweep, group, start, end - 1)
-    one_step(sweep, end - 1)
-  }
+  if start < end { places_in_a_run(sweep, group, start, end - 1) }
 }
 
 pub proof fn an_open_group_takes_a_run(sweep: Sweep, group: Int, start: Int, end: Int) {
@@ -235,6 +221,5 @@ pub proof fn an_open_group_takes_a_run(sweep: Sweep, group: Int, start: Int, end
     an_open_group_takes_a_run(sweep, group, start, end - 1)
     places_in_a_run(sweep, group, start, end - 1)
     groups_stay_open(sweep, start, end - 1, group)
-    only_one_can_take(sweep.layout, sweep.places(end - 1), sweep.precinct(end - 1), group)
   }
 }

@@ -51,9 +51,6 @@ pub fn TrayLog.new(
   var pass = 0
   for pile in scanned_pile + 1..layout.piles.size {
     invariant starts.size == pile + 1 and first_trays.size == layout.piles.size
-    invariant every later in 0..starts.size {
-      every earlier in 0..later { starts[earlier] <= starts[later] }
-    }
 
     while pile >= layout.piles_by_pass[pass].end { pass += 1 }
     load = layout.loads[pass][layout.piles[pile].bin]
@@ -133,8 +130,6 @@ pub fn fill_trays(layout: Layout, pass: Size, logs: [TrayLog]) -> Handling {
 
   piles = layout.piles_by_pass[pass]
   for pile in piles.start..piles.end {
-    invariant handling.loads == layout.loads[pass] and is_from_logs(handling, layout, logs, pass)
-
     copy_trays(edit handling, layout, pass, pile, layout.piles[pile].bin, logs)
   }
 
@@ -157,12 +152,8 @@ inline fn copy_trays(
     invariant is_from_logs(handling, layout, logs, pass)
 
     for slot in log.starts[pile]..log.starts[pile + 1] {
-      invariant is_from_logs(handling, layout, logs, pass)
-
       (tray, after) =
         (log.first_trays.get(pile) + slot - log.starts[pile], log.filled_after.get(slot))
-      prove after == 0 or has_note(log.notes, pile, tray, after)
-      prove after == 0 or is_logged(layout, logs, pass, bin, tray, after)
       handling.set_moment(bin, tray, after)
     }
   }

@@ -6,8 +6,6 @@ proof fn more_lines(lines: [u8], rest: [u8], is_first: Bool) {
   claim names_in(unmarked(lines + rest, is_first))
     == names_in(unmarked(lines, is_first)) + names_in(rest)
 
-  prove unmarked(lines + rest, is_first) == unmarked(lines, is_first) + rest
-
   reading.names_join(unmarked(lines, is_first), rest)
 }
 
@@ -17,14 +15,7 @@ proof fn next_line(lines: [u8], line: [u8], is_first: Bool) {
     == names_in(unmarked(lines, is_first))
       + [name_on(unmarked(line, is_first and lines.is_empty()))]
 
-  bare = unmarked(line, is_first and lines.is_empty())
-  reading.one_more_line(bare + ['\n'], 0, bare.size + 1)
-  prove names_in(bare + ['\n']) == [name_on(bare)]
-  if lines.is_empty() {
-    prove unmarked(lines + line + ['\n'], is_first) == bare + ['\n']
-  } else {
-    more_lines(lines, line + ['\n'], is_first)
-  }
+  if lines.is_empty() {} else { more_lines(lines, line + ['\n'], is_first) }
 }
 
 proof fn an_unreadable_line(text: [u8], at: Int) {
@@ -33,9 +24,6 @@ proof fn an_unreadable_line(text: [u8], at: Int) {
     text[at] == '?',
     text[at + 1] == '\n'
   claim names_in(text[..at + 2]) == names_in(text[..at]) + [unreadable_mark.bytes]
-
-  prove text[at..at + 1] == unreadable_mark.bytes
-  prove name_on(unreadable_mark.bytes) == unreadable_mark.bytes
 
   reading.one_more_line(text, at, at + 2)
 }
@@ -63,7 +51,6 @@ proof fn repeated_lines(text: [u8], line: [u8], at: Int, count: Int, end: Int) {
   if count > 0 {
     start = end - line.size - 1
     repeated_lines(text, line, at, count - 1, start)
-    prove text[start..end - 1] == line
     reading.one_more_line(text, start, end)
   }
 }
@@ -91,8 +78,6 @@ proof fn equal_lines(text: [u8], at: Size, size: Size, count: Size) {
   if count > 0 {
     equal_lines(text, at, size, count - 1)
     start = at + (count - 1) * (size + 1)
-    unfold line_at(text[at..], size, count - 1)
-    prove line_at(text[at..], size, count - 1) == text[start..start + size]
     reading.one_more_line(text, start, start + size + 1)
   }
 }
@@ -123,11 +108,8 @@ pub proof fn pieces_join(text: [u8], start: Int, end: Int) {
     == scanned_in(text[..start], true) + scanned_in(text[start..end], start == 0)
 
   (front, back) = (text[..start], text[start..end])
-  prove text[..end] == front + back
-  prove names_in([]).is_empty()
   if 0 < start < end {
     more_lines(front, back, true)
     more_lines(front, back + ['\n'], true)
-    prove text[..end] + ['\n'] == front + (back + ['\n'])
   }
 }

@@ -7,13 +7,6 @@ spec fn walk_of(envelopes: [Precinct], at: Int) -> Int {
   walk_for(envelopes, precinct) + Int(at < mark_for(envelopes, precinct))
 }
 
-proof fn passed_if_behind(envelopes: [Precinct], precinct: Int) {
-  claim (passed_of(envelopes, precinct) > 0)
-    == (end_of_last(envelopes, precinct, mark_for(envelopes, precinct)) > 0)
-
-  stack.counts_grow(envelopes, precinct, 0, mark_for(envelopes, precinct))
-}
-
 // When a precinct's turn comes, all of the earlier ones' envelopes have been picked up.
 proof fn none_is_left_behind(envelopes: [Precinct], at: Int, precinct: Int) {
   require 0 <= at < envelopes.size, envelopes[at] < precinct
@@ -21,9 +14,6 @@ proof fn none_is_left_behind(envelopes: [Precinct], at: Int, precinct: Int) {
   claim walk_of(envelopes, at) + Int(at >= mark_for(envelopes, precinct))
     <= walk_for(envelopes, precinct)
 
-  passed_if_behind(envelopes, precinct - 1)
-  unfold mark_for(envelopes, precinct)
-  unfold walk_for(envelopes, precinct)
   if envelopes[at] < precinct - 1 { none_is_left_behind(envelopes, at, precinct - 1) }
 }
 
@@ -32,10 +22,6 @@ proof fn placed_as_walked(envelopes: [Precinct], found: Sequences, at: Int) {
     0 <= at < envelopes.size,
     envelopes[at] < found.placements.size
   claim found.number_of(envelopes, at) == walk_of(envelopes, at)
-
-  (precinct, mark) = (envelopes[at], mark_for(envelopes, envelopes[at]))
-  stack.counts_grow(envelopes, precinct, min(at, mark), max(at, mark))
-  stack.counts_grow(envelopes, precinct, at, envelopes.size)
 }
 
 proof fn walking_sorts(envelopes: [Precinct], found: Sequences) {
@@ -66,12 +52,7 @@ proof fn no_split_beats_walking(envelopes: [Precinct], other: Split, precinct: I
   claim walk_for(envelopes, precinct)
     <= (other.numbers.get(mark_for(envelopes, precinct) - 1) else 0)
 
-  if precinct > 0 {
-    no_split_beats_walking(envelopes, other, precinct - 1)
-    passed_if_behind(envelopes, precinct - 1)
-    unfold mark_for(envelopes, precinct)
-    unfold walk_for(envelopes, precinct)
-  }
+  if precinct > 0 { no_split_beats_walking(envelopes, other, precinct - 1) }
 }
 
 proof fn one_walk_if_ordered(envelopes: [Precinct], precinct: Int) {
@@ -79,8 +60,5 @@ proof fn one_walk_if_ordered(envelopes: [Precinct], precinct: Int) {
   decreases precinct
   claim walk_for(envelopes, precinct) == 0
 
-  if precinct > 0 {
-    one_walk_if_ordered(envelopes, precinct - 1)
-    passed_if_behind(envelopes, precinct - 1)
-  }
+  if precinct > 0 { one_walk_if_ordered(envelopes, precinct - 1) }
 }

@@ -88,8 +88,6 @@ proof fn open_routes_have_no_loops(routing: Routing, model: Sweep, precincts: [u
       every other in 0..pass { routing.pile(code, other) != routing.pile(code, pass) }
     }
   } by {
-    prove has_no_route(routing, Code(code))
-      or has_open_route(routing, model, precincts, at, Code(code))
     if not has_no_route(routing, code) {
       sweep.routes_have_no_loops(model.layout, routing.pile(code, routing.pass_count - 1))
     }
@@ -140,11 +138,7 @@ proof fn routes_hold_while_allowed(
   routes_hold_while_allowed(counters, model, precincts, start, codes, count - 1)
   prove model.from.size > 0 and routing.pass_count > 0
   prove not routing.visits(code, scanned_pile)
-  prove routing.pile(code, 0) != scanned_pile
-  prove has_open_route(routing, model, precincts, start, code)
   group = routing.pile(code, routing.pass_count - 1)
-  prove routing.visits(code, group) and 0 <= group < model.from.size
-  prove model.place(at, group) < model.layout.pile(group).end
   sweep.groups_stay_open(model, start, at, group)
   sweep.only_one_can_take(model.layout, model.places(at), model.precinct(at), group)
   sweep.one_step(model, at)
@@ -215,6 +209,4 @@ proof fn gaps_ahead(gaps: [Size], envelope: Int, count: Int) {
   require 0 <= count <= gaps.size,
     every number in 0..gaps.size { (gaps[number] <= envelope) == (number < count) }
   claim position_in_scan(gaps, envelope) == envelope + count
-
-  prove every end in 0..=gaps.size { gaps[..end].count(gap => gap <= envelope) == min(end, count) }
 }
