@@ -37,7 +37,7 @@ pub fn make(stack: Stack, machine: Machine) -> Plan {
   claim result.is_within_capacity(stack) and result.course.keeps_to(machine.bins, stack.readable)
 
   // The counts are real and add up, and just the unreadable envelopes go to review.
-  claim result.adds_up(stack)
+  claim result.adds_up(stack) and result.tally.is_for(stack)
 
   // No plan takes fewer passes, and an ordered stack takes none.
   claim is_fewest(result.handlings.size, stack, machine.bins)
@@ -74,7 +74,7 @@ pub spec fn Plan.adds_up(self, stack: Stack) -> Bool {
 
 // Returns the sequences, the tally, and how many passes they need.
 fn choose_passes(stack: Stack, bins: radix.Base) -> (Sequences, Tally, Size) {
-  claim is_fewest(result.2, stack, bins)
+  claim is_fewest(result.2, stack, bins) and result.1.is_for(stack)
   claim if stack.is_ordered() { result.2 == 0 }
 
   // The rules for that many passes sort the stack, whatever the simulation may say.
@@ -123,7 +123,7 @@ fn simulated(
   pass_count: Size,
 ) -> Plan fails Fault {
   claim if succeeds {
-    result.machine == machine and result.handlings.size == pass_count
+    result.machine == machine and result.tally == tally and result.handlings.size == pass_count
   }
 
   claim if succeeds {

@@ -65,7 +65,7 @@ pub fn find(stack: Stack) -> (Sequences, Tally) {
 
   // An ordered stack is at most one sequence.
   claim if stack.is_ordered() { result.0.count <= 1 }
-  claim result.0.placements.size == stack.precinct_count
+  claim result.0.placements.size == stack.precinct_count and result.1.is_for(stack)
 
   search_limit = search_speedup * stack.sections.sum(section => section.part.run_count())
   marks = walk_by_search(stack, search_limit) catch SearchTooLong {} { walk_by_index(stack) }

@@ -166,6 +166,12 @@ pub inline fn Stack.each_unreadable<E>(self, visit: fn(Size) fails E) {
 // How many envelopes of each kind a stack has. `by_code` has a list for each section.
 pub data Tally { by_precinct: List<Size>, unreadable: Size, by_code: List<List<Int>> }
 
+pub spec fn Tally.is_for(self, stack: Stack) -> Bool {
+  @by_precinct.size == stack.precinct_count and every precinct in 0..stack.precinct_count {
+    @by_precinct[precinct] == count_before(stack.envelopes, precinct, stack.readable)
+  }
+}
+
 // Counts the envelopes. `marks` has a position for each precinct, and the list that's returned has
 // how many of the precinct's envelopes are ahead of that.
 pub fn Stack.tally(self, marks: [Size]) -> (Tally, List<Size>) {
