@@ -35,7 +35,7 @@ pub fn check(
     check_stacking(layout, pass, machine)
     check_rules(layout, pass, reached, rules)
     spec given = given.with_item_at(pass, rules)
-    reached = reached.map(pile => layout.piles[pile].source)
+    for edit pile in reached { pile = layout.piles[pile].source }
   }
 
   proof_only(given)

@@ -1,9 +1,13 @@
 // Works out the instructions for one pass through the sorter.
+import parallel
 import ./packed { Packed }
 import ./part { Span }
 import ./radix
 import ./sequences { Placement }
 import ./stack { Stack }
+
+// Fewer wouldn't repay working out their rules on all cores.
+const many_precincts = 20_000
 
 pub type Capacity = Int where it >= 1, "has to be 1 or more"
 
@@ -40,7 +44,11 @@ pub fn rules_for(placements: [Placement], machine: Machine, pass: Size) -> List<
 
   claim are_planned(result, placements, machine.bins, pass)
 
-  placements.map(placement => rule_for(placement, machine.bins, pass))
+  if placements.size < many_precincts {
+    placements.map(placement => rule_for(placement, machine.bins, pass))
+  } else {
+    parallel.map(placements, placement => rule_for(placement, machine.bins, pass))
+  }
 }
 
 pub spec fn are_planned(

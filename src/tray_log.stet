@@ -59,7 +59,7 @@ pub fn TrayLog.new(
       end: trays_filled(load, to[pile], capacity),
     }
 
-    first_trays.set(pile, trays.start)
+    if trays.size() > 0 { first_trays.set(pile, trays.start) }
     starts.push(starts[pile] + trays.size())
   }
 
