@@ -10,16 +10,17 @@
 - **Which plans count toward "fewest"?** Those in which a pass feeds the whole stack, and each bin's
   envelopes are restacked together, in the order they arrived. Nobody turns a pile over, or slips
   one bin's trays between another's.
-- **Does the simulated run have to check emptyings that were planned apart from it?** Taken as no.
-  It checks the bin assignments, and the plan's emptyings are the moments when its own bins filled.
 
 ## Rules that must always hold
 1. If I follow the plan, the precincts end up in the order that I asked for.
 2. No envelope is lost or counted twice: after every pass, the stack and the review pile add up to
    what was scanned.
-3. No bin ever holds more than its capacity, and the plan uses no bin that I don't have.
+3. No bin ever holds more than its capacity, and the plan uses no bin that I don't have. That
+   includes the review bin. The emptyings may come from the simulation only so long as this is
+   proved of them, or checked on each run.
 4. Every unreadable envelope ends up in the review pile, and no other does.
 5. No plan would take fewer passes, and a stack that's already in order takes none.
+6. The plan is for the stack that I scanned, envelope for envelope.
 
 ## Other rules
 - Space around a name is ignored. Names that differ in any other way, such as `07` and `7` or `elm`

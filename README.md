@@ -100,29 +100,36 @@ the plan lists.
 
 ## How sure it is
 
-**Proved:**
-- The number of passes is the fewest digits that can number the sequences that were found, and is 0
-  exactly when there's at most one. Finding the fewest sequences is only tested.
-- Every precinct is assigned to numbered bins that the machine has, and never to the review bin.
-- As the simulation shares out the precincts among a pass's bins, their total stays the same, and it
-  accepts the last pass only if the shares are then in order of precinct. That it follows single
-  envelopes correctly, and notices when two precincts end up mixed, is only tested.
+The claims are about the code that main calls. src/course.stet says what a real sorter does with a
+plan, and src/reading.stet what a scan's text means. The rules are claimed in those words, at the
+top of `make` in src/plan.stet and in src/input.stet. No claim rules out a panic.
 
-**Checked on every run,** by simulating the whole plan before printing it: the precincts end in the
-requested order with all their envelopes, the count holds after each pass, no readable envelope goes
-to review, and each bin is emptied as often as its load needs. A plan that failed would stop the
-program, unprinted. The emptyings come from the simulation itself, so nothing else checks their
-exact moments as the program runs.
+**Proved:**
+- The stored stack has just the envelopes on the scan's lines, in order, each with its own name or
+  as unreadable. That holds through the line cache, runs and packed blocks, for a stream or a file
+  in any number of pieces, so long as the file doesn't change while it's read.
+- The sequences sort the stack, and no way of splitting it has fewer. No way of sending envelopes to
+  these bins sorts it in fewer passes, and an ordered stack takes none.
+- The planner's assignments sort the stack, and "first N" is always enough to tell a split
+  precinct's two parts apart. This doesn't rely on the simulation.
+- Every precinct is assigned to numbered bins that the machine has, and never to the review bin.
+
+**Checked on every run,** by simulating the whole plan before printing it. A plan that failed would
+stop the program, unprinted. It's proved that for any plan that passes, on a real sorter:
+- The precincts end in order, even those that share a pile.
+- No bin gets more than its capacity without being emptied, the review bin included, and each is
+  exactly full when it's emptied during a pass.
+- Each bin gets just the number of envelopes that the plan says. After each pass, or after taking
+  envelopes by hand, the stack and the review pile add up to what was scanned.
+- The envelopes that are taken by hand are just the unreadable ones.
 
 **Only tested:**
-- That the simulation accepts just the assignments that sort the stack, and empties each bin as it
-  fills, against a plain version that really restacks. Its claims that the counts add up, after a
-  pass or after taking envelopes out by hand, are tested and not yet proved.
-- That the whole plan is the plain version's, word for word, on generated stacks. For scans of up to
-  30 million envelopes, its checksum is compared with that from before the program was tuned.
-- That no plan has fewer passes, against a search of all plans for every stack of up to five
-  envelopes, on two and three bins. On longer stacks, the sequences are compared with those that a
-  plain version finds.
-- That an ordered stack takes no pass.
-- Reading and storing the scan, ordering the names, and the plan's wording, which a test follows
-  line by line.
+- That the simulation never refuses a right plan, which would be a panic. Tests try every stack of
+  up to five envelopes, a split precinct at every carry, and generated stacks in several sections.
+- The plan's wording. The assignments and emptyings that the report asks for are proved to be the
+  simulated ones, but not that it prints them all, or rightly. A test follows the printed plan line
+  by line, and another compares it word for word with a plain version's. For scans of up to 30
+  million envelopes, its checksum is compared with that from before the program was tuned.
+- Which order is wanted: reading the order file, or sorting the names. Once an order has been read,
+  it's proved to be the one that's used.
+- Opening the scan and finding its size, refusing bad lines, and the exit codes.
