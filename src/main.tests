@@ -58,6 +58,15 @@ test "a bad line is named, and no plan is printed" with scenarios {
   })
 }
 
+test "an invisible character doesn't make a precinct of its own" with scenarios {
+  with_tool(() => {
+    expect run_command("-b 2 -c 5", input: "\u{feff}Oak\nElm\n" + "\u{feff}?\nElm\n")
+      == refusal(1, "standard input, line 3: the line has the invisible character U+FEFF")
+    expect run_command("-b 2 -c 5", input: "Elm\nOak\nElm\u{a0}\n")
+      == refusal(1, "standard input, line 3: the line has the invisible character U+00A0")
+  })
+}
+
 test "a missing file or an impossible machine is refused" with scenarios {
   with_tool(() => {
     expect run_command("x -b 2 -c 5") == refusal(2, "\"x\": no such file or folder")
