@@ -23,10 +23,12 @@
 6. The plan is for the stack that I scanned, envelope for envelope.
 
 ## Other rules
-- Space around a name is ignored. Names that differ in any other way, such as `07` and `7` or `elm`
-  and `Elm`, are different precincts.
+- Plain spaces and tabs around a name are ignored. Names that differ in any other way, such as `07`
+  and `7` or `elm` and `Elm`, are different precincts.
 - A blank line is refused, since it might be an envelope whose scan was lost. So is a name that
   isn't UTF-8 or has a control character.
+- A name is refused if it starts or ends with any other space or invisible character, such as a
+  no-break space. A byte-order mark is ignored at the start of a file, and refused anywhere else.
 - A scanned precinct that the requested order leaves out is refused, and not sent to review. A
   precinct in the order that has no envelopes is left out of the plan.
 - An order can't list a precinct twice, or list `?`.

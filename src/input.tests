@@ -40,7 +40,10 @@ test "a line can be longer than a piece" {
 }
 
 test "only the file's own byte-order mark is dropped" {
-  expect read_in(each(1..=4), "\u{feff}a\n\u{feff}a\n").names == ["a", "\u{feff}a"]
+  expect read_in(each(1..=4), "\u{feff}a\n\u{feff}a\n") fails BadFile {
+    name: "scan",
+    line: BadLine { number: 2, problem: :invisible('\u{feff}') },
+  }
 }
 
 test "a file that has become shorter is refused" {

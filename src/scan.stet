@@ -1,6 +1,7 @@
 // Reads a scan, which has a line for each envelope, and puts its precincts in the requested order.
 import masks
 import parallel
+import unicode
 import ./line_cache { LineCache, line_at }
 import ./part { Code, Part, Span }
 import ./reading { is_named, is_readable, is_whole_lines, name_on, names_in, spells }
@@ -21,13 +22,20 @@ pub spec fn Scan.has_just(self, scanned: [List<u8>]) -> Bool {
 }
 
 // What can be wrong with a line of a scan or of an order.
-pub type Problem = blank | not_text | mark_in_order | repeated(Text) | not_in_order(Text)
+pub type Problem =
+  | blank
+  | not_text
+  | invisible(Char)
+  | mark_in_order
+  | repeated(Text)
+  | not_in_order(Text)
 
 Problem is Shown {
   fn text(self) -> Text {
     match self {
       :blank => "the line is blank"
       :not_text => "the line isn't UTF-8, or has a control character"
+      :invisible(char) => "the line has the invisible character U+{Int(char).hex(4).upper_ascii()}"
       :mark_in_order => "? stands for an unreadable envelope, and can't be a precinct"
       :repeated(name) => "precinct {name} is listed twice"
       :not_in_order(name) => "precinct {name} isn't in the requested order"
@@ -87,13 +95,22 @@ pub spec fn has_no_repeats(names: [Text]) -> Bool {
   }
 }
 
-// Names are printed in the plan, so they have to be safe to show on a terminal.
+// Names are printed in the plan, so they have to be safe to show on a terminal. One with an
+// invisible character at either end would pass for another name, a ? or a blank. A byte-order mark
+// inside one is where two files were joined without a line ending.
 fn checked_name(name: [u8]) -> Text {
   if name.is_empty() { fail Problem.blank }
   text = name.utf8() else fail Problem.not_text
-  if text.chars.any(char => char.is_unsafe_to_print()) { fail Problem.not_text }
+  for (at, char) in unicode.char_indices(text) {
+    if char.is_unsafe_to_print() { fail Problem.not_text }
+    is_outermost = at == 0 or at + char.utf8_size() == text.size
+    if char == '\u{feff}' or (is_outermost and is_invisible(char)) { fail Problem.invisible(char) }
+  }
+
   text
 }
+
+fn is_invisible(char: Char) -> Bool { char.is_space() or unicode.is_default_ignorable(char) }
 
 pub data BadLine { number: Int, problem: Problem }
 

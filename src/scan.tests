@@ -154,3 +154,9 @@ test "a line that looks like a name, a ? or a blank never becomes another precin
     }
   }
 }
+
+test "a name may have a joiner or any space inside it, but not a byte-order mark" {
+  name = each("Oak\u{a0}Hill", "علی\u{200c}آباد", "第1\u{3000}区", "Cafe\u{301}")
+  expect scan_of([name], order_of([name])).names == [name]
+  expect scan_of(["Oak\u{feff}Elm"]) fails BadLine { number: 1, problem: :invisible('\u{feff}') }
+}
