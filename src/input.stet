@@ -30,7 +30,7 @@ pub fn read_order(path: Path) -> Order {
 // Reads standard input if there's no path.
 pub fn read_scan(path: Path?, take requested: Order?) -> Scan {
   claim before read_stream(stream, _) { stream.position() == 0 and stream.end == system.no_limit }
-  claim if succeeds and requested is some(order) { order.names.is_prefix_of(result.names) }
+  claim if succeeds and requested is some(order) { result.names == order.names }
 
   opened = if path is some(named) { some(io.open(named)) } else { io.open_stdin() }
   file = take opened else return read_stream(io.stdin(), requested)

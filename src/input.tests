@@ -27,6 +27,15 @@ test "every piece follows the requested order" {
   expect letters_of(read_in(each(1..=6), "x\ny\n?\nz\nx\n", order).stack) == "cd?ac"
 }
 
+test "every piece refuses a precinct that the order leaves out" {
+  var order = Order.new(), lines = List<Text>.filled(5, "x")
+  order.add_line("x")
+  number = each(1..=5)
+  lines[number - 1] = "y"
+  expect read_in(each(1..=5), lines.join("\n"), order) fails BadFile { line, .. }
+    and line == BadLine { number, problem: :not_in_order("y") }
+}
+
 test "the first bad line is named, by its number in the whole file" {
   expect read_in(each(1..=9), "a\n?\nb\nc\n?\n\nd\n\te\tf\n") fails BadFile {
     name: "scan",

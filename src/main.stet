@@ -26,6 +26,13 @@ Options is cli.Cli {
 }
 
 fn read_scan(options: Options) -> Scan {
+  // If an order is asked for, the precincts are just the ones that were read from it, in its order.
+  claim if succeeds and options.order is some(file) {
+    any input.read_order(path) returned order {
+      path == file.path() and result.names == order.names
+    }
+  }
+
   requested = if options.order is some(file) { some(input.read_order(file.path())) } else { none }
   input.read_scan(options.scan?.path(), requested)
 }
@@ -35,6 +42,11 @@ fn report_error(exit_code: u8, message: Str) -> u8 {
 }
 
 fn main() -> u8 {
+  // The options are those on the command line.
+  claim before read_scan(asked) {
+    any cli.read<Options> returned given { identical(asked, given) }
+  }
+
   // What's printed is the plan for the scan that was read, on the sorter that was asked for.
   claim before output.print_plan(printed, listed) {
     any read_scan(asked) returned read {
@@ -44,6 +56,7 @@ fn main() -> u8 {
         and printed.is_followed(read.stack)
         and printed.course.sorts(read.stack.envelopes)
         and printed.is_within_capacity(read.stack)
+        and printed.course.keeps_to(asked.bins, read.stack.readable)
         and printed.adds_up(read.stack)
         and plan.is_fewest(printed.handlings.size, read.stack, asked.bins)
     }

@@ -409,11 +409,12 @@ pub fn Reader.finish(take self) -> Piece fails BadLine {
 // Lays the pieces end to end. They have to have been read with the same `requested`.
 pub fn join(take pieces: List<Piece>, take requested: Order?) -> Scan {
   claim result.has_just(all_scanned(pieces)) and has_no_repeats(result.names)
-  claim if requested is some(wanted) { wanted.names.is_prefix_of(result.names) }
+  claim if requested is some(wanted) { result.names == wanted.names }
 
   spec given = pieces
   was_requested = requested is not none
   var order = requested else Order.new(), numbered = List<(Part, List<u32>)>()
+  listed_count = order.numbers.size
   spec listed = order.names
   for done, piece in take pieces {
     invariant numbered.size == done and listed.is_prefix_of(order.names)
@@ -424,6 +425,10 @@ pub fn join(take pieces: List<Piece>, take requested: Order?) -> Scan {
 
     Piece { part, names, .. } = take piece
     numbered.push((part, order.number_all(names)))
+  }
+
+  if was_requested and order.numbers.size > listed_count {
+    panic("a piece was read without the requested order")
   }
 
   spec unsorted = order.names
