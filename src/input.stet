@@ -29,17 +29,34 @@ pub fn read_order(path: Path) -> Order {
 
 // Reads standard input if there's no path.
 pub fn read_scan(path: Path?, take requested: Order?) -> Scan {
-  claim before read_stream(stream, _) { stream.position() == 0 and stream.end == system.no_limit }
+  // The stack has all that's in the file or on standard input, and nothing else.
+  claim never uses files except [files.read]
+  claim every text: List<u8> {
+    if succeeds and path is some(named) and io.holds(named.display(), text) {
+      result.has_just(scanned_in(text, true))
+    }
+  }
+
+  claim every text: List<u8> {
+    if succeeds and path is none and stdin_holds(text) { result.has_just(scanned_in(text, true)) }
+  }
+
   claim if succeeds and requested is some(order) { result.names == order.names }
 
   opened = if path is some(named) { some(io.open(named)) } else { io.open_stdin() }
   file = take opened else return read_stream(io.stdin(), requested)
-  stat = file.stat()
-  if stat.kind is not :file or stat.size < 2 * smallest_piece {
-    return read_stream(file.into_reader(), requested)
-  }
+  if file.stat().kind is not :file { return read_stream(file.into_reader(), requested) }
 
-  read_pieces(file, stat.size, min(stat.size / smallest_piece, cores.count()), requested)
+  size = file.size()
+  if size < 2 * smallest_piece { return read_stream(file.into_reader(), requested) }
+  read_pieces(file, size, min(size / smallest_piece, cores.count()), requested)
+}
+
+// Standard input is read as a file if it was redirected from one, and otherwise as a stream.
+spec fn stdin_holds(text: [u8]) -> Bool {
+  (every io.open_stdin() returned opened {
+    if opened is some(file) { io.holds(file.name, text) }
+  }) and (every io.stdin() returned stream { io.holds(stream.name, text) })
 }
 
 fn read_stream(take stream: io.Reader, take requested: Order?) -> Scan {

@@ -26,6 +26,13 @@ Options is cli.Cli {
 }
 
 fn read_scan(options: Options) -> Scan {
+  // The scan is the one that was asked for, just as it was read.
+  claim if succeeds {
+    any input.read_scan(path, _) returned read {
+      path == options.scan?.path() and identical(result, read)
+    }
+  }
+
   // If an order is asked for, the precincts are just the ones that were read from it, in its order.
   claim if succeeds and options.order is some(file) {
     any input.read_order(path) returned order {
