@@ -39,6 +39,9 @@ pub fn make(stack: Stack, machine: Machine) -> Plan {
   // The counts are real and add up, and just the unreadable envelopes go to review.
   claim result.adds_up(stack) and result.tally.is_for(stack)
 
+  // The sequences that the plan lists sort the stack, and no way of splitting it has fewer.
+  claim result.sequences.are_fewest(stack.envelopes)
+
   // No plan takes fewer passes, and an ordered stack takes none.
   claim is_fewest(result.handlings.size, stack, machine.bins)
   claim if stack.is_ordered() { result.handlings.is_empty() }
@@ -74,6 +77,7 @@ pub spec fn Plan.adds_up(self, stack: Stack) -> Bool {
 
 // Returns the sequences, the tally, and how many passes they need.
 fn choose_passes(stack: Stack, bins: radix.Base) -> (Sequences, Tally, Size) {
+  claim result.0.are_fewest(stack.envelopes)
   claim is_fewest(result.2, stack, bins) and result.1.is_for(stack)
   claim if stack.is_ordered() { result.2 == 0 }
 
@@ -123,7 +127,10 @@ fn simulated(
   pass_count: Size,
 ) -> Plan fails Fault {
   claim if succeeds {
-    result.machine == machine and result.tally == tally and result.handlings.size == pass_count
+    result.machine == machine
+      and result.sequences == found
+      and result.tally == tally
+      and result.handlings.size == pass_count
   }
 
   claim if succeeds {

@@ -55,13 +55,16 @@ pub spec fn Sequences.number_of(self, envelopes: [Precinct], at: Int) -> Int {
   placement.sequence + Int(count_before(envelopes, precinct, at) < placement.passed)
 }
 
+// Says whether the sequences sort the stack, and no way of splitting it has fewer.
+pub spec fn Sequences.are_fewest(self, envelopes: [Precinct]) -> Bool {
+  @split(envelopes).sorts(envelopes) and every other: Split {
+    if other.sorts(envelopes) { @count <= other.count }
+  }
+}
+
 // Returns the stack's tally too, since the same sweep counts both.
 pub fn find(stack: Stack) -> (Sequences, Tally) {
-  // The sequences sort the stack, and no way of splitting it has fewer.
-  claim result.0.split(stack.envelopes).sorts(stack.envelopes)
-  claim every other: Split {
-    if other.sorts(stack.envelopes) { result.0.count <= other.count }
-  }
+  claim result.0.are_fewest(stack.envelopes)
 
   // An ordered stack is at most one sequence.
   claim if stack.is_ordered() { result.0.count <= 1 }
