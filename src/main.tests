@@ -28,6 +28,17 @@ test "the requested order replaces the natural one" with scenarios {
   })
 }
 
+test "an order file's lines are read as a scan's are" with scenarios {
+  with_tool(() => {
+    wanted = run_command("scan -b 2 -c 5 -o order")
+    write_file("order", "\u{feff}10\r\n 9\t\r\n2")
+    expect run_command("scan -b 2 -c 5 -o order") == wanted
+
+    write_file("order", "10\n\n9\n2\n")
+    expect run_command("scan -b 2 -c 5 -o order") == refusal(1, "order, line 2: the line is blank")
+  })
+}
+
 test "an empty scan needs nothing done" with scenarios {
   with_tool(() => {
     expect run_command("-b 2 -c 1", input: "") == CommandResult {
