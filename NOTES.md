@@ -10,6 +10,15 @@
 - **Which plans count toward "fewest"?** Those in which a pass feeds the whole stack, and each bin's
   envelopes are restacked together, in the order they arrived. Nobody turns a pile over, or slips
   one bin's trays between another's.
+- **Should a scan that may have been cut short be refused?** Taken as no. An empty scan gets a plan
+  with nothing to do, and the last line needs no line ending. So with no order file, a scan that
+  stops at `PCT-04` gains a precinct of that name. The tool could require the line ending, or be
+  told how many envelopes to expect.
+- **Are names that only look alike one precinct?** Taken as no. With no order file, `Oak Hill` with
+  a plain space and with a no-break one are two, and so is `Étang` with its accent stored in two
+  ways. They could be merged, or refused.
+- **Should the default order ignore case and accents?** Taken as no, so `Zion` comes before
+  `de Soto` and `Étang`.
 
 ## Rules that must always hold
 1. If I follow the plan, the precincts end up in the order that I asked for.

@@ -82,7 +82,8 @@ That takes about 10 ms and 6 MB. On four cores, with 12 bins of 400 and the plan
 The stack is stored once, at 1 byte an envelope for up to 256 precincts, 1.5 for up to 4,096, 2 for
 up to 65,536 and 4 beyond that. A long run from one precinct takes a few bytes in all. Each precinct
 adds 200 bytes or more, and each emptying of a bin about 8. A stack that's neither well shuffled nor
-in long runs, or has very many precincts, needs an index of up to 4 more bytes an envelope.
+in long runs, or has very many precincts, needs an index of up to 4 more bytes an envelope. If
+there's no pass, each run of unreadable envelopes adds about 16.
 
 A file of 2 MB or more is read and simulated on all cores, and a pipe on one. `STET_CORES` sets how
 many there are. Reading is quickest when the lines are all of one length, up to 16 bytes.
@@ -102,14 +103,16 @@ the plan lists.
 
 The claims are about the code that main calls. src/course.stet says what a real sorter does with a
 plan, and src/reading.stet what a scan's text means. The rules are claimed in those words, at the
-top of `make` in src/plan.stet and in src/input.stet. No claim rules out a panic.
+top of `make` in src/plan.stet, and in src/input.stet and src/main.stet. No claim rules out a panic.
 
 **Proved:**
 - The stored stack has just the envelopes on the scan's lines, in order, each with its own name or
-  as unreadable. That holds through the line cache, runs and packed blocks, for a stream or a file
-  in any number of pieces, so long as the file doesn't change while it's read.
-- The sequences sort the stack, and no way of splitting it has fewer. No way of sending envelopes to
-  these bins sorts it in fewer passes, and an ordered stack takes none.
+  as unreadable. That holds from opening the file or standard input, through the line cache, runs
+  and packed blocks, in any number of pieces, so long as the file doesn't change while it's read.
+- The plan's sequences sort the stack, and no way of splitting it has fewer. No way of sending
+  envelopes to these bins sorts it in fewer passes, and an ordered stack takes none.
+- With `--order`, the order that was read from that file is the one that's used. That the scan has
+  added no precinct to it is checked on every run.
 - The planner's assignments sort the stack, and "first N" is always enough to tell a split
   precinct's two parts apart. This doesn't rely on the simulation.
 - Every precinct is assigned to numbered bins that the machine has, and never to the review bin.
@@ -130,6 +133,7 @@ stop the program, unprinted. It's proved that for any plan that passes, on a rea
   simulated ones, but not that it prints them all, or rightly. A test follows the printed plan line
   by line, and another compares it word for word with a plain version's. For scans of up to 30
   million envelopes, its checksum is compared with that from before the program was tuned.
-- Which order is wanted: reading the order file, or sorting the names. Once an order has been read,
-  it's proved to be the one that's used.
-- Opening the scan and finding its size, refusing bad lines, and the exit codes.
+- That the plan says to send `?` to the review bin, and to restack the bins and trays in order. The
+  proofs take both for granted.
+- Which order is wanted: reading the order file, or sorting the names.
+- Accepting good lines and refusing bad ones, and the exit codes.
