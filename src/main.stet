@@ -19,6 +19,7 @@ data Options {
   bins: radix.Base,           // how many bins the sorter has, besides its review bin
   capacity: passes.Capacity,  // how many envelopes a bin holds
   order: cli.File?,           // the precincts in order, one on each line (default: by name)
+  whole: Bool,                // send each precinct to just one bin in each pass
 }
 
 Options is cli.Cli {
@@ -65,7 +66,7 @@ fn main() -> u8 {
         and printed.is_within_capacity(read.stack)
         and printed.course.keeps_to(asked.bins, read.stack.readable)
         and printed.adds_up(read.stack)
-        and plan.is_fewest(printed.handlings.size, read.stack, asked.bins)
+        and (asked.whole or plan.is_fewest(printed.handlings.size, read.stack, asked.bins))
     }
   }
 
@@ -79,7 +80,7 @@ fn main() -> u8 {
   }
 
   machine = passes.Machine { bins: options.bins, capacity: options.capacity }
-  checked = plan.make(stack, machine)
+  checked = if options.whole { plan.make_whole(stack, machine) } else { plan.make(stack, machine) }
   output.print_plan(checked, names) catch e {
     if e.reason is :closed { return closed_pipe_code }
     return report_error(3, "the plan is incomplete: {e}")

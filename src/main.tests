@@ -104,14 +104,16 @@ test "a reader that goes away ends the tool with 141" with scenarios {
 // Has an operator follow the printed plan, and compares the outcome with the order asked for.
 fn expect_plan_works(scanned: List<Text>, order: [Text], bins: Int, capacity: Int) {
   write_file("order", order.join("\n"))
-  result = run_command("-b {bins} -c {capacity} -o order", input: scanned.join("\n"))
-  expect result.exit_code == 0
+  for whole in ["", " --whole"] {
+    result = run_command("-b {bins} -c {capacity} -o order{whole}", input: scanned.join("\n"))
+    expect result.exit_code == 0
 
-  floor = operator.follow(result.stdout, scanned, bins, capacity)
-  wanted = order.flat_map(name => scanned.filter(envelope => envelope == name))
-  expect floor.stack == wanted
-  expect floor.review_pile == scanned.filter(envelope => envelope == "?")
-  expect (floor.passes == 0) == (scanned.filter(envelope => envelope != "?") == wanted)
+    floor = operator.follow(result.stdout, scanned, bins, capacity)
+    wanted = order.flat_map(name => scanned.filter(envelope => envelope == name))
+    expect floor.stack == wanted
+    expect floor.review_pile == scanned.filter(envelope => envelope == "?")
+    expect (floor.passes == 0) == (scanned.filter(envelope => envelope != "?") == wanted)
+  }
 }
 
 type FewBins = Int where 2 <= it <= 4
@@ -141,9 +143,11 @@ fn expect_plain_plan(envelopes: [Size?], precincts: Size, machine: Machine) {
   write_file("order", names.join("\n"))
   write_file("scan", lines.join("\n"))
 
-  wanted = CommandResult { stdout: plain.report(envelopes, names, machine) }
-  for order in ["", " -o order"] {
-    expect run_command("scan -b {machine.bins} -c {machine.capacity}{order}") == wanted
+  for whole in ["", " --whole"] {
+    wanted = CommandResult { stdout: plain.report(envelopes, names, machine, whole != "") }
+    for order in ["", " -o order"] {
+      expect run_command("scan -b {machine.bins} -c {machine.capacity}{order}{whole}") == wanted
+    }
   }
 }
 

@@ -7,14 +7,18 @@ pub type Envelopes = List<Size?>
 
 pub data Place { sequence: Size, passed: Size }
 
-pub fn places(stack: [Size?], precinct_count: Size) -> List<Place> {
+fn positions_in(stack: [Size?], precinct_count: Size) -> List<List<Int>> {
   var positions = List.filled(precinct_count, List<Int>())
   for position, envelope in stack {
     if envelope is some(precinct) { positions[precinct].push(position) }
   }
 
+  positions
+}
+
+pub fn places(stack: [Size?], precinct_count: Size) -> List<Place> {
   var found = List<Place>(), sequence = 0, walked = 0
-  for own in positions {
+  for own in positions_in(stack, precinct_count) {
     passed = own.count(position => position < walked)
     if passed == 0 {
       found.push(Place { sequence, passed })
@@ -29,6 +33,21 @@ pub fn places(stack: [Size?], precinct_count: Size) -> List<Place> {
       sequence += 1
       walked = own[passed - 1] + 1
     }
+  }
+
+  found
+}
+
+// A precinct stays in the sequence if it begins in the scan after the one before it has ended.
+fn whole_places(stack: [Size?], precinct_count: Size) -> List<Place> {
+  var found = List<Place>(), sequence = 0, before = List<Int>()
+  for own in positions_in(stack, precinct_count) {
+    if own.first() is some(first) {
+      if before.any(position => position > first) { sequence += 1 }
+      before = own
+    }
+
+    found.push(Place { sequence, passed: 0 })
   }
 
   found
@@ -67,9 +86,9 @@ pub fn run_pass(stack: [Size?], rules: [Rule], capacity: Int) -> Pass {
   }
 }
 
-pub fn report(scanned: [Size?], names: [Text], machine: Machine) -> Text {
+pub fn report(scanned: [Size?], names: [Text], machine: Machine, is_whole: Bool) -> Text {
   bins = machine.bins
-  found = places(scanned, names.size)
+  found = if is_whole { whole_places(scanned, names.size) } else { places(scanned, names.size) }
   var sizes = List.filled(names.size, 0), sequences = 0, pass_count = 0
   for precinct in scanned.filter_map(envelope => envelope) {
     sizes[precinct] += 1

@@ -8,6 +8,7 @@ import ./radix
 import ./sequences { Sequences }
 import ./simulation
 import ./stack { Stack, Tally }
+import ./whole
 
 // `handlings` has an item for each pass. The first pass sends the unreadable envelopes to review,
 // and if there's no pass, they're listed in `taken_by_hand`. For proofs, `all_rules` has each
@@ -47,6 +48,16 @@ pub fn make(stack: Stack, machine: Machine) -> Plan {
   claim if stack.is_ordered() { result.handlings.is_empty() }
 
   (found, tally, pass_count) = choose_passes(stack, machine.bins)
+  simulated(stack, machine, found, tally, pass_count) catch fault {
+    panic("the plan failed its simulated run: {fault}")
+  }
+}
+
+// Makes a plan that sends each precinct to just one bin in each pass.
+pub fn make_whole(stack: Stack, machine: Machine) -> Plan {
+  found = whole.sequences_for(whole.extents_in(stack))
+  pass_count = radix.passes_needed(found.count, machine.bins)
+  (tally, _) = stack.tally(List<Size>.filled(stack.precinct_count, 0))
   simulated(stack, machine, found, tally, pass_count) catch fault {
     panic("the plan failed its simulated run: {fault}")
   }
