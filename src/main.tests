@@ -113,6 +113,22 @@ fn expect_plan_works(scanned: List<Text>, order: [Text], bins: Int, capacity: In
     expect floor.stack == wanted
     expect floor.review_pile == scanned.filter(envelope => envelope == "?")
     expect (floor.passes == 0) == (scanned.filter(envelope => envelope != "?") == wanted)
+    if whole != "" { expect_promise_kept(result.stdout, scanned, floor.stack) }
+  }
+}
+
+// A --whole plan says where each precinct ends, and keeps that order whichever envelopes drop out.
+fn expect_promise_kept(printed: Str, scanned: List<Text>, final: [Text]) {
+  expect operator.promised_stack(printed) == final
+  var rng = random.new(1)
+  for share in [0.01, 0.1, 0.4] {
+    (stack, rejects) = operator.follow_with_rejects(printed, scanned, share, edit rng)
+    var wanted = copy final
+    for envelope in rejects {
+      _ = wanted.remove(wanted.find(envelope) else panic("{envelope}"))
+    }
+
+    expect stack == wanted
   }
 }
 
@@ -165,4 +181,64 @@ test "so is the plan for a long stack" with scenarios {
   var rng = random.new(seed)
   envelopes = made_up(edit rng, 30_000, precincts)
   with_tool(() => expect_plain_plan(envelopes, precincts, Machine { bins: 12, capacity }))
+}
+
+test "a whole-precinct plan takes a pass more than splitting would, and lists the places"
+    with scenarios {
+  with_tool(() => {
+    input = "Elm\nOak\nAsh\n?\nElm\n"
+    result = run_command("--bins 2 --capacity 2 --whole", input: input)
+    expect result == CommandResult {
+      stdout: """
+        Stack: 5 envelopes, 3 precincts, 1 unreadable
+        Sorter: 2 bins and a review bin, each holding 2 envelopes
+        Plan: 2 passes, for 3 ordered sequences
+
+        Each precinct's sequence, numbered in base 2
+          Ash: 1 envelope, all in 00
+          Elm: 2 envelopes, all in 01
+          Oak: 1 envelope, all in 10
+
+        Pass 1 of 2: feed 5 envelopes, front first
+          Assign the bins
+            Ash: bin 1
+            Elm: bin 2
+            Oak: bin 1
+            ?: review bin
+          Restack from front to back, keeping the order of arrival
+            bin 1: 2 envelopes
+            bin 2: 2 envelopes
+          Empty the review bin onto the review pile
+          Count 4 in the stack + 1 in review = 5
+
+        Pass 2 of 2: feed 4 envelopes, front first
+          Assign the bins
+            Ash: bin 1
+            Elm: bin 1
+            Oak: bin 2
+          Empty full bins
+            after envelope 3: bin 1 into tray 1-1
+          Restack from front to back, keeping the order of arrival
+            tray 1-1, then bin 1: 3 envelopes
+            bin 2: 1 envelope
+          Count 4 in the stack + 1 in review = 5
+
+        The final stack, from front to back
+          Ash: envelope 1
+          Elm: envelopes 2 to 3
+          Oak: envelope 4
+
+        A simulated run of this plan ended with the precincts in order.
+
+        """,
+    }
+  })
+}
+
+test "with no readable envelope, there's no final stack to list" with scenarios {
+  (input, order) = (each("", "?\n?\n"), each("", " -o order"))
+  with_tool(() => {
+    expect run_command("-b 2 -c 1 --whole{order}", input: input)
+      == run_command("-b 2 -c 1", input: input)
+  })
 }

@@ -1,5 +1,6 @@
 // An operator who has only the printed plan and a stack of envelopes. The program's own simulation
 // sees the plan before it's put into words, so this is what checks the words.
+import random
 
 // Each envelope is its precinct's name, or "?".
 pub data Floor { stack: List<Text>, review_pile: List<Text> = [], passes: Int = 0 }
@@ -55,6 +56,50 @@ pub fn follow(printed: Str, take scanned: List<Text>, bins: Int, capacity: Int) 
   }
 
   floor
+}
+
+// Follows a --whole plan's assignments and restacking, on a sorter that rejects a share of what
+// it's fed in each pass. Returns the stack, and the envelopes that dropped out.
+pub fn follow_with_rejects(
+  printed: Str,
+  take scanned: List<Text>,
+  share: F64,
+  edit rng: random.Rng,
+) -> (List<Text>, List<Text>) {
+  var stack = scanned.filter(envelope => envelope != "?"), rejects = List<Text>()
+  for paragraph in printed.split_text("\n\n") {
+    (feeding, some(restacking)) = paragraph.cut_text("  Restack") else continue
+    var assignments = Map<Text, Text>(), piles = Map<Int, List<Text>>()
+    for line in feeding.lines() {
+      if line.trim().cut_text(": ") is (name, some(bin)) { assignments[name] = bin }
+    }
+
+    for envelope in replace(edit stack, []) {
+      bin = number(assignments[envelope].trim_prefix("bin "))
+      edit pile = if rng.chance(share) { rejects } else { piles.get_or_insert(bin, []) }
+      pile.push(envelope)
+    }
+
+    for line in restacking.lines() {
+      (list, some(_)) = line.cut(':') else continue
+      stack.append(piles.swap_remove(last_number(list)) else [])
+    }
+  }
+
+  (stack, rejects)
+}
+
+// Returns the stack that a --whole plan says will be left, envelope by envelope.
+pub fn promised_stack(printed: Str) -> List<Text> {
+  (_, some(list)) = printed.cut_text("The final stack, from front to back\n") else return []
+  var stack = List<Text>()
+  for line in list.lines() {
+    (name, some(places)) = line.trim().cut_text(": ") else break
+    expect number(places.words().list()[1]) == stack.size + 1
+    stack.grow_to(last_number(places), name)
+  }
+
+  stack
 }
 
 // Runs the sorter, and returns what's then in the bins and trays.

@@ -132,6 +132,7 @@ pub fn report(scanned: [Size?], names: [Text], machine: Machine, is_whole: Bool)
     stack = done.stack
   }
 
+  if is_whole and sizes.sum() > 0 { text.add(final_stack(stack, names)) }
   text + "\nA simulated run of this plan ended with the precincts in order.\n"
 }
 
@@ -200,6 +201,19 @@ fn hand_work(scanned: [Size?]) -> Text {
     text.add(
       if first == last { "    envelope {first}\n" } else { "    envelopes {first} to {last}\n" }
     )
+  }
+
+  text
+}
+
+fn final_stack(stack: [Size?], names: [Text]) -> Text {
+  var text = "\nThe final stack, from front to back\n", start = 0
+  readable = stack.filter_map(envelope => envelope)
+  for own in readable.chunks_by(precinct => precinct) {
+    (first, last) = ((start + 1).with_commas(), (start + own.size).with_commas())
+    start += own.size
+    text.add("  {names[own[0]]}: ")
+    text.add(if first == last { "envelope {first}\n" } else { "envelopes {first} to {last}\n" })
   }
 
   text

@@ -11,14 +11,16 @@ import ./stack { Stack, Tally }
 import ./whole
 
 // `handlings` has an item for each pass. The first pass sends the unreadable envelopes to review,
-// and if there's no pass, they're listed in `taken_by_hand`. For proofs, `all_rules` has each
-// pass's rules, and `course` has where they send each envelope.
+// and if there's no pass, they're listed in `taken_by_hand`. Only a plan by whole precincts has
+// `places`, which are where each precinct ends. For proofs, `all_rules` has each pass's rules, and
+// `course` has where they send each envelope.
 pub type Plan {
   pub readonly machine: Machine,
   pub readonly tally: Tally,
   pub readonly sequences: Sequences,
   pub readonly handlings: List<Handling> = [],
   pub readonly taken_by_hand: List<Span> = [],
+  pub readonly places: List<Span> = [],
   pub readonly all_rules: ProofOnly<List<List<Rule>>> = proof_only([]),
   pub readonly course: ProofOnly<Course> = proof_only(Course { bins: [] }),
 }
@@ -58,9 +60,12 @@ pub fn make_whole(stack: Stack, machine: Machine) -> Plan {
   found = whole.sequences_for(whole.extents_in(stack))
   pass_count = radix.passes_needed(found.count, machine.bins)
   (tally, _) = stack.tally(List<Size>.filled(stack.precinct_count, 0))
-  simulated(stack, machine, found, tally, pass_count) catch fault {
+  checked = simulated(stack, machine, found, tally, pass_count) catch fault {
     panic("the plan failed its simulated run: {fault}")
   }
+
+  places = whole.places_for(checked.tally.by_precinct)
+  Plan { ..checked, places }
 }
 
 pub spec fn Plan.is_followed(self, stack: Stack) -> Bool {

@@ -15,6 +15,7 @@ pub type Passage =
   | sequences(Span)          // These are precincts.
   | assignments(Size, Span)  // This has a pass and its precincts.
   | emptyings(Size, Span)    // This has a pass and the envelopes that are fed in it.
+  | places(Span)             // These are precincts.
 
 pub fn passages(plan: Plan) -> List<Passage> {
   var passages: List<Passage> = [:words(summary(plan))]
@@ -46,6 +47,11 @@ pub fn passages(plan: Plan) -> List<Passage> {
     passages.push(:words(restacking(handling) + count_line(stacked, plan)))
   }
 
+  if not plan.places.is_empty() and readable(plan) > 0 {
+    passages.push(:words("\nThe final stack, from front to back\n"))
+    for span in precincts { passages.push(:places(span)) }
+  }
+
   passages.push(:words("\nA simulated run of this plan ended with the precincts in order.\n"))
   passages
 }
@@ -62,6 +68,7 @@ pub fn Passage.text(self, plan: Plan, names: [Text]) -> List<u8> {
     :sequences(precincts) => sequences(plan, precincts, names).into_bytes()
     :assignments(pass, precincts) => assignments(plan, pass, precincts, names).into_bytes()
     :emptyings(pass, fed) => emptyings(plan.handlings[pass].emptyings(fed))
+    :places(precincts) => places(plan, precincts, names).into_bytes()
   }
 }
 
@@ -82,15 +89,31 @@ fn summary(plan: Plan) -> Text {
 fn hand_work(spans: [Span]) -> Text {
   var text = ""
   for span in spans {
-    first = (span.start + 1).with_commas()
-    if span.size() == 1 {
-      text.add("    envelope {first}\n")
-    } else {
-      text.add("    envelopes {first} to {span.end.with_commas()}\n")
-    }
+    text.add("    ")
+    add_span_line(edit text, span)
   }
 
   text
+}
+
+fn places(plan: Plan, precincts: Span, names: [Text]) -> Text {
+  var text = ""
+  for precinct in precincts.start..precincts.end {
+    if plan.tally.by_precinct[precinct] == 0 { continue }
+    text.add("  {names[precinct]}: ")
+    add_span_line(edit text, plan.places[precinct])
+  }
+
+  text
+}
+
+fn add_span_line(edit text: Text, span: Span) {
+  first = (span.start + 1).with_commas()
+  if span.size() == 1 {
+    text.add("envelope {first}\n")
+  } else {
+    text.add("envelopes {first} to {span.end.with_commas()}\n")
+  }
 }
 
 fn sequences(plan: Plan, precincts: Span, names: [Text]) -> Text {

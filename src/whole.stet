@@ -31,3 +31,14 @@ pub fn sequences_for(extents: [Span]) -> Sequences {
 
   Sequences { count: if walked == 0 { 0 } else { sequence + 1 }, placements }
 }
+
+// Returns where each precinct lies in the sorted stack.
+pub fn places_for(sizes: [Size]) -> List<Span> {
+  var places = List<Span>(), start = 0
+  for size in sizes {
+    places.push(Span { start, end: start + size })
+    start += size
+  }
+
+  places
+}
