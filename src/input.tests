@@ -27,6 +27,12 @@ test "every piece follows the requested order" {
   expect letters_of(read_in(each(1..=6), "x\ny\n?\nz\nx\n", order).stack) == "cd?ac"
 }
 
+test "every piece follows a change of order" {
+  var scan = read_in(each(1..=6), "x\ny\n?\nz\nx\n")
+  scan.reorder([2, 0, 1])
+  expect scan.names == ["z", "x", "y"] and letters_of(scan.stack) == "bc?ab"
+}
+
 test "every piece refuses a precinct that the order leaves out" {
   var order = Order.new(), lines = List<Text>.filled(5, "x")
   order.add_line("x")

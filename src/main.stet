@@ -20,7 +20,8 @@ data Options {
   capacity: passes.Capacity,  // how many envelopes a bin holds
   order: cli.File?,           // the precincts in order, one on each line (default: by name)
   whole: Bool,                // send each precinct to just one bin in each pass
-}
+  any_order: Bool,            // with --whole, let the precincts end in any order
+} where whole or not any_order, "--any-order needs --whole"
 
 Options is cli.Cli {
   scan as "SCAN", bins as "-b --bins N", capacity as "-c --capacity N", order as "-o --order FILE"
@@ -43,6 +44,12 @@ fn read_scan(options: Options) -> Scan {
 
   requested = if options.order is some(file) { some(input.read_order(file.path())) } else { none }
   input.read_scan(options.scan?.path(), requested)
+}
+
+// Returns where each group ends in the list of precincts.
+fn groups_for(options: Options, precinct_count: Size) -> List<Size> {
+  if options.any_order { return [precinct_count] }
+  List<Size>.filled_by(precinct_count, precinct => precinct + 1)
 }
 
 fn report_error(exit_code: u8, message: Str) -> u8 {
@@ -71,7 +78,7 @@ fn main() -> u8 {
   }
 
   options = cli.read<Options>("trips") catch e { return cli.report(e) }
-  Scan { names, stack } = read_scan(options) catch e {
+  var scanned = read_scan(options) catch e {
     return match e {
       input.BadFile(bad) =>
         report_error(1, "{bad.name}, line {bad.line.number}: {bad.line.problem}")
@@ -80,8 +87,14 @@ fn main() -> u8 {
   }
 
   machine = passes.Machine { bins: options.bins, capacity: options.capacity }
-  checked = if options.whole { plan.make_whole(stack, machine) } else { plan.make(stack, machine) }
-  output.print_plan(checked, names) catch e {
+  checked = if options.whole {
+    groups = groups_for(options, scanned.names.size)
+    plan.make_whole(edit scanned, groups, machine)
+  } else {
+    plan.make(scanned.stack, machine)
+  }
+
+  output.print_plan(checked, scanned.names) catch e {
     if e.reason is :closed { return closed_pipe_code }
     return report_error(3, "the plan is incomplete: {e}")
   }

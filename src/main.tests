@@ -242,3 +242,83 @@ test "with no readable envelope, there's no final stack to list" with scenarios 
       == run_command("-b 2 -c 1", input: input)
   })
 }
+
+test "in any order, precincts that are already together take no pass" with scenarios {
+  with_tool(() => {
+    input = "Oak\nOak\n?\nPine\nAsh\n?\n?\nAsh\nElm\n"
+    result = run_command("--bins 2 --capacity 3 --whole --any-order", input: input)
+    expect result == CommandResult {
+      stdout: """
+        Stack: 9 envelopes, 4 precincts, 3 unreadable
+        Sorter: 2 bins and a review bin, each holding 3 envelopes
+        Plan: 0 passes, for 1 ordered sequence
+
+        Move the unreadable envelopes to the review pile by hand
+          Find them by their places in the scan
+            envelope 3
+            envelopes 6 to 7
+          Count 6 in the stack + 3 in review = 9
+
+        The final stack, from front to back
+          Oak: envelopes 1 to 2
+          Pine: envelope 3
+          Ash: envelopes 4 to 5
+          Elm: envelope 6
+
+        A simulated run of this plan ended with the precincts in order.
+
+        """,
+    }
+  })
+}
+
+test "the listed order is kept if another would save a sequence but no pass" with scenarios {
+  with_tool(() => {
+    write_file("order.txt", "Oak\nElm\nAsh\n")
+    input = "Ash\nElm\nOak\nElm\n"
+    result =
+      run_command("--bins 3 --capacity 5 --whole --any-order --order order.txt", input: input)
+    expect result == CommandResult {
+      stdout: """
+        Stack: 4 envelopes, 3 precincts, 0 unreadable
+        Sorter: 3 bins and a review bin, each holding 5 envelopes
+        Plan: 1 pass, for 3 ordered sequences
+
+        Each precinct's sequence, numbered in base 3
+          Oak: 1 envelope, all in 0
+          Elm: 2 envelopes, all in 1
+          Ash: 1 envelope, all in 2
+
+        Pass 1 of 1: feed 4 envelopes, front first
+          Assign the bins
+            Oak: bin 1
+            Elm: bin 2
+            Ash: bin 3
+          Restack from front to back, keeping the order of arrival
+            bin 1: 1 envelope
+            bin 2: 2 envelopes
+            bin 3: 1 envelope
+          Count 4 in the stack + 0 in review = 4
+
+        The final stack, from front to back
+          Oak: envelope 1
+          Elm: envelopes 2 to 3
+          Ash: envelope 4
+
+        A simulated run of this plan ended with the precincts in order.
+
+        """,
+    }
+  })
+}
+
+test "--any-order needs --whole, and an order still says which precincts are allowed"
+    with scenarios {
+  with_tool(() => {
+    result = run_command("--bins 2 --capacity 3 --any-order", input: "Elm\nAsh\n")
+    expect result.exit_code == 2 and result.stdout == ""
+    expect result.stderr.contains("--any-order needs --whole")
+    expect run_command("-b 2 -c 5 -o order --whole --any-order", input: "9\n7\n")
+      == refusal(1, "standard input, line 2: precinct 7 isn't in the requested order")
+  })
+}

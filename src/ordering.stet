@@ -4,11 +4,10 @@
 // Going through the scan, each precinct takes a lane that's free, and holds it until it ends.
 import ./fewest { Reach }
 import ./part { Span }
-import ./stack { Precinct }
 
 // Returns the precincts from front to back. `groups` has where each group ends among them.
-pub fn best_order(extents: [Span], groups: [Size]) -> List<Precinct> {
-  var order = List<Precinct>.filled_by(extents.size, precinct => precinct)
+pub fn best_order(extents: [Span], groups: [Size]) -> List<Int> {
+  var order = List.filled_by(extents.size, precinct => precinct)
   var from = Reach {}, start = 0
   for end in groups {
     reach = fewest.least_reach(extents[start..end], from)

@@ -1,10 +1,13 @@
 // Puts a whole plan together, and runs it in the simulation before anyone can see it.
 import ./course { Course }
+import ./fewest
 import ./layout { Fault }
 import ./method
+import ./ordering
 import ./part { Span }
 import ./passes { Handling, Machine, Rule, review_bin }
 import ./radix
+import ./scan { Scan }
 import ./sequences { Sequences }
 import ./simulation
 import ./stack { Stack, Tally }
@@ -55,10 +58,11 @@ pub fn make(stack: Stack, machine: Machine) -> Plan {
   }
 }
 
-// Makes a plan that sends each precinct to just one bin in each pass.
-pub fn make_whole(stack: Stack, machine: Machine) -> Plan {
-  found = whole.sequences_for(whole.extents_in(stack))
-  pass_count = radix.passes_needed(found.count, machine.bins)
+// Makes a plan that sends each precinct to just one bin in each pass, and leaves the scan's
+// precincts in the order that it chose. `groups` has where each group ends among them.
+pub fn make_whole(edit scan: Scan, groups: [Size], machine: Machine) -> Plan {
+  (found, pass_count) = choose_order(edit scan, groups, machine.bins)
+  stack = scan.stack
   (tally, _) = stack.tally(List<Size>.filled(stack.precinct_count, 0))
   checked = simulated(stack, machine, found, tally, pass_count) catch fault {
     panic("the plan failed its simulated run: {fault}")
@@ -132,6 +136,21 @@ pub spec fn is_fewest(pass_count: Int, stack: Stack, bins: Int) -> Bool {
       pass_count <= other.bins.size
     }
   }
+}
+
+// Keeps the listed order unless another takes fewer passes. Returns the sequences, and how many
+// passes they need.
+fn choose_order(edit scan: Scan, groups: [Size], bins: radix.Base) -> (Sequences, Size) {
+  extents = whole.extents_in(scan.stack)
+  least = fewest.sequence_count(extents, groups)
+  pass_count = radix.passes_needed(least, bins)
+  listed = whole.sequences_for(extents)
+  if radix.passes_needed(listed.count, bins) == pass_count { return (listed, pass_count) }
+
+  scan.reorder(ordering.best_order(extents, groups))
+  found = whole.sequences_for(whole.extents_in(scan.stack))
+  if found.count != least { panic("the chosen order doesn't have the fewest sequences") }
+  (found, pass_count)
 }
 
 // When a bin fills depends on the order that the last pass left, so the simulation reports that.

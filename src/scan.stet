@@ -21,6 +21,13 @@ pub spec fn Scan.has_just(self, scanned: [List<u8>]) -> Bool {
   spells(scanned, @names, @stack.envelopes, @stack.gaps)
 }
 
+// Changes the requested order. `order` has each precinct once, from front to back.
+pub fn Scan.reorder(edit self, order: [Int]) {
+  (names, precincts) = rearranged(@names.take(), order)
+  @names = names
+  @stack.renumber(precincts)
+}
+
 // What can be wrong with a line of a scan or of an order.
 pub type Problem =
   | blank
@@ -478,8 +485,18 @@ fn arranged(take unsorted: List<Text>, was_requested: Bool) -> (List<Text>, List
   claim renumbers(unsorted, result.1, result.0) and (not was_requested or result.0 == unsorted)
   claim if has_no_repeats(unsorted) { has_no_repeats(result.0) }
 
+  sorted = if was_requested {
+    List.filled_by(unsorted.size, number => number)
+  } else {
+    by_name(unsorted)
+  }
+
+  rearranged(unsorted, sorted)
+}
+
+// `sorted` has the names' indexes, in their new order.
+fn rearranged(take unsorted: List<Text>, sorted: [Int]) -> (List<Text>, List<u32>) {
   var left = unsorted, names = List<Text>(), precincts = List.filled(left.size, u32(0))
-  sorted = if was_requested { List.filled_by(left.size, number => number) } else { by_name(left) }
   names.reserve(left.size)
   for precinct, number in sorted {
     invariant names.size == precinct and left.size == sorted.size and precincts.size == sorted.size

@@ -145,6 +145,13 @@ pub fn Stack.push(edit self, take part: Part, take precincts: List<u32>) {
   @sections.push(Section { part, precincts, start, unreadable_ahead })
 }
 
+// Gives each precinct a new number. The envelopes keep their codes, so none is copied.
+pub fn Stack.renumber(edit self, numbers: [u32]) {
+  for edit section in @sections {
+    section.precincts = section.precincts.map(precinct => numbers[precinct])
+  }
+}
+
 // Calls `visit` with the readable envelopes, from front to back. A run may come in several pieces.
 pub inline fn Stack.each_run<E>(self, visit: fn(Precinct, Span) fails E) {
   for section in @sections {
