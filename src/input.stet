@@ -15,13 +15,15 @@ const chunk_size = 1 << 17
 
 pub data BadFile { name: Text, line: BadLine }
 
-pub fn read_order(path: Path) -> Order {
+pub fn read_order(path: Path, has_groups: Bool) -> Order {
   input = io.reader(path)
   name = copy input.name
   var order = Order.new(), number = 0
   input.each_line(line => {
     number += 1
-    order.add_line(line) catch problem { fail BadFile { name, line: BadLine { number, problem } } }
+    (if has_groups { order.add_group(line) } else { order.add_line(line) }) catch problem {
+      fail BadFile { name, line: BadLine { number, problem } }
+    }
   })
 
   order

@@ -19,7 +19,7 @@ data Options {
   bins: radix.Base,           // how many bins the sorter has, besides its review bin
   capacity: passes.Capacity,  // how many envelopes a bin holds
   order: cli.File?,           // the precincts in order, one on each line (default: by name)
-  whole: Bool,                // send each precinct to just one bin in each pass
+  whole: Bool,                // never split a precinct, and allow tab-separated groups in the order
   any_order: Bool,            // with --whole, let the precincts end in any order
 } where whole or not any_order, "--any-order needs --whole"
 
@@ -27,29 +27,38 @@ Options is cli.Cli {
   scan as "SCAN", bins as "-b --bins N", capacity as "-c --capacity N", order as "-o --order FILE"
 }
 
-fn read_scan(options: Options) -> Scan {
+// Returns the scan, and where each group ends among its precincts.
+fn read_scan(options: Options) -> (Scan, List<Size>) {
   // The scan is the one that was asked for, just as it was read.
   claim if succeeds {
     any input.read_scan(path, _) returned read {
-      path == options.scan?.path() and identical(result, read)
+      path == options.scan?.path() and identical(result.0, read)
     }
   }
 
   // If an order is asked for, the precincts are just the ones that were read from it, in its order.
   claim if succeeds and options.order is some(file) {
-    any input.read_order(path) returned order {
-      path == file.path() and result.names == order.names
+    any input.read_order(path, _) returned order {
+      path == file.path() and result.0.names == order.names
     }
   }
 
-  requested = if options.order is some(file) { some(input.read_order(file.path())) } else { none }
-  input.read_scan(options.scan?.path(), requested)
+  requested = if options.order is some(file) {
+    some(input.read_order(file.path(), options.whole))
+  } else {
+    none
+  }
+
+  listed = copy requested?.groups
+  scanned = input.read_scan(options.scan?.path(), requested)
+  groups = groups_for(options, listed, scanned.names.size)
+  (scanned, groups)
 }
 
-// Returns where each group ends in the list of precincts.
-fn groups_for(options: Options, precinct_count: Size) -> List<Size> {
+fn groups_for(options: Options, take listed: List<Size>?, precinct_count: Size) -> List<Size> {
+  if not options.whole { return [] }
   if options.any_order { return [precinct_count] }
-  List<Size>.filled_by(precinct_count, precinct => precinct + 1)
+  listed else List<Size>.filled_by(precinct_count, precinct => precinct + 1)
 }
 
 fn report_error(exit_code: u8, message: Str) -> u8 {
@@ -65,20 +74,20 @@ fn main() -> u8 {
   // What's printed is the plan for the scan that was read, on the sorter that was asked for.
   claim before output.print_plan(printed, listed) {
     any read_scan(asked) returned read {
-      listed == read.names
+      listed == read.0.names
         and printed.machine.bins == asked.bins
         and printed.machine.capacity == asked.capacity
-        and printed.is_followed(read.stack)
-        and printed.course.sorts(read.stack.envelopes)
-        and printed.is_within_capacity(read.stack)
-        and printed.course.keeps_to(asked.bins, read.stack.readable)
-        and printed.adds_up(read.stack)
-        and (asked.whole or plan.is_fewest(printed.handlings.size, read.stack, asked.bins))
+        and printed.is_followed(read.0.stack)
+        and printed.course.sorts(read.0.stack.envelopes)
+        and printed.is_within_capacity(read.0.stack)
+        and printed.course.keeps_to(asked.bins, read.0.stack.readable)
+        and printed.adds_up(read.0.stack)
+        and (asked.whole or plan.is_fewest(printed.handlings.size, read.0.stack, asked.bins))
     }
   }
 
   options = cli.read<Options>("trips") catch e { return cli.report(e) }
-  var scanned = read_scan(options) catch e {
+  var (scanned, groups) = read_scan(options) catch e {
     return match e {
       input.BadFile(bad) =>
         report_error(1, "{bad.name}, line {bad.line.number}: {bad.line.problem}")
@@ -88,7 +97,6 @@ fn main() -> u8 {
 
   machine = passes.Machine { bins: options.bins, capacity: options.capacity }
   checked = if options.whole {
-    groups = groups_for(options, scanned.names.size)
     plan.make_whole(edit scanned, groups, machine)
   } else {
     plan.make(scanned.stack, machine)

@@ -1,7 +1,7 @@
 // These tests run the real main on a simulated machine.
 import random
 import server/scenarios { CommandResult, run_command, start_command, write_file }
-import ./helpers { Envelope, made_up, spell }
+import ./helpers { Envelope, made_up, made_up_groups, spell }
 import ./operator
 import ./passes { Machine }
 import ./plain
@@ -320,5 +320,160 @@ test "--any-order needs --whole, and an order still says which precincts are all
     expect result.stderr.contains("--any-order needs --whole")
     expect run_command("-b 2 -c 5 -o order --whole --any-order", input: "9\n7\n")
       == refusal(1, "standard input, line 2: precinct 7 isn't in the requested order")
+  })
+}
+
+test "groups are reordered, and those with no envelopes are left out" with scenarios {
+  with_tool(() => {
+    write_file("order.txt", "Ash\tBay\nPine\tTeak\nElm \t\t Fir\tLime\tOak\nYew\n")
+    input = "Oak\nFir\nBay\nElm\nElm\nBay\nElm\nYew\nAsh\n"
+    result = run_command("--bins 2 --capacity 4 --whole --order order.txt", input: input)
+    expect result == CommandResult {
+      stdout: """
+        Stack: 9 envelopes, 6 precincts, 0 unreadable
+        Sorter: 2 bins and a review bin, each holding 4 envelopes
+        Plan: 1 pass, for 2 ordered sequences
+
+        Each precinct's sequence, numbered in base 2
+          Bay: 2 envelopes, all in 0
+          Ash: 1 envelope, all in 0
+          Oak: 1 envelope, all in 1
+          Fir: 1 envelope, all in 1
+          Elm: 3 envelopes, all in 1
+          Yew: 1 envelope, all in 1
+
+        Pass 1 of 1: feed 9 envelopes, front first
+          Assign the bins
+            Bay: bin 1
+            Ash: bin 1
+            Oak: bin 2
+            Fir: bin 2
+            Elm: bin 2
+            Yew: bin 2
+          Empty full bins
+            after envelope 5: bin 2 into tray 2-1
+          Restack from front to back, keeping the order of arrival
+            bin 1: 3 envelopes
+            tray 2-1, then bin 2: 6 envelopes
+          Count 9 in the stack + 0 in review = 9
+
+        The final stack, from front to back
+          Bay: envelopes 1 to 2
+          Ash: envelope 3
+          Oak: envelope 4
+          Fir: envelope 5
+          Elm: envelopes 6 to 8
+          Yew: envelope 9
+
+        A simulated run of this plan ended with the precincts in order.
+
+        """,
+    }
+  })
+}
+
+test "a sequence runs on from one group into the next" with scenarios {
+  with_tool(() => {
+    write_file("order.txt", "Ash\nBay\tElm\tFir\nOak\tYew\n")
+    input = "Yew\nAsh\nYew\nAsh\nFir\nOak\nElm\nBay\nOak\n"
+    result = run_command("--bins 2 --capacity 9 --whole --order order.txt", input: input)
+    expect result == CommandResult {
+      stdout: """
+        Stack: 9 envelopes, 6 precincts, 0 unreadable
+        Sorter: 2 bins and a review bin, each holding 9 envelopes
+        Plan: 1 pass, for 2 ordered sequences
+
+        Each precinct's sequence, numbered in base 2
+          Ash: 2 envelopes, all in 0
+          Fir: 1 envelope, all in 0
+          Elm: 1 envelope, all in 0
+          Bay: 1 envelope, all in 0
+          Yew: 2 envelopes, all in 1
+          Oak: 2 envelopes, all in 1
+
+        Pass 1 of 1: feed 9 envelopes, front first
+          Assign the bins
+            Ash: bin 1
+            Fir: bin 1
+            Elm: bin 1
+            Bay: bin 1
+            Yew: bin 2
+            Oak: bin 2
+          Restack from front to back, keeping the order of arrival
+            bin 1: 5 envelopes
+            bin 2: 4 envelopes
+          Count 9 in the stack + 0 in review = 9
+
+        The final stack, from front to back
+          Ash: envelopes 1 to 2
+          Fir: envelope 3
+          Elm: envelope 4
+          Bay: envelope 5
+          Yew: envelopes 6 to 7
+          Oak: envelopes 8 to 9
+
+        A simulated run of this plan ended with the precincts in order.
+
+        """,
+    }
+  })
+}
+
+test "a group needs --whole, can't repeat a name, and can't be in a scan" with scenarios {
+  with_tool(() => {
+    write_file("order.txt", "Oak\nAsh\tElm\n")
+    expect run_command("--bins 2 --capacity 3 --order order.txt", input: "Elm\nAsh\n")
+      == refusal(1, "order.txt, line 2: the line names several precincts, which needs --whole")
+
+    write_file("order.txt", "Ash\tElm\nOak\tAsh\n")
+    expect run_command("--bins 2 --capacity 3 --whole --order order.txt", input: "Elm\nAsh\n")
+      == refusal(1, "order.txt, line 2: precinct Ash is listed twice")
+    expect run_command("-b 2 -c 3 --whole", input: "Ash\tElm\n")
+      == refusal(1, "standard input, line 1: the line isn't UTF-8, or has a control character")
+  })
+}
+
+// Returns every order that the groups allow, with the listed one first.
+fn allowed_orders(groups: [List<Text>]) -> List<List<Text>> {
+  group = groups.first() else return [[]]
+  if group.is_empty() { return allowed_orders(groups[1..]) }
+  var orders = List<List<Text>>()
+  for at, name in group {
+    var left = copy groups
+    _ = left[0].remove(at)
+    for rest in allowed_orders(left) { orders.push([name] + rest) }
+  }
+
+  orders
+}
+
+test "a plan with groups is the plain version's, for the order that the rules choose" (seed: u32)
+    with scenarios {
+  var rng = random.new(seed), listed = List.filled_by(1 + rng.below(7), precinct => "P{precinct}")
+  scanned = made_up(edit rng, rng.below(16), listed.size)
+    .map(envelope => envelope.map(precinct => listed[precinct]) else "?")
+  rng.shuffle(edit listed)
+  ends = made_up_groups(edit rng, listed.size, 4)
+  groups = List.filled_by(ends.size, at => copy listed[(ends.get(at - 1) else 0)..ends[at]])
+  machine = Machine { bins: 2 + rng.below(2), capacity: 1 + rng.below(5) }
+
+  // Each has its passes, its sequences and its text.
+  plans = allowed_orders(groups).map(order => {
+    text =
+      plain.report(scanned.map(name => order.find(name).map(at => Size(at))), order, machine, true)
+    counts = text.lines()[2].words().filter_map(word => word.to_int())
+    (counts[0], counts[1], text)
+  })
+
+  best = plans.min_by(each => each.1) else panic("there's always an order")
+  wanted = if best.0 < plans[0].0 { plans.filter(each => each.1 == best.1) } else { [plans[0]] }
+  with_tool(() => {
+    write_file("order", groups.map(group => group.join("\t")).join("\n"))
+    arguments = "-b {machine.bins} -c {machine.capacity} -o order --whole"
+    result = run_command(arguments, input: scanned.join("\n"))
+    expect wanted.any(each => result == CommandResult { stdout: each.2 })
+
+    floor = operator.follow(result.stdout, scanned, machine.bins, machine.capacity)
+    expect_promise_kept(result.stdout, scanned, floor.stack)
   })
 }

@@ -34,6 +34,7 @@ pub type Problem =
   | not_text
   | invisible(Char)
   | mark_in_order
+  | several_names
   | repeated(Text)
   | not_in_order(Text)
 
@@ -44,15 +45,17 @@ Problem is Shown {
       :not_text => "the line isn't UTF-8, or has a control character"
       :invisible(char) => "the line has the invisible character U+{Int(char).hex(4).upper_ascii()}"
       :mark_in_order => "? stands for an unreadable envelope, and can't be a precinct"
+      :several_names => "the line names several precincts, which needs --whole"
       :repeated(name) => "precinct {name} is listed twice"
       :not_in_order(name) => "precinct {name} isn't in the requested order"
     }
   }
 }
 
-// Precincts' names, numbered from 0.
+// Precincts' names, numbered from 0. If they were read as groups, `groups` has where each ends.
 pub type Order {
   numbers: Map<Text, u32> = Map(),
+  pub readonly groups: List<Size> = [],
   pub readonly names: ProofOnly<List<Text>> = proof_only([]),
 }
   claim @names.size == @numbers.size
@@ -72,9 +75,20 @@ pub fn Order.add_line(edit self, line: [u8]) {
   }
 
   if line.trim() == unreadable_mark.bytes { fail Problem.mark_in_order }
+  if line.trim().has('\t') { fail Problem.several_names }
   name = checked_name(line.trim())
   if @numbers.has(name) { fail Problem.repeated(name) }
   _ = @number(name)
+}
+
+// Reads a line of an order that names the next group's precincts, with tabs between them.
+pub fn Order.add_group(edit self, line: [u8]) {
+  if line.trim().is_empty() { fail Problem.blank }
+  for name in line.split('\t') {
+    if not name.trim().is_empty() { @add_line(name) }
+  }
+
+  @groups.push(@numbers.size)
 }
 
 // Adds the name if it's new.
