@@ -65,6 +65,28 @@ fn report_error(exit_code: u8, message: Str) -> u8 {
   io.report(exit_code, "trips: {system.unquoted_line(message)}")
 }
 
+// `chosen` is the scan that was read, with its precincts in the plan's order.
+spec fn is_right(
+  printed: plan.Plan,
+  chosen: Scan,
+  asked: Options,
+  read: Scan,
+  groups: [Size],
+) -> Bool {
+  printed.machine.bins == asked.bins
+    and printed.machine.capacity == asked.capacity
+    and printed.is_followed(chosen.stack)
+    and printed.course.sorts(chosen.stack.envelopes)
+    and printed.is_within_capacity(chosen.stack)
+    and printed.course.keeps_to(asked.bins, chosen.stack.readable)
+    and printed.adds_up(chosen.stack)
+    and if asked.whole {
+      plan.is_regrouped(chosen, read, groups)
+    } else {
+      identical(chosen, read) and plan.is_fewest(printed.handlings.size, read.stack, asked.bins)
+    }
+}
+
 fn main() -> u8 {
   // The options are those on the command line.
   claim before read_scan(asked) {
@@ -74,15 +96,9 @@ fn main() -> u8 {
   // What's printed is the plan for the scan that was read, on the sorter that was asked for.
   claim before output.print_plan(printed, listed) {
     any read_scan(asked) returned read {
-      listed == read.0.names
-        and printed.machine.bins == asked.bins
-        and printed.machine.capacity == asked.capacity
-        and printed.is_followed(read.0.stack)
-        and printed.course.sorts(read.0.stack.envelopes)
-        and printed.is_within_capacity(read.0.stack)
-        and printed.course.keeps_to(asked.bins, read.0.stack.readable)
-        and printed.adds_up(read.0.stack)
-        and (asked.whole or plan.is_fewest(printed.handlings.size, read.0.stack, asked.bins))
+      any chosen: Scan {
+        listed == chosen.names and is_right(printed, chosen, asked, read.0, read.1)
+      }
     }
   }
 

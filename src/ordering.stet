@@ -4,19 +4,46 @@
 // Going through the scan, each precinct takes a lane that's free, and holds it until it ends.
 import ./fewest { Reach }
 import ./part { Span }
+import ./scan { has_each_index }
 
 // Returns the precincts from front to back. `groups` has where each group ends among them.
 pub fn best_order(extents: [Span], groups: [Size]) -> List<Int> {
+  require groups.is_sorted()
+  claim has_each_index(result, extents.size) and is_allowed(result, groups)
+
   var order = List.filled_by(extents.size, precinct => precinct)
   var from = Reach {}, start = 0
-  for end in groups {
+  for done, end in groups {
+    invariant start == if done == 0 { 0 } else { groups[done - 1] }
+    invariant has_each_index(order, extents.size) and is_allowed(order, groups)
+
     reach = fewest.least_reach(extents[start..end], from)
     lanes = lanes_for(extents[start..end], from.end, reach.sequence - from.sequence)
+    spec before = order
     order[start..end].sort_by(precinct => (lanes[precinct - start], extents[precinct].start))
+    proof shuffled_within_group(before, order, groups, start, end)
     (from, start) = (reach, end)
   }
 
   order
+}
+
+// Says whether no precinct has moved past the end of a group, in either direction.
+pub spec fn is_allowed(order: [Int], groups: [Size]) -> Bool {
+  every end in groups {
+    every at in 0..order.size { (at < end) == (order[at] < end) }
+  }
+}
+
+proof fn shuffled_within_group(before: [Int], order: [Int], groups: [Size], start: Int, end: Int) {
+  require has_each_index(before, order.size), is_allowed(before, groups)
+  require 0 <= start <= end <= order.size, every other in groups { other <= start or other >= end }
+  require is_permutation(order[start..end], before[start..end])
+  require every at in 0..order.size { start <= at < end or order[at] == before[at] }
+  claim has_each_index(order, order.size) and is_allowed(order, groups)
+
+  prove every at in start..end { before[start..end].has(order[at]) }
+  prove every at in start..end { order[start..end].has(before[at]) }
 }
 
 // The numbers are indexes into a group's extents.

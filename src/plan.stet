@@ -61,6 +61,16 @@ pub fn make(stack: Stack, machine: Machine) -> Plan {
 // Makes a plan that sends each precinct to just one bin in each pass, and leaves the scan's
 // precincts in the order that it chose. `groups` has where each group ends among them.
 pub fn make_whole(edit scan: Scan, groups: [Size], machine: Machine) -> Plan {
+  // It's still the stack that was scanned, and each precinct is still within its group.
+  claim is_regrouped(scan, old scan, groups)
+
+  // These are as in `make`, for the chosen order.
+  claim result.is_followed(scan.stack) and result.machine == machine
+  claim result.course.sorts(scan.stack.envelopes)
+  claim result.is_within_capacity(scan.stack)
+    and result.course.keeps_to(machine.bins, scan.stack.readable)
+  claim result.adds_up(scan.stack) and result.tally.is_for(scan.stack)
+
   (found, pass_count) = choose_order(edit scan, groups, machine.bins)
   stack = scan.stack
   (tally, _) = stack.tally(List<Size>.filled(stack.precinct_count, 0))
@@ -70,6 +80,14 @@ pub fn make_whole(edit scan: Scan, groups: [Size], machine: Machine) -> Plan {
 
   places = whole.places_for(checked.tally.by_precinct)
   Plan { ..checked, places }
+}
+
+pub spec fn is_regrouped(chosen: Scan, listed: Scan, groups: [Size]) -> Bool {
+  opaque
+
+  identical(chosen, listed) or any order: List<Int> {
+    chosen.is_reordered(listed, order) and ordering.is_allowed(order, groups)
+  }
 }
 
 pub spec fn Plan.is_followed(self, stack: Stack) -> Bool {
@@ -141,6 +159,8 @@ pub spec fn is_fewest(pass_count: Int, stack: Stack, bins: Int) -> Bool {
 // Keeps the listed order unless another takes fewer passes. Returns the sequences, and how many
 // passes they need.
 fn choose_order(edit scan: Scan, groups: [Size], bins: radix.Base) -> (Sequences, Size) {
+  claim is_regrouped(scan, old scan, groups)
+
   extents = whole.extents_in(scan.stack)
   least = fewest.sequence_count(extents, groups)
   pass_count = radix.passes_needed(least, bins)

@@ -23,9 +23,34 @@ pub spec fn Scan.has_just(self, scanned: [List<u8>]) -> Bool {
 
 // Changes the requested order. `order` has each precinct once, from front to back.
 pub fn Scan.reorder(edit self, order: [Int]) {
+  proved require has_each_index(order, @stack.precinct_count)
+  require @names.size == @stack.precinct_count
+  claim @is_reordered(old self, order)
+
   (names, precincts) = rearranged(@names.take(), order)
   @names = names
   @stack.renumber(precincts)
+}
+
+// Says whether this is the same stack, envelope for envelope, with its precincts listed in `order`.
+pub spec fn Scan.is_reordered(self, before: Scan, order: [Int]) -> Bool {
+  opaque
+
+  has_each_index(order, before.names.size)
+    and @names.size == order.size
+    and (every precinct in 0..order.size { @names[precinct] == before.names.get(order[precinct]) })
+    and @stack.gaps == before.stack.gaps
+    and @stack.envelopes.size == before.stack.envelopes.size
+    and every at in 0..@stack.envelopes.size {
+      order.get(@stack.envelopes[at]) == before.stack.envelopes[at]
+    }
+}
+
+// Says whether the list has each number below `size`, just once.
+pub spec fn has_each_index(indexes: [Int], size: Int) -> Bool {
+  indexes.size == size and (every index in 0..size { indexes.has(index) }) and every at in 0..size {
+    0 <= indexes[at] < size and every other in 0..at { indexes[other] != indexes[at] }
+  }
 }
 
 // What can be wrong with a line of a scan or of an order.
@@ -510,6 +535,14 @@ fn arranged(take unsorted: List<Text>, was_requested: Bool) -> (List<Text>, List
 
 // `sorted` has the names' indexes, in their new order.
 fn rearranged(take unsorted: List<Text>, sorted: [Int]) -> (List<Text>, List<u32>) {
+  proved require has_each_index(sorted, unsorted.size)
+  claim renumbers(unsorted, result.1, result.0) and result.0.size == sorted.size
+  claim every at in 0..sorted.size {
+    result.0[at] == unsorted[sorted[at]] and sorted[result.1[at]] == at
+  }
+
+  claim if has_no_repeats(unsorted) { has_no_repeats(result.0) }
+
   var left = unsorted, names = List<Text>(), precincts = List.filled(left.size, u32(0))
   names.reserve(left.size)
   for precinct, number in sorted {
@@ -529,10 +562,7 @@ fn rearranged(take unsorted: List<Text>, sorted: [Int]) -> (List<Text>, List<u32
 
 // Returns the names' indexes, in the natural order of the names.
 fn by_name(names: [Text]) -> List<Int> {
-  claim result.size == names.size and every index in 0..names.size { result.has(index) }
-  claim every at in 0..result.size {
-    0 <= result[at] < names.size and every other in 0..at { result[other] != result[at] }
-  }
+  claim has_each_index(result, names.size)
 
   keys = parallel.map(names, name => natural_key(name))
   var sorted = List.filled_by(keys.size, index => index)

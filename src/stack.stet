@@ -147,9 +147,44 @@ pub fn Stack.push(edit self, take part: Part, take precincts: List<u32>) {
 
 // Gives each precinct a new number. The envelopes keep their codes, so none is copied.
 pub fn Stack.renumber(edit self, numbers: [u32]) {
-  for edit section in @sections {
-    section.precincts = section.precincts.map(precinct => numbers[precinct])
+  proved require numbers.size == @precinct_count and are_distinct(numbers)
+  proved require every number in numbers { number < @precinct_count }
+  claim @envelopes == (old @envelopes).map(precinct => Precinct(numbers[precinct]))
+
+  @envelopes = proof_only(@envelopes.map(precinct => Precinct(numbers[precinct])))
+  for done in 0..@sections.size {
+    invariant @sections.size == old @sections.size
+    invariant @readable == @sections.sum(section => section.part.readable)
+    invariant @unreadable == @sections.sum(section => section.part.gaps.size)
+    invariant every at in 0..@sections.size {
+      (section, before) = (@sections[at], (old @sections)[at])
+      if at < done {
+        identical(section, Section { ..before, precincts: section.precincts })
+          and section.has_envelopes(@envelopes)
+          and section.has_gaps(@gaps)
+          and are_distinct(section.precincts)
+      } else {
+        identical(section, before)
+      }
+    }
+
+    @sections[done].renumber(numbers, proof_only(old @envelopes), @gaps)
   }
+}
+
+fn Section.renumber(
+  edit self,
+  numbers: [u32],
+  envelopes: ProofOnly<List<Precinct>>,
+  gaps: ProofOnly<List<Size>>,
+) {
+  proved require are_distinct(numbers) and every precinct in envelopes { precinct < numbers.size }
+  proved require @has_envelopes(envelopes) and @has_gaps(gaps) and are_distinct(@precincts)
+  claim @has_envelopes(envelopes.map(precinct => Precinct(numbers[precinct])))
+  claim @has_gaps(gaps) and are_distinct(@precincts)
+  claim identical(self, Section { ..old self, precincts: @precincts })
+
+  @precincts = @precincts.map(precinct => numbers[precinct])
 }
 
 // Calls `visit` with the readable envelopes, from front to back. A run may come in several pieces.
