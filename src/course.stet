@@ -44,6 +44,51 @@ pub spec fn Course.keeps_to(self, last_bin: Int, count: Int) -> Bool {
   }
 }
 
+// Says whether each precinct goes to just one bin in each pass.
+pub spec fn Course.keeps_whole(self, envelopes: [Precinct]) -> Bool {
+  opaque
+
+  every pass in 0..@bins.size {
+    every a in 0..envelopes.size {
+      every b in 0..envelopes.size {
+        envelopes[a] != envelopes[b] or @bin(pass, a) == @bin(pass, b)
+      }
+    }
+  }
+}
+
+// Says whether an envelope goes, in every pass, to a bin that its precinct's rule names. That's all
+// that's certain of it once others have dropped out, since any count may then be wrong.
+pub spec fn Course.stays_in(
+  self,
+  envelopes: [Precinct],
+  rules: [List<Rule>],
+  envelope: Int,
+) -> Bool {
+  opaque
+
+  precinct = envelopes.get(envelope) else return false
+  every pass in 0..rules.size {
+    rules[pass].get(precinct) is some(rule)
+      and (@bin(pass, envelope) == rule.first_bin or @bin(pass, envelope) == rule.other_bin)
+  }
+}
+
+// Says whether any two envelopes that stay in end in order, whatever becomes of the others.
+pub spec fn survives_dropouts(envelopes: [Precinct], rules: [List<Rule>]) -> Bool {
+  opaque
+
+  every actual: Course {
+    every a in 0..envelopes.size {
+      every b in 0..envelopes.size {
+        if actual.stays_in(envelopes, rules, a) and actual.stays_in(envelopes, rules, b) {
+          envelopes[a] >= envelopes[b] or actual.is_ahead(rules.size, a, b)
+        }
+      }
+    }
+  }
+}
+
 // How many of its own precinct's envelopes are fed before this one in a pass.
 pub spec fn Course.seen_before(self, envelopes: [Precinct], pass: Int, envelope: Int) -> Int {
   opaque

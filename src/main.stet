@@ -2,6 +2,7 @@
 import cli
 import io
 import system
+import ./course
 import ./input
 import ./output
 import ./passes
@@ -82,6 +83,9 @@ spec fn is_right(
     and printed.adds_up(chosen.stack)
     and if asked.whole {
       plan.is_regrouped(chosen, read, groups)
+        and printed.course.keeps_whole(chosen.stack.envelopes)
+        and course.survives_dropouts(chosen.stack.envelopes, printed.all_rules)
+        and printed.ends_in_place(chosen.stack)
     } else {
       identical(chosen, read) and plan.is_fewest(printed.handlings.size, read.stack, asked.bins)
     }

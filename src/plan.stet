@@ -1,5 +1,5 @@
 // Puts a whole plan together, and runs it in the simulation before anyone can see it.
-import ./course { Course }
+import ./course { Course, survives_dropouts }
 import ./fewest
 import ./layout { Fault }
 import ./method
@@ -10,8 +10,10 @@ import ./radix
 import ./scan { Scan }
 import ./sequences { Sequences }
 import ./simulation
-import ./stack { Stack, Tally }
+import ./stack { Precinct, Stack, Tally, count_before }
 import ./whole
+
+part lemmas/plan
 
 // `handlings` has an item for each pass. The first pass sends the unreadable envelopes to review,
 // and if there's no pass, they're listed in `taken_by_hand`. Only a plan by whole precincts has
@@ -71,6 +73,13 @@ pub fn make_whole(edit scan: Scan, groups: [Size], machine: Machine) -> Plan {
     and result.course.keeps_to(machine.bins, scan.stack.readable)
   claim result.adds_up(scan.stack) and result.tally.is_for(scan.stack)
 
+  // No precinct is split, and whichever envelopes drop out, the rest end in order.
+  claim result.course.keeps_whole(scan.stack.envelopes)
+  claim survives_dropouts(scan.stack.envelopes, result.all_rules)
+
+  // With none dropped, each precinct ends where the plan says.
+  claim result.ends_in_place(scan.stack)
+
   (found, pass_count) = choose_order(edit scan, groups, machine.bins)
   stack = scan.stack
   (tally, _) = stack.tally(List<Size>.filled(stack.precinct_count, 0))
@@ -79,6 +88,8 @@ pub fn make_whole(edit scan: Scan, groups: [Size], machine: Machine) -> Plan {
   }
 
   places = whole.places_for(checked.tally.by_precinct)
+  proof whole_rules_are_safe(checked, stack.envelopes)
+  proof sorted_into_places(checked.course, stack, checked.tally, places)
   Plan { ..checked, places }
 }
 
@@ -99,6 +110,26 @@ pub spec fn Plan.is_within_capacity(self, stack: Stack) -> Bool {
     @handlings[pass].has_every_moment()
       and @course.never_overfills(stack, pass, @handlings[pass], @machine.capacity)
   }
+}
+
+// Says whether each precinct has as many places as envelopes, and each of those ends in one.
+pub spec fn Plan.ends_in_place(self, stack: Stack) -> Bool {
+  are_final_places(@places, @course, stack)
+}
+
+spec fn are_final_places(places: [Span], course: Course, stack: Stack) -> Bool {
+  opaque
+
+  places.size == stack.precinct_count
+    and (every precinct in 0..places.size {
+      places[precinct].end - places[precinct].start
+        == count_before(stack.envelopes, precinct, stack.readable)
+    })
+    and every at in 0..stack.readable {
+      ahead =
+        range_list(0, stack.readable).count(other => course.is_ahead(course.bins.size, other, at))
+      places[stack.envelopes[at]].start <= ahead < places[stack.envelopes[at]].end
+    }
 }
 
 pub spec fn Plan.adds_up(self, stack: Stack) -> Bool {
@@ -159,7 +190,7 @@ pub spec fn is_fewest(pass_count: Int, stack: Stack, bins: Int) -> Bool {
 // Keeps the listed order unless another takes fewer passes. Returns the sequences, and how many
 // passes they need.
 fn choose_order(edit scan: Scan, groups: [Size], bins: radix.Base) -> (Sequences, Size) {
-  claim is_regrouped(scan, old scan, groups)
+  claim is_regrouped(scan, old scan, groups) and result.0.are_whole()
 
   extents = whole.extents_in(scan.stack)
   least = fewest.sequence_count(extents, groups)

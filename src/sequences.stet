@@ -62,6 +62,11 @@ pub spec fn Sequences.are_fewest(self, envelopes: [Precinct]) -> Bool {
   }
 }
 
+// Says whether no precinct is split.
+pub spec fn Sequences.are_whole(self) -> Bool {
+  every placement in @placements { placement.passed == 0 }
+}
+
 // Returns the stack's tally too, since the same sweep counts both.
 pub fn find(stack: Stack) -> (Sequences, Tally) {
   claim result.0.are_fewest(stack.envelopes)

@@ -2,23 +2,46 @@
 // the sorter counts nothing, and an envelope that drops out can't send another astray.
 import ./part { Span }
 import ./sequences { Placement, Sequences }
-import ./stack { Stack }
+import ./stack { Precinct, Stack }
 
 // Returns each precinct's *extent*, which runs from its first envelope to its last. It's from 0 to
 // 0 if the precinct has none.
 pub fn extents_in(stack: Stack) -> List<Span> {
-  var extents = List.filled(stack.precinct_count, Span { start: 0, end: 0 })
+  claim result.size == stack.precinct_count and are_extents(result, stack.envelopes, stack.readable)
+
+  var extents = List.filled(stack.precinct_count, Span { start: 0, end: 0 }), done = 0
   stack.each_run((precinct, span) => {
+    invariant are_extents(extents, stack.envelopes, done)
+
+    if span.start != done { panic("a run was skipped") }
     edit extent = extents[precinct]
     if extent.end == 0 { extent.start = span.start }
     extent.end = span.end
+    done = span.end
   })
 
+  if done != stack.readable { panic("a run was skipped") }
   extents
+}
+
+// Says whether these are the precincts' extents among the first `done` envelopes.
+pub spec fn are_extents(extents: [Span], envelopes: [Precinct], done: Int) -> Bool {
+  0 <= done <= envelopes.size
+    and (every at in 0..done {
+      envelopes[at] < extents.size
+        and extents[envelopes[at]].start <= at < extents[envelopes[at]].end
+    })
+    and every precinct in 0..extents.size {
+      (start, end) = (extents[precinct].start, extents[precinct].end)
+      end == 0
+        or (start < end <= done and envelopes[start] == precinct and envelopes[end - 1] == precinct)
+    }
 }
 
 // Begins a new sequence wherever a precinct starts before the one ahead of it has ended.
 pub fn sequences_for(extents: [Span]) -> Sequences {
+  claim result.placements.size == extents.size and result.are_whole()
+
   var placements = List<Placement>(), sequence = 0, walked = 0
   for extent in extents {
     if extent.size() > 0 {
@@ -34,11 +57,22 @@ pub fn sequences_for(extents: [Span]) -> Sequences {
 
 // Returns where each precinct lies in the sorted stack.
 pub fn places_for(sizes: [Size]) -> List<Span> {
+  claim are_places(result, sizes) and result.size == sizes.size
+
   var places = List<Span>(), start = 0
-  for size in sizes {
+  for done, size in sizes {
+    invariant places.size == done and start == sizes[..done].sum() and are_places(places, sizes)
+
     places.push(Span { start, end: start + size })
     start += size
   }
 
   places
+}
+
+pub spec fn are_places(places: [Span], sizes: [Size]) -> Bool {
+  places.size <= sizes.size and every precinct in 0..places.size {
+    places[precinct].start == sizes[..precinct].sum()
+      and places[precinct].end == places[precinct].start + sizes[precinct]
+  }
 }

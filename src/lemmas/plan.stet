@@ -1,0 +1,110 @@
+// Lemmas about a plan by whole precincts.
+part of plan
+
+proof fn whole_rules_are_safe(plan: Plan, envelopes: [Precinct]) {
+  require plan.sequences.are_whole()
+  require plan.course.obeys(envelopes, plan.all_rules), plan.course.sorts(envelopes)
+  claim plan.course.keeps_whole(envelopes) and survives_dropouts(envelopes, plan.all_rules)
+
+  rules = plan.all_rules
+  prove every pass in 0..rules.size {
+    every at in 0..envelopes.size {
+      rules[pass].get(envelopes[at]) is some(rule)
+        and rule.first_bin == rule.other_bin
+        and plan.course.bin(pass, at) == rule.other_bin
+    }
+  }
+
+  prove every actual: Course {
+    every a in 0..envelopes.size {
+      every b in 0..envelopes.size {
+        if actual.stays_in(envelopes, rules, a) and actual.stays_in(envelopes, rules, b) {
+          envelopes[a] >= envelopes[b] or actual.is_ahead(rules.size, a, b)
+        }
+      }
+    }
+  } by {
+    only_own_bins_matter(plan.course, actual, rules.size, a, b)
+  }
+}
+
+// Which of two envelopes is ahead doesn't depend on any third.
+proof fn only_own_bins_matter(planned: Course, actual: Course, pass: Int, a: Int, b: Int) {
+  require every earlier in 0..pass {
+    planned.bin(earlier, a) == actual.bin(earlier, a)
+      and planned.bin(earlier, b) == actual.bin(earlier, b)
+  }
+
+  decreases max(pass, 0)
+  claim planned.is_ahead(pass, a, b) == actual.is_ahead(pass, a, b)
+
+  if pass > 0 { only_own_bins_matter(planned, actual, pass - 1, a, b) }
+}
+
+proof fn never_both_ahead(course: Course, pass: Int, a: Int, b: Int) {
+  decreases max(pass, 0)
+  claim not (course.is_ahead(pass, a, b) and course.is_ahead(pass, b, a))
+
+  if pass > 0 { never_both_ahead(course, pass - 1, a, b) }
+}
+
+proof fn sorted_into_places(course: Course, stack: Stack, tally: Tally, places: [Span]) {
+  require course.sorts(stack.envelopes), tally.is_for(stack)
+  require places.size == stack.precinct_count, whole.are_places(places, tally.by_precinct)
+  claim are_final_places(places, course, stack)
+
+  prove every at in 0..stack.readable {
+    ahead =
+      range_list(0, stack.readable).count(other => course.is_ahead(course.bins.size, other, at))
+    places[stack.envelopes[at]].start <= ahead < places[stack.envelopes[at]].end
+  } by {
+    sizes_add_up(stack, tally, stack.envelopes[at])
+    behind_earlier_precincts(course, stack.envelopes, at, stack.readable)
+  }
+}
+
+// How many of the first `end` envelopes are from the precincts before this one.
+spec fn count_below(envelopes: [Precinct], precinct: Int, end: Int) -> Int {
+  decreases max(end, 0)
+  claim precinct > 0 or result == 0
+
+  last = envelopes.get(end - 1) else return 0
+  count_below(envelopes, precinct, end - 1) + Int(last < precinct)
+}
+
+proof fn one_more_precinct(envelopes: [Precinct], precinct: Int, end: Int) {
+  require 0 <= end <= envelopes.size
+  decreases end
+  claim count_below(envelopes, precinct + 1, end)
+    == count_below(envelopes, precinct, end) + count_before(envelopes, precinct, end)
+
+  if end > 0 { one_more_precinct(envelopes, precinct, end - 1) }
+}
+
+proof fn sizes_add_up(stack: Stack, tally: Tally, precinct: Int) {
+  require tally.is_for(stack), 0 <= precinct <= stack.precinct_count
+  decreases precinct
+  claim tally.by_precinct[..precinct].sum()
+    == count_below(stack.envelopes, precinct, stack.readable)
+
+  if precinct > 0 {
+    sizes_add_up(stack, tally, precinct - 1)
+    one_more_precinct(stack.envelopes, precinct - 1, stack.readable)
+  }
+}
+
+// An envelope ends behind all of the earlier precincts, and at most the rest of its own.
+proof fn behind_earlier_precincts(course: Course, envelopes: [Precinct], at: Int, end: Int) {
+  require course.sorts(envelopes), 0 <= at < envelopes.size, 0 <= end <= envelopes.size
+  decreases end
+
+  spec ahead = range_list(0, end).count(other => course.is_ahead(course.bins.size, other, at))
+  claim 0
+    <= ahead - count_below(envelopes, envelopes[at], end)
+    <= count_before(envelopes, envelopes[at], end) - Int(at < end)
+
+  if end > 0 {
+    behind_earlier_precincts(course, envelopes, at, end - 1)
+    never_both_ahead(course, course.bins.size, at, end - 1)
+  }
+}
