@@ -35,6 +35,24 @@ pub spec fn Course.sorts(self, envelopes: [Precinct]) -> Bool {
   }
 }
 
+// Says whether the last pass leaves the groups in order, and each precinct in one piece. `groups`
+// has where each group ends in the list of precincts.
+pub spec fn Course.gathers(self, envelopes: [Precinct], groups: [Size]) -> Bool {
+  opaque
+
+  every a in 0..envelopes.size {
+    every b in 0..envelopes.size {
+      if @is_ahead(@bins.size, a, b) {
+        envelopes[a] == envelopes[b] or every c in 0..envelopes.size {
+          envelopes[c] != envelopes[a] or not @is_ahead(@bins.size, b, c)
+        }
+      } else {
+        every end in groups { not (envelopes[a] < end <= envelopes[b]) }
+      }
+    }
+  }
+}
+
 // Says whether each of `count` envelopes always goes to one of the bins from 1 to `last_bin`.
 pub spec fn Course.keeps_to(self, last_bin: Int, count: Int) -> Bool {
   opaque

@@ -15,7 +15,7 @@ pub spec data Numbering { numbers: List<Int>, count: Int }
 
 pub spec fn Numbering.number(self, precinct: Int) -> Int { @numbers.get(precinct) else 0 }
 
-spec fn is_present(extent: Span) -> Bool { extent.start < extent.end }
+pub spec fn is_present(extent: Span) -> Bool { extent.start < extent.end }
 
 // Says whether no two precincts in one sequence overlap.
 pub spec fn Numbering.never_mixes(self, extents: [Span]) -> Bool {
@@ -45,6 +45,18 @@ pub spec fn Numbering.gathers(self, extents: [Span], groups: [Size]) -> Bool {
         }
       }
     }
+}
+
+// Says whether the sequences, laid end to end, have the precincts in the listed order.
+pub spec fn Numbering.sorts(self, extents: [Span]) -> Bool {
+  @count >= 0 and every a in 0..extents.size {
+    if is_present(extents[a]) {
+      0 <= @number(a) < @count and every b in a + 1..extents.size {
+        not is_present(extents[b])
+          or @number(a) + Int(extents[b].start < extents[a].end) <= @number(b)
+      }
+    }
+  }
 }
 
 // Says whether a group's precincts are unmixed, and all come after `from`.

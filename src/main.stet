@@ -44,6 +44,18 @@ fn read_scan(options: Options) -> (Scan, List<Size>) {
     }
   }
 
+  // With --whole, all precincts are one group, or the order has the groups, or each is its own.
+  claim if succeeds and options.whole {
+    if options.any_order {
+      result.1 == [result.0.names.size]
+    } else if options.order is not none {
+      any input.read_order(_, has_groups) returned order { has_groups and result.1 == order.groups }
+    } else {
+      result.1.size == result.0.names.size
+        and every at in 0..result.1.size { result.1[at] == at + 1 }
+    }
+  }
+
   requested = if options.order is some(file) {
     some(input.read_order(file.path(), options.whole))
   } else {
@@ -86,6 +98,7 @@ spec fn is_right(
         and printed.course.keeps_whole(chosen.stack.envelopes)
         and course.survives_dropouts(chosen.stack.envelopes, printed.all_rules)
         and printed.ends_in_place(chosen.stack)
+        and plan.is_fewest_whole(printed.handlings.size, read.stack, groups, asked.bins)
     } else {
       identical(chosen, read) and plan.is_fewest(printed.handlings.size, read.stack, asked.bins)
     }

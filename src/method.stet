@@ -1,10 +1,13 @@
 // Proves that sorting by the digits of the sequences' numbers works, and that nothing is quicker.
 // None of this relies on the simulation.
 import ./course { Course }
+import ./fewest { Numbering }
+import ./part { Span }
 import ./passes { Rule, are_planned }
 import ./radix { Base, digit_of, weight }
 import ./sequences { Sequences, Split }
 import ./stack { Precinct, count_before }
+import ./whole { are_extents }
 
 // The course in which each envelope goes to the bin for its sequence's digit.
 pub spec fn by_digits(split: Split, base: Base, pass_count: Int) -> Course {
@@ -191,6 +194,86 @@ pub proof fn every_sort_is_a_split(course: Course, base: Base, envelopes: [Preci
   } by {
     ordered_by_spelling(course, base, envelopes.size, course.bins.size, a, b)
   }
+}
+
+// Gives each precinct the sequence of its first envelope.
+pub spec fn numbering_by(course: Course, base: Base, extents: [Span]) -> Numbering {
+  Numbering {
+    numbers: extents.map(extent => spelled_number(course, base, course.bins.size, extent.start)),
+    count: weight(base, course.bins.size),
+  }
+}
+
+// The same goes for any way of gathering whole precincts into their groups.
+pub proof fn every_gathering_is_a_numbering(
+  course: Course,
+  base: Base,
+  envelopes: [Precinct],
+  extents: [Span],
+  groups: [Size],
+) {
+  require course.keeps_to(base, envelopes.size), course.keeps_whole(envelopes)
+  require course.gathers(envelopes, groups), are_extents(extents, envelopes, envelopes.size)
+  claim numbering_by(course, base, extents).gathers(extents, groups)
+
+  (numbering, last) = (numbering_by(course, base, extents), course.bins.size)
+  prove every a in 0..envelopes.size {
+    numbering.number(envelopes[a]) == spelled_number(course, base, last, a)
+  } by {
+    spelled_alike(course, base, envelopes, last, a, extents[envelopes[a]].start)
+  }
+
+  prove every a in 0..envelopes.size { 0 <= numbering.number(envelopes[a]) < numbering.count } by {
+    ordered_by_spelling(course, base, envelopes.size, last, a, a)
+  }
+
+  prove every a in 0..envelopes.size {
+    every b in 0..envelopes.size {
+      course.is_ahead(last, a, b)
+        == (numbering.number(envelopes[a]) + Int(a >= b) <= numbering.number(envelopes[b]))
+    }
+  } by {
+    ordered_by_spelling(course, base, envelopes.size, last, a, b)
+  }
+
+  // A precinct that began inside another, in the same sequence, would end inside it too.
+  prove every outer in 0..extents.size {
+    every inner in 0..extents.size {
+      if extents[inner].end > 0
+          and extents[outer].start < extents[inner].start < extents[outer].end {
+        numbering.number(outer) != numbering.number(inner)
+      }
+    }
+  } by {
+    (a, b, c) = (extents[outer].start, extents[inner].start, extents[outer].end - 1)
+    prove not (course.is_ahead(last, a, b) and course.is_ahead(last, b, c))
+  }
+
+  prove every end in groups {
+    every early in 0..extents.size {
+      every late in 0..extents.size {
+        if early < end <= late and extents[early].end > 0 and extents[late].end > 0 {
+          course.is_ahead(last, extents[early].end - 1, extents[late].start)
+        }
+      }
+    }
+  }
+}
+
+proof fn spelled_alike(
+  course: Course,
+  base: Base,
+  envelopes: [Precinct],
+  pass: Int,
+  a: Int,
+  b: Int,
+) {
+  require course.keeps_whole(envelopes), 0 <= pass <= course.bins.size
+  require 0 <= a < envelopes.size, 0 <= b < envelopes.size, envelopes[a] == envelopes[b]
+  decreases pass
+  claim spelled_number(course, base, pass, a) == spelled_number(course, base, pass, b)
+
+  if pass > 0 { spelled_alike(course, base, envelopes, pass - 1, a, b) }
 }
 
 proof fn ordered_by_spelling(course: Course, base: Base, count: Int, pass: Int, a: Int, b: Int) {

@@ -80,6 +80,9 @@ pub fn make_whole(edit scan: Scan, groups: [Size], machine: Machine) -> Plan {
   // With none dropped, each precinct ends where the plan says.
   claim result.ends_in_place(scan.stack)
 
+  // No whole-precinct plan takes fewer passes, for any order that the groups allow.
+  claim is_fewest_whole(result.handlings.size, old scan.stack, groups, machine.bins)
+
   (found, pass_count) = choose_order(edit scan, groups, machine.bins)
   stack = scan.stack
   (tally, _) = stack.tally(List<Size>.filled(stack.precinct_count, 0))
@@ -191,10 +194,13 @@ pub spec fn is_fewest(pass_count: Int, stack: Stack, bins: Int) -> Bool {
 // passes they need.
 fn choose_order(edit scan: Scan, groups: [Size], bins: radix.Base) -> (Sequences, Size) {
   claim is_regrouped(scan, old scan, groups) and result.0.are_whole()
+  claim is_fewest_whole(result.1, old scan.stack, groups, bins)
 
   extents = whole.extents_in(scan.stack)
   least = fewest.sequence_count(extents, groups)
   pass_count = radix.passes_needed(least, bins)
+  proof no_whole_plan_is_shorter(scan.stack, extents, groups, bins, least, pass_count)
+
   listed = whole.sequences_for(extents)
   if radix.passes_needed(listed.count, bins) == pass_count { return (listed, pass_count) }
 
@@ -202,6 +208,18 @@ fn choose_order(edit scan: Scan, groups: [Size], bins: radix.Base) -> (Sequences
   found = whole.sequences_for(whole.extents_in(scan.stack))
   if found.count != least { panic("the chosen order doesn't have the fewest sequences") }
   (found, pass_count)
+}
+
+pub spec fn is_fewest_whole(pass_count: Int, stack: Stack, groups: [Size], bins: Int) -> Bool {
+  opaque
+
+  every other: Course {
+    if other.keeps_to(bins, stack.readable)
+        and other.keeps_whole(stack.envelopes)
+        and other.gathers(stack.envelopes, groups) {
+      pass_count <= other.bins.size
+    }
+  }
 }
 
 // When a bin fills depends on the order that the last pass left, so the simulation reports that.

@@ -1,5 +1,6 @@
 // Splits a stack into sequences of whole precincts. Each precinct then has one bin in each pass, so
 // the sorter counts nothing, and an envelope that drops out can't send another astray.
+import ./fewest { Numbering, is_present }
 import ./part { Span }
 import ./sequences { Placement, Sequences }
 import ./stack { Precinct, Stack }
@@ -42,8 +43,33 @@ pub spec fn are_extents(extents: [Span], envelopes: [Precinct], done: Int) -> Bo
 pub fn sequences_for(extents: [Span]) -> Sequences {
   claim result.placements.size == extents.size and result.are_whole()
 
+  // They put the precincts in the listed order, and no fewer could.
+  claim numbering_of(result).sorts(extents)
+  claim every other: Numbering {
+    if other.sorts(extents) { result.count <= other.count }
+  }
+
   var placements = List<Placement>(), sequence = 0, walked = 0
-  for extent in extents {
+  for done, extent in extents {
+    invariant placements.size == done and (walked > 0 or sequence == 0)
+    invariant every a in 0..done {
+      if is_present(extents[a]) {
+        walked > 0
+          and placements[a].sequence + Int(walked < extents[a].end) <= sequence
+          and every b in a + 1..done {
+            not is_present(extents[b])
+              or placements[a].sequence + Int(extents[b].start < extents[a].end)
+                <= placements[b].sequence
+          }
+      }
+    }
+
+    invariant walked == 0 or any last in 0..done {
+      is_present(extents[last]) and extents[last].end == walked and every other: Numbering {
+        if other.sorts(extents) { sequence <= other.number(last) }
+      }
+    }
+
     if extent.size() > 0 {
       if extent.start < walked { sequence += 1 }
       walked = extent.end
@@ -53,6 +79,13 @@ pub fn sequences_for(extents: [Span]) -> Sequences {
   }
 
   Sequences { count: if walked == 0 { 0 } else { sequence + 1 }, placements }
+}
+
+pub spec fn numbering_of(found: Sequences) -> Numbering {
+  Numbering {
+    numbers: found.placements.map(placement => Int(placement.sequence)),
+    count: found.count,
+  }
 }
 
 // Returns where each precinct lies in the sorted stack.

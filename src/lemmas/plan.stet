@@ -108,3 +108,33 @@ proof fn behind_earlier_precincts(course: Course, envelopes: [Precinct], at: Int
     never_both_ahead(course, course.bins.size, at, end - 1)
   }
 }
+
+proof fn no_whole_plan_is_shorter(
+  stack: Stack,
+  extents: [Span],
+  groups: [Size],
+  bins: radix.Base,
+  least: Int,
+  pass_count: Size,
+) {
+  require whole.are_extents(extents, stack.envelopes, stack.readable)
+  require every other: fewest.Numbering {
+    if other.gathers(extents, groups) { least <= other.count }
+  }
+
+  require pass_count == 0 or bins.power(pass_count - 1) < least
+  claim is_fewest_whole(pass_count, stack, groups, bins)
+
+  prove every other: Course {
+    if other.keeps_to(bins, stack.readable)
+        and other.keeps_whole(stack.envelopes)
+        and other.gathers(stack.envelopes, groups) {
+      pass_count <= other.bins.size
+    }
+  } by {
+    method.every_gathering_is_a_numbering(other, bins, stack.envelopes, extents, groups)
+    if other.bins.size < pass_count {
+      power_grows_with_exponent(bins, other.bins.size, pass_count - 1)
+    }
+  }
+}
