@@ -183,7 +183,13 @@ fn Group.ended(self, position: Size) -> Size {
 fn Group.next_end(self, position: Size) -> Size {
   claim is_next_end(@extents, position, result)
 
-  prove every extent in @extents { not is_present(extent) or @ends.has(extent.end) }
+  prove every extent in @extents {
+    if is_present(extent) { @ends.has(extent.end) }
+  } by {
+    prove present(@extents).has(extent)
+    prove present(@extents).map(each => each.end).has(extent.end)
+  }
+
   @ends[@ended(position)]
 }
 

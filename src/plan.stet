@@ -77,11 +77,20 @@ pub fn make_whole(edit scan: Scan, groups: [Size], machine: Machine) -> Plan {
   claim result.course.keeps_whole(scan.stack.envelopes)
   claim survives_dropouts(scan.stack.envelopes, result.all_rules)
 
-  // With none dropped, each precinct ends where the plan says.
-  claim result.ends_in_place(scan.stack)
+  // With none dropped, each precinct ends in one piece, where the plan says, within its group.
+  claim result.ends_in_place(scan.stack) and result.course.gathers(old scan.stack.envelopes, groups)
 
   // No whole-precinct plan takes fewer passes, for any order that the groups allow.
   claim is_fewest_whole(result.handlings.size, old scan.stack, groups, machine.bins)
+
+  // The sequences are the chosen order's. That's the listed one, unless it saves a pass and has the
+  // fewest sequences of any.
+  spec listed = whole.extents_in(old scan.stack)
+  claim result.sequences == whole.sequences_for(whole.extents_in(scan.stack))
+  claim if not identical(scan, old scan) {
+    whole.sequences_for(listed).count > machine.bins.power(result.handlings.size)
+      and result.sequences.count == fewest.sequence_count(listed, groups)
+  }
 
   (found, pass_count) = choose_order(edit scan, groups, machine.bins)
   stack = scan.stack
@@ -93,6 +102,7 @@ pub fn make_whole(edit scan: Scan, groups: [Size], machine: Machine) -> Plan {
   places = whole.places_for(checked.tally.by_precinct)
   proof whole_rules_are_safe(checked, stack.envelopes)
   proof sorted_into_places(checked.course, stack, checked.tally, places)
+  proof sorting_gathers(checked.course, scan, old scan, groups)
   Plan { ..checked, places }
 }
 
@@ -202,7 +212,9 @@ fn choose_order(edit scan: Scan, groups: [Size], bins: radix.Base) -> (Sequences
   proof no_whole_plan_is_shorter(scan.stack, extents, groups, bins, least, pass_count)
 
   listed = whole.sequences_for(extents)
-  if radix.passes_needed(listed.count, bins) == pass_count { return (listed, pass_count) }
+  listed_passes = radix.passes_needed(listed.count, bins)
+  if listed_passes <= pass_count { return (listed, pass_count) }
+  proof power_grows_with_exponent(bins, pass_count, listed_passes - 1)
 
   scan.reorder(ordering.best_order(extents, groups))
   found = whole.sequences_for(whole.extents_in(scan.stack))

@@ -48,6 +48,21 @@ proof fn never_both_ahead(course: Course, pass: Int, a: Int, b: Int) {
   if pass > 0 { never_both_ahead(course, pass - 1, a, b) }
 }
 
+proof fn sorting_gathers(course: Course, chosen: Scan, listed: Scan, groups: [Size]) {
+  require is_regrouped(chosen, listed, groups), course.sorts(chosen.stack.envelopes)
+  claim course.gathers(listed.stack.envelopes, groups)
+
+  envelopes = chosen.stack.envelopes
+  prove every a in 0..envelopes.size {
+    every b in 0..envelopes.size {
+      envelopes[a] == envelopes[b]
+        or course.is_ahead(course.bins.size, a, b) == (envelopes[a] < envelopes[b])
+    }
+  } by {
+    never_both_ahead(course, course.bins.size, a, b)
+  }
+}
+
 proof fn sorted_into_places(course: Course, stack: Stack, tally: Tally, places: [Span]) {
   require course.sorts(stack.envelopes), tally.is_for(stack)
   require places.size == stack.precinct_count, whole.are_places(places, tally.by_precinct)
