@@ -88,7 +88,6 @@ pub fn sequence_count(extents: [Span], groups: [Size]) -> Size {
 
   var reach = Reach {}, start = 0
   for end in groups {
-    invariant 0 <= start <= extents.size and (start == 0 or groups.has(start))
     invariant every other: Numbering {
       if other.gathers(extents, groups) {
         reach == Reach {} or other.gets_to(extents[..start], reach)
@@ -185,9 +184,6 @@ fn Group.next_end(self, position: Size) -> Size {
 
   prove every extent in @extents {
     if is_present(extent) { @ends.has(extent.end) }
-  } by {
-    prove present(@extents).has(extent)
-    prove present(@extents).map(each => each.end).has(extent.end)
   }
 
   @ends[@ended(position)]

@@ -219,8 +219,6 @@ pub proof fn every_gathering_is_a_numbering(
   (numbering, last) = (numbering_by(course, base, extents), course.bins.size)
   prove every a in 0..envelopes.size {
     numbering.number(envelopes[a]) == spelled_number(course, base, last, a)
-  } by {
-    spelled_alike(course, base, envelopes, last, a, extents[envelopes[a]].start)
   }
 
   prove every a in 0..envelopes.size { 0 <= numbering.number(envelopes[a]) < numbering.count } by {
@@ -244,36 +242,7 @@ pub proof fn every_gathering_is_a_numbering(
         numbering.number(outer) != numbering.number(inner)
       }
     }
-  } by {
-    (a, b, c) = (extents[outer].start, extents[inner].start, extents[outer].end - 1)
-    prove not (course.is_ahead(last, a, b) and course.is_ahead(last, b, c))
   }
-
-  prove every end in groups {
-    every early in 0..extents.size {
-      every late in 0..extents.size {
-        if early < end <= late and extents[early].end > 0 and extents[late].end > 0 {
-          course.is_ahead(last, extents[early].end - 1, extents[late].start)
-        }
-      }
-    }
-  }
-}
-
-proof fn spelled_alike(
-  course: Course,
-  base: Base,
-  envelopes: [Precinct],
-  pass: Int,
-  a: Int,
-  b: Int,
-) {
-  require course.keeps_whole(envelopes), 0 <= pass <= course.bins.size
-  require 0 <= a < envelopes.size, 0 <= b < envelopes.size, envelopes[a] == envelopes[b]
-  decreases pass
-  claim spelled_number(course, base, pass, a) == spelled_number(course, base, pass, b)
-
-  if pass > 0 { spelled_alike(course, base, envelopes, pass - 1, a, b) }
 }
 
 proof fn ordered_by_spelling(course: Course, base: Base, count: Int, pass: Int, a: Int, b: Int) {

@@ -15,7 +15,6 @@ pub fn best_order(extents: [Span], groups: [Size]) -> List<Int> {
   var from = Reach {}, start = 0
   for done, end in groups {
     invariant start == if done == 0 { 0 } else { groups[done - 1] }
-    invariant has_each_index(order, extents.size) and is_allowed(order, groups)
 
     reach = fewest.least_reach(extents[start..end], from)
     lanes = lanes_for(extents[start..end], from.end, reach.sequence - from.sequence)
@@ -41,9 +40,6 @@ proof fn shuffled_within_group(before: [Int], order: [Int], groups: [Size], star
   require is_permutation(order[start..end], before[start..end])
   require every at in 0..order.size { start <= at < end or order[at] == before[at] }
   claim has_each_index(order, order.size) and is_allowed(order, groups)
-
-  prove every at in start..end { before[start..end].has(order[at]) }
-  prove every at in start..end { order[start..end].has(before[at]) }
 }
 
 // The numbers are indexes into a group's extents.

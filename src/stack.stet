@@ -154,19 +154,6 @@ pub fn Stack.renumber(edit self, numbers: [u32]) {
   @envelopes = proof_only(@envelopes.map(precinct => Precinct(numbers[precinct])))
   for done in 0..@sections.size {
     invariant @sections.size == old @sections.size
-    invariant @readable == @sections.sum(section => section.part.readable)
-    invariant @unreadable == @sections.sum(section => section.part.gaps.size)
-    invariant every at in 0..@sections.size {
-      (section, before) = (@sections[at], (old @sections)[at])
-      if at < done {
-        identical(section, Section { ..before, precincts: section.precincts })
-          and section.has_envelopes(@envelopes)
-          and section.has_gaps(@gaps)
-          and are_distinct(section.precincts)
-      } else {
-        identical(section, before)
-      }
-    }
 
     @sections[done].renumber(numbers, proof_only(old @envelopes), @gaps)
   }

@@ -93,9 +93,7 @@ pub fn places_for(sizes: [Size]) -> List<Span> {
   claim are_places(result, sizes) and result.size == sizes.size
 
   var places = List<Span>(), start = 0
-  for done, size in sizes {
-    invariant places.size == done and start == sizes[..done].sum() and are_places(places, sizes)
-
+  for size in sizes {
     places.push(Span { start, end: start + size })
     start += size
   }

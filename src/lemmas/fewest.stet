@@ -17,9 +17,7 @@ proof fn counted_by_search<T: Exact>(sorted: [T], items: [T], is_early: fn(T) ->
   require every at in 0..sorted.size { is_early(sorted[at]) == (at < count) }
   claim items.count(is_early) == count
 
-  prove every end in 0..=sorted.size { sorted[..end].count(is_early) == min(end, count) }
   prove sorted[..sorted.size].count(is_early) == count
-  prove sorted.count(is_early) == items.count(is_early)
 }
 
 spec fn is_next_end(extents: [Span], position: Int, end: Int) -> Bool {

@@ -7,6 +7,8 @@ proof fn whole_rules_are_safe(plan: Plan, envelopes: [Precinct]) {
   claim plan.course.keeps_whole(envelopes) and survives_dropouts(envelopes, plan.all_rules)
 
   rules = plan.all_rules
+
+  // Each rule names just one bin, so it doesn't matter what the sorter has counted.
   prove every pass in 0..rules.size {
     every at in 0..envelopes.size {
       rules[pass].get(envelopes[at]) is some(rule)
