@@ -99,9 +99,10 @@ pub fn Order.add_line(edit self, line: [u8]) {
       and is_named(@names, old @names.size, name_on(line))
   }
 
-  if line.trim() == unreadable_mark.bytes { fail Problem.mark_in_order }
-  if line.trim().has('\t') { fail Problem.several_names }
-  name = checked_name(line.trim())
+  bare = line.trim()
+  if bare == unreadable_mark.bytes { fail Problem.mark_in_order }
+  if bare.has('\t') { fail Problem.several_names }
+  name = checked_name(bare)
   if @numbers.has(name) { fail Problem.repeated(name) }
   _ = @number(name)
 }
