@@ -4,7 +4,8 @@ Plans how to group ballot envelopes by precinct, on a sorter with only a few bin
 passes. It splits the scanned stack into sequences that are already in the right relative order,
 numbers them in a base equal to the bin count, and sorts by one digit in each pass. A precinct's
 envelopes may end in any order among themselves, so a precinct is split between two sequences
-wherever that might save one.
+wherever that might save one. With `--whole` none is split, so the plan still works if the sorter
+rejects some envelopes, and groups of precincts can be left to end in any order.
 
 ## Running it
 
@@ -89,7 +90,34 @@ A file of 2 MB or more is read and simulated on all cores, and a pipe on one. `S
 many there are. Reading is quickest when the lines are all of one length, up to 16 bytes.
 
 It exits with 1 for a bad line in the scan or the order, 2 for a bad option or a file that can't be
-read, and 3 if the plan couldn't be written. NOTES.md has the rules and the open questions.
+read, and 3 if the plan couldn't be written. NOTES.md has the rules.
+
+## Whole precincts and groups
+
+"First 1 to bin 2" goes wrong once an envelope drops out. With `--whole`, each precinct goes to just
+one bin in each pass, which may take more passes. Whichever envelopes drop out, the rest still end
+in the printed order. Only the counts, places and emptyings assume that none does.
+
+A line of the order may then be a group of precincts, with tabs between them. Groups end in the
+order of their lines, and a group's precincts in any order, but never mixed. `--any-order` makes all
+precincts one group, and an order then only says which are allowed.
+
+    printf 'Ash\tBay\nElm\tFir\tOak\n' > tmp/groups.txt
+    printf '%s\n' Oak Fir Bay Elm Bay Elm Ash |
+      tmp/main --bins 2 --capacity 9 --whole --order tmp/groups.txt
+
+That takes one pass, where the listed order would take three. The plan says where the dividers go:
+
+    The final stack, from front to back
+      Bay: envelopes 1 to 2
+      Ash: envelope 3
+      Oak: envelope 4
+      Fir: envelope 5
+      Elm: envelopes 6 to 7
+
+The listed order is kept unless another saves a pass, and then one with the fewest sequences is
+used. A million envelopes from 100,000 precincts take about half a second and up to 80 MB. For the
+30 million shuffled envelopes above, `--whole` adds about 50 ms, and next to no memory.
 
 ## The simulated run
 
@@ -103,18 +131,23 @@ the plan lists.
 
 The claims are about the code that main calls. src/course.stet says what a real sorter does with a
 plan, and src/reading.stet what a scan's text means. The rules are claimed in those words, at the
-top of `make` in src/plan.stet, and in src/input.stet and src/main.stet. No claim rules out a panic.
+top of `make` and `make_whole` in src/plan.stet, and in src/input.stet and src/main.stet. No claim
+rules out a panic.
 
 **Proved:**
 - The stored stack has just the envelopes on the scan's lines, in order, each with its own name or
   as unreadable. That holds from opening the file or standard input, through the line cache, runs
   and packed blocks, in any number of pieces, so long as the file doesn't change while it's read.
-- The plan's sequences sort the stack, and no way of splitting it has fewer. No way of sending
-  envelopes to these bins sorts it in fewer passes, and an ordered stack takes none.
-- With `--order`, the order that was read from that file is the one that's used. That the scan has
-  added no precinct to it is checked on every run.
-- The planner's assignments sort the stack, and "first N" is always enough to tell a split
-  precinct's two parts apart. This doesn't rely on the simulation.
+- Without `--whole`, the plan's sequences sort the stack, and no way of splitting it has fewer. No
+  way of sending envelopes to these bins sorts it in fewer passes, and an ordered stack takes none.
+- With `--whole`, no whole-precinct plan takes fewer passes, for any order that the groups allow.
+  The sequences are the fewest for the chosen order, which is the listed one unless it saves a pass.
+  Reordering keeps each envelope's name and place in the scan, and each precinct within its group.
+- With `--order`, the order and groups that were read from that file are the ones that are used,
+  unless `--any-order` joins the groups. That the scan has added no precinct is checked on every
+  run.
+- Without `--whole`, the planner's assignments sort the stack, and "first N" is always enough to
+  tell a split precinct's two parts apart. This doesn't rely on the simulation.
 - Every precinct is assigned to numbered bins that the machine has, and never to the review bin.
 
 **Checked on every run,** by simulating the whole plan before printing it. A plan that failed would
@@ -125,15 +158,25 @@ stop the program, unprinted. It's proved that for any plan that passes, on a rea
 - Each bin gets just the number of envelopes that the plan says. After each pass, or after taking
   envelopes by hand, the stack and the review pile add up to what was scanned.
 - The envelopes that are taken by hand are just the unreadable ones.
+- With `--whole`, each precinct has one bin in each pass, and ends in one piece, in the places that
+  the plan has for it. If any envelopes drop out, in any pass, the rest still end in that order.
+
+When the listed order isn't kept, it's also checked that the chosen one has the fewest sequences,
+against a count that no allowed order can beat. That last part is proved.
 
 **Only tested:**
 - That the simulation never refuses a right plan, which would be a panic. Tests try every stack of
   up to five envelopes, a split precinct at every carry, and generated stacks in several sections.
+- That an order with that count is always found, and so there's no panic there either. Tests compare
+  it with a search of every order, for every way that up to four precincts can overlap and be
+  grouped, and for generated cases with dozens.
 - The plan's wording. The assignments and emptyings that the report asks for are proved to be the
   simulated ones, but not that it prints them all, or rightly. A test follows the printed plan line
-  by line, and another compares it word for word with a plain version's. For scans of up to 30
-  million envelopes, its checksum is compared with that from before the program was tuned.
+  by line, and a `--whole` plan with rejects too. Another compares it word for word with a plain
+  version's. For scans of up to 30 million envelopes, its checksum is compared with that from before
+  the program was tuned.
 - That the plan says to send `?` to the review bin, and to restack the bins and trays in order. The
   proofs take both for granted.
-- Which order is wanted: reading the order file, or sorting the names.
+- Which order is wanted: reading the order file and its groups, or sorting the names.
+- That the plan is the same on any number of cores, and that `--whole` keeps to its ten seconds.
 - Accepting good lines and refusing bad ones, and the exit codes.
