@@ -1,7 +1,9 @@
 # Notes
 
 ## Open questions
-None.
+- What should `--bins 2 --jammed N` do? The ticket allows it, but a pass through one bin leaves the
+  stack as it was. For now, a stack that needs no pass gets its plan. Any other is refused with
+  exit 2 and a message that mentions `--jammed`, since no plan could keep rule 1.
 
 ## Rules that must always hold
 1. If I follow the plan, the precincts end up in the order that I asked for. With `--whole`, each
@@ -13,12 +15,14 @@ None.
    proved of them, or checked on each run.
 4. Every unreadable envelope ends up in the review pile, and no other does.
 5. No plan would take fewer passes, and a stack that's already in order takes none. With `--whole`,
-   that's among the whole-precinct plans, for any order that I allowed.
+   that's among the whole-precinct plans, for any order that I allowed. With `--jammed`, it's among
+   the plans that avoid that bin.
 6. The plan is for the stack that I scanned, envelope for envelope.
 7. If any envelopes drop out while I follow a `--whole` plan, in any pass, the rest still end
    grouped, in the printed order. Only the counts, places and emptyings assume that none drops out.
 8. The same input always gives the same plan, on any number of cores.
-9. `--whole` and `--any-order` neither change nor slow a plan that's made without them.
+9. `--whole`, `--any-order` and `--jammed` neither change nor slow a plan that's made without them.
+10. No envelope is ever sent to the jammed bin.
 
 ## Other rules
 - The spec's "unordered groups" are both a precinct's envelopes and, with `--whole`, a group's
@@ -47,5 +51,11 @@ None.
   exit 2. Both messages mention `--whole`.
 - With `--whole`, a million envelopes from 100,000 precincts, in one group or thousands, are planned
   within ten seconds, at a few bytes an envelope beyond each precinct's cost.
+- A plan with `--jammed` is the one for a sorter with one bin fewer, in the painted numbers. So a
+  jam can cost passes, and with `--whole` it can change which order saves one.
+- With `--jammed`, each digit of a sequence is its bin's painted number less 1, even a leading one.
+  The heading's base, and the colons above base 10, still go by `--bins`.
+- A second `--jammed` is refused even if it names the same bin. Any other option that's repeated
+  takes its last value.
 - A bin is emptied as soon as it's full, unless it gets nothing more in that pass.
 - Nothing is printed until the whole plan has passed its simulated run.
