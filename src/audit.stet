@@ -10,7 +10,7 @@ pub fn check(
   machine: Machine,
   rules_for: fn(Size) -> List<Rule>,
 ) -> ProofOnly<List<List<Rule>>> fails Fault {
-  claim if succeeds { is_sound(layout, machine.bins, result) }
+  claim if succeeds { is_sound(layout, machine, result) }
   claim if succeeds {
     result.size == layout.loads.size
       and every pass in 0..layout.loads.size { result[pass] == rules_for(pass) }
@@ -27,7 +27,7 @@ pub fn check(
     invariant given.size == layout.loads.size and have_reached(layout, pass - 1, reached)
     invariant every later in pass..layout.loads.size {
       given[later] == rules_for(later)
-        and is_stacked(layout, later, machine.bins)
+        and is_stacked(layout, later, machine)
         and follows(layout, later, given[later])
     }
 
@@ -41,12 +41,12 @@ pub fn check(
   proof_only(given)
 }
 
-pub spec fn is_sound(layout: Layout, bins: Int, rules: [List<Rule>]) -> Bool {
+pub spec fn is_sound(layout: Layout, machine: Machine, rules: [List<Rule>]) -> Bool {
   is_wired(layout)
     and has_precincts_in_order(layout)
     and rules.size == layout.loads.size
     and every pass in 0..rules.size {
-      is_stacked(layout, pass, bins) and follows(layout, pass, rules[pass])
+      is_stacked(layout, pass, machine) and follows(layout, pass, rules[pass])
     }
 }
 
@@ -107,12 +107,12 @@ fn check_precincts(layout: Layout) fails Fault {
 }
 
 // Says whether a pass's piles lie as they're restacked, and each is within its bin's load.
-pub spec fn is_stacked(layout: Layout, pass: Int, bins: Int) -> Bool {
+pub spec fn is_stacked(layout: Layout, pass: Int, machine: Machine) -> Bool {
   opaque
 
   span = layout.piles_by_pass.get(pass) else return false
   loads_fit(layout, pass) and every number in span.start..span.end {
-    is_in_load(layout, pass, number, bins)
+    is_in_load(layout, pass, number, machine)
       and every earlier in span.start..number { lies_before(layout, earlier, number) }
   }
 }
@@ -124,10 +124,10 @@ pub spec fn loads_fit(layout: Layout, pass: Int) -> Bool {
   }
 }
 
-pub spec fn is_in_load(layout: Layout, pass: Int, number: Int, bins: Int) -> Bool {
+pub spec fn is_in_load(layout: Layout, pass: Int, number: Int, machine: Machine) -> Bool {
   pile = layout.pile(number)
   load = layout.load(pass, pile.bin)
-  review_bin < pile.bin <= bins
+  machine.can_sort_into(pile.bin)
     and load.start <= pile.start < pile.end <= load.start + load.envelopes
     and pile.end <= layout.readable
 }
@@ -142,7 +142,7 @@ pub spec fn lies_before(layout: Layout, earlier: Int, later: Int) -> Bool {
 }
 
 fn check_stacking(layout: Layout, pass: Size, machine: Machine) fails Fault {
-  claim if succeeds { is_stacked(layout, pass, machine.bins) }
+  claim if succeeds { is_stacked(layout, pass, machine) }
 
   for bin, load in layout.loads[pass] {
     demand(bin == review_bin or load.start + load.envelopes <= layout.readable)
@@ -152,7 +152,8 @@ fn check_stacking(layout: Layout, pass: Size, machine: Machine) fails Fault {
   for number in span.start..span.end {
     pile = layout.piles[number]
     load = layout.loads[pass].get(pile.bin) else fail :wrong_layout
-    demand(review_bin < pile.bin <= machine.bins and pile.end <= layout.readable)
+    demand(review_bin < pile.bin <= machine.bins and machine.jammed != Int(pile.bin))
+    demand(pile.end <= layout.readable)
     demand(load.start <= pile.start < pile.end <= load.start + load.envelopes)
     if number == span.start { continue }
 

@@ -40,3 +40,8 @@ test "it's refused if any pile is too long, comes from itself or has the wrong b
 
   expect check(damaged, machine, pass => sample_rules()[pass]) fails :wrong_layout
 }
+
+test "it's refused if a pile comes through a jammed bin" {
+  jammed = Machine { ..machine, jammed: each(1, 2) }
+  expect check(sample_layout(), jammed, pass => sample_rules()[pass]) fails :wrong_layout
+}

@@ -2,7 +2,7 @@
 // they're as plain as possible, and know nothing of how a plan is made or simulated.
 //
 // An envelope is known by its position among the readable ones in the scan.
-import ./passes { Handling, Rule, review_bin }
+import ./passes { Handling, Machine, Rule, review_bin }
 import ./stack { Precinct, Stack }
 
 // `bins` has, for each pass, the bin that each readable envelope goes to.
@@ -53,12 +53,12 @@ pub spec fn Course.gathers(self, envelopes: [Precinct], groups: [Size]) -> Bool 
   }
 }
 
-// Says whether each of `count` envelopes always goes to one of the bins from 1 to `last_bin`.
-pub spec fn Course.keeps_to(self, last_bin: Int, count: Int) -> Bool {
+// Says whether each of `count` envelopes always goes to a numbered bin that isn't jammed.
+pub spec fn Course.keeps_to(self, machine: Machine, count: Int) -> Bool {
   opaque
 
   every pass in 0..@bins.size {
-    every envelope in 0..count { 1 <= @bin(pass, envelope) <= last_bin }
+    every envelope in 0..count { machine.can_sort_into(@bin(pass, envelope)) }
   }
 }
 

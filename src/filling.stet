@@ -3,7 +3,7 @@
 import ./audit
 import ./course { Course, position_in_scan }
 import ./layout { scanned_pile }
-import ./passes { Handling, review_bin }
+import ./passes { Handling, Machine, review_bin }
 import ./restacking { course_of, fills_its_layout, lies_in_its_pile }
 import ./sorter
 import ./stack { Stack }
@@ -11,9 +11,9 @@ import ./sweep { Sweep }
 import ./tray_log { TrayLog }
 
 // Says whether a sweep of this stack has filled its layout, and the pass is one of the layout's.
-pub spec fn is_swept(model: Sweep, stack: Stack, bins: Int, pass: Int) -> Bool {
+pub spec fn is_swept(model: Sweep, stack: Stack, machine: Machine, pass: Int) -> Bool {
   layout = model.layout
-  fills_its_layout(model, bins)
+  fills_its_layout(model, machine)
     and model.envelopes == stack.envelopes
     and model.gaps == stack.gaps
     and layout.readable == stack.readable
@@ -26,12 +26,12 @@ pub spec fn is_swept(model: Sweep, stack: Stack, bins: Int, pass: Int) -> Bool {
 pub proof fn logged_moments_are_safe(
   model: Sweep,
   stack: Stack,
-  bins: Int,
+  machine: Machine,
   pass: Int,
   handling: Handling,
   logs: [TrayLog],
 ) {
-  require is_swept(model, stack, bins, pass), handling.loads == model.layout.loads[pass]
+  require is_swept(model, stack, machine, pass), handling.loads == model.layout.loads[pass]
   require every log in logs { sorter.are_true(log.notes, model) }
   require tray_log.is_from_logs(handling, model.layout, logs, pass), handling.has_every_moment()
   claim course_of(model).is_as_counted(stack, pass, handling, model.capacity)
@@ -40,7 +40,7 @@ pub proof fn logged_moments_are_safe(
   prove every bin: Size {
     course_of(model).load(stack, pass, bin) == (handling.loads.get(bin)?.envelopes else 0)
   } by {
-    a_bin_gets_its_load(model, stack, bins, pass, bin)
+    a_bin_gets_its_load(model, stack, machine, pass, bin)
   }
 
   prove every bin: Size {
@@ -49,7 +49,7 @@ pub proof fn logged_moments_are_safe(
         == (tray + 1) * model.capacity
     }
   } by {
-    a_logged_tray_is_full(model, stack, bins, pass, logs, bin, tray, handling.moment(bin, tray))
+    a_logged_tray_is_full(model, stack, machine, pass, logs, bin, tray, handling.moment(bin, tray))
   }
 
   full_trays_are_enough(course_of(model), stack, pass, handling, model.capacity)
@@ -115,14 +115,14 @@ proof fn a_bin_only_gains(course: Course, stack: Stack, pass: Int, bin: Int, fro
 proof fn a_logged_tray_is_full(
   model: Sweep,
   stack: Stack,
-  bins: Int,
+  machine: Machine,
   pass: Int,
   logs: [TrayLog],
   bin: Int,
   tray: Int,
   after: Int,
 ) {
-  require is_swept(model, stack, bins, pass),
+  require is_swept(model, stack, machine, pass),
     every log in logs { sorter.are_true(log.notes, model) }
   require tray_log.is_logged(model.layout, logs, pass, bin, tray, after)
 
@@ -136,7 +136,7 @@ proof fn a_logged_tray_is_full(
     }
   } by {
     if model.layout.is_made_in(pass, pile) {
-      a_filled_tray_is_full(model, stack, bins, pass, pile, tray, after)
+      a_filled_tray_is_full(model, stack, machine, pass, pile, tray, after)
     } else {
       unreadable_up_to(stack, (tray + 1) * model.capacity, after)
     }
@@ -157,13 +157,13 @@ proof fn unreadable_up_to(stack: Stack, count: Int, after: Int) {
 proof fn a_filled_tray_is_full(
   model: Sweep,
   stack: Stack,
-  bins: Int,
+  machine: Machine,
   pass: Int,
   pile: Int,
   tray: Int,
   after: Int,
 ) {
-  require is_swept(model, stack, bins, pass),
+  require is_swept(model, stack, machine, pass),
     model.layout.is_made_in(pass, pile),
     model.is_filled(pile, tray, after)
 
@@ -177,13 +177,13 @@ proof fn a_filled_tray_is_full(
     }
   } by {
     sweep.one_pile_a_pass(model.layout, model.group(at), pass, pile)
-    received_up_to(model, stack, bins, pass, at)
+    received_up_to(model, stack, machine, pass, at)
   }
 }
 
 // An envelope's place says how many its bin has had before it.
-proof fn received_up_to(model: Sweep, stack: Stack, bins: Int, pass: Int, at: Int) {
-  require is_swept(model, stack, bins, pass), 0 <= at < stack.readable
+proof fn received_up_to(model: Sweep, stack: Stack, machine: Machine, pass: Int, at: Int) {
+  require is_swept(model, stack, machine, pass), 0 <= at < stack.readable
 
   spec (course, place, fed) =
     (course_of(model), model.place_after(pass, at), model.turn(pass, at) + 1)
@@ -191,22 +191,22 @@ proof fn received_up_to(model: Sweep, stack: Stack, bins: Int, pass: Int, at: In
   spec start = model.layout.load(pass, bin).start
   claim course.received(stack, pass, bin, fed) == place + 1 - start
 
-  lies_in_its_pile(model, bins, pass, at)
+  lies_in_its_pile(model, machine, pass, at)
   prove every other in 0..stack.readable {
     (course.bin(pass, other) == bin and course.turn(stack, pass, other) < fed)
       == (start <= model.place_after(pass, other) < place + 1)
   } by {
-    a_bin_has_its_places(model, stack, bins, pass, bin, other)
-    turns_are_real(model, stack, bins, pass, other)
-    turns_are_in_order(model, stack, bins, pass, at, other)
-    places_are_in_order(model, bins, pass, at, other)
+    a_bin_has_its_places(model, stack, machine, pass, bin, other)
+    turns_are_real(model, stack, machine, pass, other)
+    turns_are_in_order(model, stack, machine, pass, at, other)
+    places_are_in_order(model, machine, pass, at, other)
   }
 
-  every_place_is_taken(model, stack, bins, pass, start, place + 1)
+  every_place_is_taken(model, stack, machine, pass, start, place + 1)
 }
 
-proof fn a_bin_gets_its_load(model: Sweep, stack: Stack, bins: Int, pass: Int, bin: Size) {
-  require is_swept(model, stack, bins, pass)
+proof fn a_bin_gets_its_load(model: Sweep, stack: Stack, machine: Machine, pass: Int, bin: Size) {
+  require is_swept(model, stack, machine, pass)
 
   spec load = model.layout.load(pass, bin)
   claim course_of(model).load(stack, pass, bin) == load.envelopes
@@ -216,24 +216,31 @@ proof fn a_bin_gets_its_load(model: Sweep, stack: Stack, bins: Int, pass: Int, b
     (course_of(model).bin(pass, at) == bin)
       == (load.start <= model.place_after(pass, at) < load.start + load.envelopes)
   } by {
-    a_bin_has_its_places(model, stack, bins, pass, bin, at)
+    a_bin_has_its_places(model, stack, machine, pass, bin, at)
   }
 
-  every_place_is_taken(model, stack, bins, pass, load.start, load.start + load.envelopes)
+  every_place_is_taken(model, stack, machine, pass, load.start, load.start + load.envelopes)
 }
 
-proof fn a_bin_has_its_places(model: Sweep, stack: Stack, bins: Int, pass: Int, bin: Int, at: Int) {
-  require is_swept(model, stack, bins, pass), 0 <= at < stack.readable, bin > review_bin
+proof fn a_bin_has_its_places(
+  model: Sweep,
+  stack: Stack,
+  machine: Machine,
+  pass: Int,
+  bin: Int,
+  at: Int,
+) {
+  require is_swept(model, stack, machine, pass), 0 <= at < stack.readable, bin > review_bin
 
   spec load = model.layout.load(pass, bin)
   claim (course_of(model).bin(pass, at) == bin)
     == (load.start <= model.place_after(pass, at) < load.start + load.envelopes)
 
-  lies_in_its_pile(model, bins, pass, at)
+  lies_in_its_pile(model, machine, pass, at)
 }
 
-proof fn turns_are_real(model: Sweep, stack: Stack, bins: Int, pass: Int, at: Int) {
-  require is_swept(model, stack, bins, pass), 0 <= at < stack.readable
+proof fn turns_are_real(model: Sweep, stack: Stack, machine: Machine, pass: Int, at: Int) {
+  require is_swept(model, stack, machine, pass), 0 <= at < stack.readable
   claim course_of(model).turn(stack, pass, at) == model.turn(pass, at)
 
   if pass == 0 { return }
@@ -241,33 +248,40 @@ proof fn turns_are_real(model: Sweep, stack: Stack, bins: Int, pass: Int, at: In
   prove every other in 0..stack.readable {
     course_of(model).is_ahead(pass, other, at) == (0 <= model.place_after(pass - 1, other) < place)
   } by {
-    lies_in_its_pile(model, bins, pass - 1, other)
-    places_are_in_order(model, bins, pass - 1, other, at)
+    lies_in_its_pile(model, machine, pass - 1, other)
+    places_are_in_order(model, machine, pass - 1, other, at)
   }
 
-  lies_in_its_pile(model, bins, pass - 1, at)
-  every_place_is_taken(model, stack, bins, pass - 1, 0, place)
+  lies_in_its_pile(model, machine, pass - 1, at)
+  every_place_is_taken(model, stack, machine, pass - 1, 0, place)
 }
 
-proof fn turns_are_in_order(model: Sweep, stack: Stack, bins: Int, pass: Int, a: Int, b: Int) {
-  require is_swept(model, stack, bins, pass), 0 <= a < stack.readable, 0 <= b < stack.readable
+proof fn turns_are_in_order(
+  model: Sweep,
+  stack: Stack,
+  machine: Machine,
+  pass: Int,
+  a: Int,
+  b: Int,
+) {
+  require is_swept(model, stack, machine, pass), 0 <= a < stack.readable, 0 <= b < stack.readable
   claim course_of(model).is_ahead(pass, a, b) == (model.turn(pass, a) < model.turn(pass, b))
 
-  if pass > 0 { places_are_in_order(model, bins, pass - 1, a, b) }
+  if pass > 0 { places_are_in_order(model, machine, pass - 1, a, b) }
 }
 
-proof fn places_are_in_order(model: Sweep, bins: Int, pass: Int, a: Int, b: Int) {
-  require fills_its_layout(model, bins), 0 <= pass < model.layout.loads.size
+proof fn places_are_in_order(model: Sweep, machine: Machine, pass: Int, a: Int, b: Int) {
+  require fills_its_layout(model, machine), 0 <= pass < model.layout.loads.size
   require 0 <= a < model.envelopes.size, 0 <= b < model.envelopes.size
   claim course_of(model).is_ahead(pass + 1, a, b)
     == (model.place_after(pass, a) < model.place_after(pass, b))
   claim a == b or model.place_after(pass, a) != model.place_after(pass, b)
 
-  restacking.fed_pile_by_pile(model, bins, pass + 1, a, b)
-  restacking.piles_lie_as_restacked(model, bins, pass, a, b)
-  restacking.piles_lie_as_restacked(model, bins, pass, b, a)
-  lies_in_its_pile(model, bins, pass, a)
-  lies_in_its_pile(model, bins, pass, b)
+  restacking.fed_pile_by_pile(model, machine, pass + 1, a, b)
+  restacking.piles_lie_as_restacked(model, machine, pass, a, b)
+  restacking.piles_lie_as_restacked(model, machine, pass, b, a)
+  lies_in_its_pile(model, machine, pass, a)
+  lies_in_its_pile(model, machine, pass, b)
   if a != b { sweep.places_rise(model, min(a, b) + 1, max(a, b)) }
 }
 
@@ -280,28 +294,28 @@ spec fn placed_within(model: Sweep, pass: Int, start: Int, end: Int, count: Int)
 proof fn every_place_is_taken(
   model: Sweep,
   stack: Stack,
-  bins: Int,
+  machine: Machine,
   pass: Int,
   start: Int,
   end: Int,
 ) {
   spec count = stack.readable
 
-  require fills_its_layout(model, bins), 0 <= pass < model.layout.loads.size
+  require fills_its_layout(model, machine), 0 <= pass < model.layout.loads.size
   require model.envelopes.size == count, model.layout.readable == count, 0 <= start <= end <= count
 
   claim placed_within(model, pass, start, end, count) == end - start
 
   prove every at in 0..count { 0 <= model.place_after(pass, at) < count } by {
-    lies_in_its_pile(model, bins, pass, at)
+    lies_in_its_pile(model, machine, pass, at)
   }
 
   prove placed_within(model, pass, 0, count, count) == count
   places_split(model, pass, 0, start, count, count)
   places_split(model, pass, start, end, count, count)
-  no_place_is_shared(model, bins, pass, 0, start)
-  no_place_is_shared(model, bins, pass, start, end)
-  no_place_is_shared(model, bins, pass, end, count)
+  no_place_is_shared(model, machine, pass, 0, start)
+  no_place_is_shared(model, machine, pass, start, end)
+  no_place_is_shared(model, machine, pass, end, count)
 }
 
 proof fn places_split(model: Sweep, pass: Int, start: Int, middle: Int, end: Int, count: Int) {
@@ -314,18 +328,18 @@ proof fn places_split(model: Sweep, pass: Int, start: Int, middle: Int, end: Int
   if count > 0 { places_split(model, pass, start, middle, end, count - 1) }
 }
 
-proof fn no_place_is_shared(model: Sweep, bins: Int, pass: Int, start: Int, end: Int) {
-  require fills_its_layout(model, bins), 0 <= pass < model.layout.loads.size, start <= end
+proof fn no_place_is_shared(model: Sweep, machine: Machine, pass: Int, start: Int, end: Int) {
+  require fills_its_layout(model, machine), 0 <= pass < model.layout.loads.size, start <= end
   decreases end - start
   claim placed_within(model, pass, start, end, model.envelopes.size) <= end - start
 
   if start == end { return }
-  no_place_is_shared(model, bins, pass, start, end - 1)
-  one_envelope_a_place(model, bins, pass, end - 1, model.envelopes.size)
+  no_place_is_shared(model, machine, pass, start, end - 1)
+  one_envelope_a_place(model, machine, pass, end - 1, model.envelopes.size)
 }
 
-proof fn one_envelope_a_place(model: Sweep, bins: Int, pass: Int, place: Int, count: Int) {
-  require fills_its_layout(model, bins),
+proof fn one_envelope_a_place(model: Sweep, machine: Machine, pass: Int, place: Int, count: Int) {
+  require fills_its_layout(model, machine),
     0 <= pass < model.layout.loads.size,
     0 <= count <= model.envelopes.size
   decreases count
@@ -333,10 +347,10 @@ proof fn one_envelope_a_place(model: Sweep, bins: Int, pass: Int, place: Int, co
     == Int(any at in 0..count { model.place_after(pass, at) == place })
 
   if count == 0 { return }
-  one_envelope_a_place(model, bins, pass, place, count - 1)
+  one_envelope_a_place(model, machine, pass, place, count - 1)
   prove every at in 0..count - 1 {
     model.place_after(pass, at) != model.place_after(pass, count - 1)
   } by {
-    places_are_in_order(model, bins, pass, at, count - 1)
+    places_are_in_order(model, machine, pass, at, count - 1)
   }
 }

@@ -11,6 +11,7 @@ import ./stack { Tally }
 
 pub type Fault =
   | no_such_bin(BinNumber)
+  | jammed(BinNumber)
   | overfilled(BinNumber)
   | no_such_envelope
   | readable_in_review
@@ -209,6 +210,7 @@ fn sent_to_bins(fed: [Share], rules: [Rule], machine: Machine) -> List<Share> fa
 fn sorting_bin(number: BinNumber, machine: Machine) -> u32 fails Fault {
   if number == review_bin { fail :readable_in_review }
   if number > machine.bins { fail :no_such_bin(number) }
+  if machine.jammed == number { fail :jammed(number) }
   u32(number)
 }
 

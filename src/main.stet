@@ -17,7 +17,7 @@ const closed_pipe_code = 141
 // the front of the stack, with its precinct or a ? if it's unreadable.
 data Options {
   scan: cli.FileOrDash?,      // the scan, which is standard input if it's - or left out
-  bins: radix.Base,           // how many bins the sorter has, besides its review bin
+  bins: passes.BinCount,      // how many bins the sorter has, besides its review bin
   capacity: passes.Capacity,  // how many envelopes a bin holds
   order: cli.File?,           // the precincts in order, one on each line (default: by name)
   whole: Bool,                // never split a precinct, and allow tab-separated groups in the order
@@ -91,16 +91,17 @@ spec fn is_right(
     and printed.is_followed(chosen.stack)
     and printed.course.sorts(chosen.stack.envelopes)
     and printed.is_within_capacity(chosen.stack)
-    and printed.course.keeps_to(asked.bins, chosen.stack.readable)
+    and printed.course.keeps_to(printed.machine, chosen.stack.readable)
     and printed.adds_up(chosen.stack)
     and if asked.whole {
       plan.is_regrouped(chosen, read, groups)
         and printed.course.keeps_whole(chosen.stack.envelopes)
         and course.survives_dropouts(chosen.stack.envelopes, printed.all_rules)
         and printed.ends_in_place(chosen.stack)
-        and plan.is_fewest_whole(printed.handlings.size, read.stack, groups, asked.bins)
+        and plan.is_fewest_whole(printed.handlings.size, read.stack, groups, printed.machine)
     } else {
-      identical(chosen, read) and plan.is_fewest(printed.handlings.size, read.stack, asked.bins)
+      identical(chosen, read)
+        and plan.is_fewest(printed.handlings.size, read.stack, printed.machine)
     }
 }
 
@@ -129,10 +130,12 @@ fn main() -> u8 {
   }
 
   machine = passes.Machine { bins: options.bins, capacity: options.capacity }
-  checked = if options.whole {
+  checked = (if options.whole {
     plan.make_whole(edit scanned, groups, machine)
   } else {
     plan.make(scanned.stack, machine)
+  }) catch radix.TooFewBins {} {
+    return report_error(2, "--jammed leaves one working bin, and it takes two to sort this stack")
   }
 
   output.print_plan(checked, scanned.names) catch e {

@@ -3,28 +3,28 @@
 import ./course { Course }
 import ./fewest { Numbering }
 import ./part { Span }
-import ./passes { Rule, are_planned }
+import ./passes { Machine, Rule, are_planned }
 import ./radix { Base, digit_of, weight }
 import ./sequences { Sequences, Split }
 import ./stack { Precinct, count_before }
 import ./whole { are_extents }
 
 // The course in which each envelope goes to the bin for its sequence's digit.
-pub spec fn by_digits(split: Split, base: Base, pass_count: Int) -> Course {
+pub spec fn by_digits(split: Split, machine: Machine, pass_count: Int) -> Course {
   opaque
 
-  claim result.bins.size == max(pass_count, 0) and follows_digits(result, split, base)
+  claim result.bins.size == max(pass_count, 0) and follows_digits(result, split, machine)
 
   Course {
     bins: range_list(0, pass_count)
-      .map(pass => split.numbers.map(number => digit_of(number, base, pass) + 1)),
+      .map(pass => split.numbers.map(number => machine.bin_of(number, pass))),
   }
 }
 
-spec fn follows_digits(course: Course, split: Split, base: Base) -> Bool {
+spec fn follows_digits(course: Course, split: Split, machine: Machine) -> Bool {
   every pass in 0..course.bins.size {
     every at in 0..split.numbers.size {
-      course.bin(pass, at) == digit_of(split.numbers[at], base, pass) + 1
+      course.bin(pass, at) == machine.bin_of(split.numbers[at], pass)
     }
   }
 }
@@ -33,17 +33,18 @@ spec fn follows_digits(course: Course, split: Split, base: Base) -> Bool {
 pub proof fn planned_rules_sort(
   envelopes: [Precinct],
   found: Sequences,
-  base: Base,
+  machine: Machine,
   rules: [List<Rule>],
 ) {
-  require found.split(envelopes).sorts(envelopes), found.count <= weight(base, rules.size)
+  require found.split(envelopes).sorts(envelopes),
+    found.count <= weight(machine.working_bins(), rules.size)
   require every precinct in envelopes { precinct < found.placements.size }
-  require every pass in 0..rules.size { are_planned(rules[pass], found.placements, base, pass) }
+  require every pass in 0..rules.size { are_planned(rules[pass], found.placements, machine, pass) }
 
-  spec course = by_digits(found.split(envelopes), base, rules.size)
+  spec course = by_digits(found.split(envelopes), machine, rules.size)
   claim course.obeys(envelopes, rules) and course.sorts(envelopes)
 
-  digits_sort(course, found.split(envelopes), base, envelopes)
+  digits_sort(course, found.split(envelopes), machine, envelopes)
   prove every pass in 0..rules.size {
     every at in 0..envelopes.size {
       rule = rules[pass][envelopes[at]]
@@ -55,7 +56,7 @@ pub proof fn planned_rules_sort(
         }
     }
   } by {
-    counting_tells_the_parts_apart(course, envelopes, found, base, pass, at)
+    counting_tells_the_parts_apart(course, envelopes, found, machine, pass, at)
   }
 }
 
@@ -65,25 +66,25 @@ proof fn counting_tells_the_parts_apart(
   course: Course,
   envelopes: [Precinct],
   found: Sequences,
-  base: Base,
+  machine: Machine,
   pass: Int,
   at: Int,
 ) {
-  require follows_digits(course, found.split(envelopes), base), 0 <= pass < course.bins.size
+  require follows_digits(course, found.split(envelopes), machine), 0 <= pass < course.bins.size
   require 0 <= at < envelopes.size, envelopes[at] < found.placements.size
 
   spec sequence = found.placements[envelopes[at]].sequence
-  claim digit_of(sequence, base, pass) == digit_of(sequence + 1, base, pass)
+  claim machine.bin_of(sequence, pass) == machine.bin_of(sequence + 1, pass)
     or course.seen_before(envelopes, pass, at) == count_before(envelopes, envelopes[at], at)
 
-  if digit_of(sequence, base, pass) == digit_of(sequence + 1, base, pass) { return }
+  if machine.bin_of(sequence, pass) == machine.bin_of(sequence + 1, pass) { return }
 
   // Adding 1 carried this far, so the passed envelopes have had the digit 0 in every earlier pass.
-  prove low_digits(sequence + 1, base, pass) == 0
+  prove low_digits(sequence + 1, machine.working_bins(), pass) == 0
   prove every other in 0..envelopes.size {
     if envelopes[other] == envelopes[at] { course.is_ahead(pass, other, at) == (other < at) }
   } by {
-    ordered_by_low_digits(course, found.split(envelopes), base, pass, other, at)
+    ordered_by_low_digits(course, found.split(envelopes), machine, pass, other, at)
   }
 
   counted_by_position(envelopes, at, envelopes.size)
@@ -124,31 +125,31 @@ proof fn one_more_digit(number: Int, base: Base, pass: Int) {
 proof fn ordered_by_low_digits(
   course: Course,
   split: Split,
-  base: Base,
+  machine: Machine,
   pass: Int,
   a: Int,
   b: Int,
 ) {
-  require follows_digits(course, split, base), 0 <= pass <= course.bins.size
+  require follows_digits(course, split, machine), 0 <= pass <= course.bins.size
   require 0 <= a < split.numbers.size,
     0 <= b < split.numbers.size,
     split.numbers[a] >= 0,
     split.numbers[b] >= 0
   decreases pass
   claim course.is_ahead(pass, a, b)
-    == (low_digits(split.numbers[a], base, pass) + Int(a >= b)
-      <= low_digits(split.numbers[b], base, pass))
+    == (low_digits(split.numbers[a], machine.working_bins(), pass) + Int(a >= b)
+      <= low_digits(split.numbers[b], machine.working_bins(), pass))
 
   if pass > 0 {
-    ordered_by_low_digits(course, split, base, pass - 1, a, b)
-    one_more_digit(split.numbers[a], base, pass - 1)
+    ordered_by_low_digits(course, split, machine, pass - 1, a, b)
+    one_more_digit(split.numbers[a], machine.working_bins(), pass - 1)
   }
 }
 
-proof fn digits_sort(course: Course, split: Split, base: Base, envelopes: [Precinct]) {
-  require follows_digits(course, split, base),
+proof fn digits_sort(course: Course, split: Split, machine: Machine, envelopes: [Precinct]) {
+  require follows_digits(course, split, machine),
     split.sorts(envelopes),
-    split.count <= weight(base, course.bins.size)
+    split.count <= weight(machine.working_bins(), course.bins.size)
   claim course.sorts(envelopes)
 
   prove every a in 0..envelopes.size {
@@ -156,35 +157,37 @@ proof fn digits_sort(course: Course, split: Split, base: Base, envelopes: [Preci
       envelopes[a] >= envelopes[b] or course.is_ahead(course.bins.size, a, b)
     }
   } by {
-    ordered_by_low_digits(course, split, base, course.bins.size, a, b)
+    ordered_by_low_digits(course, split, machine, course.bins.size, a, b)
   }
 }
 
 // Reads the bins that an envelope has gone to as the digits of a number.
-spec fn spelled_number(course: Course, base: Base, pass: Int, envelope: Int) -> Int {
+spec fn spelled_number(course: Course, machine: Machine, pass: Int, envelope: Int) -> Int {
   decreases max(pass, 0)
 
   if pass <= 0 { return 0 }
-  spelled_number(course, base, pass - 1, envelope)
-    + (course.bin(pass - 1, envelope) - 1) * weight(base, pass - 1)
+  bin = course.bin(pass - 1, envelope)
+  digit = bin - 1 - Int(machine.jammed is some(jammed) and jammed < bin)
+  spelled_number(course, machine, pass - 1, envelope)
+    + digit * weight(machine.working_bins(), pass - 1)
 }
 
 // Envelopes that go to the same bins in every pass are a sequence.
-pub spec fn split_by(course: Course, base: Base, count: Int) -> Split {
+pub spec fn split_by(course: Course, machine: Machine, count: Int) -> Split {
   Split {
-    numbers: range_list(0, count).map(at => spelled_number(course, base, course.bins.size, at)),
-    count: weight(base, course.bins.size),
+    numbers: range_list(0, count).map(at => spelled_number(course, machine, course.bins.size, at)),
+    count: weight(machine.working_bins(), course.bins.size),
   }
 }
 
 // Any way of sorting a stack splits it into as many sequences as its passes' digits can number.
-pub proof fn every_sort_is_a_split(course: Course, base: Base, envelopes: [Precinct]) {
-  require course.keeps_to(base, envelopes.size), course.sorts(envelopes)
-  claim split_by(course, base, envelopes.size).sorts(envelopes)
+pub proof fn every_sort_is_a_split(course: Course, machine: Machine, envelopes: [Precinct]) {
+  require course.keeps_to(machine, envelopes.size), course.sorts(envelopes)
+  claim split_by(course, machine, envelopes.size).sorts(envelopes)
 
-  split = split_by(course, base, envelopes.size)
+  split = split_by(course, machine, envelopes.size)
   prove every a in 0..envelopes.size { 0 <= split.numbers[a] < split.count } by {
-    ordered_by_spelling(course, base, envelopes.size, course.bins.size, a, a)
+    ordered_by_spelling(course, machine, envelopes.size, course.bins.size, a, a)
   }
 
   prove every a in 0..envelopes.size {
@@ -192,37 +195,37 @@ pub proof fn every_sort_is_a_split(course: Course, base: Base, envelopes: [Preci
       envelopes[a] >= envelopes[b] or split.numbers[a] + Int(a >= b) <= split.numbers[b]
     }
   } by {
-    ordered_by_spelling(course, base, envelopes.size, course.bins.size, a, b)
+    ordered_by_spelling(course, machine, envelopes.size, course.bins.size, a, b)
   }
 }
 
 // Gives each precinct the sequence of its first envelope.
-pub spec fn numbering_by(course: Course, base: Base, extents: [Span]) -> Numbering {
+pub spec fn numbering_by(course: Course, machine: Machine, extents: [Span]) -> Numbering {
   Numbering {
-    numbers: extents.map(extent => spelled_number(course, base, course.bins.size, extent.start)),
-    count: weight(base, course.bins.size),
+    numbers: extents.map(extent => spelled_number(course, machine, course.bins.size, extent.start)),
+    count: weight(machine.working_bins(), course.bins.size),
   }
 }
 
 // The same goes for any way of gathering whole precincts into their groups.
 pub proof fn every_gathering_is_a_numbering(
   course: Course,
-  base: Base,
+  machine: Machine,
   envelopes: [Precinct],
   extents: [Span],
   groups: [Size],
 ) {
-  require course.keeps_to(base, envelopes.size), course.keeps_whole(envelopes)
+  require course.keeps_to(machine, envelopes.size), course.keeps_whole(envelopes)
   require course.gathers(envelopes, groups), are_extents(extents, envelopes, envelopes.size)
-  claim numbering_by(course, base, extents).gathers(extents, groups)
+  claim numbering_by(course, machine, extents).gathers(extents, groups)
 
-  (numbering, last) = (numbering_by(course, base, extents), course.bins.size)
+  (numbering, last) = (numbering_by(course, machine, extents), course.bins.size)
   prove every a in 0..envelopes.size {
-    numbering.number(envelopes[a]) == spelled_number(course, base, last, a)
+    numbering.number(envelopes[a]) == spelled_number(course, machine, last, a)
   }
 
   prove every a in 0..envelopes.size { 0 <= numbering.number(envelopes[a]) < numbering.count } by {
-    ordered_by_spelling(course, base, envelopes.size, last, a, a)
+    ordered_by_spelling(course, machine, envelopes.size, last, a, a)
   }
 
   prove every a in 0..envelopes.size {
@@ -231,7 +234,7 @@ pub proof fn every_gathering_is_a_numbering(
         == (numbering.number(envelopes[a]) + Int(a >= b) <= numbering.number(envelopes[b]))
     }
   } by {
-    ordered_by_spelling(course, base, envelopes.size, last, a, b)
+    ordered_by_spelling(course, machine, envelopes.size, last, a, b)
   }
 
   // A precinct that began inside another, in the same sequence, would end inside it too.
@@ -245,17 +248,24 @@ pub proof fn every_gathering_is_a_numbering(
   }
 }
 
-proof fn ordered_by_spelling(course: Course, base: Base, count: Int, pass: Int, a: Int, b: Int) {
-  require course.keeps_to(base, count),
+proof fn ordered_by_spelling(
+  course: Course,
+  machine: Machine,
+  count: Int,
+  pass: Int,
+  a: Int,
+  b: Int,
+) {
+  require course.keeps_to(machine, count),
     0 <= pass <= course.bins.size,
     0 <= a < count,
     0 <= b < count
   decreases pass
-  claim 0 <= spelled_number(course, base, pass, a) < weight(base, pass)
-  claim 0 <= spelled_number(course, base, pass, b) < weight(base, pass)
+  claim 0 <= spelled_number(course, machine, pass, a) < weight(machine.working_bins(), pass)
+  claim 0 <= spelled_number(course, machine, pass, b) < weight(machine.working_bins(), pass)
   claim course.is_ahead(pass, a, b)
-    == (spelled_number(course, base, pass, a) + Int(a >= b)
-      <= spelled_number(course, base, pass, b))
+    == (spelled_number(course, machine, pass, a) + Int(a >= b)
+      <= spelled_number(course, machine, pass, b))
 
-  if pass > 0 { ordered_by_spelling(course, base, count, pass - 1, a, b) }
+  if pass > 0 { ordered_by_spelling(course, machine, count, pass - 1, a, b) }
 }

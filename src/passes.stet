@@ -9,14 +9,35 @@ import ./stack { Stack }
 // Fewer wouldn't repay working out their rules on all cores.
 const many_precincts = 20_000
 
+pub type BinCount = Int where it >= 2, "has to be 2 or more"
 pub type Capacity = Int where it >= 1, "has to be 1 or more"
 
-// `bins` doesn't count the review bin, which has the same capacity as the others.
-pub data Machine { bins: radix.Base, capacity: Capacity }
+// `bins` counts a jammed bin, but not the review bin, which has the same capacity as the others.
+pub data Machine { bins: BinCount, capacity: Capacity, jammed: Int? = none }
+  where if jammed is some(bin) { 1 <= bin <= bins } else { true }
 
 // The sorting bins are numbered from 1, as the operator sees them.
 pub type BinNumber = Size
 pub const review_bin = 0
+
+pub spec fn Machine.can_sort_into(self, bin: Int) -> Bool {
+  review_bin < bin <= @bins and not (@jammed is some(jammed) and jammed == bin)
+}
+
+pub fn Machine.working_bins(self) -> radix.Base { @bins - Int(@jammed is not none) }
+
+// Returns the bin that a pass sends a sequence to. The digits take the working bins in order.
+pub fn Machine.bin_for(self, sequence: Size, pass: Size) -> BinNumber {
+  claim result == @bin_of(sequence, pass) and @can_sort_into(result)
+
+  bin = radix.digit(sequence, @working_bins(), pass) + 1
+  if @jammed is some(jammed) and bin >= jammed { bin + 1 } else { bin }
+}
+
+pub spec fn Machine.bin_of(self, sequence: Int, pass: Int) -> Int {
+  digit = radix.digit_of(sequence, @working_bins(), pass)
+  digit + 1 + Int(@jammed is some(jammed) and jammed <= digit + 1)
+}
 
 // Of a precinct's envelopes, the first `first_count` to be fed go to `first_bin` and the rest to
 // `other_bin`. So the sorter only has to read the precinct and count.
@@ -37,33 +58,34 @@ pub data Emptying { after: Size, bin: BinNumber, tray: Size }
 
 // Returns a rule for each precinct's placement. The first pass is 0.
 pub fn rules_for(placements: [Placement], machine: Machine, pass: Size) -> List<Rule> {
-  // No readable envelope is sent to review, or to a bin that the machine doesn't have.
+  // No readable envelope is sent to review, a jammed bin or one that the machine doesn't have.
   claim every rule in result {
-    review_bin < rule.first_bin <= machine.bins and review_bin < rule.other_bin <= machine.bins
+    machine.can_sort_into(rule.first_bin) and machine.can_sort_into(rule.other_bin)
   }
 
-  claim are_planned(result, placements, machine.bins, pass)
+  claim are_planned(result, placements, machine, pass)
 
   if placements.size < many_precincts {
-    placements.map(placement => rule_for(placement, machine.bins, pass))
+    placements.map(placement => rule_for(placement, machine, pass))
   } else {
-    parallel.map(placements, placement => rule_for(placement, machine.bins, pass))
+    parallel.map(placements, placement => rule_for(placement, machine, pass))
   }
 }
 
 pub spec fn are_planned(
   rules: [Rule],
   placements: [Placement],
-  base: radix.Base,
+  machine: Machine,
   pass: Int,
 ) -> Bool {
-  rules.size == placements.size
-    and every precinct in 0..rules.size { rules[precinct].is_for(placements[precinct], base, pass) }
+  rules.size == placements.size and every precinct in 0..rules.size {
+    rules[precinct].is_for(placements[precinct], machine, pass)
+  }
 }
 
-spec fn Rule.is_for(self, placement: Placement, base: radix.Base, pass: Int) -> Bool {
-  @other_bin == radix.digit_of(placement.sequence, base, pass) + 1
-    and @first_bin == radix.digit_of(placement.sequence + Int(placement.passed > 0), base, pass) + 1
+spec fn Rule.is_for(self, placement: Placement, machine: Machine, pass: Int) -> Bool {
+  @other_bin == machine.bin_of(placement.sequence, pass)
+    and @first_bin == machine.bin_of(placement.sequence + Int(placement.passed > 0), pass)
     and @first_count == if @first_bin == @other_bin { 0 } else { placement.passed }
 }
 
@@ -71,12 +93,12 @@ spec fn Rule.is_for(self, placement: Placement, base: radix.Base, pass: Int) -> 
 // consecutive sequences, whose numbers differ in a digit only if adding 1 carries that far. Then in
 // every earlier pass the passed ones had the digit 0 and the others had the highest, so the passed
 // ones are still ahead, and counting is enough to tell the parts apart. method.stet proves that.
-fn rule_for(placement: Placement, base: radix.Base, pass: Size) -> Rule {
-  other_bin = radix.digit(placement.sequence, base, pass) + 1
+fn rule_for(placement: Placement, machine: Machine, pass: Size) -> Rule {
+  other_bin = machine.bin_for(placement.sequence, pass)
   first_bin = if placement.passed == 0 {
     other_bin
   } else {
-    radix.digit(placement.sequence + 1, base, pass) + 1
+    machine.bin_for(placement.sequence + 1, pass)
   }
 
   if first_bin == other_bin {

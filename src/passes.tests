@@ -1,16 +1,27 @@
 import ./helpers { all_to }
 
+const three_bins = Machine { bins: 3, capacity: 1 }
+
 test "a whole precinct goes to the bin for its sequence's digit" {
   placement = Placement { sequence: 5, passed: 0 }  // This is 12 in base 3.
-  expect rule_for(placement, 3, 0) == all_to(3)
-  expect rule_for(placement, 3, 1) == all_to(2)
+  expect rule_for(placement, three_bins, 0) == all_to(3)
+  expect rule_for(placement, three_bins, 1) == all_to(2)
 }
 
 test "a split precinct has two bins only where its sequences' digits differ" {
   placement = Placement { sequence: 5, passed: 4 }  // Its sequences are 012 and 020 in base 3.
-  expect rule_for(placement, 3, 0) == Rule { first_count: 4, first_bin: 1, other_bin: 3 }
-  expect rule_for(placement, 3, 1) == Rule { first_count: 4, first_bin: 3, other_bin: 2 }
-  expect rule_for(placement, 3, 2) == all_to(1)
+  expect rule_for(placement, three_bins, 0) == Rule { first_count: 4, first_bin: 1, other_bin: 3 }
+  expect rule_for(placement, three_bins, 1) == Rule { first_count: 4, first_bin: 3, other_bin: 2 }
+  expect rule_for(placement, three_bins, 2) == all_to(1)
+}
+
+test "the digits step over a jammed bin" {
+  for (jammed, wanted) in [(1, [2, 3, 4]), (2, [1, 3, 4]), (3, [1, 2, 4]), (4, [1, 2, 3])] {
+    machine = Machine { bins: 4, capacity: 1, jammed }
+    for digit, bin in wanted {
+      expect machine.bin_for(digit, 0) == bin and machine.bin_for(3 * digit, 1) == bin
+    }
+  }
 }
 
 test "a full bin that gets nothing more needs no tray" {

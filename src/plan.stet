@@ -31,30 +31,32 @@ pub type Plan {
 }
   claim @all_rules.size == @handlings.size
   claim every pass in 0..@all_rules.size {
-    passes.are_planned(@all_rules[pass], @sequences.placements, @machine.bins, pass)
+    passes.are_planned(@all_rules[pass], @sequences.placements, @machine, pass)
   }
 
-pub fn make(stack: Stack, machine: Machine) -> Plan {
+pub fn make(stack: Stack, machine: Machine) -> Plan fails radix.TooFewBins {
   // The course is that of a real sorter that's given the plan's rules.
-  claim result.is_followed(stack) and result.machine == machine
+  claim if succeeds { result.is_followed(stack) and result.machine == machine }
 
   // The precincts end in order.
-  claim result.course.sorts(stack.envelopes)
+  claim if succeeds { result.course.sorts(stack.envelopes) }
 
-  // No bin is overfilled, and only the machine's own are used.
-  claim result.is_within_capacity(stack) and result.course.keeps_to(machine.bins, stack.readable)
+  // No bin is overfilled, and only the machine's working bins are used.
+  claim if succeeds {
+    result.is_within_capacity(stack) and result.course.keeps_to(machine, stack.readable)
+  }
 
   // The counts are real and add up, and just the unreadable envelopes go to review.
-  claim result.adds_up(stack) and result.tally.is_for(stack)
+  claim if succeeds { result.adds_up(stack) and result.tally.is_for(stack) }
 
   // The sequences that the plan lists sort the stack, and no way of splitting it has fewer.
-  claim result.sequences.are_fewest(stack.envelopes)
+  claim if succeeds { result.sequences.are_fewest(stack.envelopes) }
 
   // No plan takes fewer passes, and an ordered stack takes none.
-  claim is_fewest(result.handlings.size, stack, machine.bins)
-  claim if stack.is_ordered() { result.handlings.is_empty() }
+  claim if succeeds { is_fewest(result.handlings.size, stack, machine) }
+  claim if succeeds and stack.is_ordered() { result.handlings.is_empty() }
 
-  (found, tally, pass_count) = choose_passes(stack, machine.bins)
+  (found, tally, pass_count) = choose_passes(stack, machine)
   simulated(stack, machine, found, tally, pass_count) catch fault {
     panic("the plan failed its simulated run: {fault}")
   }
@@ -62,37 +64,49 @@ pub fn make(stack: Stack, machine: Machine) -> Plan {
 
 // Makes a plan that sends each precinct to just one bin in each pass, and leaves the scan's
 // precincts in the order that it chose. `groups` has where each group ends among them.
-pub fn make_whole(edit scan: Scan, groups: [Size], machine: Machine) -> Plan {
+pub fn make_whole(edit scan: Scan, groups: [Size], machine: Machine) -> Plan
+    fails radix.TooFewBins {
   // It's still the stack that was scanned, and each precinct is still within its group.
   claim is_regrouped(scan, old scan, groups)
 
   // These are as in `make`, for the chosen order.
-  claim result.is_followed(scan.stack) and result.machine == machine
-  claim result.course.sorts(scan.stack.envelopes)
-  claim result.is_within_capacity(scan.stack)
-    and result.course.keeps_to(machine.bins, scan.stack.readable)
-  claim result.adds_up(scan.stack) and result.tally.is_for(scan.stack)
+  claim if succeeds { result.is_followed(scan.stack) and result.machine == machine }
+  claim if succeeds { result.course.sorts(scan.stack.envelopes) }
+  claim if succeeds {
+    result.is_within_capacity(scan.stack) and result.course.keeps_to(machine, scan.stack.readable)
+  }
+
+  claim if succeeds {
+    result.adds_up(scan.stack) and result.tally.is_for(scan.stack)
+  }
 
   // No precinct is split, and whichever envelopes drop out, the rest end in order.
-  claim result.course.keeps_whole(scan.stack.envelopes)
-  claim survives_dropouts(scan.stack.envelopes, result.all_rules)
+  claim if succeeds { result.course.keeps_whole(scan.stack.envelopes) }
+  claim if succeeds { survives_dropouts(scan.stack.envelopes, result.all_rules) }
 
   // With none dropped, each precinct ends in one piece, where the plan says, within its group.
-  claim result.ends_in_place(scan.stack) and result.course.gathers(old scan.stack.envelopes, groups)
+  claim if succeeds {
+    result.ends_in_place(scan.stack) and result.course.gathers(old scan.stack.envelopes, groups)
+  }
 
   // No whole-precinct plan takes fewer passes, for any order that the groups allow.
-  claim is_fewest_whole(result.handlings.size, old scan.stack, groups, machine.bins)
+  claim if succeeds {
+    is_fewest_whole(result.handlings.size, old scan.stack, groups, machine)
+  }
 
   // The sequences are the chosen order's. That's the listed one, unless it saves a pass and has the
   // fewest sequences of any.
   spec listed = whole.extents_in(old scan.stack)
-  claim result.sequences == whole.sequences_for(whole.extents_in(scan.stack))
-  claim if not identical(scan, old scan) {
-    whole.sequences_for(listed).count > machine.bins.power(result.handlings.size)
+  claim if succeeds {
+    result.sequences == whole.sequences_for(whole.extents_in(scan.stack))
+  }
+
+  claim if succeeds and not identical(scan, old scan) {
+    whole.sequences_for(listed).count > machine.working_bins().power(result.handlings.size)
       and result.sequences.count == fewest.sequence_count(listed, groups)
   }
 
-  (found, pass_count) = choose_order(edit scan, groups, machine.bins)
+  (found, pass_count) = choose_order(edit scan, groups, machine)
   stack = scan.stack
   (tally, _) = stack.tally(List<Size>.filled(stack.precinct_count, 0))
   checked = simulated(stack, machine, found, tally, pass_count) catch fault {
@@ -158,33 +172,37 @@ pub spec fn Plan.adds_up(self, stack: Stack) -> Bool {
 }
 
 // Returns the sequences, the tally, and how many passes they need.
-fn choose_passes(stack: Stack, bins: radix.Base) -> (Sequences, Tally, Size) {
-  claim result.0.are_fewest(stack.envelopes)
-  claim is_fewest(result.2, stack, bins) and result.1.is_for(stack)
-  claim if stack.is_ordered() { result.2 == 0 }
+fn choose_passes(stack: Stack, machine: Machine) -> (Sequences, Tally, Size)
+    fails radix.TooFewBins {
+  claim if succeeds { result.0.are_fewest(stack.envelopes) }
+  claim if succeeds {
+    is_fewest(result.2, stack, machine) and result.1.is_for(stack)
+  }
+
+  claim if succeeds and stack.is_ordered() { result.2 == 0 }
 
   // The rules for that many passes sort the stack, whatever the simulation may say.
   claim every rules: List<List<Rule>> {
-    if rules.size == result.2 and every pass in 0..rules.size {
-      passes.are_planned(rules[pass], result.0.placements, bins, pass)
+    if succeeds and rules.size == result.2 and every pass in 0..rules.size {
+      passes.are_planned(rules[pass], result.0.placements, machine, pass)
     } {
-      course = method.by_digits(result.0.split(stack.envelopes), bins, rules.size)
+      course = method.by_digits(result.0.split(stack.envelopes), machine, rules.size)
       course.obeys(stack.envelopes, rules) and course.sorts(stack.envelopes)
     }
   } by {
-    method.planned_rules_sort(stack.envelopes, result.0, bins, rules)
+    method.planned_rules_sort(stack.envelopes, result.0, machine, rules)
   }
 
   (found, tally) = sequences.find(stack)
-  pass_count = radix.passes_needed(found.count, bins)
+  pass_count = radix.passes_needed(found.count, machine.working_bins())
   prove every other: Course {
-    if other.keeps_to(bins, stack.readable) and other.sorts(stack.envelopes) {
+    if other.keeps_to(machine, stack.readable) and other.sorts(stack.envelopes) {
       pass_count <= other.bins.size
     }
   } by {
-    method.every_sort_is_a_split(other, bins, stack.envelopes)
+    method.every_sort_is_a_split(other, machine, stack.envelopes)
     if other.bins.size < pass_count {
-      power_grows_with_exponent(bins, other.bins.size, pass_count - 1)
+      power_grows_with_exponent(machine.working_bins(), other.bins.size, pass_count - 1)
     }
   }
 
@@ -192,9 +210,9 @@ fn choose_passes(stack: Stack, bins: radix.Base) -> (Sequences, Tally, Size) {
 }
 
 // Says whether no way of sending envelopes to these bins sorts the stack in fewer passes.
-pub spec fn is_fewest(pass_count: Int, stack: Stack, bins: Int) -> Bool {
+pub spec fn is_fewest(pass_count: Int, stack: Stack, machine: Machine) -> Bool {
   every other: Course {
-    if other.keeps_to(bins, stack.readable) and other.sorts(stack.envelopes) {
+    if other.keeps_to(machine, stack.readable) and other.sorts(stack.envelopes) {
       pass_count <= other.bins.size
     }
   }
@@ -202,19 +220,22 @@ pub spec fn is_fewest(pass_count: Int, stack: Stack, bins: Int) -> Bool {
 
 // Keeps the listed order unless another takes fewer passes. Returns the sequences, and how many
 // passes they need.
-fn choose_order(edit scan: Scan, groups: [Size], bins: radix.Base) -> (Sequences, Size) {
-  claim is_regrouped(scan, old scan, groups) and result.0.are_whole()
-  claim is_fewest_whole(result.1, old scan.stack, groups, bins)
+fn choose_order(edit scan: Scan, groups: [Size], machine: Machine) -> (Sequences, Size)
+    fails radix.TooFewBins {
+  claim if succeeds {
+    is_regrouped(scan, old scan, groups) and result.0.are_whole()
+  }
+
+  claim if succeeds { is_fewest_whole(result.1, old scan.stack, groups, machine) }
 
   extents = whole.extents_in(scan.stack)
   least = fewest.sequence_count(extents, groups)
-  pass_count = radix.passes_needed(least, bins)
-  proof no_whole_plan_is_shorter(scan.stack, extents, groups, bins, least, pass_count)
+  pass_count = radix.passes_needed(least, machine.working_bins())
+  proof no_whole_plan_is_shorter(scan.stack, extents, groups, machine, least, pass_count)
 
+  // The listed order's own passes aren't counted, since with one working bin no number may do.
   listed = whole.sequences_for(extents)
-  listed_passes = radix.passes_needed(listed.count, bins)
-  if listed_passes <= pass_count { return (listed, pass_count) }
-  proof power_grows_with_exponent(bins, pass_count, listed_passes - 1)
+  if listed.count <= machine.working_bins().pow(pass_count) { return (listed, pass_count) }
 
   scan.reorder(ordering.best_order(extents, groups))
   found = whole.sequences_for(whole.extents_in(scan.stack))
@@ -222,11 +243,16 @@ fn choose_order(edit scan: Scan, groups: [Size], bins: radix.Base) -> (Sequences
   (found, pass_count)
 }
 
-pub spec fn is_fewest_whole(pass_count: Int, stack: Stack, groups: [Size], bins: Int) -> Bool {
+pub spec fn is_fewest_whole(
+  pass_count: Int,
+  stack: Stack,
+  groups: [Size],
+  machine: Machine,
+) -> Bool {
   opaque
 
   every other: Course {
-    if other.keeps_to(bins, stack.readable)
+    if other.keeps_to(machine, stack.readable)
         and other.keeps_whole(stack.envelopes)
         and other.gathers(stack.envelopes, groups) {
       pass_count <= other.bins.size
@@ -254,7 +280,7 @@ fn simulated(
   }
 
   claim if succeeds {
-    result.course.sorts(stack.envelopes) and result.course.keeps_to(machine.bins, stack.readable)
+    result.course.sorts(stack.envelopes) and result.course.keeps_to(machine, stack.readable)
   }
 
   if pass_count == 0 {

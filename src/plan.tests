@@ -26,7 +26,7 @@ test "splitting a precinct saves a pass" {
 
 test "an ordered stack takes no pass, wherever its unreadable envelopes are" (
   envelopes: List<Envelope>,
-  bins: radix.Base,
+  bins: passes.BinCount,
 ) {
   var ordered = envelopes.filter(envelope => envelope is not :unreadable).sorted_by(e => Int(e))
   for position, envelope in envelopes {
@@ -42,8 +42,40 @@ test "with no pass, unreadable envelopes are taken by hand" {
   expect plan_for("?b??a", 2).taken_by_hand.is_empty()
 }
 
-test "any stack can be planned on any machine" (envelopes: List<Envelope>, machine: Machine) {
-  plan = make(stack_of(spell(envelopes), precinct_count), machine)
+test "a jam can cost a pass" {
+  machine = Machine { bins: 6, capacity: 2, jammed: each(1..=6) }
+  expect make(stack_of("edcba"), machine).handlings.size == 1
+  expect make(stack_of("fedcba"), machine).handlings.size == 2
+}
+
+test "one working bin is only enough for an ordered stack" {
+  machine = Machine { bins: 2, capacity: 2, jammed: each(1, 2) }
+  expect make(stack_of("a?ab"), machine).handlings.is_empty()
+  expect make(stack_of("aba"), machine) fails radix.TooFewBins {}
+}
+
+test "it's also enough for whole precincts that may stay as they lie" {
+  machine = Machine { bins: 2, capacity: 2, jammed: each(1, 2) }
+  var scanned = Scan { names: ["a", "b"], stack: stack_of("bba", 2) }
+  expect make_whole(edit scanned, [1, 2], machine) fails radix.TooFewBins {}
+  expect make_whole(edit scanned, [2], machine).handlings.is_empty()
+  expect scanned.names == ["b", "a"]
+}
+
+test "any stack can be planned on any machine that could sort it" (
+  envelopes: List<Envelope>,
+  machine: Machine,
+) {
+  letters = spell(envelopes)
+  stack = stack_of(letters, precinct_count)
+  if machine.bins == 2
+      and machine.jammed is not none
+      and not letters.replace("?", "").bytes.is_sorted() {
+    expect make(stack, machine) fails radix.TooFewBins {}
+    return
+  }
+
+  plan = make(stack, machine)
   expect plan.tally.unreadable == envelopes.count(envelope => envelope is :unreadable)
 }
 

@@ -1,14 +1,20 @@
-// Sequences are numbered in a base equal to the number of bins. Each pass sorts by one digit,
-// starting with the last, so there are as many passes as the largest number has digits.
+// Sequences are numbered in a base equal to the number of working bins. Each pass sorts by one
+// digit, starting with the last, so there are as many passes as the largest number has digits.
+
+pub type Base = Int where it >= 1
 
 // With one bin, a pass would leave the stack as it was.
-pub type Base = Int where it >= 2, "has to be 2 or more"
+pub data TooFewBins {}
 
-pub fn passes_needed(sequences: Size, base: Base) -> Size {
+pub fn passes_needed(sequences: Size, base: Base) -> Size fails TooFewBins {
+  claim fails == (base == 1 and sequences > 1)
+
   // There are enough digits to number every sequence, and with one fewer there wouldn't be.
-  claim sequences <= base.power(result)
-  claim result == 0 or base.power(result - 1) < sequences
-  claim (result == 0) == (sequences <= 1)
+  claim if succeeds { sequences <= base.power(result) }
+  claim if succeeds { result == 0 or base.power(result - 1) < sequences }
+  claim if succeeds { (result == 0) == (sequences <= 1) }
+
+  if base == 1 and sequences > 1 { fail TooFewBins {} }
 
   var passes = 0, piles = sequences
   while piles > 1 {

@@ -3,14 +3,14 @@
 import ./audit
 import ./course { Course }
 import ./layout { scanned_pile }
-import ./passes { Rule }
+import ./passes { Machine, Rule }
 import ./sweep { Sweep, is_complete, is_open }
 
 // Says whether the sweep starts with empty piles, takes every envelope and ends with full ones.
-pub spec fn fills_its_layout(model: Sweep, bins: Int) -> Bool {
+pub spec fn fills_its_layout(model: Sweep, machine: Machine) -> Bool {
   (layout, count) = (model.layout, model.envelopes.size)
   audit.is_wired(layout)
-    and (every pass in 0..layout.loads.size { audit.is_stacked(layout, pass, bins) })
+    and (every pass in 0..layout.loads.size { audit.is_stacked(layout, pass, machine) })
     and model.origin == 0
     and model.from == layout.piles.map(pile => pile.start)
     and model.accepts(0, count)
@@ -36,15 +36,15 @@ pub spec fn course_of(model: Sweep) -> Course {
   }
 }
 
-pub proof fn lies_in_its_pile(model: Sweep, bins: Int, pass: Int, at: Int) {
-  require fills_its_layout(model, bins),
+pub proof fn lies_in_its_pile(model: Sweep, machine: Machine, pass: Int, at: Int) {
+  require fills_its_layout(model, machine),
     0 <= pass < model.layout.loads.size,
     0 <= at < model.envelopes.size
 
   spec number = model.pile_after(pass, at)
   spec pile = model.layout.pile(number)
   claim model.layout.is_made_in(pass, number) and scanned_pile < number < model.from.size
-  claim audit.is_in_load(model.layout, pass, number, bins)
+  claim audit.is_in_load(model.layout, pass, number, machine)
   claim model.pile_after(pass - 1, at) == pile.source and (pass > 0 or pile.source == scanned_pile)
   claim pile.start <= model.place(at, number) < model.place(at + 1, number) <= pile.end
 
@@ -53,15 +53,15 @@ pub proof fn lies_in_its_pile(model: Sweep, bins: Int, pass: Int, at: Int) {
   sweep.places_rise(model, at + 1, model.envelopes.size)
 }
 
-proof fn a_complete_group_gets_no_more(model: Sweep, bins: Int, at: Int, turn: Int) {
-  require fills_its_layout(model, bins), 0 <= turn <= at < model.envelopes.size
+proof fn a_complete_group_gets_no_more(model: Sweep, machine: Machine, at: Int, turn: Int) {
+  require fills_its_layout(model, machine), 0 <= turn <= at < model.envelopes.size
   claim not is_complete(model.layout, model.places(turn), model.group(at))
 
   sweep.places_rise(model, turn, at)
 }
 
-proof fn a_begun_group_is_open(model: Sweep, bins: Int, group: Int, turn: Int) {
-  require fills_its_layout(model, bins),
+proof fn a_begun_group_is_open(model: Sweep, machine: Machine, group: Int, turn: Int) {
+  require fills_its_layout(model, machine),
     0 <= turn <= model.envelopes.size,
     model.layout.is_group(group)
   decreases turn
@@ -69,15 +69,21 @@ proof fn a_begun_group_is_open(model: Sweep, bins: Int, group: Int, turn: Int) {
     or is_open(model.layout, model.places(turn), group)
 
   if turn == 0 { return }
-  a_begun_group_is_open(model, bins, group, turn - 1)
+  a_begun_group_is_open(model, machine, group, turn - 1)
   sweep.one_pile_a_pass(model.layout, model.group(turn - 1), model.layout.loads.size - 1, group)
 }
 
 // Groups that share a pile don't mix, since each is complete before any behind it is open.
-proof fn shared_piles_fill_in_order(model: Sweep, bins: Int, ahead: Int, group: Int, turn: Int) {
+proof fn shared_piles_fill_in_order(
+  model: Sweep,
+  machine: Machine,
+  ahead: Int,
+  group: Int,
+  turn: Int,
+) {
   spec layout = model.layout
 
-  require fills_its_layout(model, bins), 0 <= turn <= model.envelopes.size
+  require fills_its_layout(model, machine), 0 <= turn <= model.envelopes.size
   require layout.is_group(ahead), ahead < group, is_open(layout, model.places(turn), group)
   require layout.pile(ahead).bin == layout.pile(group).bin,
     layout.pile(ahead).source == layout.pile(group).source
@@ -88,31 +94,31 @@ proof fn shared_piles_fill_in_order(model: Sweep, bins: Int, ahead: Int, group: 
   last = layout.loads.size - 1
   prove layout.is_made_in(last, ahead)
     and layout.is_made_in(last, group)
-    and audit.is_stacked(layout, last, bins)
+    and audit.is_stacked(layout, last, machine)
   if ahead < group - 1 {
-    a_begun_group_is_open(model, bins, group - 1, turn)
-    shared_piles_fill_in_order(model, bins, ahead, group - 1, turn)
+    a_begun_group_is_open(model, machine, group - 1, turn)
+    shared_piles_fill_in_order(model, machine, ahead, group - 1, turn)
   }
 }
 
 // A real sorter feeds one pile after another, each in the order of the scan.
-pub proof fn fed_pile_by_pile(model: Sweep, bins: Int, pass: Int, a: Int, b: Int) {
-  require fills_its_layout(model, bins), 0 <= pass <= model.layout.loads.size
+pub proof fn fed_pile_by_pile(model: Sweep, machine: Machine, pass: Int, a: Int, b: Int) {
+  require fills_its_layout(model, machine), 0 <= pass <= model.layout.loads.size
   require 0 <= a < model.envelopes.size, 0 <= b < model.envelopes.size
   decreases pass
   claim course_of(model).is_ahead(pass, a, b)
     == (model.pile_after(pass - 1, a) + Int(a >= b) <= model.pile_after(pass - 1, b))
 
-  lies_in_its_pile(model, bins, max(pass - 1, 0), a)
-  lies_in_its_pile(model, bins, max(pass - 1, 0), b)
+  lies_in_its_pile(model, machine, max(pass - 1, 0), a)
+  lies_in_its_pile(model, machine, max(pass - 1, 0), b)
   if pass == 0 { return }
-  fed_pile_by_pile(model, bins, pass - 1, a, b)
-  piles_lie_as_restacked(model, bins, pass - 1, a, b)
-  piles_lie_as_restacked(model, bins, pass - 1, b, a)
+  fed_pile_by_pile(model, machine, pass - 1, a, b)
+  piles_lie_as_restacked(model, machine, pass - 1, a, b)
+  piles_lie_as_restacked(model, machine, pass - 1, b, a)
 }
 
-pub proof fn piles_lie_as_restacked(model: Sweep, bins: Int, pass: Int, a: Int, b: Int) {
-  require fills_its_layout(model, bins), 0 <= pass < model.layout.loads.size
+pub proof fn piles_lie_as_restacked(model: Sweep, machine: Machine, pass: Int, a: Int, b: Int) {
+  require fills_its_layout(model, machine), 0 <= pass < model.layout.loads.size
   require 0 <= a < model.envelopes.size, 0 <= b < model.envelopes.size
 
   spec (earlier, later) = (model.pile_after(pass, a), model.pile_after(pass, b))
@@ -124,22 +130,22 @@ pub proof fn piles_lie_as_restacked(model: Sweep, bins: Int, pass: Int, a: Int, 
   }
 
   if earlier >= later { return }
-  lies_in_its_pile(model, bins, pass, a)
-  lies_in_its_pile(model, bins, pass, b)
-  prove audit.is_stacked(model.layout, pass, bins)
+  lies_in_its_pile(model, machine, pass, a)
+  lies_in_its_pile(model, machine, pass, b)
+  prove audit.is_stacked(model.layout, pass, machine)
   prove audit.lies_before(model.layout, earlier, later)
   if front.bin == back.bin and front.source == back.source and a >= b {
     prove pass == model.layout.loads.size - 1
     prove earlier == model.group(a) and later == model.group(b)
-    shared_piles_fill_in_order(model, bins, earlier, later, b)
-    a_complete_group_gets_no_more(model, bins, a, b)
+    shared_piles_fill_in_order(model, machine, earlier, later, b)
+    a_complete_group_gets_no_more(model, machine, a, b)
   }
 }
 
-pub proof fn ends_in_order(model: Sweep, bins: Int) {
-  require fills_its_layout(model, bins), audit.has_precincts_in_order(model.layout)
+pub proof fn ends_in_order(model: Sweep, machine: Machine) {
+  require fills_its_layout(model, machine), audit.has_precincts_in_order(model.layout)
   claim course_of(model).sorts(model.envelopes)
-    and course_of(model).keeps_to(bins, model.envelopes.size)
+    and course_of(model).keeps_to(machine, model.envelopes.size)
 
   (count, pass_count) = (model.envelopes.size, model.layout.loads.size)
   prove every a in 0..count {
@@ -147,26 +153,26 @@ pub proof fn ends_in_order(model: Sweep, bins: Int) {
       model.envelopes[a] >= model.envelopes[b] or course_of(model).is_ahead(pass_count, a, b)
     }
   } by {
-    fed_pile_by_pile(model, bins, pass_count, a, b)
+    fed_pile_by_pile(model, machine, pass_count, a, b)
   }
 
   prove every pass in 0..pass_count {
-    every at in 0..count { 1 <= course_of(model).bin(pass, at) <= bins }
+    every at in 0..count { machine.can_sort_into(course_of(model).bin(pass, at)) }
   } by {
-    lies_in_its_pile(model, bins, pass, at)
+    lies_in_its_pile(model, machine, pass, at)
   }
 }
 
 // A group's count is the number of envelopes that have joined it.
-proof fn a_group_counts_its_own(model: Sweep, bins: Int, group: Int, turn: Int) {
-  require fills_its_layout(model, bins),
+proof fn a_group_counts_its_own(model: Sweep, machine: Machine, group: Int, turn: Int) {
+  require fills_its_layout(model, machine),
     0 <= turn <= model.envelopes.size,
     model.layout.is_group(group)
   decreases turn
   claim joined(model, group, turn) == model.place(turn, group) - model.layout.pile(group).start
 
   if turn == 0 { return }
-  a_group_counts_its_own(model, bins, group, turn - 1)
+  a_group_counts_its_own(model, machine, group, turn - 1)
   sweep.one_pile_a_pass(model.layout, model.group(turn - 1), model.layout.loads.size - 1, group)
 }
 
@@ -206,22 +212,22 @@ proof fn one_more_group(model: Sweep, pass: Int, group: Int, other: Int, turn: I
   if turn > 0 { one_more_group(model, pass, group, other, turn - 1) }
 }
 
-proof fn groups_add_up(model: Sweep, bins: Int, pass: Int, group: Int, end: Int) {
-  require fills_its_layout(model, bins), end >= 0
+proof fn groups_add_up(model: Sweep, machine: Machine, pass: Int, group: Int, end: Int) {
+  require fills_its_layout(model, machine), end >= 0
   decreases end
   claim joined_before(model, pass, group, end, model.envelopes.size)
     == audit.fed_before(model.layout, pass, group, end)
 
   one_more_group(model, pass, group, max(end - 1, 0), model.envelopes.size)
   if end == 0 { return }
-  groups_add_up(model, bins, pass, group, end - 1)
+  groups_add_up(model, machine, pass, group, end - 1)
   if model.layout.is_group(end - 1) {
-    a_group_counts_its_own(model, bins, end - 1, model.envelopes.size)
+    a_group_counts_its_own(model, machine, end - 1, model.envelopes.size)
   }
 }
 
-proof fn ahead_in_a_precinct(model: Sweep, bins: Int, pass: Int, a: Int, b: Int) {
-  require fills_its_layout(model, bins), 0 <= pass < model.layout.loads.size
+proof fn ahead_in_a_precinct(model: Sweep, machine: Machine, pass: Int, a: Int, b: Int) {
+  require fills_its_layout(model, machine), 0 <= pass < model.layout.loads.size
   require 0 <= a < model.envelopes.size, 0 <= b < model.envelopes.size
   claim 0 <= model.group(a) < model.layout.piles.size
   claim (model.envelopes[a] == model.envelopes[b] and course_of(model).is_ahead(pass, a, b))
@@ -231,15 +237,15 @@ proof fn ahead_in_a_precinct(model: Sweep, bins: Int, pass: Int, a: Int, b: Int)
       audit.is_fed_before(model.layout, pass, model.group(a), model.group(b))
     }
 
-  fed_pile_by_pile(model, bins, pass, a, b)
-  a_complete_group_gets_no_more(model, bins, max(a, b), min(a, b))
+  fed_pile_by_pile(model, machine, pass, a, b)
+  a_complete_group_gets_no_more(model, machine, max(a, b), min(a, b))
   prove sweep.can_take(model.layout, model.places(a), model.envelopes[a], model.group(a))
   prove sweep.can_take(model.layout, model.places(b), model.envelopes[b], model.group(b))
   prove model.group(a) > 0 and model.group(b) > 0
 }
 
-proof fn seen_by_groups(model: Sweep, bins: Int, pass: Int, at: Int, turn: Int) {
-  require fills_its_layout(model, bins), 0 <= pass < model.layout.loads.size
+proof fn seen_by_groups(model: Sweep, machine: Machine, pass: Int, at: Int, turn: Int) {
+  require fills_its_layout(model, machine), 0 <= pass < model.layout.loads.size
   require 0 <= at < model.envelopes.size, 0 <= turn <= model.envelopes.size
   decreases turn
 
@@ -252,12 +258,12 @@ proof fn seen_by_groups(model: Sweep, bins: Int, pass: Int, at: Int, turn: Int) 
       + joined(model, group, min(at, turn))
 
   if turn == 0 { return }
-  seen_by_groups(model, bins, pass, at, turn - 1)
-  ahead_in_a_precinct(model, bins, pass, turn - 1, at)
+  seen_by_groups(model, machine, pass, at, turn - 1)
+  ahead_in_a_precinct(model, machine, pass, turn - 1, at)
 }
 
-pub proof fn obeys_the_rules(model: Sweep, bins: Int, rules: [List<Rule>]) {
-  require fills_its_layout(model, bins), audit.is_sound(model.layout, bins, rules)
+pub proof fn obeys_the_rules(model: Sweep, machine: Machine, rules: [List<Rule>]) {
+  require fills_its_layout(model, machine), audit.is_sound(model.layout, machine, rules)
   claim course_of(model).obeys(model.envelopes, rules)
 
   prove every pass in 0..rules.size {
@@ -265,19 +271,19 @@ pub proof fn obeys_the_rules(model: Sweep, bins: Int, rules: [List<Rule>]) {
       course_of(model).is_sent_by(model.envelopes, rules[pass], pass, at)
     }
   } by {
-    obeys_one_rule(model, bins, rules[pass], pass, at)
+    obeys_one_rule(model, machine, rules[pass], pass, at)
   }
 }
 
-proof fn obeys_one_rule(model: Sweep, bins: Int, rules: [Rule], pass: Int, at: Int) {
-  require fills_its_layout(model, bins), audit.follows(model.layout, pass, rules)
+proof fn obeys_one_rule(model: Sweep, machine: Machine, rules: [Rule], pass: Int, at: Int) {
+  require fills_its_layout(model, machine), audit.follows(model.layout, pass, rules)
   require 0 <= pass < model.layout.loads.size, 0 <= at < model.envelopes.size
   claim course_of(model).is_sent_by(model.envelopes, rules, pass, at)
 
   (layout, group) = (model.layout, model.group(at))
-  seen_by_groups(model, bins, pass, at, model.envelopes.size)
-  groups_add_up(model, bins, pass, group, layout.piles.size)
-  a_group_counts_its_own(model, bins, group, at)
-  lies_in_its_pile(model, bins, layout.loads.size - 1, at)
+  seen_by_groups(model, machine, pass, at, model.envelopes.size)
+  groups_add_up(model, machine, pass, group, layout.piles.size)
+  a_group_counts_its_own(model, machine, group, at)
+  lies_in_its_pile(model, machine, layout.loads.size - 1, at)
   prove audit.group_follows(layout, pass, rules, group)
 }

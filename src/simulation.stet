@@ -45,7 +45,7 @@ pub fn run(
     result.course.obeys(stack.envelopes, result.rules) and result.course.sorts(stack.envelopes)
   }
 
-  claim if succeeds { result.course.keeps_to(machine.bins, stack.readable) }
+  claim if succeeds { result.course.keeps_to(machine, stack.readable) }
 
   // The emptyings keep every bin within its capacity, the review bin too, and the loads are real.
   claim if succeeds {
@@ -74,15 +74,15 @@ pub fn run(
   for handling in handlings { check_trays(handling, machine.capacity) }
 
   spec whole = whole_sweep(stack, layout, machine.capacity)
-  prove restacking.fills_its_layout(whole, machine.bins)
-  proof restacking.obeys_the_rules(whole, machine.bins, rules)
-  proof restacking.ends_in_order(whole, machine.bins)
+  prove restacking.fills_its_layout(whole, machine)
+  proof restacking.obeys_the_rules(whole, machine, rules)
+  proof restacking.ends_in_order(whole, machine)
   prove every pass in 0..pass_count {
     course = restacking.course_of(whole)
     course.never_overfills(stack, pass, handlings[pass], machine.capacity)
       and course.is_as_counted(stack, pass, handlings[pass], machine.capacity)
   } by {
-    filling.logged_moments_are_safe(whole, stack, machine.bins, pass, handlings[pass], logs)
+    filling.logged_moments_are_safe(whole, stack, machine, pass, handlings[pass], logs)
   }
 
   Outcome { handlings, rules, course: proof_only(restacking.course_of(whole)) }

@@ -34,6 +34,13 @@ test "a bin that the machine doesn't have is noticed" {
   expect follow("ab", [all_to(1), all_to(3)]) fails :no_such_bin(3)
 }
 
+test "a jammed bin is noticed, even if just part of a precinct goes there" {
+  (stack, jammed) = (stack_of("bab", 2), each(1, 2))
+  rules: List<Rule> = [all_to(1), Rule { first_count: 1, first_bin: 2, other_bin: 1 }]
+  machine = Machine { bins: 3, capacity: 2, jammed }
+  expect run(stack, tally_of(stack), machine, 1, _ => rules) fails :jammed(bin) and bin == jammed
+}
+
 test "a readable envelope can't go to review, and an unreadable one can't stay" {
   expect follow("ab", [all_to(1), all_to(review_bin)]) fails :readable_in_review
   expect take_by_hand(stack_of("a?b"), []) fails :unreadable_in_stack

@@ -130,7 +130,7 @@ proof fn no_whole_plan_is_shorter(
   stack: Stack,
   extents: [Span],
   groups: [Size],
-  bins: radix.Base,
+  machine: Machine,
   least: Int,
   pass_count: Size,
 ) {
@@ -139,19 +139,19 @@ proof fn no_whole_plan_is_shorter(
     if other.gathers(extents, groups) { least <= other.count }
   }
 
-  require pass_count == 0 or bins.power(pass_count - 1) < least
-  claim is_fewest_whole(pass_count, stack, groups, bins)
+  require pass_count == 0 or machine.working_bins().power(pass_count - 1) < least
+  claim is_fewest_whole(pass_count, stack, groups, machine)
 
   prove every other: Course {
-    if other.keeps_to(bins, stack.readable)
+    if other.keeps_to(machine, stack.readable)
         and other.keeps_whole(stack.envelopes)
         and other.gathers(stack.envelopes, groups) {
       pass_count <= other.bins.size
     }
   } by {
-    method.every_gathering_is_a_numbering(other, bins, stack.envelopes, extents, groups)
+    method.every_gathering_is_a_numbering(other, machine, stack.envelopes, extents, groups)
     if other.bins.size < pass_count {
-      power_grows_with_exponent(bins, other.bins.size, pass_count - 1)
+      power_grows_with_exponent(machine.working_bins(), other.bins.size, pass_count - 1)
     }
   }
 }
