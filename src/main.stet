@@ -5,7 +5,7 @@ import system
 import ./course
 import ./input
 import ./output
-import ./passes
+import ./passes { Machine }
 import ./plan
 import ./radix
 import ./scan { Scan }
@@ -19,13 +19,28 @@ data Options {
   scan: cli.FileOrDash?,      // the scan, which is standard input if it's - or left out
   bins: passes.BinCount,      // how many bins the sorter has, besides its review bin
   capacity: passes.Capacity,  // how many envelopes a bin holds
+  jammed: Int?,               // one bin that's out of use, which --bins still counts
   order: cli.File?,           // the precincts in order, one on each line (default: by name)
   whole: Bool,                // never split a precinct, and allow tab-separated groups in the order
   any_order: Bool,            // with --whole, let the precincts end in any order
-} where whole or not any_order, "--any-order needs --whole"
+}
+  where whole or not any_order, "--any-order needs --whole",
+    jammed is not some(bin) or 1 <= bin <= bins, "--jammed has to be from 1 to the number of bins"
 
 Options is cli.Cli {
-  scan as "SCAN", bins as "-b --bins N", capacity as "-c --capacity N", order as "-o --order FILE"
+  scan as "SCAN",
+  bins as "-b --bins N",
+  capacity as "-c --capacity N",
+  order as "-o --order FILE",
+  jammed as "--jammed N"
+}
+
+// cli keeps just the last value of a repeated option. It could only refuse repeats of every option,
+// and if this one were a List, the help would say that it can be repeated.
+fn is_jammed_repeated() -> Bool {
+  arguments = Env.args()
+  end = arguments.find_where(word => word == "--") else arguments.size
+  arguments[..end].count(word => word == "--jammed" or word.starts_with("--jammed=")) > 1
 }
 
 // Returns the scan, and where each group ends among its precincts.
@@ -88,6 +103,7 @@ spec fn is_right(
 ) -> Bool {
   printed.machine.bins == asked.bins
     and printed.machine.capacity == asked.capacity
+    and printed.machine.jammed == asked.jammed
     and printed.is_followed(chosen.stack)
     and printed.course.sorts(chosen.stack.envelopes)
     and printed.is_within_capacity(chosen.stack)
@@ -121,6 +137,10 @@ fn main() -> u8 {
   }
 
   options = cli.read<Options>("trips") catch e { return cli.report(e) }
+  if is_jammed_repeated() {
+    return cli.report(cli.invalid("trips", "--jammed can be given only once"))
+  }
+
   var (scanned, groups) = read_scan(options) catch e {
     return match e {
       input.BadFile(bad) =>
@@ -129,7 +149,7 @@ fn main() -> u8 {
     }
   }
 
-  machine = passes.Machine { bins: options.bins, capacity: options.capacity }
+  machine = Machine { bins: options.bins, capacity: options.capacity, jammed: options.jammed }
   checked = (if options.whole {
     plan.make_whole(edit scanned, groups, machine)
   } else {

@@ -14,7 +14,7 @@ pub type Capacity = Int where it >= 1, "has to be 1 or more"
 
 // `bins` counts a jammed bin, but not the review bin, which has the same capacity as the others.
 pub data Machine { bins: BinCount, capacity: Capacity, jammed: Int? = none }
-  where if jammed is some(bin) { 1 <= bin <= bins } else { true }
+  where jammed is not some(bin) or 1 <= bin <= bins
 
 // The sorting bins are numbered from 1, as the operator sees them.
 pub type BinNumber = Size

@@ -4,7 +4,6 @@ import ./digits
 import ./part { Span }
 import ./passes { Emptying, Handling, Rule, review_bin }
 import ./plan { Plan }
-import ./radix
 
 // A passage has about this many lines, at most.
 const passage_lines = 1024
@@ -78,9 +77,9 @@ fn summary(plan: Plan) -> Text {
   var text = "Stack: {envelopes(scanned(plan))}, {precincts}, {unreadable} unreadable\n"
 
   capacity = envelopes(plan.machine.capacity)
-  text.add(
-    "Sorter: {plan.machine.bins.with_noun("bin")} and a review bin, each holding {capacity}\n"
-  )
+  text.add("Sorter: {plan.machine.bins.with_noun("bin")} and a review bin, each holding {capacity}")
+  if plan.machine.jammed is some(bin) { text.add("; bin {bin} is jammed") }
+  text.push('\n')
 
   pass_count = plan.handlings.size.with_noun("pass", "passes")
   text + "Plan: {pass_count}, for {plan.sequences.count.with_noun("ordered sequence")}\n"
@@ -137,10 +136,11 @@ fn sequences(plan: Plan, precincts: Span, names: [Text]) -> Text {
   text
 }
 
-// Adds a sequence's number, with a digit for each pass. Above base 10, colons separate them.
+// Adds a sequence's number, with a digit for each pass. The digit 0 means bin 1, whichever bin is
+// jammed. Above base 10, colons separate the digits.
 fn add_numeral(edit text: Text, sequence: Size, plan: Plan) {
   for pass in reverse 0..plan.handlings.size {
-    text.add_int(radix.digit(sequence, plan.machine.bins, pass))
+    text.add_int(plan.machine.bin_for(sequence, pass) - 1)
     if pass > 0 and plan.machine.bins > 10 { text.push(':') }
   }
 }
