@@ -101,14 +101,24 @@ test "a reader that goes away ends the tool with 141" with scenarios {
   })
 }
 
+fn options_for(machine: Machine) -> Text {
+  options = "-b {machine.bins} -c {machine.capacity}"
+  if machine.jammed is some(bin) { "{options} --jammed {bin}" } else { options }
+}
+
+// Returns a machine that has as many working bins, and a jammed one among them.
+fn with_jam(machine: Machine, edit rng: random.Rng) -> Machine {
+  Machine { ..machine, bins: machine.bins + 1, jammed: 1 + rng.below(machine.bins + 1) }
+}
+
 // Has an operator follow the printed plan, and compares the outcome with the order asked for.
-fn expect_plan_works(scanned: List<Text>, order: [Text], bins: Int, capacity: Int) {
+fn expect_plan_works(scanned: List<Text>, order: [Text], machine: Machine) {
   write_file("order", order.join("\n"))
   for whole in ["", " --whole"] {
-    result = run_command("-b {bins} -c {capacity} -o order{whole}", input: scanned.join("\n"))
+    result = run_command("{options_for(machine)} -o order{whole}", input: scanned.join("\n"))
     expect result.exit_code == 0
 
-    floor = operator.follow(result.stdout, scanned, bins, capacity)
+    floor = operator.follow(result.stdout, scanned, machine)
     wanted = order.flat_map(name => scanned.filter(envelope => envelope == name))
     expect floor.stack == wanted
     expect floor.review_pile == scanned.filter(envelope => envelope == "?")
@@ -141,7 +151,13 @@ test "following the printed plan sorts any stack" (
   capacity: SmallCapacity,
 ) with scenarios {
   scanned = spell(envelopes).char_list().map(letter => "{letter}")
-  with_tool(() => expect_plan_works(scanned, ["c", "a", "f", "b", "e", "d"], bins, capacity))
+  order: List<Text> = ["c", "a", "f", "b", "e", "d"]
+  with_tool(() => {
+    expect_plan_works(scanned, order, Machine { bins, capacity })
+    for jammed in 1..=bins + 1 {
+      expect_plan_works(scanned, order, Machine { bins: bins + 1, capacity, jammed })
+    }
+  })
 }
 
 // This has enough precincts to need two bytes each, and enough sequences for long carries.
@@ -150,7 +166,9 @@ test "following the printed plan sorts a large, shuffled stack" with scenarios {
   scanned =
     List<Text>.filled_by(1500, _ => if rng.chance(0.02) { "?" } else { order[rng.below(300)] })
   rng.shuffle(edit order)
-  with_tool(() => expect_plan_works(scanned, order, each(2, 12), 20))
+  var machine = Machine { bins: each(2, 12), capacity: 20 }
+  if each(false, true) { machine = with_jam(machine, edit rng) }
+  with_tool(() => expect_plan_works(scanned, order, machine))
 }
 
 fn expect_plain_plan(envelopes: [Size?], precincts: Size, machine: Machine) {
@@ -162,7 +180,7 @@ fn expect_plain_plan(envelopes: [Size?], precincts: Size, machine: Machine) {
   for whole in ["", " --whole"] {
     wanted = CommandResult { stdout: plain.report(envelopes, names, machine, whole != "") }
     for order in ["", " -o order"] {
-      expect run_command("scan -b {machine.bins} -c {machine.capacity}{order}{whole}") == wanted
+      expect run_command("scan {options_for(machine)}{order}{whole}") == wanted
     }
   }
 }
@@ -172,7 +190,11 @@ test "the plan is the plain version's, word for word" (seed: u32) with scenarios
   precincts = 1 + rng.below([3, 30, 300][rng.below(3)])
   envelopes = made_up(edit rng, rng.below(400), precincts)
   machine = Machine { bins: [2, 3, 12, 1000][rng.below(4)], capacity: 1 + rng.below(20) }
-  with_tool(() => expect_plain_plan(envelopes, precincts, machine))
+  jammed = with_jam(machine, edit rng)
+  with_tool(() => {
+    expect_plain_plan(envelopes, precincts, machine)
+    expect_plain_plan(envelopes, precincts, jammed)
+  })
 }
 
 test "so is the plan for a long stack" with scenarios {
@@ -180,7 +202,8 @@ test "so is the plan for a long stack" with scenarios {
   (seed, precincts, capacity) = each((1, 1, 400), (2, 40, 2), (3, 200, 400), (4, 3000, 7))
   var rng = random.new(seed)
   envelopes = made_up(edit rng, 30_000, precincts)
-  with_tool(() => expect_plain_plan(envelopes, precincts, Machine { bins: 12, capacity }))
+  machine = Machine { bins: 12, capacity, jammed: each(none, some(Int(seed))) }
+  with_tool(() => expect_plain_plan(envelopes, precincts, machine))
 }
 
 test "a whole-precinct plan takes a pass more than splitting would, and lists the places"
@@ -455,7 +478,8 @@ test "a plan with groups is the plain version's, for the order that the rules ch
   rng.shuffle(edit listed)
   ends = made_up_groups(edit rng, listed.size, 4)
   groups = List.filled_by(ends.size, at => copy listed[(ends.get(at - 1) else 0)..ends[at]])
-  machine = Machine { bins: 2 + rng.below(2), capacity: 1 + rng.below(5) }
+  var machine = Machine { bins: 2 + rng.below(2), capacity: 1 + rng.below(5) }
+  if each(false, true) { machine = with_jam(machine, edit rng) }
 
   // Each has its passes, its sequences and its text.
   plans = allowed_orders(groups).map(order => {
@@ -469,11 +493,11 @@ test "a plan with groups is the plain version's, for the order that the rules ch
   wanted = if best.0 < plans[0].0 { plans.filter(each => each.1 == best.1) } else { [plans[0]] }
   with_tool(() => {
     write_file("order", groups.map(group => group.join("\t")).join("\n"))
-    arguments = "-b {machine.bins} -c {machine.capacity} -o order --whole"
+    arguments = "{options_for(machine)} -o order --whole"
     result = run_command(arguments, input: scanned.join("\n"))
     expect wanted.any(each => result == CommandResult { stdout: each.2 })
 
-    floor = operator.follow(result.stdout, scanned, machine.bins, machine.capacity)
+    floor = operator.follow(result.stdout, scanned, machine)
     expect_promise_kept(result.stdout, scanned, floor.stack)
   })
 }

@@ -1,6 +1,7 @@
 // An operator who has only the printed plan and a stack of envelopes. The program's own simulation
 // sees the plan before it's put into words, so this is what checks the words.
 import random
+import ./passes { Machine }
 
 // Each envelope is its precinct's name, or "?".
 pub data Floor { stack: List<Text>, review_pile: List<Text> = [], passes: Int = 0 }
@@ -12,8 +13,8 @@ data Pass {
   emptyings: Map<Int, Text> = Map(),
 }
 
-// Follows the plan, and fails the test if a bin overflows or a printed count is wrong.
-pub fn follow(printed: Str, take scanned: List<Text>, bins: Int, capacity: Int) -> Floor {
+// Follows the plan, and fails the test if a bin is jammed or overflows, or a count is wrong.
+pub fn follow(printed: Str, take scanned: List<Text>, machine: Machine) -> Floor {
   var floor = Floor { stack: scanned }, pass = Pass {}, heading = ""
   var piles = Map<Text, List<Text>>()  // Every bin and tray, by names such as "bin 2".
   for line in printed.lines() {
@@ -43,7 +44,7 @@ pub fn follow(printed: Str, take scanned: List<Text>, bins: Int, capacity: Int) 
       pass = Pass { fed: replace(edit floor.stack, []) }
       floor.passes += 1
     } else if heading == "Restack" {
-      piles = feed(pass, bins, capacity, edit floor.review_pile)
+      piles = feed(pass, machine, edit floor.review_pile)
     } else if line == "  Empty the review bin onto the review pile" {
       floor.review_pile.append(take_piles("review bin", edit piles))
     } else if heading == "Count" {
@@ -103,7 +104,7 @@ pub fn promised_stack(printed: Str) -> List<Text> {
 }
 
 // Runs the sorter, and returns what's then in the bins and trays.
-fn feed(pass: Pass, bins: Int, capacity: Int, edit review: List<Text>) -> Map<Text, List<Text>> {
+fn feed(pass: Pass, machine: Machine, edit review: List<Text>) -> Map<Text, List<Text>> {
   var piles = Map<Text, List<Text>>(), seen = Map<Text, Int>()
   for position, envelope in pass.fed {
     seen.increment(envelope)
@@ -113,13 +114,14 @@ fn feed(pass: Pass, bins: Int, capacity: Int, edit review: List<Text>) -> Map<Te
       else => pass.assignments[envelope]
     }
 
-    expect bin == "review bin" or 1 <= last_number(bin) <= bins
+    expect bin == "review bin" or 1 <= last_number(bin) <= machine.bins
+    expect bin == "review bin" or machine.jammed != last_number(bin)
     piles.get_or_insert(bin, []).push(envelope)
-    expect piles[bin].size <= capacity
+    expect piles[bin].size <= machine.capacity
 
     emptying = pass.emptyings.get(position + 1) else continue
     if emptying.cut_text(" into ") is (full, some(tray)) {
-      expect piles[full].size == capacity and not piles.has(tray)
+      expect piles[full].size == machine.capacity and not piles.has(tray)
       contents = take_piles(full, edit piles)
       piles[tray] = contents
     } else {

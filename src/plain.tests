@@ -88,6 +88,7 @@ pub fn run_pass(stack: [Size?], rules: [Rule], capacity: Int) -> Pass {
 
 pub fn report(scanned: [Size?], names: [Text], machine: Machine, is_whole: Bool) -> Text {
   bins = machine.bins
+  working = List.filled_by(bins, at => at + 1).filter(bin => machine.jammed != bin)
   found = if is_whole { whole_places(scanned, names.size) } else { places(scanned, names.size) }
   var sizes = List.filled(names.size, 0), sequences = 0, pass_count = 0
   for precinct in scanned.filter_map(envelope => envelope) {
@@ -95,7 +96,7 @@ pub fn report(scanned: [Size?], names: [Text], machine: Machine, is_whole: Bool)
     sequences = max(sequences, found[precinct].sequence + 1 + Int(found[precinct].passed > 0))
   }
 
-  while bins.pow(pass_count) < sequences { pass_count += 1 }
+  while working.size.pow(pass_count) < sequences { pass_count += 1 }
 
   unreadable = scanned.size - sizes.sum()
   count = "  Count {sizes.sum().with_commas()} in the stack + {unreadable.with_commas()} in review"
@@ -104,7 +105,8 @@ pub fn report(scanned: [Size?], names: [Text], machine: Machine, is_whole: Bool)
   text.add("{sizes.count(size => size > 0).with_noun("precinct")}, ")
   text.add("{unreadable.with_commas()} unreadable\n")
   text.add("Sorter: {bins.with_noun("bin")} and a review bin, ")
-  text.add("each holding {envelopes(machine.capacity)}\n")
+  text.add("each holding {envelopes(machine.capacity)}")
+  text.add(if machine.jammed is some(bin) { "; bin {bin} is jammed\n" } else { "\n" })
   text.add("Plan: {pass_count.with_noun("pass", "passes")}, ")
   text.add("for {sequences.with_noun("ordered sequence")}\n")
   if pass_count > 0 {
@@ -112,7 +114,7 @@ pub fn report(scanned: [Size?], names: [Text], machine: Machine, is_whole: Bool)
     for precinct, place in found {
       if sizes[precinct] == 0 { continue }
       text.add("  {names[precinct]}: {envelopes(sizes[precinct])}, ")
-      text.add("{describe_place(place, bins, pass_count)}\n")
+      text.add("{describe_place(place, bins, working, pass_count)}\n")
     }
   } else if unreadable > 0 {
     text.add(hand_work(scanned) + count)
@@ -122,7 +124,7 @@ pub fn report(scanned: [Size?], names: [Text], machine: Machine, is_whole: Bool)
   for pass in 0..pass_count {
     text.add("\nPass {pass + 1} of {pass_count}: feed {envelopes(stack.size)}, front first\n")
     text.add("  Assign the bins\n")
-    rules = found.map(place => rule_for(place, bins, pass))
+    rules = found.map(place => rule_for(place, working, pass))
     for precinct, rule in rules {
       if sizes[precinct] > 0 { text.add("    {names[precinct]}: {describe_rule(rule)}\n") }
     }
@@ -136,23 +138,26 @@ pub fn report(scanned: [Size?], names: [Text], machine: Machine, is_whole: Bool)
   text + "\nA simulated run of this plan ended with the precincts in order.\n"
 }
 
-fn digit(sequence: Int, base: Int, pass: Int) -> Int { sequence / base.pow(pass) % base }
+// `working` has the numbers that are painted on the bins that aren't jammed.
+fn bin_for(sequence: Int, working: [Int], pass: Int) -> Int {
+  working[sequence / working.size.pow(pass) % working.size]
+}
 
-fn rule_for(place: Place, base: Int, pass: Int) -> Rule {
-  other_bin = digit(place.sequence, base, pass) + 1
-  first_bin = if place.passed > 0 { digit(place.sequence + 1, base, pass) + 1 } else { other_bin }
+fn rule_for(place: Place, working: [Int], pass: Int) -> Rule {
+  other_bin = bin_for(place.sequence, working, pass)
+  first_bin = if place.passed > 0 { bin_for(place.sequence + 1, working, pass) } else { other_bin }
   Rule { first_count: if first_bin == other_bin { 0 } else { place.passed }, first_bin, other_bin }
 }
 
-fn numeral(sequence: Int, base: Int, pass_count: Int) -> Text {
-  digits = List.filled_by(pass_count, pass => "{digit(sequence, base, pass)}")
-  digits.reversed().join(if base > 10 { ":" } else { "" })
+fn numeral(sequence: Int, bins: Int, working: [Int], pass_count: Int) -> Text {
+  digits = List.filled_by(pass_count, pass => "{bin_for(sequence, working, pass) - 1}")
+  digits.reversed().join(if bins > 10 { ":" } else { "" })
 }
 
-fn describe_place(place: Place, base: Int, pass_count: Int) -> Text {
-  number = numeral(place.sequence, base, pass_count)
+fn describe_place(place: Place, bins: Int, working: [Int], pass_count: Int) -> Text {
+  number = numeral(place.sequence, bins, working, pass_count)
   if place.passed == 0 { return "all in {number}" }
-  next = numeral(place.sequence + 1, base, pass_count)
+  next = numeral(place.sequence + 1, bins, working, pass_count)
   "first {place.passed.with_commas()} in {next}, the rest in {number}"
 }
 

@@ -1,9 +1,9 @@
 import ./helpers { stack_of }
 import ./passes { Machine }
 
-fn report_for(letters: Str, bins: Int, capacity: Int) -> Text {
+fn report_for(letters: Str, bins: Int, capacity: Int, jammed: Int? = none) -> Text {
   names = List.filled_by(26, precinct => "{Char('a' + u8(precinct))}")
-  made = plan.make(stack_of(letters), Machine { bins, capacity })
+  made = plan.make(stack_of(letters), Machine { bins, capacity, jammed })
   passages(made).flat_map(passage => passage.text(made, names)).into_text() else panic("not text")
 }
 
@@ -76,6 +76,12 @@ test "an ordered stack has only its unreadable envelopes to take out" {
 test "digits above base 10 are kept apart" {
   expect report_for("mlkjihgfedcba", 11, 9).contains("  k: 1 envelope, all in 0:10\n")
   expect report_for("mlkjihgfedcba", 10, 9).contains("  k: 1 envelope, all in 10\n")
+}
+
+test "every digit steps over a jammed bin, and the base still counts it" {
+  printed = report_for("mlkjihgfedcba", 11, 9, jammed: 1)
+  expect printed.contains("numbered in base 11\n  a: 1 envelope, all in 1:1\n")
+  expect printed.contains("  j: 1 envelope, all in 1:10\n  k: 1 envelope, all in 2:1\n")
 }
 
 test "there's room for the longest lines" {
