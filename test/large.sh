@@ -27,6 +27,21 @@ expect_plan '3904328589 16711025' scan --bins 12 --capacity 400
 (export STET_CORES=7; expect_plan '3904328589 16711025' --bins 12 --capacity 400 < scan)
 cat scan | expect_plan '3904328589 16711025' --bins 12 --capacity 400
 
+# With the first of 13 bins jammed, the passes are the same but for each bin's number. The list of
+# sequences ends on line 3,005.
+"$PROGRAM" scan --bins 13 --capacity 400 --jammed 1 > jammed
+tail -n +3006 plan > wanted
+tail -n +3006 jammed | awk '{
+  line = ""
+  while (match($0, /bin [0-9]+| [0-9]+-/)) {
+    found = substr($0, RSTART, RLENGTH)
+    sub(/[0-9]+/, substr(found, index(found, " ") + 1) - 1, found)
+    line = line substr($0, 1, RSTART - 1) found
+    $0 = substr($0, RSTART + RLENGTH)
+  }
+  print line $0
+}' | cmp - wanted
+
 # Twenty batches, each sorted as the order file lists.
 awk 'BEGIN { for (p = 0; p < 3000; p++) printf "PCT-%04d\n", p * 7 % 3000 }' > order
 awk '{ names[count++] = $0 } END {

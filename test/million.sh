@@ -34,3 +34,7 @@ expect_passes 1 --bins 8 --capacity 400
 # The worst case: each envelope has a precinct of its own, and they're in reverse.
 awk 'BEGIN { for (i = 1000000; i > 0; i--) print i }' > scan
 expect_passes 2 --bins 1000 --capacity 400
+
+# That needed every bin, so a jam costs a pass.
+expect_passes 3 --bins 1000 --capacity 400 --jammed 500
+if tail -n +3 plan | grep -qw 'bin 500'; then echo 'the jammed bin was used'; exit 1; fi

@@ -41,3 +41,4 @@ expect_plan '2 passes, for 50,000' --bins 300 --any-order
 awk 'BEGIN { for (i = 0; i < 1000000; i++) print i * 7 % 50000 + int(i / 500000) * 50000 }' > scan
 expect_plan '17 passes, for 99,999' --bins 2
 expect_plan '16 passes, for 50,000' --bins 2 --any-order
+expect_plan '16 passes, for 50,000' --bins 3 --jammed 2 --any-order
