@@ -136,6 +136,11 @@ fn main() -> u8 {
     }
   }
 
+  // No rule names the jammed bin, so nothing goes there even if envelopes drop out.
+  claim before output.print_plan(printed, _) {
+    any read_scan(asked) returned _ { asked.jammed is not some(bin) or printed.never_assigns(bin) }
+  }
+
   options = cli.read<Options>("trips") catch e { return cli.report(e) }
   if is_jammed_repeated() {
     return cli.report(cli.invalid("trips", "--jammed can be given only once"))

@@ -56,6 +56,11 @@ pub fn make(stack: Stack, machine: Machine) -> Plan fails radix.TooFewBins {
   claim if succeeds { is_fewest(result.handlings.size, stack, machine) }
   claim if succeeds and stack.is_ordered() { result.handlings.is_empty() }
 
+  // It's refused only with one working bin, and then only if no plan at all would sort the stack.
+  claim if fails {
+    machine.working_bins() == 1 and is_unsortable(stack, machine)
+  }
+
   (found, tally, pass_count) = choose_passes(stack, machine)
   simulated(stack, machine, found, tally, pass_count) catch fault {
     panic("the plan failed its simulated run: {fault}")
@@ -106,6 +111,11 @@ pub fn make_whole(edit scan: Scan, groups: [Size], machine: Machine) -> Plan
       and result.sequences.count == fewest.sequence_count(listed, groups)
   }
 
+  // It's refused only with one working bin, and then only if no whole-precinct plan would do.
+  claim if fails {
+    machine.working_bins() == 1 and is_unsortable_whole(old scan.stack, groups, machine)
+  }
+
   (found, pass_count) = choose_order(edit scan, groups, machine)
   stack = scan.stack
   (tally, _) = stack.tally(List<Size>.filled(stack.precinct_count, 0))
@@ -130,6 +140,12 @@ pub spec fn is_regrouped(chosen: Scan, listed: Scan, groups: [Size]) -> Bool {
 
 pub spec fn Plan.is_followed(self, stack: Stack) -> Bool {
   @course.obeys(stack.envelopes, @all_rules)
+}
+
+pub spec fn Plan.never_assigns(self, bin: Int) -> Bool {
+  every rules in @all_rules {
+    every rule in rules { rule.first_bin != bin and rule.other_bin != bin }
+  }
 }
 
 pub spec fn Plan.is_within_capacity(self, stack: Stack) -> Bool {
@@ -180,6 +196,9 @@ fn choose_passes(stack: Stack, machine: Machine) -> (Sequences, Tally, Size)
   }
 
   claim if succeeds and stack.is_ordered() { result.2 == 0 }
+  claim if fails {
+    machine.working_bins() == 1 and is_unsortable(stack, machine)
+  }
 
   // The rules for that many passes sort the stack, whatever the simulation may say.
   claim every rules: List<List<Rule>> {
@@ -194,6 +213,7 @@ fn choose_passes(stack: Stack, machine: Machine) -> (Sequences, Tally, Size)
   }
 
   (found, tally) = sequences.find(stack)
+  proof one_bin_sorts_nothing(stack, found, machine)
   pass_count = radix.passes_needed(found.count, machine.working_bins())
   prove every other: Course {
     if other.keeps_to(machine, stack.readable) and other.sorts(stack.envelopes) {
@@ -218,6 +238,14 @@ pub spec fn is_fewest(pass_count: Int, stack: Stack, machine: Machine) -> Bool {
   }
 }
 
+pub spec fn is_unsortable(stack: Stack, machine: Machine) -> Bool {
+  opaque
+
+  every other: Course {
+    not (other.keeps_to(machine, stack.readable) and other.sorts(stack.envelopes))
+  }
+}
+
 // Keeps the listed order unless another takes fewer passes. Returns the sequences, and how many
 // passes they need.
 fn choose_order(edit scan: Scan, groups: [Size], machine: Machine) -> (Sequences, Size)
@@ -227,9 +255,13 @@ fn choose_order(edit scan: Scan, groups: [Size], machine: Machine) -> (Sequences
   }
 
   claim if succeeds { is_fewest_whole(result.1, old scan.stack, groups, machine) }
+  claim if fails {
+    machine.working_bins() == 1 and is_unsortable_whole(old scan.stack, groups, machine)
+  }
 
   extents = whole.extents_in(scan.stack)
   least = fewest.sequence_count(extents, groups)
+  proof one_bin_gathers_nothing(scan.stack, extents, groups, machine, least)
   pass_count = radix.passes_needed(least, machine.working_bins())
   proof no_whole_plan_is_shorter(scan.stack, extents, groups, machine, least, pass_count)
 
@@ -256,6 +288,16 @@ pub spec fn is_fewest_whole(
         and other.keeps_whole(stack.envelopes)
         and other.gathers(stack.envelopes, groups) {
       pass_count <= other.bins.size
+    }
+  }
+}
+
+pub spec fn is_unsortable_whole(stack: Stack, groups: [Size], machine: Machine) -> Bool {
+  opaque
+
+  every other: Course {
+    if other.keeps_to(machine, stack.readable) and other.keeps_whole(stack.envelopes) {
+      not other.gathers(stack.envelopes, groups)
     }
   }
 }

@@ -1,4 +1,4 @@
-// Lemmas about a plan by whole precincts.
+// Lemmas about a plan by whole precincts, and about a machine with one working bin.
 part of plan
 
 proof fn whole_rules_are_safe(plan: Plan, envelopes: [Precinct]) {
@@ -154,4 +154,52 @@ proof fn no_whole_plan_is_shorter(
       power_grows_with_exponent(machine.working_bins(), other.bins.size, pass_count - 1)
     }
   }
+}
+
+proof fn one_bin_sorts_nothing(stack: Stack, found: Sequences, machine: Machine) {
+  require found.are_fewest(stack.envelopes)
+  claim if machine.working_bins() == 1 and found.count > 1 { is_unsortable(stack, machine) }
+
+  if machine.working_bins() > 1 { return }
+  prove every other: Course {
+    if other.keeps_to(machine, stack.readable) and other.sorts(stack.envelopes) { found.count <= 1 }
+  } by {
+    method.every_sort_is_a_split(other, machine, stack.envelopes)
+    base_one_never_grows(other.bins.size)
+  }
+}
+
+proof fn one_bin_gathers_nothing(
+  stack: Stack,
+  extents: [Span],
+  groups: [Size],
+  machine: Machine,
+  least: Int,
+) {
+  require whole.are_extents(extents, stack.envelopes, stack.readable)
+  require every other: fewest.Numbering {
+    if other.gathers(extents, groups) { least <= other.count }
+  }
+
+  claim if machine.working_bins() == 1 and least > 1 { is_unsortable_whole(stack, groups, machine) }
+
+  if machine.working_bins() > 1 { return }
+  prove every other: Course {
+    if other.keeps_to(machine, stack.readable)
+        and other.keeps_whole(stack.envelopes)
+        and other.gathers(stack.envelopes, groups) {
+      least <= 1
+    }
+  } by {
+    method.every_gathering_is_a_numbering(other, machine, stack.envelopes, extents, groups)
+    base_one_never_grows(other.bins.size)
+  }
+}
+
+proof fn base_one_never_grows(pass: Int) {
+  require pass >= 0
+  decreases pass
+  claim radix.weight(1, pass) == 1
+
+  if pass > 0 { base_one_never_grows(pass - 1) }
 }
