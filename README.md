@@ -2,7 +2,7 @@
 
 Plans how to group ballot envelopes by precinct, on a sorter with only a few bins, in the fewest
 passes. It splits the scanned stack into sequences that are already in the right relative order,
-numbers them in a base equal to the bin count, and sorts by one digit in each pass. A precinct's
+numbers them in a base equal to the working bins, and sorts by one digit in each pass. A precinct's
 envelopes may end in any order among themselves, so a precinct is split between two sequences
 wherever that might save one. With `--whole` none is split, so the plan still works if the sorter
 rejects some envelopes, and groups of precincts can be left to end in any order.
@@ -92,6 +92,20 @@ many there are. Reading is quickest when the lines are all of one length, up to 
 It exits with 1 for a bad line in the scan or the order, 2 for a bad option or a file that can't be
 read, and 3 if the plan couldn't be written. NOTES.md has the rules.
 
+## A jammed bin
+
+`--jammed N` names one bin that's out of use, from 1 to the number of bins. `--bins` still counts
+it. The option works with all of the others, and can be given only once.
+
+    tmp/main tmp/scan.txt --bins 4 --capacity 3 --jammed 2
+
+The plan's second line then ends with "bin 2 is jammed", and its pass uses bins 1, 3 and 4. Every
+bin keeps its painted number, so bin 3's first tray is still 3-1. The digit 0 still means bin 1, so
+the three sequences are shown as 0, 2 and 3.
+
+With a bin fewer, a plan may take more passes. If one of just two bins is jammed, no pass can change
+the stack, so a stack that needs one is refused with exit 2.
+
 ## Whole precincts and groups
 
 "First 1 to bin 2" goes wrong once an envelope drops out. With `--whole`, each precinct goes to just
@@ -148,7 +162,10 @@ rules out a panic.
   run.
 - Without `--whole`, the planner's assignments sort the stack, and "first N" is always enough to
   tell a split precinct's two parts apart. This doesn't rely on the simulation.
-- Every precinct is assigned to numbered bins that the machine has, and never to the review bin.
+- Every precinct is assigned to numbered bins that the machine has, and never to the review bin or
+  the jammed one.
+- With `--jammed`, the passes are the fewest among the plans that avoid that bin. The planner
+  refuses a stack only if one working bin is left, and no such plan could sort it.
 
 **Checked on every run,** by simulating the whole plan before printing it. A plan that failed would
 stop the program, unprinted. It's proved that for any plan that passes, on a real sorter:
@@ -173,10 +190,11 @@ against a count that no allowed order can beat. That last part is proved.
 - The plan's wording. The assignments and emptyings that the report asks for are proved to be the
   simulated ones, but not that it prints them all, or rightly. A test follows the printed plan line
   by line, and a `--whole` plan with rejects too. Another compares it word for word with a plain
-  version's. For scans of up to 30 million envelopes, its checksum is compared with that from before
-  the program was tuned.
+  version's. Both try jammed bins too. For scans of up to 30 million envelopes, its checksum is
+  compared with that from before the program was tuned.
 - That the plan says to send `?` to the review bin, and to restack the bins and trays in order. The
   proofs take both for granted.
 - Which order is wanted: reading the order file and its groups, or sorting the names.
 - That the plan is the same on any number of cores, and that `--whole` keeps to its ten seconds.
-- Accepting good lines and refusing bad ones, and the exit codes.
+- Accepting good lines and refusing bad ones, refusing a bad or second `--jammed`, and the exit
+  codes.
