@@ -148,28 +148,29 @@ plan, and src/reading.stet what a scan's text means. The rules are claimed in th
 top of `make` and `make_whole` in src/plan.stet, and in src/input.stet and src/main.stet. No claim
 rules out a panic.
 
+All of this assumes that each pass feeds the whole stack, and that each bin's envelopes are
+restacked together, in the order they arrived. "Fewest" means among plans of that kind. It also
+assumes that no envelope drops out, except where it says otherwise. If one does, a bin may overfill,
+even with `--whole`.
+
 **Proved:**
-- The stored stack has just the envelopes on the scan's lines, in order, each with its own name or
-  as unreadable. That holds from opening the file or standard input, through the line cache, runs
-  and packed blocks, in any number of pieces, so long as the file doesn't change while it's read.
-- Without `--whole`, the plan's sequences sort the stack, and no way of splitting it has fewer. No
-  way of sending envelopes to these bins sorts it in fewer passes, and an ordered stack takes none.
+- The plan is for just the envelopes on the scan's lines, in that order, each with its own precinct
+  or as unreadable, so long as the file doesn't change while it's read.
+- Without `--whole`, the planner's bin assignments sort the stack, including those that say "first
+  N". No plan sorts it in fewer passes or with fewer sequences, and an ordered stack takes no pass.
 - With `--whole`, no whole-precinct plan takes fewer passes, for any order that the groups allow.
-  The sequences are the fewest for the chosen order, which is the listed one unless it saves a pass.
-  Reordering keeps each envelope's name and place in the scan, and each precinct within its group.
+  The listed order is kept unless another saves a pass, and each precinct stays within its group.
+  The sequences are the fewest for the order that's chosen.
 - With `--order`, the order and groups that were read from that file are the ones that are used,
-  unless `--any-order` joins the groups. That the scan has added no precinct is checked on every
-  run.
-- Without `--whole`, the planner's assignments sort the stack, and "first N" is always enough to
-  tell a split precinct's two parts apart. This doesn't rely on the simulation.
+  unless `--any-order` joins the groups.
 - Every precinct is assigned to numbered bins that the machine has, and never to the review bin or
   the jammed one.
 - With `--jammed`, the passes are the fewest among the plans that avoid that bin. The planner
   refuses a stack only if one working bin is left, and no such plan could sort it.
 
-**Checked on every run,** by simulating the whole plan before printing it. A plan that failed would
-stop the program, unprinted. It's proved that for any plan that passes, on a real sorter:
-- The precincts end in order, even those that share a pile.
+**Checked on every run,** before anything is printed. A check that failed would stop the program.
+The whole plan is simulated, and it's proved that for any plan that passes, on a real sorter:
+- The precincts end in order.
 - No bin gets more than its capacity without being emptied, the review bin included, and each is
   exactly full when it's emptied during a pass.
 - Each bin gets just the number of envelopes that the plan says. After each pass, or after taking
@@ -178,22 +179,21 @@ stop the program, unprinted. It's proved that for any plan that passes, on a rea
 - With `--whole`, each precinct has one bin in each pass, and ends in one piece, in the places that
   the plan has for it. If any envelopes drop out, in any pass, the rest still end in that order.
 
-When the listed order isn't kept, it's also checked that the chosen one has the fewest sequences,
-against a count that no allowed order can beat. That last part is proved.
+It's also checked that the scan has no precinct that `--order` leaves out, and, when `--whole`
+changes the listed order, that no allowed order has fewer sequences than the chosen one.
 
 **Only tested:**
 - That the simulation never refuses a right plan, which would be a panic. Tests try every stack of
   up to five envelopes, a split precinct at every carry, and generated stacks in several sections.
-- That an order with that count is always found, and so there's no panic there either. Tests compare
-  it with a search of every order, for every way that up to four precincts can overlap and be
-  grouped, and for generated cases with dozens.
-- The plan's wording. The assignments and emptyings that the report asks for are proved to be the
-  simulated ones, but not that it prints them all, or rightly. A test follows the printed plan line
-  by line, and a `--whole` plan with rejects too. Another compares it word for word with a plain
-  version's. Both try jammed bins too. For scans of up to 30 million envelopes, its checksum is
-  compared with that from before the program was tuned.
-- That the plan says to send `?` to the review bin, and to restack the bins and trays in order. The
-  proofs take both for granted.
+- That `--whole` always finds an order with the fewest sequences when it needs one. A miss would be
+  a panic too. Tests try every way that up to four precincts can overlap and be grouped, and
+  generated cases with many more.
+- That the printed text says all that was planned and simulated, with the right names and numbers.
+  A test follows the printed plan line by line, and a `--whole` plan with rejects too. Another
+  compares it word for word with a simpler planner's. Both try jammed bins too. For scans of up to
+  30 million envelopes, its checksum is compared with that from before the program was tuned.
+- That the plan says to send `?` to the review bin, to empty that after the pass, and to restack the
+  bins and trays in order. The proofs take these for granted.
 - Which order is wanted: reading the order file and its groups, or sorting the names.
 - That the plan is the same on any number of cores, and that `--whole` keeps to its ten seconds.
 - Accepting good lines and refusing bad ones, refusing a bad or second `--jammed`, and the exit
