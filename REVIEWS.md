@@ -44,3 +44,51 @@ These follow from what README.md and NOTES.md say, but could hurt a user. The wo
 8. **The default order minds case,** so `Zion` then `de Soto` counts as already in order.
 
 The open question in NOTES.md still stands: `B A` with `--bins 2 --jammed 1` is refused with exit 2.
+
+## 2027-01-08, a second review, at 8893d11
+
+I looked where the first review didn't. I found one wrong plan, from an unusual order file, and no
+panic or slow case.
+
+### What I tried
+- Orders and scans as other programs might save them: with CR alone, rows padded with tabs, UTF-16,
+  quotes, a second column, or a split or doubled byte-order mark. Also two scans joined together.
+- 221 scans at the edges of how they're stored: about 256, 4,096, 32,768 and 65,536 precincts, bins
+  that hold about 65,536, megabytes of nothing but `?`, and names of up to 5 MB. A separate program
+  followed each plan, which was the same from a file, from a pipe and with `STET_CORES=64`.
+- Every way that a group of five or six precincts, of two envelopes each, can overlap, with an
+  envelope from the group before and one from the group after. That's 2 million cases, in batches.
+- 4.5 billion envelopes, 17 million trays from one bin, and the time and memory for 15 kinds of
+  stack, at one and ten million envelopes. The slowest of those stacks took 4.2 s.
+- The line that's blamed in 300 large bad scans, and the default order of 47,000 odd names.
+- Twelve large plans against the program from before `--jammed`. They're the same, and no slower.
+- Input that's partly read already, terminals, sockets, non-blocking pipes, signals, output that
+  runs out of room, and ways to slip a second `--jammed` through.
+
+### Bugs
+1. **With `--whole`, an order whose lines end in CR alone can have its groups mixed, with no
+   warning.** It takes a tab beside each CR between the lines, as when a spreadsheet pads its rows
+   and the last is the longest. So the first review's ignored CR isn't always harmless.
+   - Input:
+
+         printf 'Ash\t\rElm\tOak\r' > tmp/groups.txt
+         printf '%s\n' Oak Ash Elm | tmp/main --bins 2 --capacity 9 --whole --order tmp/groups.txt
+
+   - Right answer: exit 1 for line 1, since NOTES.md refuses a name with a control character. That's
+     what happens without the first tab. Or else one pass that puts Ash in front, as with LF or CR LF.
+   - What it did: exit 0, with "0 passes", a final stack of Oak, Ash, Elm, and "the precincts in
+     order". Ash is in the middle of the other group, which breaks rule 1.
+
+### For the owner to decide
+These add to the first review's list. The worst come first.
+1. **Nothing says what to do when a bin jams partway through a plan.** `D C B A` with 3 bins and
+   `--whole` takes two passes, with or without `--jammed 2`. An operator who has done pass 1, prints
+   the plan again for the jam, and goes on with its pass 2, ends with `A B D C`. Scanning again and
+   starting over works, but neither the help nor README.md says to.
+2. **The envelopes to take out by hand are listed front first, so each one taken shifts the rest.**
+   `A ? A ? B` lists envelopes 2 and 4. Once the first is out, counting to 4 from the front finds B.
+   The plan does say "places in the scan", but doesn't warn of this.
+3. **Joining two scans can lose an envelope,** if the first has no final line ending and there's no
+   `--order`. `101\n102` and `103\n101\n` come to 3 envelopes and a precinct 102103, with exit 0.
+4. **A plan with no pass names no precincts, without `--whole`, so a surprising order can't be
+   seen.** `1,000` and then `999` is "in order", since a comma ends a number.
