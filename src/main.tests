@@ -735,3 +735,49 @@ test "with one working bin, a stack is refused only if it needs a pass" with sce
     }
   })
 }
+
+test "envelopes are taken by hand from the back, so that the other places don't shift"
+    with scenarios {
+  with_tool(() => {
+    result = run_command("-b 2 -c 2", input: "A\n?\nA\n?\nB\n")
+    expect result == CommandResult {
+      stdout: """
+        Stack: 5 envelopes, 2 precincts, 2 unreadable
+        Sorter: 2 bins and a review bin, each holding 2 envelopes
+        Plan: 0 passes, for 1 ordered sequence
+
+        Move the unreadable envelopes to the review pile by hand
+          Take them in this order, counting from the front
+            envelope 4
+            envelope 2
+          Count 3 in the stack + 2 in review = 5
+
+        A simulated run of this plan ended with the precincts in order.
+
+        """,
+    }
+  })
+}
+
+test "a run is taken together, and its places still count from the front" with scenarios {
+  with_tool(() => {
+    result = run_command("-b 2 -c 2 --jammed 1", input: "?\n?\nA\n?\nB\n?\n?\n?\n")
+    expect result == CommandResult {
+      stdout: """
+        Stack: 8 envelopes, 2 precincts, 6 unreadable
+        Sorter: 2 bins and a review bin, each holding 2 envelopes; bin 1 is jammed
+        Plan: 0 passes, for 1 ordered sequence
+
+        Move the unreadable envelopes to the review pile by hand
+          Take them in this order, counting from the front
+            envelopes 6 to 8
+            envelope 4
+            envelopes 1 to 2
+          Count 2 in the stack + 6 in review = 8
+
+        A simulated run of this plan ended with the precincts in order.
+
+        """,
+    }
+  })
+}
