@@ -2,6 +2,7 @@
 // they're as plain as possible, and know nothing of how a plan is made or simulated.
 //
 // An envelope is known by its position among the readable ones in the scan.
+import ./part { Span }
 import ./passes { Handling, Machine, Rule, review_bin }
 import ./stack { Precinct, Stack }
 
@@ -240,5 +241,21 @@ pub spec fn Course.is_as_counted(
       and every tray in 0..handling.trays(bin) {
         @received(stack, pass, bin, handling.moment(bin, tray)) == (tray + 1) * capacity
       }
+  }
+}
+
+// Says whether the envelope at a position in the scan is taken out by hand. The spans are taken in
+// turn, and each is counted from the front of what's left.
+pub spec fn is_taken(spans: [Span], position: Int) -> Bool {
+  first = spans.first() else return false
+  if position < first.start { return is_taken(spans[1..], position) }
+  position < first.end or is_taken(spans[1..], position - (first.end - first.start))
+}
+
+pub spec fn takes_just_unreadable(spans: [Span], stack: Stack) -> Bool {
+  opaque
+
+  every position: Int {
+    is_taken(spans, position) == stack.unreadable_positions().has(position)
   }
 }

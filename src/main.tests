@@ -171,6 +171,16 @@ test "following the printed plan sorts a large, shuffled stack" with scenarios {
   with_tool(() => expect_plan_works(scanned, order, machine))
 }
 
+// A stack of thousands has a list that takes several passages.
+test "following the by-hand list takes out just the unreadable envelopes" with scenarios {
+  size = each(3, 10, 100, 12_000)
+  var rng = random.new(each(1..=5))
+  order: List<Text> = ["a", "b", "c"]
+  scanned =
+    List<Text>.filled_by(size, at => if rng.chance(0.4) { "?" } else { order[3 * at / size] })
+  with_tool(() => expect_plan_works(scanned, order, Machine { bins: 2, capacity: 5 }))
+}
+
 fn expect_plain_plan(envelopes: [Size?], precincts: Size, machine: Machine) {
   names = List.filled_by(precincts, precinct => "P{precinct}")
   lines = envelopes.map(envelope => if envelope is some(precinct) { names[precinct] } else { "?" })

@@ -29,8 +29,11 @@ pub fn follow(printed: Str, take scanned: List<Text>, machine: Machine) -> Floor
           expect restacked.size == number(words[words.size - 2])
           floor.stack.append(restacked)
         }
-        "Find" => for place in number(words[1])..=last_number(line) {
-          floor.review_pile.push(replace(edit floor.stack[place - 1], ""))
+        "Find" => {
+          first = number(words[1])
+          for _ in first..=last_number(line) {
+            floor.review_pile.push(floor.stack.remove(first - 1))
+          }
         }
         else => panic("{line}")
       }
@@ -48,7 +51,6 @@ pub fn follow(printed: Str, take scanned: List<Text>, machine: Machine) -> Floor
     } else if line == "  Empty the review bin onto the review pile" {
       floor.review_pile.append(take_piles("review bin", edit piles))
     } else if heading == "Count" {
-      floor.stack.retain(envelope => envelope != "")  // Close the gaps left by hand.
       expect piles.is_empty()
       expect floor.stack.size == number(words[1]) and floor.review_pile.size == number(words[6])
       expect floor.stack.size + floor.review_pile.size == scanned.size

@@ -1,5 +1,5 @@
 // Puts a whole plan together, and runs it in the simulation before anyone can see it.
-import ./course { Course, survives_dropouts }
+import ./course { Course, survives_dropouts, takes_just_unreadable }
 import ./fewest
 import ./layout { Fault }
 import ./method
@@ -176,10 +176,15 @@ spec fn are_final_places(places: [Span], course: Course, stack: Stack) -> Bool {
 }
 
 pub spec fn Plan.adds_up(self, stack: Stack) -> Bool {
-  by_hand: [Int] = if @handlings.is_empty() { stack.unreadable_positions() } else { [] }
+  is_hand_work_right = if @handlings.is_empty() {
+    takes_just_unreadable(@taken_by_hand, stack)
+  } else {
+    @taken_by_hand.is_empty()
+  }
+
   @tally.by_precinct.sum() == stack.readable
     and @tally.unreadable == stack.unreadable
-    and simulation.covered_by(@taken_by_hand) == by_hand
+    and is_hand_work_right
     and every pass in 0..@handlings.size {
       @course.is_as_counted(stack, pass, @handlings[pass], @machine.capacity)
         and @handlings[pass].loads.size > review_bin
