@@ -13,7 +13,8 @@
 3. No bin ever holds more than its capacity, and the plan uses no bin that I don't have. That
    includes the review bin. The emptyings may come from the simulation only so long as this is
    proved of them, or checked on each run.
-4. Every unreadable envelope ends up in the review pile, and no other does.
+4. Every unreadable envelope ends up in the review pile, and no other does. That includes when I
+   follow the by-hand list from the top, counting afresh from the front for each line.
 5. No plan would take fewer passes, and a stack that's already in order takes none. With `--whole`,
    that's among the whole-precinct plans, for any order that I allowed. With `--jammed`, it's among
    the plans that avoid that bin.
@@ -28,7 +29,8 @@
 - The spec's "unordered groups" are both a precinct's envelopes and, with `--whole`, a group's
   precincts. Either may end in any order among themselves.
 - A stack that's in order, apart from unreadable envelopes, takes no pass. The plan lists the
-  unreadable ones to take out by hand.
+  unreadable ones to take out by hand, from the back of the stack to the front, with a line for each
+  run of them.
 - The review bin holds as much as a numbered bin does, and is emptied when it's full.
 - The plans that count toward "fewest" are those in which a pass feeds the whole stack, and each
   bin's envelopes are restacked together, in the order they arrived. Nobody turns a pile over, or

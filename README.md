@@ -175,7 +175,8 @@ The whole plan is simulated, and it's proved that for any plan that passes, on a
   exactly full when it's emptied during a pass.
 - Each bin gets just the number of envelopes that the plan says. After each pass, or after taking
   envelopes by hand, the stack and the review pile add up to what was scanned.
-- The envelopes that are taken by hand are just the unreadable ones.
+- The envelopes that are taken by hand are just the unreadable ones, if the list is followed from
+  the top, and each line is counted afresh from the front.
 - With `--whole`, each precinct has one bin in each pass, and ends in one piece, in the places that
   the plan has for it. If any envelopes drop out, in any pass, the rest still end in that order.
 

@@ -252,10 +252,8 @@ pub spec fn is_taken(spans: [Span], position: Int) -> Bool {
   position < first.end or is_taken(spans[1..], position - (first.end - first.start))
 }
 
-pub spec fn takes_just_unreadable(spans: [Span], stack: Stack) -> Bool {
+pub spec fn takes_just(spans: [Span], positions: [Int]) -> Bool {
   opaque
 
-  every position: Int {
-    is_taken(spans, position) == stack.unreadable_positions().has(position)
-  }
+  every position: Int { is_taken(spans, position) == positions.has(position) }
 }

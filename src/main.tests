@@ -287,9 +287,9 @@ test "in any order, precincts that are already together take no pass" with scena
         Plan: 0 passes, for 1 ordered sequence
 
         Move the unreadable envelopes to the review pile by hand
-          Find them by their places in the scan
-            envelope 3
+          Take them in this order, counting from the front
             envelopes 6 to 7
+            envelope 3
           Count 6 in the stack + 3 in review = 9
 
         The final stack, from front to back
@@ -672,7 +672,7 @@ test "a jammed bin is named even if there's no pass" with scenarios {
         Plan: 0 passes, for 1 ordered sequence
 
         Move the unreadable envelopes to the review pile by hand
-          Find them by their places in the scan
+          Take them in this order, counting from the front
             envelope 3
           Count 4 in the stack + 1 in review = 5
 

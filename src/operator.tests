@@ -29,7 +29,7 @@ pub fn follow(printed: Str, take scanned: List<Text>, machine: Machine) -> Floor
           expect restacked.size == number(words[words.size - 2])
           floor.stack.append(restacked)
         }
-        "Find" => {
+        "Take" => {
           first = number(words[1])
           for _ in first..=last_number(line) {
             floor.review_pile.push(floor.stack.remove(first - 1))

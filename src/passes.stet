@@ -242,12 +242,13 @@ pub spec fn Handling.are_listed(self, listed: [Emptying], fed: Span, bin: Int, c
   }
 }
 
-// Returns what to take out by hand from a stack that needs no pass, by positions in the scan.
+// Returns what to take out by hand from a stack that needs no pass, by positions in the scan. It
+// goes from back to front, so that taking one span doesn't shift the next.
 pub fn unreadable_spans(stack: Stack) -> List<Span> {
   var spans = List<Span>()
   stack.each_unreadable(position => {
-    if edit spans.last() is some(span) and span.end == position {
-      span.end += 1
+    if edit spans.last() is some(span) and span.start == position + 1 {
+      span.start = position
     } else {
       spans.push(Span { start: position, end: position + 1 })
     }

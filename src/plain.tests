@@ -197,18 +197,19 @@ fn describe_pass(pass: Pass) -> Text {
 }
 
 fn hand_work(scanned: [Size?]) -> Text {
-  var text = "\nMove the unreadable envelopes to the review pile by hand\n", start = 0
-  text.add("  Find them by their places in the scan\n")
+  var lines = List<Text>(), start = 0
   for group in scanned.chunks_by(envelope => envelope is none) {
     (first, last) = ((start + 1).with_commas(), (start + group.size).with_commas())
     start += group.size
     if group[0] is not none { continue }
-    text.add(
+    lines.push(
       if first == last { "    envelope {first}\n" } else { "    envelopes {first} to {last}\n" }
     )
   }
 
-  text
+  "\nMove the unreadable envelopes to the review pile by hand\n"
+    + "  Take them in this order, counting from the front\n"
+    + lines.reversed().join("")
 }
 
 fn final_stack(stack: [Size?], names: [Text]) -> Text {

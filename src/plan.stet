@@ -1,5 +1,5 @@
 // Puts a whole plan together, and runs it in the simulation before anyone can see it.
-import ./course { Course, survives_dropouts, takes_just_unreadable }
+import ./course { Course, survives_dropouts, takes_just }
 import ./fewest
 import ./layout { Fault }
 import ./method
@@ -16,9 +16,9 @@ import ./whole
 part lemmas/plan
 
 // `handlings` has an item for each pass. The first pass sends the unreadable envelopes to review,
-// and if there's no pass, they're listed in `taken_by_hand`. Only a plan by whole precincts has
-// `places`, which are where each precinct ends. For proofs, `all_rules` has each pass's rules, and
-// `course` has where they send each envelope.
+// and if there's no pass, `taken_by_hand` lists them in the order to take them. Only a plan by
+// whole precincts has `places`, which are where each precinct ends. For proofs, `all_rules` has
+// each pass's rules, and `course` has where they send each envelope.
 pub type Plan {
   pub readonly machine: Machine,
   pub readonly tally: Tally,
@@ -177,7 +177,7 @@ spec fn are_final_places(places: [Span], course: Course, stack: Stack) -> Bool {
 
 pub spec fn Plan.adds_up(self, stack: Stack) -> Bool {
   is_hand_work_right = if @handlings.is_empty() {
-    takes_just_unreadable(@taken_by_hand, stack)
+    takes_just(@taken_by_hand, stack.unreadable_positions())
   } else {
     @taken_by_hand.is_empty()
   }

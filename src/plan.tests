@@ -38,7 +38,7 @@ test "an ordered stack takes no pass, wherever its unreadable envelopes are" (
 
 test "with no pass, unreadable envelopes are taken by hand" {
   expect plan_for("?a??b", 2).taken_by_hand
-    == [Span { start: 0, end: 1 }, Span { start: 2, end: 4 }]
+    == [Span { start: 2, end: 4 }, Span { start: 0, end: 1 }]
   expect plan_for("?b??a", 2).taken_by_hand.is_empty()
 }
 

@@ -24,7 +24,7 @@ pub fn passages(plan: Plan) -> List<Passage> {
     for span in precincts { passages.push(:sequences(span)) }
   } else if not plan.taken_by_hand.is_empty() {
     passages.push(:words("\nMove the unreadable envelopes to the review pile by hand\n"))
-    passages.push(:words("  Find them by their places in the scan\n"))
+    passages.push(:words("  Take them in this order, counting from the front\n"))
     for span in cut(plan.taken_by_hand.size, passage_lines) { passages.push(:by_hand(span)) }
     passages.push(:words(count_line(readable(plan), plan)))
   }

@@ -63,9 +63,9 @@ test "an ordered stack has only its unreadable envelopes to take out" {
     Plan: 0 passes, for 1 ordered sequence
 
     Move the unreadable envelopes to the review pile by hand
-      Find them by their places in the scan
-        envelope 2
+      Take them in this order, counting from the front
         envelopes 4 to 5
+        envelope 2
       Count 3 in the stack + 3 in review = 6
 
     A simulated run of this plan ended with the precincts in order.

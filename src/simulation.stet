@@ -6,7 +6,7 @@
 // each section's counts should start, so that the sections can run side by side.
 import parallel
 import ./audit
-import ./course { Course }
+import ./course { Course, takes_just }
 import ./filling
 import ./layout { Fault, Layout }
 import ./part { Span }
@@ -208,11 +208,11 @@ fn check_trays(handling: Handling, capacity: Capacity) fails Fault {
   }
 }
 
-// Checks a plan with no pass: `spans` has just the unreadable envelopes, from front to back, and
+// Checks a plan with no pass: `spans` has just the unreadable envelopes, from back to front, and
 // the others are in order.
 pub fn take_by_hand(stack: Stack, spans: [Span]) fails Fault {
   claim if succeeds { spans.sum(span => span.end - span.start) == stack.unreadable }
-  claim if succeeds { covered_by(spans) == stack.unreadable_positions() }
+  claim if succeeds { takes_just(spans, stack.unreadable_positions()) }
 
   // Only an ordered stack is accepted.
   claim if succeeds { stack.is_ordered() }
@@ -221,40 +221,37 @@ pub fn take_by_hand(stack: Stack, spans: [Span]) fails Fault {
   check_order(stack)
 }
 
-// All the positions that the spans have, from first to last.
-pub spec fn covered_by(spans: [Span]) -> [Int] {
-  last = spans.last() else return []
-  covered_by(spans[..spans.size - 1]) + range_list(last.start, last.end)
-}
-
 fn check_spans(stack: Stack, spans: [Span]) fails Fault {
   claim if succeeds {
-    has_taken(spans, spans.size, 0, stack.unreadable_positions(), stack.unreadable)
+    has_taken(spans, 0, 0, stack.unreadable_positions(), stack.unreadable)
   }
 
-  // All of the first `finished` spans are gone, and `taken` of the next.
-  var finished = 0, taken = 0
+  // From the front of the stack, this has met all but the first `left` spans, and `taken` of the
+  // last of those.
+  var left = spans.size, taken = 0
   spec positions = stack.unreadable_positions()
   for done, section in stack.sections {
-    invariant has_taken(spans, finished, taken, positions, unreadable_in(stack.sections, done))
+    invariant has_taken(spans, left, taken, positions, unreadable_in(stack.sections, done))
 
     for number in 0..section.part.gaps.size {
-      invariant has_taken(spans, finished, taken, positions, section.unreadable_ahead + number)
+      invariant has_taken(spans, left, taken, positions, section.unreadable_ahead + number)
 
       position = section.unreadable_position(number)
-      prove position == positions[section.unreadable_ahead + number]
-      span = spans.get(finished) else fail :unreadable_in_stack
+      spec met = section.unreadable_ahead + number
+      prove position == positions[met]
+      span = spans.get(left - 1) else fail :unreadable_in_stack
       if position < span.start + taken { fail :unreadable_in_stack }
       if position > span.start + taken { fail :readable_in_review }
-      (finished, taken) = if position + 1 == span.end {
-        (finished + 1, 0)
+      if position + 1 == span.end {
+        proof one_more_span(spans[left - 1..], positions, met - taken, met + 1)
+        (left, taken) = (left - 1, 0)
       } else {
-        (finished, taken + 1)
+        taken += 1
       }
     }
   }
 
-  if spans.get(finished) is some(span) {
+  if spans.get(left - 1) is some(span) {
     fail if span.start + taken < stack.readable + stack.unreadable {
       Fault.readable_in_review
     } else {

@@ -76,7 +76,9 @@ test "a bin that isn't emptied is noticed, even the review bin" {
 }
 
 test "just the unreadable envelopes may be taken by hand" {
-  take_by_hand(stack_of("a??b?"), [Span { start: 1, end: 3 }, Span { start: 4, end: 5 }])
+  (front, back) = (Span { start: 1, end: 3 }, Span { start: 4, end: 5 })
+  take_by_hand(stack_of("a??b?"), [back, front])
+  expect take_by_hand(stack_of("a??b?"), [front, back]) fails :unreadable_in_stack
   expect take_by_hand(stack_of("a?"), [Span { start: 0, end: 2 }]) fails :readable_in_review
   expect take_by_hand(stack_of("a?"), [Span { start: 1, end: 3 }]) fails :no_such_envelope
 }

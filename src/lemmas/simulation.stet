@@ -47,15 +47,35 @@ proof fn sweeps_join(whole: Sweep, own: Sweep, end: Int, notes: [Note]) {
   }
 }
 
-// Says whether the first `finished` spans, and `taken` of the next, are the first `count`
+// Says whether the spans from `left` on, and `taken` of the one before, are the first `count`
 // positions.
-spec fn has_taken(spans: [Span], finished: Int, taken: Int, positions: [Int], count: Int) -> Bool {
-  0 <= finished <= spans.size
+spec fn has_taken(spans: [Span], left: Int, taken: Int, positions: [Int], count: Int) -> Bool {
+  0 <= left <= spans.size
     and 0 <= taken <= count <= positions.size
-    and spans[..finished].sum(span => span.end - span.start) == count - taken
-    and covered_by(spans[..finished]) == positions[..count - taken]
+    and spans[left..].sum(span => span.end - span.start) == count - taken
+    and takes_just(spans[left..], positions[..count - taken])
     and (taken == 0
-      or (finished < spans.size and every at in count - taken..count {
-        positions[at] == spans[finished].start + at - (count - taken)
+      or (left > 0 and every at in count - taken..count {
+        positions[at] == spans[left - 1].start + at - (count - taken)
       }))
+}
+
+// A span that's behind all of the others can be taken first, since that shifts none of them.
+proof fn one_more_span(spans: [Span], positions: [Int], from: Int, to: Int) {
+  require not spans.is_empty(), 0 <= from < to <= positions.size
+  require spans[0].end - spans[0].start == to - from
+  require every at in from..to { positions[at] == spans[0].start + at - from }
+  require every at in 0..from { positions[at] < positions[from] }
+  require takes_just(spans[1..], positions[..from])
+  claim takes_just(spans, positions[..to])
+
+  prove every position: Int {
+    if spans[0].start <= position < spans[0].end { positions[..to].has(position) }
+  } by {
+    prove positions[..to][from + position - spans[0].start] == position
+  }
+
+  prove every position: Int {
+    position < spans[0].start or not course.is_taken(spans[1..], position)
+  }
 }
