@@ -791,3 +791,53 @@ test "a run is taken together, and its places still count from the front" with s
     }
   })
 }
+
+test "a CR that doesn't end its line is refused, and so is a form feed" with scenarios {
+  problem = "the line isn't UTF-8, or has a control character"
+  with_tool(() => {
+    write_file("order", "Ash\t\rElm\tOak\r")
+    expect run_command("-b 2 -c 9 --whole -o order", input: "Oak\nAsh\nElm\n")
+      == refusal(1, "order, line 1: {problem}")
+    for line in ["Elm\u{c}", "\rElm"] {
+      expect run_command("-b 2 -c 2", input: "Elm\n{line}\nElm\n")
+        == refusal(1, "standard input, line 2: {problem}")
+    }
+  })
+}
+
+test "a CR is ignored if only spaces, tabs and CRs follow it" with scenarios {
+  with_tool(() => {
+    write_file("order", "Ash\t\r\nElm\tOak\r\n")
+    result = run_command("-b 2 -c 9 --whole -o order", input: "Oak\r\r\n Ash\r \nElm\r")
+    expect result == CommandResult {
+      stdout: """
+        Stack: 3 envelopes, 3 precincts, 0 unreadable
+        Sorter: 2 bins and a review bin, each holding 9 envelopes
+        Plan: 1 pass, for 2 ordered sequences
+
+        Each precinct's sequence, numbered in base 2
+          Ash: 1 envelope, all in 0
+          Elm: 1 envelope, all in 0
+          Oak: 1 envelope, all in 1
+
+        Pass 1 of 1: feed 3 envelopes, front first
+          Assign the bins
+            Ash: bin 1
+            Elm: bin 1
+            Oak: bin 2
+          Restack from front to back, keeping the order of arrival
+            bin 1: 2 envelopes
+            bin 2: 1 envelope
+          Count 3 in the stack + 0 in review = 3
+
+        The final stack, from front to back
+          Ash: envelope 1
+          Elm: envelope 2
+          Oak: envelope 3
+
+        A simulated run of this plan ended with the precincts in order.
+
+        """,
+    }
+  })
+}
