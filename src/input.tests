@@ -65,3 +65,54 @@ test "a file that has become shorter is refused" {
   io.save("scan", "a\nb\n")
   expect read_pieces(io.open("scan"), 6, each(1, 2), none) fails io.Error { reason: :busy, .. }
 }
+
+type FileKind = scan | order | groups
+
+// The names and where their groups end, or the number of the line that was refused.
+type Verdict = accepted(List<Text>, List<Size>) | refused(Int)
+
+fn verdict_on(kind: FileKind, text: Str) -> Verdict {
+  Fs.files["file"] = copy text.bytes
+  {
+    if kind is :scan { return :accepted(read_scan("file", none).names, []) }
+    order = read_order("file", has_groups: kind is :groups)
+    Verdict.accepted(scan.join([], order).names, order.groups)
+  } catch BadFile(bad) {
+    Verdict.refused(bad.line.number)
+  }
+}
+
+// A line is refused if it has a control character that's neither a tab nor a CR at its end.
+// Otherwise, its CRs make no difference.
+fn expect_controls_checked(kind: FileKind, line: Str, ending: Str) {
+  chars = line.char_list()
+  var is_allowed = true
+  for at, char in chars {
+    is_ending = chars[at..].all(later => later is ' ' | '\t' | '\r')
+    if Int(char) is 0..=8 | 10..=31 | 127..=159 and not is_ending { is_allowed = false }
+  }
+
+  text = "z\n{line}{ending}"
+  wanted = if is_allowed { verdict_on(kind, text.replace("\r", " ")) } else { Verdict.refused(2) }
+  expect (line, verdict_on(kind, text)) == (line, wanted)
+}
+
+test "a control character is refused anywhere on a line, unless it's a tab or ends the line" {
+  (kind, ending) = (each(FileKind.all), each("", "\n", "\r\ny\n"))
+  line = each("", "z", " a b ", " ? ", "\ta\t\tb\t")
+  for code in 0..160 {
+    if code is 10 | 32..=126 { continue }
+    for at in 0..=line.size {
+      expect_controls_checked(kind, "{line[..at]}{Char(u8(code))}{line[at..]}", ending)
+    }
+  }
+}
+
+test "that holds for every short line of spaces, tabs, CRs, form feeds and names" {
+  (kind, ending, size) = (each(FileKind.all), each("", "\n"), each(1..=4))
+  alphabet = [" ", "\t", "\r", "\u{c}", "a", "b", "?"]
+  for choices in 0..alphabet.size.pow(size) {
+    line = List.filled_by(size, at => alphabet[choices / alphabet.size.pow(at) % alphabet.size])
+    expect_controls_checked(kind, line.join(""), ending)
+  }
+}

@@ -10,10 +10,11 @@ pub spec fn names_in(text: [u8]) -> [List<u8>] {
   [name_on(text[..end])] + names_in(text[end + 1..])
 }
 
+// A CR is only ignored at the end of a line.
 pub spec fn name_on(line: [u8]) -> [u8] {
   opaque
 
-  line.trim()
+  line.trim_end_chars(ascii_set(" \t\r")).trim_start_chars(ascii_set(" \t"))
 }
 
 pub spec fn is_readable(name: [u8]) -> Bool { name != "?".bytes }
