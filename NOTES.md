@@ -24,6 +24,8 @@
 8. The same input always gives the same plan, on any number of cores.
 9. `--whole`, `--any-order` and `--jammed` neither change nor slow a plan that's made without them.
 10. No envelope is ever sent to the jammed bin.
+11. A control character in a scan or an order is always refused, apart from the tabs and line
+    endings that are allowed.
 
 ## Other rules
 - The spec's "unordered groups" are both a precinct's envelopes and, with `--whole`, a group's
@@ -37,6 +39,8 @@
   slips one bin's trays between another's.
 - A scan that may have been cut short isn't refused. An empty scan gets a plan with nothing to do,
   and the last line needs no line ending.
+- A line ends at LF, or at the end of the input. A CR is ignored only where nothing but spaces, tabs
+  and CRs follows it on its line. Any other CR, and any form feed, is refused with exit 1.
 - Plain spaces and tabs around a name are ignored, so spaces alone between two tabs in a group
   aren't a name. Names that differ in any other way, such as `07` and `7` or `elm` and `Elm`, are
   different precincts. So are names that only look alike, such as `Étang` with its accent stored in

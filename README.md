@@ -198,4 +198,4 @@ changes the listed order, that no allowed order has fewer sequences than the cho
 - Which order is wanted: reading the order file and its groups, or sorting the names.
 - That the plan is the same on any number of cores, and that `--whole` keeps to its ten seconds.
 - Accepting good lines and refusing bad ones, refusing a bad or second `--jammed`, and the exit
-  codes.
+  codes. Tests put every control character at each place on lines of a scan, an order and a group.

@@ -12,6 +12,8 @@ part lemmas/scan
 const unreadable_mark = "?"
 const unreadable_line = "{unreadable_mark}\n"
 const byte_order_mark = "\u{feff}"
+const leading_space = ascii_set(" \t")
+const trailing_space = ascii_set(" \t\r")
 
 // A precinct's number in the stack is its place in `names`, which is the requested order.
 pub data Scan { names: List<Text>, stack: Stack }
@@ -99,22 +101,28 @@ pub fn Order.add_line(edit self, line: [u8]) {
       and is_named(@names, old @names.size, name_on(line))
   }
 
-  bare = line.trim()
-  if bare == unreadable_mark.bytes { fail Problem.mark_in_order }
+  bare = trimmed(line)
   if bare.has('\t') { fail Problem.several_names }
-  name = checked_name(bare)
-  if @numbers.has(name) { fail Problem.repeated(name) }
-  _ = @number(name)
+  @add_name(bare)
 }
 
 // Reads a line of an order that names the next group's precincts, with tabs between them.
 pub fn Order.add_group(edit self, line: [u8]) {
-  if line.trim().is_empty() { fail Problem.blank }
-  for name in line.split('\t') {
-    if not name.trim().is_empty() { @add_line(name) }
+  names = trimmed(line)
+  if names.is_empty() { fail Problem.blank }
+  for padded in names.split('\t') {
+    bare = padded.trim_chars(" ")
+    if not bare.is_empty() { @add_name(bare) }
   }
 
   @groups.push(@numbers.size)
+}
+
+fn Order.add_name(edit self, bare: [u8]) {
+  if bare == unreadable_mark.bytes { fail Problem.mark_in_order }
+  name = checked_name(bare)
+  if @numbers.has(name) { fail Problem.repeated(name) }
+  _ = @number(name)
 }
 
 // Adds the name if it's new.
@@ -140,6 +148,13 @@ pub spec fn has_no_repeats(names: [Text]) -> Bool {
   every later in 0..names.size {
     every earlier in 0..later { names[earlier] != names[later] }
   }
+}
+
+// Unlike `trim`, this leaves a form feed, or a CR that doesn't end the line, to be refused.
+inline fn trimmed(line: [u8]) -> [u8] {
+  claim result == name_on(line)
+
+  line.trim_end_chars(trailing_space).trim_start_chars(leading_space)
 }
 
 // Names are printed in the plan, so they have to be safe to show on a terminal. One with an
@@ -426,7 +441,7 @@ fn Reader.look_up(edit self, line: [u8]) -> Code? fails Problem {
     }
   }
 
-  name = line.trim()
+  name = trimmed(line)
   if name == unreadable_mark.bytes { return none }
   code = @seen.numbers.get(name.utf8() else fail :not_text) else @add_name(checked_name(name))
   @cache.add(line, code)

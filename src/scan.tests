@@ -92,7 +92,9 @@ fn read_plainly(text: [u8]) -> Reading {
   var names = List<Text>(), lines = text.split('\n').list()
   if lines[lines.size - 1].is_empty() { lines.pop() }
   for index, line in lines {
-    name = (if index == 0 { line.strip_prefix([0xef, 0xbb, 0xbf]) else line } else { line }).trim()
+    var name = if index == 0 { line.strip_prefix([0xef, 0xbb, 0xbf]) else line } else { line }
+    while name is [.., ' ' | '\t' | '\r'] { name = name[..name.size - 1] }
+    while name is [' ' | '\t', ..] { name = name[1..] }
     names.push(checked_name(name) catch problem {
       return :bad(BadLine { number: index + 1, problem })
     })
@@ -130,7 +132,7 @@ fn made_up_text(edit rng: random.Rng, size: Size) -> List<u8> {
 
   if rng.chance(0.3) { text.pop() }
   if rng.chance(0.5) and not text.is_empty() {
-    text[rng.below(text.size)] = [u8(0), '\n', ' ', '?', '7', 0xff][rng.below(6)]
+    text[rng.below(text.size)] = [u8(0), '\n', '\r', 0x0c, ' ', '?', '7', 0xff][rng.below(8)]
   }
 
   text
