@@ -841,3 +841,76 @@ test "a CR is ignored if only spaces, tabs and CRs follow it" with scenarios {
     }
   })
 }
+
+test "a plan that splits a precinct has a caution" with scenarios {
+  with_tool(() => {
+    result = run_command("-b 3 -c 9", input: "B\nC\nA\nB\n")
+    expect result == CommandResult {
+      stdout: """
+        Stack: 4 envelopes, 3 precincts, 0 unreadable
+        Sorter: 3 bins and a review bin, each holding 9 envelopes
+        Plan: 1 pass, for 2 ordered sequences
+        Caution: if an envelope drops out, the rest may end out of order; --whole avoids this
+
+        Each precinct's sequence, numbered in base 3
+          A: 1 envelope, all in 0
+          B: 2 envelopes, first 1 in 1, the rest in 0
+          C: 1 envelope, all in 1
+
+        Pass 1 of 1: feed 4 envelopes, front first
+          Assign the bins
+            A: bin 1
+            B: first 1 to bin 2, the rest to bin 1
+            C: bin 2
+          Restack from front to back, keeping the order of arrival
+            bin 1: 2 envelopes
+            bin 2: 2 envelopes
+          Count 4 in the stack + 0 in review = 4
+
+        A simulated run of this plan ended with the precincts in order.
+
+        """,
+    }
+  })
+}
+
+test "a plan that happens to split none has no caution" with scenarios {
+  with_tool(() => {
+    result = run_command("-b 3 -c 9 --jammed 2", input: "C\nB\nA\n")
+    expect result == CommandResult {
+      stdout: """
+        Stack: 3 envelopes, 3 precincts, 0 unreadable
+        Sorter: 3 bins and a review bin, each holding 9 envelopes; bin 2 is jammed
+        Plan: 2 passes, for 3 ordered sequences
+
+        Each precinct's sequence, numbered in base 3
+          A: 1 envelope, all in 00
+          B: 1 envelope, all in 02
+          C: 1 envelope, all in 20
+
+        Pass 1 of 2: feed 3 envelopes, front first
+          Assign the bins
+            A: bin 1
+            B: bin 3
+            C: bin 1
+          Restack from front to back, keeping the order of arrival
+            bin 1: 2 envelopes
+            bin 3: 1 envelope
+          Count 3 in the stack + 0 in review = 3
+
+        Pass 2 of 2: feed 3 envelopes, front first
+          Assign the bins
+            A: bin 1
+            B: bin 1
+            C: bin 3
+          Restack from front to back, keeping the order of arrival
+            bin 1: 2 envelopes
+            bin 3: 1 envelope
+          Count 3 in the stack + 0 in review = 3
+
+        A simulated run of this plan ended with the precincts in order.
+
+        """,
+    }
+  })
+}
