@@ -123,13 +123,26 @@ fn expect_plan_works(scanned: List<Text>, order: [Text], machine: Machine) {
     expect floor.stack == wanted
     expect floor.review_pile == scanned.filter(envelope => envelope == "?")
     expect (floor.passes == 0) == (scanned.filter(envelope => envelope != "?") == wanted)
-    if whole != "" { expect_promise_kept(result.stdout, scanned, floor.stack) }
+
+    // The operator is cautioned just if a precinct is split, and any other plan survives rejects.
+    has_caution = result.stdout.contains("\nCaution: ")
+    if whole != "" {
+      expect_promise_kept(result.stdout, scanned, floor.stack)
+    } else if not has_caution {
+      expect_survives_rejects(result.stdout, scanned, floor.stack)
+    }
+
+    expect has_caution == result.stdout.contains(", the rest to bin ")
   }
 }
 
 // A --whole plan says where each precinct ends, and keeps that order whichever envelopes drop out.
 fn expect_promise_kept(printed: Str, scanned: List<Text>, final: [Text]) {
   expect operator.promised_stack(printed) == final
+  expect_survives_rejects(printed, scanned, final)
+}
+
+fn expect_survives_rejects(printed: Str, scanned: List<Text>, final: [Text]) {
   var rng = random.new(1)
   for share in [0.01, 0.1, 0.4] {
     (stack, rejects) = operator.follow_with_rejects(printed, scanned, share, edit rng)

@@ -61,8 +61,8 @@ pub fn follow(printed: Str, take scanned: List<Text>, machine: Machine) -> Floor
   floor
 }
 
-// Follows a --whole plan's assignments and restacking, on a sorter that rejects a share of what
-// it's fed in each pass. Returns the stack, and the envelopes that dropped out.
+// Follows a plan's assignments and restacking, on a sorter that rejects a share of what it's fed in
+// each pass. Returns the stack, and the envelopes that dropped out.
 pub fn follow_with_rejects(
   printed: Str,
   take scanned: List<Text>,
@@ -77,9 +77,14 @@ pub fn follow_with_rejects(
       if line.trim().cut_text(": ") is (name, some(bin)) { assignments[name] = bin }
     }
 
+    var seen = Map<Text, Int>()
     for envelope in replace(edit stack, []) {
-      bin = number(assignments[envelope].trim_prefix("bin "))
-      edit pile = if rng.chance(share) { rejects } else { piles.get_or_insert(bin, []) }
+      edit pile = if rng.chance(share) {
+        rejects
+      } else {
+        piles.get_or_insert(last_number(next_bin(envelope, assignments, edit seen)), [])
+      }
+
       pile.push(envelope)
     }
 
@@ -109,13 +114,7 @@ pub fn promised_stack(printed: Str) -> List<Text> {
 fn feed(pass: Pass, machine: Machine, edit review: List<Text>) -> Map<Text, List<Text>> {
   var piles = Map<Text, List<Text>>(), seen = Map<Text, Int>()
   for position, envelope in pass.fed {
-    seen.increment(envelope)
-    bin = match pass.assignments[envelope].words().list() {
-      ["first", count, _, _, first, _, _, _, _, other] =>
-        "bin {number(if seen[envelope] <= number(count) { first } else { other })}"
-      else => pass.assignments[envelope]
-    }
-
+    bin = next_bin(envelope, pass.assignments, edit seen)
     expect bin == "review bin" or 1 <= last_number(bin) <= machine.bins
     expect bin == "review bin" or machine.jammed != last_number(bin)
     piles.get_or_insert(bin, []).push(envelope)
@@ -133,6 +132,16 @@ fn feed(pass: Pass, machine: Machine, edit review: List<Text>) -> Map<Text, List
   }
 
   piles
+}
+
+// Returns the bin that an envelope goes to. `seen` counts each precinct's envelopes in this pass.
+fn next_bin(envelope: Str, assignments: Map<Text, Text>, edit seen: Map<Text, Int>) -> Text {
+  seen.increment(envelope)
+  match assignments[envelope].words().list() {
+    ["first", count, _, _, first, _, _, _, _, other] =>
+      "bin {number(if seen[envelope] <= number(count) { first } else { other })}"
+    else => assignments[envelope]
+  }
 }
 
 // Picks up the piles in a list such as "trays 2-1 to 2-3, then bin 2".
