@@ -20,6 +20,7 @@ This prints:
     Stack: 8 envelopes, 4 precincts, 1 unreadable
     Sorter: 2 bins and a review bin, each holding 3 envelopes
     Plan: 2 passes, for 3 ordered sequences
+    Caution: if an envelope drops out, the rest may end out of order; --whole avoids this
 
     Each precinct's sequence, numbered in base 2
       Ash: 1 envelope, all in 00
@@ -108,9 +109,10 @@ the stack, so a stack that needs one is refused with exit 2.
 
 ## Whole precincts and groups
 
-"First 1 to bin 2" goes wrong once an envelope drops out. With `--whole`, each precinct goes to just
-one bin in each pass, which may take more passes. Whichever envelopes drop out, the rest still end
-in the printed order. Only the counts, places and emptyings assume that none does.
+"First 1 to bin 2" goes wrong once an envelope drops out, so a plan has the "Caution" line if it
+splits any precinct, and only then. With `--whole`, each precinct goes to just one bin in each pass,
+which may take more passes. Whichever envelopes drop out, the rest still end in the printed order.
+Only the counts, places and emptyings assume that none does.
 
 A line of the order may then be a group of precincts, with tabs between them. Groups end in the
 order of their lines, and a group's precincts in any order, but never mixed. `--any-order` makes all
@@ -179,6 +181,7 @@ The whole plan is simulated, and it's proved that for any plan that passes, on a
   the top, and each line is counted afresh from the front.
 - With `--whole`, each precinct has one bin in each pass, and ends in one piece, in the places that
   the plan has for it. If any envelopes drop out, in any pass, the rest still end in that order.
+- Without `--whole`, the rest still end in order too, so long as no precinct is split.
 
 It's also checked that the scan has no precinct that `--order` leaves out, and, when `--whole`
 changes the listed order, that no allowed order has fewer sequences than the chosen one.
@@ -190,9 +193,10 @@ changes the listed order, that no allowed order has fewer sequences than the cho
   a panic too. Tests try every way that up to four precincts can overlap and be grouped, and
   generated cases with many more.
 - That the printed text says all that was planned and simulated, with the right names and numbers.
-  A test follows the printed plan line by line, and a `--whole` plan with rejects too. Another
+  A test follows the printed plan line by line, and with rejects too if it has no caution. Another
   compares it word for word with a simpler planner's. Both try jammed bins too. For scans of up to
   30 million envelopes, its checksum is compared with that from before the program was tuned.
+- That the caution is printed just when a precinct is split.
 - That the plan says to send `?` to the review bin, to empty that after the pass, and to restack the
   bins and trays in order. The proofs take these for granted.
 - Which order is wanted: reading the order file and its groups, or sorting the names.

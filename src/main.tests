@@ -572,6 +572,7 @@ test "a split precinct steps over it too, in a requested order" with scenarios {
         Stack: 7 envelopes, 3 precincts, 0 unreadable
         Sorter: 5 bins and a review bin, each holding 1 envelope; bin 1 is jammed
         Plan: 1 pass, for 3 ordered sequences
+        Caution: if an envelope drops out, the rest may end out of order; --whole avoids this
 
         Each precinct's sequence, numbered in base 5
           Pine: 2 envelopes, all in 1

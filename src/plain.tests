@@ -109,6 +109,11 @@ pub fn report(scanned: [Size?], names: [Text], machine: Machine, is_whole: Bool)
   text.add(if machine.jammed is some(bin) { "; bin {bin} is jammed\n" } else { "\n" })
   text.add("Plan: {pass_count.with_noun("pass", "passes")}, ")
   text.add("for {sequences.with_noun("ordered sequence")}\n")
+  if found.any(place => place.passed > 0) {
+    text.add("Caution: if an envelope drops out, the rest may end out of order; ")
+    text.add("--whole avoids this\n")
+  }
+
   if pass_count > 0 {
     text.add("\nEach precinct's sequence, numbered in base {bins}\n")
     for precinct, place in found {

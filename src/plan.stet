@@ -41,6 +41,13 @@ pub fn make(stack: Stack, machine: Machine) -> Plan fails radix.TooFewBins {
   // The precincts end in order.
   claim if succeeds { result.course.sorts(stack.envelopes) }
 
+  // Unless a precinct is split, that holds whichever envelopes drop out.
+  claim if succeeds and result.sequences.are_whole() {
+    survives_dropouts(stack.envelopes, result.all_rules)
+  } by {
+    whole_rules_are_safe(result, stack.envelopes)
+  }
+
   // No bin is overfilled, and only the machine's working bins are used.
   claim if succeeds {
     result.is_within_capacity(stack) and result.course.keeps_to(machine, stack.readable)

@@ -82,7 +82,14 @@ fn summary(plan: Plan) -> Text {
   text.push('\n')
 
   pass_count = plan.handlings.size.with_noun("pass", "passes")
-  text + "Plan: {pass_count}, for {plan.sequences.count.with_noun("ordered sequence")}\n"
+  text.add("Plan: {pass_count}, for {plan.sequences.count.with_noun("ordered sequence")}\n")
+  if plan.sequences.has_split_precinct() {
+    text.add(
+      "Caution: if an envelope drops out, the rest may end out of order; --whole avoids this\n"
+    )
+  }
+
+  text
 }
 
 fn hand_work(spans: [Span]) -> Text {

@@ -13,6 +13,7 @@ test "a plan with a split precinct, full bins and review, worked by hand" {
     Stack: 10 envelopes, 4 precincts, 3 unreadable
     Sorter: 2 bins and a review bin, each holding 2 envelopes
     Plan: 2 passes, for 3 ordered sequences
+    Caution: if an envelope drops out, the rest may end out of order; --whole avoids this
 
     Each precinct's sequence, numbered in base 2
       a: 1 envelope, all in 00

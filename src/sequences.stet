@@ -67,6 +67,12 @@ pub spec fn Sequences.are_whole(self) -> Bool {
   every placement in @placements { placement.passed == 0 }
 }
 
+pub fn Sequences.has_split_precinct(self) -> Bool {
+  claim result == not @are_whole()
+
+  @placements.any(placement => placement.passed > 0)
+}
+
 // Returns the stack's tally too, since the same sweep counts both.
 pub fn find(stack: Stack) -> (Sequences, Tally) {
   claim result.0.are_fewest(stack.envelopes)

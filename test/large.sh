@@ -8,7 +8,10 @@ expect_plan() {
   wanted=$1
   shift
   "$PROGRAM" "$@" > plan
-  got=$(cksum < plan)
+
+  # Each of these plans splits a precinct. The checksums leave out the caution about that.
+  sed -n 4p plan | grep -q '^Caution: '
+  got=$(sed 4d plan | cksum)
   [ "$got" = "$wanted" ] || { echo "$*: expected checksum $wanted, but got $got"; exit 1; }
 }
 
@@ -28,10 +31,10 @@ expect_plan '3904328589 16711025' scan --bins 12 --capacity 400
 cat scan | expect_plan '3904328589 16711025' --bins 12 --capacity 400
 
 # With the first of 13 bins jammed, the passes are the same but for each bin's number. The list of
-# sequences ends on line 3,005.
+# sequences ends on line 3,006.
 "$PROGRAM" scan --bins 13 --capacity 400 --jammed 1 > jammed
-tail -n +3006 plan > wanted
-tail -n +3006 jammed | awk '{
+tail -n +3007 plan > wanted
+tail -n +3007 jammed | awk '{
   line = ""
   while (match($0, /bin [0-9]+| [0-9]+-/)) {
     found = substr($0, RSTART, RLENGTH)
