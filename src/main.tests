@@ -1,5 +1,6 @@
 // These tests run the real main on a simulated machine.
 import random
+import sim
 import server/scenarios { CommandResult, run_command, start_command, write_file }
 import ./helpers { Envelope, made_up, made_up_groups, spell }
 import ./operator
@@ -926,5 +927,50 @@ test "a plan that happens to split none has no caution" with scenarios {
 
         """,
     }
+  })
+}
+
+// Replaces a file just before each of the tool's file operations in turn.
+test "a file that changes is refused, or else the plan is for just one version of it"
+    with scenarios {
+  path = each("scan", "order")
+
+  // The padding makes a file take several reads.
+  lines = ["a", "b", "c", "d"].map(name => name.pad_end(5000) + "\n")
+  first = lines.join("")
+  second = each(
+    lines.reversed().join(""),
+    first + "e\n",
+    lines[..3].join(""),
+    "",
+    " " + first[..first.size - 1],
+    "\n".repeat(first.size),
+  )
+  with_tool(() => {
+    arguments = "scan -b 2 -c 5 -o order"
+    write_file("scan", "b\na\nc\n")
+    write_file("order", "a\nb\nc\nd\ne\n")
+    write_file(path, second)
+    for_second = run_command(arguments)
+    write_file(path, first)
+    for_first = run_command(arguments)
+
+    var results = List<CommandResult>()
+    for operation in 1..100 {
+      write_file(path, first)
+      (result, change) = sim.pause_at_file_operation(
+        operation,
+        1m,
+        () => run_command(arguments),
+        _ => write_file(path, second),
+      )
+      results.push(result)
+      if change is none { break }
+    }
+
+    // The change comes before the reading, then during it, and then after it.
+    results.dedup()
+    expect results
+      == [for_second, refusal(2, "\"{path}\": it has changed since it was read"), for_first]
   })
 }
