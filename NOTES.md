@@ -37,8 +37,11 @@
 - The plans that count toward "fewest" are those in which a pass feeds the whole stack, and each
   bin's envelopes are restacked together, in the order they arrived. Nobody turns a pile over, or
   slips one bin's trays between another's.
-- A scan that may have been cut short isn't refused. An empty scan gets a plan with nothing to do,
-  and the last line needs no line ending.
+- A scan that may have been cut short before it was opened isn't refused. An empty scan gets a plan
+  with nothing to do, and the last line needs no line ending.
+- A file that changes while it's read is refused for that, with exit 2, even if it also had a bad
+  line, since the line may have been half written. One that's only renamed, removed or replaced by
+  another file is still read as it was when it was opened.
 - A line ends at LF, or at the end of the input. A CR is ignored only where nothing but spaces, tabs
   and CRs follows it on its line. Any other CR, and any form feed, is refused with exit 1.
 - Plain spaces and tabs around a name are ignored, so spaces alone between two tabs in a group

@@ -93,6 +93,11 @@ many there are. Reading is quickest when the lines are all of one length, up to 
 It exits with 1 for a bad line in the scan or the order, 2 for a bad option or a file that can't be
 read, and 3 if the plan couldn't be written. NOTES.md has the rules.
 
+A scan or an order is also refused with 2, as having "changed", if its size or modification time
+changes while it's being read. That goes for any ordinary file, named or redirected to standard
+input, but not for a pipe. A change that alters neither the size nor the time can't be seen, nor can
+a scan that was already cut short.
+
 ## A jammed bin
 
 `--jammed N` names one bin that's out of use, from 1 to the number of bins. `--bins` still counts
@@ -199,6 +204,8 @@ changes the listed order, that no allowed order has fewer sequences than the cho
 - That the caution is printed just when a precinct is split.
 - That the plan says to send `?` to the review bin, to empty that after the pass, and to restack the
   bins and trays in order. The proofs take these for granted.
+- That a file that changes is refused. A test changes a scan and an order before each file operation
+  in turn, and a script keeps changing a large scan, named and on standard input.
 - Which order is wanted: reading the order file and its groups, or sorting the names.
 - That the plan is the same on any number of cores, and that `--whole` keeps to its ten seconds.
 - Accepting good lines and refusing bad ones, refusing a bad or second `--jammed`, and the exit

@@ -16,7 +16,11 @@ const chunk_size = 1 << 17
 pub data BadFile { name: Text, line: BadLine }
 
 pub fn read_order(path: Path, has_groups: Bool) -> Order {
-  input = io.reader(path)
+  file = io.open(path)
+  unless_changed(file, () => read_order_lines(file.reader(), has_groups))
+}
+
+fn read_order_lines(take input: io.Reader, has_groups: Bool) -> Order {
   name = copy input.name
   var order = Order.new(), number = 0
   input.each_line(line => {
@@ -46,12 +50,40 @@ pub fn read_scan(path: Path?, take requested: Order?) -> Scan {
   claim if succeeds and requested is some(order) { result.names == order.names }
 
   opened = if path is some(named) { some(io.open(named)) } else { io.open_stdin() }
-  file = take opened else return read_stream(io.stdin(), requested)
-  if file.stat().kind is not :file { return read_stream(file.into_reader(), requested) }
+  var order = requested
+  unless_changed(opened, () => {
+    file = opened else return read_stream(io.stdin(), order.take())
+    if file.stat().kind is not :file { return read_stream(file.reader(), order.take()) }
 
-  size = file.size()
-  if size < 2 * smallest_piece { return read_stream(file.into_reader(), requested) }
-  read_pieces(file, size, min(size / smallest_piece, cores.count()), requested)
+    size = file.size()
+    if size < 2 * smallest_piece { return read_stream(file.reader(), order.take()) }
+    read_pieces(file, size, min(size / smallest_piece, cores.count()), order.take())
+  })
+}
+
+// Fails with `changed` if the file, or else standard input, changes during `read`. Unlike
+// `File.fail_if_changed`, this accepts a pipe, and blames the change for any bad line that it left.
+inline fn unless_changed<T: Owned>(
+  file: read io.File?,
+  read: fn() -> T fails BadFile | io.Error,
+) -> T {
+  before = version_of(file)
+  changed = io.Error { path: file?.name else "standard input", reason: :changed }
+  contents = read() catch e {
+    was_shorter = before is not none and e is io.Error(failure) and failure.reason is :busy
+    if was_shorter or version_of(file) != before { fail changed }
+    fail e
+  }
+
+  if version_of(file) != before { fail changed }
+  contents
+}
+
+// Returns the size and modification time of an ordinary file, and none for anything else. Standard
+// input can be one even if `open_stdin` gave no file, as when some of it has been read already.
+fn version_of(file: read io.File?) -> (Int, system.FileTime)? {
+  stat = if file is some(opened) { opened.stat() } else { try io.stat("/dev/stdin") }
+  if stat.kind is :file { (stat.size, stat.modified) } else { none }
 }
 
 // Standard input is read as a file if it was redirected from one, and otherwise as a stream.

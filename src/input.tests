@@ -66,6 +66,15 @@ test "a file that has become shorter is refused" {
   expect read_pieces(io.open("scan"), 6, each(1, 2), none) fails io.Error { reason: :busy, .. }
 }
 
+test "that counts as a change, even if its size and time end as they began" {
+  io.save("scan", "a\nb\n")
+  file = io.open("scan")
+  expect unless_changed(file, () => read_pieces(file, 6, 2, none)) fails io.Error {
+    reason: :changed,
+    ..,
+  }
+}
+
 type FileKind = scan | order | groups
 
 // The names and where their groups end, or the number of the line that was refused.
