@@ -743,6 +743,13 @@ test "the help describes --jammed, and doesn't offer to repeat it" with scenario
   })
 }
 
+test "the help says to start over if a bin jams partway" with scenarios {
+  with_tool(() => {
+    expect run_command("--help").stdout
+      .contains("gather the stack, scan it again, and follow the new plan from its start")
+  })
+}
+
 test "with one working bin, a stack is refused only if it needs a pass" with scenarios {
   arguments = "-b 2 -c 5 --jammed {each(1, 2)}{each("", " --whole", " --whole --any-order")}"
   with_tool(() => {
