@@ -109,6 +109,10 @@ The plan's second line then ends with "bin 2 is jammed", and its pass uses bins 
 bin keeps its painted number, so bin 3's first tray is still 3-1. The digit 0 still means bin 1, so
 the three sequences are shown as 0, 2 and 3.
 
+If a bin jams partway, gather the stack, scan it again, and follow the new plan from its start. Make
+that plan from the new scan, with `--jammed`. Going on with its next pass, or with that of the old
+scan's plan printed again, can leave the stack out of order.
+
 With a bin fewer, a plan may take more passes. If one of just two bins is jammed, no pass can change
 the stack, so a stack that needs one is refused with exit 2.
 

@@ -15,6 +15,7 @@ const closed_pipe_code = 141
 
 // Plans the fewest passes that group envelopes by precinct. SCAN has a line for each envelope, from
 // the front of the stack, with its precinct or a ? if it's unreadable.
+// If a bin jams partway, gather the stack, scan it again, and follow the new plan from its start.
 data Options {
   scan: cli.FileOrDash?,      // the scan, which is standard input if it's - or left out
   bins: passes.BinCount,      // how many bins the sorter has, besides its review bin
