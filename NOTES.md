@@ -1,10 +1,5 @@
 # Notes
 
-## Open questions
-- What should `--bins 2 --jammed N` do? The ticket allows it, but a pass through one bin leaves the
-  stack as it was. For now, a stack that needs no pass gets its plan. Any other is refused with
-  exit 2 and a message that mentions `--jammed`, since no plan could keep rule 1.
-
 ## Rules that must always hold
 1. If I follow the plan, the precincts end up in the order that I asked for. With `--whole`, each
    ends in one piece, where the plan says, within its group.

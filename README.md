@@ -114,7 +114,7 @@ that plan from the new scan, with `--jammed`. Going on with its next pass, or wi
 scan's plan printed again, can leave the stack out of order.
 
 With a bin fewer, a plan may take more passes. If one of just two bins is jammed, no pass can change
-the stack, so a stack that needs one is refused with exit 2.
+the stack, so a stack that needs one is refused with exit 2, and any other gets its plan.
 
 ## Whole precincts and groups
 

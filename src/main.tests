@@ -754,6 +754,7 @@ test "with one working bin, a stack is refused only if it needs a pass" with sce
   arguments = "-b 2 -c 5 --jammed {each(1, 2)}{each("", " --whole", " --whole --any-order")}"
   with_tool(() => {
     refused = refusal(2, "--jammed leaves one working bin, and it takes two to sort this stack")
+    expect run_command("-b 2 -c 2 --jammed 1", input: "B\nA\n") == refused
     expect run_command(arguments, input: "Elm\nOak\nElm\n") == refused
     for input in ["", "?\n", "Elm\n?\nElm\nOak\n"] {
       expect run_command(arguments, input: input).stdout.contains(" is jammed\nPlan: 0 passes")
