@@ -74,8 +74,4 @@ proof fn one_more_span(spans: [Span], positions: [Int], from: Int, to: Int) {
   } by {
     prove positions[..to][from + position - spans[0].start] == position
   }
-
-  prove every position: Int {
-    position < spans[0].start or not course.is_taken(spans[1..], position)
-  }
 }
