@@ -70,6 +70,7 @@ inline fn unless_changed<T: Owned>(
   before = version_of(file)
   changed = io.Error { path: file?.name else "standard input", reason: :changed }
   contents = read() catch e {
+    // A read fails with `busy` if the file has shrunk, and it may have been put back since.
     was_shorter = before is not none and e is io.Error(failure) and failure.reason is :busy
     if was_shorter or version_of(file) != before { fail changed }
     fail e
