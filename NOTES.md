@@ -17,49 +17,46 @@
 7. If any envelopes drop out while I follow a `--whole` plan, in any pass, the rest still end
    grouped, in the printed order. Only the counts, places and emptyings assume that none drops out.
 8. The same input always gives the same plan, on any number of cores.
-9. `--whole`, `--any-order` and `--jammed` neither change nor slow a plan that's made without them.
-10. No envelope is ever sent to the jammed bin.
-11. A control character in a scan or an order is always refused, apart from the tabs and line
-    endings that are allowed.
+9. No envelope is ever sent to the jammed bin.
+10. A control character in a scan or an order is always refused, with exit 1. The only exceptions
+    are the LF that ends a line, a tab around a name or between a group's names, and a CR that has
+    nothing but spaces, tabs and CRs after it on its line.
 
 ## Other rules
-- The spec's "unordered groups" are both a precinct's envelopes and, with `--whole`, a group's
-  precincts. Either may end in any order among themselves.
+
+### Lines and names
+- An empty scan gets a plan with nothing to do, and the last line needs no line ending.
+- A blank line is refused, since it might be an envelope whose scan was lost. So is a name that
+  isn't UTF-8.
+- Plain spaces and tabs around a name are ignored, so spaces alone between two tabs in a group
+  aren't a name. A name that starts or ends with any other space or invisible character, such as a
+  no-break space, is refused.
+- A byte-order mark is ignored at the start of a file, and refused anywhere else.
+- Names that differ in any other way, such as `07` and `7` or `elm` and `Elm`, are different
+  precincts. So are names that only look alike, such as `Étang` with its accent stored in two ways.
+- A file that changes while it's read is refused for that even if it also had a bad line, since the
+  line may have been half written. One that's only renamed, removed or replaced by another file is
+  still read as it was when it was opened.
+
+### The order and the options
+- The default order doesn't ignore case or accents, so `Zion` comes before `de Soto` and `Étang`.
+- A scanned precinct that the requested order leaves out is refused, and not sent to review.
+- A precinct or a group in the order that has no envelopes is left out of the plan.
+- An order can't list a precinct twice, on one line or two, or list `?`.
+- Without `--whole`, an order's line of several names is refused with exit 1, and `--any-order` with
+  exit 2. Both messages mention `--whole`, even if the line also has a control character.
+- A second `--jammed` is refused even if it names the same bin. Any other option that's repeated
+  takes its last value.
+
+### The plan
 - A stack that's in order, apart from unreadable envelopes, takes no pass. The plan lists the
   unreadable ones to take out by hand, from the back of the stack to the front, with a line for each
   run of them.
-- The review bin holds as much as a numbered bin does, and is emptied when it's full.
-- The plans that count toward "fewest" are those in which a pass feeds the whole stack, and each
-  bin's envelopes are restacked together, in the order they arrived. Nobody turns a pile over, or
-  slips one bin's trays between another's.
-- A scan that may have been cut short before it was opened isn't refused. An empty scan gets a plan
-  with nothing to do, and the last line needs no line ending.
-- A file that changes while it's read is refused for that, with exit 2, even if it also had a bad
-  line, since the line may have been half written. One that's only renamed, removed or replaced by
-  another file is still read as it was when it was opened.
-- A line ends at LF, or at the end of the input. A CR is ignored only where nothing but spaces, tabs
-  and CRs follows it on its line. Any other CR, and any form feed, is refused with exit 1.
-- Plain spaces and tabs around a name are ignored, so spaces alone between two tabs in a group
-  aren't a name. Names that differ in any other way, such as `07` and `7` or `elm` and `Elm`, are
-  different precincts. So are names that only look alike, such as `Étang` with its accent stored in
-  two ways.
-- The default order doesn't ignore case or accents, so `Zion` comes before `de Soto` and `Étang`.
-- A blank line is refused, since it might be an envelope whose scan was lost. So is a name that
-  isn't UTF-8 or has a control character.
-- A name is refused if it starts or ends with any other space or invisible character, such as a
-  no-break space. A byte-order mark is ignored at the start of a file, and refused anywhere else.
-- A scanned precinct that the requested order leaves out is refused, and not sent to review. A
-  precinct or a group in the order that has no envelopes is left out of the plan.
-- An order can't list a precinct twice, on one line or two, or list `?`.
-- Without `--whole`, an order's line of several names is refused with exit 1, and `--any-order` with
-  exit 2. Both messages mention `--whole`.
+- A bin is emptied as soon as it's full, unless it gets nothing more in that pass. That includes the
+  review bin, which holds as much as a numbered bin does.
 - With `--whole`, a million envelopes from 100,000 precincts, in one group or thousands, are planned
   within ten seconds, at a few bytes an envelope beyond each precinct's cost.
-- A plan with `--jammed` is the one for a sorter with one bin fewer, in the painted numbers. So a
-  jam can cost passes, and with `--whole` it can change which order saves one.
-- With `--jammed`, each digit of a sequence is its bin's painted number less 1, even a leading one.
-  The heading's base, and the colons above base 10, still go by `--bins`.
-- A second `--jammed` is refused even if it names the same bin. Any other option that's repeated
-  takes its last value.
-- A bin is emptied as soon as it's full, unless it gets nothing more in that pass.
-- Nothing is printed until the whole plan has passed its simulated run.
+- Apart from the bins' numbers, a plan with `--jammed` is the one for a sorter with one bin fewer.
+  So with `--whole`, a jam can change which order saves a pass.
+- With `--jammed`, the sequences' base, and the colons between their digits above base 10, still go
+  by `--bins`. Even a leading digit steps over the jammed bin.
