@@ -19,9 +19,9 @@ pub fn check(
   check_wiring(layout)
   check_precincts(layout)
 
-  // This goes back from the last pass, with the pile that each group has reached.
+  // This goes back from the last pass, with the pile that each bundle has reached.
   var reached =
-    List.filled_by(layout.groups.size, number => u32(layout.first_group_pile() + number))
+    List.filled_by(layout.bundles.size, number => u32(layout.first_bundle_pile() + number))
   spec var given: List<List<Rule>> = range_list(0, layout.loads.size).map(_ => List<Rule>())
   for pass in reverse 0..layout.loads.size {
     invariant given.size == layout.loads.size and have_reached(layout, pass - 1, reached)
@@ -56,7 +56,7 @@ pub spec fn is_wired(layout: Layout) -> Bool {
 
   spans = layout.piles_by_pass
   0 < spans.size == layout.loads.size
-    and spans[spans.size - 1].start == layout.piles.size - layout.groups.size
+    and spans[spans.size - 1].start == layout.piles.size - layout.bundles.size
     and spans[spans.size - 1].end == layout.piles.size
     and every pass in 0..spans.size { is_wired_in(layout, pass) }
 }
@@ -88,22 +88,22 @@ fn check_wiring(layout: Layout) fails Fault {
   }
 
   demand(0 < layout.piles_by_pass.size == layout.loads.size)
-  demand(sources.start + layout.groups.size == sources.end == layout.piles.size)
+  demand(sources.start + layout.bundles.size == sources.end == layout.piles.size)
 }
 
 pub spec fn has_precincts_in_order(layout: Layout) -> Bool {
   opaque
 
-  groups = layout.groups
-  every later in 0..groups.size {
-    every earlier in 0..later { groups[earlier].precinct <= groups[later].precinct }
+  bundles = layout.bundles
+  every later in 0..bundles.size {
+    every earlier in 0..later { bundles[earlier].precinct <= bundles[later].precinct }
   }
 }
 
 fn check_precincts(layout: Layout) fails Fault {
   claim if succeeds { has_precincts_in_order(layout) }
 
-  if not layout.groups.is_sorted_by(group => group.precinct) { fail :out_of_order }
+  if not layout.bundles.is_sorted_by(bundle => bundle.precinct) { fail :out_of_order }
 }
 
 // Says whether a pass's piles lie as they're restacked, and each is within its bin's load.
@@ -138,7 +138,7 @@ pub spec fn lies_before(layout: Layout, earlier: Int, later: Int) -> Bool {
     and a.bin <= b.bin
     and (a.bin < b.bin
       or a.source < b.source
-      or (a.source == b.source and layout.is_group(earlier)))
+      or (a.source == b.source and layout.is_bundle(earlier)))
 }
 
 fn check_stacking(layout: Layout, pass: Size, machine: Machine) fails Fault {
@@ -163,22 +163,22 @@ fn check_stacking(layout: Layout, pass: Size, machine: Machine) fails Fault {
   }
 }
 
-// Says whether a pass's rules send all of each group to the bin that its pile comes through.
+// Says whether a pass's rules send all of each bundle to the bin that its pile comes through.
 pub spec fn follows(layout: Layout, pass: Int, rules: [Rule]) -> Bool {
   opaque
 
-  every group in layout.piles.size - layout.groups.size..layout.piles.size {
-    group_follows(layout, pass, rules, group)
+  every bundle in layout.piles.size - layout.bundles.size..layout.piles.size {
+    bundle_follows(layout, pass, rules, bundle)
   }
 }
 
-pub spec fn group_follows(layout: Layout, pass: Int, rules: [Rule], group: Int) -> Bool {
+pub spec fn bundle_follows(layout: Layout, pass: Int, rules: [Rule], bundle: Int) -> Bool {
   opaque
 
-  rule = rules.get(layout.group(group).precinct) else return false
-  seen = fed_before(layout, pass, group, layout.piles.size)
-  bin = layout.pile(layout.pile_after(pass, group)).bin
-  (bin == rule.first_bin and seen + size_of(layout, group) <= rule.first_count)
+  rule = rules.get(layout.bundle(bundle).precinct) else return false
+  seen = fed_before(layout, pass, bundle, layout.piles.size)
+  bin = layout.pile(layout.pile_after(pass, bundle)).bin
+  (bin == rule.first_bin and seen + size_of(layout, bundle) <= rule.first_count)
     or (bin == rule.other_bin and seen >= rule.first_count)
 }
 
@@ -186,40 +186,40 @@ pub spec fn size_of(layout: Layout, pile: Int) -> Int {
   layout.pile(pile).end - layout.pile(pile).start
 }
 
-// How many of its precinct's envelopes a pass feeds before a group, from the groups below `end`.
-pub spec fn fed_before(layout: Layout, pass: Int, group: Int, end: Int) -> Int {
+// How many of its precinct's envelopes a pass feeds before a bundle, from the bundles below `end`.
+pub spec fn fed_before(layout: Layout, pass: Int, bundle: Int, end: Int) -> Int {
   opaque
 
   decreases max(end, 0)
 
   if end <= 0 { return 0 }
-  fed_before(layout, pass, group, end - 1)
-    + if is_fed_before(layout, pass, end - 1, group) { size_of(layout, end - 1) } else { 0 }
+  fed_before(layout, pass, bundle, end - 1)
+    + if is_fed_before(layout, pass, end - 1, bundle) { size_of(layout, end - 1) } else { 0 }
 }
 
 pub spec fn is_fed_before(layout: Layout, pass: Int, a: Int, b: Int) -> Bool {
-  layout.is_group(a)
-    and layout.group(a).precinct == layout.group(b).precinct
+  layout.is_bundle(a)
+    and layout.bundle(a).precinct == layout.bundle(b).precinct
     and layout.pile_after(pass - 1, a)
       < layout.pile_after(pass - 1, b) + Int(layout.is_scanned_before(a, b))
 }
 
-proof fn other_precincts_add_nothing(layout: Layout, pass: Int, group: Int, start: Int, end: Int) {
+proof fn other_precincts_add_nothing(layout: Layout, pass: Int, bundle: Int, start: Int, end: Int) {
   require 0 <= start <= end
   require every other in start..end {
-    not layout.is_group(other) or layout.group(other).precinct != layout.group(group).precinct
+    not layout.is_bundle(other) or layout.bundle(other).precinct != layout.bundle(bundle).precinct
   }
 
   decreases end - start
-  claim fed_before(layout, pass, group, end) == fed_before(layout, pass, group, start)
+  claim fed_before(layout, pass, bundle, end) == fed_before(layout, pass, bundle, start)
 
   if start < end {
-    other_precincts_add_nothing(layout, pass, group, start, end - 1)
+    other_precincts_add_nothing(layout, pass, bundle, start, end - 1)
   }
 }
 
 spec fn have_reached(layout: Layout, pass: Int, reached: [u32]) -> Bool {
-  reached.size == layout.groups.size and every number in 0..reached.size {
+  reached.size == layout.bundles.size and every number in 0..reached.size {
     reached[number] == layout.pile_after(pass, layout.piles.size - reached.size + number)
   }
 }
@@ -230,11 +230,11 @@ fn check_rules(layout: Layout, pass: Size, reached: [u32], rules: [Rule]) fails 
     and has_precincts_in_order(layout)
   claim if succeeds { follows(layout, pass, rules) }
 
-  first = layout.first_group_pile()
-  var own_start: Size = 0  // This is where the precinct's groups start.
-  for number, group in layout.groups {
-    if layout.groups[own_start].precinct != group.precinct { own_start = number }
-    rule = rules.get(group.precinct) else fail :wrong_layout
+  first = layout.first_bundle_pile()
+  var own_start: Size = 0  // This is where the precinct's bundles start.
+  for number, bundle in layout.bundles {
+    if layout.bundles[own_start].precinct != bundle.precinct { own_start = number }
+    rule = rules.get(bundle.precinct) else fail :wrong_layout
     seen = count_fed_before(layout, proof_only(pass), reached, number, own_start)
     (pile, bin) = (layout.piles[first + number], layout.piles[reached[number]].bin)
     demand(
@@ -255,22 +255,22 @@ inline fn count_fed_before(
     and pass < layout.loads.size
     and has_precincts_in_order(layout)
   proved require own_start <= number < reached.size
-    and layout.groups[own_start].precinct == layout.groups[number].precinct
+    and layout.bundles[own_start].precinct == layout.bundles[number].precinct
   proved require own_start == 0
-    or layout.groups[own_start - 1].precinct < layout.groups[own_start].precinct
+    or layout.bundles[own_start - 1].precinct < layout.bundles[own_start].precinct
   claim result
     == fed_before(layout, pass, layout.piles.size - reached.size + number, layout.piles.size)
 
-  (first, group) = (layout.first_group_pile(), layout.groups[number])
+  (first, bundle) = (layout.first_bundle_pile(), layout.bundles[number])
   source = layout.piles[reached[number]].source
   proof other_precincts_add_nothing(layout, pass, first + number, 0, first + own_start)
   var seen = 0, other = own_start
-  while other < reached.size and layout.groups[other].precinct == group.precinct {
+  while other < reached.size and layout.bundles[other].precinct == bundle.precinct {
     invariant own_start <= other <= reached.size
       and seen == fed_before(layout, pass, first + number, first + other)
 
-    key = (layout.piles[reached[other]].source, layout.groups[other].skipped, other)
-    is_before = key < (source, group.skipped, number)
+    key = (layout.piles[reached[other]].source, layout.bundles[other].skipped, other)
+    is_before = key < (source, bundle.skipped, number)
     prove is_before == is_fed_before(layout, pass, first + other, first + number)
     if is_before {
       seen += layout.piles[first + other].end - layout.piles[first + other].start

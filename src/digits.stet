@@ -5,25 +5,25 @@
 pub const most_bytes = 25
 
 // The digits of 0 to 999, with no leading zeros. The top byte says how many there are.
-const leading_groups = List.filled_by(1000, group => {
-  digits = "{group}"
+const leading_triples = List.filled_by(1000, triple => {
+  digits = "{triple}"
   u32(digits.bytes.load_le64_padded()) | (u32(digits.size) << 24)
 })
 
 // A comma and three digits, from ,000 to ,999.
-const later_groups = List.filled_by(1000, group => ",{group.zero_pad(3)}".bytes.load_le32(0))
+const later_triples = List.filled_by(1000, triple => ",{triple.zero_pad(3)}".bytes.load_le32(0))
 
 pub inline fn write(edit text: [u8], at: Size, number: Size) -> Size {
   if number < 1000 { return write_leading(edit text, at, number) }
   end = write_thousands(edit text, at, number / 1000, has_commas: false)
-  text.store_le32(end, later_groups[number % 1000] >> 8)
+  text.store_le32(end, later_triples[number % 1000] >> 8)
   end + 3
 }
 
 pub inline fn write_with_commas(edit text: [u8], at: Size, number: Size) -> Size {
   if number < 1000 { return write_leading(edit text, at, number) }
   end = write_thousands(edit text, at, number / 1000, has_commas: true)
-  text.store_le32(end, later_groups[number % 1000])
+  text.store_le32(end, later_triples[number % 1000])
   end + 4
 }
 
@@ -31,7 +31,7 @@ inline fn write_thousands(edit text: [u8], at: Size, number: Size, has_commas: B
   if number < 1000 { return write_leading(edit text, at, number) }
   if number < 1_000_000 and has_commas {
     end = write_leading(edit text, at, number / 1000)
-    text.store_le32(end, later_groups[number % 1000])
+    text.store_le32(end, later_triples[number % 1000])
     return end + 4
   }
 
@@ -40,7 +40,7 @@ inline fn write_thousands(edit text: [u8], at: Size, number: Size, has_commas: B
   at + words.size
 }
 
-inline fn write_leading(edit text: [u8], at: Size, group: Size) -> Size {
-  text.store_le32(at, leading_groups[group])
-  at + Int(leading_groups[group] >> 24)
+inline fn write_leading(edit text: [u8], at: Size, triple: Size) -> Size {
+  text.store_le32(at, leading_triples[triple])
+  at + Int(leading_triples[triple] >> 24)
 }

@@ -176,7 +176,7 @@ proof fn a_filled_tray_is_full(
       if model.fills(step, at, pile, tray, after) { is_full }
     }
   } by {
-    sweep.one_pile_a_pass(model.layout, model.group(at), pass, pile)
+    sweep.one_pile_a_pass(model.layout, model.bundle(at), pass, pile)
     received_up_to(model, stack, machine, pass, at)
   }
 }

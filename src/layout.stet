@@ -4,7 +4,7 @@
 // Envelopes that have gone to the same bins in every pass so far lie together in a *pile*, still in
 // the order they were scanned. So each stack is a row of piles, and an envelope's place in it
 // depends only on how many reached its pile first. Envelopes of one precinct that stay together
-// through every pass are a *group*.
+// through every pass are a *bundle*.
 import ./part { Span }
 import ./passes { BinNumber, Load, Machine, Rule, review_bin }
 import ./stack { Tally }
@@ -27,31 +27,31 @@ pub data Pile { start: Size, end: Size, source: u32, bin: u32 }
 // The number of the pile that stands for the whole scan.
 pub const scanned_pile = 0
 
-// A group follows its precinct's first `skipped` envelopes in the scan. In the last pass, each has
-// a pile to itself. If it really shares one with the group ahead, that only comes to the same thing
-// if all of that group arrives before any of this one.
-pub data Group { precinct: u32, skipped: Size }
+// A bundle follows its precinct's first `skipped` envelopes in the scan. In the last pass, each has
+// a pile to itself. If it really shares one with the bundle ahead, that only comes to the same
+// thing if all of that bundle arrives before any of this one.
+pub data Bundle { precinct: u32, skipped: Size }
 
-// `piles` has each pass's in turn, and ends with one for each of `groups`. `loads` has a list for
+// `piles` has each pass's in turn, and ends with one for each of `bundles`. `loads` has a list for
 // each pass, by bin number.
 pub data Layout {
   readable: Size,
   piles: List<Pile>,
   piles_by_pass: List<Span>,
-  groups: List<Group>,
+  bundles: List<Bundle>,
   loads: List<List<Load>>,
 }
 
-pub fn Layout.first_group_pile(self) -> Size { @piles.size - @groups.size }
+pub fn Layout.first_bundle_pile(self) -> Size { @piles.size - @bundles.size }
 
 // These give proofs a value for any number, even one that's out of range.
 pub spec fn Layout.pile(self, number: Int) -> Pile {
   @piles.get(number) else Pile { start: 0, end: 0, source: 0, bin: 0 }
 }
 
-// A group is known by the number of its pile in the last pass.
-pub spec fn Layout.group(self, pile: Int) -> Group {
-  @groups.get(pile - @piles.size + @groups.size) else Group { precinct: 0, skipped: 0 }
+// A bundle is known by the number of its pile in the last pass.
+pub spec fn Layout.bundle(self, pile: Int) -> Bundle {
+  @bundles.get(pile - @piles.size + @bundles.size) else Bundle { precinct: 0, skipped: 0 }
 }
 
 pub spec fn Layout.load(self, pass: Int, bin: Int) -> Load {
@@ -59,34 +59,34 @@ pub spec fn Layout.load(self, pass: Int, bin: Int) -> Load {
   if 0 <= pass < @loads.size { @loads[pass].get(bin) else none_at_all } else { none_at_all }
 }
 
-pub spec fn Layout.is_group(self, pile: Int) -> Bool {
-  @piles.size - @groups.size <= pile < @piles.size
+pub spec fn Layout.is_bundle(self, pile: Int) -> Bool {
+  @piles.size - @bundles.size <= pile < @piles.size
 }
 
 pub spec fn Layout.is_made_in(self, pass: Int, pile: Int) -> Bool {
   0 <= pass < @piles_by_pass.size and @piles_by_pass[pass].start <= pile < @piles_by_pass[pass].end
 }
 
-// The pile that a group is in after a pass. Before the first, it's `scanned_pile`.
-pub spec fn Layout.pile_after(self, pass: Int, group: Int) -> Int {
+// The pile that a bundle is in after a pass. Before the first, it's `scanned_pile`.
+pub spec fn Layout.pile_after(self, pass: Int, bundle: Int) -> Int {
   opaque
 
   decreases max(@loads.size - pass, 0)
 
-  if pass >= @loads.size - 1 { group } else { @pile(@pile_after(pass + 1, group)).source }
+  if pass >= @loads.size - 1 { bundle } else { @pile(@pile_after(pass + 1, bundle)).source }
 }
 
-// Says whether two groups are from one precinct, and `a` gets its envelopes first.
+// Says whether two bundles are from one precinct, and `a` gets its envelopes first.
 pub spec fn Layout.is_scanned_before(self, a: Int, b: Int) -> Bool {
-  @is_group(a)
-    and @is_group(b)
-    and @group(a).precinct == @group(b).precinct
-    and @group(a).skipped + Int(a >= b) <= @group(b).skipped
+  @is_bundle(a)
+    and @is_bundle(b)
+    and @bundle(a).precinct == @bundle(b).precinct
+    and @bundle(a).skipped + Int(a >= b) <= @bundle(b).skipped
 }
 
 // Says whether a pile of the last pass is really the back of the one before it.
 pub fn Layout.is_shared(self, pile: Size) -> Bool {
-  pile > @first_group_pile()
+  pile > @first_bundle_pile()
     and @piles[pile - 1].source == @piles[pile].source
     and @piles[pile - 1].bin == @piles[pile].bin
 }
@@ -96,10 +96,10 @@ pub fn Layout.places_after(self, arrived: [Size]) -> List<Size> {
   claim result.size == @piles.size
 
   var places = List<Size>.filled(@piles.size, 0)
-  for number, group in @groups {
-    pile = @first_group_pile() + number
+  for number, bundle in @bundles {
+    pile = @first_bundle_pile() + number
     places[pile] =
-      (arrived[group.precinct] - group.skipped).clamp(0, @piles[pile].end - @piles[pile].start)
+      (arrived[bundle.precinct] - bundle.skipped).clamp(0, @piles[pile].end - @piles[pile].start)
   }
 
   // Until a pile's turn here, its item is how many envelopes it has had.
@@ -138,7 +138,7 @@ pub fn Layout.new(
   }
 
   var piles: List<Pile> = [Pile { start: 0, end: 0, source: scanned_pile, bin: review_bin }]
-  var piles_by_pass = List<Span>(), groups = List<Group>(), loads = List<List<Load>>()
+  var piles_by_pass = List<Span>(), bundles = List<Bundle>(), loads = List<List<Load>>()
   for pass in 0..pass_count {
     invariant shares.sum(share => share.size) == tally.by_precinct.sum()
     invariant loads.size == pass and are_counted(loads, tally, machine.capacity)
@@ -151,13 +151,13 @@ pub fn Layout.new(
     if pass + 1 < pass_count {
       gather_into_piles(edit shares, edit piles)
     } else {
-      groups = finish_as_groups(shares, edit piles)
+      bundles = finish_as_bundles(shares, edit piles)
     }
 
     piles_by_pass.push(Span { start, end: piles.size })
   }
 
-  Layout { readable: tally.by_precinct.sum(), piles, piles_by_pass, groups, loads }
+  Layout { readable: tally.by_precinct.sum(), piles, piles_by_pass, bundles, loads }
 }
 
 // Says whether each pass's sorting bins get all of the readable envelopes, and only the first
@@ -240,8 +240,8 @@ fn gather_into_piles(edit restacked: [Share], edit piles: List<Pile>) {
   }
 }
 
-// Adds a pile for each share of the final stack, and returns their groups.
-fn finish_as_groups(final: [Share], edit piles: List<Pile>) -> List<Group> fails Fault {
+// Adds a pile for each share of the final stack, and returns their bundles.
+fn finish_as_bundles(final: [Share], edit piles: List<Pile>) -> List<Bundle> fails Fault {
   claim if succeeds { final.is_sorted_by(share => share.precinct) }
 
   if not final.is_sorted_by(share => share.precinct) { fail :out_of_order }
@@ -252,5 +252,5 @@ fn finish_as_groups(final: [Share], edit piles: List<Pile>) -> List<Group> fails
     start += share.size
   }
 
-  final.map(share => Group { precinct: share.precinct, skipped: share.skipped })
+  final.map(share => Bundle { precinct: share.precinct, skipped: share.skipped })
 }

@@ -203,10 +203,10 @@ fn describe_pass(pass: Pass) -> Text {
 
 fn hand_work(scanned: [Size?]) -> Text {
   var lines = List<Text>(), start = 0
-  for group in scanned.chunks_by(envelope => envelope is none) {
-    (first, last) = ((start + 1).with_commas(), (start + group.size).with_commas())
-    start += group.size
-    if group[0] is not none { continue }
+  for run in scanned.chunks_by(envelope => envelope is none) {
+    (first, last) = ((start + 1).with_commas(), (start + run.size).with_commas())
+    start += run.size
+    if run[0] is not none { continue }
     lines.push(
       if first == last { "    envelope {first}\n" } else { "    envelopes {first} to {last}\n" }
     )

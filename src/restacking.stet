@@ -48,56 +48,56 @@ pub proof fn lies_in_its_pile(model: Sweep, machine: Machine, pass: Int, at: Int
   claim model.pile_after(pass - 1, at) == pile.source and (pass > 0 or pile.source == scanned_pile)
   claim pile.start <= model.place(at, number) < model.place(at + 1, number) <= pile.end
 
-  sweep.piles_are_in_their_pass(model.layout, model.group(at), pass)
+  sweep.piles_are_in_their_pass(model.layout, model.bundle(at), pass)
   sweep.places_rise(model, 0, at)
   sweep.places_rise(model, at + 1, model.envelopes.size)
 }
 
-proof fn a_complete_group_gets_no_more(model: Sweep, machine: Machine, at: Int, turn: Int) {
+proof fn a_complete_bundle_gets_no_more(model: Sweep, machine: Machine, at: Int, turn: Int) {
   require fills_its_layout(model, machine), 0 <= turn <= at < model.envelopes.size
-  claim not is_complete(model.layout, model.places(turn), model.group(at))
+  claim not is_complete(model.layout, model.places(turn), model.bundle(at))
 
   sweep.places_rise(model, turn, at)
 }
 
-proof fn a_begun_group_is_open(model: Sweep, machine: Machine, group: Int, turn: Int) {
+proof fn a_begun_bundle_is_open(model: Sweep, machine: Machine, bundle: Int, turn: Int) {
   require fills_its_layout(model, machine),
     0 <= turn <= model.envelopes.size,
-    model.layout.is_group(group)
+    model.layout.is_bundle(bundle)
   decreases turn
-  claim model.place(turn, group) == model.layout.pile(group).start
-    or is_open(model.layout, model.places(turn), group)
+  claim model.place(turn, bundle) == model.layout.pile(bundle).start
+    or is_open(model.layout, model.places(turn), bundle)
 
   if turn == 0 { return }
-  a_begun_group_is_open(model, machine, group, turn - 1)
-  sweep.one_pile_a_pass(model.layout, model.group(turn - 1), model.layout.loads.size - 1, group)
+  a_begun_bundle_is_open(model, machine, bundle, turn - 1)
+  sweep.one_pile_a_pass(model.layout, model.bundle(turn - 1), model.layout.loads.size - 1, bundle)
 }
 
-// Groups that share a pile don't mix, since each is complete before any behind it is open.
+// Bundles that share a pile don't mix, since each is complete before any behind it is open.
 proof fn shared_piles_fill_in_order(
   model: Sweep,
   machine: Machine,
   ahead: Int,
-  group: Int,
+  bundle: Int,
   turn: Int,
 ) {
   spec layout = model.layout
 
   require fills_its_layout(model, machine), 0 <= turn <= model.envelopes.size
-  require layout.is_group(ahead), ahead < group, is_open(layout, model.places(turn), group)
-  require layout.pile(ahead).bin == layout.pile(group).bin,
-    layout.pile(ahead).source == layout.pile(group).source
-  decreases group - ahead
+  require layout.is_bundle(ahead), ahead < bundle, is_open(layout, model.places(turn), bundle)
+  require layout.pile(ahead).bin == layout.pile(bundle).bin,
+    layout.pile(ahead).source == layout.pile(bundle).source
+  decreases bundle - ahead
 
   claim is_complete(layout, model.places(turn), ahead)
 
   last = layout.loads.size - 1
   prove layout.is_made_in(last, ahead)
-    and layout.is_made_in(last, group)
+    and layout.is_made_in(last, bundle)
     and audit.is_stacked(layout, last, machine)
-  if ahead < group - 1 {
-    a_begun_group_is_open(model, machine, group - 1, turn)
-    shared_piles_fill_in_order(model, machine, ahead, group - 1, turn)
+  if ahead < bundle - 1 {
+    a_begun_bundle_is_open(model, machine, bundle - 1, turn)
+    shared_piles_fill_in_order(model, machine, ahead, bundle - 1, turn)
   }
 }
 
@@ -136,9 +136,9 @@ pub proof fn piles_lie_as_restacked(model: Sweep, machine: Machine, pass: Int, a
   prove audit.lies_before(model.layout, earlier, later)
   if front.bin == back.bin and front.source == back.source and a >= b {
     prove pass == model.layout.loads.size - 1
-    prove earlier == model.group(a) and later == model.group(b)
+    prove earlier == model.bundle(a) and later == model.bundle(b)
     shared_piles_fill_in_order(model, machine, earlier, later, b)
-    a_complete_group_gets_no_more(model, machine, a, b)
+    a_complete_bundle_gets_no_more(model, machine, a, b)
   }
 }
 
@@ -163,102 +163,102 @@ pub proof fn ends_in_order(model: Sweep, machine: Machine) {
   }
 }
 
-// A group's count is the number of envelopes that have joined it.
-proof fn a_group_counts_its_own(model: Sweep, machine: Machine, group: Int, turn: Int) {
+// A bundle's count is the number of envelopes that have joined it.
+proof fn a_bundle_counts_its_own(model: Sweep, machine: Machine, bundle: Int, turn: Int) {
   require fills_its_layout(model, machine),
     0 <= turn <= model.envelopes.size,
-    model.layout.is_group(group)
+    model.layout.is_bundle(bundle)
   decreases turn
-  claim joined(model, group, turn) == model.place(turn, group) - model.layout.pile(group).start
+  claim joined(model, bundle, turn) == model.place(turn, bundle) - model.layout.pile(bundle).start
 
   if turn == 0 { return }
-  a_group_counts_its_own(model, machine, group, turn - 1)
-  sweep.one_pile_a_pass(model.layout, model.group(turn - 1), model.layout.loads.size - 1, group)
+  a_bundle_counts_its_own(model, machine, bundle, turn - 1)
+  sweep.one_pile_a_pass(model.layout, model.bundle(turn - 1), model.layout.loads.size - 1, bundle)
 }
 
-spec fn joined(model: Sweep, group: Int, turn: Int) -> Int {
+spec fn joined(model: Sweep, bundle: Int, turn: Int) -> Int {
   decreases max(turn, 0)
 
   if turn <= 0 {
     0
   } else {
-    joined(model, group, turn - 1) + Int(model.group(turn - 1) == group)
+    joined(model, bundle, turn - 1) + Int(model.bundle(turn - 1) == bundle)
   }
 }
 
-// How many of the first `turn` envelopes are in groups below `end` that a pass feeds before
-// `group`.
-spec fn joined_before(model: Sweep, pass: Int, group: Int, end: Int, turn: Int) -> Int {
+// How many of the first `turn` envelopes are in bundles below `end` that a pass feeds before
+// `bundle`.
+spec fn joined_before(model: Sweep, pass: Int, bundle: Int, end: Int, turn: Int) -> Int {
   decreases max(turn, 0)
 
   if turn <= 0 { return 0 }
-  other = model.group(turn - 1)
-  joined_before(model, pass, group, end, turn - 1)
-    + Int(0 <= other < end and audit.is_fed_before(model.layout, pass, other, group))
+  other = model.bundle(turn - 1)
+  joined_before(model, pass, bundle, end, turn - 1)
+    + Int(0 <= other < end and audit.is_fed_before(model.layout, pass, other, bundle))
 }
 
-proof fn one_more_group(model: Sweep, pass: Int, group: Int, other: Int, turn: Int) {
+proof fn one_more_bundle(model: Sweep, pass: Int, bundle: Int, other: Int, turn: Int) {
   require other >= 0, turn >= 0
   decreases turn
-  claim joined_before(model, pass, group, 0, turn) == 0
-  claim joined_before(model, pass, group, other + 1, turn)
-    == joined_before(model, pass, group, other, turn)
-      + if audit.is_fed_before(model.layout, pass, other, group) {
+  claim joined_before(model, pass, bundle, 0, turn) == 0
+  claim joined_before(model, pass, bundle, other + 1, turn)
+    == joined_before(model, pass, bundle, other, turn)
+      + if audit.is_fed_before(model.layout, pass, other, bundle) {
         joined(model, other, turn)
       } else {
         0
       }
 
-  if turn > 0 { one_more_group(model, pass, group, other, turn - 1) }
+  if turn > 0 { one_more_bundle(model, pass, bundle, other, turn - 1) }
 }
 
-proof fn groups_add_up(model: Sweep, machine: Machine, pass: Int, group: Int, end: Int) {
+proof fn bundles_add_up(model: Sweep, machine: Machine, pass: Int, bundle: Int, end: Int) {
   require fills_its_layout(model, machine), end >= 0
   decreases end
-  claim joined_before(model, pass, group, end, model.envelopes.size)
-    == audit.fed_before(model.layout, pass, group, end)
+  claim joined_before(model, pass, bundle, end, model.envelopes.size)
+    == audit.fed_before(model.layout, pass, bundle, end)
 
-  one_more_group(model, pass, group, max(end - 1, 0), model.envelopes.size)
+  one_more_bundle(model, pass, bundle, max(end - 1, 0), model.envelopes.size)
   if end == 0 { return }
-  groups_add_up(model, machine, pass, group, end - 1)
-  if model.layout.is_group(end - 1) {
-    a_group_counts_its_own(model, machine, end - 1, model.envelopes.size)
+  bundles_add_up(model, machine, pass, bundle, end - 1)
+  if model.layout.is_bundle(end - 1) {
+    a_bundle_counts_its_own(model, machine, end - 1, model.envelopes.size)
   }
 }
 
 proof fn ahead_in_a_precinct(model: Sweep, machine: Machine, pass: Int, a: Int, b: Int) {
   require fills_its_layout(model, machine), 0 <= pass < model.layout.loads.size
   require 0 <= a < model.envelopes.size, 0 <= b < model.envelopes.size
-  claim 0 <= model.group(a) < model.layout.piles.size
+  claim 0 <= model.bundle(a) < model.layout.piles.size
   claim (model.envelopes[a] == model.envelopes[b] and course_of(model).is_ahead(pass, a, b))
-    == if model.group(a) == model.group(b) {
+    == if model.bundle(a) == model.bundle(b) {
       a < b
     } else {
-      audit.is_fed_before(model.layout, pass, model.group(a), model.group(b))
+      audit.is_fed_before(model.layout, pass, model.bundle(a), model.bundle(b))
     }
 
   fed_pile_by_pile(model, machine, pass, a, b)
-  a_complete_group_gets_no_more(model, machine, max(a, b), min(a, b))
-  prove sweep.can_take(model.layout, model.places(a), model.envelopes[a], model.group(a))
-  prove sweep.can_take(model.layout, model.places(b), model.envelopes[b], model.group(b))
-  prove model.group(a) > 0 and model.group(b) > 0
+  a_complete_bundle_gets_no_more(model, machine, max(a, b), min(a, b))
+  prove sweep.can_take(model.layout, model.places(a), model.envelopes[a], model.bundle(a))
+  prove sweep.can_take(model.layout, model.places(b), model.envelopes[b], model.bundle(b))
+  prove model.bundle(a) > 0 and model.bundle(b) > 0
 }
 
-proof fn seen_by_groups(model: Sweep, machine: Machine, pass: Int, at: Int, turn: Int) {
+proof fn seen_by_bundles(model: Sweep, machine: Machine, pass: Int, at: Int, turn: Int) {
   require fills_its_layout(model, machine), 0 <= pass < model.layout.loads.size
   require 0 <= at < model.envelopes.size, 0 <= turn <= model.envelopes.size
   decreases turn
 
-  spec (envelopes, group) = (model.envelopes, model.group(at))
+  spec (envelopes, bundle) = (model.envelopes, model.bundle(at))
   claim range_list(0, turn).count(
     other => envelopes.get(other) == envelopes.get(at)
       and course_of(model).is_ahead(pass, other, at)
   )
-    == joined_before(model, pass, group, model.layout.piles.size, turn)
-      + joined(model, group, min(at, turn))
+    == joined_before(model, pass, bundle, model.layout.piles.size, turn)
+      + joined(model, bundle, min(at, turn))
 
   if turn == 0 { return }
-  seen_by_groups(model, machine, pass, at, turn - 1)
+  seen_by_bundles(model, machine, pass, at, turn - 1)
   ahead_in_a_precinct(model, machine, pass, turn - 1, at)
 }
 
@@ -280,10 +280,10 @@ proof fn obeys_one_rule(model: Sweep, machine: Machine, rules: [Rule], pass: Int
   require 0 <= pass < model.layout.loads.size, 0 <= at < model.envelopes.size
   claim course_of(model).is_sent_by(model.envelopes, rules, pass, at)
 
-  (layout, group) = (model.layout, model.group(at))
-  seen_by_groups(model, machine, pass, at, model.envelopes.size)
-  groups_add_up(model, machine, pass, group, layout.piles.size)
-  a_group_counts_its_own(model, machine, group, at)
+  (layout, bundle) = (model.layout, model.bundle(at))
+  seen_by_bundles(model, machine, pass, at, model.envelopes.size)
+  bundles_add_up(model, machine, pass, bundle, layout.piles.size)
+  a_bundle_counts_its_own(model, machine, bundle, at)
   lies_in_its_pile(model, machine, layout.loads.size - 1, at)
-  prove audit.group_follows(layout, pass, rules, group)
+  prove audit.bundle_follows(layout, pass, rules, bundle)
 }

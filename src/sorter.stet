@@ -39,7 +39,7 @@ pub fn feed(
     log: TrayLog.new(layout, capacity, from, to, review_trays(layout, section, capacity)),
     counters: Counters.new(from, layout.loads.size, section.precincts.size),
     last_places: to,
-    groups: first_groups(layout, section),
+    bundles: first_bundles(layout, section),
     model,
   }
 
@@ -67,18 +67,18 @@ pub spec fn are_true(notes: [Note], model: Sweep) -> Bool {
   every note in notes { model.is_filled(note.pile, note.tray, note.after) }
 }
 
-// Returns the first group of each of a section's codes.
-fn first_groups(layout: Layout, section: Section) -> List<u32> {
+// Returns the first bundle of each of a section's codes.
+fn first_bundles(layout: Layout, section: Section) -> List<u32> {
   claim skip_none(result, layout, section)
 
-  count = max(section.precincts.max() else 0, layout.groups.last()?.precinct else 0)
-  var by_precinct = List.filled(Int(count) + 1, u32(layout.groups.size))
-  for number, group in reverse layout.groups {
-    invariant every later in number..layout.groups.size {
-      (by_precinct.get(layout.groups[later].precinct) else 0) <= later
+  count = max(section.precincts.max() else 0, layout.bundles.last()?.precinct else 0)
+  var by_precinct = List.filled(Int(count) + 1, u32(layout.bundles.size))
+  for number, bundle in reverse layout.bundles {
+    invariant every later in number..layout.bundles.size {
+      (by_precinct.get(layout.bundles[later].precinct) else 0) <= later
     }
 
-    by_precinct[group.precinct] = u32(number)
+    by_precinct[bundle.precinct] = u32(number)
   }
 
   section.precincts.map(precinct => by_precinct[precinct])
@@ -93,8 +93,8 @@ fn review_trays(layout: Layout, section: Section, capacity: Capacity) -> Span {
   }
 }
 
-// A sorter that's fed one section. `last_places` has where each pile's count should end, `groups`
-// has the first group for each code, and `gaps_passed` counts the unreadable envelopes ahead
+// A sorter that's fed one section. `last_places` has where each pile's count should end, `bundles`
+// has the first bundle for each code, and `gaps_passed` counts the unreadable envelopes ahead
 // of the first pass's latest emptying.
 type Sorter {
   layout: read Layout,
@@ -103,11 +103,11 @@ type Sorter {
   log: TrayLog,
   counters: Counters,
   last_places: List<Size>,
-  groups: List<u32>,
+  bundles: List<u32>,
   gaps_passed: Size = 0,
   model: ProofOnly<Sweep>,
 }
-  claim is_model(@model, @layout, @section, @capacity) and skip_none(@groups, @layout, @section)
+  claim is_model(@model, @layout, @section, @capacity) and skip_none(@bundles, @layout, @section)
   claim @counters.pile_count() == @layout.piles.size and @counters.pass_count == @layout.loads.size
   claim has_safe_allowances(@counters, @layout) and are_true(@log.notes, @model)
 
@@ -164,7 +164,7 @@ inline fn Sorter.feed_while_allowed(edit self, codes: [ShortCode], position: Siz
   count
 }
 
-// While a group's pile has an allowance, the group is open and its route is known.
+// While a bundle's pile has an allowance, the bundle is open and its route is known.
 inline fn Sorter.feed_one(edit self, code: Code, position: Size) fails Fault {
   proved require @is_at(position) and @has_code(code, position, position + 1)
   claim if succeeds { @is_at(position + 1) }
@@ -174,15 +174,15 @@ inline fn Sorter.feed_one(edit self, code: Code, position: Size) fails Fault {
     return @feed_run(code, Span { start: position, end: position + 1 })
   }
 
-  spec (at, group) = (@model.origin + position, @counters.routing().pile(code, pass_count - 1))
+  spec (at, bundle) = (@model.origin + position, @counters.routing().pile(code, pass_count - 1))
   prove has_open_route(@counters.routing(), @model, @section.precincts, at, code)
-  proof sweep.routes_have_no_loops(@layout, group)
-  proof sweep.an_open_group_takes_a_run(@model, group, at, at + 1)
+  proof sweep.routes_have_no_loops(@layout, bundle)
+  proof sweep.an_open_bundle_takes_a_run(@model, bundle, at, at + 1)
 
   var source = scanned_pile
   for pass in 0..pass_count {
-    invariant is_partway(@counters, @model, group, at, 1, 0, pass)
-    invariant pass == 0 or source == @layout.pile_after(pass - 1, group)
+    invariant is_partway(@counters, @model, bundle, at, 1, 0, pass)
+    invariant pass == 0 or source == @layout.pile_after(pass - 1, bundle)
 
     pile = @counters.pile(code, pass)
     if not @counters.add_if_allowed(pile, 1) {
@@ -193,7 +193,7 @@ inline fn Sorter.feed_one(edit self, code: Code, position: Size) fails Fault {
     source = pile
   }
 
-  proof sweep.places_in_a_run(@model, group, at, at + 1)
+  proof sweep.places_in_a_run(@model, bundle, at, at + 1)
   proof routes_stay_open(@counters.routing(), @model, @section.precincts, at, at + 1)
 }
 
@@ -206,31 +206,32 @@ fn Sorter.feed_run(edit self, code: Code, span: Span) fails Fault {
   while position < span.end {
     invariant span.start <= position <= span.end and @is_at(position)
 
-    group = @open_pile(code, proof_only(position))
-    count = min(span.end - position, @layout.piles[group].end - @counters.next_place(group))
+    bundle = @open_pile(code, proof_only(position))
+    count = min(span.end - position, @layout.piles[bundle].end - @counters.next_place(bundle))
     spec at = @model.origin + position
-    proof sweep.an_open_group_takes_a_run(@model, group, at, at + count)
-    @set_route(code, group, proof_only(position))
-    @feed_group(group, position, count)
+    proof sweep.an_open_bundle_takes_a_run(@model, bundle, at, at + count)
+    @set_route(code, bundle, proof_only(position))
+    @feed_bundle(bundle, position, count)
     position += count
   }
 }
 
-inline fn Sorter.set_route(edit self, code: Code, group: Size, position: ProofOnly<Size>) {
-  proved require @is_at(position) and @section.precincts.get(code) == @layout.group(group).precinct
-  proved require is_open(@layout, @model.places(@model.origin + position), group)
+inline fn Sorter.set_route(edit self, code: Code, bundle: Size, position: ProofOnly<Size>) {
+  proved require @is_at(position)
+    and @section.precincts.get(code) == @layout.bundle(bundle).precinct
+  proved require is_open(@layout, @model.places(@model.origin + position), bundle)
   claim @is_at(position)
 
   if not @counters.has_routes() { return }
   spec before = @counters.routing()
-  var pile = group
+  var pile = bundle
   for pass in reverse 0..@layout.loads.size {
-    invariant pile == @layout.pile_after(pass - 1, group)
+    invariant pile == @layout.pile_after(pass - 1, bundle)
     invariant every each: Code {
       every step in 0..@layout.loads.size {
         @counters.routing().pile(each, step)
           == if each == code and step >= pass {
-            @layout.pile_after(step, group)
+            @layout.pile_after(step, bundle)
           } else {
             before.pile(each, step)
           }
@@ -241,25 +242,25 @@ inline fn Sorter.set_route(edit self, code: Code, group: Size, position: ProofOn
     pile = @layout.piles[pile].source
   }
 
-  proof sweep.routes_have_no_loops(@layout, group)
+  proof sweep.routes_have_no_loops(@layout, bundle)
 }
 
 // This goes from the last pass back to the first, since the place that envelopes get in one pass is
 // when the next feeds them.
-inline fn Sorter.feed_group(edit self, group: Size, position: Size, count: Size) fails Fault {
+inline fn Sorter.feed_bundle(edit self, bundle: Size, position: Size, count: Size) fails Fault {
   spec at = old @model.origin + position
   proved require @is_at(position) and position < position + count <= @section.part.readable
-  proved require @model.is_run(group, at, at + count)
+  proved require @model.is_run(bundle, at, at + count)
   claim if succeeds { @is_at(position + count) }
 
-  proof sweep.routes_have_no_loops(@layout, group)
-  var pile = group
+  proof sweep.routes_have_no_loops(@layout, bundle)
+  var pile = bundle
   for pass in reverse 0..@layout.loads.size {
-    invariant pile == @layout.pile_after(pass - 1, group)
-    invariant is_partway(@counters, @model, group, at, count, pass, @layout.loads.size)
+    invariant pile == @layout.pile_after(pass - 1, bundle)
+    invariant is_partway(@counters, @model, bundle, at, count, pass, @layout.loads.size)
 
     source = @layout.piles[pile].source
-    prove source == @layout.pile_after(pass - 1, group)
+    prove source == @layout.pile_after(pass - 1, bundle)
     if not @counters.add_if_allowed(pile, count) {
       fed = if pass == 0 { position } else { @counters.next_place(source) }
       @receive(pass, pile, count, fed, proof_only(position))
@@ -268,11 +269,11 @@ inline fn Sorter.feed_group(edit self, group: Size, position: Size, count: Size)
     pile = source
   }
 
-  proof sweep.places_in_a_run(@model, group, at, at + count)
+  proof sweep.places_in_a_run(@model, bundle, at, at + count)
   proof routes_stay_open(@counters.routing(), @model, @section.precincts, at, at + count)
 }
 
-// Returns the pile in which the next envelope with this code will end up. A group's first envelope
+// Returns the pile in which the next envelope with this code will end up. A bundle's first envelope
 // always comes through here, since its pile has no allowance until then.
 fn Sorter.open_pile(self, code: Code, position: ProofOnly<Size>) -> Size fails Fault {
   spec places = @model.places(@model.origin + position)
@@ -282,13 +283,13 @@ fn Sorter.open_pile(self, code: Code, position: ProofOnly<Size>) -> Size fails F
       and sweep.can_take(@layout, places, @section.precincts[code], result)
   }
 
-  (first, precinct) = (@layout.first_group_pile(), @section.precincts[code])
-  var next: Size? = none, number: Size = @groups[code]
-  while number < @layout.groups.size and @layout.groups[number].precinct == precinct {
+  (first, precinct) = (@layout.first_bundle_pile(), @section.precincts[code])
+  var next: Size? = none, number: Size = @bundles[code]
+  while number < @layout.bundles.size and @layout.bundles[number].precinct == precinct {
     invariant is_earliest(@layout, places, precinct, next, number)
 
     is_earlier = next is none
-      or (next is some(other) and @layout.groups[number].skipped < @layout.groups[other].skipped)
+      or (next is some(other) and @layout.bundles[number].skipped < @layout.bundles[other].skipped)
     if is_earlier and not @is_complete(first + number) { next = number }
     number += 1
   }
@@ -313,7 +314,7 @@ fn Sorter.receive(
   position: ProofOnly<Size>,
 ) fails Fault {
   spec at = old @model.origin + position
-  proved require pass < @layout.loads.size and @model.is_run(@model.group(at), at, at + count)
+  proved require pass < @layout.loads.size and @model.is_run(@model.bundle(at), at, at + count)
   proved require position + count <= @section.part.readable
   proved require pile == @model.pile_after(pass, at)
     and @counters.place(pile) == @model.place(at, pile)
@@ -323,7 +324,7 @@ fn Sorter.receive(
       and @counters.differs_only_in(old @counters, pile)
   }
 
-  proof sweep.piles_are_in_their_pass(@layout, @model.group(at), pass)
+  proof sweep.piles_are_in_their_pass(@layout, @model.bundle(at), pass)
   place = @counters.next_place(pile)
   left_in_pile = min(@last_places[pile], @layout.piles[pile].end) - place - count
   if left_in_pile < 0 { fail :envelopes_changed }

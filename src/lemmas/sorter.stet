@@ -5,8 +5,8 @@ spec fn skip_none(firsts: [u32], layout: Layout, section: Section) -> Bool {
   opaque
 
   firsts.size == section.precincts.size and every code in 0..firsts.size {
-    every number in 0..min(Int(firsts[code]), layout.groups.size) {
-      layout.groups[number].precinct != section.precincts[code]
+    every number in 0..min(Int(firsts[code]), layout.bundles.size) {
+      layout.bundles[number].precinct != section.precincts[code]
     }
   }
 }
@@ -42,11 +42,11 @@ spec fn has_open_route(
   at: Int,
   code: Int,
 ) -> Bool {
-  group = routing.pile(code, routing.pass_count - 1)
-  is_open(model.layout, model.places(at), group)
-    and precincts.get(code) == model.layout.group(group).precinct
+  bundle = routing.pile(code, routing.pass_count - 1)
+  is_open(model.layout, model.places(at), bundle)
+    and precincts.get(code) == model.layout.bundle(bundle).precinct
     and every pass in 0..routing.pass_count {
-      routing.pile(code, pass) == model.layout.pile_after(pass, group)
+      routing.pile(code, pass) == model.layout.pile_after(pass, bundle)
     }
 }
 
@@ -54,14 +54,14 @@ spec fn has_open_route(
 spec fn is_partway(
   counters: Counters,
   model: Sweep,
-  group: Int,
+  bundle: Int,
   start: Int,
   count: Int,
   first: Int,
   last: Int,
 ) -> Bool {
   every pile in 0..model.from.size {
-    is_counted = any pass in first..last { model.layout.pile_after(pass, group) == pile }
+    is_counted = any pass in first..last { model.layout.pile_after(pass, bundle) == pile }
     counters.place(pile) == model.place(start, pile) + if is_counted { count } else { 0 }
   }
 }
@@ -73,7 +73,7 @@ proof fn routes_stay_open(routing: Routing, model: Sweep, precincts: [u32], star
   prove every code: Code {
     has_no_route(routing, code) or has_open_route(routing, model, precincts, end, code)
   } by {
-    sweep.groups_stay_open(model, start, end, routing.pile(code, routing.pass_count - 1))
+    sweep.bundles_stay_open(model, start, end, routing.pile(code, routing.pass_count - 1))
   }
 }
 
@@ -138,12 +138,12 @@ proof fn routes_hold_while_allowed(
   routes_hold_while_allowed(counters, model, precincts, start, codes, count - 1)
   prove model.from.size > 0 and routing.pass_count > 0
   prove not routing.visits(code, scanned_pile)
-  group = routing.pile(code, routing.pass_count - 1)
-  sweep.groups_stay_open(model, start, at, group)
-  sweep.only_one_can_take(model.layout, model.places(at), model.precinct(at), group)
+  bundle = routing.pile(code, routing.pass_count - 1)
+  sweep.bundles_stay_open(model, start, at, bundle)
+  sweep.only_one_can_take(model.layout, model.places(at), model.precinct(at), bundle)
   sweep.one_step(model, at)
   prove every pile in 0..model.from.size {
-    routing.visits(code, pile) == sweep.visits(model.layout, group, pile)
+    routing.visits(code, pile) == sweep.visits(model.layout, bundle, pile)
   }
 }
 
@@ -157,19 +157,19 @@ spec fn Sorter.has_codes(self, codes: [ShortCode], start: Size) -> Bool {
     and every at in 0..codes.size { @section.part.codes[start + at] == codes[at] }
 }
 
-// Says whether `next` is the precinct's earliest group that has room, among the first `count`.
+// Says whether `next` is the precinct's earliest bundle that has room, among the first `count`.
 spec fn is_earliest(layout: Layout, places: [Int], precinct: Int, next: Size?, count: Int) -> Bool {
-  first = layout.piles.size - layout.groups.size
+  first = layout.piles.size - layout.bundles.size
   best = first + (next else 0)
   (next is none
       or (best < first + count
-        and layout.is_group(best)
-        and layout.group(best).precinct == precinct
+        and layout.is_bundle(best)
+        and layout.bundle(best).precinct == precinct
         and not sweep.is_complete(layout, places, best)))
-    and every group in first..min(first + count, layout.piles.size) {
-      layout.group(group).precinct != precinct
-        or sweep.is_complete(layout, places, group)
-        or (next is not none and not layout.is_scanned_before(group, best))
+    and every bundle in first..min(first + count, layout.piles.size) {
+      layout.bundle(bundle).precinct != precinct
+        or sweep.is_complete(layout, places, bundle)
+        or (next is not none and not layout.is_scanned_before(bundle, best))
     }
 }
 
@@ -181,12 +181,13 @@ proof fn a_run_fills_a_tray(
   tray: Int,
   after: Int,
 ) {
-  spec (group, pile, last) = (model.group(start), model.pile_after(pass, start), start + count - 1)
+  spec (bundle, pile, last) =
+    (model.bundle(start), model.pile_after(pass, start), start + count - 1)
 
   require is_wired(model.layout),
     model.from.size == model.layout.piles.size,
     pass < model.layout.loads.size
-  require count > 0, model.is_run(group, start, start + count)
+  require count > 0, model.is_run(bundle, start, start + count)
   require model.place(start, pile)
       + count
       - model.layout.load(pass, model.layout.pile(pile).bin).start
@@ -200,8 +201,8 @@ proof fn a_run_fills_a_tray(
 
   claim model.is_filled(pile, tray, after)
 
-  sweep.routes_have_no_loops(model.layout, group)
-  sweep.places_in_a_run(model, group, start, last)
+  sweep.routes_have_no_loops(model.layout, bundle)
+  sweep.places_in_a_run(model, bundle, start, last)
   prove model.fills(pass, last, pile, tray, after)
 }
 
