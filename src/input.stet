@@ -3,7 +3,7 @@ import cores
 import io
 import system
 import ./part { Span }
-import ./reading { is_whole_lines }
+import ./reading { is_complete_lines }
 import ./scan { BadLine, Order, Scan, all_scanned, scanned_in }
 
 // A smaller piece wouldn't repay starting a core, and nor would planning for fewer envelopes.
@@ -220,7 +220,7 @@ fn cut_at_lines(file: io.File, size: Size, count: Size) -> List<Span> {
 }
 
 spec fn can_cut(text: [u8], at: Int) -> Bool {
-  at == text.size or (0 <= at < text.size and is_whole_lines(text[..at]))
+  at == text.size or (0 <= at < text.size and is_complete_lines(text[..at]))
 }
 
 // Returns the offset just past the next LF, or `size` if there's none.

@@ -63,7 +63,7 @@ test "runs of any length come back" (runs: List<(Code, u8)>) {
   expect part_of(codes).visited() == codes
 }
 
-test "a long run is kept whole, even across unreadable envelopes" {
+test "a long run is kept as one stretch, even across unreadable envelopes" {
   var builder = Builder.new()
   builder.add_unreadable()
   builder.add(7, 3)

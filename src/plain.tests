@@ -5,7 +5,7 @@ import ./passes { Machine, Rule }
 // Each envelope is its precinct's place in the order, or none if it's unreadable.
 pub type Envelopes = List<Size?>
 
-pub data Place { sequence: Size, passed: Size }
+pub data Placement { sequence: Size, passed: Size }
 
 fn positions_in(stack: [Size?], precinct_count: Size) -> List<List<Int>> {
   var positions = List.filled(precinct_count, List<Int>())
@@ -16,18 +16,18 @@ fn positions_in(stack: [Size?], precinct_count: Size) -> List<List<Int>> {
   positions
 }
 
-pub fn places(stack: [Size?], precinct_count: Size) -> List<Place> {
-  var found = List<Place>(), sequence = 0, walked = 0
+pub fn placements(stack: [Size?], precinct_count: Size) -> List<Placement> {
+  var found = List<Placement>(), sequence = 0, walked = 0
   for own in positions_in(stack, precinct_count) {
     passed = own.count(position => position < walked)
     if passed == 0 {
-      found.push(Place { sequence, passed })
+      found.push(Placement { sequence, passed })
       if own.last() is some(last) { walked = last + 1 }
     } else {
-      is_whole = passed == own.size
-      found.push(Place {
-        sequence: sequence + Int(is_whole),
-        passed: if is_whole { 0 } else { passed },
+      is_all_passed = passed == own.size
+      found.push(Placement {
+        sequence: sequence + Int(is_all_passed),
+        passed: if is_all_passed { 0 } else { passed },
       })
 
       sequence += 1
@@ -39,15 +39,15 @@ pub fn places(stack: [Size?], precinct_count: Size) -> List<Place> {
 }
 
 // A precinct stays in the sequence if it begins in the scan after the one before it has ended.
-fn whole_places(stack: [Size?], precinct_count: Size) -> List<Place> {
-  var found = List<Place>(), sequence = 0, before = List<Int>()
+fn whole_placements(stack: [Size?], precinct_count: Size) -> List<Placement> {
+  var found = List<Placement>(), sequence = 0, before = List<Int>()
   for own in positions_in(stack, precinct_count) {
     if own.first() is some(first) {
       if before.any(position => position > first) { sequence += 1 }
       before = own
     }
 
-    found.push(Place { sequence, passed: 0 })
+    found.push(Placement { sequence, passed: 0 })
   }
 
   found
@@ -89,7 +89,12 @@ pub fn run_pass(stack: [Size?], rules: [Rule], capacity: Int) -> Pass {
 pub fn report(scanned: [Size?], names: [Text], machine: Machine, is_whole: Bool) -> Text {
   bins = machine.bins
   working = List.filled_by(bins, at => at + 1).filter(bin => machine.jammed != bin)
-  found = if is_whole { whole_places(scanned, names.size) } else { places(scanned, names.size) }
+  found = if is_whole {
+    whole_placements(scanned, names.size)
+  } else {
+    placements(scanned, names.size)
+  }
+
   var sizes = List.filled(names.size, 0), sequences = 0, pass_count = 0
   for precinct in scanned.filter_map(envelope => envelope) {
     sizes[precinct] += 1
@@ -109,17 +114,17 @@ pub fn report(scanned: [Size?], names: [Text], machine: Machine, is_whole: Bool)
   text.add(if machine.jammed is some(bin) { "; bin {bin} is jammed\n" } else { "\n" })
   text.add("Plan: {pass_count.with_noun("pass", "passes")}, ")
   text.add("for {sequences.with_noun("ordered sequence")}\n")
-  if found.any(place => place.passed > 0) {
+  if found.any(placement => placement.passed > 0) {
     text.add("Caution: if an envelope drops out, the rest may end out of order; ")
     text.add("--whole avoids this\n")
   }
 
   if pass_count > 0 {
     text.add("\nEach precinct's sequence, numbered in base {bins}\n")
-    for precinct, place in found {
+    for precinct, placement in found {
       if sizes[precinct] == 0 { continue }
       text.add("  {names[precinct]}: {envelopes(sizes[precinct])}, ")
-      text.add("{describe_place(place, bins, working, pass_count)}\n")
+      text.add("{describe_placement(placement, bins, working, pass_count)}\n")
     }
   } else if unreadable > 0 {
     text.add(hand_work(scanned) + count)
@@ -129,7 +134,7 @@ pub fn report(scanned: [Size?], names: [Text], machine: Machine, is_whole: Bool)
   for pass in 0..pass_count {
     text.add("\nPass {pass + 1} of {pass_count}: feed {envelopes(stack.size)}, front first\n")
     text.add("  Assign the bins\n")
-    rules = found.map(place => rule_for(place, working, pass))
+    rules = found.map(placement => rule_for(placement, working, pass))
     for precinct, rule in rules {
       if sizes[precinct] > 0 { text.add("    {names[precinct]}: {describe_rule(rule)}\n") }
     }
@@ -148,10 +153,19 @@ fn bin_for(sequence: Int, working: [Int], pass: Int) -> Int {
   working[sequence / working.size.pow(pass) % working.size]
 }
 
-fn rule_for(place: Place, working: [Int], pass: Int) -> Rule {
-  other_bin = bin_for(place.sequence, working, pass)
-  first_bin = if place.passed > 0 { bin_for(place.sequence + 1, working, pass) } else { other_bin }
-  Rule { first_count: if first_bin == other_bin { 0 } else { place.passed }, first_bin, other_bin }
+fn rule_for(placement: Placement, working: [Int], pass: Int) -> Rule {
+  other_bin = bin_for(placement.sequence, working, pass)
+  first_bin = if placement.passed > 0 {
+    bin_for(placement.sequence + 1, working, pass)
+  } else {
+    other_bin
+  }
+
+  Rule {
+    first_count: if first_bin == other_bin { 0 } else { placement.passed },
+    first_bin,
+    other_bin,
+  }
 }
 
 fn numeral(sequence: Int, bins: Int, working: [Int], pass_count: Int) -> Text {
@@ -159,11 +173,11 @@ fn numeral(sequence: Int, bins: Int, working: [Int], pass_count: Int) -> Text {
   digits.reversed().join(if bins > 10 { ":" } else { "" })
 }
 
-fn describe_place(place: Place, bins: Int, working: [Int], pass_count: Int) -> Text {
-  number = numeral(place.sequence, bins, working, pass_count)
-  if place.passed == 0 { return "all in {number}" }
-  next = numeral(place.sequence + 1, bins, working, pass_count)
-  "first {place.passed.with_commas()} in {next}, the rest in {number}"
+fn describe_placement(placement: Placement, bins: Int, working: [Int], pass_count: Int) -> Text {
+  number = numeral(placement.sequence, bins, working, pass_count)
+  if placement.passed == 0 { return "all in {number}" }
+  next = numeral(placement.sequence + 1, bins, working, pass_count)
+  "first {placement.passed.with_commas()} in {next}, the rest in {number}"
 }
 
 fn describe_rule(rule: Rule) -> Text {

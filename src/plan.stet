@@ -130,7 +130,7 @@ pub fn make_whole(edit scan: Scan, groups: [Size], machine: Machine) -> Plan
     panic("the plan failed its simulated run: {fault}")
   }
 
-  places = whole.places_for(checked.tally.by_precinct)
+  places = whole.final_places(checked.tally.by_precinct)
   proof whole_rules_are_safe(checked, stack.envelopes)
   proof sorted_into_places(checked.course, stack, checked.tally, places)
   proof sorting_gathers(checked.course, scan, old scan, groups)

@@ -82,10 +82,10 @@ test "any stack can be planned on any machine that could sort it" (
 // The planner's rules are proved to sort the stack, so a panic would be the simulation's mistake.
 fn expect_accepted(envelopes: [Size?], precincts: Size, part_size: Size, machine: Machine) {
   fed = Span { start: 0, end: envelopes.size }
-  whole = make(stack_from(envelopes, precincts), machine)
+  uncut = make(stack_from(envelopes, precincts), machine)
   cut = make(stack_from(envelopes, precincts, part_size), machine)
   expect cut.handlings.map(handling => handling.emptyings(fed))
-    == whole.handlings.map(handling => handling.emptyings(fed))
+    == uncut.handlings.map(handling => handling.emptyings(fed))
 }
 
 test "the simulation accepts the plan for every short stack, in one section or several" {

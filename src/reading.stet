@@ -44,10 +44,10 @@ pub spec fn is_named(names: [Text], number: Int, name: [u8]) -> Bool {
   0 <= number < names.size and names[number].bytes == name
 }
 
-pub spec fn is_whole_lines(text: [u8]) -> Bool { text.is_empty() or text[text.size - 1] == '\n' }
+pub spec fn is_complete_lines(text: [u8]) -> Bool { text.is_empty() or text[text.size - 1] == '\n' }
 
 pub proof fn names_join(lines: [u8], rest: [u8]) {
-  require is_whole_lines(lines)
+  require is_complete_lines(lines)
   claim names_in(lines + rest) == names_in(lines) + names_in(rest)
 
   if lines.find('\n') is some(end) { names_join(lines[end + 1..], rest) }
@@ -55,7 +55,7 @@ pub proof fn names_join(lines: [u8], rest: [u8]) {
 
 // A line runs from `start` up to `end`, with its LF.
 pub proof fn one_more_line(text: [u8], start: Int, end: Int) {
-  require 0 <= start < end <= text.size, is_whole_lines(text[..start])
+  require 0 <= start < end <= text.size, is_complete_lines(text[..start])
   require text[end - 1] == '\n', not text[start..end - 1].has('\n')
   claim names_in(text[..end]) == names_in(text[..start]) + [name_on(text[start..end - 1])]
 

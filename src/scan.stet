@@ -4,7 +4,7 @@ import parallel
 import unicode
 import ./line_cache { LineCache, line_at }
 import ./part { Code, Part, Span }
-import ./reading { is_named, is_readable, is_whole_lines, name_on, names_in, spells }
+import ./reading { is_named, is_readable, is_complete_lines, name_on, names_in, spells }
 import ./stack { Stack }
 
 part lemmas/scan
@@ -197,7 +197,7 @@ pub type Reader {
   lines: ProofOnly<List<u8>> = proof_only([]),
   scanned: ProofOnly<List<List<u8>>> = proof_only([]),
 }
-  claim is_whole_lines(@lines) and not @unfinished.has('\n')
+  claim is_complete_lines(@lines) and not @unfinished.has('\n')
   claim spells(@scanned, @seen.names, @builder.added, @builder.gaps.items)
   claim every entry in @cache.added { stands_for(@seen.names, entry.code, entry.line) }
 
@@ -218,7 +218,7 @@ pub spec fn Reader.is_sound(self) -> Bool {
 pub spec fn scanned_in(text: [u8], is_first: Bool) -> [List<u8>] {
   opaque
 
-  names_in(unmarked(if is_whole_lines(text) { text } else { text + ['\n'] }, is_first))
+  names_in(unmarked(if is_complete_lines(text) { text } else { text + ['\n'] }, is_first))
 }
 
 spec fn unmarked(text: [u8], is_first: Bool) -> [u8] {
@@ -273,7 +273,7 @@ fn Reader.add_unfinished_line(edit self) fails BadLine {
 // Each line of `text` ends in an LF. Those that repeat the line before, or that the cache can read
 // in bulk, have already been checked.
 fn Reader.add_lines(edit self, text: [u8]) fails BadLine {
-  proved require is_whole_lines(text)
+  proved require is_complete_lines(text)
   claim if succeeds { @scanned == old @scanned + names_in(text) }
 
   var at = 0

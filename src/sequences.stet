@@ -146,9 +146,9 @@ spec fn walk_for(envelopes: [Precinct], precinct: Int) -> Int {
 spec fn are_walked(envelopes: [Precinct], placements: [Placement]) -> Bool {
   every precinct in 0..placements.size {
     (placement, passed) = (placements[precinct], passed_of(envelopes, precinct))
-    is_whole = 0 < passed == count_before(envelopes, precinct, envelopes.size)
-    placement.sequence == walk_for(envelopes, precinct) + Int(is_whole)
-      and placement.passed == if is_whole { 0 } else { passed }
+    is_all_passed = 0 < passed == count_before(envelopes, precinct, envelopes.size)
+    placement.sequence == walk_for(envelopes, precinct) + Int(is_all_passed)
+      and placement.passed == if is_all_passed { 0 } else { passed }
   }
 }
 

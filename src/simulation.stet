@@ -73,19 +73,19 @@ pub fn run(
   handlings = parallel.filled_by(pass_count, pass => tray_log.fill_trays(layout, pass, logs))
   for handling in handlings { check_trays(handling, machine.capacity) }
 
-  spec whole = whole_sweep(stack, layout, machine.capacity)
-  prove restacking.fills_its_layout(whole, machine)
-  proof restacking.obeys_the_rules(whole, machine, rules)
-  proof restacking.ends_in_order(whole, machine)
+  spec full = full_sweep(stack, layout, machine.capacity)
+  prove restacking.fills_its_layout(full, machine)
+  proof restacking.obeys_the_rules(full, machine, rules)
+  proof restacking.ends_in_order(full, machine)
   prove every pass in 0..pass_count {
-    course = restacking.course_of(whole)
+    course = restacking.course_of(full)
     course.never_overfills(stack, pass, handlings[pass], machine.capacity)
       and course.is_as_counted(stack, pass, handlings[pass], machine.capacity)
   } by {
-    filling.logged_moments_are_safe(whole, stack, machine, pass, handlings[pass], logs)
+    filling.logged_moments_are_safe(full, stack, machine, pass, handlings[pass], logs)
   }
 
-  Outcome { handlings, rules, course: proof_only(restacking.course_of(whole)) }
+  Outcome { handlings, rules, course: proof_only(restacking.course_of(full)) }
 }
 
 pub fn check_tally(stack: Stack, tally: Tally) fails Fault {
@@ -95,7 +95,7 @@ pub fn check_tally(stack: Stack, tally: Tally) fails Fault {
 }
 
 // A sweep through the whole stack, from empty piles.
-spec fn whole_sweep(stack: Stack, layout: Layout, capacity: Int) -> Sweep {
+spec fn full_sweep(stack: Stack, layout: Layout, capacity: Int) -> Sweep {
   sweep_from(stack, layout, capacity, 0, layout.piles.map(pile => pile.start))
 }
 
@@ -111,14 +111,14 @@ type SectionRun = done(TrayLog) | faulty(Fault)
 fn run_sections(stack: Stack, tally: Tally, layout: Layout, capacity: Capacity) -> List<TrayLog>
     fails Fault {
   proved require audit.is_wired(layout) and audit.has_precincts_in_order(layout)
-  spec whole = whole_sweep(stack, layout, capacity)
+  spec full = full_sweep(stack, layout, capacity)
   claim if succeeds {
-    whole.accepts(0, stack.readable)
-      and whole.places(stack.readable) == layout.piles.map(pile => pile.end)
+    full.accepts(0, stack.readable)
+      and full.places(stack.readable) == layout.piles.map(pile => pile.end)
   }
 
   claim if succeeds {
-    every log in result { sorter.are_true(log.notes, whole) }
+    every log in result { sorter.are_true(log.notes, full) }
   }
 
   // Each run has counters for every pile, which can take more memory than the stack itself.
@@ -136,17 +136,17 @@ fn run_sections(stack: Stack, tally: Tally, layout: Layout, capacity: Capacity) 
 
   var logs = List<TrayLog>()
   for number, section_run in take runs {
-    invariant whole.accepts(0, readable_in(stack.sections, number))
-    invariant whole.places(readable_in(stack.sections, number))
-      == places_for(stack, tally, layout, number)
-    invariant every log in logs { sorter.are_true(log.notes, whole) }
+    invariant full.accepts(0, readable_in(stack.sections, number))
+    invariant full.places(readable_in(stack.sections, number))
+      == places_at_section(stack, tally, layout, number)
+    invariant every log in logs { sorter.are_true(log.notes, full) }
 
     prove went_right(section_run, stack, tally, layout, capacity, number)
     match take section_run {
       :done(log) => {
         spec section = stack.sections[number]
-        spec own = sweep_from(stack, layout, capacity, section.start, whole.places(section.start))
-        proof sweeps_join(whole, own, section.start + section.part.readable, log.notes)
+        spec own = sweep_from(stack, layout, capacity, section.start, full.places(section.start))
+        proof sweeps_join(full, own, section.start + section.part.readable, log.notes)
         logs.push(log)
       }
       :faulty(fault) => fail fault
@@ -177,7 +177,8 @@ fn run_section(
 
 // Returns where each pile's count should be after the sections ahead of this one.
 fn places_ahead(stack: Stack, tally: Tally, layout: Layout, section: Size) -> List<Size> {
-  claim result.size == layout.piles.size and result == places_for(stack, tally, layout, section)
+  claim result.size == layout.piles.size
+    and result == places_at_section(stack, tally, layout, section)
 
   if section == 0 { return layout.piles.map(pile => pile.start) }
   if section == stack.sections.size { return layout.piles.map(pile => pile.end) }

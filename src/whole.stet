@@ -89,7 +89,7 @@ pub spec fn numbering_of(found: Sequences) -> Numbering {
 }
 
 // Returns where each precinct lies in the sorted stack.
-pub fn places_for(sizes: [Size]) -> List<Span> {
+pub fn final_places(sizes: [Size]) -> List<Span> {
   claim are_places(result, sizes) and result.size == sizes.size
 
   var places = List<Span>(), start = 0

@@ -2,7 +2,7 @@
 part of scan
 
 proof fn more_lines(lines: [u8], rest: [u8], is_first: Bool) {
-  require is_whole_lines(lines), not lines.is_empty()
+  require is_complete_lines(lines), not lines.is_empty()
   claim names_in(unmarked(lines + rest, is_first))
     == names_in(unmarked(lines, is_first)) + names_in(rest)
 
@@ -10,7 +10,7 @@ proof fn more_lines(lines: [u8], rest: [u8], is_first: Bool) {
 }
 
 proof fn next_line(lines: [u8], line: [u8], is_first: Bool) {
-  require is_whole_lines(lines), not line.has('\n')
+  require is_complete_lines(lines), not line.has('\n')
   claim names_in(unmarked(lines + line + ['\n'], is_first))
     == names_in(unmarked(lines, is_first))
       + [name_on(unmarked(line, is_first and lines.is_empty()))]
@@ -20,7 +20,7 @@ proof fn next_line(lines: [u8], line: [u8], is_first: Bool) {
 
 proof fn an_unreadable_line(text: [u8], at: Int) {
   require 0 <= at <= text.size - 2,
-    is_whole_lines(text[..at]),
+    is_complete_lines(text[..at]),
     text[at] == '?',
     text[at + 1] == '\n'
   claim names_in(text[..at + 2]) == names_in(text[..at]) + [unreadable_mark.bytes]
@@ -30,7 +30,9 @@ proof fn an_unreadable_line(text: [u8], at: Int) {
 
 // Says whether `scanned` has the `earlier` names, and then those on the text's lines ahead of `at`.
 spec fn has_reached(scanned: [List<u8>], earlier: [List<u8>], text: [u8], at: Int) -> Bool {
-  0 <= at <= text.size and is_whole_lines(text[..at]) and scanned == earlier + names_in(text[..at])
+  0 <= at <= text.size
+    and is_complete_lines(text[..at])
+    and scanned == earlier + names_in(text[..at])
 }
 
 spec fn repeats(name: [u8], count: Int) -> [List<u8>] { range_list(0, count).map(_ => name) }
@@ -61,7 +63,7 @@ spec fn first_lines(text: [u8], size: Int, count: Int) -> [List<u8>] {
 }
 
 proof fn equal_lines(text: [u8], at: Size, size: Size, count: Size) {
-  require at <= text.size, is_whole_lines(text[..at])
+  require at <= text.size, is_complete_lines(text[..at])
   require every number in 0..count {
     not line_at(text[at..], size, number).is_empty()
       and not line_at(text[at..], size, number).has('\n')
@@ -103,7 +105,7 @@ proof fn can_be_pushed(piece: Piece, precincts: [u32], names: [Text]) {
 
 // A file reads the same if it's cut after any line.
 pub proof fn pieces_join(text: [u8], start: Int, end: Int) {
-  require 0 <= start <= end <= text.size, start == text.size or is_whole_lines(text[..start])
+  require 0 <= start <= end <= text.size, start == text.size or is_complete_lines(text[..start])
   claim scanned_in(text[..end], true)
     == scanned_in(text[..start], true) + scanned_in(text[start..end], start == 0)
 

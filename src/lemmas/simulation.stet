@@ -1,7 +1,7 @@
 // What the simulation's proofs say about sections and spans.
 part of simulation
 
-spec fn places_for(stack: Stack, tally: Tally, layout: Layout, section: Size) -> [Int] {
+spec fn places_at_section(stack: Stack, tally: Tally, layout: Layout, section: Size) -> [Int] {
   opaque
 
   if section == 0 { return layout.piles.map(pile => pile.start) }
@@ -21,27 +21,33 @@ spec fn went_right(
 
   :done(log) = section_run else return true
   section = stack.sections.get(number) else return false
-  own = sweep_from(stack, layout, capacity, section.start, places_for(stack, tally, layout, number))
+  own = sweep_from(
+    stack,
+    layout,
+    capacity,
+    section.start,
+    places_at_section(stack, tally, layout, number),
+  )
   end = section.start + section.part.readable
   own.accepts(section.start, end)
     and sorter.are_true(log.notes, own)
-    and own.places(end) == places_for(stack, tally, layout, number + 1)
+    and own.places(end) == places_at_section(stack, tally, layout, number + 1)
 }
 
 // A sweep that starts where another has got to goes on just as that one does.
-proof fn sweeps_join(whole: Sweep, own: Sweep, end: Int, notes: [Note]) {
-  require whole.origin <= own.origin <= end <= whole.envelopes.size
-  require identical(own, Sweep { ..whole, origin: own.origin, from: whole.places(own.origin) })
-  claim own.places(end) == whole.places(end)
-  claim if own.accepts(own.origin, end) { whole.accepts(own.origin, end) }
-  claim if sorter.are_true(notes, own) { sorter.are_true(notes, whole) }
+proof fn sweeps_join(full: Sweep, own: Sweep, end: Int, notes: [Note]) {
+  require full.origin <= own.origin <= end <= full.envelopes.size
+  require identical(own, Sweep { ..full, origin: own.origin, from: full.places(own.origin) })
+  claim own.places(end) == full.places(end)
+  claim if own.accepts(own.origin, end) { full.accepts(own.origin, end) }
+  claim if sorter.are_true(notes, own) { sorter.are_true(notes, full) }
 
-  prove every at in own.origin..=whole.envelopes.size { own.places(at) == whole.places(at) }
+  prove every at in own.origin..=full.envelopes.size { own.places(at) == full.places(at) }
   prove every note in notes {
     every pass in 0..own.layout.loads.size {
-      every at in own.origin..whole.envelopes.size {
+      every at in own.origin..full.envelopes.size {
         own.fills(pass, at, note.pile, note.tray, note.after)
-          == whole.fills(pass, at, note.pile, note.tray, note.after)
+          == full.fills(pass, at, note.pile, note.tray, note.after)
       }
     }
   }
