@@ -1,5 +1,6 @@
 import random
-import ./helpers { for_each_small_case, made_up_extents, made_up_groups, stack_of }
+import ./helpers { stack_of }
+import ./samples { for_each_small_case, made_up_extents, made_up_groups }
 import ./whole
 
 // The groups are written as in "ab c".

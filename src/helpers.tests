@@ -1,7 +1,8 @@
-// Writes a small stack as text, with a letter from a to z for each precinct and ? for an unreadable
-// envelope.
-import random
-import ./part { Span }
+// Lets tests write stacks and rules briefly, and converts between the ways of writing a stack:
+// - *Envelopes* have each one's precinct number, or none if it's unreadable.
+// - *Letters* have one from a to z for each envelope's precinct, or ? if it's unreadable.
+// - *Scan lines* have each envelope's precinct name, or ? if it's unreadable.
+import ./part
 import ./passes { BinNumber, Rule }
 import ./stack { Stack, Tally }
 
@@ -45,6 +46,10 @@ pub fn letters_of(stack: Stack) -> Text {
   letters
 }
 
+pub fn scan_lines(envelopes: [Size?], name_of: fn(Size) -> Text) -> List<Text> {
+  envelopes.map(envelope => envelope.map(name_of) else "?")
+}
+
 pub fn tally_of(stack: Stack) -> Tally { stack.tally(List.filled(stack.precinct_count, 0)).0 }
 
 // There are few precincts, so that a generated stack has several envelopes from each.
@@ -57,66 +62,3 @@ pub fn spell(envelopes: [Envelope]) -> Text {
 }
 
 pub fn all_to(bin: BinNumber) -> Rule { Rule { first_count: 0, first_bin: bin, other_bin: bin } }
-
-// Makes up a stack from stretches that are shuffled, sorted, reversed or from one precinct.
-pub fn made_up(edit rng: random.Rng, size: Size, precincts: Size) -> List<Size?> {
-  unreadable_share = [0.0, 0.005, 0.3][rng.below(3)]
-  var envelopes = List<Size?>()
-  while envelopes.size < size {
-    left = size - envelopes.size
-    var stretch = List.filled_by(min(1 + rng.below(2 * size), left), _ => rng.below(precincts))
-    match rng.below(6) {
-      0 | 1 => stretch.sort()
-      2 => stretch.sort_by_int(precinct => -precinct)
-      3 => stretch.fill(rng.below(precincts))
-      else => {}
-    }
-
-    for precinct in stretch {
-      envelopes.push(if rng.chance(unreadable_share) { none } else { precinct })
-    }
-  }
-
-  envelopes
-}
-
-// Makes up extents that come roughly in order, so that sequences often run on between groups.
-pub fn made_up_extents(edit rng: random.Rng, precincts: Size) -> List<Span> {
-  (drift, length) = (1 + rng.below(12), 1 + rng.below(8))
-  List.filled_by(precincts, precinct => {
-    if rng.chance(0.1) { return Span { start: 0, end: 0 } }
-
-    // Each precinct has its own remainder, so that no two have an envelope at one position.
-    start = (precinct + rng.below(drift)) * precincts + precinct
-    Span { start, end: start + rng.below(length) * precincts + 1 }
-  })
-}
-
-// Returns where each group ends.
-pub fn made_up_groups(edit rng: random.Rng, precincts: Size, largest: Size) -> List<Size> {
-  var groups = List<Size>(), end = 0
-  while end < precincts {
-    end = min(end + 1 + rng.below(largest), precincts)
-    groups.push(end)
-  }
-
-  groups
-}
-
-// Calls `check` with every way that the precincts' extents can overlap, in every grouping.
-pub fn for_each_small_case(precincts: Size, check: fn([Span], [Size])) {
-  for choices in 0..precincts.pow(2 * precincts) {
-    envelopes = List.filled_by(2 * precincts, at => choices / precincts.pow(at) % precincts)
-    if envelopes.any(precinct => envelopes.count(other => other == precinct) != 2) { continue }
-    extents = List.filled_by(precincts, precinct => {
-      (some(first), some(last)) = (envelopes.find(precinct), envelopes.find_last(precinct))
-        else panic("each precinct has two envelopes")
-      Span { start: first, end: last + 1 }
-    })
-
-    for cuts in 1 << (precincts - 1)..1 << precincts {
-      ends = List<Size>.filled_by(precincts, precinct => precinct + 1)
-      check(extents, ends.filter(end => (cuts & (1 << (end - 1))) != 0))
-    }
-  }
-}

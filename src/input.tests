@@ -1,6 +1,7 @@
 import random
 import system { FakeDisk }
-import ./helpers { envelopes_of, letters_of, made_up }
+import ./helpers { envelopes_of, letters_of, scan_lines }
+import ./samples { made_up }
 
 with Fs, Disk, FileInfo, FileControl = FakeDisk.new()
 
@@ -12,7 +13,7 @@ fn read_in(count: Size, text: Str, take requested: Order? = none) -> Scan {
 test "a scan is the same in any number of pieces" (seed: u32) {
   var rng = random.new(seed)
   envelopes = made_up(edit rng, rng.below(200), 1 + rng.below(30))
-  lines = envelopes.map(envelope => envelope.map(precinct => "{precinct}") else "?")
+  lines = scan_lines(envelopes, precinct => "{precinct}")
   scan = read_in(1 + rng.below(9), lines.join("\n"))
 
   present = Set.of(envelopes.filter_map(envelope => envelope)).keys().sorted()

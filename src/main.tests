@@ -2,10 +2,11 @@
 import random
 import sim
 import server/scenarios { CommandResult, run_command, start_command, write_file }
-import ./helpers { Envelope, made_up, made_up_groups, spell }
+import ./helpers { Envelope, scan_lines, spell }
 import ./operator
 import ./passes { Machine }
 import ./plain
+import ./samples { made_up, made_up_groups }
 
 fn with_tool(scene: fn()) {
   files = [("scan", "10\r\n9\r\n?\r\n2"), ("order", "10\n9\n5\n2\n"), ("twice", "9\n10\n9\n")]
@@ -197,7 +198,7 @@ test "following the by-hand list takes out just the unreadable envelopes" with s
 
 fn expect_plain_plan(envelopes: [Size?], precincts: Size, machine: Machine) {
   names = List.filled_by(precincts, precinct => "P{precinct}")
-  lines = envelopes.map(envelope => if envelope is some(precinct) { names[precinct] } else { "?" })
+  lines = scan_lines(envelopes, precinct => names[precinct])
   write_file("order", names.join("\n"))
   write_file("scan", lines.join("\n"))
 
@@ -497,8 +498,7 @@ fn allowed_orders(groups: [List<Text>]) -> List<List<Text>> {
 test "a plan with groups is the plain version's, for the order that the rules choose" (seed: u32)
     with scenarios {
   var rng = random.new(seed), listed = List.filled_by(1 + rng.below(7), precinct => "P{precinct}")
-  scanned = made_up(edit rng, rng.below(16), listed.size)
-    .map(envelope => envelope.map(precinct => listed[precinct]) else "?")
+  scanned = scan_lines(made_up(edit rng, rng.below(16), listed.size), precinct => listed[precinct])
   rng.shuffle(edit listed)
   ends = made_up_groups(edit rng, listed.size, 4)
   groups = List.filled_by(ends.size, at => copy listed[(ends.get(at - 1) else 0)..ends[at]])

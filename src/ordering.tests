@@ -1,5 +1,5 @@
 import random
-import ./helpers { for_each_small_case, made_up_extents, made_up_groups }
+import ./samples { for_each_small_case, made_up_extents, made_up_groups }
 import ./whole
 
 // fewest.tests compares that count with a search through every order.

@@ -1,6 +1,7 @@
 // `make` panics if its plan fails the simulation, so each of these tests checks that too.
 import random
-import ./helpers { Envelope, made_up, precinct_count, spell, stack_from, stack_of }
+import ./helpers { Envelope, precinct_count, spell, stack_from, stack_of }
+import ./samples { made_up }
 
 fn plan_for(letters: Str, bins: Int, capacity: Int = 2) -> Plan {
   make(stack_of(letters, precinct_count), Machine { bins, capacity })

@@ -1,7 +1,8 @@
 import random
 import unicode
 import ./block
-import ./helpers { envelopes_of, letters_of, made_up }
+import ./helpers { envelopes_of, letters_of, scan_lines }
+import ./samples { made_up }
 
 fn order_of(lines: [Str]) -> Order {
   var order = Order.new()
@@ -112,10 +113,7 @@ fn read_in_pieces(text: [u8], piece_size: Size) -> Reading {
     return :bad(line)
   }
 
-  :names(
-    envelopes_of(scan.stack)
-      .map(envelope => envelope.map(precinct => scan.names[precinct]) else "?")
-  )
+  :names(scan_lines(envelopes_of(scan.stack), precinct => scan.names[precinct]))
 }
 
 fn made_up_text(edit rng: random.Rng, size: Size) -> List<u8> {
@@ -123,9 +121,10 @@ fn made_up_text(edit rng: random.Rng, size: Size) -> List<u8> {
   (ending, spaced_share) = (["\n", "\r\n"][rng.below(2)], [0.0, 0.05][rng.below(2)])
   var text = List<u8>()
   if rng.chance(0.2) { text.extend(byte_order_mark) }
-  for envelope in made_up(edit rng, size, precincts) {
+  envelopes = made_up(edit rng, size, precincts)
+  for line in scan_lines(envelopes, precinct => precinct.zero_pad(digits)) {
     if rng.chance(spaced_share) { text.push(' ') }
-    text.extend(envelope.map(precinct => precinct.zero_pad(digits)) else "?")
+    text.extend(line)
     if rng.chance(spaced_share) { text.push('\t') }
     text.extend(ending)
   }

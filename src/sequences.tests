@@ -1,5 +1,6 @@
 import random
-import ./helpers { Envelope, made_up, precinct_count, spell, stack_from, stack_of }
+import ./helpers { Envelope, precinct_count, spell, stack_from, stack_of }
+import ./samples { made_up }
 
 // Returns the letters of each sequence that `find` describes, from front to back.
 fn found_in(letters: Str) -> List<Text> {

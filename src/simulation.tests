@@ -1,8 +1,9 @@
 import random
-import ./helpers { all_to, made_up, stack_from, stack_of, tally_of }
+import ./helpers { all_to, stack_from, stack_of, tally_of }
 import ./passes { Emptying }
 import ./plain
 import ./plan
+import ./samples { made_up }
 
 const small_machine = Machine { bins: 2, capacity: 2 }
 

@@ -1,5 +1,6 @@
 import random
-import ./helpers { envelopes_of, made_up, stack_from, stack_of, tally_of }
+import ./helpers { envelopes_of, stack_from, stack_of, tally_of }
+import ./samples { made_up }
 
 test "a stack gives back what was pushed" (seed: u32, part_size: u8) {
   var rng = random.new(seed)
