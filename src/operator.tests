@@ -6,55 +6,85 @@ import ./passes { Machine }
 // Each envelope is its precinct's name, or "?".
 pub data Floor { stack: List<Text>, review_pile: List<Text> = [], passes: Int = 0 }
 
-// What the instructions for a pass have said so far.
-data Pass {
-  fed: List<Text> = [],
-  assignments: Map<Text, Text> = Map(),
-  emptyings: Map<Int, Text> = Map(),
+type Step =
+  | feed(Pass)
+  | restack(list: Text, size: Int)
+  | empty_review_bin
+  | take_by_hand(first: Int, last: Int)
+  | count(stacked: Int, reviewed: Int, total: Int)
+
+// `assignments` is by precinct, and `emptyings` by how many envelopes have been fed. Both have the
+// plan's own words.
+data Pass { size: Int, assignments: Map<Text, Text> = Map(), emptyings: Map<Int, Text> = Map() }
+
+// Returns what the plan says to do, from the top.
+fn steps_in(printed: Str) -> List<Step> {
+  var steps = List<Step>(), heading = ""
+  for line in printed.lines() {
+    if line.starts_with("    ") {
+      add_instruction(edit steps, heading, line.trim())
+      continue
+    }
+
+    words = line.words().list()
+    heading = words.first() else ""
+    if heading == "Pass" {
+      steps.push(:feed(Pass { size: number(words[5]) }))
+    } else if line == "  Empty the review bin onto the review pile" {
+      steps.push(:empty_review_bin)
+    } else if heading == "Count" {
+      steps.push(:count(number(words[1]), number(words[6]), last_number(line)))
+    }
+  }
+
+  steps
+}
+
+// `heading` is the first word of the heading that the line is under.
+fn add_instruction(edit steps: List<Step>, heading: Str, line: Str) {
+  words = line.words().list()
+  if heading == "Take" {
+    return steps.push(:take_by_hand(number(words[1]), last_number(line)))
+  }
+
+  (subject, some(detail)) = line.cut_text(": ") else panic("{line}")
+  if heading == "Restack" {
+    return steps.push(:restack(subject, number(words[words.size - 2])))
+  }
+
+  some(:feed(pass)) = edit steps.last() else panic("{line}")
+  match heading {
+    "Assign" => pass.assignments[subject] = detail
+    "Empty" => pass.emptyings[last_number(subject)] = detail
+    else => panic("{line}")
+  }
 }
 
 // Follows the plan, and fails the test if a bin is jammed or overflows, or a count is wrong.
 pub fn follow(printed: Str, take scanned: List<Text>, machine: Machine) -> Floor {
-  var floor = Floor { stack: scanned }, pass = Pass {}, heading = ""
+  var floor = Floor { stack: scanned }
   var piles = Map<Text, List<Text>>()  // Every bin and tray, by names such as "bin 2".
-  for line in printed.lines() {
-    words = line.words().list()
-    if line.starts_with("    ") {
-      (subject, detail) = line.trim().cut_text(": ")
-      match heading[..] {
-        "Assign" => pass.assignments[subject] = detail else panic("{line}")
-        "Empty" => pass.emptyings[last_number(subject)] = detail else panic("{line}")
-        "Restack" => {
-          restacked = take_piles(subject, edit piles)
-          expect restacked.size == number(words[words.size - 2])
-          floor.stack.append(restacked)
-        }
-        "Take" => {
-          first = number(words[1])
-          for _ in first..=last_number(line) {
-            floor.review_pile.push(floor.stack.remove(first - 1))
-          }
-        }
-        else => panic("{line}")
+  for step in steps_in(printed) {
+    match step {
+      :feed(pass) => {
+        expect floor.stack.size == pass.size
+        piles = feed(edit floor, pass, machine)
+        floor.passes += 1
       }
-
-      continue
-    }
-
-    heading = words.first() else ""
-    if heading == "Pass" {
-      expect floor.stack.size == number(words[5])
-      pass = Pass { fed: replace(edit floor.stack, []) }
-      floor.passes += 1
-    } else if heading == "Restack" {
-      piles = feed(pass, machine, edit floor.review_pile)
-    } else if line == "  Empty the review bin onto the review pile" {
-      floor.review_pile.append(take_piles("review bin", edit piles))
-    } else if heading == "Count" {
-      expect piles.is_empty()
-      expect floor.stack.size == number(words[1]) and floor.review_pile.size == number(words[6])
-      expect floor.stack.size + floor.review_pile.size == scanned.size
-      expect last_number(line) == scanned.size
+      :restack(list, size) => {
+        restacked = take_piles(list, edit piles)
+        expect restacked.size == size
+        floor.stack.append(restacked)
+      }
+      :empty_review_bin => floor.review_pile.append(take_piles("review bin", edit piles))
+      :take_by_hand(first, last) => for _ in first..=last {
+        floor.review_pile.push(floor.stack.remove(first - 1))
+      }
+      :count(stacked, reviewed, total) => {
+        expect piles.is_empty()
+        expect floor.stack.size == stacked and floor.review_pile.size == reviewed
+        expect stacked + reviewed == scanned.size and total == scanned.size
+      }
     }
   }
 
@@ -70,27 +100,24 @@ pub fn follow_with_rejects(
   edit rng: random.Rng,
 ) -> (List<Text>, List<Text>) {
   var stack = scanned.filter(envelope => envelope != "?"), rejects = List<Text>()
-  for paragraph in printed.split_text("\n\n") {
-    (feeding, some(restacking)) = paragraph.cut_text("  Restack") else continue
-    var assignments = Map<Text, Text>(), piles = Map<Int, List<Text>>()
-    for line in feeding.lines() {
-      if line.trim().cut_text(": ") is (name, some(bin)) { assignments[name] = bin }
-    }
+  var piles = Map<Int, List<Text>>()  // All that each bin has had, with what went into its trays.
+  for step in steps_in(printed) {
+    match step {
+      :feed(pass) => {
+        piles.clear()
+        var seen = Map<Text, Int>()
+        for envelope in replace(edit stack, []) {
+          edit pile = if rng.chance(share) {
+            rejects
+          } else {
+            piles.get_or_insert(last_number(next_bin(envelope, pass.assignments, edit seen)), [])
+          }
 
-    var seen = Map<Text, Int>()
-    for envelope in replace(edit stack, []) {
-      edit pile = if rng.chance(share) {
-        rejects
-      } else {
-        piles.get_or_insert(last_number(next_bin(envelope, assignments, edit seen)), [])
+          pile.push(envelope)
+        }
       }
-
-      pile.push(envelope)
-    }
-
-    for line in restacking.lines() {
-      (list, some(_)) = line.cut(':') else continue
-      stack.append(piles.swap_remove(last_number(list)) else [])
+      :restack(list, _) => stack.append(piles.swap_remove(last_number(list)) else [])
+      :empty_review_bin | :take_by_hand(_, _) | :count(_, _, _) => {}
     }
   }
 
@@ -110,10 +137,10 @@ pub fn promised_stack(printed: Str) -> List<Text> {
   stack
 }
 
-// Runs the sorter, and returns what's then in the bins and trays.
-fn feed(pass: Pass, machine: Machine, edit review: List<Text>) -> Map<Text, List<Text>> {
+// Runs the stack through the sorter, and returns what's then in the bins and trays.
+fn feed(edit floor: Floor, pass: Pass, machine: Machine) -> Map<Text, List<Text>> {
   var piles = Map<Text, List<Text>>(), seen = Map<Text, Int>()
-  for position, envelope in pass.fed {
+  for position, envelope in replace(edit floor.stack, []) {
     bin = next_bin(envelope, pass.assignments, edit seen)
     expect bin == "review bin" or 1 <= last_number(bin) <= machine.bins
     expect bin == "review bin" or machine.jammed != last_number(bin)
@@ -127,7 +154,7 @@ fn feed(pass: Pass, machine: Machine, edit review: List<Text>) -> Map<Text, List
       piles[tray] = contents
     } else {
       expect emptying == "review bin onto the review pile"
-      review.append(take_piles("review bin", edit piles))
+      floor.review_pile.append(take_piles("review bin", edit piles))
     }
   }
 
