@@ -16,7 +16,7 @@ test "a layout passes against its own rules" {
   expect check(sample_layout(), machine, pass => sample_rules()[pass]) succeeds
 }
 
-test "it's refused if a rule has another count or another bin" {
+test "a layout is refused if a rule has another count or another bin" {
   var rules = sample_rules()
   match each(0..4) {
     0 => rules[0][1].first_count = each(1, 3)
@@ -28,7 +28,7 @@ test "it's refused if a rule has another count or another bin" {
   expect check(sample_layout(), machine, pass => rules[pass]) fails :wrong_layout
 }
 
-test "it's refused if any pile is too long, comes from itself or has the wrong bin" {
+test "a layout is refused if any pile is too long, comes from itself or has the wrong bin" {
   var damaged = sample_layout()
   number = each(1..damaged.piles.size)
   edit pile = damaged.piles[number]
@@ -41,7 +41,7 @@ test "it's refused if any pile is too long, comes from itself or has the wrong b
   expect check(damaged, machine, pass => sample_rules()[pass]) fails :wrong_layout
 }
 
-test "it's refused if a pile comes through a jammed bin" {
+test "a layout is refused if a pile comes through a jammed bin" {
   jammed = Machine { ..machine, jammed: each(1, 2) }
   expect check(sample_layout(), jammed, pass => sample_rules()[pass]) fails :wrong_layout
 }

@@ -9,7 +9,7 @@ fn expect_written(number: Size) {
 
 test "numbers are written as std writes them" (number: Size) { expect_written(number) }
 
-test "so are those on each side of a power of ten, and the largest" {
+test "numbers on each side of a power of ten, and the largest, are written as std writes them" {
   expect_written(10.pow(each(0..=16)) - each(0, 1))
   expect_written(1 << 56)
 }

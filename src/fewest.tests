@@ -52,7 +52,7 @@ test "the count is the true minimum, however a few precincts overlap and are gro
   })
 }
 
-test "so is the count for dozens of precincts" (seed: u32) {
+test "the count is the true minimum for dozens of precincts" (seed: u32) {
   var rng = random.new(seed)
   for _ in 0..10 {
     extents = made_up_extents(edit rng, rng.below(40))

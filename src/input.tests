@@ -67,7 +67,7 @@ test "a file that has become shorter is refused" {
   expect read_pieces(io.open("scan"), 6, each(1, 2), none) fails io.Error { reason: :busy, .. }
 }
 
-test "that counts as a change, even if its size and time end as they began" {
+test "a file that was briefly shorter has changed, even if its size and time end as they began" {
   io.save("scan", "a\nb\n")
   file = io.open("scan")
   expect unless_changed(file, () => read_pieces(file, 6, 2, none)) fails io.Error {
@@ -118,7 +118,7 @@ test "a control character is refused anywhere on a line, unless it's a tab or en
   }
 }
 
-test "that holds for every short line of spaces, tabs, CRs, form feeds and names" {
+test "stray CRs and form feeds are refused on every short line of spaces, tabs and names" {
   (kind, ending, size) = (each(FileKind.all), each("", "\n"), each(1..=4))
   alphabet = [" ", "\t", "\r", "\u{c}", "a", "b", "?"]
   for choices in 0..alphabet.size.pow(size) {

@@ -103,9 +103,11 @@ test "a reader that goes away ends the tool with 141" with scenarios {
   })
 }
 
-fn options_for(machine: Machine) -> Text {
-  options = "-b {machine.bins} -c {machine.capacity}"
-  if machine.jammed is some(bin) { "{options} --jammed {bin}" } else { options }
+fn options_for(machine: Machine, is_whole: Bool) -> Text {
+  var options = "-b {machine.bins} -c {machine.capacity}"
+  if machine.jammed is some(bin) { options.add(" --jammed {bin}") }
+  if is_whole { options.add(" --whole") }
+  options
 }
 
 // Returns a machine that has as many working bins, and a jammed one among them.
@@ -116,8 +118,8 @@ fn with_jam(machine: Machine, edit rng: random.Rng) -> Machine {
 // Has an operator follow the printed plan, and compares the outcome with the order asked for.
 fn expect_plan_works(scanned: List<Text>, order: [Text], machine: Machine) {
   write_file("order", order.join("\n"))
-  for whole in ["", " --whole"] {
-    result = run_command("{options_for(machine)} -o order{whole}", input: scanned.join("\n"))
+  for is_whole in [false, true] {
+    result = run_command("{options_for(machine, is_whole)} -o order", input: scanned.join("\n"))
     expect result.exit_code == 0
 
     floor = operator.follow(result.stdout, scanned, machine)
@@ -128,7 +130,7 @@ fn expect_plan_works(scanned: List<Text>, order: [Text], machine: Machine) {
 
     // The operator is cautioned just if a precinct is split, and any other plan survives rejects.
     has_caution = result.stdout.contains("\nCaution: ")
-    if whole != "" {
+    if is_whole {
       expect_promise_kept(result.stdout, scanned, floor.stack)
     } else if not has_caution {
       expect_survives_rejects(result.stdout, scanned, floor.stack)
@@ -202,10 +204,10 @@ fn expect_plain_plan(envelopes: [Size?], precincts: Size, machine: Machine) {
   write_file("order", names.join("\n"))
   write_file("scan", lines.join("\n"))
 
-  for whole in ["", " --whole"] {
-    wanted = CommandResult { stdout: plain.report(envelopes, names, machine, whole != "") }
+  for is_whole in [false, true] {
+    wanted = CommandResult { stdout: plain.report(envelopes, names, machine, is_whole) }
     for order in ["", " -o order"] {
-      expect run_command("scan {options_for(machine)}{order}{whole}") == wanted
+      expect run_command("scan {options_for(machine, is_whole)}{order}") == wanted
     }
   }
 }
@@ -222,7 +224,7 @@ test "the plan is the plain version's, word for word" (seed: u32) with scenarios
   })
 }
 
-test "so is the plan for a long stack" with scenarios {
+test "the plan for a long stack is the plain version's, word for word" with scenarios {
   set_time_limit(120s)
   (seed, precincts, capacity) = each((1, 1, 400), (2, 40, 2), (3, 200, 400), (4, 3000, 7))
   var rng = random.new(seed)
@@ -291,7 +293,7 @@ test "with no readable envelope, there's no final stack to list" with scenarios 
   })
 }
 
-test "in any order, precincts that are already together take no pass" with scenarios {
+test "with --any-order, precincts that are already together take no pass" with scenarios {
   with_tool(() => {
     input = "Oak\nOak\n?\nPine\nAsh\n?\n?\nAsh\nElm\n"
     result = run_command("--bins 2 --capacity 3 --whole --any-order", input: input)
@@ -517,7 +519,7 @@ test "a plan with groups is the plain version's, for the order that the rules ch
   wanted = if best.0 < plans[0].0 { plans.filter(each => each.1 == best.1) } else { [plans[0]] }
   with_tool(() => {
     write_file("order", groups.map(group => group.join("\t")).join("\n"))
-    arguments = "{options_for(machine)} -o order --whole"
+    arguments = "{options_for(machine, is_whole: true)} -o order"
     result = run_command(arguments, input: scanned.join("\n"))
     expect wanted.any(each => result == CommandResult { stdout: each.2 })
 
@@ -563,7 +565,7 @@ test "a plan steps over a jammed bin, and keeps the painted numbers" with scenar
   })
 }
 
-test "a split precinct steps over it too, in a requested order" with scenarios {
+test "a split precinct steps over a jammed bin, in a requested order" with scenarios {
   with_tool(() => {
     write_file("order", "Pine\nOak\nElm\n")
     input = "Oak\nElm\nPine\nOak\nOak\nPine\nElm\n"
@@ -722,7 +724,7 @@ test "--jammed has to name just one of the bins" with scenarios {
   })
 }
 
-test "any other option can be repeated" with scenarios {
+test "an option other than --jammed can be repeated, and takes its last value" with scenarios {
   with_tool(() => {
     expect run_command("scan -b 2 -c 1 --jammed 3 -b 4 -c 5").stdout
       .contains("Sorter: 4 bins and a review bin, each holding 5 envelopes; bin 3 is jammed\n")
@@ -792,7 +794,7 @@ test "envelopes are taken by hand from the back, so that the other places don't 
   })
 }
 
-test "a run is taken together, and its places still count from the front" with scenarios {
+test "a run of unreadable envelopes is taken together, counting from the front" with scenarios {
   with_tool(() => {
     result = run_command("-b 2 -c 2 --jammed 1", input: "?\n?\nA\n?\nB\n?\n?\n?\n")
     expect result == CommandResult {
@@ -897,7 +899,7 @@ test "a plan that splits a precinct has a caution" with scenarios {
   })
 }
 
-test "a plan that happens to split none has no caution" with scenarios {
+test "a plan that happens to split no precinct has no caution" with scenarios {
   with_tool(() => {
     result = run_command("-b 3 -c 9 --jammed 2", input: "C\nB\nA\n")
     expect result == CommandResult {

@@ -18,7 +18,7 @@ test "the order is allowed and has the fewest sequences, however a few precincts
   for_each_small_case(each(1..=4), expect_best)
 }
 
-test "so does the order for hundreds of precincts, in small groups or large" (seed: u32) {
+test "the order is allowed and has the fewest sequences, for hundreds of precincts" (seed: u32) {
   var rng = random.new(seed)
   for largest in [2, 4, 8, 30, 300] {
     extents = made_up_extents(edit rng, rng.below(300))

@@ -55,7 +55,7 @@ test "one working bin is only enough for an ordered stack" {
   expect make(stack_of("aba"), machine) fails radix.TooFewBins {}
 }
 
-test "it's also enough for whole precincts that may stay as they lie" {
+test "one working bin is enough for whole precincts that may stay as they lie" {
   machine = Machine { bins: 2, capacity: 2, jammed: each(1, 2) }
   var scanned = Scan { names: ["a", "b"], stack: stack_of("bba", 2) }
   expect make_whole(edit scanned, [1, 2], machine) fails radix.TooFewBins {}
@@ -98,7 +98,7 @@ test "the simulation accepts the plan for every short stack, in one section or s
   }
 }
 
-test "it accepts one in which a split precinct lies across every carry" {
+test "the simulation accepts a plan in which a split precinct lies across every carry" {
   bins = each(2, 3, 5)
   reversed = List<Size?>.filled_by(260, at => 259 - at)
   envelopes = reversed + reversed[..259]
@@ -107,7 +107,7 @@ test "it accepts one in which a split precinct lies across every carry" {
   expect_accepted(envelopes, 260, each(7, 260), Machine { bins, capacity: 3 })
 }
 
-test "it accepts the plan for a made-up stack, wherever that's cut" (seed: u32) {
+test "the simulation accepts the plan for a made-up stack, wherever that's cut" (seed: u32) {
   var rng = random.new(seed)
   precincts = 1 + rng.below([4, 40, 400][rng.below(3)])
   machine = Machine { bins: 2 + rng.below(4), capacity: 1 + rng.below(50) }

@@ -22,7 +22,7 @@ test "precincts are numbered in the requested order" {
   expect letters_of(scan.stack) == "c?ac"
 }
 
-test "with no order, they're numbered in natural order" {
+test "with no order, precincts are numbered in natural order" {
   scan = scan_of(["10", "9", "?", "10", "2"])
   expect scan.names == ["2", "9", "10"]
   expect letters_of(scan.stack) == "cb?ca"
@@ -143,7 +143,7 @@ test "a scan reads as it does line by line, wherever it's cut" (seed: u32) {
   expect read_in_pieces(text, 1 + rng.below([10, 20_000][rng.below(2)])) == read_plainly(text)
 }
 
-test "so does one that fills several blocks" {
+test "a scan that fills several blocks reads as it does line by line" {
   var rng = random.new(each(1..=6))
   text = made_up_text(edit rng, 3 * block.most_codes)
   expect read_in_pieces(text, 1 << 16) == read_plainly(text)

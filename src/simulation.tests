@@ -123,7 +123,7 @@ test "made-up rules are accepted just if they sort the stack" (seed: u32) {
   }
 }
 
-test "so is a real plan with one rule changed" (seed: u32) {
+test "a real plan with one rule changed is accepted just if it sorts the stack" (seed: u32) {
   var rng = random.new(seed)
   precincts = 2 + rng.below(40)
   machine = Machine { bins: 2 + rng.below(3), capacity: 1 + rng.below(30) }
