@@ -1,6 +1,5 @@
 // These tests run the real main on a simulated machine.
 import random
-import sim
 import server/scenarios { CommandResult, run_command, start_command, write_file }
 import ./helpers { Envelope, scan_lines, spell }
 import ./operator
@@ -8,37 +7,9 @@ import ./passes { Machine }
 import ./plain
 import ./samples { made_up, made_up_groups }
 
-fn with_tool(scene: fn()) {
+pub fn with_tool(scene: fn()) {
   files = [("scan", "10\r\n9\r\n?\r\n2"), ("order", "10\n9\n5\n2\n"), ("twice", "9\n10\n9\n")]
   scenarios.run(main, autostart: false, files: files.map(x => (x.0, x.1.bytes)), scene)
-}
-
-test "the scan can be a file or standard input" with scenarios {
-  with_tool(() => {
-    result = run_command("scan --bins 3 --capacity 5")
-    expect result.exit_code == 0 and result.stderr == ""
-    expect result.stdout.contains("    2: bin 1\n    9: bin 2\n    10: bin 3\n    ?: review bin\n")
-    expect run_command("-b 3 -c 5", input: "10\n9\n?\n2\n") == result
-    expect run_command("- -b 3 -c 5", input: "10\n9\n?\n2\n") == result
-  })
-}
-
-test "the requested order replaces the natural one" with scenarios {
-  with_tool(() => {
-    expect run_command("scan -b 2 -c 5").stdout.contains("Plan: 2 passes")
-    expect run_command("scan -b 2 -c 5 --order order").stdout.contains("Plan: 0 passes")
-  })
-}
-
-test "an order file's lines are read as a scan's are" with scenarios {
-  with_tool(() => {
-    wanted = run_command("scan -b 2 -c 5 -o order")
-    write_file("order", "\u{feff}10\r\n 9\t\r\n2")
-    expect run_command("scan -b 2 -c 5 -o order") == wanted
-
-    write_file("order", "10\n\n9\n2\n")
-    expect run_command("scan -b 2 -c 5 -o order") == refusal(1, "order, line 2: the line is blank")
-  })
 }
 
 test "an empty scan needs nothing done" with scenarios {
@@ -56,28 +27,8 @@ test "an empty scan needs nothing done" with scenarios {
   })
 }
 
-fn refusal(exit_code: u8, message: Str) -> CommandResult {
+pub fn refusal(exit_code: u8, message: Str) -> CommandResult {
   CommandResult { exit_code, stderr: "trips: {message}\n" }
-}
-
-test "a bad line is named, and no plan is printed" with scenarios {
-  with_tool(() => {
-    expect run_command("-b 2 -c 5", input: "1\n\n2\n")
-      == refusal(1, "standard input, line 2: the line is blank")
-    expect run_command("-b 2 -c 5 -o order", input: "9\n7\n")
-      == refusal(1, "standard input, line 2: precinct 7 isn't in the requested order")
-    expect run_command("scan -b 2 -c 5 -o twice")
-      == refusal(1, "twice, line 3: precinct 9 is listed twice")
-  })
-}
-
-test "an invisible character doesn't make a precinct of its own" with scenarios {
-  with_tool(() => {
-    expect run_command("-b 2 -c 5", input: "\u{feff}Oak\nElm\n" + "\u{feff}?\nElm\n")
-      == refusal(1, "standard input, line 3: the line has the invisible character U+FEFF")
-    expect run_command("-b 2 -c 5", input: "Elm\nOak\nElm\u{a0}\n")
-      == refusal(1, "standard input, line 3: the line has the invisible character U+00A0")
-  })
 }
 
 test "a missing file or an impossible machine is refused" with scenarios {
@@ -469,20 +420,6 @@ test "a sequence runs on from one group into the next" with scenarios {
   })
 }
 
-test "a group needs --whole, can't repeat a name, and can't be in a scan" with scenarios {
-  with_tool(() => {
-    write_file("order.txt", "Oak\nAsh\tElm\n")
-    expect run_command("--bins 2 --capacity 3 --order order.txt", input: "Elm\nAsh\n")
-      == refusal(1, "order.txt, line 2: the line names several precincts, which needs --whole")
-
-    write_file("order.txt", "Ash\tElm\nOak\tAsh\n")
-    expect run_command("--bins 2 --capacity 3 --whole --order order.txt", input: "Elm\nAsh\n")
-      == refusal(1, "order.txt, line 2: precinct Ash is listed twice")
-    expect run_command("-b 2 -c 3 --whole", input: "Ash\tElm\n")
-      == refusal(1, "standard input, line 1: the line isn't UTF-8, or has a control character")
-  })
-}
-
 // Returns every order that the groups allow, with the listed one first.
 fn allowed_orders(groups: [List<Text>]) -> List<List<Text>> {
   group = groups.first() else return [[]]
@@ -817,56 +754,6 @@ test "a run of unreadable envelopes is taken together, counting from the front" 
   })
 }
 
-test "a CR that doesn't end its line is refused, and so is a form feed" with scenarios {
-  problem = "the line isn't UTF-8, or has a control character"
-  with_tool(() => {
-    write_file("order", "Ash\t\rElm\tOak\r")
-    expect run_command("-b 2 -c 9 --whole -o order", input: "Oak\nAsh\nElm\n")
-      == refusal(1, "order, line 1: {problem}")
-    for line in ["Elm\u{c}", "\rElm"] {
-      expect run_command("-b 2 -c 2", input: "Elm\n{line}\nElm\n")
-        == refusal(1, "standard input, line 2: {problem}")
-    }
-  })
-}
-
-test "a CR is ignored if only spaces, tabs and CRs follow it" with scenarios {
-  with_tool(() => {
-    write_file("order", "Ash\t\r\nElm\tOak\r\n")
-    result = run_command("-b 2 -c 9 --whole -o order", input: "Oak\r\r\n Ash\r \nElm\r")
-    expect result == CommandResult {
-      stdout: """
-        Stack: 3 envelopes, 3 precincts, 0 unreadable
-        Sorter: 2 bins and a review bin, each holding 9 envelopes
-        Plan: 1 pass, for 2 ordered sequences
-
-        Each precinct's sequence, numbered in base 2
-          Ash: 1 envelope, all in 0
-          Elm: 1 envelope, all in 0
-          Oak: 1 envelope, all in 1
-
-        Pass 1 of 1: feed 3 envelopes, front first
-          Assign the bins
-            Ash: bin 1
-            Elm: bin 1
-            Oak: bin 2
-          Restack from front to back, keeping the order of arrival
-            bin 1: 2 envelopes
-            bin 2: 1 envelope
-          Count 3 in the stack + 0 in review = 3
-
-        The final stack, from front to back
-          Ash: envelope 1
-          Elm: envelope 2
-          Oak: envelope 3
-
-        A simulated run of this plan ended with the precincts in order.
-
-        """,
-    }
-  })
-}
-
 test "a plan that splits a precinct has a caution" with scenarios {
   with_tool(() => {
     result = run_command("-b 3 -c 9", input: "B\nC\nA\nB\n")
@@ -937,50 +824,5 @@ test "a plan that happens to split no precinct has no caution" with scenarios {
 
         """,
     }
-  })
-}
-
-// Replaces a file just before each of the tool's file operations in turn.
-test "a file that changes is refused, or else the plan is for just one version of it"
-    with scenarios {
-  path = each("scan", "order")
-
-  // The padding makes a file take several reads.
-  lines = ["a", "b", "c", "d"].map(name => name.pad_end(5000) + "\n")
-  first = lines.join("")
-  second = each(
-    lines.reversed().join(""),
-    first + "e\n",
-    lines[..3].join(""),
-    "",
-    " " + first[..first.size - 1],
-    "\n".repeat(first.size),
-  )
-  with_tool(() => {
-    arguments = "scan -b 2 -c 5 -o order"
-    write_file("scan", "b\na\nc\n")
-    write_file("order", "a\nb\nc\nd\ne\n")
-    write_file(path, second)
-    for_second = run_command(arguments)
-    write_file(path, first)
-    for_first = run_command(arguments)
-
-    var results = List<CommandResult>()
-    for operation in 1..100 {
-      write_file(path, first)
-      (result, change) = sim.pause_at_file_operation(
-        operation,
-        1m,
-        () => run_command(arguments),
-        _ => write_file(path, second),
-      )
-      results.push(result)
-      if change is none { break }
-    }
-
-    // The change comes before the reading, then during it, and then after it.
-    results.dedup()
-    expect results
-      == [for_second, refusal(2, "\"{path}\": it has changed since it was read"), for_first]
   })
 }
