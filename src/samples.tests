@@ -1,6 +1,7 @@
-// Makes up stacks, precincts' extents and groups for tests, at random or in every small way.
+// Makes up stacks, precincts' extents, groups and jams for tests, at random or in every small way.
 import random
 import ./part { Span }
+import ./passes { Machine }
 
 // Makes up a stack from stretches that are shuffled, sorted, reversed or from one precinct.
 pub fn made_up(edit rng: random.Rng, size: Size, precincts: Size) -> List<Size?> {
@@ -63,4 +64,9 @@ pub fn for_each_small_case(precincts: Size, check: fn([Span], [Size])) {
       check(extents, ends.filter(end => (cuts & (1 << (end - 1))) != 0))
     }
   }
+}
+
+// Returns a machine that has as many working bins, and a jammed one among them.
+pub fn with_jam(machine: Machine, edit rng: random.Rng) -> Machine {
+  Machine { ..machine, bins: machine.bins + 1, jammed: 1 + rng.below(machine.bins + 1) }
 }
