@@ -2,9 +2,10 @@
 import cores
 import io
 import system
+import ./name_check { BadLine }
 import ./part { Span }
 import ./reading { is_complete_lines }
-import ./scan { BadLine, Order, Scan, all_scanned, scanned_in }
+import ./scan { Order, Scan, all_scanned, scanned_in }
 
 // A smaller piece wouldn't repay starting a core, and nor would planning for fewer envelopes.
 const smallest_piece = 1 << 20

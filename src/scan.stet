@@ -1,19 +1,16 @@
 // Reads a scan, which has a line for each envelope, and puts its precincts in the requested order.
 import masks
 import parallel
-import unicode
 import ./line_cache { LineCache, line_at }
+import ./name_check { BadLine, Problem, checked_name, trimmed, unreadable_mark }
 import ./part { Code, Part, Span }
 import ./reading { is_named, is_readable, is_complete_lines, name_on, names_in, spells }
 import ./stack { Stack }
 
 part lemmas/scan
 
-const unreadable_mark = "?"
 const unreadable_line = "{unreadable_mark}\n"
 const byte_order_mark = "\u{feff}"
-const leading_space = ascii_set(" \t")
-const trailing_space = ascii_set(" \t\r")
 
 // A precinct's number in the stack is its place in `names`, which is the requested order.
 pub data Scan { names: List<Text>, stack: Stack }
@@ -52,30 +49,6 @@ pub spec fn Scan.is_reordered(self, before: Scan, order: [Int]) -> Bool {
 pub spec fn has_each_index(indexes: [Int], size: Int) -> Bool {
   indexes.size == size and (every index in 0..size { indexes.has(index) }) and every at in 0..size {
     0 <= indexes[at] < size and every other in 0..at { indexes[other] != indexes[at] }
-  }
-}
-
-// What can be wrong with a line of a scan or of an order.
-pub type Problem =
-  | blank
-  | not_text
-  | invisible(Char)
-  | mark_in_order
-  | several_names
-  | repeated(Text)
-  | not_in_order(Text)
-
-Problem is Shown {
-  fn text(self) -> Text {
-    match self {
-      :blank => "the line is blank"
-      :not_text => "the line isn't UTF-8, or has a control character"
-      :invisible(char) => "the line has the invisible character U+{Int(char).hex(4).upper_ascii()}"
-      :mark_in_order => "? stands for an unreadable envelope, and can't be a precinct"
-      :several_names => "the line names several precincts, which needs --whole"
-      :repeated(name) => "precinct {name} is listed twice"
-      :not_in_order(name) => "precinct {name} isn't in the requested order"
-    }
   }
 }
 
@@ -149,32 +122,6 @@ pub spec fn has_no_repeats(names: [Text]) -> Bool {
     every earlier in 0..later { names[earlier] != names[later] }
   }
 }
-
-// Unlike `trim`, this leaves a form feed, or a CR that doesn't end the line, to be refused.
-inline fn trimmed(line: [u8]) -> [u8] {
-  claim result == name_on(line)
-
-  line.trim_end_chars(trailing_space).trim_start_chars(leading_space)
-}
-
-// Names are printed in the plan, so they have to be safe to show on a terminal. One with an
-// invisible character at either end would pass for another name, a ? or a blank. A byte-order mark
-// inside one is where two files were joined without a line ending.
-fn checked_name(name: [u8]) -> Text {
-  if name.is_empty() { fail Problem.blank }
-  text = name.utf8() else fail Problem.not_text
-  for (at, char) in unicode.char_indices(text) {
-    if char.is_unsafe_to_print() { fail Problem.not_text }
-    is_outermost = at == 0 or at + char.utf8_size() == text.size
-    if char == '\u{feff}' or (is_outermost and is_invisible(char)) { fail Problem.invisible(char) }
-  }
-
-  text
-}
-
-fn is_invisible(char: Char) -> Bool { char.is_space() or unicode.is_default_ignorable(char) }
-
-pub data BadLine { number: Int, problem: Problem }
 
 // Some of a scan's lines, with the name that each of their codes stands for.
 pub type Piece {
@@ -443,7 +390,7 @@ fn Reader.look_up(edit self, line: [u8]) -> Code? fails Problem {
 
   name = trimmed(line)
   if name == unreadable_mark.bytes { return none }
-  code = @seen.numbers.get(name.utf8() else fail :not_text) else @add_name(checked_name(name))
+  code = @seen.numbers.get(name.utf8() else fail :not_utf8) else @add_name(checked_name(name))
   @cache.add(line, code)
   code
 }

@@ -48,12 +48,12 @@ test "numbers come out in numeric order, and each envelope keeps its own" (numbe
 
 test "a bad line in a scan is refused" {
   expect scan_of(["a", " "]) fails BadLine { number: 2, problem: :blank }
-  expect scan_of(["a\tb"]) fails BadLine { number: 1, problem: :not_text }
+  expect scan_of(["a\tb"]) fails BadLine { number: 1, problem: :control_character }
   expect scan_of(["b"], order_of(["a"])) fails BadLine { number: 1, problem: :not_in_order("b") }
   expect scan_of(["b"], order_of([])) fails BadLine { number: 1, problem: :not_in_order("b") }
 
   var reader = Reader.new(none, is_first: true)
-  expect reader.add([0xff, '\n']) fails BadLine { number: 1, problem: :not_text }
+  expect reader.add([0xff, '\n']) fails BadLine { number: 1, problem: :not_utf8 }
 }
 
 test "a bad line in an order is refused" {
@@ -80,7 +80,7 @@ test "each name in a group follows the rules for an order's names" {
   expect groups_of(["a\tb", "c\tb"]) fails :repeated("b")
   expect groups_of(["a\t?"]) fails :mark_in_order
   expect groups_of([each("", "\t", " \t \t")]) fails :blank
-  expect groups_of(["a\tb\u{7}c"]) fails :not_text
+  expect groups_of(["a\tb\u{7}c"]) fails :control_character
   expect groups_of(["a\u{a0}\tb"]) fails :invisible('\u{a0}')
   expect groups_of(["a\t\u{feff}b"]) fails :invisible('\u{feff}')
 }
