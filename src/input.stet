@@ -3,9 +3,10 @@ import cores
 import io
 import system
 import ./name_check { BadLine }
+import ./order_file { Order }
 import ./part { Span }
 import ./reading { is_complete_lines }
-import ./scan { Order, Scan, all_scanned, scanned_in }
+import ./scan { Scan, all_scanned, scanned_in }
 
 // A smaller piece wouldn't repay starting a core, and nor would planning for fewer envelopes.
 const smallest_piece = 1 << 20
@@ -48,7 +49,7 @@ pub fn read_scan(path: Path?, take requested: Order?) -> Scan {
     if succeeds and path is none and stdin_holds(text) { result.has_just(scanned_in(text, true)) }
   }
 
-  claim if succeeds and requested is some(order) { result.names == order.names }
+  claim if succeeds and requested is some(order) { result.names == order.precincts.names }
 
   opened = if path is some(named) { some(io.open(named)) } else { io.open_stdin() }
   var order = requested

@@ -56,7 +56,7 @@ fn read_scan(options: Options) -> (Scan, List<Size>) {
   // If an order is asked for, the precincts are just the ones that were read from it, in its order.
   claim if succeeds and options.order is some(file) {
     any input.read_order(path, _) returned order {
-      path == file.path() and result.0.names == order.names
+      path == file.path() and result.0.names == order.precincts.names
     }
   }
 

@@ -3,6 +3,8 @@ import masks
 import parallel
 import ./line_cache { LineCache, line_at }
 import ./name_check { BadLine, Problem, checked_name, trimmed, unreadable_mark }
+import ./name_table { NameTable, has_no_repeats, renumbers }
+import ./order_file { Order }
 import ./part { Code, Part, Span }
 import ./reading { is_named, is_readable, is_complete_lines, name_on, names_in, spells }
 import ./stack { Stack }
@@ -52,77 +54,6 @@ pub spec fn has_each_index(indexes: [Int], size: Int) -> Bool {
   }
 }
 
-// Precincts' names, numbered from 0. If they were read as groups, `groups` has where each ends.
-pub type Order {
-  numbers: Map<Text, u32> = Map(),
-  pub readonly groups: List<Size> = [],
-  pub readonly names: ProofOnly<List<Text>> = proof_only([]),
-}
-  claim @names.size == @numbers.size
-  claim every number in 0..@names.size {
-    entry = @numbers.entry_list()[number]
-    entry.key == @names[number] and entry.value == number
-  }
-
-pub fn Order.new() -> Order { Order {} }
-
-// Reads a line of an order, which names the next precinct.
-pub fn Order.add_line(edit self, line: [u8]) {
-  claim if succeeds {
-    (old @names).is_prefix_of(@names)
-      and @names.size == old @names.size + 1
-      and is_named(@names, old @names.size, name_on(line))
-  }
-
-  bare = trimmed(line)
-  if bare.has('\t') { fail Problem.several_names }
-  @add_name(bare)
-}
-
-// Reads a line of an order that names the next group's precincts, with tabs between them.
-pub fn Order.add_group(edit self, line: [u8]) {
-  names = trimmed(line)
-  if names.is_empty() { fail Problem.blank }
-  for padded in names.split('\t') {
-    bare = padded.trim_chars(" ")
-    if not bare.is_empty() { @add_name(bare) }
-  }
-
-  @groups.push(@numbers.size)
-}
-
-fn Order.add_name(edit self, bare: [u8]) {
-  if bare == unreadable_mark.bytes { fail Problem.mark_in_order }
-  name = checked_name(bare)
-  if @numbers.has(name) { fail Problem.repeated(name) }
-  _ = @number(name)
-}
-
-// Adds the name if it's new.
-fn Order.number(edit self, take name: Text) -> u32 {
-  claim result < @names.size and @names[result] == name
-  claim @names == if (old @numbers).has(name) { old @names } else { old @names + [name] }
-
-  @names = proof_only(if @numbers.has(name) { @names } else { @names + [name] })
-  @numbers.get_or_insert(name, u32(@numbers.size))
-}
-
-fn Order.into_names(take self) -> List<Text> {
-  claim result == @names and has_no_repeats(result)
-
-  var names = List<Text>()
-  for name, _ in take @numbers { names.push(name) }
-  names
-}
-
-pub spec fn has_no_repeats(names: [Text]) -> Bool {
-  opaque
-
-  every later in 0..names.size {
-    every earlier in 0..later { names[earlier] != names[later] }
-  }
-}
-
 // Some of a scan's lines, with the name that each of their codes stands for.
 pub type Piece {
   pub readonly part: Part,
@@ -136,7 +67,7 @@ pub type Piece {
 pub type Reader {
   requested: read Order?,
   pub readonly is_first: Bool,
-  seen: Order = Order.new(),
+  seen: NameTable = NameTable.new(),
   builder: part.Builder = part.Builder.new(),
   cache: LineCache = LineCache.new(),
   line_size: Size = 0,  // The next line is probably as long as the last readable one.
@@ -390,7 +321,7 @@ fn Reader.look_up(edit self, line: [u8]) -> Code? fails Problem {
 
   name = trimmed(line)
   if name == unreadable_mark.bytes { return none }
-  code = @seen.numbers.get(name.utf8() else fail :not_utf8) else @add_name(checked_name(name))
+  code = @seen.get(name.utf8() else fail :not_utf8) else @add_name(checked_name(name))
   @cache.add(line, code)
   code
 }
@@ -398,7 +329,7 @@ fn Reader.look_up(edit self, line: [u8]) -> Code? fails Problem {
 fn Reader.add_name(edit self, take name: Text) -> Code fails Problem {
   claim if succeeds { is_named(@seen.names, result, name) }
 
-  if @requested is some(order) and not order.numbers.has(name) { fail :not_in_order(name) }
+  if @requested is some(order) and not order.precincts.has(name) { fail :not_in_order(name) }
   @seen.number(name)
 }
 
@@ -418,30 +349,31 @@ pub fn Reader.finish(take self) -> Piece fails BadLine {
 // Lays the pieces end to end. They have to have been read with the same `requested`.
 pub fn join(take pieces: List<Piece>, take requested: Order?) -> Scan {
   claim result.has_just(all_scanned(pieces)) and has_no_repeats(result.names)
-  claim if requested is some(wanted) { result.names == wanted.names }
+  claim if requested is some(wanted) { result.names == wanted.precincts.names }
 
   spec given = pieces
   was_requested = requested is not none
-  var order = requested else Order.new(), numbered = List<(Part, List<u32>)>()
-  listed_count = order.numbers.size
-  spec listed = order.names
+  var known = if take requested is some(order) { order.into_precincts() } else { NameTable.new() }
+  var numbered = List<(Part, List<u32>)>()
+  listed_count = known.size()
+  spec listed = known.names
   for done, piece in take pieces {
-    invariant numbered.size == done and listed.is_prefix_of(order.names)
+    invariant numbered.size == done and listed.is_prefix_of(known.names)
     invariant every at in 0..done {
       identical(numbered[at].0, given[at].part)
-        and renumbers(given[at].names, numbered[at].1, order.names)
+        and renumbers(given[at].names, numbered[at].1, known.names)
     }
 
     Piece { part, names, .. } = take piece
-    numbered.push((part, order.number_all(names)))
+    numbered.push((part, known.number_all(names)))
   }
 
-  if was_requested and order.numbers.size > listed_count {
+  if was_requested and known.size() > listed_count {
     panic("a piece was read without the requested order")
   }
 
-  spec unsorted = order.names
-  (names, precincts) = arranged(order.into_names(), was_requested)
+  spec unsorted = known.names
+  (names, precincts) = arranged(known.into_names(), was_requested)
   var stack = Stack.new(names.size)
   for done, (part, numbers) in take numbered {
     invariant spells(all_scanned(given[..done]), names, stack.envelopes, stack.gaps)
@@ -471,15 +403,6 @@ pub fn join(take pieces: List<Piece>, take requested: Order?) -> Scan {
 pub spec fn all_scanned(pieces: [Piece]) -> [List<u8>] {
   last = pieces.last() else return []
   all_scanned(pieces[..pieces.size - 1]) + last.scanned
-}
-
-fn Order.number_all(edit self, take names: List<Text>) -> List<u32> {
-  claim (old @names).is_prefix_of(@names) and renumbers(names, result, @names)
-
-  var numbers = List<u32>()
-  for name in take names { numbers.push(@number(name)) }
-
-  numbers
 }
 
 // Returns the names in their final order, and the place that each has got there.

@@ -84,13 +84,6 @@ proof fn equal_lines(text: [u8], at: Size, size: Size, count: Size) {
   }
 }
 
-// Says whether `numbers` has where each of `names` is in `others`.
-spec fn renumbers(names: [Text], numbers: [u32], others: [Text]) -> Bool {
-  numbers.size == names.size and every at in 0..names.size {
-    numbers[at] < others.size and others[numbers[at]] == names[at]
-  }
-}
-
 proof fn can_be_pushed(piece: Piece, precincts: [u32], names: [Text]) {
   require renumbers(piece.names, precincts, names)
   claim stack.are_distinct(precincts)
