@@ -2,11 +2,12 @@
 import cores
 import io
 import system
+import ./joining { all_scanned }
 import ./name_check { BadLine }
 import ./order_file { Order }
 import ./part { Span }
 import ./reading { is_complete_lines }
-import ./scan { Scan, all_scanned, scanned_in }
+import ./scan { Scan, scanned_in }
 
 // A smaller piece wouldn't repay starting a core, and nor would planning for fewer envelopes.
 const smallest_piece = 1 << 20
@@ -128,7 +129,7 @@ fn read_stream(take stream: io.Reader, take requested: Order?) -> Scan {
   }
 
   if piece.part.readable + piece.part.gaps.size < many_envelopes { cores.at_most(1) }
-  scan.join([piece], requested)
+  joining.join([piece], requested)
 }
 
 // A bad line's number counts from the start of its own piece, until the ones before have been read.
@@ -188,7 +189,7 @@ fn read_pieces(file: io.File, size: Size, count: Size, take requested: Order?) -
     }
   }
 
-  scan.join(pieces, requested)
+  joining.join(pieces, requested)
 }
 
 fn cut_at_lines(file: io.File, size: Size, count: Size) -> List<Span> {

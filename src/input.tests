@@ -86,7 +86,7 @@ fn verdict_on(kind: FileKind, text: Str) -> Verdict {
   {
     if kind is :scan { return :accepted(read_scan("file", none).names, []) }
     order = read_order("file", has_groups: kind is :groups)
-    Verdict.accepted(scan.join([], order).names, order.groups)
+    Verdict.accepted(joining.join([], order).names, order.groups)
   } catch BadFile(bad) {
     Verdict.refused(bad.line.number)
   }

@@ -1,6 +1,5 @@
 // Reads a scan, which has a line for each envelope, and puts its precincts in the requested order.
 import masks
-import parallel
 import ./line_cache { LineCache, line_at }
 import ./name_check { BadLine, Problem, checked_name, trimmed, unreadable_mark }
 import ./name_table { NameTable, has_no_repeats, renumbers }
@@ -57,10 +56,12 @@ pub spec fn has_each_index(indexes: [Int], size: Int) -> Bool {
 // Some of a scan's lines, with the name that each of their codes stands for.
 pub type Piece {
   pub readonly part: Part,
-  names: List<Text>,
+  pub readonly names: List<Text>,
   pub readonly scanned: ProofOnly<List<List<u8>>>,
 }
   claim spells(@scanned, @names, @part.codes, @part.gaps.items) and has_no_repeats(@names)
+
+pub fn Piece.into_contents(take self) -> (Part, List<Text>) { (take @part, take @names) }
 
 // A piece that's being read. `seen` has its precincts so far, numbered by their codes. For
 // proofs, `lines` is the text ahead of `unfinished`, and `scanned` has the names that were on it.
@@ -346,81 +347,8 @@ pub fn Reader.finish(take self) -> Piece fails BadLine {
   }
 }
 
-// Lays the pieces end to end. They have to have been read with the same `requested`.
-pub fn join(take pieces: List<Piece>, take requested: Order?) -> Scan {
-  claim result.has_just(all_scanned(pieces)) and has_no_repeats(result.names)
-  claim if requested is some(wanted) { result.names == wanted.precincts.names }
-
-  spec given = pieces
-  was_requested = requested is not none
-  var known = if take requested is some(order) { order.into_precincts() } else { NameTable.new() }
-  var numbered = List<(Part, List<u32>)>()
-  listed_count = known.size()
-  spec listed = known.names
-  for done, piece in take pieces {
-    invariant numbered.size == done and listed.is_prefix_of(known.names)
-    invariant every at in 0..done {
-      identical(numbered[at].0, given[at].part)
-        and renumbers(given[at].names, numbered[at].1, known.names)
-    }
-
-    Piece { part, names, .. } = take piece
-    numbered.push((part, known.number_all(names)))
-  }
-
-  if was_requested and known.size() > listed_count {
-    panic("a piece was read without the requested order")
-  }
-
-  spec unsorted = known.names
-  (names, precincts) = arranged(known.into_names(), was_requested)
-  var stack = Stack.new(names.size)
-  for done, (part, numbers) in take numbered {
-    invariant spells(all_scanned(given[..done]), names, stack.envelopes, stack.gaps)
-
-    spec before = stack
-    own = numbers.map(number => precincts[number])
-    prove renumbers(given[done].names, numbers, unsorted)
-    proof can_be_pushed(given[done], own, names)
-    spec envelopes = given[done].part.codes.map(code => Size(own[code]))
-    stack.push(part, own)
-    proof reading.spellings_join(
-      all_scanned(given[..done]),
-      given[done].scanned,
-      names,
-      before.envelopes,
-      before.gaps,
-      envelopes,
-      given[done].part.gaps.items,
-      stack.envelopes,
-      stack.gaps,
-    )
-  }
-
-  Scan { names, stack }
-}
-
-pub spec fn all_scanned(pieces: [Piece]) -> [List<u8>] {
-  last = pieces.last() else return []
-  all_scanned(pieces[..pieces.size - 1]) + last.scanned
-}
-
-// Returns the names in their final order, and the place that each has got there.
-fn arranged(take unsorted: List<Text>, was_requested: Bool) -> (List<Text>, List<u32>) {
-  claim renumbers(unsorted, result.1, result.0) and (not was_requested or result.0 == unsorted)
-  claim if has_no_repeats(unsorted) { has_no_repeats(result.0) }
-
-  sorted = if was_requested {
-    List.filled_by(unsorted.size, number => number)
-  } else {
-    by_name(unsorted)
-  }
-
-  rearranged(unsorted, sorted)
-}
-
 // `sorted` has the names' indexes, in their new order.
-fn rearranged(take unsorted: List<Text>, sorted: [Int]) -> (List<Text>, List<u32>) {
+pub fn rearranged(take unsorted: List<Text>, sorted: [Int]) -> (List<Text>, List<u32>) {
   proved require has_each_index(sorted, unsorted.size)
   claim renumbers(unsorted, result.1, result.0) and result.0.size == sorted.size
   claim every at in 0..sorted.size {
@@ -444,35 +372,4 @@ fn rearranged(take unsorted: List<Text>, sorted: [Int]) -> (List<Text>, List<u32
   }
 
   (names, precincts)
-}
-
-// Returns the names' indexes, in the natural order of the names.
-fn by_name(names: [Text]) -> List<Int> {
-  claim has_each_index(result, names.size)
-
-  keys = parallel.map(names, name => natural_key(name))
-  var sorted = List.filled_by(keys.size, index => index)
-  sorted.sort_by(index => keys[index][..])
-  sorted
-}
-
-// Returns bytes that sort as a person would sort the names, with 9 before 10 and 2-9 before 2-10.
-fn natural_key(name: Str) -> List<u8> {
-  var key = List<u8>()
-  for run in name.bytes.chunks_by(byte => byte.is_digit()) {
-    if run[0].is_digit() {
-      // A number sorts where a digit would, then by its length, and then by its digits.
-      digits = run[run.skip(0, "0")..]
-      key.push('0')
-      key.put_be64(u64(digits.size))
-      key.extend(digits)
-    } else {
-      key.extend(run)
-    }
-  }
-
-  // The name itself settles a tie, as between 07 and 7.
-  key.push(0)
-  key.extend(name)
-  key
 }

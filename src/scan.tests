@@ -1,45 +1,10 @@
 import random
 import unicode
 import ./block
-import ./helpers { envelopes_of, letters_of, scan_lines }
+import ./helpers { envelopes_of, scan_lines }
+import ./joining { join, scan_of }
 import ./order_file { order_of }
 import ./samples { made_up }
-
-fn scan_of(lines: [Str], take requested: Order? = none) -> Scan {
-  var reader = Reader.new(requested, is_first: true)
-  for line in lines { reader.add("{line}\n") }
-  join([reader.finish()], requested)
-}
-
-test "precincts are numbered in the requested order" {
-  scan = scan_of(["Elm", " ? ", "Oak Hill\t", "Elm"], order_of(["Oak Hill", "Ash", " Elm"]))
-  expect scan.names == ["Oak Hill", "Ash", "Elm"]
-  expect letters_of(scan.stack) == "c?ac"
-}
-
-test "with no order, precincts are numbered in natural order" {
-  scan = scan_of(["10", "9", "?", "10", "2"])
-  expect scan.names == ["2", "9", "10"]
-  expect letters_of(scan.stack) == "cb?ca"
-}
-
-test "natural order compares numbers by their values, wherever they are" {
-  names = [
-    "0", "00", "2", "2-9", "2-10", "2A", "007", "7", "10", "99999999999999999999",
-    "100000000000000000000", "Ward", "Ward 9", "Ward 10", "ward 1", "Étang",
-  ]
-
-  expect scan_of(names.reversed()).names == names.map(name => "{name}")
-}
-
-test "numbers come out in numeric order, and each envelope keeps its own" (numbers: List<u32>) {
-  lines = numbers.map(number => "{number}")
-  scan = scan_of(lines.map(line => line[..]))
-  expect scan.names == Set.of(numbers).keys().sorted().map(number => "{number}")
-  for position, line in lines {
-    expect envelopes_of(scan.stack)[position].map(precinct => scan.names[precinct]) == line
-  }
-}
 
 test "a bad line in a scan is refused" {
   expect scan_of(["a", " "]) fails BadLine { number: 2, problem: :blank }

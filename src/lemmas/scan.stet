@@ -84,18 +84,6 @@ proof fn equal_lines(text: [u8], at: Size, size: Size, count: Size) {
   }
 }
 
-proof fn can_be_pushed(piece: Piece, precincts: [u32], names: [Text]) {
-  require renumbers(piece.names, precincts, names)
-  claim stack.are_distinct(precincts)
-  claim (every code in piece.part.codes { code < precincts.size })
-    and spells(
-      piece.scanned,
-      names,
-      piece.part.codes.map(code => Size(precincts[code])),
-      piece.part.gaps.items,
-    )
-}
-
 // A file reads the same if it's cut after any line.
 pub proof fn pieces_join(text: [u8], start: Int, end: Int) {
   require 0 <= start <= end <= text.size, start == text.size or is_complete_lines(text[..start])
