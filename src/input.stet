@@ -7,7 +7,8 @@ import ./name_check { BadLine }
 import ./order_file { Order }
 import ./part { Span }
 import ./reading { is_complete_lines }
-import ./scan { Scan, scanned_in }
+import ./scan { Scan }
+import ./scan_reader { Piece, scanned_in }
 
 // A smaller piece wouldn't repay starting a core, and nor would planning for fewer envelopes.
 const smallest_piece = 1 << 20
@@ -109,7 +110,7 @@ fn read_stream(take stream: io.Reader, take requested: Order?) -> Scan {
   }
 
   spec (name, start, end) = (stream.name, stream.position(), stream.end)
-  var input = stream, reader = scan.Reader.new(requested, is_first: true)
+  var input = stream, reader = scan_reader.Reader.new(requested, is_first: true)
   piece = {
     while input.fill(1) > 0 {
       invariant input.name == name and input.end == end and reader.is_sound() and reader.is_first
@@ -133,7 +134,7 @@ fn read_stream(take stream: io.Reader, take requested: Order?) -> Scan {
 }
 
 // A bad line's number counts from the start of its own piece, until the ones before have been read.
-type Outcome = done(scan.Piece) | bad(BadLine)
+type Outcome = done(Piece) | bad(BadLine)
 
 fn read_pieces(file: io.File, size: Size, count: Size, take requested: Order?) -> Scan {
   claim never uses files except [files.read]
@@ -158,7 +159,7 @@ fn read_pieces(file: io.File, size: Size, count: Size, take requested: Order?) -
     }
   }
 
-  var pieces = List<scan.Piece>(), lines = 0
+  var pieces = List<Piece>(), lines = 0
   for done, outcome in take outcomes {
     invariant every text: List<u8> {
       if text.size == size and io.holds(file.name, text) {
@@ -175,7 +176,7 @@ fn read_pieces(file: io.File, size: Size, count: Size, take requested: Order?) -
             + scanned_in(text[span.start..span.end], span.start == 0)
       }
     } by {
-      scan.pieces_join(text, spans[done].start, spans[done].end)
+      scan_reader.pieces_join(text, spans[done].start, spans[done].end)
     }
 
     match take outcome {
@@ -244,14 +245,14 @@ fn line_end(file: io.File, from: Size, size: Size) -> Size {
 }
 
 // Fails with `busy` if the file has become shorter, as an `io.Reader` does.
-fn read_piece(file: io.File, span: Span, requested: Order?) -> scan.Piece {
+fn read_piece(file: io.File, span: Span, requested: Order?) -> Piece {
   claim every text: List<u8> {
     if succeeds and span.start <= span.end <= text.size and io.holds(file.name, text) {
       result.scanned == scanned_in(text[span.start..span.end], span.start == 0)
     }
   }
 
-  var reader = scan.Reader.new(requested, is_first: span.start == 0)
+  var reader = scan_reader.Reader.new(requested, is_first: span.start == 0)
   var buffer = List.filled(chunk_size, u8(0)), at = span.start
   while at < span.end {
     invariant every text: List<u8> {

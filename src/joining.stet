@@ -4,7 +4,8 @@ import ./natural_order { by_name }
 import ./order_file { Order }
 import ./part { Part }
 import ./reading { spells }
-import ./scan { Piece, Scan, rearranged }
+import ./scan { Scan, rearranged }
+import ./scan_reader { Piece }
 import ./stack { Stack }
 
 // Lays the pieces end to end. They have to have been read with the same `requested`.

@@ -1,6 +1,6 @@
 import ./helpers { letters_of }
 import ./order_file { order_of }
-import ./scan { Reader }
+import ./scan_reader { Reader }
 
 pub fn scan_of(lines: [Str], take requested: Order? = none) -> Scan {
   var reader = Reader.new(requested, is_first: true)

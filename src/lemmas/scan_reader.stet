@@ -1,5 +1,5 @@
-// Lemmas about reading lines in bulk, and joining pieces.
-part of scan
+// Lemmas about reading lines in bulk, and a file in pieces.
+part of scan_reader
 
 proof fn more_lines(lines: [u8], rest: [u8], is_first: Bool) {
   require is_complete_lines(lines), not lines.is_empty()
