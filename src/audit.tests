@@ -1,4 +1,4 @@
-import ./helpers { all_to, stack_of, tally_of }
+import ./helpers { all_to, stack_of }
 
 const machine = Machine { bins: 2, capacity: 2 }
 
@@ -9,7 +9,7 @@ fn sample_rules() -> List<List<Rule>> {
 }
 
 fn sample_layout() -> Layout {
-  Layout.new(tally_of(stack_of("dbbabcc", 4)), machine, 2, pass => sample_rules()[pass])
+  Layout.new(stack_of("dbbabcc", 4).tally(), machine, 2, pass => sample_rules()[pass])
 }
 
 test "a layout passes against its own rules" {

@@ -4,7 +4,7 @@
 // - *Scan lines* have each envelope's precinct name, or ? if it's unreadable.
 import ./part
 import ./passes { BinNumber, Rule }
-import ./stack { Stack, Tally }
+import ./stack { Stack }
 
 pub fn stack_of(letters: Str, precincts: Size = 26) -> Stack {
   envelopes =
@@ -49,8 +49,6 @@ pub fn letters_of(stack: Stack) -> Text {
 pub fn scan_lines(envelopes: [Size?], name_of: fn(Size) -> Text) -> List<Text> {
   envelopes.map(envelope => envelope.map(name_of) else "?")
 }
-
-pub fn tally_of(stack: Stack) -> Tally { stack.tally(List.filled(stack.precinct_count, 0)).0 }
 
 // There are few precincts, so that a generated stack has several envelopes from each.
 pub type Envelope = a | b | c | d | e | f | unreadable

@@ -83,7 +83,7 @@ pub fn find(stack: Stack) -> (Sequences, Tally) {
 
   search_limit = search_speedup * stack.sections.sum(section => section.part.run_count())
   marks = walk_by_search(stack, search_limit) catch SearchTooLong {} { walk_by_index(stack) }
-  (tally, passed_by_precinct) = stack.tally(marks)
+  (tally, passed_by_precinct) = stack.tally_with_marks(marks)
   found = place(stack, tally.by_precinct, passed_by_precinct)
   proof walking_sorts(stack.envelopes, found)
   prove every other: Split {

@@ -1,5 +1,5 @@
 import random
-import ./helpers { all_to, stack_from, stack_of, tally_of }
+import ./helpers { all_to, stack_from, stack_of }
 import ./passes { Emptying }
 import ./plain
 import ./plan
@@ -10,7 +10,7 @@ const small_machine = Machine { bins: 2, capacity: 2 }
 // Runs one pass, and returns its emptyings.
 fn follow(letters: Str, rules: [Rule]) -> List<Emptying> {
   stack = stack_of(letters, rules.size)
-  outcome = run(stack, tally_of(stack), small_machine, 1, _ => copy rules)
+  outcome = run(stack, stack.tally(), small_machine, 1, _ => copy rules)
   outcome.handlings[0].emptyings(Span { start: 0, end: letters.size })
 }
 
@@ -39,7 +39,7 @@ test "a jammed bin is noticed, even if just part of a precinct goes there" {
   (stack, jammed) = (stack_of("bab", 2), each(1, 2))
   rules: List<Rule> = [all_to(1), Rule { first_count: 1, first_bin: 2, other_bin: 1 }]
   machine = Machine { bins: 3, capacity: 2, jammed }
-  expect run(stack, tally_of(stack), machine, 1, _ => rules) fails :jammed(bin) and bin == jammed
+  expect run(stack, stack.tally(), machine, 1, _ => rules) fails :jammed(bin) and bin == jammed
 }
 
 test "a readable envelope can't go to review, and an unreadable one can't stay" {
@@ -54,14 +54,14 @@ test "a stack that ends out of order is noticed" {
 }
 
 test "an envelope that was lost or changed is noticed" {
-  tally = tally_of(stack_of("aab", 2))
+  tally = stack_of("aab", 2).tally()
   stack = stack_of(each("ab", "abb", "aabb", "aab?"), 2)
   expect run(stack, tally, small_machine, 1, _ => [all_to(1), all_to(2)]) fails :envelopes_changed
 }
 
 test "a section that starts from the wrong counts is noticed" {
   stack = stack_from([0, 1, 1, 0, 1, 1], 2, 3)
-  var tally = tally_of(stack)
+  var tally = stack.tally()
   tally.by_code[0] = [2, 1]
   expect run(stack, tally, small_machine, 1, _ => [all_to(1), all_to(2)]) fails :envelopes_changed
 }
@@ -94,7 +94,7 @@ fn expect_plain_outcome(envelopes: [Size?], rules: [List<Rule>], machine: Machin
   }
 
   stack = stack_from(envelopes, rules[0].size, 1 + envelopes.size / 3)
-  outcome = run(stack, tally_of(stack), machine, rules.size, pass => rules[pass]) catch fault {
+  outcome = run(stack, stack.tally(), machine, rules.size, pass => rules[pass]) catch fault {
     expect fault == :out_of_order and not restacked.filter_map(envelope => envelope).is_sorted()
     return
   }

@@ -201,9 +201,17 @@ pub spec fn Tally.is_for(self, stack: Stack) -> Bool {
   }
 }
 
+pub fn Stack.tally(self) -> Tally {
+  claim result.is_for(self)
+
+  // Counting never stops for a mark at the very front, so a loop without marks would be no quicker.
+  (tally, _) = @tally_with_marks(List<Size>.filled(@precinct_count, 0))
+  tally
+}
+
 // Counts the envelopes. `marks` has a position for each precinct, and the list that's returned has
 // how many of the precinct's envelopes are ahead of that.
-pub fn Stack.tally(self, marks: [Size]) -> (Tally, List<Size>) {
+pub fn Stack.tally_with_marks(self, marks: [Size]) -> (Tally, List<Size>) {
   claim result.0.by_precinct.size == @precinct_count and result.1.size == @precinct_count
   claim every precinct in 0..@precinct_count {
     result.0.by_precinct[precinct] == count_before(@envelopes, precinct, @readable)

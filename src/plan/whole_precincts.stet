@@ -52,8 +52,7 @@ pub fn make_whole(edit scan: Scan, groups: [Size], machine: Machine) -> Plan
 
   (found, pass_count) = choose_order(edit scan, groups, machine)
   stack = scan.stack
-  (tally, _) = stack.tally(List<Size>.filled(stack.precinct_count, 0))
-  checked = simulated(stack, machine, found, tally, pass_count) catch fault {
+  checked = simulated(stack, machine, found, stack.tally(), pass_count) catch fault {
     panic("the plan failed its simulated run: {fault}")
   }
 
