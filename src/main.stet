@@ -44,31 +44,34 @@ fn is_jammed_repeated() -> Bool {
   arguments[..end].count(word => word == "--jammed" or word.starts_with("--jammed=")) > 1
 }
 
-// Returns the scan, and where each group ends among its precincts.
-fn read_scan(options: Options) -> (Scan, List<Size>) {
+// What there is to plan for. Only --whole has `groups`, which are where each ends among the scan's
+// precincts.
+data Job { scan: Scan, groups: List<Size>? }
+
+fn read_job(options: Options) -> Job {
   // The scan is the one that was asked for, just as it was read.
   claim if succeeds {
     any input.read_scan(path, _) returned read {
-      path == options.scan?.path() and identical(result.0, read)
+      path == options.scan?.path() and identical(result.scan, read)
     }
   }
 
   // If an order is asked for, the precincts are just the ones that were read from it, in its order.
   claim if succeeds and options.order is some(file) {
     any input.read_order(path, _) returned order {
-      path == file.path() and result.0.names == order.precincts.names
+      path == file.path() and result.scan.names == order.precincts.names
     }
   }
 
   // With --whole, all precincts are one group, or the order has the groups, or each is its own.
-  claim if succeeds and options.whole {
+  claim if succeeds { (result.groups is not none) == options.whole }
+  claim if succeeds and result.groups is some(groups) {
     if options.any_order {
-      result.1 == [result.0.names.size]
+      groups == [result.scan.names.size]
     } else if options.order is not none {
-      any input.read_order(_, has_groups) returned order { has_groups and result.1 == order.groups }
+      any input.read_order(_, has_groups) returned order { has_groups and groups == order.groups }
     } else {
-      result.1.size == result.0.names.size
-        and every at in 0..result.1.size { result.1[at] == at + 1 }
+      groups.size == result.scan.names.size and every at in 0..groups.size { groups[at] == at + 1 }
     }
   }
 
@@ -81,11 +84,11 @@ fn read_scan(options: Options) -> (Scan, List<Size>) {
   listed = copy requested?.groups
   scanned = input.read_scan(options.scan?.path(), requested)
   groups = groups_for(options, listed, scanned.names.size)
-  (scanned, groups)
+  Job { scan: scanned, groups }
 }
 
-fn groups_for(options: Options, take listed: List<Size>?, precinct_count: Size) -> List<Size> {
-  if not options.whole { return [] }
+fn groups_for(options: Options, take listed: List<Size>?, precinct_count: Size) -> List<Size>? {
+  if not options.whole { return none }
   if options.any_order { return [precinct_count] }
   listed else List<Size>.filled_by(precinct_count, precinct => precinct + 1)
 }
@@ -94,14 +97,8 @@ fn report_error(exit_code: u8, message: Str) -> u8 {
   io.report(exit_code, "trips: {system.unquoted_line(message)}")
 }
 
-// `chosen` is the scan that was read, with its precincts in the plan's order.
-spec fn is_right(
-  printed: plan.Plan,
-  chosen: Scan,
-  asked: Options,
-  read: Scan,
-  groups: [Size],
-) -> Bool {
+// `chosen` is the job's scan, with its precincts in the plan's order.
+spec fn is_right(printed: plan.Plan, chosen: Scan, asked: Options, job: Job) -> Bool {
   printed.machine.bins == asked.bins
     and printed.machine.capacity == asked.capacity
     and printed.machine.jammed == asked.jammed
@@ -111,35 +108,36 @@ spec fn is_right(
     and printed.course.keeps_to(printed.machine, chosen.stack.readable)
     and printed.adds_up(chosen.stack)
     and if asked.whole {
-      plan.is_regrouped(chosen, read, groups)
+      job.groups is some(groups)
+        and plan.is_regrouped(chosen, job.scan, groups)
         and printed.course.keeps_whole(chosen.stack.envelopes)
         and course.survives_dropouts(chosen.stack.envelopes, printed.all_rules)
         and printed.ends_in_place(chosen.stack)
-        and plan.is_fewest_whole(printed.handlings.size, read.stack, groups, printed.machine)
+        and plan.is_fewest_whole(printed.handlings.size, job.scan.stack, groups, printed.machine)
     } else {
-      identical(chosen, read)
-        and plan.is_fewest(printed.handlings.size, read.stack, printed.machine)
+      identical(chosen, job.scan)
+        and plan.is_fewest(printed.handlings.size, job.scan.stack, printed.machine)
     }
 }
 
 fn main() -> u8 {
   // The options are those on the command line.
-  claim before read_scan(asked) {
+  claim before read_job(asked) {
     any cli.read<Options> returned given { identical(asked, given) }
   }
 
   // What's printed is the plan for the scan that was read, on the sorter that was asked for.
   claim before output.print_plan(printed, listed) {
-    any read_scan(asked) returned read {
+    any read_job(asked) returned read {
       any chosen: Scan {
-        listed == chosen.names and is_right(printed, chosen, asked, read.0, read.1)
+        listed == chosen.names and is_right(printed, chosen, asked, read)
       }
     }
   }
 
   // No rule names the jammed bin, so nothing goes there even if envelopes drop out.
   claim before output.print_plan(printed, _) {
-    any read_scan(asked) returned _ { asked.jammed is not some(bin) or printed.never_assigns(bin) }
+    any read_job(asked) returned _ { asked.jammed is not some(bin) or printed.never_assigns(bin) }
   }
 
   options = cli.read<Options>("trips") catch e { return cli.report(e) }
@@ -147,7 +145,7 @@ fn main() -> u8 {
     return cli.report(cli.invalid("trips", "--jammed can be given only once"))
   }
 
-  var (scanned, groups) = read_scan(options) catch e {
+  var job = read_job(options) catch e {
     return match e {
       input.BadFile(bad) =>
         report_error(1, "{bad.name}, line {bad.line.number}: {bad.line.problem}")
@@ -156,15 +154,15 @@ fn main() -> u8 {
   }
 
   machine = Machine { bins: options.bins, capacity: options.capacity, jammed: options.jammed }
-  checked = (if options.whole {
-    plan.make_whole(edit scanned, groups, machine)
+  checked = (if job.groups is some(groups) {
+    plan.make_whole(edit job.scan, groups, machine)
   } else {
-    plan.make(scanned.stack, machine)
+    plan.make(job.scan.stack, machine)
   }) catch radix.TooFewBins {} {
     return report_error(2, "--jammed leaves one working bin, and it takes two to sort this stack")
   }
 
-  output.print_plan(checked, scanned.names) catch e {
+  output.print_plan(checked, job.scan.names) catch e {
     if e.reason is :closed { return closed_pipe_code }
     return report_error(3, "the plan is incomplete: {e}")
   }

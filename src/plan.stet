@@ -25,7 +25,7 @@ pub type Plan {
   pub readonly sequences: Sequences,
   pub readonly handlings: List<Handling> = [],
   pub readonly taken_by_hand: List<Span> = [],
-  pub readonly places: List<Span> = [],
+  pub readonly places: List<Span>? = none,
   pub readonly all_rules: ProofOnly<List<List<Rule>>> = proof_only([]),
   pub readonly course: ProofOnly<Course> = proof_only(Course { bins: [] }),
 }

@@ -46,7 +46,7 @@ pub fn passages(plan: Plan) -> List<Passage> {
     passages.push(:words(restacking(handling) + count_line(stacked, plan)))
   }
 
-  if not plan.places.is_empty() and readable(plan) > 0 {
+  if plan.places is not none and readable(plan) > 0 {
     passages.push(:words("\nThe final stack, from front to back\n"))
     for span in precincts { passages.push(:places(span)) }
   }
@@ -103,11 +103,12 @@ fn hand_work(spans: [Span]) -> Text {
 }
 
 fn places(plan: Plan, precincts: Span, names: [Text]) -> Text {
+  spans = plan.places else panic("only a plan by whole precincts lists its places")
   var text = ""
   for precinct in precincts.start..precincts.end {
     if plan.tally.by_precinct[precinct] == 0 { continue }
     text.add("  {names[precinct]}: ")
-    add_span_line(edit text, plan.places[precinct])
+    add_span_line(edit text, spans[precinct])
   }
 
   text

@@ -62,7 +62,7 @@ pub spec fn is_regrouped(chosen: Scan, listed: Scan, groups: [Size]) -> Bool {
 
 // Says whether each precinct has as many places as envelopes, and each of those ends in one.
 pub spec fn Plan.ends_in_place(self, stack: Stack) -> Bool {
-  are_final_places(@places, @course, stack)
+  @places is some(places) and are_final_places(places, @course, stack)
 }
 
 spec fn are_final_places(places: [Span], course: Course, stack: Stack) -> Bool {
