@@ -2,8 +2,8 @@
 // they're as plain as possible, and know nothing of how a plan is made or simulated.
 //
 // An envelope is known by its position among the readable ones in the scan.
-import ./part { Span }
 import ./passes { Handling, Machine, Rule, review_bin }
+import ./span { Span }
 import ./stack { Precinct, Stack }
 
 // `bins` has, for each pass, the bin that each readable envelope goes to.

@@ -4,7 +4,7 @@
 // All that a group passes on to the next is its *reach*: which sequence it ends in, and where in
 // the scan. An earlier sequence is always better, since the next group is free to begin a new one,
 // and in the same sequence an earlier end is. So each group takes the least reach that it can.
-import ./part { Span }
+import ./span { Span }
 
 part lemmas/fewest
 

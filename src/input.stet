@@ -5,10 +5,10 @@ import system
 import ./joining { all_scanned }
 import ./name_check { BadLine }
 import ./order_file { Order }
-import ./part { Span }
 import ./reading { is_complete_lines }
 import ./scan { Scan }
 import ./scan_reader { Piece, scanned_in }
+import ./span { Span }
 
 // A smaller piece wouldn't repay starting a core, and nor would planning for fewer envelopes.
 const smallest_piece = 1 << 20

@@ -5,8 +5,8 @@
 // the order they were scanned. So each stack is a row of piles, and an envelope's place in it
 // depends only on how many reached its pile first. Envelopes of one precinct that stay together
 // through every pass are a *bundle*.
-import ./part { Span }
 import ./passes { BinNumber, Load, Machine, Rule, review_bin }
+import ./span { Span }
 import ./stack { Tally }
 
 pub type Fault =

@@ -2,10 +2,10 @@
 // None of this relies on the simulation.
 import ./course { Course }
 import ./fewest { Numbering }
-import ./part { Span }
 import ./passes { Machine, Rule, are_planned }
 import ./radix { Base, digit_of, weight }
 import ./sequences { Sequences, Split }
+import ./span { Span }
 import ./stack { Precinct, count_before }
 import ./whole { are_extents }
 

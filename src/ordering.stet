@@ -3,8 +3,8 @@
 // A group's sequences are its *lanes*, and lane 0 is the one that runs on from the group before.
 // Going through the scan, each precinct takes a lane that's free, and holds it until it ends.
 import ./fewest { Reach }
-import ./part { Span }
 import ./scan { has_each_index }
+import ./span { Span }
 
 // Returns the precincts from front to back. `groups` has where each group ends among them.
 pub fn best_order(extents: [Span], groups: [Size]) -> List<Int> {

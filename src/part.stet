@@ -4,16 +4,12 @@
 // Positions count only the readable envelopes, from 0, unless they're said to be in the scan.
 import ./block { Block, ShortCode }
 import ./packed { Packed }
+import ./span { Span }
 
 pub type Code = u32
 
 // A shorter run would take more room by itself than in a block.
 const shortest_run = 32
-
-// The envelopes at positions from `start` up to, but not including, `end`.
-pub data Span { start: Size, end: Size }
-
-pub fn Span.size(self) -> Size { @end - @start }
 
 pub data Stretch { span: Span, content: Content }
 

@@ -1,9 +1,9 @@
 // Works out the instructions for one pass through the sorter.
 import parallel
 import ./packed { Packed }
-import ./part { Span }
 import ./radix
 import ./sequences { Placement }
+import ./span { Span }
 import ./stack { Stack }
 
 // Fewer wouldn't repay working out their rules on all cores.

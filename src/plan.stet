@@ -4,12 +4,12 @@ import ./fewest
 import ./layout { Fault }
 import ./method
 import ./ordering
-import ./part { Span }
 import ./passes { Handling, Machine, Rule, review_bin }
 import ./radix
 import ./scan { Scan }
 import ./sequences { Sequences }
 import ./simulation
+import ./span { Span }
 import ./stack { Precinct, Stack, Tally, count_before }
 import ./whole
 

@@ -1,9 +1,9 @@
 // Writes a plan as instructions for the sorter's operator, who counts everything from 1. The text
 // comes in passages, which can be worded side by side and printed as they're ready.
 import ./digits
-import ./part { Span }
 import ./passes { Emptying, Handling, Rule, review_bin }
 import ./plan { Plan }
+import ./span { Span }
 
 // A passage has about this many lines, at most.
 const passage_lines = 1024

@@ -1,6 +1,6 @@
 // Lists where each precinct's runs end, for a stack in which searching would take too long.
 import ./packed { Packed }
-import ./part { Span }
+import ./span { Span }
 import ./stack { Precinct, Stack, end_of_last }
 
 // A precinct has the items from its `starts` up to its `next`.

@@ -1,7 +1,7 @@
 // Makes up stacks, precincts' extents, groups and jams for tests, at random or in every small way.
 import random
-import ./part { Span }
 import ./passes { Machine }
+import ./span { Span }
 
 // Makes up a stack from stretches that are shuffled, sorted, reversed or from one precinct.
 pub fn made_up(edit rng: random.Rng, size: Size, precincts: Size) -> List<Size?> {

@@ -5,8 +5,9 @@ import ./line_cache { LineCache, line_at }
 import ./name_check { BadLine, Problem, checked_name, trimmed, unreadable_mark }
 import ./name_table { NameTable, has_no_repeats }
 import ./order_file { Order }
-import ./part { Code, Part, Span }
+import ./part { Code, Part }
 import ./reading { is_named, is_readable, is_complete_lines, name_on, names_in, spells }
+import ./span { Span }
 
 part lemmas/scan_reader
 

@@ -9,10 +9,10 @@ import ./audit
 import ./course { Course, takes_just }
 import ./filling
 import ./layout { Fault, Layout }
-import ./part { Span }
 import ./passes { Capacity, Handling, Machine, Rule, review_bin }
 import ./restacking
 import ./sorter
+import ./span { Span }
 import ./stack { Precinct, Stack, Tally, are_ordered, readable_in, unreadable_in }
 import ./sweep { Sweep }
 import ./tray_log { Note, TrayLog }

@@ -4,8 +4,9 @@ import ./block { ShortCode }
 import ./counters { Counters, Routing }
 import ./course { position_in_scan }
 import ./layout { Fault, Layout, scanned_pile }
-import ./part { Code, Span, Unpacker }
+import ./part { Code, Unpacker }
 import ./passes { Capacity, review_bin }
+import ./span { Span }
 import ./stack { Section }
 import ./sweep { Sweep, is_open }
 import ./tray_log { Note, TrayLog }

@@ -5,7 +5,8 @@
 // the front, which is fed first.
 import parallel
 import ./block { ShortCode }
-import ./part { Code, Part, Span, Stretch, Unpacker }
+import ./part { Code, Part, Stretch, Unpacker }
+import ./span { Span }
 
 part lemmas/stack
 

@@ -1,8 +1,8 @@
 // Notes when trays are filled during one section's run, and puts the sections' notes together.
 import ./layout { Layout, Pile, scanned_pile }
 import ./packed { Packed }
-import ./part { Span }
 import ./passes { BinNumber, Capacity, Handling, Load, are_apart, review_bin }
+import ./span { Span }
 
 // One of a bin's trays was filled from `pile`, when `after` envelopes had been fed. The first is 0.
 pub data Note { pile: Size, tray: Size, after: Size }

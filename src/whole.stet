@@ -1,8 +1,8 @@
 // Splits a stack into sequences of whole precincts. Each precinct then has one bin in each pass, so
 // the sorter counts nothing, and an envelope that drops out can't send another astray.
 import ./fewest { Numbering, is_present }
-import ./part { Span }
 import ./sequences { Placement, Sequences }
+import ./span { Span }
 import ./stack { Precinct, Stack }
 
 // Returns each precinct's *extent*, which runs from its first envelope to its last. It's from 0 to
