@@ -1,7 +1,8 @@
 // Checks a layout against the rules, on every run. The proofs about the simulation start from
 // what's checked here, so they don't depend on how the layout was worked out.
 import ./layout { Fault, Layout, scanned_pile }
-import ./passes { Machine, Rule, review_bin }
+import ./machine { Machine, review_bin }
+import ./passes { Rule }
 import ./span { Span }
 
 // Returns the rules that it was given, for proofs.

@@ -1,6 +1,6 @@
 import ./helpers { all_to, stack_of }
 
-const machine = Machine { bins: 2, capacity: 2 }
+const two_bins = Machine { bins: 2, capacity: 2 }
 
 // These sort dbbabcc, whose sequences are ab, bbcc and d.
 fn sample_rules() -> List<List<Rule>> {
@@ -9,11 +9,11 @@ fn sample_rules() -> List<List<Rule>> {
 }
 
 fn sample_layout() -> Layout {
-  Layout.new(stack_of("dbbabcc", 4).tally(), machine, 2, pass => sample_rules()[pass])
+  Layout.new(stack_of("dbbabcc", 4).tally(), two_bins, 2, pass => sample_rules()[pass])
 }
 
 test "a layout passes against its own rules" {
-  expect check(sample_layout(), machine, pass => sample_rules()[pass]) succeeds
+  expect check(sample_layout(), two_bins, pass => sample_rules()[pass]) succeeds
 }
 
 test "a layout is refused if a rule has another count or another bin" {
@@ -25,7 +25,7 @@ test "a layout is refused if a rule has another count or another bin" {
     else => rules[1][3] = all_to(1)
   }
 
-  expect check(sample_layout(), machine, pass => rules[pass]) fails :wrong_layout
+  expect check(sample_layout(), two_bins, pass => rules[pass]) fails :wrong_layout
 }
 
 test "a layout is refused if any pile is too long, comes from itself or has the wrong bin" {
@@ -38,10 +38,10 @@ test "a layout is refused if any pile is too long, comes from itself or has the 
     else => pile.bin = 3 - pile.bin
   }
 
-  expect check(damaged, machine, pass => sample_rules()[pass]) fails :wrong_layout
+  expect check(damaged, two_bins, pass => sample_rules()[pass]) fails :wrong_layout
 }
 
 test "a layout is refused if a pile comes through a jammed bin" {
-  jammed = Machine { ..machine, jammed: each(1, 2) }
+  jammed = Machine { ..two_bins, jammed: each(1, 2) }
   expect check(sample_layout(), jammed, pass => sample_rules()[pass]) fails :wrong_layout
 }

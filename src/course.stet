@@ -2,7 +2,8 @@
 // they're as plain as possible, and know nothing of how a plan is made or simulated.
 //
 // An envelope is known by its position among the readable ones in the scan.
-import ./passes { Handling, Machine, Rule, review_bin }
+import ./machine { Machine, review_bin }
+import ./passes { Handling, Rule }
 import ./span { Span }
 import ./stack { Precinct, Stack }
 

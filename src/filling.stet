@@ -3,7 +3,8 @@
 import ./audit
 import ./course { Course, position_in_scan }
 import ./layout { scanned_pile }
-import ./passes { Handling, Machine, review_bin }
+import ./machine { Machine, review_bin }
+import ./passes { Handling }
 import ./restacking { course_of, fills_its_layout, lies_in_its_pile }
 import ./sorter
 import ./stack { Stack }

@@ -2,8 +2,9 @@
 // - *Envelopes* have each one's precinct number, or none if it's unreadable.
 // - *Letters* have one from a to z for each envelope's precinct, or ? if it's unreadable.
 // - *Scan lines* have each envelope's precinct name, or ? if it's unreadable.
+import ./machine { BinNumber }
 import ./part
-import ./passes { BinNumber, Rule }
+import ./passes { Rule }
 import ./stack { Stack }
 
 pub fn stack_of(letters: Str, precincts: Size = 26) -> Stack {

@@ -5,7 +5,8 @@
 // the order they were scanned. So each stack is a row of piles, and an envelope's place in it
 // depends only on how many reached its pile first. Envelopes of one precinct that stay together
 // through every pass are a *bundle*.
-import ./passes { BinNumber, Load, Machine, Rule, review_bin }
+import ./machine { BinNumber, Machine, review_bin }
+import ./passes { Load, Rule }
 import ./span { Span }
 import ./stack { Tally }
 

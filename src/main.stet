@@ -4,8 +4,8 @@ import io
 import system
 import ./course
 import ./input
+import ./machine { BinCount, Capacity, Machine }
 import ./output
-import ./passes { Machine }
 import ./plan
 import ./radix
 import ./scan { Scan }
@@ -17,13 +17,13 @@ const closed_pipe_code = 141
 // the front of the stack, with its precinct or a ? if it's unreadable.
 // If a bin jams partway, gather the stack, scan it again, and follow the new plan from its start.
 data Options {
-  scan: cli.FileOrDash?,      // the scan, which is standard input if it's - or left out
-  bins: passes.BinCount,      // how many bins the sorter has, besides its review bin
-  capacity: passes.Capacity,  // how many envelopes a bin holds
-  jammed: Int?,               // one bin that's out of use, which --bins still counts
-  order: cli.File?,           // the precincts in order, one on each line (default: by name)
-  whole: Bool,                // never split a precinct, and allow tab-separated groups in the order
-  any_order: Bool,            // with --whole, let the precincts end in any order
+  scan: cli.FileOrDash?,  // the scan, which is standard input if it's - or left out
+  bins: BinCount,         // how many bins the sorter has, besides its review bin
+  capacity: Capacity,     // how many envelopes a bin holds
+  jammed: Int?,           // one bin that's out of use, which --bins still counts
+  order: cli.File?,       // the precincts in order, one on each line (default: by name)
+  whole: Bool,            // never split a precinct, and allow tab-separated groups in the order
+  any_order: Bool,        // with --whole, let the precincts end in any order
 }
   where whole or not any_order, "--any-order needs --whole",
     jammed is not some(bin) or 1 <= bin <= bins, "--jammed has to be from 1 to the number of bins"

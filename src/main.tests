@@ -1,6 +1,6 @@
 // Runs the real main on a simulated machine. Most tests that do so are in command/, by subject.
 import server/scenarios { CommandResult, run_command, start_command }
-import ./passes { Machine }
+import ./machine { Machine }
 
 // The machine starts with a scan, an order for it, and an order that lists a precinct twice.
 pub fn with_tool(scene: fn()) {

@@ -2,7 +2,8 @@
 // None of this relies on the simulation.
 import ./course { Course }
 import ./fewest { Numbering }
-import ./passes { Machine, Rule, are_planned }
+import ./machine { Machine }
+import ./passes { Rule, are_planned }
 import ./radix { Base, digit_of, weight }
 import ./sequences { Sequences, Split }
 import ./span { Span }

@@ -1,7 +1,7 @@
 // An operator who has only the printed plan and a stack of envelopes. The program's own simulation
 // sees the plan before it's put into words, so this is what checks the words.
 import random
-import ./passes { Machine }
+import ./machine { Machine }
 
 // Each envelope is its precinct's name, or "?".
 pub data Floor { stack: List<Text>, review_pile: List<Text> = [], passes: Int = 0 }

@@ -15,15 +15,6 @@ test "a split precinct has two bins only where its sequences' digits differ" {
   expect rule_for(placement, three_bins, 2) == all_to(1)
 }
 
-test "the digits step over a jammed bin" {
-  for (jammed, wanted) in [(1, [2, 3, 4]), (2, [1, 3, 4]), (3, [1, 2, 4]), (4, [1, 2, 3])] {
-    machine = Machine { bins: 4, capacity: 1, jammed }
-    for digit, bin in wanted {
-      expect machine.bin_for(digit, 0) == bin and machine.bin_for(3 * digit, 1) == bin
-    }
-  }
-}
-
 test "a full bin that gets nothing more needs no tray" {
   expect loads_for([3, 5, 0, 2], 2) == [
     Load { envelopes: 3, trays: 1, start: 0, first_tray: 0 },

@@ -1,6 +1,7 @@
 // The plain way to make a plan and print it, which the real one is compared with. It keeps a list
 // of envelopes, and really restacks it after each pass. Nothing here should be made faster.
-import ./passes { Machine, Rule }
+import ./machine { Machine }
+import ./passes { Rule }
 
 // Each envelope is its precinct's place in the order, or none if it's unreadable.
 pub type Envelopes = List<Size?>

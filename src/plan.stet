@@ -2,9 +2,10 @@
 import ./course { Course, survives_dropouts, takes_just }
 import ./fewest
 import ./layout { Fault }
+import ./machine { Machine, review_bin }
 import ./method
 import ./ordering
-import ./passes { Handling, Machine, Rule, review_bin }
+import ./passes { Handling, Rule }
 import ./radix
 import ./scan { Scan }
 import ./sequences { Sequences }

@@ -1,6 +1,7 @@
 // `make` panics if its plan fails the simulation, so each of these tests checks that too.
 import random
 import ./helpers { Envelope, precinct_count, spell, stack_from, stack_of }
+import ./machine { BinCount }
 import ./samples { made_up }
 
 fn plan_for(letters: Str, bins: Int, capacity: Int = 2) -> Plan {
@@ -27,7 +28,7 @@ test "splitting a precinct saves a pass" {
 
 test "an ordered stack takes no pass, wherever its unreadable envelopes are" (
   envelopes: List<Envelope>,
-  bins: passes.BinCount,
+  bins: BinCount,
 ) {
   var ordered = envelopes.filter(envelope => envelope is not :unreadable).sorted_by(e => Int(e))
   for position, envelope in envelopes {

@@ -1,7 +1,8 @@
 // Writes a plan as instructions for the sorter's operator, who counts everything from 1. The text
 // comes in passages, which can be worded side by side and printed as they're ready.
 import ./digits
-import ./passes { Emptying, Handling, Rule, review_bin }
+import ./machine { review_bin }
+import ./passes { Emptying, Handling, Rule }
 import ./plan { Plan }
 import ./span { Span }
 

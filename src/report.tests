@@ -1,5 +1,5 @@
 import ./helpers { stack_of }
-import ./passes { Machine }
+import ./machine { Machine }
 
 fn report_for(letters: Str, bins: Int, capacity: Int, jammed: Int? = none) -> Text {
   names = List.filled_by(26, precinct => "{Char('a' + u8(precinct))}")

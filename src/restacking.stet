@@ -3,7 +3,8 @@
 import ./audit
 import ./course { Course }
 import ./layout { scanned_pile }
-import ./passes { Machine, Rule }
+import ./machine { Machine }
+import ./passes { Rule }
 import ./sweep { Sweep, is_complete, is_open }
 
 // Says whether the sweep starts with empty piles, takes every envelope and ends with full ones.

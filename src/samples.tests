@@ -1,6 +1,6 @@
 // Makes up stacks, precincts' extents, groups and jams for tests, at random or in every small way.
 import random
-import ./passes { Machine }
+import ./machine { Machine }
 import ./span { Span }
 
 // Makes up a stack from stretches that are shuffled, sorted, reversed or from one precinct.

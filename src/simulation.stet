@@ -9,7 +9,8 @@ import ./audit
 import ./course { Course, takes_just }
 import ./filling
 import ./layout { Fault, Layout }
-import ./passes { Capacity, Handling, Machine, Rule, review_bin }
+import ./machine { Capacity, Machine, review_bin }
+import ./passes { Handling, Rule }
 import ./restacking
 import ./sorter
 import ./span { Span }

@@ -4,8 +4,8 @@ import ./block { ShortCode }
 import ./counters { Counters, Routing }
 import ./course { position_in_scan }
 import ./layout { Fault, Layout, scanned_pile }
+import ./machine { Capacity, review_bin }
 import ./part { Code, Unpacker }
-import ./passes { Capacity, review_bin }
 import ./span { Span }
 import ./stack { Section }
 import ./sweep { Sweep, is_open }

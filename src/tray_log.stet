@@ -1,7 +1,8 @@
 // Notes when trays are filled during one section's run, and puts the sections' notes together.
 import ./layout { Layout, Pile, scanned_pile }
+import ./machine { BinNumber, Capacity, review_bin }
 import ./packed { Packed }
-import ./passes { BinNumber, Capacity, Handling, Load, are_apart, review_bin }
+import ./passes { Handling, Load, are_apart }
 import ./span { Span }
 
 // One of a bin's trays was filled from `pile`, when `after` envelopes had been fed. The first is 0.

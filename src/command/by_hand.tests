@@ -1,8 +1,8 @@
 // The list of unreadable envelopes to take by hand, from a stack that needs no pass.
 import random
 import server/scenarios { CommandResult, run_command }
+import ../machine { Machine }
 import ../main { with_tool }
-import ../passes { Machine }
 import ./following { expect_plan_works }
 
 test "envelopes are taken by hand from the back, so that the other places don't shift"

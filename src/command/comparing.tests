@@ -2,9 +2,9 @@
 import random
 import server/scenarios { CommandResult, run_command, write_file }
 import ../helpers { scan_lines }
+import ../machine { Machine }
 import ../main { options_for, with_tool }
 import ../operator
-import ../passes { Machine }
 import ../plain
 import ../samples { made_up, made_up_groups, with_jam }
 import ./following { expect_promise_kept }

@@ -2,9 +2,9 @@
 import random
 import server/scenarios { run_command, write_file }
 import ../helpers { Envelope, spell }
+import ../machine { Machine }
 import ../main { options_for, with_tool }
 import ../operator
-import ../passes { Machine }
 import ../samples { with_jam }
 
 // Has an operator follow the printed plan, and compares the outcome with the order asked for.
