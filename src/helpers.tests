@@ -33,7 +33,7 @@ pub fn stack_from(envelopes: [Size?], precincts: Size, part_size: Size = 1 << 20
 pub fn envelopes_of(stack: Stack) -> List<Size?> {
   var envelopes = List<Size?>(), unreadable = List<Size>()
   stack.each_run((precinct, span) => envelopes.grow_by(span.size(), precinct))
-  stack.each_unreadable(position => unreadable.push(position))
+  stack.each_unreadable_backward(position => unreadable.push(position))
   for position in reverse unreadable { envelopes.insert(position, none) }
   envelopes
 }

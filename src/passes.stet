@@ -4,7 +4,6 @@ import ./machine { BinNumber, Capacity, Machine, review_bin }
 import ./packed { Packed }
 import ./sequences { Placement }
 import ./span { Span }
-import ./stack { Stack }
 
 // Fewer wouldn't repay working out their rules on all cores.
 const many_precincts = 20_000
@@ -210,19 +209,4 @@ pub spec fn Handling.are_listed(self, listed: [Emptying], fed: Span, bin: Int, c
       any emptying in listed { emptying.bin == bin and emptying.tray == tray + 1 }
     }
   }
-}
-
-// Returns what to take out by hand from a stack that needs no pass, by positions in the scan. It
-// goes from back to front, so that taking one span doesn't shift the next.
-pub fn unreadable_spans(stack: Stack) -> List<Span> {
-  var spans = List<Span>()
-  stack.each_unreadable(position => {
-    if edit spans.last() is some(span) and span.start == position + 1 {
-      span.start = position
-    } else {
-      spans.push(Span { start: position, end: position + 1 })
-    }
-  })
-
-  spans
 }

@@ -1,4 +1,5 @@
 // A plan, which has to pass the simulation before anyone can see it. The two planners are in plan/.
+import ./by_hand
 import ./course { Course, survives_dropouts, takes_just }
 import ./fewest
 import ./layout { Fault }
@@ -60,7 +61,7 @@ fn simulated(
 
   if pass_count == 0 {
     simulation.check_tally(stack, tally)
-    taken_by_hand = passes.unreadable_spans(stack)
+    taken_by_hand = by_hand.unreadable_spans(stack)
     simulation.take_by_hand(stack, taken_by_hand)
     return Plan { machine, tally, sequences: found, taken_by_hand }
   }

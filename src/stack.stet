@@ -187,7 +187,7 @@ pub inline fn Stack.each_run<E>(self, visit: fn(Precinct, Span) fails E) {
 }
 
 // Calls `visit` with each unreadable envelope's position in the scan, from back to front.
-pub inline fn Stack.each_unreadable<E>(self, visit: fn(Size) fails E) {
+pub inline fn Stack.each_unreadable_backward<E>(self, visit: fn(Size) fails E) {
   for section in reverse @sections {
     for number in reverse 0..section.part.gaps.size { visit(section.unreadable_position(number)) }
   }
