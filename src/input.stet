@@ -54,6 +54,8 @@ pub fn read_scan(path: Path?, take requested: Order?) -> Scan {
   claim if succeeds and requested is some(order) { result.names == order.precincts.names }
 
   opened = if path is some(named) { some(io.open(named)) } else { io.open_stdin() }
+
+  // A closure can't give away what it captures, so without `take` a long order would be copied.
   var order = requested
   unless_changed(opened, () => {
     file = opened else return read_stream(io.stdin(), order.take())

@@ -175,19 +175,27 @@ fn add_assignment(edit text: Text, name: Str, rule: Rule) {
   }
 }
 
+// An emptying's line has up to four numbers, and its words come to just under 40 bytes. The review
+// bin's line has more words, but only one number.
+const longest_emptying = 40 + 4 * digits.most_bytes
+
+// The text starts with this much room for each line, so that even in a large plan it seldom grows.
+const usual_emptying = "    after envelope 30,000,000: bin 12 into tray 12-6250\n".size
+
+// This is enough for many lines, so that the text doesn't have to grow again for each one.
+const extra_room = 8 * longest_emptying
+
 // Tray 2-3 is the third that's filled from bin 2. Most of a large plan is these lines.
 fn emptyings(due: [Emptying]) -> List<u8> {
-  var text = List.filled(56 * due.size, u8(0)), end: Size = 0
+  var text = List.filled(usual_emptying * due.size, u8(0)), end: Size = 0
   for emptying in due {
-    if text.size < end + longest_emptying { text.grow_to(end + 8 * longest_emptying, 0) }
+    if text.size < end + longest_emptying { text.grow_to(end + extra_room, 0) }
     end += write_emptying(edit text[end..][..longest_emptying], emptying)
   }
 
   text.truncate(end)
   text
 }
-
-const longest_emptying = 40 + 4 * digits.most_bytes
 
 // Returns the line's size.
 inline fn write_emptying(edit line: [u8], emptying: Emptying) -> Size {

@@ -15,7 +15,7 @@ proof fn next_line(lines: [u8], line: [u8], is_first: Bool) {
     == names_in(unmarked(lines, is_first))
       + [name_on(unmarked(line, is_first and lines.is_empty()))]
 
-  if lines.is_empty() {} else { more_lines(lines, line + ['\n'], is_first) }
+  if not lines.is_empty() { more_lines(lines, line + ['\n'], is_first) }
 }
 
 proof fn an_unreadable_line(text: [u8], at: Int) {
