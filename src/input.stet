@@ -10,9 +10,8 @@ import ./scan { Scan }
 import ./scan_reader { Piece, scanned_in }
 import ./span { Span }
 
-// A smaller piece wouldn't repay starting a core, and nor would planning for fewer envelopes.
+// A smaller piece wouldn't repay starting a core.
 const smallest_piece = 1 << 20
-const many_envelopes = 10_000
 
 // This much stays in a core's cache, between being read and being parsed.
 const chunk_size = 1 << 17
@@ -131,7 +130,6 @@ fn read_stream(take stream: io.Reader, take requested: Order?) -> Scan {
     fail BadFile { name: input.name, line }
   }
 
-  if piece.part.readable + piece.part.gaps.size < many_envelopes { cores.at_most(1) }
   joining.join([piece], requested)
 }
 

@@ -1,5 +1,6 @@
 // Reads a scan, and prints the plan that sorts it. Only this, input.stet and output.stet use ports.
 import cli
+import cores
 import io
 import system
 import ./course
@@ -9,9 +10,13 @@ import ./output
 import ./plan
 import ./radix
 import ./scan { Scan }
+import ./stack { Stack }
 
 // This is how a shell reports a program whose reader went away, as after `| head`.
 const closed_pipe_code = 141
+
+// Making and printing a plan for fewer wouldn't repay starting a second core.
+const many_envelopes = 10_000
 
 // Plans the fewest passes that group envelopes by precinct. SCAN has a line for each envelope, from
 // the front of the stack, with its precinct or a ? if it's unreadable.
@@ -93,6 +98,11 @@ fn groups_for(options: Options, take listed: List<Size>?, precinct_count: Size) 
   listed else List<Size>.filled_by(precinct_count, precinct => precinct + 1)
 }
 
+// A stack in several sections came from a large file, so the cores have been started already.
+fn is_small(stack: Stack) -> Bool {
+  stack.sections.size == 1 and stack.readable + stack.unreadable < many_envelopes
+}
+
 fn report_error(exit_code: u8, message: Str) -> u8 {
   io.report(exit_code, "trips: {system.unquoted_line(message)}")
 }
@@ -152,6 +162,8 @@ fn main() -> u8 {
       io.Error(reason) => report_error(2, "{reason}")
     }
   }
+
+  if is_small(job.scan.stack) { cores.at_most(1) }
 
   machine = Machine { bins: options.bins, capacity: options.capacity, jammed: options.jammed }
   checked = (if job.groups is some(groups) {

@@ -2,11 +2,19 @@
 import parallel
 import ./scan { has_each_index }
 
+// Names that come to fewer bytes wouldn't repay making their keys on all cores.
+const many_bytes = 1 << 17
+
 // Returns the names' indexes, in the natural order of the names.
 pub fn by_name(names: [Text]) -> List<Int> {
   claim has_each_index(result, names.size)
 
-  keys = parallel.map(names, name => natural_key(name))
+  keys = if names.sum(name => name.size) < many_bytes {
+    names.map(name => natural_key(name))
+  } else {
+    parallel.map(names, name => natural_key(name))
+  }
+
   var sorted = List.filled_by(keys.size, index => index)
   sorted.sort_by(index => keys[index][..])
   sorted
