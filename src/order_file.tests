@@ -15,6 +15,7 @@ test "a bad line in an order is refused" {
   expect order_of(["?"]) fails :mark_in_order
   expect order_of([""]) fails :blank
   expect order_of(["a\tb"]) fails :several_names
+  expect order_of(["a\tb\u{7}"]) fails :several_names
 }
 
 test "tabs separate a group's names" {

@@ -60,3 +60,25 @@ test "following the by-hand list takes out just the unreadable envelopes" with s
     List<Text>.filled_by(size, at => if rng.chance(0.4) { "?" } else { order[3 * at / size] })
   with_tool(() => expect_plan_works(scanned, order, Machine { bins: 2, capacity: 5 }))
 }
+
+test "a stack with no readable envelope is all taken by hand, even if it would overfill a bin"
+    with scenarios {
+  with_tool(() => {
+    result = run_command("-b 2 -c 2 --whole", input: "?\n ? \n?")
+    expect result == CommandResult {
+      stdout: """
+        Stack: 3 envelopes, 0 precincts, 3 unreadable
+        Sorter: 2 bins and a review bin, each holding 2 envelopes
+        Plan: 0 passes, for 0 ordered sequences
+
+        Move the unreadable envelopes to the review pile by hand
+          Take them in this order, counting from the front
+            envelopes 1 to 3
+          Count 0 in the stack + 3 in review = 3
+
+        A simulated run of this plan ended with the precincts in order.
+
+        """,
+    }
+  })
+}
