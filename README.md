@@ -253,17 +253,17 @@ many there are. Reading is quickest when the lines are all of one length, up to 
 
 ## Where things are
 
-src/main.stet is the command, and each file in src/ begins by saying what it's for.
+src/main.stet is the command, and each .stet file in src/ begins by saying what it's for.
 
 | Job | Start with |
 |-|-|
-| Reading the order and the scan | input.stet, and then order_file.stet, scan_reader.stet and joining.stet |
+| Reading the order and the scan | input.stet, order_file.stet and scan_reader.stet |
 | Planning | plan/split_precincts.stet, or plan/whole_precincts.stet for `--whole` |
 | Simulating a plan | simulation.stet and layout.stet |
 | Wording and printing it | report.stet and output.stet |
 | Testing the command | command/, and the scripts in the project's test/ |
 
 The proofs are about the code that main calls. The claims are at the top of `make` and `make_whole`
-in the two planners, and in input.stet and main.stet. They're made in the terms of plan/specs.stet,
-of course.stet, which says what a real sorter does with a plan, and of reading.stet, which says what
-a scan's text means.
+in the two planners, and in input.stet and main.stet. Three files define their terms: course.stet
+says what a real sorter does with a plan, plan/specs.stet what makes a plan right, and reading.stet
+what a scan's text means.
